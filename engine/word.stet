@@ -1,0 +1,113 @@
+// Every value, on the stack or in the heap, is one 64-bit word.
+//
+//   number      | the number (63 bits)                 | 0 |
+//   any other   | 0 | address (31) | detail (28) | tag (4) |   Every tag is odd.
+//
+// Address 0 means that the word has no object in the heap, so a constructor without fields or a
+// function without captures costs no memory. A constructor is named by the word that points to it,
+// so its object holds nothing but its fields.
+
+pub type Word = Int
+
+pub const min_number = -(1 << 62)
+pub const max_number = (1 << 62) - 1
+pub type Number = Int where min_number <= it <= max_number
+
+pub const max_address = (1 << 31) - 1
+pub type Address = Int where 0 <= it <= max_address
+pub type Detail = Int where 0 <= it < 1 << 28
+pub type Tag = Int where 0 < it < 16 and it % 2 == 1
+
+// A delayed computation. Its object is a state, followed by the variables that it captured.
+pub const thunk_tag = 1
+
+// The detail is the constructor, and the object is its fields.
+pub const data_tag = 3
+
+// The detail is the routine, and the object is the variables that it captured.
+pub const function_tag = 5
+
+// A function that has only some of its arguments. The detail is how many, and the object is the
+// function followed by those arguments.
+pub const partial_tag = 7
+
+// A thunk's state is one of these, until it's overwritten with the thunk's value.
+pub const pending_tag = 9  // The detail is the routine that will work the value out.
+pub const running_tag = 11
+pub const failed_tag = 13  // The detail says which fault stopped it.
+
+pub fn from_number(number: Number) -> Word {
+  claim is_number(result) and to_number(result) == number
+
+  number * 2
+}
+
+pub fn is_number(word: Word) -> Bool { (word & 1) == 0 }
+
+pub fn to_number(word: Word) -> Number { word >> 1 }
+
+pub fn pack(tag: Tag, detail: Detail, address: Address) -> Word {
+  claim not is_number(result)
+  claim tag_of(result) == tag and detail_of(result) == detail and address_of(result) == address
+
+  (address << 32) | (detail << 4) | tag
+}
+
+// A number's low bits are even, so they never equal a tag.
+pub fn tag_of(word: Word) -> Int { word & 15 }
+
+pub fn detail_of(word: Word) -> Detail { (word >> 4) & 0xfff_ffff }
+
+pub fn address_of(word: Word) -> Address { (word >> 32) & max_address }
+
+pub fn is_thunk(word: Word) -> Bool { tag_of(word) == thunk_tag }
+
+// The arithmetic works on the words of numbers, without unpacking more than it must. Each function
+// returns none if the exact answer isn't a Number.
+
+pub fn sum(left: Word, right: Word) -> Word? {
+  claim if is_number(left) and is_number(right) {
+    is_exactly(result, to_number(left) + to_number(right))
+  }
+
+  left.checked_add(right)
+}
+
+pub fn difference(left: Word, right: Word) -> Word? {
+  claim if is_number(left) and is_number(right) {
+    is_exactly(result, to_number(left) - to_number(right))
+  }
+
+  left.checked_sub(right)
+}
+
+pub fn product(left: Word, right: Word) -> Word? {
+  claim if is_number(left) and is_number(right) {
+    is_exactly(result, to_number(left) * to_number(right))
+  }
+
+  left.checked_mul(to_number(right))
+}
+
+// Rounds toward zero.
+pub fn quotient(left: Word, right: Word) -> Word? {
+  require to_number(right) != 0
+  claim is_exactly(result, to_number(left) / to_number(right))
+
+  from_number(try Number.of(to_number(left) / to_number(right)))
+}
+
+// Has the sign of the left operand, and always fits.
+pub fn remainder(left: Word, right: Word) -> Word {
+  require to_number(right) != 0
+  claim is_exactly(result, to_number(left) % to_number(right))
+
+  from_number(to_number(left) % to_number(right))
+}
+
+spec fn is_exactly(answer: Word?, exact: Int) -> Bool {
+  match answer {
+    some(word) => is_number(word) and to_number(word) == exact
+    none => exact < min_number or exact > max_number
+  }
+}
