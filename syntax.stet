@@ -1,0 +1,38 @@
+// Builds programs by calls. Nothing is checked here: `Machine.new` checks the whole program, so
+// definitions can come in any order.
+
+pub module
+
+pub type Expr = number(Int) | name(Text) | arithmetic(Operator, left: Expr, right: Expr)
+
+pub type Operator = plus | minus | times | divided_by | remainder
+
+pub data Binding { name: Text, value: Expr }
+
+pub type Program { pub readonly definitions: List<Binding> }
+
+pub fn Program.new() -> Program { Program { definitions: [] } }
+
+// Defines a top-level value. A machine evaluates it when it's first needed, and then keeps it.
+pub fn Program.value(edit self, name: Str, take value: Expr) {
+  @definitions.push(Binding { name, value })
+}
+
+// Numbers have 63 bits, and go from -2^62 to 2^62 - 1.
+pub fn number(value: Int) -> Expr { :number(value) }
+
+// Refers to a variable or a top-level definition. The innermost one with that name is used.
+pub fn name(text: Str) -> Expr { :name(text) }
+
+// An operator evaluates its left side and then its right.
+pub fn Expr.plus(take self, take right: Expr) -> Expr { :arithmetic(:plus, self, right) }
+pub fn Expr.minus(take self, take right: Expr) -> Expr { :arithmetic(:minus, self, right) }
+pub fn Expr.times(take self, take right: Expr) -> Expr { :arithmetic(:times, self, right) }
+
+// Rounds toward zero.
+pub fn Expr.divided_by(take self, take right: Expr) -> Expr {
+  :arithmetic(:divided_by, self, right)
+}
+
+// Has the sign of the left side.
+pub fn Expr.remainder(take self, take right: Expr) -> Expr { :arithmetic(:remainder, self, right) }
