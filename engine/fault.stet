@@ -1,0 +1,14 @@
+// The ways in which evaluating a value can go wrong.
+
+pub type Fault = loop | not_a_number | overflow | division_by_zero
+
+pub Fault is Shown {
+  fn text(self) -> Text {
+    match self {
+      :loop => "a value depends on itself"
+      :not_a_number => "an operator was given something that isn't a number"
+      :overflow => "a result doesn't fit in 63 bits"
+      :division_by_zero => "division by zero"
+    }
+  }
+}

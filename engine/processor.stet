@@ -1,0 +1,217 @@
+// Runs bytecode on an explicit stack.
+//
+// The stack starts with the top-level definitions and a cell for the host's result. Frames follow,
+// each with a header of two words below its slots:
+//
+//   frame - 2   | the label to resume at               | the caller's frame            |
+//   frame - 1   | the thunk to overwrite, or address 0 | where on the stack the result goes |
+//
+// An instruction that stops for want of memory has changed nothing, so it can simply run again.
+
+import ./bytecode { Bytecode, Instruction, Routine, Slot, halt_label }
+import ./fault { Fault }
+import ./word { Address, Word }
+
+const header_size = 2
+
+pub type Processor {
+  stack: List<Word>,
+  heap: List<Word>,
+  global_count: Size,
+  next: Int = 0,             // The instruction to run.
+  frame: Int = 0,            // Where slot 0 is on the stack.
+  faults: List<Fault> = [],  // What the failed thunks failed with.
+}
+
+// Why the inner loop stopped.
+type Stop = finished | needs_stack | fault(Fault)
+
+data Header { resume: Int, caller: Int, thunk: Address, target: Int }
+
+pub fn Processor.new(global_count: Size) -> Processor {
+  var stack = List<Word>(), heap: List<Word> = [0]
+  for position in 0..global_count {
+    stack.push(word.pack(word.thunk_tag, 0, heap.size))
+    heap.push(word.pack(word.pending_tag, position, 0))
+  }
+
+  Processor { stack, heap, global_count }
+}
+
+pub fn Processor.global(self, position: Size) -> Word { @stack[position] }
+
+// Runs the routine at `entry`, with `slots` as the start of its frame, and returns its value.
+pub fn Processor.run(edit self, code: Bytecode, entry: Int, slots: [Word]) -> Word fails Fault {
+  result_cell = @global_count
+  @next = entry
+  @frame = result_cell + 1 + header_size
+  @stack.grow_to(@frame + frame_margin(code), 0)
+  @stack[@frame..@frame + slots.size].copy_from(slots)
+  @set_header(Header { resume: halt_label, caller: 0, thunk: 0, target: result_cell })
+
+  loop {
+    match @run_until_stopped(code) {
+      :finished => return @stack[result_cell]
+      :needs_stack => @stack.grow_to(2 * @stack.size, 0)
+      :fault(fault) => {
+        @abandon(fault)
+        fail fault
+      }
+    }
+  }
+}
+
+// Every frame has this much room above its start, so that only a new frame has to check for room.
+fn frame_margin(code: Bytecode) -> Int { code.largest_frame }
+
+// Overwrites each thunk that's being evaluated with the fault. It won't be evaluated again, and
+// won't be mistaken for a loop.
+fn Processor.abandon(edit self, fault: Fault) {
+  position = @faults.find(fault) else @faults.size
+  @faults.push_unique(fault)
+  loop {
+    header = @header()
+    if header.thunk != 0 {
+      @heap[header.thunk] = word.pack(word.failed_tag, position, 0)
+    }
+
+    if header.resume == halt_label { return }
+    @frame = header.caller
+  }
+}
+
+fn Processor.run_until_stopped(edit self, code: Bytecode) -> Stop {
+  loop {
+    @step(code) catch stop { return stop }
+  }
+}
+
+inline fn Processor.step(edit self, code: Bytecode) fails Stop {
+  match code.instructions[@next].op {
+    :constant(target, value) => @put(target, value)
+    :global(target, position) => @put(target, @stack[position])
+    :force(slot) => if word.is_thunk(@slot(slot)) { @force(code, slot) } else { @next += 1 }
+    :add(target, left, right) => @calculate(code, target, left, right, word.sum)
+    :subtract(target, left, right) => @calculate(code, target, left, right, word.difference)
+    :multiply(target, left, right) => @calculate(code, target, left, right, word.product)
+    :divide(target, left, right) => {
+      @calculate(code, target, left, right, (a, b) => word.quotient(a, divisor(b)))
+    }
+    :remainder(target, left, right) => {
+      @calculate(code, target, left, right, (a, b) => word.remainder(a, divisor(b)))
+    }
+    :give(slot) => @give(code, slot)
+    :halt => fail Stop.finished
+  }
+}
+
+inline fn Processor.slot(self, slot: Slot) -> Word { @stack[@frame + slot] }
+
+// Stores an instruction's result, and goes on to the next instruction.
+inline fn Processor.put(edit self, target: Slot, value: Word) {
+  @stack[@frame + target] = value
+  @next += 1
+}
+
+inline fn Processor.header(self) -> Header {
+  (link, result) = (@stack[@frame - 2], @stack[@frame - 1])
+  Header {
+    resume: link >> 32,
+    caller: link & 0xffff_ffff,
+    thunk: word.address_of(result),
+    target: result & 0xffff_ffff,
+  }
+}
+
+inline fn Processor.set_header(edit self, header: Header) {
+  @stack[@frame - 2] = (header.resume << 32) | header.caller
+  @stack[@frame - 1] = (header.thunk << 32) | header.target
+}
+
+// Starts a frame above the current one, whose result will go to the current one's `target`.
+inline fn Processor.push_frame(
+  edit self,
+  code: Bytecode,
+  resume: Int,
+  target: Slot,
+  thunk: Address,
+) {
+  caller = @frame
+  callee = caller + code.instructions[@next].top + header_size
+  if callee + frame_margin(code) > @stack.size { fail Stop.needs_stack }
+  @frame = callee
+  @set_header(Header { resume, caller, thunk, target: caller + target })
+}
+
+inline fn Processor.calculate(
+  edit self,
+  code: Bytecode,
+  target: Slot,
+  left: Slot,
+  right: Slot,
+  operation: fn(Word, Word) -> Word? fails Stop,
+) {
+  (a, b) = (@slot(left), @slot(right))
+  if not word.is_number(a | b) { return @force_numbers(code, left, right) }
+  @put(target, operation(a, b) else fail Stop.fault(:overflow))
+}
+
+inline fn divisor(value: Word) -> Word fails Stop {
+  if value == word.from_number(0) { fail Stop.fault(:division_by_zero) }
+  value
+}
+
+// One of two operands isn't a number. That's only a fault once both have been evaluated.
+inline fn Processor.force_numbers(edit self, code: Bytecode, left: Slot, right: Slot) {
+  slot = if word.is_thunk(@slot(left)) { left } else { right }
+  if not word.is_thunk(@slot(slot)) { fail Stop.fault(:not_a_number) }
+  @force(code, slot)
+}
+
+// Replaces the thunk in a slot with its value. The current instruction then runs again.
+inline fn Processor.force(edit self, code: Bytecode, slot: Slot) {
+  thunk = word.address_of(@slot(slot))
+  state = @heap[thunk]
+  if word.tag_of(state) != word.pending_tag { return @follow(slot, state) }
+  @push_frame(code, resume: @next, target: slot, thunk)
+  @heap[thunk] = word.pack(word.running_tag, 0, 0)
+  @enter_thunk(code.routines[word.detail_of(state)])
+}
+
+// Handles a thunk whose evaluation has already been started.
+inline fn Processor.follow(edit self, slot: Slot, state: Word) {
+  tag = word.tag_of(state)
+  if tag == word.running_tag { fail Stop.fault(:loop) }
+  if tag == word.failed_tag { fail Stop.fault(@faults[word.detail_of(state)]) }
+  @stack[@frame + slot] = state
+}
+
+inline fn Processor.enter_thunk(edit self, routine: Routine) { @next = routine.entry }
+
+inline fn Processor.give(edit self, code: Bytecode, slot: Slot) {
+  value = @slot(slot)
+  if word.is_thunk(value) { return @give_thunk(code, slot) }
+  header = @header()
+  if header.thunk != 0 { @heap[header.thunk] = value }
+  @stack[header.target] = value
+  @frame = header.caller
+  @next = header.resume
+}
+
+// Evaluates a thunk in the current frame, so that a chain of them takes no more stack than one. If
+// the frame already has a thunk to overwrite, both will have the same value, so the new one is
+// made to point to it.
+inline fn Processor.give_thunk(edit self, code: Bytecode, slot: Slot) {
+  thunk = word.address_of(@slot(slot))
+  state = @heap[thunk]
+  if word.tag_of(state) != word.pending_tag { return @follow(slot, state) }
+  header = @header()
+  if header.thunk == 0 {
+    @set_header(Header { ..header, thunk })
+    @heap[thunk] = word.pack(word.running_tag, 0, 0)
+  } else {
+    @heap[thunk] = word.pack(word.thunk_tag, 0, header.thunk)
+  }
+
+  @enter_thunk(code.routines[word.detail_of(state)])
+}
