@@ -49,6 +49,11 @@ pub fn Machine.evaluate(edit self, value: Value) -> Form fails ValueError | Faul
   :number(word.to_number(@force(@word_for(value))))
 }
 
+// Returns the labels of the `traced` expressions that have been evaluated since the last call.
+pub fn Machine.take_trace(edit self) -> List<Text> {
+  @processor.traced.take().map(label => @code.texts[label])
+}
+
 fn Machine.force(edit self, value: Word) -> Word {
   @processor.run(@code, bytecode.evaluate_label, [value])
 }

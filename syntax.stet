@@ -3,7 +3,14 @@
 
 pub module
 
-pub type Expr = number(Int) | name(Text) | arithmetic(Operator, left: Expr, right: Expr)
+pub type Expr =
+  | number(Int)
+  | name(Text)
+  | arithmetic(Operator, left: Expr, right: Expr)
+  | let(List<Binding>, body: Expr)
+  | strict_let(name: Text, value: Expr, body: Expr)
+  | error(message: Text)
+  | traced(label: Text, Expr)
 
 pub type Operator = plus | minus | times | divided_by | remainder
 
@@ -36,3 +43,21 @@ pub fn Expr.divided_by(take self, take right: Expr) -> Expr {
 
 // Has the sign of the left side.
 pub fn Expr.remainder(take self, take right: Expr) -> Expr { :arithmetic(:remainder, self, right) }
+
+// Names some values without evaluating them. They can all refer to themselves and to each other.
+pub fn let(take bindings: List<Binding>, take body: Expr) -> Expr { :let(bindings, body) }
+
+pub fn bind(name: Str, take value: Expr) -> Binding { Binding { name, value } }
+
+// Evaluates a value first, and then the body, which is the only place that can see the name. Use
+// it for a running total, which would otherwise grow into a long chain of thunks.
+pub fn strict_let(name: Str, take value: Expr, take body: Expr) -> Expr {
+  :strict_let(name, value, body)
+}
+
+// Fails with this message, if it's ever evaluated.
+pub fn error(message: Str) -> Expr { :error(message) }
+
+// Stands for `expr`, and adds the label to the machine's trace each time that its evaluation
+// starts.
+pub fn traced(label: Str, take expr: Expr) -> Expr { :traced(label, expr) }

@@ -11,10 +11,17 @@ pub type Slot = u32
 // A position in the instructions.
 pub type Label = u32
 
+// A run of slot numbers in the bytecode's `operands`.
+pub data Operands { start: u32, count: u32 }
+
 pub type Op =
   | constant(target: Slot, Word)
   | global(target: Slot, position: u32)
+  | move(target: Slot, source: Slot)
   | force(Slot)
+  | build_thunk(target: Slot, routine: u32, captures: Operands)
+  // Fills in one word of a new object, which refers to something that was built after it.
+  | patch(object: Slot, offset: u32, source: Slot)
   | add(target: Slot, left: Slot, right: Slot)
   | subtract(target: Slot, left: Slot, right: Slot)
   | multiply(target: Slot, left: Slot, right: Slot)
@@ -22,6 +29,8 @@ pub type Op =
   | remainder(target: Slot, left: Slot, right: Slot)
   // Returns the slot's value. If it holds a thunk, that takes over this frame.
   | give(Slot)
+  | raise(message: u32)
+  | trace(label: u32)
   | halt
 
 pub data Instruction {
@@ -29,11 +38,13 @@ pub data Instruction {
   top: Slot,  // The first slot that isn't in use, which is where a new frame can go.
 }
 
-pub data Routine { entry: Label }
+pub data Routine { entry: Label, capture_count: u32 }
 
 pub data Bytecode {
   instructions: List<Instruction>,
+  operands: List<Slot>,
   routines: List<Routine>,  // The top-level definitions come first, in order.
+  texts: List<Text>,        // The messages of errors, and the labels of traces.
   largest_frame: Size,
 }
 
@@ -46,7 +57,9 @@ pub const evaluate_label: Label = 1
 pub fn Bytecode.new() -> Bytecode {
   Bytecode {
     instructions: [Instruction { op: :halt, top: 0 }, Instruction { op: :give(0), top: 1 }],
+    operands: [],
     routines: [],
+    texts: [],
     largest_frame: 1,
   }
 }
@@ -57,4 +70,19 @@ pub fn Bytecode.append(edit self, body: [Instruction]) -> Label {
   @instructions.extend(body)
   for instruction in body { @largest_frame = max(@largest_frame, instruction.top) }
   entry
+}
+
+pub fn Bytecode.add_operands(edit self, slots: [Slot]) -> Operands {
+  operands = Operands { start: u32(@operands.size), count: u32(slots.size) }
+  @operands.extend(slots)
+  operands
+}
+
+pub fn Bytecode.slots(self, operands: Operands) -> [Slot] {
+  @operands[operands.start..Int(operands.start) + operands.count]
+}
+
+pub fn Bytecode.add_text(edit self, text: Str) -> u32 {
+  @texts.push(text)
+  u32(@texts.size - 1)
 }

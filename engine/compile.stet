@@ -2,11 +2,20 @@
 // gives them back once its value is in place.
 
 import ../syntax { Operator }
-import ./bytecode { Bytecode, Instruction, Op, Routine, Slot }
-import ./resolve { Resolved, Term }
+import ./bytecode { Bytecode, Instruction, Op, Operands, Routine, Slot }
+import ./resolve { Resolved, Term, Variable }
 
 // The routine that's being compiled.
-type Body { instructions: List<Instruction> = [], top: Slot = 0 }
+type Body {
+  instructions: List<Instruction> = [],
+  top: Slot = 0,
+  slots: Map<Variable, Slot> = Map(),
+
+  // While a `let` is compiled, these are its values that have yet to be built, and the instructions
+  // that will fill in the references to them.
+  unbuilt: Set<Slot> = Set(),
+  patches: List<Op> = [],
+}
 
 type Compiler { code: Bytecode, body: Body = Body {} }
 
@@ -15,19 +24,31 @@ type Destination = slot(Slot) | caller
 
 pub fn compile(program: Resolved) -> Bytecode {
   var compiler = Compiler { code: Bytecode.new() }
-  for term in program.definitions {
-    routine = compiler.routine(term)
-    compiler.code.routines.push(routine)
+  compiler.code.routines.grow_to(program.definitions.size, Routine { entry: 0, capture_count: 0 })
+  for position, term in program.definitions {
+    compiler.code.routines[position] = compiler.routine([], term)
   }
 
   compiler.code
 }
 
-fn Compiler.routine(edit self, term: Term) -> Routine {
+fn Compiler.routine(edit self, captures: [Variable], term: Term) -> Routine {
   outer = replace(edit @body, Body {})
+  for variable in captures { _ = @bind(variable) }
   @evaluate(term, :caller)
   finished = replace(edit @body, outer)
-  Routine { entry: @code.append(finished.instructions) }
+  Routine { entry: @code.append(finished.instructions), capture_count: u32(captures.size) }
+}
+
+// Compiles a routine that's inside the current one. Returns its number, and the slots that it
+// captures, which are just those that it uses.
+fn Compiler.inner_routine(edit self, term: Term) -> (u32, List<Slot>) {
+  var mentioned = Set<Variable>()
+  term.add_variables(edit mentioned)
+  captures = mentioned.keys().filter(variable => @body.slots.has(variable))
+  routine = @routine(captures, term)
+  @code.routines.push(routine)
+  (u32(@code.routines.size - 1), captures.map(variable => @body.slots[variable]))
 }
 
 // Emits the code that evaluates a term now, so that the destination never gets a thunk.
@@ -35,6 +56,7 @@ fn Compiler.evaluate(edit self, term: Term, destination: Destination) {
   top = @body.top
   match term {
     :constant(word) => @produce(destination, target => :constant(target, word))
+    :local(variable) => @evaluate_slot(@body.slots[variable], destination)
     :global(_) => {
       target = @target(destination)
       @delay_into(term, target)
@@ -44,9 +66,28 @@ fn Compiler.evaluate(edit self, term: Term, destination: Destination) {
       (first, second) = @operand_pair(left, right)
       @produce(destination, target => arithmetic_op(operator, target, first, second))
     }
+    :let(variables, values, body) => {
+      @delay_together(variables, values)
+      @evaluate(body, destination)
+    }
+    :strict_let(variable, value, body) => {
+      @evaluate(value, :slot(@bind(variable)))
+      @evaluate(body, destination)
+    }
+    :error(message) => @emit(:raise(@code.add_text(message)))
+    :traced(label, inner) => {
+      @emit(:trace(@code.add_text(label)))
+      @evaluate(inner, destination)
+    }
   }
 
   @body.top = top
+}
+
+fn Compiler.evaluate_slot(edit self, slot: Slot, destination: Destination) {
+  :slot(target) = destination else return @emit(:give(slot))
+  @emit(:force(slot))
+  @emit(:move(target, slot))
 }
 
 fn arithmetic_op(operator: Operator, target: Slot, left: Slot, right: Slot) -> Op {
@@ -75,13 +116,14 @@ fn Compiler.operand_pair(edit self, left: Term, right: Term) -> (Slot, Slot) {
   (first, @operand(right))
 }
 
-fn is_name(term: Term) -> Bool { term is :global(_) }
+fn is_name(term: Term) -> Bool { term is :local(_) | :global(_) }
 
 // An atom can be put in a slot without evaluating or building anything.
 fn is_atom(term: Term) -> Bool { is_name(term) or term is :constant(_) }
 
 // Returns a slot that stands for the term, without evaluating any of it.
 fn Compiler.delay(edit self, term: Term) -> Slot {
+  if term is :local(variable) { return @body.slots[variable] }
   slot = @new_slot()
   @delay_into(term, slot)
   slot
@@ -91,8 +133,39 @@ fn Compiler.delay_into(edit self, term: Term, target: Slot) {
   match term {
     :constant(word) => @emit(:constant(target, word))
     :global(position) => @emit(:global(target, u32(position)))
-    else => panic("only atoms are delayed")
+    :local(variable) if not @body.unbuilt.has(@body.slots[variable]) => {
+      @emit(:move(target, @body.slots[variable]))
+    }
+    else => {
+      (routine, captures) = @inner_routine(term)
+      @emit(:build_thunk(target, routine, @contents(target, captures, first_offset: 1)))
+    }
   }
+}
+
+// Builds the values of a `let`, which may refer to each other in cycles.
+fn Compiler.delay_together(edit self, variables: [Variable], values: [Term]) {
+  slots = variables.map(variable => @bind(variable))
+  @body.unbuilt.extend(slots)
+  for position, value in values {
+    @delay_into(value, slots[position])
+    @body.unbuilt.swap_remove(slots[position])
+  }
+
+  for patch in @body.patches.take() { @emit(patch) }
+}
+
+// Returns the operands for building an object. A value that doesn't exist yet is stored as a zero,
+// and patched in later.
+fn Compiler.contents(edit self, object: Slot, slots: [Slot], first_offset: u32 = 0) -> Operands {
+  for position, slot in slots {
+    if @body.unbuilt.has(slot) {
+      @emit(:constant(slot, 0))
+      @body.patches.push(:patch(object, first_offset + u32(position), slot))
+    }
+  }
+
+  @code.add_operands(slots)
 }
 
 // Emits an instruction that writes a value to a slot, and sends that value to the destination.
@@ -107,6 +180,12 @@ fn Compiler.target(edit self, destination: Destination) -> Slot {
     :slot(slot) => slot
     :caller => @new_slot()
   }
+}
+
+fn Compiler.bind(edit self, variable: Variable) -> Slot {
+  slot = @new_slot()
+  @body.slots[variable] = slot
+  slot
 }
 
 fn Compiler.new_slot(edit self) -> Slot {

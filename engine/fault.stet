@@ -1,11 +1,17 @@
 // The ways in which evaluating a value can go wrong.
 
-pub type Fault = loop | not_a_number | overflow | division_by_zero
+pub type Fault =
+  | loop
+  | error(message: Text)  // The program evaluated an `error`.
+  | not_a_number
+  | overflow
+  | division_by_zero
 
 pub Fault is Shown {
   fn text(self) -> Text {
     match self {
       :loop => "a value depends on itself"
+      :error(message) => "the program failed: {message}"
       :not_a_number => "an operator was given something that isn't a number"
       :overflow => "a result doesn't fit in 63 bits"
       :division_by_zero => "division by zero"

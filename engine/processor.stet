@@ -8,7 +8,7 @@
 //
 // An instruction that stops for want of memory has changed nothing, so it can simply run again.
 
-import ./bytecode { Bytecode, Instruction, Routine, Slot, halt_label }
+import ./bytecode { Bytecode, Operands, Routine, Slot, halt_label }
 import ./fault { Fault }
 import ./word { Address, Word }
 
@@ -18,13 +18,15 @@ pub type Processor {
   stack: List<Word>,
   heap: List<Word>,
   global_count: Size,
-  next: Int = 0,             // The instruction to run.
-  frame: Int = 0,            // Where slot 0 is on the stack.
-  faults: List<Fault> = [],  // What the failed thunks failed with.
+  next: Int = 0,               // The instruction to run.
+  frame: Int = 0,              // Where slot 0 is on the stack.
+  free: Int,                   // Where the next object goes in the heap.
+  pub traced: List<u32> = [],  // The labels of the traces that have run, in order.
+  faults: List<Fault> = [],    // What the failed thunks failed with.
 }
 
 // Why the inner loop stopped.
-type Stop = finished | needs_stack | fault(Fault)
+type Stop = finished | needs_stack | needs_heap(words: Int) | traced(label: u32) | fault(Fault)
 
 data Header { resume: Int, caller: Int, thunk: Address, target: Int }
 
@@ -35,7 +37,7 @@ pub fn Processor.new(global_count: Size) -> Processor {
     heap.push(word.pack(word.pending_tag, position, 0))
   }
 
-  Processor { stack, heap, global_count }
+  Processor { free: heap.size, stack, heap, global_count }
 }
 
 pub fn Processor.global(self, position: Size) -> Word { @stack[position] }
@@ -53,6 +55,8 @@ pub fn Processor.run(edit self, code: Bytecode, entry: Int, slots: [Word]) -> Wo
     match @run_until_stopped(code) {
       :finished => return @stack[result_cell]
       :needs_stack => @stack.grow_to(2 * @stack.size, 0)
+      :needs_heap(words) => @heap.grow_to(2 * @free + words, 0)
+      :traced(label) => @traced.push(label)
       :fault(fault) => {
         @abandon(fault)
         fail fault
@@ -90,7 +94,18 @@ inline fn Processor.step(edit self, code: Bytecode) fails Stop {
   match code.instructions[@next].op {
     :constant(target, value) => @put(target, value)
     :global(target, position) => @put(target, @stack[position])
+    :move(target, source) => @put(target, @slot(source))
     :force(slot) => if word.is_thunk(@slot(slot)) { @force(code, slot) } else { @next += 1 }
+    :build_thunk(target, routine, captures) => {
+      thunk = @allocate(1 + Int(captures.count))
+      @heap[thunk] = word.pack(word.pending_tag, routine, 0)
+      @store(code, captures, thunk + 1)
+      @put(target, word.pack(word.thunk_tag, 0, thunk))
+    }
+    :patch(object, offset, source) => {
+      @heap[word.address_of(@slot(object)) + offset] = @slot(source)
+      @next += 1
+    }
     :add(target, left, right) => @calculate(code, target, left, right, word.sum)
     :subtract(target, left, right) => @calculate(code, target, left, right, word.difference)
     :multiply(target, left, right) => @calculate(code, target, left, right, word.product)
@@ -101,6 +116,11 @@ inline fn Processor.step(edit self, code: Bytecode) fails Stop {
       @calculate(code, target, left, right, (a, b) => word.remainder(a, divisor(b)))
     }
     :give(slot) => @give(code, slot)
+    :raise(message) => fail Stop.fault(:error(code.texts[message]))
+    :trace(label) => {
+      @next += 1
+      fail Stop.traced(label)
+    }
     :halt => fail Stop.finished
   }
 }
@@ -111,6 +131,22 @@ inline fn Processor.slot(self, slot: Slot) -> Word { @stack[@frame + slot] }
 inline fn Processor.put(edit self, target: Slot, value: Word) {
   @stack[@frame + target] = value
   @next += 1
+}
+
+inline fn Processor.allocate(edit self, words: Int) -> Address {
+  if @free + words > @heap.size { fail Stop.needs_heap(words) }
+  @free += words
+  @free - words
+}
+
+// Copies slots into the heap.
+inline fn Processor.store(edit self, code: Bytecode, operands: Operands, address: Int) {
+  for position, slot in code.slots(operands) { @heap[address + position] = @slot(slot) }
+}
+
+// Copies words from the heap to a position on the stack.
+inline fn Processor.load(edit self, address: Int, count: Int, start: Int) {
+  for offset in 0..count { @stack[start + offset] = @heap[address + offset] }
 }
 
 inline fn Processor.header(self) -> Header {
@@ -175,7 +211,7 @@ inline fn Processor.force(edit self, code: Bytecode, slot: Slot) {
   if word.tag_of(state) != word.pending_tag { return @follow(slot, state) }
   @push_frame(code, resume: @next, target: slot, thunk)
   @heap[thunk] = word.pack(word.running_tag, 0, 0)
-  @enter_thunk(code.routines[word.detail_of(state)])
+  @enter_thunk(thunk, code.routines[word.detail_of(state)])
 }
 
 // Handles a thunk whose evaluation has already been started.
@@ -186,7 +222,11 @@ inline fn Processor.follow(edit self, slot: Slot, state: Word) {
   @stack[@frame + slot] = state
 }
 
-inline fn Processor.enter_thunk(edit self, routine: Routine) { @next = routine.entry }
+// The captures are copied to the frame, so a running thunk keeps nothing alive by itself.
+inline fn Processor.enter_thunk(edit self, thunk: Address, routine: Routine) {
+  @load(thunk + 1, routine.capture_count, @frame)
+  @next = routine.entry
+}
 
 inline fn Processor.give(edit self, code: Bytecode, slot: Slot) {
   value = @slot(slot)
@@ -213,5 +253,5 @@ inline fn Processor.give_thunk(edit self, code: Bytecode, slot: Slot) {
     @heap[thunk] = word.pack(word.thunk_tag, 0, header.thunk)
   }
 
-  @enter_thunk(code.routines[word.detail_of(state)])
+  @enter_thunk(thunk, code.routines[word.detail_of(state)])
 }

@@ -1,4 +1,4 @@
-import ../syntax { name, number }
+import ../syntax { bind, let, name, number, strict_let }
 
 fn resolve_value(take value: Expr) -> Term {
   var program = Program.new()
@@ -33,4 +33,13 @@ test "an expression that's too deep for the host's stack is refused" {
   for _ in 1..max_nesting { total = total.plus(number(1)) }
   expect resolve_value(total) succeeds
   expect resolve_value(total.plus(number(1))) fails :nested_too_deeply
+}
+
+test "a variable can't be used outside its scope, or be bound twice at once" {
+  expect resolve_value(let([bind("x", number(1))], name("x")).plus(name("x"))) fails :unknown_name(
+    "x"
+  )
+  expect resolve_value(strict_let("x", name("x"), number(1))) fails :unknown_name("x")
+  twice = let([bind("x", number(1)), bind("x", number(2))], name("x"))
+  expect resolve_value(twice) fails :duplicate_name("x")
 }
