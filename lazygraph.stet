@@ -14,25 +14,36 @@ import ./syntax { Program }
 pub type ProgramError = resolve.ProgramError
 pub type Fault = fault.Fault
 
-// Something that a machine can evaluate.
-pub type Value = number(Int) | global(Text)
+// Something that a machine can evaluate: a number, a top-level definition, or a part of its graph.
+pub type Value = number(Int) | global(Text) | held(Handle)
 
-// What a value turned out to be.
-pub type Form = number(Int)
+// Keeps a part of the graph alive until it's released. Use it only with the machine that made it.
+pub type Handle { id: Int }
+
+Handle is Equal
+
+// What a value turned out to be. The fields may not have been evaluated yet.
+pub type Form = number(Int) | data(constructor: Text, fields: List<Value>)
 
 // The host passed a Value that doesn't stand for anything.
-pub type ValueError = unknown_global(Text) | number_out_of_range(Int)
+pub type ValueError = unknown_global(Text) | number_out_of_range(Int) | released
 
 pub ValueError is Shown {
   fn text(self) -> Text {
     match self {
       :unknown_global(name) => "the program doesn't define {name}"
       :number_out_of_range(number) => "{number} doesn't fit in 63 bits"
+      :released => "the value has been released"
     }
   }
 }
 
-pub type Machine { code: Bytecode, positions: Map<Text, Size>, processor: Processor }
+pub type Machine {
+  code: Bytecode,
+  positions: Map<Text, Size>,
+  processor: Processor,
+  handle_count: Int = 0,
+}
 
 // Checks and compiles a program. None of it is evaluated yet.
 pub fn Machine.new(program: Program) -> Machine fails ProgramError {
@@ -44,9 +55,20 @@ pub fn Machine.new(program: Program) -> Machine fails ProgramError {
   }
 }
 
-// Evaluates a value just far enough to tell what it is.
+// Evaluates a value just far enough to tell what it is. Release the fields when you're done with
+// them.
 pub fn Machine.evaluate(edit self, value: Value) -> Form fails ValueError | Fault {
-  :number(word.to_number(@force(@word_for(value))))
+  result = @force(@word_for(value))
+  if word.is_number(result) { return :number(word.to_number(result)) }
+  words = @processor.fields(@code, result).list()
+  fields = words.map(field => @hold(field))
+  :data(@code.constructors[word.detail_of(result)].name, fields)
+}
+
+// Lets the machine reclaim a value that it returned. It's harmless to release a number or a global,
+// or to release a value twice.
+pub fn Machine.release(edit self, value: Value) {
+  if value is :held(handle) { @processor.held.swap_remove(handle.id) }
 }
 
 // Returns the labels of the `traced` expressions that have been evaluated since the last call.
@@ -58,9 +80,17 @@ fn Machine.force(edit self, value: Word) -> Word {
   @processor.run(@code, bytecode.evaluate_label, [value])
 }
 
+fn Machine.hold(edit self, value: Word) -> Value {
+  if word.is_number(value) { return :number(word.to_number(value)) }
+  @handle_count += 1
+  @processor.held[@handle_count] = value
+  :held(Handle { id: @handle_count })
+}
+
 fn Machine.word_for(self, value: Value) -> Word fails ValueError {
   match value {
     :number(number) => word.from_number(Number.of(number) else fail :number_out_of_range(number))
     :global(name) => @processor.global(@positions.get(name) else fail :unknown_global(name))
+    :held(handle) => @processor.held.get(handle.id) else fail :released
   }
 }

@@ -9,6 +9,9 @@ pub type Expr =
   | arithmetic(Operator, left: Expr, right: Expr)
   | let(List<Binding>, body: Expr)
   | strict_let(name: Text, value: Expr, body: Expr)
+  | construct(constructor: Text, fields: List<Expr>)
+  | list(List<Expr>)
+  | case(subject: Expr, List<Arm>, otherwise: Expr?)
   | error(message: Text)
   | traced(label: Text, Expr)
 
@@ -16,9 +19,27 @@ pub type Operator = plus | minus | times | divided_by | remainder
 
 pub data Binding { name: Text, value: Expr }
 
-pub type Program { pub readonly definitions: List<Binding> }
+pub data Arm { constructor: Text, fields: List<Text>, body: Expr }
 
-pub fn Program.new() -> Program { Program { definitions: [] } }
+pub data Constructor { name: Text, field_count: Size }
+
+pub type Program {
+  pub readonly constructors: List<Constructor>,
+  pub readonly definitions: List<Binding>,
+}
+
+// Every program starts with the constructors False, True, Nil and Cons(head, tail).
+pub fn Program.new() -> Program {
+  var program = Program { constructors: [], definitions: [] }
+  for constant in ["False", "True", "Nil"] { program.constructor(constant, 0) }
+  program.constructor("Cons", 2)
+  program
+}
+
+// Declares a kind of data. Constructors have their own names, which variables don't hide.
+pub fn Program.constructor(edit self, name: Str, field_count: Size) {
+  @constructors.push(Constructor { name, field_count })
+}
 
 // Defines a top-level value. A machine evaluates it when it's first needed, and then keeps it.
 pub fn Program.value(edit self, name: Str, take value: Expr) {
@@ -53,6 +74,26 @@ pub fn bind(name: Str, take value: Expr) -> Binding { Binding { name, value } }
 // it for a running total, which would otherwise grow into a long chain of thunks.
 pub fn strict_let(name: Str, take value: Expr, take body: Expr) -> Expr {
   :strict_let(name, value, body)
+}
+
+// Builds data without evaluating its fields.
+pub fn construct(constructor: Str, take fields: List<Expr> = []) -> Expr {
+  :construct(constructor, fields)
+}
+
+pub fn cons(take head: Expr, take tail: Expr) -> Expr { construct("Cons", [head, tail]) }
+
+// A chain of Cons that ends in Nil. However long it is, it's only one level of nesting.
+pub fn list(take items: List<Expr>) -> Expr { :list(items) }
+
+// Evaluates the subject, and goes on with the arm for its constructor. Any other value goes to
+// `otherwise`, or is a fault if there's none.
+pub fn case(take subject: Expr, take arms: List<Arm>, take otherwise: Expr? = none) -> Expr {
+  :case(subject, arms, otherwise)
+}
+
+pub fn arm(constructor: Str, fields: [Str], take body: Expr) -> Arm {
+  Arm { constructor, fields: fields.map(field => Text(field)), body }
 }
 
 // Fails with this message, if it's ever evaluated.

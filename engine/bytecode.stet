@@ -4,6 +4,7 @@
 // slot may hold a thunk. An instruction that needs its value evaluates the thunk in a new frame,
 // and then runs again, so there's rarely any need for a separate `force`.
 
+import ../syntax { Constructor }
 import ./word { Word }
 
 pub type Slot = u32
@@ -14,12 +15,22 @@ pub type Label = u32
 // A run of slot numbers in the bytecode's `operands`.
 pub data Operands { start: u32, count: u32 }
 
+// How far forward to jump, from the instruction that jumps. No jump goes backward.
+pub type Distance = u32
+
+// An entry in a jump table. The fields are copied to the slots from the instruction's `top` on.
+pub data Choice { distance: Distance, field_count: u32 }
+
+// A run of the bytecode's `choices`, for the constructors from `lowest` on.
+pub data JumpTable { lowest: u32, start: u32, count: u32 }
+
 pub type Op =
   | constant(target: Slot, Word)
   | global(target: Slot, position: u32)
   | move(target: Slot, source: Slot)
   | force(Slot)
   | build_thunk(target: Slot, routine: u32, captures: Operands)
+  | build_data(target: Slot, constructor: u32, fields: Operands)
   // Fills in one word of a new object, which refers to something that was built after it.
   | patch(object: Slot, offset: u32, source: Slot)
   | add(target: Slot, left: Slot, right: Slot)
@@ -27,6 +38,10 @@ pub type Op =
   | multiply(target: Slot, left: Slot, right: Slot)
   | divide(target: Slot, left: Slot, right: Slot)
   | remainder(target: Slot, left: Slot, right: Slot)
+  | jump(Distance)
+  // Jumps by the subject's constructor. Any other value goes on to the next instruction.
+  | select(subject: Slot, JumpTable)
+  | no_match
   // Returns the slot's value. If it holds a thunk, that takes over this frame.
   | give(Slot)
   | raise(message: u32)
@@ -43,6 +58,8 @@ pub data Routine { entry: Label, capture_count: u32 }
 pub data Bytecode {
   instructions: List<Instruction>,
   operands: List<Slot>,
+  choices: List<Choice>,
+  constructors: List<Constructor>,
   routines: List<Routine>,  // The top-level definitions come first, in order.
   texts: List<Text>,        // The messages of errors, and the labels of traces.
   largest_frame: Size,
@@ -54,10 +71,12 @@ pub const halt_label: Label = 0
 // The routine that the host uses to evaluate whatever it has put in slot 0.
 pub const evaluate_label: Label = 1
 
-pub fn Bytecode.new() -> Bytecode {
+pub fn Bytecode.new(take constructors: List<Constructor>) -> Bytecode {
   Bytecode {
     instructions: [Instruction { op: :halt, top: 0 }, Instruction { op: :give(0), top: 1 }],
     operands: [],
+    choices: [],
+    constructors,
     routines: [],
     texts: [],
     largest_frame: 1,

@@ -2,8 +2,10 @@
 // gives them back once its value is in place.
 
 import ../syntax { Operator }
-import ./bytecode { Bytecode, Instruction, Op, Operands, Routine, Slot }
-import ./resolve { Resolved, Term, Variable }
+import ./bytecode {
+  Bytecode, Choice, Distance, Instruction, JumpTable, Op, Operands, Routine, Slot,
+}
+import ./resolve { Alternative, Resolved, Term, Variable }
 
 // The routine that's being compiled.
 type Body {
@@ -23,7 +25,7 @@ type Compiler { code: Bytecode, body: Body = Body {} }
 type Destination = slot(Slot) | caller
 
 pub fn compile(program: Resolved) -> Bytecode {
-  var compiler = Compiler { code: Bytecode.new() }
+  var compiler = Compiler { code: Bytecode.new(program.constructors) }
   compiler.code.routines.grow_to(program.definitions.size, Routine { entry: 0, capture_count: 0 })
   for position, term in program.definitions {
     compiler.code.routines[position] = compiler.routine([], term)
@@ -74,6 +76,13 @@ fn Compiler.evaluate(edit self, term: Term, destination: Destination) {
       @evaluate(value, :slot(@bind(variable)))
       @evaluate(body, destination)
     }
+    :construct(_, _) => {
+      target = @target(destination)
+      @delay_into(term, target)
+      if destination is :caller { @emit(:give(target)) }
+    }
+    :case(subject, alternatives, otherwise) => @case(subject, alternatives, otherwise, destination)
+    :no_match => @emit(:no_match)
     :error(message) => @emit(:raise(@code.add_text(message)))
     :traced(label, inner) => {
       @emit(:trace(@code.add_text(label)))
@@ -88,6 +97,61 @@ fn Compiler.evaluate_slot(edit self, slot: Slot, destination: Destination) {
   :slot(target) = destination else return @emit(:give(slot))
   @emit(:force(slot))
   @emit(:move(target, slot))
+}
+
+fn Compiler.case(
+  edit self,
+  subject: Term,
+  alternatives: [Alternative],
+  otherwise: Term,
+  destination: Destination,
+) {
+  slot = @operand(subject)
+  table = @add_jump_table(alternatives.map(alternative => alternative.constructor))
+  select = @body.instructions.size
+  @emit(:select(slot, table))
+  @evaluate(otherwise, destination)
+
+  top = @body.top
+  var exits = List<Size>()
+  for alternative in alternatives {
+    if @emit_exit(destination) is some(exit) { exits.push(exit) }
+    @code.choices[table.start + alternative.constructor - table.lowest] = Choice {
+      distance: @distance_from(select),
+      field_count: u32(alternative.fields.size),
+    }
+
+    for field in alternative.fields { _ = @bind(field) }
+    @evaluate(alternative.body, destination)
+    @body.top = top
+  }
+
+  for exit in exits { @land(exit) }
+}
+
+// Adds a table that covers these constructors. Each entry starts out going to the next instruction.
+fn Compiler.add_jump_table(edit self, constructors: [Size]) -> JumpTable {
+  lowest = constructors.min() else 0
+  count = if constructors.max() is some(highest) { highest - lowest + 1 } else { 0 }
+  start = @code.choices.size
+  @code.choices.grow_by(count, Choice { distance: 1, field_count: 0 })
+  JumpTable { lowest: u32(lowest), start: u32(start), count: u32(count) }
+}
+
+// Ends one branch of a choice with a jump, for `land` to aim. A branch that returns needs none.
+fn Compiler.emit_exit(edit self, destination: Destination) -> Size? {
+  if destination is :caller { return none }
+  @emit(:jump(0))
+  @body.instructions.size - 1
+}
+
+// Aims a jump at the next instruction to be emitted.
+fn Compiler.land(edit self, exit: Size) {
+  @body.instructions[exit].op = :jump(@distance_from(exit))
+}
+
+fn Compiler.distance_from(self, position: Size) -> Distance {
+  Distance(@body.instructions.size - position)
 }
 
 fn arithmetic_op(operator: Operator, target: Slot, left: Slot, right: Slot) -> Op {
@@ -135,6 +199,10 @@ fn Compiler.delay_into(edit self, term: Term, target: Slot) {
     :global(position) => @emit(:global(target, u32(position)))
     :local(variable) if not @body.unbuilt.has(@body.slots[variable]) => {
       @emit(:move(target, @body.slots[variable]))
+    }
+    :construct(constructor, fields) => {
+      slots = fields.map(field => @delay(field))
+      @emit(:build_data(target, u32(constructor), @contents(target, slots)))
     }
     else => {
       (routine, captures) = @inner_routine(term)

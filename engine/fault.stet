@@ -3,6 +3,7 @@
 pub type Fault =
   | loop
   | error(message: Text)  // The program evaluated an `error`.
+  | no_match              // No arm of a `case` was for the value.
   | not_a_number
   | overflow
   | division_by_zero
@@ -12,6 +13,7 @@ pub Fault is Shown {
     match self {
       :loop => "a value depends on itself"
       :error(message) => "the program failed: {message}"
+      :no_match => "no case matches the value"
       :not_a_number => "an operator was given something that isn't a number"
       :overflow => "a result doesn't fit in 63 bits"
       :division_by_zero => "division by zero"

@@ -8,7 +8,7 @@
 //
 // An instruction that stops for want of memory has changed nothing, so it can simply run again.
 
-import ./bytecode { Bytecode, Operands, Routine, Slot, halt_label }
+import ./bytecode { Bytecode, JumpTable, Operands, Routine, Slot, halt_label }
 import ./fault { Fault }
 import ./word { Address, Word }
 
@@ -18,11 +18,12 @@ pub type Processor {
   stack: List<Word>,
   heap: List<Word>,
   global_count: Size,
-  next: Int = 0,               // The instruction to run.
-  frame: Int = 0,              // Where slot 0 is on the stack.
-  free: Int,                   // Where the next object goes in the heap.
-  pub traced: List<u32> = [],  // The labels of the traces that have run, in order.
-  faults: List<Fault> = [],    // What the failed thunks failed with.
+  next: Int = 0,                     // The instruction to run.
+  frame: Int = 0,                    // Where slot 0 is on the stack.
+  pub held: Map<Int, Word> = Map(),  // The values that the host has handles to.
+  free: Int,                         // Where the next object goes in the heap.
+  pub traced: List<u32> = [],        // The labels of the traces that have run, in order.
+  faults: List<Fault> = [],          // What the failed thunks failed with.
 }
 
 // Why the inner loop stopped.
@@ -41,6 +42,11 @@ pub fn Processor.new(global_count: Size) -> Processor {
 }
 
 pub fn Processor.global(self, position: Size) -> Word { @stack[position] }
+
+pub fn Processor.fields(self, code: Bytecode, data: Word) -> [Word] {
+  start = word.address_of(data)
+  @heap[start..start + code.constructors[word.detail_of(data)].field_count]
+}
 
 // Runs the routine at `entry`, with `slots` as the start of its frame, and returns its value.
 pub fn Processor.run(edit self, code: Bytecode, entry: Int, slots: [Word]) -> Word fails Fault {
@@ -102,6 +108,11 @@ inline fn Processor.step(edit self, code: Bytecode) fails Stop {
       @store(code, captures, thunk + 1)
       @put(target, word.pack(word.thunk_tag, 0, thunk))
     }
+    :build_data(target, constructor, fields) => {
+      data = @allocate(fields.count)
+      @store(code, fields, data)
+      @put(target, word.pack(word.data_tag, constructor, data))
+    }
     :patch(object, offset, source) => {
       @heap[word.address_of(@slot(object)) + offset] = @slot(source)
       @next += 1
@@ -115,6 +126,9 @@ inline fn Processor.step(edit self, code: Bytecode) fails Stop {
     :remainder(target, left, right) => {
       @calculate(code, target, left, right, (a, b) => word.remainder(a, divisor(b)))
     }
+    :jump(distance) => @next += distance
+    :select(subject, table) => @select(code, subject, table)
+    :no_match => fail Stop.fault(:no_match)
     :give(slot) => @give(code, slot)
     :raise(message) => fail Stop.fault(:error(code.texts[message]))
     :trace(label) => {
@@ -195,6 +209,20 @@ inline fn Processor.calculate(
 inline fn divisor(value: Word) -> Word fails Stop {
   if value == word.from_number(0) { fail Stop.fault(:division_by_zero) }
   value
+}
+
+inline fn Processor.select(edit self, code: Bytecode, subject: Slot, table: JumpTable) {
+  value = @slot(subject)
+  position = word.detail_of(value) - table.lowest
+  if word.tag_of(value) == word.data_tag and 0 <= position < table.count {
+    choice = code.choices[table.start + position]
+    @load(word.address_of(value), choice.field_count, @frame + code.instructions[@next].top)
+    @next += choice.distance
+  } else if word.is_thunk(value) {
+    @force(code, subject)
+  } else {
+    @next += 1
+  }
 }
 
 // One of two operands isn't a number. That's only a fault once both have been evaluated.

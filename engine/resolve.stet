@@ -1,7 +1,7 @@
 // Checks a program, and turns it into terms, in which every name has been looked up. Everything
 // that can be wrong with a program is found here, so the compiler never fails.
 
-import ../syntax { Binding, Expr, Operator, Program }
+import ../syntax { Arm, Binding, Constructor, Expr, Operator, Program }
 import ./word { Number, Word }
 
 // Compiling an expression recurses over it, and this many levels fit on the host's stack.
@@ -10,6 +10,8 @@ pub const max_nesting = 2000
 pub type ProgramError =
   | unknown_name(Text)
   | duplicate_name(Text)
+  | unknown_constructor(Text)
+  | wrong_field_count(constructor: Text, expected: Int, given: Int)
   | number_out_of_range(Int)
   | nested_too_deeply
 
@@ -18,6 +20,10 @@ pub ProgramError is Shown {
     match self {
       :unknown_name(name) => "nothing is named {name}"
       :duplicate_name(name) => "{name} is given twice"
+      :unknown_constructor(name) => "no constructor is named {name}"
+      :wrong_field_count(name, expected, given) => {
+        "{name} has {expected.with_noun("field")}, and not {given}"
+      }
       :number_out_of_range(number) => "{number} doesn't fit in 63 bits"
       :nested_too_deeply => "an expression is nested more than {max_nesting} levels deep"
     }
@@ -34,10 +40,16 @@ pub type Term =
   | arithmetic(Operator, left: Term, right: Term)
   | let(List<Variable>, values: List<Term>, body: Term)
   | strict_let(Variable, value: Term, body: Term)
+  | construct(constructor: Size, fields: List<Term>)
+  | case(subject: Term, List<Alternative>, otherwise: Term)
+  | no_match
   | error(message: Text)
   | traced(label: Text, Term)
 
+pub data Alternative { constructor: Size, fields: List<Variable>, body: Term }
+
 pub data Resolved {
+  constructors: List<Constructor>,
   definitions: List<Term>,
   positions: Map<Text, Size>,  // Where each name is in definitions.
 }
@@ -46,12 +58,19 @@ pub data Resolved {
 type Meaning = local(Variable) | value(Size)
 
 type Resolver {
+  constructors: Map<Text, Size> = Map(),  // Each one's field count. Its position is its number.
   meanings: Map<Text, List<Meaning>> = Map(),  // The last hides the others.
   variable_count: Int = 0,
 }
 
 pub fn resolve(program: Program) -> Resolved fails ProgramError {
   var resolver = Resolver {}, positions = Map<Text, Size>()
+  for constructor in program.constructors {
+    if resolver.constructors.put(constructor.name, constructor.field_count) is not none {
+      fail ProgramError.duplicate_name(constructor.name)
+    }
+  }
+
   for position, definition in program.definitions {
     resolver.declare(definition.name, :value(position))
     positions[definition.name] = position
@@ -63,7 +82,7 @@ pub fn resolve(program: Program) -> Resolved fails ProgramError {
     definitions.push(term)
   }
 
-  Resolved { definitions, positions }
+  Resolved { constructors: program.constructors, definitions, positions }
 }
 
 fn Resolver.declare(edit self, name: Str, meaning: Meaning) {
@@ -97,6 +116,17 @@ fn Resolver.meaning(self, name: Str) -> Meaning {
   @meanings.get(name)?.last() else fail ProgramError.unknown_name(name)
 }
 
+// Returns a constructor's number.
+fn Resolver.constructor(self, name: Str, field_count: Size) -> Size {
+  position = @constructors.position(name) else fail ProgramError.unknown_constructor(name)
+  expected = @constructors.value_at(position)
+  if field_count != expected {
+    fail ProgramError.wrong_field_count(name, expected, field_count)
+  }
+
+  position
+}
+
 fn Resolver.term(edit self, expr: Expr) -> Term {
   max_depth max_nesting
 
@@ -106,10 +136,15 @@ fn Resolver.term(edit self, expr: Expr) -> Term {
     :arithmetic(operator, left, right) => :arithmetic(operator, @term(left), @term(right))
     :let(bindings, body) => @let(bindings, body)
     :strict_let(name, value, body) => @strict_let(name, value, body)
+    :construct(name, fields) => @construct(name, @terms(fields))
+    :list(items) => @list(items)
+    :case(subject, arms, otherwise) => @case(subject, arms, otherwise)
     :error(message) => :error(message)
     :traced(label, inner) => :traced(label, @term(inner))
   }
 }
+
+fn Resolver.terms(edit self, exprs: [Expr]) -> List<Term> { exprs.map(expr => @term(expr)) }
 
 fn Resolver.let(edit self, bindings: [Binding], body: Expr) -> Term {
   names = bindings.map(binding => binding.name)
@@ -127,6 +162,41 @@ fn Resolver.strict_let(edit self, name: Text, value: Expr, body: Expr) -> Term {
   term
 }
 
+fn Resolver.construct(self, name: Str, take fields: List<Term>) -> Term {
+  constructor = @constructor(name, fields.size)
+  if fields.is_empty() { return :constant(word.pack(word.data_tag, constructor, 0)) }
+  :construct(constructor, fields)
+}
+
+// Names each cell in one flat `let`, starting from the end, so that a long list isn't deep.
+fn Resolver.list(edit self, items: [Expr]) -> Term {
+  var variables = List<Variable>(), cells = List<Term>(), rest = @construct("Nil", [])
+  if items.is_empty() { return rest }
+  for item in reverse items {
+    variable = @new_variable()
+    variables.push(variable)
+    head = @term(item)
+    cells.push(@construct("Cons", [head, rest]))
+    rest = :local(variable)
+  }
+
+  :let(variables, cells, rest)
+}
+
+fn Resolver.case(edit self, subject: Expr, arms: [Arm], otherwise: Expr?) -> Term {
+  subject_term = @term(subject)
+  var alternatives = List<Alternative>(), seen = Set<Size>()
+  for arm in arms {
+    constructor = @constructor(arm.constructor, arm.fields.size)
+    if not seen.add(constructor) { fail ProgramError.duplicate_name(arm.constructor) }
+    fields = @open_scope(arm.fields)
+    alternatives.push(Alternative { constructor, fields, body: @term(arm.body) })
+    @close_scope(arm.fields)
+  }
+
+  :case(subject_term, alternatives, if otherwise is some(expr) { @term(expr) } else { :no_match })
+}
+
 fn Resolver.named(edit self, name: Str) -> Term {
   match @meaning(name) {
     :local(variable) => :local(variable)
@@ -141,12 +211,18 @@ fn number_word(value: Int) -> Word {
 // Adds each variable that the term mentions, including those that it binds itself.
 pub fn Term.add_variables(self, edit found: Set<Variable>) {
   match self {
-    :constant(_) | :global(_) | :error(_) => {}
+    :constant(_) | :global(_) | :no_match | :error(_) => {}
     :local(variable) => found.add(variable)
     :traced(_, inner) => inner.add_variables(edit found)
     :arithmetic(_, first, second) | :strict_let(_, first, second) => {
       first.add_variables(edit found)
       second.add_variables(edit found)
+    }
+    :construct(_, terms) => for term in terms { term.add_variables(edit found) }
+    :case(subject, alternatives, otherwise) => {
+      subject.add_variables(edit found)
+      for alternative in alternatives { alternative.body.add_variables(edit found) }
+      otherwise.add_variables(edit found)
     }
     :let(_, terms, last) => {
       for term in terms { term.add_variables(edit found) }

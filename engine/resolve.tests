@@ -1,4 +1,4 @@
-import ../syntax { bind, let, name, number, strict_let }
+import ../syntax { arm, bind, case, construct, let, name, number, strict_let }
 
 fn resolve_value(take value: Expr) -> Term {
   var program = Program.new()
@@ -42,4 +42,20 @@ test "a variable can't be used outside its scope, or be bound twice at once" {
   expect resolve_value(strict_let("x", name("x"), number(1))) fails :unknown_name("x")
   twice = let([bind("x", number(1)), bind("x", number(2))], name("x"))
   expect resolve_value(twice) fails :duplicate_name("x")
+}
+
+test "a constructor has to be declared once, and used with all of its fields" {
+  expect resolve_value(construct("Leaf")) fails :unknown_constructor("Leaf")
+  expect resolve_value(construct("Cons", [number(1)])) fails :wrong_field_count("Cons", 2, 1)
+  expect resolve_value(case(number(1), [arm("Nil", ["x"], number(1))])) fails :wrong_field_count(
+    "Nil",
+    0,
+    1,
+  )
+  empty = arm("Nil", [], number(1))
+  expect resolve_value(case(number(1), [empty, empty])) fails :duplicate_name("Nil")
+
+  var program = Program.new()
+  program.constructor("Cons", 2)
+  expect resolve(program) fails :duplicate_name("Cons")
 }
