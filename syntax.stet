@@ -7,6 +7,7 @@ pub type Expr =
   | number(Int)
   | name(Text)
   | arithmetic(Operator, left: Expr, right: Expr)
+  | comparison(Relation, left: Expr, right: Expr)
   | let(List<Binding>, body: Expr)
   | strict_let(name: Text, value: Expr, body: Expr)
   | construct(constructor: Text, fields: List<Expr>)
@@ -16,6 +17,8 @@ pub type Expr =
   | traced(label: Text, Expr)
 
 pub type Operator = plus | minus | times | divided_by | remainder
+
+pub type Relation = equals | differs_from | less_than | at_most | greater_than | at_least
 
 pub data Binding { name: Text, value: Expr }
 
@@ -65,6 +68,22 @@ pub fn Expr.divided_by(take self, take right: Expr) -> Expr {
 // Has the sign of the left side.
 pub fn Expr.remainder(take self, take right: Expr) -> Expr { :arithmetic(:remainder, self, right) }
 
+// A comparison takes two numbers, and gives True or False.
+pub fn Expr.equals(take self, take right: Expr) -> Expr { :comparison(:equals, self, right) }
+
+pub fn Expr.differs_from(take self, take right: Expr) -> Expr {
+  :comparison(:differs_from, self, right)
+}
+
+pub fn Expr.less_than(take self, take right: Expr) -> Expr { :comparison(:less_than, self, right) }
+pub fn Expr.at_most(take self, take right: Expr) -> Expr { :comparison(:at_most, self, right) }
+
+pub fn Expr.greater_than(take self, take right: Expr) -> Expr {
+  :comparison(:greater_than, self, right)
+}
+
+pub fn Expr.at_least(take self, take right: Expr) -> Expr { :comparison(:at_least, self, right) }
+
 // Names some values without evaluating them. They can all refer to themselves and to each other.
 pub fn let(take bindings: List<Binding>, take body: Expr) -> Expr { :let(bindings, body) }
 
@@ -94,6 +113,10 @@ pub fn case(take subject: Expr, take arms: List<Arm>, take otherwise: Expr? = no
 
 pub fn arm(constructor: Str, fields: [Str], take body: Expr) -> Arm {
   Arm { constructor, fields: fields.map(field => Text(field)), body }
+}
+
+pub fn if_else(take condition: Expr, take if_true: Expr, take if_false: Expr) -> Expr {
+  case(condition, [arm("True", [], if_true), arm("False", [], if_false)])
 }
 
 // Fails with this message, if it's ever evaluated.

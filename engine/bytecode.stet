@@ -4,7 +4,7 @@
 // slot may hold a thunk. An instruction that needs its value evaluates the thunk in a new frame,
 // and then runs again, so there's rarely any need for a separate `force`.
 
-import ../syntax { Constructor }
+import ../syntax { Constructor, Relation }
 import ./word { Word }
 
 pub type Slot = u32
@@ -24,6 +24,30 @@ pub data Choice { distance: Distance, field_count: u32 }
 // A run of the bytecode's `choices`, for the constructors from `lowest` on.
 pub data JumpTable { lowest: u32, start: u32, count: u32 }
 
+// The outcomes of comparing two numbers that satisfy a relation, so that one instruction serves for
+// all six. Bit 0 is for less, bit 1 for equal and bit 2 for greater.
+pub type Outcomes = u8
+
+pub table outcomes_for(relation: Relation) -> Outcomes {
+  :less_than    => 0b001
+  :equals       => 0b010
+  :greater_than => 0b100
+  :at_most      => 0b011
+  :differs_from => 0b101
+  :at_least     => 0b110
+}
+
+pub fn is_satisfied(outcomes: Outcomes, left: Word, right: Word) -> Bool {
+  claim if outcomes == outcomes_for(:less_than) { result == (left < right) }
+  claim if outcomes == outcomes_for(:equals) { result == (left == right) }
+  claim if outcomes == outcomes_for(:greater_than) { result == (left > right) }
+  claim if outcomes == outcomes_for(:at_most) { result == (left <= right) }
+  claim if outcomes == outcomes_for(:differs_from) { result == (left != right) }
+  claim if outcomes == outcomes_for(:at_least) { result == (left >= right) }
+
+  ((outcomes >> (Int(left >= right) + Int(left > right))) & 1) == 1
+}
+
 pub type Op =
   | constant(target: Slot, Word)
   | global(target: Slot, position: u32)
@@ -39,6 +63,7 @@ pub type Op =
   | divide(target: Slot, left: Slot, right: Slot)
   | remainder(target: Slot, left: Slot, right: Slot)
   | jump(Distance)
+  | jump_unless(Outcomes, left: Slot, right: Slot, Distance)
   // Jumps by the subject's constructor. Any other value goes on to the next instruction.
   | select(subject: Slot, JumpTable)
   | no_match

@@ -68,6 +68,17 @@ fn Compiler.evaluate(edit self, term: Term, destination: Destination) {
       (first, second) = @operand_pair(left, right)
       @produce(destination, target => arithmetic_op(operator, target, first, second))
     }
+    :branch(relation, left, right, if_true, if_false) => {
+      (first, second) = @operand_pair(left, right)
+      branch = @body.instructions.size
+      @emit(:jump_unless(bytecode.outcomes_for(relation), first, second, 0))
+      @body.top = top
+      @evaluate(if_true, destination)
+      exit = @emit_exit(destination)
+      @land(branch)
+      @evaluate(if_false, destination)
+      if exit is some(jump) { @land(jump) }
+    }
     :let(variables, values, body) => {
       @delay_together(variables, values)
       @evaluate(body, destination)
@@ -146,8 +157,12 @@ fn Compiler.emit_exit(edit self, destination: Destination) -> Size? {
 }
 
 // Aims a jump at the next instruction to be emitted.
-fn Compiler.land(edit self, exit: Size) {
-  @body.instructions[exit].op = :jump(@distance_from(exit))
+fn Compiler.land(edit self, jump: Size) {
+  distance = @distance_from(jump)
+  match edit @body.instructions[jump].op {
+    :jump(aim) | :jump_unless(_, _, _, aim) => aim = distance
+    else => panic("only a jump can land")
+  }
 }
 
 fn Compiler.distance_from(self, position: Size) -> Distance {

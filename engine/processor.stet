@@ -127,6 +127,11 @@ inline fn Processor.step(edit self, code: Bytecode) fails Stop {
       @calculate(code, target, left, right, (a, b) => word.remainder(a, divisor(b)))
     }
     :jump(distance) => @next += distance
+    :jump_unless(outcomes, left, right, distance) => {
+      (a, b) = (@slot(left), @slot(right))
+      if not word.is_number(a | b) { return @force_numbers(code, left, right) }
+      @next += if bytecode.is_satisfied(outcomes, a, b) { 1 } else { distance }
+    }
     :select(subject, table) => @select(code, subject, table)
     :no_match => fail Stop.fault(:no_match)
     :give(slot) => @give(code, slot)

@@ -1,7 +1,7 @@
 // Checks a program, and turns it into terms, in which every name has been looked up. Everything
 // that can be wrong with a program is found here, so the compiler never fails.
 
-import ../syntax { Arm, Binding, Constructor, Expr, Operator, Program }
+import ../syntax { Arm, Binding, Constructor, Expr, Operator, Program, Relation }
 import ./word { Number, Word }
 
 // Compiling an expression recurses over it, and this many levels fit on the host's stack.
@@ -38,6 +38,7 @@ pub type Term =
   | local(Variable)
   | global(Size)
   | arithmetic(Operator, left: Term, right: Term)
+  | branch(Relation, left: Term, right: Term, if_true: Term, if_false: Term)
   | let(List<Variable>, values: List<Term>, body: Term)
   | strict_let(Variable, value: Term, body: Term)
   | construct(constructor: Size, fields: List<Term>)
@@ -134,6 +135,10 @@ fn Resolver.term(edit self, expr: Expr) -> Term {
     :number(value) => :constant(number_word(value))
     :name(name) => @named(name)
     :arithmetic(operator, left, right) => :arithmetic(operator, @term(left), @term(right))
+    :comparison(relation, left, right) => {
+      (if_true, if_false) = (@construct("True", []), @construct("False", []))
+      :branch(relation, @term(left), @term(right), if_true, if_false)
+    }
     :let(bindings, body) => @let(bindings, body)
     :strict_let(name, value, body) => @strict_let(name, value, body)
     :construct(name, fields) => @construct(name, @terms(fields))
@@ -184,6 +189,15 @@ fn Resolver.list(edit self, items: [Expr]) -> Term {
 }
 
 fn Resolver.case(edit self, subject: Expr, arms: [Arm], otherwise: Expr?) -> Term {
+  // An `if_else` on a comparison jumps straight to a branch, without making a True or a False.
+  if subject is :comparison(relation, left, right)
+      and otherwise is none
+      and arms is [yes, no]
+      and is_arm_for(yes, "True")
+      and is_arm_for(no, "False") {
+    return :branch(relation, @term(left), @term(right), @term(yes.body), @term(no.body))
+  }
+
   subject_term = @term(subject)
   var alternatives = List<Alternative>(), seen = Set<Size>()
   for arm in arms {
@@ -195,6 +209,10 @@ fn Resolver.case(edit self, subject: Expr, arms: [Arm], otherwise: Expr?) -> Ter
   }
 
   :case(subject_term, alternatives, if otherwise is some(expr) { @term(expr) } else { :no_match })
+}
+
+fn is_arm_for(arm: Arm, constant: Str) -> Bool {
+  arm.constructor == constant and arm.fields.is_empty()
 }
 
 fn Resolver.named(edit self, name: Str) -> Term {
@@ -217,6 +235,12 @@ pub fn Term.add_variables(self, edit found: Set<Variable>) {
     :arithmetic(_, first, second) | :strict_let(_, first, second) => {
       first.add_variables(edit found)
       second.add_variables(edit found)
+    }
+    :branch(_, left, right, if_true, if_false) => {
+      left.add_variables(edit found)
+      right.add_variables(edit found)
+      if_true.add_variables(edit found)
+      if_false.add_variables(edit found)
     }
     :construct(_, terms) => for term in terms { term.add_variables(edit found) }
     :case(subject, alternatives, otherwise) => {

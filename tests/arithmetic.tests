@@ -1,5 +1,5 @@
 import lazygraph { Fault, Machine, ValueError }
-import lazygraph/syntax { Program, name, number }
+import lazygraph/syntax { Expr, Program, bind, error, if_else, let, list, name, number }
 import ./helpers { evaluate }
 
 test "each operator gives the exact answer" (a: i16, b: i16) {
@@ -10,6 +10,31 @@ test "each operator gives the exact answer" (a: i16, b: i16) {
     expect evaluate(number(a).divided_by(number(b))) == :number(Int(a) / b)
     expect evaluate(number(a).remainder(number(b))) == :number(Int(a) % b)
   }
+}
+
+fn holds(take condition: Expr) -> Bool {
+  // A comparison is compiled one way when it's a value, and another when it's a condition.
+  answer = evaluate(if_else(condition, number(1), number(0)).plus(number(10))) == :number(11)
+  expect evaluate(condition) == :data(if answer { "True" } else { "False" }, [])
+  answer
+}
+
+test "each comparison agrees with the host's" {
+  a = each(-(1 << 62), -1, 0, 1, (1 << 62) - 1)
+  b = each(-(1 << 62), -1, 0, 1, (1 << 62) - 1)
+  expect holds(number(a).equals(number(b))) == (a == b)
+  expect holds(number(a).differs_from(number(b))) == (a != b)
+  expect holds(number(a).less_than(number(b))) == (a < b)
+  expect holds(number(a).at_most(number(b))) == (a <= b)
+  expect holds(number(a).greater_than(number(b))) == (a > b)
+  expect holds(number(a).at_least(number(b))) == (a >= b)
+}
+
+test "a condition picks one branch, and has to be True or False" {
+  flag = [bind("flag", number(1).less_than(number(2)))]
+  expect evaluate(let(flag, if_else(name("flag"), number(1), error("no")))) == :number(1)
+  expect evaluate(if_else(number(1), number(1), number(2))) fails Fault.no_match
+  expect evaluate(list([]).equals(list([]))) fails Fault.not_a_number
 }
 
 test "overflow and division by zero are faults" {
