@@ -3,7 +3,7 @@
 
 pub module
 
-import ./engine/bytecode { Bytecode }
+import ./engine/bytecode { Bytecode, Label }
 import ./engine/compile
 import ./engine/fault
 import ./engine/processor { Processor }
@@ -23,7 +23,7 @@ pub type Handle { id: Int }
 Handle is Equal
 
 // What a value turned out to be. The fields may not have been evaluated yet.
-pub type Form = number(Int) | data(constructor: Text, fields: List<Value>)
+pub type Form = number(Int) | data(constructor: Text, fields: List<Value>) | function
 
 // The host passed a Value that doesn't stand for anything.
 pub type ValueError = unknown_global(Text) | number_out_of_range(Int) | released
@@ -43,14 +43,17 @@ pub type Machine {
   positions: Map<Text, Size>,
   processor: Processor,
   handle_count: Int = 0,
+  // The routine for a host's call with each number of arguments.
+  callers: Map<Size, Label> = Map(),
 }
 
 // Checks and compiles a program. None of it is evaluated yet.
 pub fn Machine.new(program: Program) -> Machine fails ProgramError {
   resolved = resolve.resolve(program)
+  code = compile.compile(resolved)
   Machine {
-    code: compile.compile(resolved),
-    processor: Processor.new(resolved.definitions.size),
+    processor: Processor.new(code, resolved.definitions.size),
+    code,
     positions: resolved.positions,
   }
 }
@@ -60,9 +63,23 @@ pub fn Machine.new(program: Program) -> Machine fails ProgramError {
 pub fn Machine.evaluate(edit self, value: Value) -> Form fails ValueError | Fault {
   result = @force(@word_for(value))
   if word.is_number(result) { return :number(word.to_number(result)) }
+  if word.tag_of(result) != word.data_tag { return :function }
   words = @processor.fields(@code, result).list()
   fields = words.map(field => @hold(field))
   :data(@code.constructors[word.detail_of(result)].name, fields)
+}
+
+// Calls a function with any number of arguments, and evaluates the result just far enough to tell
+// what it is. Release the result when you're done with it.
+pub fn Machine.apply(edit self, function: Value, arguments: [Value]) -> Value
+    fails ValueError | Fault {
+  var slots: List<Word> = [@word_for(function)]
+  for argument in arguments { slots.push(@word_for(argument)) }
+  if not @callers.has(arguments.size) {
+    @callers[arguments.size] = @code.add_caller(arguments.size)
+  }
+
+  @hold(@processor.run(@code, @callers[arguments.size], slots))
 }
 
 // Lets the machine reclaim a value that it returned. It's harmless to release a number or a global,

@@ -10,6 +10,8 @@ pub type Expr =
   | comparison(Relation, left: Expr, right: Expr)
   | let(List<Binding>, body: Expr)
   | strict_let(name: Text, value: Expr, body: Expr)
+  | lambda(parameters: List<Text>, body: Expr)
+  | apply(function: Expr, arguments: List<Expr>)
   | construct(constructor: Text, fields: List<Expr>)
   | list(List<Expr>)
   | case(subject: Expr, List<Arm>, otherwise: Expr?)
@@ -47,6 +49,10 @@ pub fn Program.constructor(edit self, name: Str, field_count: Size) {
 // Defines a top-level value. A machine evaluates it when it's first needed, and then keeps it.
 pub fn Program.value(edit self, name: Str, take value: Expr) {
   @definitions.push(Binding { name, value })
+}
+
+pub fn Program.function(edit self, name: Str, parameters: [Str], take body: Expr) {
+  @value(name, lambda(parameters, body))
 }
 
 // Numbers have 63 bits, and go from -2^62 to 2^62 - 1.
@@ -94,6 +100,20 @@ pub fn bind(name: Str, take value: Expr) -> Binding { Binding { name, value } }
 pub fn strict_let(name: Str, take value: Expr, take body: Expr) -> Expr {
   :strict_let(name, value, body)
 }
+
+// A function, which can use the variables around it. With no parameters, it's just its body.
+pub fn lambda(parameters: [Str], take body: Expr) -> Expr {
+  :lambda(parameters.map(parameter => Text(parameter)), body)
+}
+
+// Calls a function without evaluating its arguments. If there are too few, the result is a function
+// that waits for the rest. If there are too many, the function's result is given the extra ones.
+pub fn apply(take function: Expr, take arguments: List<Expr>) -> Expr {
+  :apply(function, arguments)
+}
+
+// Short for applying a name.
+pub fn call(function: Str, take arguments: List<Expr>) -> Expr { apply(name(function), arguments) }
 
 // Builds data without evaluating its fields.
 pub fn construct(constructor: Str, take fields: List<Expr> = []) -> Expr {

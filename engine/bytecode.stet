@@ -54,6 +54,7 @@ pub type Op =
   | move(target: Slot, source: Slot)
   | force(Slot)
   | build_thunk(target: Slot, routine: u32, captures: Operands)
+  | build_function(target: Slot, routine: u32, captures: Operands)
   | build_data(target: Slot, constructor: u32, fields: Operands)
   // Fills in one word of a new object, which refers to something that was built after it.
   | patch(object: Slot, offset: u32, source: Slot)
@@ -67,6 +68,8 @@ pub type Op =
   // Jumps by the subject's constructor. Any other value goes on to the next instruction.
   | select(subject: Slot, JumpTable)
   | no_match
+  // Gives arguments to whatever function is in a slot. See `application`.
+  | apply(target: Slot, function: Slot, arguments: Operands, is_tail: Bool)
   // Returns the slot's value. If it holds a thunk, that takes over this frame.
   | give(Slot)
   | raise(message: u32)
@@ -78,7 +81,8 @@ pub data Instruction {
   top: Slot,  // The first slot that isn't in use, which is where a new frame can go.
 }
 
-pub data Routine { entry: Label, capture_count: u32 }
+// A routine's frame starts with its arguments, and then its captures. A thunk's arity is 0.
+pub data Routine { entry: Label, arity: u32, capture_count: u32 }
 
 pub data Bytecode {
   instructions: List<Instruction>,
@@ -114,6 +118,24 @@ pub fn Bytecode.append(edit self, body: [Instruction]) -> Label {
   @instructions.extend(body)
   for instruction in body { @largest_frame = max(@largest_frame, instruction.top) }
   entry
+}
+
+// Returns the instructions for a call whose function may take any number of arguments. There's one
+// for each argument, which applies the result so far to the arguments from there on. So a function
+// that takes n of them just returns n instructions further on, and extra ones need no other record.
+pub fn application(target: Slot, function: Slot, arguments: Operands, is_tail: Bool) -> List<Op> {
+  List.filled_by(arguments.count, used => {
+    rest = Operands { start: arguments.start + u32(used), count: arguments.count - u32(used) }
+    Op.apply(target, if used == 0 { function } else { target }, rest, is_tail)
+  })
+}
+
+// Adds a routine that applies the function in slot 0 to the slots after it, for the host's calls.
+pub fn Bytecode.add_caller(edit self, argument_count: Size) -> Label {
+  arguments = @add_operands(List.filled_by(argument_count, position => Slot(position + 1)))
+  var ops = application(target: 0, function: 0, arguments, is_tail: true)
+  ops.push(:give(0))
+  @append(ops.map(op => Instruction { op, top: Slot(argument_count + 1) }))
 }
 
 pub fn Bytecode.add_operands(edit self, slots: [Slot]) -> Operands {

@@ -6,6 +6,7 @@ import ./bytecode {
   Bytecode, Choice, Distance, Instruction, JumpTable, Op, Operands, Routine, Slot,
 }
 import ./resolve { Alternative, Resolved, Term, Variable }
+import ./word
 
 // The routine that's being compiled.
 type Body {
@@ -26,29 +27,46 @@ type Destination = slot(Slot) | caller
 
 pub fn compile(program: Resolved) -> Bytecode {
   var compiler = Compiler { code: Bytecode.new(program.constructors) }
-  compiler.code.routines.grow_to(program.definitions.size, Routine { entry: 0, capture_count: 0 })
+  compiler.code.routines.grow_to(program.definitions.size, Routine {
+    entry: 0,
+    arity: 0,
+    capture_count: 0,
+  })
+
   for position, term in program.definitions {
-    compiler.code.routines[position] = compiler.routine([], term)
+    compiler.code.routines[position] = match term {
+      :lambda(parameters, body) => compiler.routine(parameters, [], body)
+      else => compiler.routine([], [], term)
+    }
   }
 
   compiler.code
 }
 
-fn Compiler.routine(edit self, captures: [Variable], term: Term) -> Routine {
+fn Compiler.routine(
+  edit self,
+  parameters: [Variable],
+  captures: [Variable],
+  term: Term,
+) -> Routine {
   outer = replace(edit @body, Body {})
-  for variable in captures { _ = @bind(variable) }
+  for variable in parameters + captures { _ = @bind(variable) }
   @evaluate(term, :caller)
   finished = replace(edit @body, outer)
-  Routine { entry: @code.append(finished.instructions), capture_count: u32(captures.size) }
+  Routine {
+    entry: @code.append(finished.instructions),
+    arity: u32(parameters.size),
+    capture_count: u32(captures.size),
+  }
 }
 
 // Compiles a routine that's inside the current one. Returns its number, and the slots that it
 // captures, which are just those that it uses.
-fn Compiler.inner_routine(edit self, term: Term) -> (u32, List<Slot>) {
+fn Compiler.inner_routine(edit self, parameters: [Variable], term: Term) -> (u32, List<Slot>) {
   var mentioned = Set<Variable>()
   term.add_variables(edit mentioned)
   captures = mentioned.keys().filter(variable => @body.slots.has(variable))
-  routine = @routine(captures, term)
+  routine = @routine(parameters, captures, term)
   @code.routines.push(routine)
   (u32(@code.routines.size - 1), captures.map(variable => @body.slots[variable]))
 }
@@ -87,7 +105,8 @@ fn Compiler.evaluate(edit self, term: Term, destination: Destination) {
       @evaluate(value, :slot(@bind(variable)))
       @evaluate(body, destination)
     }
-    :construct(_, _) => {
+    :apply(function, arguments) => @apply(function, arguments, destination)
+    :lambda(_, _) | :construct(_, _) => {
       target = @target(destination)
       @delay_into(term, target)
       if destination is :caller { @emit(:give(target)) }
@@ -108,6 +127,18 @@ fn Compiler.evaluate_slot(edit self, slot: Slot, destination: Destination) {
   :slot(target) = destination else return @emit(:give(slot))
   @emit(:force(slot))
   @emit(:move(target, slot))
+}
+
+fn Compiler.apply(edit self, function: Term, arguments: [Term], destination: Destination) {
+  target = @target(destination)
+  function_slot = @operand(function)
+  slots = arguments.map(argument => @delay(argument))
+  operands = @code.add_operands(slots)
+  is_tail = destination is :caller
+  for op in bytecode.application(target, function_slot, operands, is_tail) { @emit(op) }
+
+  // A tail call only gets here if it had too few arguments.
+  if is_tail { @emit(:give(target)) }
 }
 
 fn Compiler.case(
@@ -215,12 +246,22 @@ fn Compiler.delay_into(edit self, term: Term, target: Slot) {
     :local(variable) if not @body.unbuilt.has(@body.slots[variable]) => {
       @emit(:move(target, @body.slots[variable]))
     }
+    :lambda(parameters, body) => {
+      (routine, captures) = @inner_routine(parameters, body)
+      @emit(
+        if captures.is_empty() {
+          :constant(target, word.pack(word.function_tag, routine, 0))
+        } else {
+          :build_function(target, routine, @contents(target, captures))
+        }
+      )
+    }
     :construct(constructor, fields) => {
       slots = fields.map(field => @delay(field))
       @emit(:build_data(target, u32(constructor), @contents(target, slots)))
     }
     else => {
-      (routine, captures) = @inner_routine(term)
+      (routine, captures) = @inner_routine([], term)
       @emit(:build_thunk(target, routine, @contents(target, captures, first_offset: 1)))
     }
   }

@@ -5,6 +5,7 @@ pub type Fault =
   | error(message: Text)  // The program evaluated an `error`.
   | no_match              // No arm of a `case` was for the value.
   | not_a_number
+  | not_a_function
   | overflow
   | division_by_zero
 
@@ -15,6 +16,7 @@ pub Fault is Shown {
       :error(message) => "the program failed: {message}"
       :no_match => "no case matches the value"
       :not_a_number => "an operator was given something that isn't a number"
+      :not_a_function => "arguments were given to something that isn't a function"
       :overflow => "a result doesn't fit in 63 bits"
       :division_by_zero => "division by zero"
     }

@@ -31,11 +31,15 @@ type Stop = finished | needs_stack | needs_heap(words: Int) | traced(label: u32)
 
 data Header { resume: Int, caller: Int, thunk: Address, target: Int }
 
-pub fn Processor.new(global_count: Size) -> Processor {
+pub fn Processor.new(code: Bytecode, global_count: Size) -> Processor {
   var stack = List<Word>(), heap: List<Word> = [0]
-  for position in 0..global_count {
-    stack.push(word.pack(word.thunk_tag, 0, heap.size))
-    heap.push(word.pack(word.pending_tag, position, 0))
+  for position, routine in code.routines[..global_count] {
+    if routine.arity > 0 {
+      stack.push(word.pack(word.function_tag, position, 0))
+    } else {
+      stack.push(word.pack(word.thunk_tag, 0, heap.size))
+      heap.push(word.pack(word.pending_tag, position, 0))
+    }
   }
 
   Processor { free: heap.size, stack, heap, global_count }
@@ -72,7 +76,8 @@ pub fn Processor.run(edit self, code: Bytecode, entry: Int, slots: [Word]) -> Wo
 }
 
 // Every frame has this much room above its start, so that only a new frame has to check for room.
-fn frame_margin(code: Bytecode) -> Int { code.largest_frame }
+// It's enough for the frame itself, and for laying out the arguments of a call above it.
+fn frame_margin(code: Bytecode) -> Int { 2 * code.largest_frame + header_size }
 
 // Overwrites each thunk that's being evaluated with the fault. It won't be evaluated again, and
 // won't be mistaken for a loop.
@@ -108,6 +113,11 @@ inline fn Processor.step(edit self, code: Bytecode) fails Stop {
       @store(code, captures, thunk + 1)
       @put(target, word.pack(word.thunk_tag, 0, thunk))
     }
+    :build_function(target, routine, captures) => {
+      function = @allocate(captures.count)
+      @store(code, captures, function)
+      @put(target, word.pack(word.function_tag, routine, function))
+    }
     :build_data(target, constructor, fields) => {
       data = @allocate(fields.count)
       @store(code, fields, data)
@@ -134,6 +144,8 @@ inline fn Processor.step(edit self, code: Bytecode) fails Stop {
     }
     :select(subject, table) => @select(code, subject, table)
     :no_match => fail Stop.fault(:no_match)
+    :apply(target, function, arguments, is_tail) =>
+      @apply(code, target, function, arguments, is_tail)
     :give(slot) => @give(code, slot)
     :raise(message) => fail Stop.fault(:error(code.texts[message]))
     :trace(label) => {
@@ -163,6 +175,16 @@ inline fn Processor.store(edit self, code: Bytecode, operands: Operands, address
   for position, slot in code.slots(operands) { @heap[address + position] = @slot(slot) }
 }
 
+// Copies slots to a position on the stack that's above all of them.
+inline fn Processor.pass(edit self, code: Bytecode, operands: Operands, start: Int) {
+  for position, slot in code.slots(operands) { @stack[start + position] = @slot(slot) }
+}
+
+// Moves a tail call's arguments down to the start of the current frame.
+inline fn Processor.reuse_frame(edit self, start: Int, count: Int) {
+  for offset in 0..count { @stack[@frame + offset] = @stack[start + offset] }
+}
+
 // Copies words from the heap to a position on the stack.
 inline fn Processor.load(edit self, address: Int, count: Int, start: Int) {
   for offset in 0..count { @stack[start + offset] = @heap[address + offset] }
@@ -183,6 +205,10 @@ inline fn Processor.set_header(edit self, header: Header) {
   @stack[@frame - 1] = (header.thunk << 32) | header.target
 }
 
+inline fn Processor.next_frame(self, code: Bytecode) -> Int {
+  @frame + code.instructions[@next].top + header_size
+}
+
 // Starts a frame above the current one, whose result will go to the current one's `target`.
 inline fn Processor.push_frame(
   edit self,
@@ -192,7 +218,7 @@ inline fn Processor.push_frame(
   thunk: Address,
 ) {
   caller = @frame
-  callee = caller + code.instructions[@next].top + header_size
+  callee = @next_frame(code)
   if callee + frame_margin(code) > @stack.size { fail Stop.needs_stack }
   @frame = callee
   @set_header(Header { resume, caller, thunk, target: caller + target })
@@ -228,6 +254,48 @@ inline fn Processor.select(edit self, code: Bytecode, subject: Slot, table: Jump
   } else {
     @next += 1
   }
+}
+
+inline fn Processor.apply(
+  edit self,
+  code: Bytecode,
+  target: Slot,
+  function_slot: Slot,
+  arguments: Operands,
+  is_tail: Bool,
+) {
+  callee = @slot(function_slot)
+  (function, supplied) = match word.tag_of(callee) {
+    word.function_tag => (callee, 0)
+    word.partial_tag => (@heap[word.address_of(callee)], word.detail_of(callee))
+    word.thunk_tag => return @force(code, function_slot)
+    else => fail Stop.fault(:not_a_function)
+  }
+
+  routine = code.routines[word.detail_of(function)]
+  wanted = Int(routine.arity) - supplied
+  earlier = word.address_of(callee) + 1
+  if arguments.count < wanted {
+    partial = @allocate(1 + supplied + arguments.count)
+    @heap[partial] = function
+    for offset in 0..supplied { @heap[partial + 1 + offset] = @heap[earlier + offset] }
+    @store(code, arguments, partial + 1 + supplied)
+    @stack[@frame + target] = word.pack(word.partial_tag, supplied + arguments.count, partial)
+    @next += arguments.count
+    return
+  }
+
+  start = @next_frame(code)
+  @load(earlier, supplied, start)
+  @pass(code, Operands { ..arguments, count: u32(wanted) }, start + supplied)
+  if is_tail and arguments.count == wanted {
+    @reuse_frame(start, routine.arity)
+  } else {
+    @push_frame(code, resume: @next + wanted, target, thunk: 0)
+  }
+
+  @load(word.address_of(function), routine.capture_count, @frame + routine.arity)
+  @next = routine.entry
 }
 
 // One of two operands isn't a number. That's only a fault once both have been evaluated.

@@ -41,6 +41,8 @@ pub type Term =
   | branch(Relation, left: Term, right: Term, if_true: Term, if_false: Term)
   | let(List<Variable>, values: List<Term>, body: Term)
   | strict_let(Variable, value: Term, body: Term)
+  | lambda(parameters: List<Variable>, body: Term)
+  | apply(function: Term, arguments: List<Term>)
   | construct(constructor: Size, fields: List<Term>)
   | case(subject: Term, List<Alternative>, otherwise: Term)
   | no_match
@@ -56,7 +58,7 @@ pub data Resolved {
 }
 
 // What a name refers to.
-type Meaning = local(Variable) | value(Size)
+type Meaning = local(Variable) | value(Size) | function(Size)
 
 type Resolver {
   constructors: Map<Text, Size> = Map(),  // Each one's field count. Its position is its number.
@@ -73,7 +75,11 @@ pub fn resolve(program: Program) -> Resolved fails ProgramError {
   }
 
   for position, definition in program.definitions {
-    resolver.declare(definition.name, :value(position))
+    is_function = definition.value is :lambda(parameters, _) and not parameters.is_empty()
+    resolver.declare(
+      definition.name,
+      if is_function { :function(position) } else { :value(position) },
+    )
     positions[definition.name] = position
   }
 
@@ -141,6 +147,8 @@ fn Resolver.term(edit self, expr: Expr) -> Term {
     }
     :let(bindings, body) => @let(bindings, body)
     :strict_let(name, value, body) => @strict_let(name, value, body)
+    :lambda(parameters, body) => @lambda(parameters, body)
+    :apply(function, arguments) => @apply(function, arguments)
     :construct(name, fields) => @construct(name, @terms(fields))
     :list(items) => @list(items)
     :case(subject, arms, otherwise) => @case(subject, arms, otherwise)
@@ -165,6 +173,19 @@ fn Resolver.strict_let(edit self, name: Text, value: Expr, body: Expr) -> Term {
   term = Term.strict_let(variables[0], value_term, @term(body))
   @close_scope([name])
   term
+}
+
+fn Resolver.lambda(edit self, names: [Text], body: Expr) -> Term {
+  if names.is_empty() { return @term(body) }
+  parameters = @open_scope(names)
+  term = Term.lambda(parameters, @term(body))
+  @close_scope(names)
+  term
+}
+
+fn Resolver.apply(edit self, function: Expr, arguments: [Expr]) -> Term {
+  if arguments.is_empty() { return @term(function) }
+  :apply(@term(function), @terms(arguments))
 }
 
 fn Resolver.construct(self, name: Str, take fields: List<Term>) -> Term {
@@ -219,6 +240,7 @@ fn Resolver.named(edit self, name: Str) -> Term {
   match @meaning(name) {
     :local(variable) => :local(variable)
     :value(position) => :global(position)
+    :function(position) => :constant(word.pack(word.function_tag, position, 0))
   }
 }
 
@@ -231,7 +253,7 @@ pub fn Term.add_variables(self, edit found: Set<Variable>) {
   match self {
     :constant(_) | :global(_) | :no_match | :error(_) => {}
     :local(variable) => found.add(variable)
-    :traced(_, inner) => inner.add_variables(edit found)
+    :traced(_, inner) | :lambda(_, inner) => inner.add_variables(edit found)
     :arithmetic(_, first, second) | :strict_let(_, first, second) => {
       first.add_variables(edit found)
       second.add_variables(edit found)
@@ -248,9 +270,9 @@ pub fn Term.add_variables(self, edit found: Set<Variable>) {
       for alternative in alternatives { alternative.body.add_variables(edit found) }
       otherwise.add_variables(edit found)
     }
-    :let(_, terms, last) => {
+    :let(_, terms, other) | :apply(other, terms) => {
       for term in terms { term.add_variables(edit found) }
-      last.add_variables(edit found)
+      other.add_variables(edit found)
     }
   }
 }
