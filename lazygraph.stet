@@ -13,6 +13,7 @@ import ./syntax { Program }
 
 pub type ProgramError = resolve.ProgramError
 pub type Fault = fault.Fault
+pub type Statistics = processor.Statistics
 
 // Something that a machine can evaluate: a number, a top-level definition, or a part of its graph.
 pub type Value = number(Int) | global(Text) | held(Handle)
@@ -92,6 +93,8 @@ pub fn Machine.release(edit self, value: Value) {
 pub fn Machine.take_trace(edit self) -> List<Text> {
   @processor.traced.take().map(label => @code.texts[label])
 }
+
+pub fn Machine.statistics(self) -> Statistics { @processor.statistics }
 
 fn Machine.force(edit self, value: Word) -> Word {
   @processor.run(@code, bytecode.evaluate_label, [value])

@@ -68,6 +68,9 @@ pub type Op =
   // Jumps by the subject's constructor. Any other value goes on to the next instruction.
   | select(subject: Slot, JumpTable)
   | no_match
+  // These call a top-level function with exactly the arguments that it takes.
+  | call(target: Slot, routine: u32, arguments: Operands)
+  | tail_call(routine: u32, arguments: Operands)
   // Gives arguments to whatever function is in a slot. See `application`.
   | apply(target: Slot, function: Slot, arguments: Operands, is_tail: Bool)
   // Returns the slot's value. If it holds a thunk, that takes over this frame.

@@ -105,6 +105,7 @@ fn Compiler.evaluate(edit self, term: Term, destination: Destination) {
       @evaluate(value, :slot(@bind(variable)))
       @evaluate(body, destination)
     }
+    :call(routine, arguments) => @call(routine, arguments, destination)
     :apply(function, arguments) => @apply(function, arguments, destination)
     :lambda(_, _) | :construct(_, _) => {
       target = @target(destination)
@@ -127,6 +128,15 @@ fn Compiler.evaluate_slot(edit self, slot: Slot, destination: Destination) {
   :slot(target) = destination else return @emit(:give(slot))
   @emit(:force(slot))
   @emit(:move(target, slot))
+}
+
+fn Compiler.call(edit self, routine: Size, arguments: [Term], destination: Destination) {
+  slots = arguments.map(argument => @delay(argument))
+  operands = @code.add_operands(slots)
+  @emit(match destination {
+    :slot(target) => :call(target, u32(routine), operands)
+    :caller => :tail_call(u32(routine), operands)
+  })
 }
 
 fn Compiler.apply(edit self, function: Term, arguments: [Term], destination: Destination) {

@@ -14,7 +14,16 @@ import ./word { Address, Word }
 
 const header_size = 2
 
+// What a machine has done since it was made.
+pub data Statistics {
+  calls: Int = 0,         // How many times the body of a function was entered.
+  thunks_built: Int = 0,  // This includes one for each top-level value.
+  thunks_evaluated: Int = 0,
+  partials_built: Int = 0,
+}
+
 pub type Processor {
+  pub readonly statistics: Statistics,
   stack: List<Word>,
   heap: List<Word>,
   global_count: Size,
@@ -42,7 +51,13 @@ pub fn Processor.new(code: Bytecode, global_count: Size) -> Processor {
     }
   }
 
-  Processor { free: heap.size, stack, heap, global_count }
+  Processor {
+    statistics: Statistics { thunks_built: heap.size - 1 },
+    free: heap.size,
+    stack,
+    heap,
+    global_count,
+  }
 }
 
 pub fn Processor.global(self, position: Size) -> Word { @stack[position] }
@@ -111,6 +126,7 @@ inline fn Processor.step(edit self, code: Bytecode) fails Stop {
       thunk = @allocate(1 + Int(captures.count))
       @heap[thunk] = word.pack(word.pending_tag, routine, 0)
       @store(code, captures, thunk + 1)
+      @statistics.thunks_built += 1
       @put(target, word.pack(word.thunk_tag, 0, thunk))
     }
     :build_function(target, routine, captures) => {
@@ -144,6 +160,17 @@ inline fn Processor.step(edit self, code: Bytecode) fails Stop {
     }
     :select(subject, table) => @select(code, subject, table)
     :no_match => fail Stop.fault(:no_match)
+    :call(target, routine, arguments) => {
+      @pass(code, arguments, @next_frame(code))
+      @push_frame(code, resume: @next + 1, target, thunk: 0)
+      @enter_function(code.routines[routine])
+    }
+    :tail_call(routine, arguments) => {
+      start = @next_frame(code)
+      @pass(code, arguments, start)
+      @reuse_frame(start, arguments.count)
+      @enter_function(code.routines[routine])
+    }
     :apply(target, function, arguments, is_tail) =>
       @apply(code, target, function, arguments, is_tail)
     :give(slot) => @give(code, slot)
@@ -281,6 +308,7 @@ inline fn Processor.apply(
     for offset in 0..supplied { @heap[partial + 1 + offset] = @heap[earlier + offset] }
     @store(code, arguments, partial + 1 + supplied)
     @stack[@frame + target] = word.pack(word.partial_tag, supplied + arguments.count, partial)
+    @statistics.partials_built += 1
     @next += arguments.count
     return
   }
@@ -295,6 +323,11 @@ inline fn Processor.apply(
   }
 
   @load(word.address_of(function), routine.capture_count, @frame + routine.arity)
+  @enter_function(routine)
+}
+
+inline fn Processor.enter_function(edit self, routine: Routine) {
+  @statistics.calls += 1
   @next = routine.entry
 }
 
@@ -326,6 +359,7 @@ inline fn Processor.follow(edit self, slot: Slot, state: Word) {
 // The captures are copied to the frame, so a running thunk keeps nothing alive by itself.
 inline fn Processor.enter_thunk(edit self, thunk: Address, routine: Routine) {
   @load(thunk + 1, routine.capture_count, @frame)
+  @statistics.thunks_evaluated += 1
   @next = routine.entry
 }
 

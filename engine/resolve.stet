@@ -43,6 +43,7 @@ pub type Term =
   | strict_let(Variable, value: Term, body: Term)
   | lambda(parameters: List<Variable>, body: Term)
   | apply(function: Term, arguments: List<Term>)
+  | call(routine: Size, arguments: List<Term>)  // A top-level function, with all its arguments.
   | construct(constructor: Size, fields: List<Term>)
   | case(subject: Term, List<Alternative>, otherwise: Term)
   | no_match
@@ -58,7 +59,7 @@ pub data Resolved {
 }
 
 // What a name refers to.
-type Meaning = local(Variable) | value(Size) | function(Size)
+type Meaning = local(Variable) | value(Size) | function(Size, arity: Size)
 
 type Resolver {
   constructors: Map<Text, Size> = Map(),  // Each one's field count. Its position is its number.
@@ -75,11 +76,11 @@ pub fn resolve(program: Program) -> Resolved fails ProgramError {
   }
 
   for position, definition in program.definitions {
-    is_function = definition.value is :lambda(parameters, _) and not parameters.is_empty()
-    resolver.declare(
-      definition.name,
-      if is_function { :function(position) } else { :value(position) },
-    )
+    resolver.declare(definition.name, match definition.value {
+      :lambda(parameters, _) if not parameters.is_empty() => :function(position, parameters.size)
+      else => :value(position)
+    })
+
     positions[definition.name] = position
   }
 
@@ -185,6 +186,12 @@ fn Resolver.lambda(edit self, names: [Text], body: Expr) -> Term {
 
 fn Resolver.apply(edit self, function: Expr, arguments: [Expr]) -> Term {
   if arguments.is_empty() { return @term(function) }
+  if function is :name(name)
+      and @meaning(name) is :function(routine, arity)
+      and arguments.size == arity {
+    return :call(routine, @terms(arguments))
+  }
+
   :apply(@term(function), @terms(arguments))
 }
 
@@ -240,7 +247,7 @@ fn Resolver.named(edit self, name: Str) -> Term {
   match @meaning(name) {
     :local(variable) => :local(variable)
     :value(position) => :global(position)
-    :function(position) => :constant(word.pack(word.function_tag, position, 0))
+    :function(position, _) => :constant(word.pack(word.function_tag, position, 0))
   }
 }
 
@@ -264,7 +271,7 @@ pub fn Term.add_variables(self, edit found: Set<Variable>) {
       if_true.add_variables(edit found)
       if_false.add_variables(edit found)
     }
-    :construct(_, terms) => for term in terms { term.add_variables(edit found) }
+    :construct(_, terms) | :call(_, terms) => for term in terms { term.add_variables(edit found) }
     :case(subject, alternatives, otherwise) => {
       subject.add_variables(edit found)
       for alternative in alternatives { alternative.body.add_variables(edit found) }
