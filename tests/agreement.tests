@@ -1,0 +1,63 @@
+// Runs random programs on the machine and on the model. Their traces have to be the same too, which
+// shows that they evaluate the same thunks, as often and in the same order.
+
+import lazygraph { Fault, Machine, Value }
+import ./generate { random_program }
+import ./model { GaveUp, Model }
+
+// Both of these describe a value down to some depth, and carry on past a field that fails.
+fn describe_in_machine(edit machine: Machine, value: Value, depth: Int) -> Text {
+  match machine.evaluate(value) catch Fault(fault) { return "<{fault}>" } {
+    :number(number) => "{number}"
+    :function => "function"
+    :data(name, _) if depth == 0 => name
+    :data(name, fields) => {
+      "{name}{fields.map(field => describe_in_machine(edit machine, field, depth - 1))}"
+    }
+  }
+}
+
+fn describe_in_model(edit model: Model, cell: Size, depth: Int) -> Text {
+  match model.force(cell) catch Fault(fault) { return "<{fault}>" } {
+    :number(number) => "{number}"
+    :function(_, _, _) => "function"
+    :data(name, _) if depth == 0 => name
+    :data(name, fields) => {
+      "{name}{fields.map(field => describe_in_model(edit model, field, depth - 1))}"
+    }
+  }
+}
+
+// Returns what each global turned out to be, up to the first that the model gave up on.
+fn compare(seed: u64) -> List<Text> {
+  program = random_program(seed)
+  var machine = Machine.new(program), model = Model.new(program), outcomes = List<Text>()
+  for definition in program.definitions {
+    cell = model.global(definition.name)
+    expected = describe_in_model(edit model, cell, depth: 4) catch GaveUp(_) { break }
+    expect describe_in_machine(edit machine, :global(definition.name), depth: 4) == expected
+    expect machine.take_trace() == model.trace.take()
+    expect machine.statistics().thunks_evaluated <= machine.statistics().thunks_built
+    outcomes.push(expected)
+  }
+
+  outcomes
+}
+
+test "the machine agrees with the model on any program" (seed: u64) { _ = compare(seed) }
+
+test "it agrees on a fixed set of programs, which end in every way" {
+  set_time_limit(120s)
+  outcomes = List.filled_by(2000, seed => compare(u64(seed))).flatten()
+  expect outcomes.count(outcome => outcome != "function" and not outcome.contains("<")) > 5000
+  for fault in [
+    Fault.loop,
+    :error("planted"),
+    :no_match,
+    :not_a_number,
+    :not_a_function,
+    :overflow,
+  ] {
+    expect outcomes.any(outcome => outcome.contains("<{fault}>"))
+  }
+}
