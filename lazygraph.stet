@@ -13,6 +13,7 @@ import ./syntax { Program }
 
 pub type ProgramError = resolve.ProgramError
 pub type Fault = fault.Fault
+pub type Options = processor.Options
 pub type Statistics = processor.Statistics
 
 // Something that a machine can evaluate: a number, a top-level definition, or a part of its graph.
@@ -49,11 +50,11 @@ pub type Machine {
 }
 
 // Checks and compiles a program. None of it is evaluated yet.
-pub fn Machine.new(program: Program) -> Machine fails ProgramError {
+pub fn Machine.new(program: Program, options: Options = Options {}) -> Machine fails ProgramError {
   resolved = resolve.resolve(program)
   code = compile.compile(resolved)
   Machine {
-    processor: Processor.new(code, resolved.definitions.size),
+    processor: Processor.new(code, resolved.definitions.size, options),
     code,
     positions: resolved.positions,
   }

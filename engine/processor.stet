@@ -8,8 +8,12 @@
 //
 // An instruction that stops for want of memory has changed nothing, so it can simply run again.
 
+part memory
+
 import ./bytecode { Bytecode, JumpTable, Operands, Routine, Slot, halt_label }
+import ./collect { Collection }
 import ./fault { Fault }
+import ./liveness { Liveness }
 import ./word { Address, Word }
 
 const header_size = 2
@@ -20,12 +24,25 @@ pub data Statistics {
   thunks_built: Int = 0,  // This includes one for each top-level value.
   thunks_evaluated: Int = 0,
   partials_built: Int = 0,
+  collections: Int = 0,
+  peak_words: Int = 0,  // The most stack and graph in use at any collection or growth of the stack.
+}
+
+// Memory is counted in words of 8 bytes.
+pub data Options {
+  // After a collection, the heap has room for this much more, as a share of the words in use, and
+  // for at least `min_headroom_words`. More room means fewer collections.
+  headroom_percent: u16 = 200,
+  min_headroom_words: u32 = 1 << 16,
 }
 
 pub type Processor {
   pub readonly statistics: Statistics,
+  options: Options,
   stack: List<Word>,
   heap: List<Word>,
+  spare_heap: List<Word> = [],  // What the next collection will copy into.
+  liveness: Liveness,
   global_count: Size,
   next: Int = 0,                     // The instruction to run.
   frame: Int = 0,                    // Where slot 0 is on the stack.
@@ -40,7 +57,7 @@ type Stop = finished | needs_stack | needs_heap(words: Int) | traced(label: u32)
 
 data Header { resume: Int, caller: Int, thunk: Address, target: Int }
 
-pub fn Processor.new(code: Bytecode, global_count: Size) -> Processor {
+pub fn Processor.new(code: Bytecode, global_count: Size, options: Options) -> Processor {
   var stack = List<Word>(), heap: List<Word> = [0]
   for position, routine in code.routines[..global_count] {
     if routine.arity > 0 {
@@ -53,6 +70,8 @@ pub fn Processor.new(code: Bytecode, global_count: Size) -> Processor {
 
   Processor {
     statistics: Statistics { thunks_built: heap.size - 1 },
+    options,
+    liveness: Liveness.new(),
     free: heap.size,
     stack,
     heap,
@@ -74,13 +93,13 @@ pub fn Processor.run(edit self, code: Bytecode, entry: Int, slots: [Word]) -> Wo
   @frame = result_cell + 1 + header_size
   @stack.grow_to(@frame + frame_margin(code), 0)
   @stack[@frame..@frame + slots.size].copy_from(slots)
-  @set_header(Header { resume: halt_label, caller: 0, thunk: 0, target: result_cell })
+  @set_header_of(@frame, Header { resume: halt_label, caller: 0, thunk: 0, target: result_cell })
 
   loop {
     match @run_until_stopped(code) {
       :finished => return @stack[result_cell]
-      :needs_stack => @stack.grow_to(2 * @stack.size, 0)
-      :needs_heap(words) => @heap.grow_to(2 * @free + words, 0)
+      :needs_stack => @grow_stack(code)
+      :needs_heap(words) => @collect(code, words)
       :traced(label) => @traced.push(label)
       :fault(fault) => {
         @abandon(fault)
@@ -100,7 +119,7 @@ fn Processor.abandon(edit self, fault: Fault) {
   position = @faults.find(fault) else @faults.size
   @faults.push_unique(fault)
   loop {
-    header = @header()
+    header = @header_of(@frame)
     if header.thunk != 0 {
       @heap[header.thunk] = word.pack(word.failed_tag, position, 0)
     }
@@ -217,8 +236,8 @@ inline fn Processor.load(edit self, address: Int, count: Int, start: Int) {
   for offset in 0..count { @stack[start + offset] = @heap[address + offset] }
 }
 
-inline fn Processor.header(self) -> Header {
-  (link, result) = (@stack[@frame - 2], @stack[@frame - 1])
+inline fn Processor.header_of(self, frame: Int) -> Header {
+  (link, result) = (@stack[frame - 2], @stack[frame - 1])
   Header {
     resume: link >> 32,
     caller: link & 0xffff_ffff,
@@ -227,9 +246,9 @@ inline fn Processor.header(self) -> Header {
   }
 }
 
-inline fn Processor.set_header(edit self, header: Header) {
-  @stack[@frame - 2] = (header.resume << 32) | header.caller
-  @stack[@frame - 1] = (header.thunk << 32) | header.target
+inline fn Processor.set_header_of(edit self, frame: Int, header: Header) {
+  @stack[frame - 2] = (header.resume << 32) | header.caller
+  @stack[frame - 1] = (header.thunk << 32) | header.target
 }
 
 inline fn Processor.next_frame(self, code: Bytecode) -> Int {
@@ -248,7 +267,7 @@ inline fn Processor.push_frame(
   callee = @next_frame(code)
   if callee + frame_margin(code) > @stack.size { fail Stop.needs_stack }
   @frame = callee
-  @set_header(Header { resume, caller, thunk, target: caller + target })
+  @set_header_of(@frame, Header { resume, caller, thunk, target: caller + target })
 }
 
 inline fn Processor.calculate(
@@ -366,7 +385,7 @@ inline fn Processor.enter_thunk(edit self, thunk: Address, routine: Routine) {
 inline fn Processor.give(edit self, code: Bytecode, slot: Slot) {
   value = @slot(slot)
   if word.is_thunk(value) { return @give_thunk(code, slot) }
-  header = @header()
+  header = @header_of(@frame)
   if header.thunk != 0 { @heap[header.thunk] = value }
   @stack[header.target] = value
   @frame = header.caller
@@ -380,9 +399,9 @@ inline fn Processor.give_thunk(edit self, code: Bytecode, slot: Slot) {
   thunk = word.address_of(@slot(slot))
   state = @heap[thunk]
   if word.tag_of(state) != word.pending_tag { return @follow(slot, state) }
-  header = @header()
+  header = @header_of(@frame)
   if header.thunk == 0 {
-    @set_header(Header { ..header, thunk })
+    @set_header_of(@frame, Header { ..header, thunk })
     @heap[thunk] = word.pack(word.running_tag, 0, 0)
   } else {
     @heap[thunk] = word.pack(word.thunk_tag, 0, header.thunk)

@@ -36,6 +36,9 @@ pub const pending_tag = 9  // The detail is the routine that will work the value
 pub const running_tag = 11
 pub const failed_tag = 13  // The detail says which fault stopped it.
 
+// During a collection, this replaces the first word of an object that has been copied.
+pub const moved_tag = 15
+
 pub fn from_number(number: Number) -> Word {
   claim is_number(result) and to_number(result) == number
 
@@ -59,6 +62,13 @@ pub fn tag_of(word: Word) -> Int { word & 15 }
 pub fn detail_of(word: Word) -> Detail { (word >> 4) & 0xfff_ffff }
 
 pub fn address_of(word: Word) -> Address { (word >> 32) & max_address }
+
+pub fn with_address(word: Word, address: Address) -> Word {
+  claim tag_of(result) == tag_of(word) and detail_of(result) == detail_of(word)
+  claim address_of(result) == address
+
+  (address << 32) | (word & 0xffff_ffff)
+}
 
 pub fn is_thunk(word: Word) -> Bool { tag_of(word) == thunk_tag }
 

@@ -1,9 +1,12 @@
 // Runs random programs on the machine and on the model. Their traces have to be the same too, which
 // shows that they evaluate the same thunks, as often and in the same order.
 
-import lazygraph { Fault, Machine, Value }
+import lazygraph { Fault, Machine, Options, Value }
 import ./generate { random_program }
 import ./model { GaveUp, Model }
+
+// With no headroom, there's a collection before every object is built.
+const cramped = Options { headroom_percent: 0, min_headroom_words: 0 }
 
 // Both of these describe a value down to some depth, and carry on past a field that fails.
 fn describe_in_machine(edit machine: Machine, value: Value, depth: Int) -> Text {
@@ -29,9 +32,9 @@ fn describe_in_model(edit model: Model, cell: Size, depth: Int) -> Text {
 }
 
 // Returns what each global turned out to be, up to the first that the model gave up on.
-fn compare(seed: u64) -> List<Text> {
+fn compare(seed: u64, options: Options) -> List<Text> {
   program = random_program(seed)
-  var machine = Machine.new(program), model = Model.new(program), outcomes = List<Text>()
+  var machine = Machine.new(program, options), model = Model.new(program), outcomes = List<Text>()
   for definition in program.definitions {
     cell = model.global(definition.name)
     expected = describe_in_model(edit model, cell, depth: 4) catch GaveUp(_) { break }
@@ -44,11 +47,13 @@ fn compare(seed: u64) -> List<Text> {
   outcomes
 }
 
-test "the machine agrees with the model on any program" (seed: u64) { _ = compare(seed) }
+test "the machine agrees with the model on any program" (seed: u64) {
+  _ = compare(seed, Options {})
+}
 
-test "it agrees on a fixed set of programs, which end in every way" {
+test "it agrees through constant collections, on programs that end in many ways" {
   set_time_limit(120s)
-  outcomes = List.filled_by(2000, seed => compare(u64(seed))).flatten()
+  outcomes = List.filled_by(2000, seed => compare(u64(seed), cramped)).flatten()
   expect outcomes.count(outcome => outcome != "function" and not outcome.contains("<")) > 5000
   for fault in [
     Fault.loop,

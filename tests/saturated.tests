@@ -6,7 +6,7 @@ import lazygraph/syntax { Expr, Program, apply, call, lambda, name, number, stri
 
 fn subtraction() -> Expr { lambda(["a", "b"], name("a").minus(name("b"))) }
 
-// Runs a body in which `x` is 7, and returns what that took.
+// Runs a body in which `x` is 7, and returns what it called and built.
 fn cost_of(take body: Expr, answer: Int) -> Statistics {
   var program = Program.new()
   program.value("subtract", subtraction())
@@ -14,7 +14,7 @@ fn cost_of(take body: Expr, answer: Int) -> Statistics {
   program.function("main", ["x", "unknown"], body)
   var machine = Machine.new(program)
   expect machine.apply(:global("main"), [:number(7), :global("subtract")]) == :number(answer)
-  machine.statistics()
+  Statistics { ..machine.statistics(), collections: 0, peak_words: 0 }
 }
 
 test "a call with all its arguments builds no thunk or partial function" {

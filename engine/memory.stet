@@ -1,0 +1,58 @@
+// Makes room when the stack or the heap is full.
+
+part of processor
+
+fn Processor.grow_stack(edit self, code: Bytecode) {
+  @note_usage(@frame)
+  @stack.grow_to(2 * @stack.size, 0)
+}
+
+// Reclaims everything that's unreachable, and leaves room for an object of `needed` words.
+fn Processor.collect(edit self, code: Bytecode, needed: Int) {
+  @spare_heap.grow_to(@free, 0)
+  var collection = Collection { old_heap: @heap.take(), new_heap: @spare_heap.take() }
+  @keep_roots(code, edit collection)
+  collection.keep_reachable(code)
+  Collection { old_heap, new_heap, free } = take collection
+  (@spare_heap, @heap, @free) = (old_heap, new_heap, free)
+  @statistics.collections += 1
+
+  // The roots count too, since the next collection will have to visit them again.
+  in_use = @free + @frame + @held.size
+  @note_usage(in_use)
+  headroom = max(in_use * @options.headroom_percent / 100, Int(@options.min_headroom_words))
+  resize(edit @heap, @free + needed + headroom)
+}
+
+fn Processor.keep_roots(edit self, code: Bytecode, edit collection: Collection) {
+  for edit global in @stack[..@global_count] { global = collection.keep(code, copy global) }
+  for _, edit value in @held { value = collection.keep(code, copy value) }
+
+  // A frame's callee will overwrite one of its slots, which may hold rubbish until then.
+  var frame = @frame, label = @next, awaited: Int? = none
+  while label != halt_label {
+    @liveness.visit(code, label, slot => {
+      position = frame + slot
+      if position != awaited {
+        @stack[position] = collection.keep(code, copy @stack[position])
+      }
+    })
+
+    header = @header_of(frame)
+    thunk = collection.keep(code, word.pack(word.thunk_tag, 0, header.thunk))
+    @set_header_of(frame, Header { ..header, thunk: word.address_of(thunk) })
+    (frame, label, awaited) = (header.caller, header.resume, header.target)
+  }
+}
+
+fn Processor.note_usage(edit self, words: Int) {
+  @statistics.peak_words = max(@statistics.peak_words, words)
+}
+
+// Gives memory back to the host only when most of it has gone unused.
+fn resize(edit words: List<Word>, size: Int) {
+  is_much_smaller = size < words.size / 4
+  words.truncate(size)
+  words.grow_to(size, 0)
+  if is_much_smaller { words.shrink_to_fit() }
+}

@@ -1,0 +1,88 @@
+import lazygraph { Machine, Options, Value }
+import lazygraph/syntax {
+  Expr, Program, apply, arm, bind, call, case, cons, error, if_else, lambda, let, name, number,
+  strict_let,
+}
+
+const length = 20_000
+const small_heap = Options { min_headroom_words: 100 }
+
+fn count_down(take at_zero: Expr, take otherwise: Expr) -> Expr {
+  if_else(name("n").equals(number(0)), at_zero, otherwise)
+}
+
+fn one_less() -> Expr { name("n").minus(number(1)) }
+
+fn library() -> Program {
+  var program = Program.new()
+  program.function("id", ["x"], name("x"))
+
+  // The endless list n, n + 1, ..., whose items are evaluated as it's walked.
+  following = call("from", [name("first").plus(number(1))])
+  program.function("from", ["n"], strict_let("first", name("n"), cons(name("first"), following)))
+
+  later = count_down(name("x"), call("item", [one_less(), name("rest")]))
+  program.function("item", ["n", "xs"], case(name("xs"), [arm("Cons", ["x", "rest"], later)]))
+  program
+}
+
+// Runs a function of `n` that should give back `length`, and returns the memory that it took.
+fn peak_words(take body: Expr) -> Int {
+  var program = library()
+  program.function("main", ["n"], body)
+  var machine = Machine.new(program, small_heap)
+  expect machine.apply(:global("main"), [:number(length)]) == :number(length)
+  machine.statistics().peak_words
+}
+
+test "walking an endless list takes constant space, whoever had its start" {
+  walk = call("item", [name("n"), name("xs")])
+  body = each(
+    walk,
+    walk.plus(number(0)),                                           // A frame that's waiting.
+    call("id", [walk.plus(number(0))]),                             // A thunk that's running.
+    apply(lambda(["zero"], walk.plus(name("zero"))), [number(0)]),  // A function that captured it.
+    count_down(name("xs"), walk.plus(number(0))),                   // A branch that wasn't taken.
+    if_else(name("n").greater_than(number(0)), walk.plus(number(0)), name("xs")),
+  )
+  expect peak_words(let([bind("xs", call("from", [number(0)]))], body)) < 100
+}
+
+test "a list that's used again is kept whole" {
+  walk = call("item", [name("n"), name("xs")])
+  twice = walk.plus(walk).divided_by(number(2))
+  expect peak_words(let([bind("xs", call("from", [number(0)]))], twice)) > length
+}
+
+test "tail calls take no stack, even through an unknown function or a thunk" {
+  again = call("main", [one_less()])
+  step = each(
+    again,
+    apply(call("id", [name("main")]), [one_less()]),
+    call("id", [name("main"), one_less()]),
+    call("id", [again]),
+  )
+  expect peak_words(count_down(number(length), step)) < 100
+}
+
+test "a deep stack survives collections" {
+  // Each level holds a thunk across the call, and uses it afterwards.
+  one = bind("one", name("n").minus(one_less()))
+  deeper = let([one], call("main", [one_less()]).plus(name("one")))
+  expect peak_words(count_down(number(0), deeper)) > length
+}
+
+test "the host can walk an endless list in constant space, and keep any part of it" {
+  var machine = Machine.new(library(), small_heap)
+  other = machine.apply(:global("from"), [:number(-5)])
+  var items = machine.apply(:global("from"), [:number(0)])
+  for n in 0..length {
+    :data("Cons", [first, rest]) = machine.evaluate(items) else panic("not a Cons")
+    expect first == :number(n)
+    machine.release(items)
+    items = rest
+  }
+
+  expect machine.statistics().collections > 100 and machine.statistics().peak_words < 100
+  expect machine.apply(:global("item"), [:number(2), other]) == :number(-3)
+}
