@@ -8,6 +8,8 @@ pub type Fault =
   | not_a_function
   | overflow
   | division_by_zero
+  | too_many_calls
+  | out_of_memory
 
 pub Fault is Shown {
   fn text(self) -> Text {
@@ -19,6 +21,8 @@ pub Fault is Shown {
       :not_a_function => "arguments were given to something that isn't a function"
       :overflow => "a result doesn't fit in 63 bits"
       :division_by_zero => "division by zero"
+      :too_many_calls => "the evaluation needs more calls than max_calls allows"
+      :out_of_memory => "the evaluation needs more memory than max_words allows"
     }
   }
 }

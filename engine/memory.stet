@@ -3,8 +3,8 @@
 part of processor
 
 fn Processor.grow_stack(edit self, code: Bytecode) {
-  @note_usage(@frame)
-  @stack.grow_to(2 * @stack.size, 0)
+  @account_for(@frame)
+  @stack.grow_to(min(2 * @stack.size, @options.max_words + 2 * frame_margin(code)), 0)
 }
 
 // Reclaims everything that's unreachable, and leaves room for an object of `needed` words.
@@ -19,9 +19,9 @@ fn Processor.collect(edit self, code: Bytecode, needed: Int) {
 
   // The roots count too, since the next collection will have to visit them again.
   in_use = @free + @frame + @held.size
-  @note_usage(in_use)
+  @account_for(in_use + needed)
   headroom = max(in_use * @options.headroom_percent / 100, Int(@options.min_headroom_words))
-  resize(edit @heap, @free + needed + headroom)
+  resize(edit @heap, min(@free + needed + headroom, word.max_address))
 }
 
 fn Processor.keep_roots(edit self, code: Bytecode, edit collection: Collection) {
@@ -45,8 +45,9 @@ fn Processor.keep_roots(edit self, code: Bytecode, edit collection: Collection) 
   }
 }
 
-fn Processor.note_usage(edit self, words: Int) {
+fn Processor.account_for(edit self, words: Int) fails Fault {
   @statistics.peak_words = max(@statistics.peak_words, words)
+  if words > @options.max_words { fail :out_of_memory }
 }
 
 // Gives memory back to the host only when most of it has gone unused.

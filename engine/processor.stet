@@ -30,6 +30,13 @@ pub data Statistics {
 
 // Memory is counted in words of 8 bytes.
 pub data Options {
+  // How many functions one `evaluate` or `apply` may enter. This stops a program that never ends.
+  max_calls: Size? = none,
+
+  // How much stack and reachable graph there may be. It's checked whenever either needs more room.
+  // The default is all that a word can address, which is 16 GiB.
+  max_words: Address = word.max_address,
+
   // After a collection, the heap has room for this much more, as a share of the words in use, and
   // for at least `min_headroom_words`. More room means fewer collections.
   headroom_percent: u16 = 200,
@@ -45,6 +52,7 @@ pub type Processor {
   liveness: Liveness,
   global_count: Size,
   next: Int = 0,                     // The instruction to run.
+  last_call: Int = 0,                // The count of calls that this run must not pass.
   frame: Int = 0,                    // Where slot 0 is on the stack.
   pub held: Map<Int, Word> = Map(),  // The values that the host has handles to.
   free: Int,                         // Where the next object goes in the heap.
@@ -95,16 +103,28 @@ pub fn Processor.run(edit self, code: Bytecode, entry: Int, slots: [Word]) -> Wo
   @stack[@frame..@frame + slots.size].copy_from(slots)
   @set_header_of(@frame, Header { resume: halt_label, caller: 0, thunk: 0, target: result_cell })
 
+  @last_call = if @options.max_calls is some(calls) {
+    @statistics.calls + calls
+  } else {
+    Int.max_value()
+  }
+
+  @run_until_finished(code) catch fault {
+    @abandon(fault)
+    fail fault
+  }
+
+  @stack[result_cell]
+}
+
+fn Processor.run_until_finished(edit self, code: Bytecode) fails Fault {
   loop {
     match @run_until_stopped(code) {
-      :finished => return @stack[result_cell]
+      :finished => return
       :needs_stack => @grow_stack(code)
       :needs_heap(words) => @collect(code, words)
       :traced(label) => @traced.push(label)
-      :fault(fault) => {
-        @abandon(fault)
-        fail fault
-      }
+      :fault(fault) => fail fault
     }
   }
 }
@@ -346,6 +366,7 @@ inline fn Processor.apply(
 }
 
 inline fn Processor.enter_function(edit self, routine: Routine) {
+  if @statistics.calls == @last_call { fail Stop.fault(:too_many_calls) }
   @statistics.calls += 1
   @next = routine.entry
 }

@@ -1,0 +1,38 @@
+import lazygraph { Fault, Machine, Options }
+import lazygraph/syntax { Program, call, cons, if_else, name, number }
+
+fn machine_with(options: Options) -> Machine {
+  var program = Program.new()
+  (n, one) = (name("n"), number(1))
+  program.function("count", ["n"], if_else(n.equals(one), n, call("count", [n.minus(one)])))
+  program.function("spin", ["n"], call("spin", [n]))
+  program.function("sink", ["n"], call("sink", [n]).plus(one))
+  program.function("hoard", ["n"], call("hoard", [cons(one, n)]))
+  program.value("stuck", call("spin", [one]))
+  Machine.new(program, options)
+}
+
+test "each evaluation may make exactly max_calls calls" {
+  var machine = machine_with(Options { max_calls: 100 })
+  for _ in 0..3 {
+    expect machine.apply(:global("count"), [:number(100)]) == :number(1)
+    expect machine.apply(:global("count"), [:number(101)]) fails Fault.too_many_calls
+  }
+}
+
+test "a thunk that's cut off keeps the fault, and isn't started again" {
+  var machine = machine_with(Options { max_calls: 100 })
+  expect machine.evaluate(:global("stuck")) fails Fault.too_many_calls
+  expect machine.evaluate(:global("stuck")) fails Fault.too_many_calls
+  expect machine.statistics().calls == 100
+}
+
+test "a stack or a graph that never stops growing runs out of memory, and the machine recovers" {
+  var machine = machine_with(Options { max_words: 10_000, min_headroom_words: 100 })
+  for function in ["sink", "hoard", "sink"] {
+    expect machine.apply(:global(function), [:number(0)]) fails Fault.out_of_memory
+    expect machine.apply(:global("count"), [:number(20_000)]) == :number(1)
+  }
+
+  expect 10_000 < machine.statistics().peak_words < 31_000
+}
