@@ -3,6 +3,8 @@
 
 pub module
 
+part show
+
 import ./engine/bytecode { Bytecode, Label }
 import ./engine/compile
 import ./engine/fault
