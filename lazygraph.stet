@@ -13,8 +13,6 @@ import ./engine/resolve
 import ./engine/word { Number, Word }
 import ./syntax { Program }
 
-pub type Address = word.Address
-
 pub type ProgramError = resolve.ProgramError
 pub type Fault = fault.Fault
 pub type Options = processor.Options

@@ -35,7 +35,7 @@ pub data Options {
 
   // How much stack and reachable graph there may be. It's checked whenever either needs more room.
   // The default is all that a word can address, which is 16 GiB.
-  max_words: Address = word.max_address,
+  max_words: Int where 0 <= it <= word.max_address = word.max_address,
 
   // After a collection, the heap has room for this much more, as a share of the words in use, and
   // for at least `min_headroom_words`. More room means fewer collections.
