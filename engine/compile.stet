@@ -5,6 +5,7 @@ import ../syntax { Operator }
 import ./bytecode {
   Bytecode, Choice, Distance, Instruction, JumpTable, Op, Operands, Routine, Slot,
 }
+import ./demand
 import ./resolve { Alternative, Resolved, Term, Variable }
 import ./word
 
@@ -20,13 +21,21 @@ type Body {
   patches: List<Op> = [],
 }
 
-type Compiler { code: Bytecode, body: Body = Body {} }
+type Compiler {
+  code: Bytecode,
+  demands: List<List<Size>>,  // The leading demands of each top-level definition.
+  body: Body = Body {},
+}
 
 // Where a term's value goes: into a slot, or to the routine's caller.
 type Destination = slot(Slot) | caller
 
 pub fn compile(program: Resolved) -> Bytecode {
-  var compiler = Compiler { code: Bytecode.new(program.constructors) }
+  demands = program.definitions.map(term => {
+    if term is :lambda(parameters, body) { demand.leading_demands(parameters, body) } else { [] }
+  })
+
+  var compiler = Compiler { code: Bytecode.new(program.constructors), demands }
   compiler.code.routines.grow_to(program.definitions.size, Routine {
     entry: 0,
     arity: 0,
@@ -131,7 +140,14 @@ fn Compiler.evaluate_slot(edit self, slot: Slot, destination: Destination) {
 }
 
 fn Compiler.call(edit self, routine: Size, arguments: [Term], destination: Destination) {
-  slots = arguments.map(argument => @delay(argument))
+  demanded = copy @demands[routine]
+  var terms = List<read Term>(), evaluated = Map<Size, Slot>()
+  for position in demanded { terms.push(arguments[position]) }
+  for order, slot in @operands_in_order(terms) { evaluated[demanded[order]] = slot }
+  slots = List.filled_by(
+    arguments.size,
+    position => evaluated.get(position) else @delay(arguments[position]),
+  )
   operands = @code.add_operands(slots)
   @emit(match destination {
     :slot(target) => :call(target, u32(routine), operands)
@@ -229,11 +245,24 @@ fn Compiler.operand(edit self, term: Term) -> Slot {
   slot
 }
 
-// Keeps the order of evaluation from left to right.
+// Returns an operand for each term, and keeps their evaluation in order. The instruction or
+// function that gets them will evaluate any thunks from first to last, but that's too late for a
+// name that comes before a term that's evaluated here.
+fn Compiler.operands_in_order(edit self, terms: [read Term]) -> List<Slot> {
+  last_evaluated = terms.find_last_where(term => not is_atom(term)) else -1
+  var slots = List<Slot>()
+  for position, term in terms {
+    slot = @operand(term)
+    if is_name(term) and position < last_evaluated { @emit(:force(slot)) }
+    slots.push(slot)
+  }
+
+  slots
+}
+
 fn Compiler.operand_pair(edit self, left: Term, right: Term) -> (Slot, Slot) {
-  first = @operand(left)
-  if is_name(left) and not is_atom(right) { @emit(:force(first)) }
-  (first, @operand(right))
+  slots = @operands_in_order([left, right])
+  (slots[0], slots[1])
 }
 
 fn is_name(term: Term) -> Bool { term is :local(_) | :global(_) }
