@@ -59,12 +59,14 @@ pub type Op =
   // Fills in one word of a new object, which refers to something that was built after it.
   | patch(object: Slot, offset: u32, source: Slot)
   | add(target: Slot, left: Slot, right: Slot)
+  | add_constant(target: Slot, left: Slot, right: Word)
   | subtract(target: Slot, left: Slot, right: Slot)
   | multiply(target: Slot, left: Slot, right: Slot)
   | divide(target: Slot, left: Slot, right: Slot)
   | remainder(target: Slot, left: Slot, right: Slot)
   | jump(Distance)
   | jump_unless(Outcomes, left: Slot, right: Slot, Distance)
+  | jump_unless_constant(Outcomes, left: Slot, right: i32, Distance)
   // Jumps by the subject's constructor. Any other value goes on to the next instruction.
   | select(subject: Slot, JumpTable)
   | no_match

@@ -1,7 +1,7 @@
 // Compiles terms to bytecode. Slots are handed out like a stack: a term uses those above `top`, and
 // gives them back once its value is in place.
 
-import ../syntax { Operator }
+import ../syntax { Operator, Relation }
 import ./bytecode {
   Bytecode, Choice, Distance, Instruction, JumpTable, Op, Operands, Routine, Slot,
 }
@@ -91,14 +91,9 @@ fn Compiler.evaluate(edit self, term: Term, destination: Destination) {
       @delay_into(term, target)
       @emit(if destination is :caller { :give(target) } else { :force(target) })
     }
-    :arithmetic(operator, left, right) => {
-      (first, second) = @operand_pair(left, right)
-      @produce(destination, target => arithmetic_op(operator, target, first, second))
-    }
+    :arithmetic(operator, left, right) => @arithmetic(operator, left, right, destination)
     :branch(relation, left, right, if_true, if_false) => {
-      (first, second) = @operand_pair(left, right)
-      branch = @body.instructions.size
-      @emit(:jump_unless(bytecode.outcomes_for(relation), first, second, 0))
+      branch = @emit_test(relation, left, right)
       @body.top = top
       @evaluate(if_true, destination)
       exit = @emit_exit(destination)
@@ -148,11 +143,25 @@ fn Compiler.call(edit self, routine: Size, arguments: [Term], destination: Desti
     arguments.size,
     position => evaluated.get(position) else @delay(arguments[position]),
   )
-  operands = @code.add_operands(slots)
   @emit(match destination {
-    :slot(target) => :call(target, u32(routine), operands)
-    :caller => :tail_call(u32(routine), operands)
+    :slot(target) => :call(target, u32(routine), @code.add_operands(slots))
+    :caller => :tail_call(u32(routine), @tail_arguments(slots))
   })
+}
+
+// A tail call copies its arguments to the start of its own frame, from first to last. This saves
+// any that an earlier one would overwrite. The copies go above every slot that will be written.
+fn Compiler.tail_arguments(edit self, take slots: List<Slot>) -> Operands {
+  @body.top = max(@body.top, Slot(slots.size))
+  for position in 0..slots.size {
+    source = copy slots[position]
+    if source < position and slots[source] != source {
+      slots[position] = @new_slot()
+      @emit(:move(slots[position], source))
+    }
+  }
+
+  @code.add_operands(slots)
 }
 
 fn Compiler.apply(edit self, function: Term, arguments: [Term], destination: Destination) {
@@ -217,13 +226,50 @@ fn Compiler.emit_exit(edit self, destination: Destination) -> Size? {
 fn Compiler.land(edit self, jump: Size) {
   distance = @distance_from(jump)
   match edit @body.instructions[jump].op {
-    :jump(aim) | :jump_unless(_, _, _, aim) => aim = distance
+    :jump(aim) | :jump_unless(_, _, _, aim) | :jump_unless_constant(_, _, _, aim) => aim = distance
     else => panic("only a jump can land")
   }
 }
 
 fn Compiler.distance_from(self, position: Size) -> Distance {
   Distance(@body.instructions.size - position)
+}
+
+// Emits a jump that's taken unless the relation holds, for `land` to aim.
+fn Compiler.emit_test(edit self, relation: Relation, left: Term, right: Term) -> Size {
+  outcomes = bytecode.outcomes_for(relation)
+  @emit(
+    if small_number(right) is some(constant) {
+      :jump_unless_constant(outcomes, @operand(left), constant, 0)
+    } else {
+      (first, second) = @operand_pair(left, right)
+      :jump_unless(outcomes, first, second, 0)
+    }
+  )
+
+  @body.instructions.size - 1
+}
+
+fn Compiler.arithmetic(
+  edit self,
+  operator: Operator,
+  left: Term,
+  right: Term,
+  destination: Destination,
+) {
+  if operator is :plus | :minus and small_number(right) is some(constant) {
+    slot = @operand(left)
+    addend = if operator is :plus { Int(constant) } else { -Int(constant) }
+    return @produce(destination, target => :add_constant(target, slot, addend))
+  }
+
+  (first, second) = @operand_pair(left, right)
+  @produce(destination, target => arithmetic_op(operator, target, first, second))
+}
+
+// Returns the word for a number that fits in an instruction.
+fn small_number(term: Term) -> i32? {
+  if term is :constant(value) and word.is_number(value) { i32.of(value) } else { none }
 }
 
 fn arithmetic_op(operator: Operator, target: Slot, left: Slot, right: Slot) -> Op {

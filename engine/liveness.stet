@@ -42,6 +42,7 @@ fn slots_read(code: Bytecode, op: Op) -> List<Slot> {
   match op {
     :constant(_, _) | :global(_, _) | :jump(_) | :no_match | :raise(_) | :trace(_) | :halt => []
     :move(_, slot) | :force(slot) | :select(slot, _) | :give(slot) => [slot]
+    :add_constant(_, slot, _) | :jump_unless_constant(_, slot, _, _) => [slot]
     :patch(object, _, source) => [object, source]
     :add(_, left, right) | :subtract(_, left, right) | :multiply(_, left, right) => [left, right]
     :divide(_, left, right) | :remainder(_, left, right) => [left, right]
@@ -59,10 +60,11 @@ fn slot_written(op: Op) -> Slot? {
   match op {
     :constant(target, _) | :global(target, _) | :move(target, _) => target
     :add(target, _, _) | :subtract(target, _, _) | :multiply(target, _, _) => target
-    :divide(target, _, _) | :remainder(target, _, _) => target
+    :divide(target, _, _) | :remainder(target, _, _) | :add_constant(target, _, _) => target
     :build_thunk(target, _, _) | :build_function(target, _, _) | :build_data(target, _, _) => target
     :call(target, _, _) | :apply(target, _, _, _) => target
-    :force(_) | :patch(_, _, _) | :jump(_) | :jump_unless(_, _, _, _) | :select(_, _) => none
+    :force(_) | :patch(_, _, _) | :select(_, _) => none
+    :jump(_) | :jump_unless(_, _, _, _) | :jump_unless_constant(_, _, _, _) => none
     :tail_call(_, _) | :give(_) | :no_match | :raise(_) | :trace(_) | :halt => none
   }
 }
@@ -72,7 +74,7 @@ fn successors(code: Bytecode, op: Op) -> List<Int> {
   match op {
     :tail_call(_, _) | :give(_) | :no_match | :raise(_) | :halt => []
     :jump(distance) => [distance]
-    :jump_unless(_, _, _, distance) => [1, distance]
+    :jump_unless(_, _, _, distance) | :jump_unless_constant(_, _, _, distance) => [1, distance]
     :select(_, table) => {
       choices = code.choices[table.start..Int(table.start) + table.count]
       choices.map(choice => Int(choice.distance)) + [1]

@@ -183,6 +183,11 @@ inline fn Processor.step(edit self, code: Bytecode) fails Stop {
       @next += 1
     }
     :add(target, left, right) => @calculate(code, target, left, right, word.sum)
+    :add_constant(target, left, right) => {
+      value = @slot(left)
+      if not word.is_number(value) { return @force_numbers(code, left, left) }
+      @put(target, word.sum(value, right) else fail Stop.fault(:overflow))
+    }
     :subtract(target, left, right) => @calculate(code, target, left, right, word.difference)
     :multiply(target, left, right) => @calculate(code, target, left, right, word.product)
     :divide(target, left, right) => {
@@ -197,6 +202,11 @@ inline fn Processor.step(edit self, code: Bytecode) fails Stop {
       if not word.is_number(a | b) { return @force_numbers(code, left, right) }
       @next += if bytecode.is_satisfied(outcomes, a, b) { 1 } else { distance }
     }
+    :jump_unless_constant(outcomes, left, right, distance) => {
+      value = @slot(left)
+      if not word.is_number(value) { return @force_numbers(code, left, left) }
+      @next += if bytecode.is_satisfied(outcomes, value, right) { 1 } else { distance }
+    }
     :select(subject, table) => @select(code, subject, table)
     :no_match => fail Stop.fault(:no_match)
     :call(target, routine, arguments) => {
@@ -205,9 +215,7 @@ inline fn Processor.step(edit self, code: Bytecode) fails Stop {
       @enter_function(code.routines[routine])
     }
     :tail_call(routine, arguments) => {
-      start = @next_frame(code)
-      @pass(code, arguments, start)
-      @reuse_frame(start, arguments.count)
+      @pass(code, arguments, @frame)
       @enter_function(code.routines[routine])
     }
     :apply(target, function, arguments, is_tail) =>
@@ -241,7 +249,7 @@ inline fn Processor.store(edit self, code: Bytecode, operands: Operands, address
   for position, slot in code.slots(operands) { @heap[address + position] = @slot(slot) }
 }
 
-// Copies slots to a position on the stack that's above all of them.
+// Copies slots to a position on the stack, from first to last.
 inline fn Processor.pass(edit self, code: Bytecode, operands: Operands, start: Int) {
   for position, slot in code.slots(operands) { @stack[start + position] = @slot(slot) }
 }
