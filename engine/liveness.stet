@@ -51,7 +51,8 @@ fn slots_read(code: Bytecode, op: Op) -> List<Slot> {
       code.slots(parts).list()
     }
     :call(_, _, arguments) | :tail_call(_, arguments) => code.slots(arguments).list()
-    :apply(_, function, arguments, _) => code.slots(arguments).list() + [function]
+    // The instructions that follow it account for the other arguments.
+    :apply(_, function, arguments, _) => [function, code.slots(arguments)[0]]
   }
 }
 

@@ -1,0 +1,94 @@
+// Runs the deepest programs that are allowed, and some very wide and long-running ones.
+
+import lazygraph { Machine, Options }
+import lazygraph/syntax {
+  Expr, Program, apply, arm, bind, call, case, cons, if_else, lambda, let, list, name, number,
+  strict_let,
+}
+
+const max_nesting = 2000
+const width = 200_000
+const steps = 3_000_000
+
+fn library() -> Program {
+  var program = Program.new()
+  (n, zero, one) = (name("n"), number(0), number(1))
+  program.function("id", ["x"], name("x"))
+  program.function(
+    "up_to",
+    ["n"],
+    if_else(n.equals(zero), list([]), cons(n, call("up_to", [n.minus(one)]))),
+  )
+
+  // This isn't a tail call, so it takes a frame for each item.
+  more = arm("Cons", ["x", "rest"], call("length", [name("rest")]).plus(one))
+  program.function("length", ["xs"], case(name("xs"), [more], otherwise: zero))
+
+  onward = arm("Cons", ["x", "rest"], call("last", [name("x"), name("rest")]))
+  program.function("last", ["n", "xs"], case(name("xs"), [onward], otherwise: n))
+  program
+}
+
+fn check(title: Str, take expr: Expr, expected: Int, options: Options = Options {}) {
+  start = Clock.monotonic()
+  var program = library()
+  program.value("main", expr)
+  var machine = Machine.new(program, options)
+  form = machine.evaluate(:global("main"))
+  if form != :number(expected) { panic("{title} didn't give {expected}") }
+  Console.print("{title}: {Clock.monotonic() - start}")
+}
+
+// Wraps the number 7 until it's as deep as an expression can be.
+fn nest(levels_each: Int, wrap: fn(Expr) -> Expr) -> Expr {
+  var expr = number(7)
+  for _ in 0..(max_nesting - 1) / levels_each { expr = wrap(expr) }
+  expr
+}
+
+fn check_deep() {
+  (x, zero) = (name("x"), number(0))
+  check("nested sums", nest(1, inner => zero.plus(inner)), 7)
+  check("nested arguments", nest(1, inner => call("id", [inner])), 7)
+  check("nested demanded arguments", nest(1, inner => call("length", [inner])), 0)
+  check("nested lets", nest(1, inner => let([bind("x", inner)], x)), 7)
+  check("nested strict lets", nest(1, inner => strict_let("x", inner, x)), 7)
+  check("nested cases", nest(1, inner => case(zero, [], otherwise: inner)), 7)
+  check("nested conditions", nest(1, inner => if_else(zero.equals(zero), inner, zero)), 7)
+  check("nested lambdas", nest(2, inner => apply(lambda(["x"], inner), [zero])), 7)
+  check("nested lists", nest(2, inner => call("length", [list([inner])])), 1)
+}
+
+fn check_far_too_deep() {
+  var expr = number(0), program = Program.new()
+  for _ in 0..width { expr = expr.plus(number(1)) }
+  program.value("main", expr)
+  _ = Machine.new(program) catch :nested_too_deeply { return }
+  panic("an expression that's far too deep wasn't refused")
+}
+
+fn check_wide() {
+  numbers = List.filled_by(width, n => number(n))
+  check("a long list", call("length", [list(numbers.map(n => n.plus(n)))]), width)
+
+  chain = List.filled_by(width, n => bind("x{n}", name("x{n + 1}").plus(number(1))))
+  check("a wide let", let(chain + [bind("x{width}", number(0))], name("x0")), width)
+
+  names = List.filled_by(width, n => "x{n}")
+  function = Expr.lambda(names, name("x1").plus(name("x{width - 1}")))
+  check(
+    "many parameters",
+    apply(apply(function, numbers[..width / 2]), numbers[width / 2..]),
+    width,
+  )
+  check("many extra arguments", call("id", List.filled(width, name("id")) + [number(7)]), 7)
+}
+
+fn main() {
+  check_deep()
+  check_far_too_deep()
+  check_wide()
+  items = call("up_to", [number(steps)])
+  check("a deep stack", call("length", [items]), steps)
+  check("a long stream", call("last", [number(0), items]), 1, Options { max_words: 200 })
+}
