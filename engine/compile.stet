@@ -81,6 +81,7 @@ fn Compiler.inner_routine(edit self, parameters: [Variable], term: Term) -> (u32
 }
 
 // Emits the code that evaluates a term now, so that the destination never gets a thunk.
+// allow(may-not-terminate): it recurses over a term, whose depth the resolver has limited.
 fn Compiler.evaluate(edit self, term: Term, destination: Destination) {
   top = @body.top
   match term {

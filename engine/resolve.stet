@@ -135,6 +135,7 @@ fn Resolver.constructor(self, name: Str, field_count: Size) -> Size {
   position
 }
 
+// allow(deep-input): generated programs nest deeply, and test/large.stet shows that this fits.
 fn Resolver.term(edit self, expr: Expr) -> Term {
   max_depth max_nesting
 
