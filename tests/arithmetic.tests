@@ -12,6 +12,13 @@ test "each operator gives the exact answer" (a: i16, b: i16) {
   }
 }
 
+test "a constant works on either side of the size that fits in an instruction" {
+  constant = each(-(1 << 30) - 1, -(1 << 30), (1 << 30) - 1, 1 << 30)
+  expect evaluate(number(5).plus(number(constant))) == :number(5 + constant)
+  expect evaluate(number(5).minus(number(constant))) == :number(5 - constant)
+  expect holds(number(constant).equals(number(constant)))
+}
+
 fn holds(take condition: Expr) -> Bool {
   // A comparison is compiled one way when it's a value, and another when it's a condition.
   answer = evaluate(if_else(condition, number(1), number(0)).plus(number(10))) == :number(11)

@@ -28,6 +28,7 @@ test "an argument stays lazy if a choice, a fault or a trace could come first" {
   (a, b) = (name("a"), name("b"))
   expect run(if_else(a.equals(number(0)), b, a)) == (["a"], 1)
   expect run(a.divided_by(number(0)).plus(b)) == (["a"], 1)
+  expect run(strict_let("x", traced("x", a), b.plus(b))) == (["x", "a", "b"], 2)
   expect run(error("first").plus(a)) == ([], 2)
   expect run(traced("body", a.plus(b))) == (["body", "a", "b"], 2)
 }

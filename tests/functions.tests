@@ -96,3 +96,18 @@ test "recursion far deeper than the host's stack works" {
   var machine = Machine.new(program)
   expect machine.apply(:global("total"), [:number(200_000)]) == :number(20_000_100_000)
 }
+
+test "a tail call can pass on its own parameters in any order, and more than once" {
+  count = each(2, 4)
+  picks = [each(0..count), each(0..count), each(0..count), each(0..count)]
+  var program = Program.new(), expected = 0
+  program.value("spell", spell_digits(0))
+  program.value(
+    "shuffle",
+    :lambda(parameters[..count], call("spell", picks.map(at => name(parameters[at])))),
+  )
+  for at in picks { expected = expected * 10 + at + 1 }
+  var machine = Machine.new(program)
+  digits = List.filled_by(count, at => Value.number(at + 1))
+  expect machine.apply(:global("shuffle"), digits) == :number(expected)
+}

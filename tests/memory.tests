@@ -48,6 +48,14 @@ test "walking an endless list takes constant space, whoever had its start" {
   expect peak_words(let([bind("xs", call("from", [number(0)]))], body)) < 100
 }
 
+test "a slot isn't kept alive by a later variable that reuses it" {
+  item = call("item", [name("n"), name("xs")])
+  walk = let([bind("xs", call("from", [number(0)]))], item)
+  unpack = case(name("pair"), [arm("Cons", ["x", "rest"], name("found").plus(name("x")))])
+  pair = bind("pair", cons(number(0), number(0)))
+  expect peak_words(let([pair], strict_let("found", walk, unpack))) < 100
+}
+
 test "a list that's used again is kept whole" {
   walk = call("item", [name("n"), name("xs")])
   twice = walk.plus(walk).divided_by(number(2))
