@@ -12,3 +12,13 @@
 5. A call with all its arguments builds no thunk or partial function for the call.
 6. However deep my evaluation goes, it doesn't overflow the host's stack.
 7. Reclaiming memory never changes a value that I can still reach, and walking an endless list doesn't fill memory.
+
+## Other rules
+- Operands are evaluated from left to right, and a function before its arguments. If two parts would fail, the fault is the first one's.
+- An operand that isn't a number is only a fault once both operands have been evaluated.
+- A `case` with no arm for its value is `no_match`, and so is an `if_else` on anything but True or False.
+- A name can't be given twice in one `let`, parameter list or arm, and a `case` can't have two arms for one constructor.
+- A constructor always takes all of its fields. To pass one as a function, wrap it in a `lambda`.
+- A thunk that's cut off by `max_calls` or `max_words` keeps that fault too, since starting it again would evaluate it twice.
+- `max_calls` starts again with each `evaluate` or `apply`, and with each part that `show` evaluates.
+- The trace grows until the host takes it, and doesn't count toward `max_words`.
