@@ -49,7 +49,7 @@ test "walking an endless list takes constant space, whoever had its start" {
 }
 
 test "a slot isn't kept alive by a later variable that reuses it" {
-  item = call("item", [name("n"), name("xs")])
+  item = call("item", [name("n"), name("xs")]).plus(number(0))
   walk = let([bind("xs", call("from", [number(0)]))], item)
   unpack = case(name("pair"), [arm("Cons", ["x", "rest"], name("found").plus(name("x")))])
   pair = bind("pair", cons(number(0), number(0)))
