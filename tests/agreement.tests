@@ -49,6 +49,7 @@ fn compare(seed: u64, options: Options) -> List<Text> {
 
 test "the machine agrees with the model on any program" (seed: u64) {
   _ = compare(seed, Options {})
+  _ = compare(seed, cramped)
 }
 
 test "it agrees through constant collections, on programs that end in many ways" {
