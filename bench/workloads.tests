@@ -1,7 +1,7 @@
 import lazygraph { Machine, Options, Value }
 
 fn answer(workload: Str, size: Int) -> Value {
-  var machine = Machine.new(workloads(), Options { min_headroom_words: 0 })
+  var machine = Machine.new(workloads(), Options { max_calls: 100_000, min_headroom_words: 0 })
   machine.apply(:global(workload), [:number(size)])
 }
 
