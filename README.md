@@ -79,7 +79,7 @@ bench/main.stet times seven workloads. On one core of a shared Xeon:
 
 Only the operations on single words are proved:
 - A number or a pointer that's packed into a word reads back the same, and neither is taken for the other.
-- The helpers for the five operators give the exact answer, and refuse only if it doesn't fit in 63 bits. The helper for comparisons agrees with the host's on all six.
+- Given two numbers, and a divisor that isn't zero, the helpers for the five operators give the exact answer, and refuse only if it doesn't fit in 63 bits. The helper for comparisons agrees with the host's on all six.
 
 The compiler, the processor and the collector are only tested, and so is every rule in NOTES.md. Their indexes are checked at run time.
 - Thousands of random programs run on the machine and on a plain interpreter that takes arguments one at a time, with a collection before every allocation. They have to give the same values and faults, and evaluate the same traced expressions in the same order.
