@@ -1,26 +1,36 @@
-// Times each workload on a new machine.
+// Times each workload, or those that are named, on new machines with the default options. Each is
+// repeated until it has taken a second.
 
 import lazygraph { Machine }
-import ./workloads { workloads }
+import ./workloads { run, workloads }
 
 const sizes: List<(Text, Int)> = [
-  ("fibonacci", 35),
-  ("loop", 100_000_000),
   ("stream", 10_000_000),
   ("primes", 5000),
+  ("fibonacci", 35),
   ("queens", 11),
-  ("chain", 10_000_000),
-  ("tree", 23),
+  ("quicksort", 500_000),
+  ("tree", 500_000),
+  ("monad", 10_000_000),
+  ("left", 5_000_000),
+  ("right", 5_000_000),
+  ("host", 1_000_000),
 ]
 
 fn main() {
-  program = workloads()
+  (program, chosen) = (workloads(), Env.args())
   for (workload, size) in sizes {
-    var machine = Machine.new(program)
-    start = Clock.monotonic()
-    answer = machine.apply(:global(workload), [:number(size)])
-    elapsed = Clock.monotonic() - start
-    Console.print("{workload} {size} = {machine.show(answer, max_parts: 1)} in {elapsed.ms()} ms")
-    Console.print("  {machine.statistics()}")
+    if not chosen.is_empty() and not chosen.any(argument => argument == workload) { continue }
+    var times = List<Int>(), report = ""
+    while times.sum() < 1_000_000 {
+      start = Clock.monotonic()
+      var machine = Machine.new(program)
+      answer = run(edit machine, workload, size)
+      times.push((Clock.monotonic() - start).micros())
+      report = "{machine.show(answer, max_parts: 1)}\n  {machine.statistics()}"
+    }
+
+    best = times.min() else panic("it ran at least once")
+    Console.print("{workload} {size} took {best / 1000} ms, and gave {report}")
   }
 }
