@@ -8,6 +8,7 @@ part show
 import ./engine/bytecode { Bytecode, Label }
 import ./engine/compile
 import ./engine/fault
+import ./engine/handles
 import ./engine/processor { Processor }
 import ./engine/resolve
 import ./engine/word { Number, Word }
@@ -22,9 +23,7 @@ pub type Statistics = processor.Statistics
 pub type Value = number(Int) | global(Text) | held(Handle)
 
 // Keeps a part of the graph alive until it's released. Use it only with the machine that made it.
-pub type Handle { id: Int }
-
-Handle is Equal
+pub type Handle = handles.Handle
 
 // What a value turned out to be. The fields may not have been evaluated yet.
 pub type Form = number(Int) | data(constructor: Text, fields: List<Value>) | function
@@ -46,9 +45,9 @@ pub type Machine {
   code: Bytecode,
   positions: Map<Text, Size>,
   processor: Processor,
-  handle_count: Int = 0,
   // The routine for a host's call with each number of arguments.
   callers: Map<Size, Label> = Map(),
+  slots: List<Word> = [],  // The start of the frame for a host's call, kept for its capacity.
 }
 
 // Checks and compiles a program. None of it is evaluated yet.
@@ -68,28 +67,27 @@ pub fn Machine.evaluate(edit self, value: Value) -> Form fails ValueError | Faul
   result = @force(@word_for(value))
   if word.is_number(result) { return :number(word.to_number(result)) }
   if word.tag_of(result) != word.data_tag { return :function }
-  words = @processor.fields(@code, result).list()
-  fields = words.map(field => @hold(field))
-  :data(@code.constructors[word.detail_of(result)].name, fields)
+  constructor = word.detail_of(result)
+  count = @code.constructors[constructor].field_count
+  fields = List.filled_by(count, position => @hold(@processor.field(result, position)))
+  :data(@code.constructors[constructor].name, fields)
 }
 
 // Calls a function with any number of arguments, and evaluates the result just far enough to tell
 // what it is. Release the result when you're done with it.
 pub fn Machine.apply(edit self, function: Value, arguments: [Value]) -> Value
     fails ValueError | Fault {
-  var slots: List<Word> = [@word_for(function)]
-  for argument in arguments { slots.push(@word_for(argument)) }
-  if not @callers.has(arguments.size) {
-    @callers[arguments.size] = @code.add_caller(arguments.size)
-  }
-
-  @hold(@processor.run(@code, @callers[arguments.size], slots))
+  @slots.clear()
+  @slots.push(@word_for(function))
+  for argument in arguments { @slots.push(@word_for(argument)) }
+  caller = copy @callers.get_or_insert_by(arguments.size, () => @code.add_caller(arguments.size))
+  @hold(@processor.run(@code, caller, @slots))
 }
 
 // Lets the machine reclaim a value that it returned. It's harmless to release a number or a global,
 // or to release a value twice.
 pub fn Machine.release(edit self, value: Value) {
-  if value is :held(handle) { @processor.held.swap_remove(handle.id) }
+  if value is :held(handle) { @processor.held.release(handle) }
 }
 
 // Returns the labels of the `traced` expressions that have been evaluated since the last call.
@@ -100,20 +98,18 @@ pub fn Machine.take_trace(edit self) -> List<Text> {
 pub fn Machine.statistics(self) -> Statistics { @processor.statistics }
 
 fn Machine.force(edit self, value: Word) -> Word {
-  @processor.run(@code, bytecode.evaluate_label, [value])
+  if word.is_thunk(value) { @processor.run(@code, bytecode.evaluate_label, [value]) } else { value }
 }
 
 fn Machine.hold(edit self, value: Word) -> Value {
   if word.is_number(value) { return :number(word.to_number(value)) }
-  @handle_count += 1
-  @processor.held[@handle_count] = value
-  :held(Handle { id: @handle_count })
+  :held(@processor.held.add(value))
 }
 
 fn Machine.word_for(self, value: Value) -> Word fails ValueError {
   match value {
     :number(number) => word.from_number(Number.of(number) else fail :number_out_of_range(number))
     :global(name) => @processor.global(@positions.get(name) else fail :unknown_global(name))
-    :held(handle) => @processor.held.get(handle.id) else fail :released
+    :held(handle) => @processor.held.get(handle) else fail :released
   }
 }

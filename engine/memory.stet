@@ -26,7 +26,7 @@ fn Processor.collect(edit self, code: Bytecode, needed: Int) {
 
 fn Processor.keep_roots(edit self, code: Bytecode, edit collection: Collection) {
   for edit global in @stack[..@global_count] { global = collection.keep(code, copy global) }
-  for _, edit value in @held { value = collection.keep(code, copy value) }
+  @held.replace_each(value => collection.keep(code, value))
 
   // A frame's callee will overwrite one of its slots, which may hold rubbish until then.
   var frame = @frame, label = @next, awaited: Int? = none

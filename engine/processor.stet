@@ -13,6 +13,7 @@ part memory
 import ./bytecode { Bytecode, JumpTable, Operands, Routine, Slot, halt_label }
 import ./collect { Collection }
 import ./fault { Fault }
+import ./handles { Handles }
 import ./liveness { Liveness }
 import ./word { Address, Word }
 
@@ -51,13 +52,13 @@ pub type Processor {
   spare_heap: List<Word> = [],  // What the next collection will copy into.
   liveness: Liveness,
   global_count: Size,
-  next: Int = 0,                     // The instruction to run.
-  last_call: Int = 0,                // The count of calls that this run must not pass.
-  frame: Int = 0,                    // Where slot 0 is on the stack.
-  pub held: Map<Int, Word> = Map(),  // The values that the host has handles to.
-  free: Int,                         // Where the next object goes in the heap.
-  pub traced: List<u32> = [],        // The labels of the traces that have run, in order.
-  faults: List<Fault> = [],          // What the failed thunks failed with.
+  next: Int = 0,       // The instruction to run.
+  last_call: Int = 0,  // The count of calls that this run must not pass.
+  frame: Int = 0,      // Where slot 0 is on the stack.
+  pub held: Handles,
+  free: Int,                   // Where the next object goes in the heap.
+  pub traced: List<u32> = [],  // The labels of the traces that have run, in order.
+  faults: List<Fault> = [],    // What the failed thunks failed with.
 }
 
 // Why the inner loop stopped.
@@ -80,6 +81,7 @@ pub fn Processor.new(code: Bytecode, global_count: Size, options: Options) -> Pr
     statistics: Statistics { thunks_built: heap.size - 1 },
     options,
     liveness: Liveness.new(),
+    held: Handles.new(),
     free: heap.size,
     stack,
     heap,
@@ -89,9 +91,8 @@ pub fn Processor.new(code: Bytecode, global_count: Size, options: Options) -> Pr
 
 pub fn Processor.global(self, position: Size) -> Word { @stack[position] }
 
-pub fn Processor.fields(self, code: Bytecode, data: Word) -> [Word] {
-  start = word.address_of(data)
-  @heap[start..start + code.constructors[word.detail_of(data)].field_count]
+pub fn Processor.field(self, data: Word, position: Int) -> Word {
+  @heap[word.address_of(data) + position]
 }
 
 // Runs the routine at `entry`, with `slots` as the start of its frame, and returns its value.

@@ -57,3 +57,14 @@ test "the host can evaluate fields one at a time, until it releases them" {
   machine.release(first)
   expect machine.evaluate(first) fails ValueError.released
 }
+
+test "a released handle stays released when its place is used again" {
+  var machine = machine_for(list([number(1)]))
+  first = machine.apply(:global("main"), [])
+  machine.release(first)
+  second = machine.apply(:global("main"), [])
+  machine.release(first)
+  expect first != second
+  expect machine.evaluate(first) fails ValueError.released
+  expect machine.show(second, 9) == "[1]"
+}
