@@ -54,11 +54,7 @@ pub type Machine {
 pub fn Machine.new(program: Program, options: Options = Options {}) -> Machine fails ProgramError {
   resolved = resolve.resolve(program)
   code = compile.compile(resolved)
-  Machine {
-    processor: Processor.new(code, resolved.definitions.size, options),
-    code,
-    positions: resolved.positions,
-  }
+  Machine { processor: Processor.new(code, options), code, positions: resolved.positions }
 }
 
 // Evaluates a value just far enough to tell what it is. Release the fields when you're done with
@@ -109,7 +105,7 @@ fn Machine.hold(edit self, value: Word) -> Value {
 fn Machine.word_for(self, value: Value) -> Word fails ValueError {
   match value {
     :number(number) => word.from_number(Number.of(number) else fail :number_out_of_range(number))
-    :global(name) => @processor.global(@positions.get(name) else fail :unknown_global(name))
+    :global(name) => @code.globals[@positions.get(name) else fail :unknown_global(name)]
     :held(handle) => @processor.held.get(handle) else fail :released
   }
 }

@@ -50,7 +50,6 @@ pub fn is_satisfied(outcomes: Outcomes, left: Word, right: Word) -> Bool {
 
 pub type Op =
   | constant(target: Slot, Word)
-  | global(target: Slot, position: u32)
   | move(target: Slot, source: Slot)
   | force(Slot)
   | build_thunk(target: Slot, routine: u32, captures: Operands)
@@ -86,8 +85,11 @@ pub data Instruction {
   top: Slot,  // The first slot that isn't in use, which is where a new frame can go.
 }
 
-// A routine's frame starts with its arguments, and then its captures. A thunk's arity is 0.
+// A routine's frame starts with its captures, and then its arguments. A thunk's arity is 0.
 pub data Routine { entry: Label, arity: u32, capture_count: u32 }
+
+// The word that starts one of the routine's thunks or functions.
+pub fn Routine.code_word(self) -> Word { word.pack(word.code_tag, @capture_count, @entry) }
 
 pub data Bytecode {
   instructions: List<Instruction>,
@@ -95,7 +97,8 @@ pub data Bytecode {
   choices: List<Choice>,
   constructors: List<Constructor>,
   routines: List<Routine>,  // The top-level definitions come first, in order.
-  texts: List<Text>,        // The messages of errors, and the labels of traces.
+  globals: List<Word>,
+  texts: List<Text>,  // The messages of errors, and the labels of traces.
   largest_frame: Size,
 }
 
@@ -105,13 +108,14 @@ pub const halt_label: Label = 0
 // The routine that the host uses to evaluate whatever it has put in slot 0.
 pub const evaluate_label: Label = 1
 
-pub fn Bytecode.new(take constructors: List<Constructor>) -> Bytecode {
+pub fn Bytecode.new(take constructors: List<Constructor>, take globals: List<Word>) -> Bytecode {
   Bytecode {
     instructions: [Instruction { op: :halt, top: 0 }, Instruction { op: :give(0), top: 1 }],
     operands: [],
     choices: [],
     constructors,
     routines: [],
+    globals,
     texts: [],
     largest_frame: 1,
   }

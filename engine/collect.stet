@@ -5,7 +5,7 @@ import ./bytecode { Bytecode }
 import ./word { Word }
 
 // A collection in progress. The new heap must be as large as the used part of the old one.
-pub data Collection { old_heap: List<Word>, new_heap: List<Word>, free: Int = 1 }
+pub data Collection { old_heap: List<Word>, new_heap: List<Word>, free: Int, fixed_size: Int }
 
 // Copies the object that a word points to, unless it has been copied already, and returns the word
 // for the copy. A thunk that has been overwritten isn't copied, since its value can take its place.
@@ -13,7 +13,7 @@ pub fn Collection.keep(edit self, code: Bytecode, original: Word) -> Word {
   var value = original
   loop {
     address = word.address_of(value)
-    if word.is_number(value) or address == 0 { return value }
+    if not word.is_pointer(value) or address < @fixed_size { return value }
     first = @old_heap[address]
     if word.tag_of(first) == word.moved_tag {
       return word.with_address(value, word.address_of(first))
@@ -34,15 +34,14 @@ pub fn Collection.keep(edit self, code: Bytecode, original: Word) -> Word {
 
 // Returns none for a thunk that has been overwritten.
 fn object_size(code: Bytecode, pointer: Word, first: Word) -> Int? {
-  match word.tag_of(pointer) {
-    word.data_tag => code.constructors[word.detail_of(pointer)].field_count
-    word.function_tag => Int(code.routines[word.detail_of(pointer)].capture_count)
-    word.partial_tag => 1 + word.detail_of(pointer)
-    else => match word.tag_of(first) {
-      word.pending_tag => 1 + Int(code.routines[word.detail_of(first)].capture_count)
-      word.running_tag | word.failed_tag => 1  // Its captures are no longer needed.
-      else => none
-    }
+  if word.tag_of(pointer) == word.data_tag {
+    return code.constructors[word.detail_of(pointer)].field_count
+  }
+
+  match word.tag_of(first) {
+    word.code_tag => 1 + word.detail_of(first)
+    word.running_tag | word.failed_tag => 1  // Its captures are no longer needed.
+    else => none
   }
 }
 

@@ -35,7 +35,17 @@ pub fn compile(program: Resolved) -> Bytecode {
     if term is :lambda(parameters, body) { demand.leading_demands(parameters, body) } else { [] }
   })
 
-  var compiler = Compiler { code: Bytecode.new(program.constructors), demands }
+  globals = List.filled_by(program.definitions.size, position => {
+    arity = if program.definitions[position] is :lambda(parameters, _) {
+      parameters.size
+    } else {
+      0
+    }
+
+    word.global(position, arity)
+  })
+
+  var compiler = Compiler { code: Bytecode.new(program.constructors, globals), demands }
   compiler.code.routines.grow_to(program.definitions.size, Routine {
     entry: 0,
     arity: 0,
@@ -59,7 +69,7 @@ fn Compiler.routine(
   term: Term,
 ) -> Routine {
   outer = replace(edit @body, Body {})
-  for variable in parameters + captures { _ = @bind(variable) }
+  for variable in captures + parameters { _ = @bind(variable) }
   @evaluate(term, :caller)
   finished = replace(edit @body, outer)
   Routine {
@@ -328,19 +338,13 @@ fn Compiler.delay(edit self, term: Term) -> Slot {
 fn Compiler.delay_into(edit self, term: Term, target: Slot) {
   match term {
     :constant(word) => @emit(:constant(target, word))
-    :global(position) => @emit(:global(target, u32(position)))
+    :global(position) => @emit(:constant(target, @code.globals[position]))
     :local(variable) if not @body.unbuilt.has(@body.slots[variable]) => {
       @emit(:move(target, @body.slots[variable]))
     }
     :lambda(parameters, body) => {
       (routine, captures) = @inner_routine(parameters, body)
-      @emit(
-        if captures.is_empty() {
-          :constant(target, word.pack(word.function_tag, routine, 0))
-        } else {
-          :build_function(target, routine, @contents(target, captures))
-        }
-      )
+      @emit(:build_function(target, routine, @contents(target, captures, first_offset: 1)))
     }
     :construct(constructor, fields) => {
       slots = fields.map(field => @delay(field))

@@ -40,7 +40,7 @@ fn live_slots(code: Bytecode, start: Int) -> List<Slot> {
 
 fn slots_read(code: Bytecode, op: Op) -> List<Slot> {
   match op {
-    :constant(_, _) | :global(_, _) | :jump(_) | :no_match | :raise(_) | :trace(_) | :halt => []
+    :constant(_, _) | :jump(_) | :no_match | :raise(_) | :trace(_) | :halt => []
     :move(_, slot) | :force(slot) | :select(slot, _) | :give(slot) => [slot]
     :add_constant(_, slot, _) | :jump_unless_constant(_, slot, _, _) => [slot]
     :patch(object, _, source) => [object, source]
@@ -59,7 +59,7 @@ fn slots_read(code: Bytecode, op: Op) -> List<Slot> {
 // The fields that `select` copies aren't listed, since they're out of scope until it has run.
 fn slot_written(op: Op) -> Slot? {
   match op {
-    :constant(target, _) | :global(target, _) | :move(target, _) => target
+    :constant(target, _) | :move(target, _) => target
     :add(target, _, _) | :subtract(target, _, _) | :multiply(target, _, _) => target
     :divide(target, _, _) | :remainder(target, _, _) | :add_constant(target, _, _) => target
     :build_thunk(target, _, _) | :build_function(target, _, _) | :build_data(target, _, _) => target

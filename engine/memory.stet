@@ -10,10 +10,18 @@ fn Processor.grow_stack(edit self, code: Bytecode) {
 // Reclaims everything that's unreachable, and leaves room for an object of `needed` words.
 fn Processor.collect(edit self, code: Bytecode, needed: Int) {
   @spare_heap.grow_to(@free, 0)
-  var collection = Collection { old_heap: @heap.take(), new_heap: @spare_heap.take() }
+  fixed_size = 1 + code.globals.size
+  @spare_heap[..fixed_size].copy_from(@heap[..fixed_size])
+  var collection = Collection {
+    old_heap: @heap.take(),
+    new_heap: @spare_heap.take(),
+    free: fixed_size,
+    fixed_size,
+  }
+
   @keep_roots(code, edit collection)
   collection.keep_reachable(code)
-  Collection { old_heap, new_heap, free } = take collection
+  Collection { old_heap, new_heap, free, .. } = take collection
   (@spare_heap, @heap, @free) = (old_heap, new_heap, free)
   @statistics.collections += 1
 
@@ -25,7 +33,6 @@ fn Processor.collect(edit self, code: Bytecode, needed: Int) {
 }
 
 fn Processor.keep_roots(edit self, code: Bytecode, edit collection: Collection) {
-  for edit global in @stack[..@global_count] { global = collection.keep(code, copy global) }
   @held.replace_each(value => collection.keep(code, value))
 
   // A frame's callee will overwrite one of its slots, which may hold rubbish until then.

@@ -1,6 +1,6 @@
 // Runs bytecode on an explicit stack.
 //
-// The stack starts with the top-level definitions and a cell for the host's result. Frames follow,
+// The stack starts with a cell for the host's result. Frames follow,
 // each with a header of two words below its slots:
 //
 //   frame - 2   | the label to resume at               | the caller's frame            |
@@ -10,7 +10,7 @@
 
 part memory
 
-import ./bytecode { Bytecode, JumpTable, Operands, Routine, Slot, halt_label }
+import ./bytecode { Bytecode, JumpTable, Operands, Slot, halt_label }
 import ./collect { Collection }
 import ./fault { Fault }
 import ./handles { Handles }
@@ -18,6 +18,7 @@ import ./liveness { Liveness }
 import ./word { Address, Word }
 
 const header_size = 2
+const result_cell = 0
 
 // What a machine has done since it was made.
 pub data Statistics {
@@ -51,7 +52,6 @@ pub type Processor {
   heap: List<Word>,
   spare_heap: List<Word> = [],  // What the next collection will copy into.
   liveness: Liveness,
-  global_count: Size,
   next: Int = 0,       // The instruction to run.
   last_call: Int = 0,  // The count of calls that this run must not pass.
   frame: Int = 0,      // Where slot 0 is on the stack.
@@ -66,30 +66,19 @@ type Stop = finished | needs_stack | needs_heap(words: Int) | traced(label: u32)
 
 data Header { resume: Int, caller: Int, thunk: Address, target: Int }
 
-pub fn Processor.new(code: Bytecode, global_count: Size, options: Options) -> Processor {
-  var stack = List<Word>(), heap: List<Word> = [0]
-  for position, routine in code.routines[..global_count] {
-    if routine.arity > 0 {
-      stack.push(word.pack(word.function_tag, position, 0))
-    } else {
-      stack.push(word.pack(word.thunk_tag, 0, heap.size))
-      heap.push(word.pack(word.pending_tag, position, 0))
-    }
-  }
-
+pub fn Processor.new(code: Bytecode, options: Options) -> Processor {
+  var heap: List<Word> = [0]
+  for routine in code.routines[..code.globals.size] { heap.push(routine.code_word()) }
   Processor {
-    statistics: Statistics { thunks_built: heap.size - 1 },
+    statistics: Statistics { thunks_built: code.globals.count(word.is_thunk) },
     options,
     liveness: Liveness.new(),
     held: Handles.new(),
     free: heap.size,
-    stack,
+    stack: [],
     heap,
-    global_count,
   }
 }
-
-pub fn Processor.global(self, position: Size) -> Word { @stack[position] }
 
 pub fn Processor.field(self, data: Word, position: Int) -> Word {
   @heap[word.address_of(data) + position]
@@ -97,7 +86,6 @@ pub fn Processor.field(self, data: Word, position: Int) -> Word {
 
 // Runs the routine at `entry`, with `slots` as the start of its frame, and returns its value.
 pub fn Processor.run(edit self, code: Bytecode, entry: Int, slots: [Word]) -> Word fails Fault {
-  result_cell = @global_count
   @next = entry
   @frame = result_cell + 1 + header_size
   @stack.grow_to(@frame + frame_margin(code), 0)
@@ -159,20 +147,20 @@ fn Processor.run_until_stopped(edit self, code: Bytecode) -> Stop {
 inline fn Processor.step(edit self, code: Bytecode) fails Stop {
   match code.instructions[@next].op {
     :constant(target, value) => @put(target, value)
-    :global(target, position) => @put(target, @stack[position])
     :move(target, source) => @put(target, @slot(source))
     :force(slot) => if word.is_thunk(@slot(slot)) { @force(code, slot) } else { @next += 1 }
     :build_thunk(target, routine, captures) => {
       thunk = @allocate(1 + Int(captures.count))
-      @heap[thunk] = word.pack(word.pending_tag, routine, 0)
+      @heap[thunk] = code.routines[routine].code_word()
       @store(code, captures, thunk + 1)
       @statistics.thunks_built += 1
       @put(target, word.pack(word.thunk_tag, 0, thunk))
     }
     :build_function(target, routine, captures) => {
-      function = @allocate(captures.count)
-      @store(code, captures, function)
-      @put(target, word.pack(word.function_tag, routine, function))
+      function = @allocate(1 + Int(captures.count))
+      @heap[function] = code.routines[routine].code_word()
+      @store(code, captures, function + 1)
+      @put(target, word.pack(word.function_tag, code.routines[routine].arity, function))
     }
     :build_data(target, constructor, fields) => {
       data = @allocate(fields.count)
@@ -213,15 +201,15 @@ inline fn Processor.step(edit self, code: Bytecode) fails Stop {
     :call(target, routine, arguments) => {
       @pass(code, arguments, @next_frame(code))
       @push_frame(code, resume: @next + 1, target, thunk: 0)
-      @enter_function(code.routines[routine])
+      @enter_function(code.routines[routine].entry)
     }
     :tail_call(routine, arguments) => {
       @pass(code, arguments, @frame)
-      @enter_function(code.routines[routine])
+      @enter_function(code.routines[routine].entry)
     }
     :apply(target, function, arguments, is_tail) =>
       @apply(code, target, function, arguments, is_tail)
-    :give(slot) => @give(code, slot)
+    :give(slot) => @give(slot)
     :raise(message) => fail Stop.fault(:error(code.texts[message]))
     :trace(label) => {
       @next += 1
@@ -339,45 +327,38 @@ inline fn Processor.apply(
   arguments: Operands,
   is_tail: Bool,
 ) {
-  callee = @slot(function_slot)
-  (function, supplied) = match word.tag_of(callee) {
-    word.function_tag => (callee, 0)
-    word.partial_tag => (@heap[word.address_of(callee)], word.detail_of(callee))
-    word.thunk_tag => return @force(code, function_slot)
-    else => fail Stop.fault(:not_a_function)
-  }
-
-  routine = code.routines[word.detail_of(function)]
-  wanted = Int(routine.arity) - supplied
-  earlier = word.address_of(callee) + 1
+  function = @slot(function_slot)
+  if word.is_thunk(function) { return @force(code, function_slot) }
+  if word.tag_of(function) != word.function_tag { fail Stop.fault(:not_a_function) }
+  (address, wanted) = (word.address_of(function), word.detail_of(function))
+  (entry, captured) = (word.address_of(@heap[address]), word.detail_of(@heap[address]))
   if arguments.count < wanted {
-    partial = @allocate(1 + supplied + arguments.count)
-    @heap[partial] = function
-    for offset in 0..supplied { @heap[partial + 1 + offset] = @heap[earlier + offset] }
-    @store(code, arguments, partial + 1 + supplied)
-    @stack[@frame + target] = word.pack(word.partial_tag, supplied + arguments.count, partial)
+    partial = @allocate(1 + captured + arguments.count)
+    @heap[partial] = word.pack(word.code_tag, captured + arguments.count, entry)
+    for offset in 1..=captured { @heap[partial + offset] = @heap[address + offset] }
+    @store(code, arguments, partial + 1 + captured)
+    @stack[@frame + target] = word.pack(word.function_tag, wanted - arguments.count, partial)
     @statistics.partials_built += 1
     @next += arguments.count
     return
   }
 
   start = @next_frame(code)
-  @load(earlier, supplied, start)
-  @pass(code, Operands { ..arguments, count: u32(wanted) }, start + supplied)
+  @load(address + 1, captured, start)
+  @pass(code, Operands { ..arguments, count: u32(wanted) }, start + captured)
   if is_tail and arguments.count == wanted {
-    @reuse_frame(start, routine.arity)
+    @reuse_frame(start, captured + wanted)
   } else {
     @push_frame(code, resume: @next + wanted, target, thunk: 0)
   }
 
-  @load(word.address_of(function), routine.capture_count, @frame + routine.arity)
-  @enter_function(routine)
+  @enter_function(entry)
 }
 
-inline fn Processor.enter_function(edit self, routine: Routine) {
+inline fn Processor.enter_function(edit self, entry: Int) {
   if @statistics.calls == @last_call { fail Stop.fault(:too_many_calls) }
   @statistics.calls += 1
-  @next = routine.entry
+  @next = entry
 }
 
 // One of two operands isn't a number. That's only a fault once both have been evaluated.
@@ -391,10 +372,10 @@ inline fn Processor.force_numbers(edit self, code: Bytecode, left: Slot, right: 
 inline fn Processor.force(edit self, code: Bytecode, slot: Slot) {
   thunk = word.address_of(@slot(slot))
   state = @heap[thunk]
-  if word.tag_of(state) != word.pending_tag { return @follow(slot, state) }
+  if word.tag_of(state) != word.code_tag { return @follow(slot, state) }
   @push_frame(code, resume: @next, target: slot, thunk)
   @heap[thunk] = word.pack(word.running_tag, 0, 0)
-  @enter_thunk(thunk, code.routines[word.detail_of(state)])
+  @enter_thunk(thunk, state)
 }
 
 // Handles a thunk whose evaluation has already been started.
@@ -406,15 +387,15 @@ inline fn Processor.follow(edit self, slot: Slot, state: Word) {
 }
 
 // The captures are copied to the frame, so a running thunk keeps nothing alive by itself.
-inline fn Processor.enter_thunk(edit self, thunk: Address, routine: Routine) {
-  @load(thunk + 1, routine.capture_count, @frame)
+inline fn Processor.enter_thunk(edit self, thunk: Address, code_word: Word) {
+  @load(thunk + 1, word.detail_of(code_word), @frame)
   @statistics.thunks_evaluated += 1
-  @next = routine.entry
+  @next = word.address_of(code_word)
 }
 
-inline fn Processor.give(edit self, code: Bytecode, slot: Slot) {
+inline fn Processor.give(edit self, slot: Slot) {
   value = @slot(slot)
-  if word.is_thunk(value) { return @give_thunk(code, slot) }
+  if word.is_thunk(value) { return @give_thunk(slot) }
   header = @header_of(@frame)
   if header.thunk != 0 { @heap[header.thunk] = value }
   @stack[header.target] = value
@@ -425,10 +406,10 @@ inline fn Processor.give(edit self, code: Bytecode, slot: Slot) {
 // Evaluates a thunk in the current frame, so that a chain of them takes no more stack than one. If
 // the frame already has a thunk to overwrite, both will have the same value, so the new one is
 // made to point to it.
-inline fn Processor.give_thunk(edit self, code: Bytecode, slot: Slot) {
+inline fn Processor.give_thunk(edit self, slot: Slot) {
   thunk = word.address_of(@slot(slot))
   state = @heap[thunk]
-  if word.tag_of(state) != word.pending_tag { return @follow(slot, state) }
+  if word.tag_of(state) != word.code_tag { return @follow(slot, state) }
   header = @header_of(@frame)
   if header.thunk == 0 {
     @set_header_of(@frame, Header { ..header, thunk })
@@ -437,5 +418,5 @@ inline fn Processor.give_thunk(edit self, code: Bytecode, slot: Slot) {
     @heap[thunk] = word.pack(word.thunk_tag, 0, header.thunk)
   }
 
-  @enter_thunk(thunk, code.routines[word.detail_of(state)])
+  @enter_thunk(thunk, state)
 }

@@ -248,7 +248,7 @@ fn Resolver.named(edit self, name: Str) -> Term {
   match @meaning(name) {
     :local(variable) => :local(variable)
     :value(position) => :global(position)
-    :function(position, _) => :constant(word.pack(word.function_tag, position, 0))
+    :function(position, arity) => :constant(word.global(position, arity))
   }
 }
 

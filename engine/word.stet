@@ -3,9 +3,9 @@
 //   number      | the number (63 bits)                 | 0 |
 //   any other   | 0 | address (31) | detail (28) | tag (4) |   Every tag is odd.
 //
-// Address 0 means that the word has no object in the heap, so a constructor without fields or a
-// function without captures costs no memory. A constructor is named by the word that points to it,
-// so its object holds nothing but its fields.
+// Address 0 means that the word has no object in the heap, so a constructor without fields costs no
+// memory. A constructor is named by the word that points to it, so its object holds nothing but its
+// fields.
 
 pub type Word = Int
 
@@ -18,21 +18,20 @@ pub type Address = Int where 0 <= it <= max_address
 pub type Detail = Int where 0 <= it < 1 << 28
 pub type Tag = Int where 0 < it < 16 and it % 2 == 1
 
-// A delayed computation. Its object is a state, followed by the variables that it captured.
+// A delayed computation. Its object is a code word, followed by the variables that it captured.
 pub const thunk_tag = 1
 
 // The detail is the constructor, and the object is its fields.
 pub const data_tag = 3
 
-// The detail is the routine, and the object is the variables that it captured.
+// The detail is how many more arguments it takes. Its object is like a thunk's, and a partial
+// function just captures the arguments that it has so far.
 pub const function_tag = 5
 
-// A function that has only some of its arguments. The detail is how many, and the object is the
-// function followed by those arguments.
-pub const partial_tag = 7
+// The detail is how many captures follow, and the address is the label of the code.
+pub const code_tag = 9
 
-// A thunk's state is one of these, until it's overwritten with the thunk's value.
-pub const pending_tag = 9  // The detail is the routine that will work the value out.
+// A thunk's code word is replaced by one of these, or in the end by the thunk's value.
 pub const running_tag = 11
 pub const failed_tag = 13  // The detail says which fault stopped it.
 
@@ -71,6 +70,17 @@ pub fn with_address(word: Word, address: Address) -> Word {
 }
 
 pub fn is_thunk(word: Word) -> Bool { tag_of(word) == thunk_tag }
+
+pub fn is_pointer(word: Word) -> Bool {
+  claim result == (not is_number(word) and tag_of(word) < code_tag)
+
+  (word & 9) == 1
+}
+
+// The top-level definitions are at the start of the heap, and never move. A value's arity is 0.
+pub fn global(position: Int, arity: Int) -> Word {
+  pack(if arity == 0 { thunk_tag } else { function_tag }, arity, 1 + position)
+}
 
 // The arithmetic works on the words of numbers, without unpacking more than it must. Each function
 // returns none if the exact answer isn't a Number.
