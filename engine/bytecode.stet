@@ -3,8 +3,11 @@
 // Each function and each kind of thunk is a routine, which runs in a frame of numbered slots. A
 // slot may hold a thunk. An instruction that needs its value evaluates the thunk in a new frame,
 // and then runs again, so there's rarely any need for a separate `force`.
+//
+// A routine is a tree: its jumps go forward, and its branches never meet again. So there's only one
+// path to each instruction.
 
-import ../syntax { Constructor, Relation }
+import ../syntax { Constructor, Operator, Relation }
 import ./word { Word }
 
 pub type Slot = u32
@@ -12,17 +15,8 @@ pub type Slot = u32
 // A position in the instructions.
 pub type Label = u32
 
-// A run of slot numbers in the bytecode's `operands`.
-pub data Operands { start: u32, count: u32 }
-
 // How far forward to jump, from the instruction that jumps. No jump goes backward.
 pub type Distance = u32
-
-// An entry in a jump table. The fields are copied to the slots from the instruction's `top` on.
-pub data Choice { distance: Distance, field_count: u32 }
-
-// A run of the bytecode's `choices`, for the constructors from `lowest` on.
-pub data JumpTable { lowest: u32, start: u32, count: u32 }
 
 // The outcomes of comparing two numbers that satisfy a relation, so that one instruction serves for
 // all six. Bit 0 is for less, bit 1 for equal and bit 2 for greater.
@@ -48,34 +42,35 @@ pub fn is_satisfied(outcomes: Outcomes, left: Word, right: Word) -> Bool {
   ((outcomes >> (Int(left >= right) + Int(left > right))) & 1) == 1
 }
 
+pub type Operand = slot(Slot) | number(Word)
+
+pub type Object = thunk(routine: Size) | function(routine: Size) | data(constructor: Size)
+
+// A call's target is above every other slot that's needed afterward, so its frame starts just
+// above that.
 pub type Op =
   | constant(target: Slot, Word)
   | move(target: Slot, source: Slot)
   | force(Slot)
-  | build_thunk(target: Slot, routine: u32, captures: Operands)
-  | build_function(target: Slot, routine: u32, captures: Operands)
-  | build_data(target: Slot, constructor: u32, fields: Operands)
+  | build(target: Slot, Object, parts: List<Slot>)
   // Fills in one word of a new object, which refers to something that was built after it.
-  | patch(object: Slot, offset: u32, source: Slot)
-  | add(target: Slot, left: Slot, right: Slot)
-  | add_constant(target: Slot, left: Slot, right: Word)
-  | subtract(target: Slot, left: Slot, right: Slot)
-  | multiply(target: Slot, left: Slot, right: Slot)
-  | divide(target: Slot, left: Slot, right: Slot)
-  | remainder(target: Slot, left: Slot, right: Slot)
-  | jump(Distance)
-  | jump_unless(Outcomes, left: Slot, right: Slot, Distance)
-  | jump_unless_constant(Outcomes, left: Slot, right: i32, Distance)
-  // Jumps by the subject's constructor. Any other value goes on to the next instruction.
-  | select(subject: Slot, JumpTable)
-  | no_match
-  // These call a top-level function with exactly the arguments that it takes.
-  | call(target: Slot, routine: u32, arguments: Operands)
-  | tail_call(routine: u32, arguments: Operands)
-  // Gives arguments to whatever function is in a slot. See `application`.
-  | apply(target: Slot, function: Slot, arguments: Operands, is_tail: Bool)
-  // Returns the slot's value. If it holds a thunk, that takes over this frame.
+  | patch(object: Slot, offset: Size, source: Slot)
+  | calculate(target: Slot, Operator, left: Slot, right: Operand)
+  | jump_unless(Relation, left: Slot, right: Operand, Distance)
+  // Has a distance for each constructor from `lowest` on. Any other value goes on to the next
+  // instruction.
+  | select(subject: Slot, lowest: Size, distances: List<Distance>)
+  | unpack(subject: Slot, targets: List<Slot>)
+  // These call a routine with exactly what it takes.
+  | call(target: Slot, routine: Size, arguments: List<Slot>)
+  | tail_call(routine: Size, arguments: List<Slot>)
+  // These give an argument to whatever function is in a slot. See `application`.
+  | apply(target: Slot, function: Slot, argument: Slot, remaining: Size)
+  | tail_apply(function: Slot, argument: Slot)
+  // Returns the slot's value, which is evaluated if it's a thunk.
   | give(Slot)
+  | count_call
+  | no_match
   | raise(message: u32)
   | trace(label: u32)
   | halt
@@ -93,8 +88,6 @@ pub fn Routine.code_word(self) -> Word { word.pack(word.code_tag, @capture_count
 
 pub data Bytecode {
   instructions: List<Instruction>,
-  operands: List<Slot>,
-  choices: List<Choice>,
   constructors: List<Constructor>,
   routines: List<Routine>,  // The top-level definitions come first, in order.
   globals: List<Word>,
@@ -111,8 +104,6 @@ pub const evaluate_label: Label = 1
 pub fn Bytecode.new(take constructors: List<Constructor>, take globals: List<Word>) -> Bytecode {
   Bytecode {
     instructions: [Instruction { op: :halt, top: 0 }, Instruction { op: :give(0), top: 1 }],
-    operands: [],
-    choices: [],
     constructors,
     routines: [],
     globals,
@@ -122,42 +113,57 @@ pub fn Bytecode.new(take constructors: List<Constructor>, take globals: List<Wor
 }
 
 // Appends a routine's instructions, and returns its entry.
-pub fn Bytecode.append(edit self, body: [Instruction]) -> Label {
+pub fn Bytecode.append(edit self, take body: List<Instruction>) -> Label {
   entry = Label(@instructions.size)
-  @instructions.extend(body)
   for instruction in body { @largest_frame = max(@largest_frame, instruction.top) }
+  @instructions.append(body)
   entry
 }
 
 // Returns the instructions for a call whose function may take any number of arguments. There's one
-// for each argument, which applies the result so far to the arguments from there on. So a function
-// that takes n of them just returns n instructions further on, and extra ones need no other record.
-pub fn application(target: Slot, function: Slot, arguments: Operands, is_tail: Bool) -> List<Op> {
-  List.filled_by(arguments.count, used => {
-    rest = Operands { start: arguments.start + u32(used), count: arguments.count - u32(used) }
-    Op.apply(target, if used == 0 { function } else { target }, rest, is_tail)
+// for each argument, which applies the result so far. A function that takes n of them gathers them
+// from n instructions, and returns as if the last of those had called it. So extra arguments need
+// no other record. A tail call has no target.
+pub fn application(target: Slot?, spare: Slot, function: Slot, arguments: [Slot]) -> List<Op> {
+  List.filled_by(arguments.size, used => {
+    (so_far, remaining) = (if used == 0 { function } else { spare }, arguments.size - used)
+    if remaining > 1 { return Op.apply(spare, so_far, arguments[used], remaining) }
+    match target {
+      some(slot) => Op.apply(slot, so_far, arguments[used], remaining)
+      none => Op.tail_apply(so_far, arguments[used])
+    }
   })
 }
 
 // Adds a routine that applies the function in slot 0 to the slots after it, for the host's calls.
 pub fn Bytecode.add_caller(edit self, argument_count: Size) -> Label {
-  arguments = @add_operands(List.filled_by(argument_count, position => Slot(position + 1)))
-  var ops = application(target: 0, function: 0, arguments, is_tail: true)
-  ops.push(:give(0))
-  @append(ops.map(op => Instruction { op, top: Slot(argument_count + 1) }))
-}
-
-pub fn Bytecode.add_operands(edit self, slots: [Slot]) -> Operands {
-  operands = Operands { start: u32(@operands.size), count: u32(slots.size) }
-  @operands.extend(slots)
-  operands
-}
-
-pub fn Bytecode.slots(self, operands: Operands) -> [Slot] {
-  @operands[operands.start..Int(operands.start) + operands.count]
+  if argument_count == 0 { return evaluate_label }
+  arguments = List.filled_by(argument_count, position => Slot(position + 1))
+  spare = Slot(argument_count + 1)
+  ops = application(target: none, spare, function: 0, arguments)
+  @append(ops.map(op => Instruction { op, top: spare + 1 }))
 }
 
 pub fn Bytecode.add_text(edit self, text: Str) -> u32 {
   @texts.push(text)
   u32(@texts.size - 1)
+}
+
+pub fn Bytecode.pointer(self, object: Object, address: word.Address) -> Word {
+  match object {
+    :thunk(_) => word.pack(word.thunk_tag, 0, address)
+    :function(routine) => word.pack(word.function_tag, @routines[routine].arity, address)
+    :data(constructor) => word.pack(word.data_tag, constructor, address)
+  }
+}
+
+// One link in the chain of instructions that `application` makes.
+pub data Application { argument: Slot, target: Slot? }
+
+pub fn Bytecode.application_at(self, label: Int) -> Application {
+  match @instructions[label].op {
+    :apply(target, _, argument, _) => Application { argument, target }
+    :tail_apply(_, argument) => Application { argument, target: none }
+    else => panic("an application has an instruction for each argument")
+  }
 }

@@ -1,10 +1,8 @@
 // Compiles terms to bytecode. Slots are handed out like a stack: a term uses those above `top`, and
 // gives them back once its value is in place.
 
-import ../syntax { Operator, Relation }
-import ./bytecode {
-  Bytecode, Choice, Distance, Instruction, JumpTable, Op, Operands, Routine, Slot,
-}
+import ../syntax { Relation }
+import ./bytecode { Bytecode, Distance, Instruction, Object, Op, Operand, Routine, Slot }
 import ./demand
 import ./resolve { Alternative, Resolved, Term, Variable }
 import ./word
@@ -70,6 +68,7 @@ fn Compiler.routine(
 ) -> Routine {
   outer = replace(edit @body, Body {})
   for variable in captures + parameters { _ = @bind(variable) }
+  if not parameters.is_empty() { @emit(:count_call) }
   @evaluate(term, :caller)
   finished = replace(edit @body, outer)
   Routine {
@@ -81,13 +80,13 @@ fn Compiler.routine(
 
 // Compiles a routine that's inside the current one. Returns its number, and the slots that it
 // captures, which are just those that it uses.
-fn Compiler.inner_routine(edit self, parameters: [Variable], term: Term) -> (u32, List<Slot>) {
+fn Compiler.inner_routine(edit self, parameters: [Variable], term: Term) -> (Size, List<Slot>) {
   var mentioned = Set<Variable>()
   term.add_variables(edit mentioned)
   captures = mentioned.keys().filter(variable => @body.slots.has(variable))
   routine = @routine(parameters, captures, term)
   @code.routines.push(routine)
-  (u32(@code.routines.size - 1), captures.map(variable => @body.slots[variable]))
+  (@code.routines.size - 1, captures.map(variable => @body.slots[variable]))
 }
 
 // Emits the code that evaluates a term now, so that the destination never gets a thunk.
@@ -102,15 +101,17 @@ fn Compiler.evaluate(edit self, term: Term, destination: Destination) {
       @delay_into(term, target)
       @emit(if destination is :caller { :give(target) } else { :force(target) })
     }
-    :arithmetic(operator, left, right) => @arithmetic(operator, left, right, destination)
+    :arithmetic(operator, left, right) => {
+      (first, second) = @operand_pair(left, right)
+      @produce(destination, target => :calculate(target, operator, first, second))
+    }
+    // Branches never meet again, so a choice that isn't the routine's last act gets its own.
+    :branch(_, _, _, _, _) | :case(_, _, _) if destination is :slot(target) => {
+      (routine, captures) = @inner_routine([], term)
+      @emit(:call(target, routine, captures))
+    }
     :branch(relation, left, right, if_true, if_false) => {
-      branch = @emit_test(relation, left, right)
-      @body.top = top
-      @evaluate(if_true, destination)
-      exit = @emit_exit(destination)
-      @land(branch)
-      @evaluate(if_false, destination)
-      if exit is some(jump) { @land(jump) }
+      @branch(relation, left, right, if_true, if_false)
     }
     :let(variables, values, body) => {
       @delay_together(variables, values)
@@ -127,7 +128,7 @@ fn Compiler.evaluate(edit self, term: Term, destination: Destination) {
       @delay_into(term, target)
       if destination is :caller { @emit(:give(target)) }
     }
-    :case(subject, alternatives, otherwise) => @case(subject, alternatives, otherwise, destination)
+    :case(subject, alternatives, otherwise) => @case(subject, alternatives, otherwise)
     :no_match => @emit(:no_match)
     :error(message) => @emit(:raise(@code.add_text(message)))
     :traced(label, inner) => {
@@ -155,142 +156,63 @@ fn Compiler.call(edit self, routine: Size, arguments: [Term], destination: Desti
     position => evaluated.get(position) else @delay(arguments[position]),
   )
   @emit(match destination {
-    :slot(target) => :call(target, u32(routine), @code.add_operands(slots))
-    :caller => :tail_call(u32(routine), @tail_arguments(slots))
+    :slot(target) => :call(target, routine, slots)
+    :caller => :tail_call(routine, slots)
   })
 }
 
-// A tail call copies its arguments to the start of its own frame, from first to last. This saves
-// any that an earlier one would overwrite. The copies go above every slot that will be written.
-fn Compiler.tail_arguments(edit self, take slots: List<Slot>) -> Operands {
-  @body.top = max(@body.top, Slot(slots.size))
-  for position in 0..slots.size {
-    source = copy slots[position]
-    if source < position and slots[source] != source {
-      slots[position] = @new_slot()
-      @emit(:move(slots[position], source))
-    }
-  }
-
-  @code.add_operands(slots)
-}
-
 fn Compiler.apply(edit self, function: Term, arguments: [Term], destination: Destination) {
-  target = @target(destination)
   function_slot = @operand(function)
   slots = arguments.map(argument => @delay(argument))
-  operands = @code.add_operands(slots)
-  is_tail = destination is :caller
-  for op in bytecode.application(target, function_slot, operands, is_tail) { @emit(op) }
-
-  // A tail call only gets here if it had too few arguments.
-  if is_tail { @emit(:give(target)) }
+  target: Slot? = if destination is :slot(slot) { slot } else { none }
+  for op in bytecode.application(target, spare: @new_slot(), function_slot, slots) { @emit(op) }
 }
 
-fn Compiler.case(
+fn Compiler.branch(
   edit self,
-  subject: Term,
-  alternatives: [Alternative],
-  otherwise: Term,
-  destination: Destination,
+  relation: Relation,
+  left: Term,
+  right: Term,
+  if_true: Term,
+  if_false: Term,
 ) {
+  top = @body.top
+  (first, second) = @operand_pair(left, right)
+  test = @emit_placeholder()
+  @body.top = top
+  @evaluate(if_true, :caller)
+  @body.instructions[test].op = :jump_unless(relation, first, second, @distance_from(test))
+  @evaluate(if_false, :caller)
+}
+
+fn Compiler.case(edit self, subject: Term, alternatives: [Alternative], otherwise: Term) {
   slot = @operand(subject)
-  table = @add_jump_table(alternatives.map(alternative => alternative.constructor))
-  select = @body.instructions.size
-  @emit(:select(slot, table))
-  @evaluate(otherwise, destination)
+  select = @emit_placeholder()
+  @evaluate(otherwise, :caller)
 
   top = @body.top
-  var exits = List<Size>()
+  lowest = alternatives.map(alternative => alternative.constructor).min() else 0
+  var distances = List<Distance>()
   for alternative in alternatives {
-    if @emit_exit(destination) is some(exit) { exits.push(exit) }
-    @code.choices[table.start + alternative.constructor - table.lowest] = Choice {
-      distance: @distance_from(select),
-      field_count: u32(alternative.fields.size),
-    }
-
-    for field in alternative.fields { _ = @bind(field) }
-    @evaluate(alternative.body, destination)
+    distances.grow_to(alternative.constructor - lowest + 1, 1)
+    distances[alternative.constructor - lowest] = @distance_from(select)
+    fields = alternative.fields.map(field => @bind(field))
+    if not fields.is_empty() { @emit(:unpack(slot, fields)) }
+    @evaluate(alternative.body, :caller)
     @body.top = top
   }
 
-  for exit in exits { @land(exit) }
+  @body.instructions[select].op = :select(slot, lowest, distances)
 }
 
-// Adds a table that covers these constructors. Each entry starts out going to the next instruction.
-fn Compiler.add_jump_table(edit self, constructors: [Size]) -> JumpTable {
-  lowest = constructors.min() else 0
-  count = if constructors.max() is some(highest) { highest - lowest + 1 } else { 0 }
-  start = @code.choices.size
-  @code.choices.grow_by(count, Choice { distance: 1, field_count: 0 })
-  JumpTable { lowest: u32(lowest), start: u32(start), count: u32(count) }
-}
-
-// Ends one branch of a choice with a jump, for `land` to aim. A branch that returns needs none.
-fn Compiler.emit_exit(edit self, destination: Destination) -> Size? {
-  if destination is :caller { return none }
-  @emit(:jump(0))
+// Leaves room for a jump whose distance isn't known yet, and returns its position.
+fn Compiler.emit_placeholder(edit self) -> Size {
+  @emit(:halt)
   @body.instructions.size - 1
-}
-
-// Aims a jump at the next instruction to be emitted.
-fn Compiler.land(edit self, jump: Size) {
-  distance = @distance_from(jump)
-  match edit @body.instructions[jump].op {
-    :jump(aim) | :jump_unless(_, _, _, aim) | :jump_unless_constant(_, _, _, aim) => aim = distance
-    else => panic("only a jump can land")
-  }
 }
 
 fn Compiler.distance_from(self, position: Size) -> Distance {
   Distance(@body.instructions.size - position)
-}
-
-// Emits a jump that's taken unless the relation holds, for `land` to aim.
-fn Compiler.emit_test(edit self, relation: Relation, left: Term, right: Term) -> Size {
-  outcomes = bytecode.outcomes_for(relation)
-  @emit(
-    if small_number(right) is some(constant) {
-      :jump_unless_constant(outcomes, @operand(left), constant, 0)
-    } else {
-      (first, second) = @operand_pair(left, right)
-      :jump_unless(outcomes, first, second, 0)
-    }
-  )
-
-  @body.instructions.size - 1
-}
-
-fn Compiler.arithmetic(
-  edit self,
-  operator: Operator,
-  left: Term,
-  right: Term,
-  destination: Destination,
-) {
-  if operator is :plus | :minus and small_number(right) is some(constant) {
-    slot = @operand(left)
-    addend = if operator is :plus { Int(constant) } else { -Int(constant) }
-    return @produce(destination, target => :add_constant(target, slot, addend))
-  }
-
-  (first, second) = @operand_pair(left, right)
-  @produce(destination, target => arithmetic_op(operator, target, first, second))
-}
-
-// Returns the word for a number that fits in an instruction.
-fn small_number(term: Term) -> i32? {
-  if term is :constant(value) and word.is_number(value) { i32.of(value) } else { none }
-}
-
-fn arithmetic_op(operator: Operator, target: Slot, left: Slot, right: Slot) -> Op {
-  match operator {
-    :plus => :add(target, left, right)
-    :minus => :subtract(target, left, right)
-    :times => :multiply(target, left, right)
-    :divided_by => :divide(target, left, right)
-    :remainder => :remainder(target, left, right)
-  }
 }
 
 // Returns a slot for an instruction that needs the term's value. A name may be left as a thunk,
@@ -317,9 +239,10 @@ fn Compiler.operands_in_order(edit self, terms: [read Term]) -> List<Slot> {
   slots
 }
 
-fn Compiler.operand_pair(edit self, left: Term, right: Term) -> (Slot, Slot) {
+fn Compiler.operand_pair(edit self, left: Term, right: Term) -> (Slot, Operand) {
+  if right is :constant(value) and word.is_number(value) { return (@operand(left), :number(value)) }
   slots = @operands_in_order([left, right])
-  (slots[0], slots[1])
+  (slots[0], :slot(slots[1]))
 }
 
 fn is_name(term: Term) -> Bool { term is :local(_) | :global(_) }
@@ -344,15 +267,14 @@ fn Compiler.delay_into(edit self, term: Term, target: Slot) {
     }
     :lambda(parameters, body) => {
       (routine, captures) = @inner_routine(parameters, body)
-      @emit(:build_function(target, routine, @contents(target, captures, first_offset: 1)))
+      @build(target, :function(routine), captures)
     }
     :construct(constructor, fields) => {
-      slots = fields.map(field => @delay(field))
-      @emit(:build_data(target, u32(constructor), @contents(target, slots)))
+      @build(target, :data(constructor), fields.map(field => @delay(field)))
     }
     else => {
       (routine, captures) = @inner_routine([], term)
-      @emit(:build_thunk(target, routine, @contents(target, captures, first_offset: 1)))
+      @build(target, :thunk(routine), captures)
     }
   }
 }
@@ -369,17 +291,16 @@ fn Compiler.delay_together(edit self, variables: [Variable], values: [Term]) {
   for patch in @body.patches.take() { @emit(patch) }
 }
 
-// Returns the operands for building an object. A value that doesn't exist yet is stored as a zero,
-// and patched in later.
-fn Compiler.contents(edit self, object: Slot, slots: [Slot], first_offset: u32 = 0) -> Operands {
-  for position, slot in slots {
+// A part that doesn't exist yet is stored as a zero, and patched in later.
+fn Compiler.build(edit self, target: Slot, object: Object, take parts: List<Slot>) {
+  for position, slot in parts {
     if @body.unbuilt.has(slot) {
       @emit(:constant(slot, 0))
-      @body.patches.push(:patch(object, first_offset + u32(position), slot))
+      @body.patches.push(:patch(target, position + Int(object is not :data(_)), slot))
     }
   }
 
-  @code.add_operands(slots)
+  @emit(:build(target, object, parts))
 }
 
 // Emits an instruction that writes a value to a slot, and sends that value to the destination.
@@ -407,4 +328,6 @@ fn Compiler.new_slot(edit self) -> Slot {
   @body.top - 1
 }
 
-fn Compiler.emit(edit self, op: Op) { @body.instructions.push(Instruction { op, top: @body.top }) }
+fn Compiler.emit(edit self, take op: Op) {
+  @body.instructions.push(Instruction { op, top: @body.top })
+}

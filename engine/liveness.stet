@@ -15,71 +15,70 @@ pub fn Liveness.visit(edit self, code: Bytecode, label: Int, visit: fn(Slot)) {
   for slot in @answers[label] else panic("it has just been found") { visit(slot) }
 }
 
-// One forward pass is enough. Jumps only go forward, and the branches of a choice agree on which
-// slots they set, so a slot is live if it's read before it's written or goes out of scope.
+// A slot is live if some path from `start` reads it before writing it.
 fn live_slots(code: Bytecode, start: Int) -> List<Slot> {
-  var live = List<Slot>(), decided = Set<Slot>(), scope = code.instructions[start].top
-  var waiting = Set.of([start]), label = start
-  while not waiting.is_empty() {
-    if waiting.swap_remove(label) {
-      instruction = code.instructions[label]
-      scope = min(scope, instruction.top)
-      for slot in slots_read(code, instruction.op) {
-        if slot < scope and decided.add(slot) { live.push(slot) }
-      }
+  var live = Set<Slot>(), written = Set<Slot>()
 
-      if slot_written(instruction.op) is some(slot) { decided.add(slot) }
-      for distance in successors(code, instruction.op) { waiting.add(label + distance) }
-    }
-
-    label += 1
+  // Each branch that's still to be followed, with how many slots were written on the way to it.
+  var waiting: List<(Int, Size)> = [(start, 0)]
+  while waiting.pop() is some((label, written_count)) {
+    while written.size > written_count { written.swap_remove(written.key_at(written.size - 1)) }
+    op = code.instructions[label].op
+    visit_reads(op, slot => if not written.has(slot) { live.add(slot) })
+    visit_writes(op, slot => written.add(slot))
+    visit_successors(op, distance => waiting.push((label + distance, written.size)))
   }
 
-  live
+  live.keys()
 }
 
-fn slots_read(code: Bytecode, op: Op) -> List<Slot> {
+fn visit_reads(op: Op, visit: fn(Slot)) {
   match op {
-    :constant(_, _) | :jump(_) | :no_match | :raise(_) | :trace(_) | :halt => []
-    :move(_, slot) | :force(slot) | :select(slot, _) | :give(slot) => [slot]
-    :add_constant(_, slot, _) | :jump_unless_constant(_, slot, _, _) => [slot]
-    :patch(object, _, source) => [object, source]
-    :add(_, left, right) | :subtract(_, left, right) | :multiply(_, left, right) => [left, right]
-    :divide(_, left, right) | :remainder(_, left, right) => [left, right]
-    :jump_unless(_, left, right, _) => [left, right]
-    :build_thunk(_, _, parts) | :build_function(_, _, parts) | :build_data(_, _, parts) => {
-      code.slots(parts).list()
+    :constant(_, _) | :count_call | :no_match | :raise(_) | :trace(_) | :halt => {}
+    :move(_, slot) | :force(slot) | :select(slot, _, _) | :unpack(slot, _) | :give(slot) =>
+      visit(slot)
+    :patch(first, _, second) | :apply(_, first, second, _) | :tail_apply(first, second) => {
+      visit(first)
+      visit(second)
     }
-    :call(_, _, arguments) | :tail_call(_, arguments) => code.slots(arguments).list()
-    // The instructions that follow it account for the other arguments.
-    :apply(_, function, arguments, _) => [function, code.slots(arguments)[0]]
+    :calculate(_, _, left, right) | :jump_unless(_, left, right, _) => {
+      visit(left)
+      if right is :slot(slot) { visit(slot) }
+    }
+    :build(_, _, slots) | :call(_, _, slots) | :tail_call(_, slots) => for slot in slots {
+      visit(slot)
+    }
   }
 }
 
-// The fields that `select` copies aren't listed, since they're out of scope until it has run.
-fn slot_written(op: Op) -> Slot? {
+fn visit_writes(op: Op, visit: fn(Slot)) {
   match op {
-    :constant(target, _) | :move(target, _) => target
-    :add(target, _, _) | :subtract(target, _, _) | :multiply(target, _, _) => target
-    :divide(target, _, _) | :remainder(target, _, _) | :add_constant(target, _, _) => target
-    :build_thunk(target, _, _) | :build_function(target, _, _) | :build_data(target, _, _) => target
-    :call(target, _, _) | :apply(target, _, _, _) => target
-    :force(_) | :patch(_, _, _) | :select(_, _) => none
-    :jump(_) | :jump_unless(_, _, _, _) | :jump_unless_constant(_, _, _, _) => none
-    :tail_call(_, _) | :give(_) | :no_match | :raise(_) | :trace(_) | :halt => none
+    :constant(target, _) | :move(target, _) | :build(target, _, _) | :calculate(target, _, _, _) =>
+      visit(target)
+    :call(target, _, _) | :apply(target, _, _, _) => visit(target)
+    :unpack(_, targets) => for target in targets { visit(target) }
+    :force(_) | :patch(_, _, _) | :jump_unless(_, _, _, _) | :select(_, _, _) | :count_call => {}
+    :tail_call(_, _)
+      | :tail_apply(_, _)
+      | :give(_)
+      | :no_match
+      | :raise(_)
+      | :trace(_)
+      | :halt => {}
   }
 }
 
-// Returns the distance to each instruction that can run next in the same frame.
-fn successors(code: Bytecode, op: Op) -> List<Int> {
-  match op {
-    :tail_call(_, _) | :give(_) | :no_match | :raise(_) | :halt => []
-    :jump(distance) => [distance]
-    :jump_unless(_, _, _, distance) | :jump_unless_constant(_, _, _, distance) => [1, distance]
-    :select(_, table) => {
-      choices = code.choices[table.start..Int(table.start) + table.count]
-      choices.map(choice => Int(choice.distance)) + [1]
+// Visits the distance to each instruction that can run next in the same frame, once.
+fn visit_successors(op: Op, visit: fn(Int)) {
+  if op is :tail_call(_, _) | :tail_apply(_, _) | :give(_) | :no_match | :raise(_) | :halt {
+    return
+  }
+
+  visit(1)
+  if op is :jump_unless(_, _, _, distance) { visit(distance) }
+  if op is :select(_, _, distances) {
+    for distance in distances {
+      if distance != 1 { visit(distance) }
     }
-    else => [1]
   }
 }

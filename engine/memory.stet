@@ -35,20 +35,18 @@ fn Processor.collect(edit self, code: Bytecode, needed: Int) {
 fn Processor.keep_roots(edit self, code: Bytecode, edit collection: Collection) {
   @held.replace_each(value => collection.keep(code, value))
 
-  // A frame's callee will overwrite one of its slots, which may hold rubbish until then.
-  var frame = @frame, label = @next, awaited: Int? = none
-  while label != halt_label {
+  // The slot that a call will return to holds the call's header until then.
+  var start = @frame, label = @next, end = @stack.size
+  while start != host_frame {
     @liveness.visit(code, label, slot => {
-      position = frame + slot
-      if position != awaited {
+      position = start + slot
+      if position < end {
         @stack[position] = collection.keep(code, copy @stack[position])
       }
     })
 
-    header = @header_of(frame)
-    thunk = collection.keep(code, word.pack(word.thunk_tag, 0, header.thunk))
-    @set_header_of(frame, Header { ..header, thunk: word.address_of(thunk) })
-    (frame, label, awaited) = (header.caller, header.resume, header.target)
+    header = @stack[start - 1]
+    (start, label, end) = (start - frame.distance(header), frame.resume(header), start - 1)
   }
 }
 

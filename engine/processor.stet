@@ -1,24 +1,21 @@
 // Runs bytecode on an explicit stack.
 //
-// The stack starts with a cell for the host's result. Frames follow,
-// each with a header of two words below its slots:
-//
-//   frame - 2   | the label to resume at               | the caller's frame            |
-//   frame - 1   | the thunk to overwrite, or address 0 | where on the stack the result goes |
+// The host's frame is at the bottom, and has one slot, for the result.
 //
 // An instruction that stops for want of memory has changed nothing, so it can simply run again.
 
 part memory
 
-import ./bytecode { Bytecode, JumpTable, Operands, Slot, halt_label }
+import ../syntax { Operator }
+import ./bytecode { Bytecode, Object, Operand, Slot, evaluate_label, halt_label }
 import ./collect { Collection }
 import ./fault { Fault }
+import ./frame { Header }
 import ./handles { Handles }
 import ./liveness { Liveness }
 import ./word { Address, Word }
 
-const header_size = 2
-const result_cell = 0
+const host_frame = 1
 
 // What a machine has done since it was made.
 pub data Statistics {
@@ -64,8 +61,6 @@ pub type Processor {
 // Why the inner loop stopped.
 type Stop = finished | needs_stack | needs_heap(words: Int) | traced(label: u32) | fault(Fault)
 
-data Header { resume: Int, caller: Int, thunk: Address, target: Int }
-
 pub fn Processor.new(code: Bytecode, options: Options) -> Processor {
   var heap: List<Word> = [0]
   for routine in code.routines[..code.globals.size] { heap.push(routine.code_word()) }
@@ -87,10 +82,10 @@ pub fn Processor.field(self, data: Word, position: Int) -> Word {
 // Runs the routine at `entry`, with `slots` as the start of its frame, and returns its value.
 pub fn Processor.run(edit self, code: Bytecode, entry: Int, slots: [Word]) -> Word fails Fault {
   @next = entry
-  @frame = result_cell + 1 + header_size
+  @frame = host_frame + 1
   @stack.grow_to(@frame + frame_margin(code), 0)
   @stack[@frame..@frame + slots.size].copy_from(slots)
-  @set_header_of(@frame, Header { resume: halt_label, caller: 0, thunk: 0, target: result_cell })
+  @stack[host_frame] = frame.for_call(halt_label, 0)
 
   @last_call = if @options.max_calls is some(calls) {
     @statistics.calls + calls
@@ -103,7 +98,7 @@ pub fn Processor.run(edit self, code: Bytecode, entry: Int, slots: [Word]) -> Wo
     fail fault
   }
 
-  @stack[result_cell]
+  @stack[host_frame]
 }
 
 fn Processor.run_until_finished(edit self, code: Bytecode) fails Fault {
@@ -120,21 +115,19 @@ fn Processor.run_until_finished(edit self, code: Bytecode) fails Fault {
 
 // Every frame has this much room above its start, so that only a new frame has to check for room.
 // It's enough for the frame itself, and for laying out the arguments of a call above it.
-fn frame_margin(code: Bytecode) -> Int { 2 * code.largest_frame + header_size }
+fn frame_margin(code: Bytecode) -> Int { 2 * code.largest_frame + 2 }
 
 // Overwrites each thunk that's being evaluated with the fault. It won't be evaluated again, and
 // won't be mistaken for a loop.
 fn Processor.abandon(edit self, fault: Fault) {
   position = @faults.find(fault) else @faults.size
   @faults.push_unique(fault)
-  loop {
-    header = @header_of(@frame)
-    if header.thunk != 0 {
-      @heap[header.thunk] = word.pack(word.failed_tag, position, 0)
+  while @frame != host_frame {
+    header = @stack[@frame - 1]
+    @frame -= frame.distance(header)
+    if frame.updates(header) {
+      @heap[word.address_of(@slot(frame.slot(header)))] = word.pack(word.failed_tag, position, 0)
     }
-
-    if header.resume == halt_label { return }
-    @frame = header.caller
   }
 }
 
@@ -145,71 +138,56 @@ fn Processor.run_until_stopped(edit self, code: Bytecode) -> Stop {
 }
 
 inline fn Processor.step(edit self, code: Bytecode) fails Stop {
+  if @frame + frame_margin(code) > @stack.size { fail Stop.needs_stack }
   match code.instructions[@next].op {
     :constant(target, value) => @put(target, value)
     :move(target, source) => @put(target, @slot(source))
     :force(slot) => if word.is_thunk(@slot(slot)) { @force(code, slot) } else { @next += 1 }
-    :build_thunk(target, routine, captures) => {
-      thunk = @allocate(1 + Int(captures.count))
-      @heap[thunk] = code.routines[routine].code_word()
-      @store(code, captures, thunk + 1)
-      @statistics.thunks_built += 1
-      @put(target, word.pack(word.thunk_tag, 0, thunk))
-    }
-    :build_function(target, routine, captures) => {
-      function = @allocate(1 + Int(captures.count))
-      @heap[function] = code.routines[routine].code_word()
-      @store(code, captures, function + 1)
-      @put(target, word.pack(word.function_tag, code.routines[routine].arity, function))
-    }
-    :build_data(target, constructor, fields) => {
-      data = @allocate(fields.count)
-      @store(code, fields, data)
-      @put(target, word.pack(word.data_tag, constructor, data))
-    }
+    :build(target, object, parts) => @put(target, @build(code, object, parts))
     :patch(object, offset, source) => {
       @heap[word.address_of(@slot(object)) + offset] = @slot(source)
       @next += 1
     }
-    :add(target, left, right) => @calculate(code, target, left, right, word.sum)
-    :add_constant(target, left, right) => {
-      value = @slot(left)
-      if not word.is_number(value) { return @force_numbers(code, left, left) }
-      @put(target, word.sum(value, right) else fail Stop.fault(:overflow))
+    :calculate(target, operator, left, right) => {
+      (a, b) = @numbers(code, left, right) else return
+      @put(target, calculate(operator, a, b))
     }
-    :subtract(target, left, right) => @calculate(code, target, left, right, word.difference)
-    :multiply(target, left, right) => @calculate(code, target, left, right, word.product)
-    :divide(target, left, right) => {
-      @calculate(code, target, left, right, (a, b) => word.quotient(a, divisor(b)))
+    :jump_unless(relation, left, right, distance) => {
+      (a, b) = @numbers(code, left, right) else return
+      @next += if bytecode.is_satisfied(bytecode.outcomes_for(relation), a, b) {
+        1
+      } else {
+        distance
+      }
     }
-    :remainder(target, left, right) => {
-      @calculate(code, target, left, right, (a, b) => word.remainder(a, divisor(b)))
+    :select(subject, lowest, distances) => {
+      value = @slot(subject)
+      if word.is_thunk(value) { return @force(code, subject) }
+      is_data = word.tag_of(value) == word.data_tag
+      @next += if is_data { distances.get(word.detail_of(value) - lowest) else 1 } else { 1 }
     }
-    :jump(distance) => @next += distance
-    :jump_unless(outcomes, left, right, distance) => {
-      (a, b) = (@slot(left), @slot(right))
-      if not word.is_number(a | b) { return @force_numbers(code, left, right) }
-      @next += if bytecode.is_satisfied(outcomes, a, b) { 1 } else { distance }
+    :unpack(subject, targets) => {
+      data = @slot(subject)
+      for position, target in targets { @stack[@frame + target] = @field(data, position) }
+      @next += 1
     }
-    :jump_unless_constant(outcomes, left, right, distance) => {
-      value = @slot(left)
-      if not word.is_number(value) { return @force_numbers(code, left, left) }
-      @next += if bytecode.is_satisfied(outcomes, value, right) { 1 } else { distance }
-    }
-    :select(subject, table) => @select(code, subject, table)
-    :no_match => fail Stop.fault(:no_match)
     :call(target, routine, arguments) => {
-      @pass(code, arguments, @next_frame(code))
-      @push_frame(code, resume: @next + 1, target, thunk: 0)
-      @enter_function(code.routines[routine].entry)
+      @stage(code, arguments)
+      @enter(code, code.routines[routine].entry, arguments.size, frame.for_call(@next + 1, target))
     }
     :tail_call(routine, arguments) => {
-      @pass(code, arguments, @frame)
-      @enter_function(code.routines[routine].entry)
+      @stage(code, arguments)
+      @enter(code, code.routines[routine].entry, arguments.size, header: none)
     }
-    :apply(target, function, arguments, is_tail) =>
-      @apply(code, target, function, arguments, is_tail)
-    :give(slot) => @give(slot)
+    :apply(_, function, _, remaining) => @apply(code, function, remaining)
+    :tail_apply(function, _) => @apply(code, function, remaining: 1)
+    :give(slot) => if word.is_thunk(@slot(slot)) { @give_thunk(slot) } else { @give(@slot(slot)) }
+    :count_call => {
+      if @statistics.calls == @last_call { fail Stop.fault(:too_many_calls) }
+      @statistics.calls += 1
+      @next += 1
+    }
+    :no_match => fail Stop.fault(:no_match)
     :raise(message) => fail Stop.fault(:error(code.texts[message]))
     :trace(label) => {
       @next += 1
@@ -219,7 +197,7 @@ inline fn Processor.step(edit self, code: Bytecode) fails Stop {
   }
 }
 
-inline fn Processor.slot(self, slot: Slot) -> Word { @stack[@frame + slot] }
+inline fn Processor.slot(self, slot: Int) -> Word { @stack[@frame + slot] }
 
 // Stores an instruction's result, and goes on to the next instruction.
 inline fn Processor.put(edit self, target: Slot, value: Word) {
@@ -233,190 +211,173 @@ inline fn Processor.allocate(edit self, words: Int) -> Address {
   @free - words
 }
 
-// Copies slots into the heap.
-inline fn Processor.store(edit self, code: Bytecode, operands: Operands, address: Int) {
-  for position, slot in code.slots(operands) { @heap[address + position] = @slot(slot) }
-}
-
-// Copies slots to a position on the stack, from first to last.
-inline fn Processor.pass(edit self, code: Bytecode, operands: Operands, start: Int) {
-  for position, slot in code.slots(operands) { @stack[start + position] = @slot(slot) }
-}
-
-// Moves a tail call's arguments down to the start of the current frame.
-inline fn Processor.reuse_frame(edit self, start: Int, count: Int) {
-  for offset in 0..count { @stack[@frame + offset] = @stack[start + offset] }
-}
-
-// Copies words from the heap to a position on the stack.
-inline fn Processor.load(edit self, address: Int, count: Int, start: Int) {
-  for offset in 0..count { @stack[start + offset] = @heap[address + offset] }
-}
-
-inline fn Processor.header_of(self, frame: Int) -> Header {
-  (link, result) = (@stack[frame - 2], @stack[frame - 1])
-  Header {
-    resume: link >> 32,
-    caller: link & 0xffff_ffff,
-    thunk: word.address_of(result),
-    target: result & 0xffff_ffff,
+inline fn Processor.build(edit self, code: Bytecode, object: Object, parts: [Slot]) -> Word {
+  first_part = Int(object is not :data(_))
+  address = @allocate(first_part + parts.size)
+  for position, slot in parts { @heap[address + first_part + position] = @slot(slot) }
+  if object is :thunk(routine) | :function(routine) {
+    @heap[address] = code.routines[routine].code_word()
   }
+
+  if object is :thunk(_) { @statistics.thunks_built += 1 }
+  code.pointer(object, address)
 }
 
-inline fn Processor.set_header_of(edit self, frame: Int, header: Header) {
-  @stack[frame - 2] = (header.resume << 32) | header.caller
-  @stack[frame - 1] = (header.thunk << 32) | header.target
-}
-
-inline fn Processor.next_frame(self, code: Bytecode) -> Int {
-  @frame + code.instructions[@next].top + header_size
-}
-
-// Starts a frame above the current one, whose result will go to the current one's `target`.
-inline fn Processor.push_frame(
+// Returns two operands if they're numbers, or else starts to evaluate one. Anything else is only a
+// fault once both have been evaluated.
+inline fn Processor.numbers(
   edit self,
   code: Bytecode,
-  resume: Int,
-  target: Slot,
-  thunk: Address,
-) {
-  caller = @frame
-  callee = @next_frame(code)
-  if callee + frame_margin(code) > @stack.size { fail Stop.needs_stack }
-  @frame = callee
-  @set_header_of(@frame, Header { resume, caller, thunk, target: caller + target })
-}
-
-inline fn Processor.calculate(
-  edit self,
-  code: Bytecode,
-  target: Slot,
   left: Slot,
-  right: Slot,
-  operation: fn(Word, Word) -> Word? fails Stop,
-) {
-  (a, b) = (@slot(left), @slot(right))
-  if not word.is_number(a | b) { return @force_numbers(code, left, right) }
-  @put(target, operation(a, b) else fail Stop.fault(:overflow))
-}
-
-inline fn divisor(value: Word) -> Word fails Stop {
-  if value == word.from_number(0) { fail Stop.fault(:division_by_zero) }
-  value
-}
-
-inline fn Processor.select(edit self, code: Bytecode, subject: Slot, table: JumpTable) {
-  value = @slot(subject)
-  position = word.detail_of(value) - table.lowest
-  if word.tag_of(value) == word.data_tag and 0 <= position < table.count {
-    choice = code.choices[table.start + position]
-    @load(word.address_of(value), choice.field_count, @frame + code.instructions[@next].top)
-    @next += choice.distance
-  } else if word.is_thunk(value) {
-    @force(code, subject)
+  right: Operand,
+) -> (Word, Word)? {
+  (a, b) = (
+    @slot(left),
+    match right {
+      :slot(slot) => @slot(slot)
+      :number(number) => number
+    },
+  )
+  if word.is_number(a | b) { return (a, b) }
+  if word.is_thunk(a) {
+    @force(code, left)
+  } else if word.is_thunk(b) and right is :slot(slot) {
+    @force(code, slot)
   } else {
-    @next += 1
+    fail Stop.fault(:not_a_number)
+  }
+
+  none
+}
+
+inline fn calculate(operator: Operator, left: Word, right: Word) -> Word fails Stop {
+  answer = match operator {
+    :plus => word.sum(left, right)
+    :minus => word.difference(left, right)
+    :times => word.product(left, right)
+    :divided_by | :remainder if right == word.from_number(0) => fail Stop.fault(:division_by_zero)
+    :divided_by => word.quotient(left, right)
+    :remainder => word.remainder(left, right)
+  }
+
+  answer else fail Stop.fault(:overflow)
+}
+
+// A call's arguments are laid out here first, where they can't overwrite each other.
+inline fn Processor.staging_area(self, code: Bytecode) -> Int { @frame + code.largest_frame + 1 }
+
+inline fn Processor.stage(edit self, code: Bytecode, arguments: [Slot]) {
+  start = @staging_area(code)
+  for position, slot in arguments { @stack[start + position] = @slot(slot) }
+}
+
+// Starts a routine on the staged arguments. A tail call has no header, and reuses the frame.
+inline fn Processor.enter(edit self, code: Bytecode, entry: Int, count: Int, header: Header?) {
+  start = @staging_area(code)
+  if header is some(link) { @push_frame(link) }
+  for offset in 0..count { @stack[@frame + offset] = @stack[start + offset] }
+  @next = entry
+}
+
+inline fn Processor.push_frame(edit self, header: Header) {
+  @frame += frame.distance(header)
+  @stack[@frame - 1] = header
+}
+
+// Copies the captures of a thunk or a function to a position on the stack.
+inline fn Processor.load_captures(edit self, address: Address, start: Int) {
+  for offset in 0..word.detail_of(@heap[address]) {
+    @stack[start + offset] = @heap[address + 1 + offset]
   }
 }
 
-inline fn Processor.apply(
-  edit self,
-  code: Bytecode,
-  target: Slot,
-  function_slot: Slot,
-  arguments: Operands,
-  is_tail: Bool,
-) {
+inline fn Processor.apply(edit self, code: Bytecode, function_slot: Slot, remaining: Size) {
   function = @slot(function_slot)
   if word.is_thunk(function) { return @force(code, function_slot) }
   if word.tag_of(function) != word.function_tag { fail Stop.fault(:not_a_function) }
   (address, wanted) = (word.address_of(function), word.detail_of(function))
   (entry, captured) = (word.address_of(@heap[address]), word.detail_of(@heap[address]))
-  if arguments.count < wanted {
-    partial = @allocate(1 + captured + arguments.count)
-    @heap[partial] = word.pack(word.code_tag, captured + arguments.count, entry)
-    for offset in 1..=captured { @heap[partial + offset] = @heap[address + offset] }
-    @store(code, arguments, partial + 1 + captured)
-    @stack[@frame + target] = word.pack(word.function_tag, wanted - arguments.count, partial)
-    @statistics.partials_built += 1
-    @next += arguments.count
-    return
+  (start, used) = (@staging_area(code), min(wanted, remaining))
+  @load_captures(address, start)
+  for offset in 0..used {
+    @stack[start + captured + offset] = @slot(code.application_at(@next + offset).argument)
   }
 
-  start = @next_frame(code)
-  @load(address + 1, captured, start)
-  @pass(code, Operands { ..arguments, count: u32(wanted) }, start + captured)
-  if is_tail and arguments.count == wanted {
-    @reuse_frame(start, captured + wanted)
-  } else {
-    @push_frame(code, resume: @next + wanted, target, thunk: 0)
+  (count, target) = (captured + used, code.application_at(@next + used - 1).target)
+  if used == wanted {
+    return @enter(code, entry, count, target.map(slot => frame.for_call(@next + used, slot)))
   }
 
-  @enter_function(entry)
-}
-
-inline fn Processor.enter_function(edit self, entry: Int) {
-  if @statistics.calls == @last_call { fail Stop.fault(:too_many_calls) }
-  @statistics.calls += 1
-  @next = entry
-}
-
-// One of two operands isn't a number. That's only a fault once both have been evaluated.
-inline fn Processor.force_numbers(edit self, code: Bytecode, left: Slot, right: Slot) {
-  slot = if word.is_thunk(@slot(left)) { left } else { right }
-  if not word.is_thunk(@slot(slot)) { fail Stop.fault(:not_a_number) }
-  @force(code, slot)
+  partial = @allocate(1 + count)
+  @heap[partial] = word.pack(word.code_tag, count, entry)
+  @heap[partial + 1..partial + 1 + count].copy_from(@stack[start..start + count])
+  @statistics.partials_built += 1
+  @next += used - 1
+  value = word.pack(word.function_tag, wanted - used, partial)
+  if target is some(slot) { @put(slot, value) } else { @give(value) }
 }
 
 // Replaces the thunk in a slot with its value. The current instruction then runs again.
 inline fn Processor.force(edit self, code: Bytecode, slot: Slot) {
-  thunk = word.address_of(@slot(slot))
-  state = @heap[thunk]
-  if word.tag_of(state) != word.code_tag { return @follow(slot, state) }
-  @push_frame(code, resume: @next, target: slot, thunk)
-  @heap[thunk] = word.pack(word.running_tag, 0, 0)
-  @enter_thunk(thunk, state)
+  thunk = @slot(slot)
+  if @follow(slot) { return }
+  top = code.instructions[@next].top
+  if top < frame.near_slots {
+    @push_frame(frame.for_thunk(@next, top, slot))
+    @enter_thunk(thunk, word.pack(word.running_tag, 0, 0))
+  } else {
+    // A header can't name this slot, so the thunk is evaluated from a small frame.
+    @push_frame(frame.for_detour(@next, top))
+    @stack[@frame] = thunk
+    @next = evaluate_label
+  }
 }
 
-// Handles a thunk whose evaluation has already been started.
-inline fn Processor.follow(edit self, slot: Slot, state: Word) {
-  tag = word.tag_of(state)
-  if tag == word.running_tag { fail Stop.fault(:loop) }
-  if tag == word.failed_tag { fail Stop.fault(@faults[word.detail_of(state)]) }
-  @stack[@frame + slot] = state
+// Handles a slot's thunk if its evaluation has already been started, and returns whether it had.
+inline fn Processor.follow(edit self, slot: Slot) -> Bool {
+  state = @heap[word.address_of(@slot(slot))]
+  match word.tag_of(state) {
+    word.code_tag => return false
+    word.running_tag => fail Stop.fault(:loop)
+    word.failed_tag => fail Stop.fault(@faults[word.detail_of(state)])
+    else => @stack[@frame + slot] = state
+  }
+
+  true
 }
 
 // The captures are copied to the frame, so a running thunk keeps nothing alive by itself.
-inline fn Processor.enter_thunk(edit self, thunk: Address, code_word: Word) {
-  @load(thunk + 1, word.detail_of(code_word), @frame)
+inline fn Processor.enter_thunk(edit self, thunk: Word, state: Word) {
+  address = word.address_of(thunk)
+  @load_captures(address, @frame)
+  @next = word.address_of(replace(edit @heap[address], state))
   @statistics.thunks_evaluated += 1
-  @next = word.address_of(code_word)
 }
 
-inline fn Processor.give(edit self, slot: Slot) {
-  value = @slot(slot)
-  if word.is_thunk(value) { return @give_thunk(slot) }
-  header = @header_of(@frame)
-  if header.thunk != 0 { @heap[header.thunk] = value }
-  @stack[header.target] = value
-  @frame = header.caller
-  @next = header.resume
-}
-
-// Evaluates a thunk in the current frame, so that a chain of them takes no more stack than one. If
-// the frame already has a thunk to overwrite, both will have the same value, so the new one is
-// made to point to it.
-inline fn Processor.give_thunk(edit self, slot: Slot) {
-  thunk = word.address_of(@slot(slot))
-  state = @heap[thunk]
-  if word.tag_of(state) != word.code_tag { return @follow(slot, state) }
-  header = @header_of(@frame)
-  if header.thunk == 0 {
-    @set_header_of(@frame, Header { ..header, thunk })
-    @heap[thunk] = word.pack(word.running_tag, 0, 0)
-  } else {
-    @heap[thunk] = word.pack(word.thunk_tag, 0, header.thunk)
+inline fn Processor.give(edit self, value: Word) {
+  header = @stack[@frame - 1]
+  var target = @frame - 1
+  @frame -= frame.distance(header)
+  if frame.updates(header) {
+    target = @frame + frame.slot(header)
+    @heap[word.address_of(@stack[target])] = value
   }
 
-  @enter_thunk(thunk, state)
+  @stack[target] = value
+  @next = frame.resume(header)
+}
+
+// If the frame has a thunk to overwrite, both will have the same value. So the new one is made to
+// point to it, and takes over the frame, and a chain of them takes no more stack than one.
+inline fn Processor.give_thunk(edit self, slot: Slot) {
+  thunk = @slot(slot)
+  if @follow(slot) { return }
+  header = @stack[@frame - 1]
+  if frame.updates(header) {
+    @enter_thunk(thunk, @stack[@frame - frame.distance(header) + frame.slot(header)])
+  } else {
+    @stack[@frame] = thunk
+    @push_frame(frame.for_thunk(evaluate_label, cell: 1, slot: 0))
+    @enter_thunk(thunk, word.pack(word.running_tag, 0, 0))
+  }
 }
