@@ -11,13 +11,14 @@ import ./engine/fault
 import ./engine/handles
 import ./engine/processor { Processor }
 import ./engine/resolve
+import ./engine/statistics
 import ./engine/word { Number, Word }
 import ./syntax { Program }
 
 pub type ProgramError = resolve.ProgramError
 pub type Fault = fault.Fault
 pub type Options = processor.Options
-pub type Statistics = processor.Statistics
+pub type Statistics = statistics.Statistics
 
 // Something that a machine can evaluate: a number, a top-level definition, or a part of its graph.
 pub type Value = number(Int) | global(Text) | held(Handle)
@@ -53,7 +54,7 @@ pub type Machine {
 // Checks and compiles a program. None of it is evaluated yet.
 pub fn Machine.new(program: Program, options: Options = Options {}) -> Machine fails ProgramError {
   resolved = resolve.resolve(program)
-  code = compile.compile(resolved)
+  code = compile.compile(resolved, limits_calls: options.max_calls is not none)
   Machine { processor: Processor.new(code, options), code, positions: resolved.positions }
 }
 

@@ -8,6 +8,7 @@
 // path to each instruction.
 
 import ../syntax { Constructor, Operator, Relation }
+import ./statistics { Work }
 import ./word { Word }
 
 pub type Slot = u32
@@ -69,6 +70,7 @@ pub type Op =
   | tail_apply(function: Slot, argument: Slot)
   // Returns the slot's value, which is evaluated if it's a thunk.
   | give(Slot)
+  // Starts each function if the host has set a limit on calls.
   | count_call
   | no_match
   | raise(message: u32)
@@ -77,7 +79,8 @@ pub type Op =
 
 pub data Instruction {
   op: Op,
-  top: Slot,  // The first slot that isn't in use, which is where a new frame can go.
+  top: Slot,             // The first slot that isn't in use, which is where a new frame can go.
+  work: Work = Work {},  // What the routine has done on its way here.
 }
 
 // A routine's frame starts with its captures, and then its arguments. A thunk's arity is 0.

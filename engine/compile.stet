@@ -5,12 +5,14 @@ import ../syntax { Relation }
 import ./bytecode { Bytecode, Distance, Instruction, Object, Op, Operand, Routine, Slot }
 import ./demand
 import ./resolve { Alternative, Resolved, Term, Variable }
+import ./statistics { Work }
 import ./word
 
 // The routine that's being compiled.
 type Body {
   instructions: List<Instruction> = [],
   top: Slot = 0,
+  work: Work = Work {},
   slots: Map<Variable, Slot> = Map(),
 
   // While a `let` is compiled, these are its values that have yet to be built, and the instructions
@@ -22,13 +24,17 @@ type Body {
 type Compiler {
   code: Bytecode,
   demands: List<List<Size>>,  // The leading demands of each top-level definition.
+  limits_calls: Bool,
   body: Body = Body {},
 }
+
+// Why a routine is entered. A choice is just a part of another routine.
+type Role = function | thunk | choice
 
 // Where a term's value goes: into a slot, or to the routine's caller.
 type Destination = slot(Slot) | caller
 
-pub fn compile(program: Resolved) -> Bytecode {
+pub fn compile(program: Resolved, limits_calls: Bool) -> Bytecode {
   demands = program.definitions.map(term => {
     if term is :lambda(parameters, body) { demand.leading_demands(parameters, body) } else { [] }
   })
@@ -43,7 +49,12 @@ pub fn compile(program: Resolved) -> Bytecode {
     word.global(position, arity)
   })
 
-  var compiler = Compiler { code: Bytecode.new(program.constructors, globals), demands }
+  var compiler = Compiler {
+    code: Bytecode.new(program.constructors, globals),
+    demands,
+    limits_calls,
+  }
+
   compiler.code.routines.grow_to(program.definitions.size, Routine {
     entry: 0,
     arity: 0,
@@ -52,8 +63,8 @@ pub fn compile(program: Resolved) -> Bytecode {
 
   for position, term in program.definitions {
     compiler.code.routines[position] = match term {
-      :lambda(parameters, body) => compiler.routine(parameters, [], body)
-      else => compiler.routine([], [], term)
+      :lambda(parameters, body) => compiler.routine(:function, parameters, [], body)
+      else => compiler.routine(:thunk, [], [], term)
     }
   }
 
@@ -62,13 +73,15 @@ pub fn compile(program: Resolved) -> Bytecode {
 
 fn Compiler.routine(
   edit self,
+  role: Role,
   parameters: [Variable],
   captures: [Variable],
   term: Term,
 ) -> Routine {
   outer = replace(edit @body, Body {})
   for variable in captures + parameters { _ = @bind(variable) }
-  if not parameters.is_empty() { @emit(:count_call) }
+  if role is :function and @limits_calls { @emit(:count_call) }
+  @body.work = Work { calls: u32(role is :function), thunks_evaluated: u32(role is :thunk) }
   @evaluate(term, :caller)
   finished = replace(edit @body, outer)
   Routine {
@@ -80,11 +93,16 @@ fn Compiler.routine(
 
 // Compiles a routine that's inside the current one. Returns its number, and the slots that it
 // captures, which are just those that it uses.
-fn Compiler.inner_routine(edit self, parameters: [Variable], term: Term) -> (Size, List<Slot>) {
+fn Compiler.inner_routine(
+  edit self,
+  role: Role,
+  parameters: [Variable],
+  term: Term,
+) -> (Size, List<Slot>) {
   var mentioned = Set<Variable>()
   term.add_variables(edit mentioned)
   captures = mentioned.keys().filter(variable => @body.slots.has(variable))
-  routine = @routine(parameters, captures, term)
+  routine = @routine(role, parameters, captures, term)
   @code.routines.push(routine)
   (@code.routines.size - 1, captures.map(variable => @body.slots[variable]))
 }
@@ -107,7 +125,7 @@ fn Compiler.evaluate(edit self, term: Term, destination: Destination) {
     }
     // Branches never meet again, so a choice that isn't the routine's last act gets its own.
     :branch(_, _, _, _, _) | :case(_, _, _) if destination is :slot(target) => {
-      (routine, captures) = @inner_routine([], term)
+      (routine, captures) = @inner_routine(:choice, [], term)
       @emit(:call(target, routine, captures))
     }
     :branch(relation, left, right, if_true, if_false) => {
@@ -180,7 +198,9 @@ fn Compiler.branch(
   (first, second) = @operand_pair(left, right)
   test = @emit_placeholder()
   @body.top = top
+  work = @body.work
   @evaluate(if_true, :caller)
+  @body.work = work
   @body.instructions[test].op = :jump_unless(relation, first, second, @distance_from(test))
   @evaluate(if_false, :caller)
 }
@@ -188,18 +208,18 @@ fn Compiler.branch(
 fn Compiler.case(edit self, subject: Term, alternatives: [Alternative], otherwise: Term) {
   slot = @operand(subject)
   select = @emit_placeholder()
+  (top, work) = (@body.top, @body.work)
   @evaluate(otherwise, :caller)
 
-  top = @body.top
   lowest = alternatives.map(alternative => alternative.constructor).min() else 0
   var distances = List<Distance>()
   for alternative in alternatives {
     distances.grow_to(alternative.constructor - lowest + 1, 1)
     distances[alternative.constructor - lowest] = @distance_from(select)
+    (@body.top, @body.work) = (top, work)
     fields = alternative.fields.map(field => @bind(field))
     if not fields.is_empty() { @emit(:unpack(slot, fields)) }
     @evaluate(alternative.body, :caller)
-    @body.top = top
   }
 
   @body.instructions[select].op = :select(slot, lowest, distances)
@@ -266,14 +286,14 @@ fn Compiler.delay_into(edit self, term: Term, target: Slot) {
       @emit(:move(target, @body.slots[variable]))
     }
     :lambda(parameters, body) => {
-      (routine, captures) = @inner_routine(parameters, body)
+      (routine, captures) = @inner_routine(:function, parameters, body)
       @build(target, :function(routine), captures)
     }
     :construct(constructor, fields) => {
       @build(target, :data(constructor), fields.map(field => @delay(field)))
     }
     else => {
-      (routine, captures) = @inner_routine([], term)
+      (routine, captures) = @inner_routine(:thunk, [], term)
       @build(target, :thunk(routine), captures)
     }
   }
@@ -301,6 +321,7 @@ fn Compiler.build(edit self, target: Slot, object: Object, take parts: List<Slot
   }
 
   @emit(:build(target, object, parts))
+  if object is :thunk(_) { @body.work.thunks_built += 1 }
 }
 
 // Emits an instruction that writes a value to a slot, and sends that value to the destination.
@@ -329,5 +350,5 @@ fn Compiler.new_slot(edit self) -> Slot {
 }
 
 fn Compiler.emit(edit self, take op: Op) {
-  @body.instructions.push(Instruction { op, top: @body.top })
+  @body.instructions.push(Instruction { op, top: @body.top, work: @body.work })
 }

@@ -31,6 +31,9 @@ pub fn updates(header: Header) -> Bool { (header & updates_flag) != 0 }
 
 pub fn resume(header: Header) -> Int { header >> 32 }
 
+// The instruction that started the frame.
+pub fn origin(header: Header) -> Int { resume(header) - Int((header & reruns_flag) == 0) }
+
 pub fn slot(header: Header) -> Int { (header >> 16) & (near_slots - 1) }
 
 pub fn distance(header: Header) -> Int {

@@ -13,19 +13,10 @@ import ./fault { Fault }
 import ./frame { Header }
 import ./handles { Handles }
 import ./liveness { Liveness }
+import ./statistics { Statistics }
 import ./word { Address, Word }
 
 const host_frame = 1
-
-// What a machine has done since it was made.
-pub data Statistics {
-  calls: Int = 0,         // How many times the body of a function was entered.
-  thunks_built: Int = 0,  // This includes one for each top-level value.
-  thunks_evaluated: Int = 0,
-  partials_built: Int = 0,
-  collections: Int = 0,
-  peak_words: Int = 0,  // The most stack and graph in use at any collection or growth of the stack.
-}
 
 // Memory is counted in words of 8 bytes.
 pub data Options {
@@ -49,9 +40,9 @@ pub type Processor {
   heap: List<Word>,
   spare_heap: List<Word> = [],  // What the next collection will copy into.
   liveness: Liveness,
-  next: Int = 0,       // The instruction to run.
-  last_call: Int = 0,  // The count of calls that this run must not pass.
-  frame: Int = 0,      // Where slot 0 is on the stack.
+  next: Int = 0,        // The instruction to run.
+  calls_left: Int = 0,  // This is only used if there's a `max_calls`.
+  frame: Int = 0,       // Where slot 0 is on the stack.
   pub held: Handles,
   free: Int,                   // Where the next object goes in the heap.
   pub traced: List<u32> = [],  // The labels of the traces that have run, in order.
@@ -87,14 +78,9 @@ pub fn Processor.run(edit self, code: Bytecode, entry: Int, slots: [Word]) -> Wo
   @stack[@frame..@frame + slots.size].copy_from(slots)
   @stack[host_frame] = frame.for_call(halt_label, 0)
 
-  @last_call = if @options.max_calls is some(calls) {
-    @statistics.calls + calls
-  } else {
-    Int.max_value()
-  }
-
+  @calls_left = @options.max_calls else 0
   @run_until_finished(code) catch fault {
-    @abandon(fault)
+    @abandon(code, fault)
     fail fault
   }
 
@@ -119,16 +105,23 @@ fn frame_margin(code: Bytecode) -> Int { 2 * code.largest_frame + 2 }
 
 // Overwrites each thunk that's being evaluated with the fault. It won't be evaluated again, and
 // won't be mistaken for a loop.
-fn Processor.abandon(edit self, fault: Fault) {
+fn Processor.abandon(edit self, code: Bytecode, fault: Fault) {
   position = @faults.find(fault) else @faults.size
   @faults.push_unique(fault)
+  @count_work(code, @next)
   while @frame != host_frame {
     header = @stack[@frame - 1]
+    if frame.resume(header) != halt_label { @count_work(code, frame.origin(header)) }
     @frame -= frame.distance(header)
     if frame.updates(header) {
       @heap[word.address_of(@slot(frame.slot(header)))] = word.pack(word.failed_tag, position, 0)
     }
   }
+}
+
+// Counts what a routine did on its way to the instruction at which it ends.
+fn Processor.count_work(edit self, code: Bytecode, label: Int) {
+  code.instructions[label].work.add_to(edit @statistics)
 }
 
 fn Processor.run_until_stopped(edit self, code: Bytecode) -> Stop {
@@ -181,10 +174,14 @@ inline fn Processor.step(edit self, code: Bytecode) fails Stop {
     }
     :apply(_, function, _, remaining) => @apply(code, function, remaining)
     :tail_apply(function, _) => @apply(code, function, remaining: 1)
-    :give(slot) => if word.is_thunk(@slot(slot)) { @give_thunk(slot) } else { @give(@slot(slot)) }
+    :give(slot) => if word.is_thunk(@slot(slot)) {
+      @give_thunk(code, slot)
+    } else {
+      @give(code, @slot(slot))
+    }
     :count_call => {
-      if @statistics.calls == @last_call { fail Stop.fault(:too_many_calls) }
-      @statistics.calls += 1
+      if @calls_left == 0 { fail Stop.fault(:too_many_calls) }
+      @calls_left -= 1
       @next += 1
     }
     :no_match => fail Stop.fault(:no_match)
@@ -219,7 +216,6 @@ inline fn Processor.build(edit self, code: Bytecode, object: Object, parts: [Slo
     @heap[address] = code.routines[routine].code_word()
   }
 
-  if object is :thunk(_) { @statistics.thunks_built += 1 }
   code.pointer(object, address)
 }
 
@@ -274,7 +270,7 @@ inline fn Processor.stage(edit self, code: Bytecode, arguments: [Slot]) {
 // Starts a routine on the staged arguments. A tail call has no header, and reuses the frame.
 inline fn Processor.enter(edit self, code: Bytecode, entry: Int, count: Int, header: Header?) {
   start = @staging_area(code)
-  if header is some(link) { @push_frame(link) }
+  if header is some(link) { @push_frame(link) } else { @count_work(code, @next) }
   for offset in 0..count { @stack[@frame + offset] = @stack[start + offset] }
   @next = entry
 }
@@ -314,7 +310,7 @@ inline fn Processor.apply(edit self, code: Bytecode, function_slot: Slot, remain
   @statistics.partials_built += 1
   @next += used - 1
   value = word.pack(word.function_tag, wanted - used, partial)
-  if target is some(slot) { @put(slot, value) } else { @give(value) }
+  if target is some(slot) { @put(slot, value) } else { @give(code, value) }
 }
 
 // Replaces the thunk in a slot with its value. The current instruction then runs again.
@@ -351,10 +347,10 @@ inline fn Processor.enter_thunk(edit self, thunk: Word, state: Word) {
   address = word.address_of(thunk)
   @load_captures(address, @frame)
   @next = word.address_of(replace(edit @heap[address], state))
-  @statistics.thunks_evaluated += 1
 }
 
-inline fn Processor.give(edit self, value: Word) {
+inline fn Processor.give(edit self, code: Bytecode, value: Word) {
+  @count_work(code, @next)
   header = @stack[@frame - 1]
   var target = @frame - 1
   @frame -= frame.distance(header)
@@ -369,9 +365,10 @@ inline fn Processor.give(edit self, value: Word) {
 
 // If the frame has a thunk to overwrite, both will have the same value. So the new one is made to
 // point to it, and takes over the frame, and a chain of them takes no more stack than one.
-inline fn Processor.give_thunk(edit self, slot: Slot) {
+inline fn Processor.give_thunk(edit self, code: Bytecode, slot: Slot) {
   thunk = @slot(slot)
   if @follow(slot) { return }
+  @count_work(code, @next)
   header = @stack[@frame - 1]
   if frame.updates(header) {
     @enter_thunk(thunk, @stack[@frame - frame.distance(header) + frame.slot(header)])

@@ -27,6 +27,12 @@ test "a thunk that's cut off keeps the fault, and isn't started again" {
   expect machine.statistics().calls == 100
 }
 
+test "a fault doesn't lose count of the calls that were under way" {
+  var machine = machine_with(Options { max_calls: 100 })
+  expect machine.apply(:global("sink"), [:number(0)]) fails Fault.too_many_calls
+  expect machine.statistics().calls == 100
+}
+
 test "a stack or a graph that never stops growing runs out of memory, and the machine recovers" {
   var machine = machine_with(Options { max_words: 10_000, min_headroom_words: 100 })
   for function in ["sink", "hoard", "sink"] {
