@@ -1,56 +1,142 @@
-// Cheney's copying collector. It takes time only for what's still reachable, and needs no stack,
-// however deep the graph is.
+// A collector that marks what's reachable, and then slides it down over the gaps. It works in
+// place, and keeps objects in the order that they were built.
+//
+// There's a mark for each word, and not for each object. So a word's new address is the count of
+// the marks below it, and since every word says what it is, sliding needn't know where objects
+// start.
 
-import ./bytecode { Bytecode }
-import ./word { Word }
+import ../syntax { Constructor }
+import ./word { Address, Word }
 
-// A collection in progress. The new heap must be as large as the used part of the old one.
-pub data Collection { old_heap: List<Word>, new_heap: List<Word>, free: Int, fixed_size: Int }
+// The marks for 64 words of the heap, and the address that the first marked one will move to.
+data Block { marks: u64 = 0, destination: Int = 0 }
 
-// Copies the object that a word points to, unless it has been copied already, and returns the word
-// for the copy. A thunk that has been overwritten isn't copied, since its value can take its place.
-pub fn Collection.keep(edit self, code: Bytecode, original: Word) -> Word {
+// Words that have been marked, and whose pointers are still to be followed.
+data Span { start: u32, end: u32 }
+
+pub type Collector {
+  start: Address = 1,  // Nothing below this is collected.
+  first_gap: Int = 1,  // Nothing below this moves.
+  blocks: List<Block> = [],
+  unscanned: List<Span> = [],
+}
+
+pub fn Collector.new() -> Collector { Collector {} }
+
+// Begins to collect the words from `start` up to `end`.
+pub fn Collector.begin(edit self, start: Address, end: Int) {
+  @start = start
+  @blocks.clear()
+  @blocks.grow_to((end - start) / 64 + 2, Block {})
+}
+
+// Marks all that a root can reach, and returns a word to replace it.
+pub inline fn Collector.mark_from(
+  edit self,
+  edit heap: [Word],
+  constructors: [Constructor],
+  root: Word,
+) -> Word {
+  value = @mark(heap, constructors, root)
+  if not @unscanned.is_empty() { @scan(edit heap, constructors) }
+  value
+}
+
+fn Collector.scan(edit self, edit heap: [Word], constructors: [Constructor]) {
+  while @unscanned.pop() is some(span) {
+    // The first field is followed first, so that a list's items don't pile up here.
+    for address in reverse span.start..span.end {
+      heap[address] = @mark(heap, constructors, heap[address])
+    }
+  }
+}
+
+// Marks the object that a word points to. A thunk that has been overwritten isn't kept, and its
+// value is returned to take its place.
+inline fn Collector.mark(
+  edit self,
+  heap: [Word],
+  constructors: [Constructor],
+  original: Word,
+) -> Word {
   var value = original
   loop {
     address = word.address_of(value)
-    if not word.is_pointer(value) or address < @fixed_size { return value }
-    first = @old_heap[address]
-    if word.tag_of(first) == word.moved_tag {
-      return word.with_address(value, word.address_of(first))
-    }
+    if not word.is_pointer(value) or address < @start { return value }
+    offset = address - @start
+    if ((@blocks[offset >> 6].marks >> (offset & 63)) & 1) == 1 { return value }
 
-    size = object_size(code, value, first) else {
-      value = first
+    var (first_part, end) = (address + 1, address + 1)
+    if word.tag_of(value) == word.data_tag {
+      (first_part, end) = (address, address + constructors[word.detail_of(value)].field_count)
+    } else if word.tag_of(heap[address]) == word.code_tag {
+      end += word.detail_of(heap[address])
+    } else if word.tag_of(heap[address]) is not word.running_tag | word.failed_tag {
+      value = heap[address]
       continue
     }
 
-    moved_to = @free
-    for offset in 0..size { @new_heap[moved_to + offset] = @old_heap[address + offset] }
-    @free += size
-    @old_heap[address] = word.pack(word.moved_tag, 0, moved_to)
-    return word.with_address(value, moved_to)
+    @set_marks(offset, end - address)
+    if first_part < end {
+      @unscanned.push(Span { start: u32(first_part), end: u32(end) })
+    }
+
+    return value
   }
 }
 
-// Returns none for a thunk that has been overwritten.
-fn object_size(code: Bytecode, pointer: Word, first: Word) -> Int? {
-  if word.tag_of(pointer) == word.data_tag {
-    return code.constructors[word.detail_of(pointer)].field_count
-  }
-
-  match word.tag_of(first) {
-    word.code_tag => 1 + word.detail_of(first)
-    word.running_tag | word.failed_tag => 1  // Its captures are no longer needed.
-    else => none
+inline fn Collector.set_marks(edit self, offset: Size, count: Int) {
+  bit = offset & 63
+  if 0 <= count < 64 - bit {
+    @blocks[offset >> 6].marks |= marks_below(count) <<% bit
+  } else {
+    for each_one in offset..offset + count {
+      @blocks[each_one >> 6].marks |= u64(1) << (each_one & 63)
+    }
   }
 }
 
-// Keeps everything that the objects kept so far can reach. Every word in the heap says what it is,
-// so this doesn't need to know where one object ends and the next starts.
-pub fn Collection.keep_reachable(edit self, code: Bytecode) {
-  var scan = 1
-  while scan < @free {
-    @new_heap[scan] = @keep(code, copy @new_heap[scan])
-    scan += 1
+fn marks_below(bit: Int) -> u64 {
+  require 0 <= bit < 64
+
+  (u64(1) << bit) - 1
+}
+
+// Once everything is marked, this works out where it will go. Returns the heap's new end.
+pub fn Collector.plan(edit self) -> Int {
+  var destination: Int = @start
+  for edit block in @blocks {
+    block.destination = destination
+    destination += block.marks.count_ones()
+  }
+
+  full_blocks =
+    @blocks.find_where(block => block.marks != u64.max_value()) else panic("the last is empty")
+  @first_gap = @start + 64 * full_blocks
+  destination
+}
+
+// Returns what a word will be after the slide.
+pub inline fn Collector.moved(self, value: Word) -> Word {
+  address = word.address_of(value)
+  if not word.is_pointer(value) or address < @first_gap { return value }
+  word.with_address(value, @destination_of(address))
+}
+
+pub inline fn Collector.destination_of(self, address: Int) -> Int {
+  offset = address - @start
+  block = @blocks[offset >> 6]
+  block.destination + (block.marks & marks_below(offset & 63)).count_ones()
+}
+
+pub fn Collector.slide(self, edit heap: [Word]) {
+  var destination: Int = @start
+  for position, block in @blocks {
+    var marks = block.marks
+    while marks != 0 {
+      heap[destination] = @moved(heap[@start + 64 * position + marks.trailing_zeros()])
+      destination += 1
+      marks &= marks - 1
+    }
   }
 }

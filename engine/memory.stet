@@ -9,20 +9,19 @@ fn Processor.grow_stack(edit self, code: Bytecode) {
 
 // Reclaims everything that's unreachable, and leaves room for an object of `needed` words.
 fn Processor.collect(edit self, code: Bytecode, needed: Int) {
-  @spare_heap.grow_to(@free, 0)
   fixed_size = 1 + code.globals.size
-  @spare_heap[..fixed_size].copy_from(@heap[..fixed_size])
-  var collection = Collection {
-    old_heap: @heap.take(),
-    new_heap: @spare_heap.take(),
-    free: fixed_size,
-    fixed_size,
+  var collector = replace(edit @collector, Collector.new()), heap = @heap.take()
+  collector.begin(fixed_size, @free)
+  for address in 1..fixed_size {
+    heap[address] = collector.mark_from(edit heap, code.constructors, copy heap[address])
   }
 
-  @keep_roots(code, edit collection)
-  collection.keep_reachable(code)
-  Collection { old_heap, new_heap, free, .. } = take collection
-  (@spare_heap, @heap, @free) = (old_heap, new_heap, free)
+  @replace_roots(code, root => collector.mark_from(edit heap, code.constructors, root))
+  @free = collector.plan()
+  for edit value in heap[..fixed_size] { value = collector.moved(value) }
+  @replace_roots(code, root => collector.moved(root))
+  collector.slide(edit heap)
+  (@collector, @heap) = (collector, heap)
   @statistics.collections += 1
 
   // The roots count too, since the next collection will have to visit them again.
@@ -32,17 +31,15 @@ fn Processor.collect(edit self, code: Bytecode, needed: Int) {
   resize(edit @heap, min(@free + needed + headroom, word.max_address))
 }
 
-fn Processor.keep_roots(edit self, code: Bytecode, edit collection: Collection) {
-  @held.replace_each(value => collection.keep(code, value))
+fn Processor.replace_roots(edit self, code: Bytecode, replacement: fn(Word) -> Word) {
+  @held.replace_each(replacement)
 
   // The slot that a call will return to holds the call's header until then.
   var start = @frame, label = @next, end = @stack.size
   while start != host_frame {
     @liveness.visit(code, label, slot => {
       position = start + slot
-      if position < end {
-        @stack[position] = collection.keep(code, copy @stack[position])
-      }
+      if position < end { @stack[position] = replacement(@stack[position]) }
     })
 
     header = @stack[start - 1]

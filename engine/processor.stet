@@ -8,7 +8,7 @@ part memory
 
 import ../syntax { Operator }
 import ./bytecode { Bytecode, Object, Operand, Slot, evaluate_label, halt_label }
-import ./collect { Collection }
+import ./collect { Collector }
 import ./fault { Fault }
 import ./frame { Header }
 import ./handles { Handles }
@@ -38,7 +38,7 @@ pub type Processor {
   options: Options,
   stack: List<Word>,
   heap: List<Word>,
-  spare_heap: List<Word> = [],  // What the next collection will copy into.
+  collector: Collector,
   liveness: Liveness,
   next: Int = 0,        // The instruction to run.
   calls_left: Int = 0,  // This is only used if there's a `max_calls`.
@@ -60,6 +60,7 @@ pub fn Processor.new(code: Bytecode, options: Options) -> Processor {
     options,
     liveness: Liveness.new(),
     held: Handles.new(),
+    collector: Collector.new(),
     free: heap.size,
     stack: [],
     heap,

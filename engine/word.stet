@@ -35,9 +35,6 @@ pub const code_tag = 9
 pub const running_tag = 11
 pub const failed_tag = 13  // The detail says which fault stopped it.
 
-// During a collection, this replaces the first word of an object that has been copied.
-pub const moved_tag = 15
-
 pub fn from_number(number: Number) -> Word {
   claim is_number(result) and to_number(result) == number
 
