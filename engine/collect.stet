@@ -62,7 +62,7 @@ inline fn Collector.mark(
   var value = original
   loop {
     address = word.address_of(value)
-    if not word.is_pointer(value) or address < @start { return value }
+    if not word.points_above(value, @start) { return value }
     offset = address - @start
     if ((@blocks[offset >> 6].marks >> (offset & 63)) & 1) == 1 { return value }
 
@@ -119,7 +119,7 @@ pub fn Collector.plan(edit self) -> Int {
 // Returns what a word will be after the slide.
 pub inline fn Collector.moved(self, value: Word) -> Word {
   address = word.address_of(value)
-  if not word.is_pointer(value) or address < @first_gap { return value }
+  if not word.points_above(value, @first_gap) { return value }
   word.with_address(value, @destination_of(address))
 }
 
@@ -129,12 +129,18 @@ pub inline fn Collector.destination_of(self, address: Int) -> Int {
   block.destination + (block.marks & marks_below(offset & 63)).count_ones()
 }
 
-pub fn Collector.slide(self, edit heap: [Word]) {
+// Adds each word that ends up below `old_size`, and points above it, to `remembered`.
+pub fn Collector.slide(self, edit heap: [Word], old_size: Int, edit remembered: List<u32>) {
   var destination: Int = @start
   for position, block in @blocks {
     var marks = block.marks
     while marks != 0 {
-      heap[destination] = @moved(heap[@start + 64 * position + marks.trailing_zeros()])
+      value = @moved(heap[@start + 64 * position + marks.trailing_zeros()])
+      heap[destination] = value
+      if destination < old_size and word.points_above(value, old_size) {
+        remembered.push(u32(destination))
+      }
+
       destination += 1
       marks &= marks - 1
     }

@@ -13,6 +13,7 @@ pub const near_slots = 1024
 
 const updates_flag = 1 << 31
 const reruns_flag = 1 << 30
+const collected_flag = 1 << 29
 
 // `cell` is the caller's slot that the header goes in.
 pub fn for_call(resume: Int, cell: Int) -> Header { (resume << 32) | (cell + 1) }
@@ -28,6 +29,11 @@ pub fn for_thunk(label: Int, cell: Int, slot: Int) -> Header {
 pub fn for_detour(label: Int, cell: Int) -> Header { for_call(label, cell) | reruns_flag }
 
 pub fn updates(header: Header) -> Bool { (header & updates_flag) != 0 }
+
+pub fn collected(header: Header) -> Header { header | collected_flag }
+
+// Whether a collection has seen the frame, in which case those below it haven't run since.
+pub fn has_been_collected(header: Header) -> Bool { (header & collected_flag) != 0 }
 
 pub fn resume(header: Header) -> Int { header >> 32 }
 

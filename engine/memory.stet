@@ -1,50 +1,123 @@
 // Makes room when the stack or the heap is full.
+//
+// The heap is in order of age. Most collections leave its old part alone, and take only the new
+// objects and those that have survived once. A thunk is often updated just after a collection, and
+// if it were old by then, it would keep the rest of its list alive.
 
 part of processor
 
+// How much is allocated between collections when the heap is large. It's meant to stay in a cache.
+const nursery_words = 1 << 16
+
 fn Processor.grow_stack(edit self, code: Bytecode) {
   @account_for(@frame)
-  @stack.grow_to(min(2 * @stack.size, @options.max_words + 2 * frame_margin(code)), 0)
+
+  // New room takes memory at once, so it's added a little at a time.
+  extra = min(min(@frame, 1 << 16), @options.max_words - @frame + 1)
+  @stack.grow_to(@frame + frame_margin(code) + extra, 0)
 }
 
-// Reclaims everything that's unreachable, and leaves room for an object of `needed` words.
-fn Processor.collect(edit self, code: Bytecode, needed: Int) {
-  fixed_size = 1 + code.globals.size
-  var collector = replace(edit @collector, Collector.new()), heap = @heap.take()
-  collector.begin(fixed_size, @free)
-  for address in 1..fixed_size {
+// Reclaims what's unreachable, and leaves room for an object of `needed` words.
+fn Processor.make_room(edit self, code: Bytecode, needed: Int) {
+  @statistics.collections += 1
+  if @limit == @full_limit
+      or @free + needed > @full_limit
+      or @words_in_use() + needed > @options.max_words {
+    @collect(code, is_full: true)
+    @account_for(@words_in_use() + needed)
+    @headroom =
+      max(@words_in_use() * @options.headroom_percent / 100, Int(@options.min_headroom_words))
+    @full_limit = min(@free + needed + @headroom, word.max_address)
+  } else {
+    @collect(code, is_full: false)
+  }
+
+  // Every collection visits all the handles.
+  nursery =
+    max(min(@headroom / 4, nursery_words), max(Int(@options.min_headroom_words), @held.size))
+  @limit = min(@free + needed + nursery, @full_limit)
+  @heap.grow_to(@limit, 0)
+  release_unused(edit @heap, @full_limit)
+}
+
+// The roots count too, since a full collection has to visit them.
+fn Processor.words_in_use(self) -> Int { @free + @frame + @held.size }
+
+fn Processor.collect(edit self, code: Bytecode, is_full: Bool) {
+  var collector = replace(edit @collector, Collector.new())
+  var heap = @heap.take()
+  var remembered = @remembered.take()
+  if is_full {
+    remembered = List.filled_by(code.globals.size, position => u32(1 + position))
+    (@old_size, @settled_stack) = (1 + code.globals.size, 0)
+  }
+
+  collector.begin(@old_size, @free)
+  for address in remembered {
     heap[address] = collector.mark_from(edit heap, code.constructors, copy heap[address])
   }
 
-  @replace_roots(code, root => collector.mark_from(edit heap, code.constructors, root))
+  @held.replace_each(root => collector.mark_from(edit heap, code.constructors, root))
+  last_frame =
+    @replace_slots(code, (root, _) => collector.mark_from(edit heap, code.constructors, root))
   @free = collector.plan()
-  for edit value in heap[..fixed_size] { value = collector.moved(value) }
-  @replace_roots(code, root => collector.moved(root))
-  collector.slide(edit heap)
-  (@collector, @heap) = (collector, heap)
-  @statistics.collections += 1
+  old_size = collector.destination_of(@survivors_end)
+  (@old_size, @survivors_end) = (old_size, @free)
 
-  // The roots count too, since the next collection will have to visit them again.
-  in_use = @free + @frame + @held.size
-  @account_for(in_use + needed)
-  headroom = max(in_use * @options.headroom_percent / 100, Int(@options.min_headroom_words))
-  resize(edit @heap, min(@free + needed + headroom, word.max_address))
+  for address in remembered { heap[address] = collector.moved(heap[address]) }
+  remembered.retain(address => word.points_above(heap[address], old_size))
+  collector.slide(edit heap, old_size, edit remembered)
+  @held.replace_each(root => collector.moved(root))
+  var settled_stack = @frame
+  _ = @replace_slots(code, (root, start) => {
+    value = collector.moved(root)
+    if word.points_above(value, old_size) { settled_stack = start }
+    value
+  })
+
+  @flag_frames(last_frame)
+  (@collector, @heap, @remembered, @settled_stack) = (collector, heap, remembered, settled_stack)
 }
 
-fn Processor.replace_roots(edit self, code: Bytecode, replacement: fn(Word) -> Word) {
-  @held.replace_each(replacement)
-
-  // The slot that a call will return to holds the call's header until then.
+// Replaces what's in each live slot, from the top frame down, and returns the last frame's start.
+// It stops above the frames that had no young objects at the last collection, and haven't run
+// since.
+inline fn Processor.replace_slots(
+  edit self,
+  code: Bytecode,
+  replacement: fn(Word, Int) -> Word,
+) -> Int {
   var start = @frame, label = @next, end = @stack.size
-  while start != host_frame {
+  loop {
+    // The slot that a call will return to holds the call's header until then.
     @liveness.visit(code, label, slot => {
       position = start + slot
-      if position < end { @stack[position] = replacement(@stack[position]) }
+      if position < end { @stack[position] = replacement(@stack[position], start) }
     })
 
     header = @stack[start - 1]
-    (start, label, end) = (start - frame.distance(header), frame.resume(header), start - 1)
+    caller = start - frame.distance(header)
+    if caller == host_frame or (frame.has_been_collected(header) and start <= @settled_stack) {
+      return start
+    }
+
+    (start, label, end) = (caller, frame.resume(header), start - 1)
   }
+}
+
+fn Processor.flag_frames(edit self, last_frame: Int) {
+  var start = @frame
+  while start >= last_frame {
+    edit header = @stack[start - 1]
+    header = frame.collected(header)
+    start -= frame.distance(header)
+  }
+}
+
+// Changes a word of an object. A collection has to know if an old one now points to a young one.
+inline fn Processor.overwrite(edit self, address: Int, value: Word) {
+  @heap[address] = value
+  if address < @old_size and word.points_above(value, @old_size) { @remembered.push(u32(address)) }
 }
 
 fn Processor.account_for(edit self, words: Int) fails Fault {
@@ -53,9 +126,8 @@ fn Processor.account_for(edit self, words: Int) fails Fault {
 }
 
 // Gives memory back to the host only when most of it has gone unused.
-fn resize(edit words: List<Word>, size: Int) {
-  is_much_smaller = size < words.size / 4
+fn release_unused(edit words: List<Word>, size: Int) {
+  if size >= words.size / 4 { return }
   words.truncate(size)
-  words.grow_to(size, 0)
-  if is_much_smaller { words.shrink_to_fit() }
+  words.shrink_to_fit()
 }

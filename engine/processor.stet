@@ -27,8 +27,8 @@ pub data Options {
   // The default is all that a word can address, which is 16 GiB.
   max_words: Int where 0 <= it <= word.max_address = word.max_address,
 
-  // After a collection, the heap has room for this much more, as a share of the words in use, and
-  // for at least `min_headroom_words`. More room means fewer collections.
+  // After a full collection, the heap may grow by this much, as a share of the words in use, and by
+  // at least `min_headroom_words`. More room means fewer collections.
   headroom_percent: u16 = 200,
   min_headroom_words: u32 = 1 << 16,
 }
@@ -36,17 +36,26 @@ pub data Options {
 pub type Processor {
   pub readonly statistics: Statistics,
   options: Options,
-  stack: List<Word>,
-  heap: List<Word>,
-  collector: Collector,
-  liveness: Liveness,
   next: Int = 0,        // The instruction to run.
   calls_left: Int = 0,  // This is only used if there's a `max_calls`.
-  frame: Int = 0,       // Where slot 0 is on the stack.
   pub held: Handles,
-  free: Int,                   // Where the next object goes in the heap.
   pub traced: List<u32> = [],  // The labels of the traces that have run, in order.
   faults: List<Fault> = [],    // What the failed thunks failed with.
+
+  stack: List<Word> = [],
+  frame: Int = 0,          // Where slot 0 is.
+  settled_stack: Int = 0,  // The frames below this had no young objects at the last collection.
+  liveness: Liveness,
+
+  heap: List<Word>,
+  old_size: Int,               // Only a full collection takes anything below this.
+  survivors_end: Int,          // What's below this has survived a collection.
+  free: Int,                   // Where the next object goes.
+  limit: Int,                  // How far `free` can go before the next collection,
+  full_limit: Int,             // and before the next full one.
+  headroom: Int = 0,           // How much room the last full collection left.
+  remembered: List<u32> = [],  // The old words that point to young objects.
+  collector: Collector,
 }
 
 // Why the inner loop stopped.
@@ -61,8 +70,11 @@ pub fn Processor.new(code: Bytecode, options: Options) -> Processor {
     liveness: Liveness.new(),
     held: Handles.new(),
     collector: Collector.new(),
+    old_size: heap.size,
+    survivors_end: heap.size,
     free: heap.size,
-    stack: [],
+    limit: heap.size,
+    full_limit: heap.size,
     heap,
   }
 }
@@ -93,7 +105,7 @@ fn Processor.run_until_finished(edit self, code: Bytecode) fails Fault {
     match @run_until_stopped(code) {
       :finished => return
       :needs_stack => @grow_stack(code)
-      :needs_heap(words) => @collect(code, words)
+      :needs_heap(words) => @make_room(code, words)
       :traced(label) => @traced.push(label)
       :fault(fault) => fail fault
     }
@@ -139,7 +151,7 @@ inline fn Processor.step(edit self, code: Bytecode) fails Stop {
     :force(slot) => if word.is_thunk(@slot(slot)) { @force(code, slot) } else { @next += 1 }
     :build(target, object, parts) => @put(target, @build(code, object, parts))
     :patch(object, offset, source) => {
-      @heap[word.address_of(@slot(object)) + offset] = @slot(source)
+      @overwrite(word.address_of(@slot(object)) + offset, @slot(source))
       @next += 1
     }
     :calculate(target, operator, left, right) => {
@@ -204,7 +216,7 @@ inline fn Processor.put(edit self, target: Slot, value: Word) {
 }
 
 inline fn Processor.allocate(edit self, words: Int) -> Address {
-  if @free + words > @heap.size { fail Stop.needs_heap(words) }
+  if @free + words > @limit { fail Stop.needs_heap(words) }
   @free += words
   @free - words
 }
@@ -347,7 +359,8 @@ inline fn Processor.follow(edit self, slot: Slot) -> Bool {
 inline fn Processor.enter_thunk(edit self, thunk: Word, state: Word) {
   address = word.address_of(thunk)
   @load_captures(address, @frame)
-  @next = word.address_of(replace(edit @heap[address], state))
+  @next = word.address_of(@heap[address])
+  @overwrite(address, state)
 }
 
 inline fn Processor.give(edit self, code: Bytecode, value: Word) {
@@ -357,7 +370,7 @@ inline fn Processor.give(edit self, code: Bytecode, value: Word) {
   @frame -= frame.distance(header)
   if frame.updates(header) {
     target = @frame + frame.slot(header)
-    @heap[word.address_of(@stack[target])] = value
+    @overwrite(word.address_of(@stack[target]), value)
   }
 
   @stack[target] = value

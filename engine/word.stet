@@ -74,6 +74,11 @@ pub fn is_pointer(word: Word) -> Bool {
   (word & 9) == 1
 }
 
+// Whether a word points to an object at this address or a higher one.
+pub fn points_above(word: Word, address: Int) -> Bool {
+  is_pointer(word) and address_of(word) >= address
+}
+
 // The top-level definitions are at the start of the heap, and never move. A value's arity is 0.
 pub fn global(position: Int, arity: Int) -> Word {
   pack(if arity == 0 { thunk_tag } else { function_tag }, arity, 1 + position)

@@ -8,6 +8,9 @@ import ./model { GaveUp, Model }
 // With no headroom, there's a collection before every object is built.
 const cramped = Options { headroom_percent: 0, min_headroom_words: 0 }
 
+// Here most of the collections leave the old objects alone.
+const aging = Options { headroom_percent: 60, min_headroom_words: 0 }
+
 // Both of these describe a value down to some depth, and carry on past a field that fails.
 fn describe_in_machine(edit machine: Machine, value: Value, depth: Int) -> Text {
   match machine.evaluate(value) catch Fault(fault) { return "<{fault}>" } {
@@ -50,6 +53,7 @@ fn compare(seed: u64, options: Options) -> List<Text> {
 test "the machine agrees with the model on any program" (seed: u64) {
   _ = compare(seed, Options {})
   _ = compare(seed, cramped)
+  _ = compare(seed, aging)
 }
 
 test "it agrees through constant collections, on programs that end in many ways" {
@@ -66,4 +70,9 @@ test "it agrees through constant collections, on programs that end in many ways"
   ] {
     expect outcomes.any(outcome => outcome.contains("<{fault}>"))
   }
+}
+
+test "it agrees when young objects are collected by themselves" {
+  set_time_limit(120s)
+  for seed in 0..1000 { _ = compare(u64(seed), aging) }
 }
