@@ -92,7 +92,7 @@ pub fn Machine.take_trace(edit self) -> List<Text> {
   @processor.traced.take().map(label => @code.texts[label])
 }
 
-pub fn Machine.statistics(self) -> Statistics { @processor.statistics }
+pub fn Machine.statistics(self) -> Statistics { @processor.totals(@code) }
 
 fn Machine.force(edit self, value: Word) -> Word {
   if word.is_thunk(value) { @processor.run(@code, bytecode.evaluate_label, [value]) } else { value }

@@ -42,6 +42,11 @@ pub fn origin(header: Header) -> Int { resume(header) - Int((header & reruns_fla
 
 pub fn slot(header: Header) -> Int { (header >> 16) & (near_slots - 1) }
 
+pub fn with_slot(header: Header, slot: u16) -> Header { header | (Int(slot) << 16) }
+
+// This does for a thunk's header, and for a call's whose cell is near.
+pub fn near_distance(header: Header) -> Int { header & 0xffff }
+
 pub fn distance(header: Header) -> Int {
-  if updates(header) { header & 0xffff } else { header & 0xfff_ffff }
+  if updates(header) { near_distance(header) } else { header & 0xfff_ffff }
 }

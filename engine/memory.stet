@@ -20,14 +20,15 @@ fn Processor.grow_stack(edit self, code: Bytecode) {
 // Reclaims what's unreachable, and leaves room for an object of `needed` words.
 fn Processor.make_room(edit self, code: Bytecode, needed: Int) {
   @statistics.collections += 1
-  if @limit == @full_limit
+  if @heap.size - heap_slack == @full_limit
       or @free + needed > @full_limit
       or @words_in_use() + needed > @options.max_words {
     @collect(code, is_full: true)
     @account_for(@words_in_use() + needed)
     @headroom =
       max(@words_in_use() * @options.headroom_percent / 100, Int(@options.min_headroom_words))
-    @full_limit = min(@free + needed + @headroom, word.max_address)
+    @full_limit = min(@free + needed + @headroom, word.max_address - heap_slack)
+    if @free + needed > @full_limit { fail Fault.out_of_memory }
   } else {
     @collect(code, is_full: false)
   }
@@ -35,9 +36,7 @@ fn Processor.make_room(edit self, code: Bytecode, needed: Int) {
   // Every collection visits all the handles.
   nursery =
     max(min(@headroom / 4, nursery_words), max(Int(@options.min_headroom_words), @held.size))
-  @limit = min(@free + needed + nursery, @full_limit)
-  @heap.grow_to(@limit, 0)
-  release_unused(edit @heap, @full_limit)
+  resize(edit @heap, min(@free + needed + nursery, @full_limit) + heap_slack)
 }
 
 // The roots count too, since a full collection has to visit them.
@@ -126,8 +125,9 @@ fn Processor.account_for(edit self, words: Int) fails Fault {
 }
 
 // Gives memory back to the host only when most of it has gone unused.
-fn release_unused(edit words: List<Word>, size: Int) {
-  if size >= words.size / 4 { return }
+fn resize(edit words: List<Word>, size: Int) {
+  is_much_smaller = size < words.size / 4
   words.truncate(size)
-  words.shrink_to_fit()
+  words.grow_to(size, 0)
+  if is_much_smaller { words.shrink_to_fit() }
 }

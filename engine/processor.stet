@@ -1,18 +1,23 @@
 // Runs bytecode on an explicit stack.
 //
+// Most of the time goes to the quick loop. The instructions here handle every case, and stand in
+// whenever it can't go on.
+//
 // The host's frame is at the bottom, and has one slot, for the result.
 //
 // An instruction that stops for want of memory has changed nothing, so it can simply run again.
 
-part memory
+part memory, quick_loop
 
+import hint
 import ../syntax { Operator }
-import ./bytecode { Bytecode, Object, Operand, Slot, evaluate_label, halt_label }
+import ./bytecode { Bytecode, Distance, Label, Object, Operand, Slot, evaluate_label, halt_label }
 import ./collect { Collector }
 import ./fault { Fault }
 import ./frame { Header }
 import ./handles { Handles }
 import ./liveness { Liveness }
+import ./quick { Move, Near, QuickCode, Step }
 import ./statistics { Statistics }
 import ./word { Address, Word }
 
@@ -34,7 +39,8 @@ pub data Options {
 }
 
 pub type Processor {
-  pub readonly statistics: Statistics,
+  statistics: Statistics,  // Without what the quick steps have counted.
+  quick: QuickCode = QuickCode {},
   options: Options,
   next: Int = 0,        // The instruction to run.
   calls_left: Int = 0,  // This is only used if there's a `max_calls`.
@@ -51,8 +57,7 @@ pub type Processor {
   old_size: Int,               // Only a full collection takes anything below this.
   survivors_end: Int,          // What's below this has survived a collection.
   free: Int,                   // Where the next object goes.
-  limit: Int,                  // How far `free` can go before the next collection,
-  full_limit: Int,             // and before the next full one.
+  full_limit: Int,             // How far `free` can go before the next full collection.
   headroom: Int = 0,           // How much room the last full collection left.
   remembered: List<u32> = [],  // The old words that point to young objects.
   collector: Collector,
@@ -73,10 +78,18 @@ pub fn Processor.new(code: Bytecode, options: Options) -> Processor {
     old_size: heap.size,
     survivors_end: heap.size,
     free: heap.size,
-    limit: heap.size,
     full_limit: heap.size,
     heap,
   }
+}
+
+pub fn Processor.totals(self, code: Bytecode) -> Statistics {
+  var totals = @statistics
+  for (step, exit) in @quick.exits {
+    code.instructions[exit].work.add_to(edit totals, times: @quick.steps[step].exits)
+  }
+
+  totals
 }
 
 pub fn Processor.field(self, data: Word, position: Int) -> Word {
@@ -85,6 +98,7 @@ pub fn Processor.field(self, data: Word, position: Int) -> Word {
 
 // Runs the routine at `entry`, with `slots` as the start of its frame, and returns its value.
 pub fn Processor.run(edit self, code: Bytecode, entry: Int, slots: [Word]) -> Word fails Fault {
+  @quick.steps.grow_to(code.instructions.size, Step {})
   @next = entry
   @frame = host_frame + 1
   @stack.grow_to(@frame + frame_margin(code), 0)
@@ -114,7 +128,7 @@ fn Processor.run_until_finished(edit self, code: Bytecode) fails Fault {
 
 // Every frame has this much room above its start, so that only a new frame has to check for room.
 // It's enough for the frame itself, and for laying out the arguments of a call above it.
-fn frame_margin(code: Bytecode) -> Int { 2 * code.largest_frame + 2 }
+fn frame_margin(code: Bytecode) -> Int { max(2 * code.largest_frame + 2, quick_margin) }
 
 // Overwrites each thunk that's being evaluated with the fault. It won't be evaluated again, and
 // won't be mistaken for a loop.
@@ -139,7 +153,12 @@ fn Processor.count_work(edit self, code: Bytecode, label: Int) {
 
 fn Processor.run_until_stopped(edit self, code: Bytecode) -> Stop {
   loop {
-    @step(code) catch stop { return stop }
+    if @quick.steps[@next].quick is not :general { @run_quickly() }
+    if @quick.steps[@next].quick is :unseen {
+      @quick.quicken(code, Label(@next))
+    } else {
+      @step(code) catch stop { return stop }
+    }
   }
 }
 
@@ -216,7 +235,7 @@ inline fn Processor.put(edit self, target: Slot, value: Word) {
 }
 
 inline fn Processor.allocate(edit self, words: Int) -> Address {
-  if @free + words > @limit { fail Stop.needs_heap(words) }
+  if @free + words > @heap.size - heap_slack { fail Stop.needs_heap(words) }
   @free += words
   @free - words
 }

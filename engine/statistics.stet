@@ -14,8 +14,8 @@ pub data Statistics {
 // statistics when the routine ends.
 pub data Work { calls: u32 = 0, thunks_built: u32 = 0, thunks_evaluated: u32 = 0 }
 
-pub fn Work.add_to(self, edit statistics: Statistics) {
-  statistics.calls += @calls
-  statistics.thunks_built += @thunks_built
-  statistics.thunks_evaluated += @thunks_evaluated
+pub fn Work.add_to(self, edit statistics: Statistics, times: Int = 1) {
+  statistics.calls += times * @calls
+  statistics.thunks_built += times * @thunks_built
+  statistics.thunks_evaluated += times * @thunks_evaluated
 }
