@@ -17,7 +17,7 @@ import ./fault { Fault }
 import ./frame { Header }
 import ./handles { Handles }
 import ./liveness { Liveness }
-import ./quick { Move, Near, QuickCode, Step }
+import ./quick { Chain, Closure, Fork, Kind, Move, Near, QuickCode, Step }
 import ./statistics { Statistics }
 import ./word { Address, Word }
 
@@ -153,7 +153,7 @@ fn Processor.count_work(edit self, code: Bytecode, label: Int) {
 
 fn Processor.run_until_stopped(edit self, code: Bytecode) -> Stop {
   loop {
-    if @quick.steps[@next].quick is not :general { @run_quickly() }
+    if @quick.steps[@next].quick is not :general { @run_quickly(code) }
     if @quick.steps[@next].quick is :unseen {
       @quick.quicken(code, Label(@next))
     } else {
@@ -188,8 +188,7 @@ inline fn Processor.step(edit self, code: Bytecode) fails Stop {
     :select(subject, lowest, distances) => {
       value = @slot(subject)
       if word.is_thunk(value) { return @force(code, subject) }
-      is_data = word.tag_of(value) == word.data_tag
-      @next += if is_data { distances.get(word.detail_of(value) - lowest) else 1 } else { 1 }
+      @next += distance_for(value, lowest, distances)
     }
     :unpack(subject, targets) => {
       data = @slot(subject)
@@ -289,6 +288,11 @@ inline fn calculate(operator: Operator, left: Word, right: Word) -> Word fails S
   }
 
   answer else fail Stop.fault(:overflow)
+}
+
+inline fn distance_for(subject: Word, lowest: Size, distances: [Distance]) -> Distance {
+  if word.tag_of(subject) != word.data_tag { return 1 }
+  distances.get(word.detail_of(subject) - lowest) else 1
 }
 
 // A call's arguments are laid out here first, where they can't overwrite each other.

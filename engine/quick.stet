@@ -3,7 +3,7 @@
 // instruction gets its quick form when it's first reached.
 
 import ../syntax { Operator, Relation }
-import ./bytecode { Bytecode, Distance, Instruction, Label, Op, Slot }
+import ./bytecode { Bytecode, Distance, Instruction, Label, Object, Op, Slot }
 import ./frame { Header }
 import ./word { Word }
 
@@ -14,6 +14,24 @@ pub data Move { target: Near, source: Near }
 
 // The most slots or moves that fit in a quick form.
 pub const max_operands = 10
+
+// The low half of a pointer, which is its tag and its detail.
+pub type Kind = u32
+
+// A `select` with one or two arms. The first one's distance is past its `unpack`.
+pub data Fork {
+  subject: Near,
+  kind: Kind,
+  distance: Distance,
+  other_kind: Kind,
+  other_distance: Distance,
+}
+
+// A thunk or a function that's to be built.
+pub data Closure { code_word: Word, kind: Kind, target: Near }
+
+// A whole chain of `apply` instructions, with the argument and the target of each.
+pub data Chain<n> { function: Near, arguments: [Near; n], targets: [Near; n], is_tail: Bool }
 
 pub type Quick =
   | unseen
@@ -42,6 +60,22 @@ pub type Quick =
   | if_greater_than_number(left: Near, right: Word, Distance)
   | if_number(left: Near, right: Word, Distance)
   | if_not_number(left: Near, right: Word, Distance)
+  | select_0(Fork)
+  | select_1(Fork, fields: [Near; 1])
+  | select_2(Fork, fields: [Near; 2])
+  | select_3(Fork, fields: [Near; 3])
+  | select_from_table
+  | unpack(subject: Near, fields: [Near; max_operands], count: u8)
+  | closure_1(Closure, captures: [Near; 1])
+  | closure_2(Closure, captures: [Near; 2])
+  | closure_3(Closure, captures: [Near; 3])
+  | closure_many(Closure, captures: [Near; max_operands], count: u8)
+  | data_2(target: Near, Kind, fields: [Near; 2])
+  | data_many(target: Near, Kind, fields: [Near; max_operands], count: u8)
+  | apply_1(Chain<1>)
+  | apply_2(Chain<2>)
+  | apply_3(Chain<3>)
+  | apply_4(Chain<4>)
   // A call moves its arguments into place, in an order that overwrites none too soon.
   | call_0(Label)
   | call_1(Label, [Move; 1])
@@ -90,7 +124,10 @@ pub fn QuickCode.quicken(edit self, code: Bytecode, label: Label) {
     header,
   }
 
-  if op is :give(_) | :tail_call(_, _) | :tail_apply(_, _) { @exits.push((label, label)) }
+  last = if op is :apply(_, _, _, remaining) { label + u32(remaining - 1) } else { label }
+  if code.instructions[last].op is :give(_) | :tail_call(_, _) | :tail_apply(_, _) {
+    @exits.push((label, last))
+  }
 }
 
 fn needs(op: Op) -> [Near; 2]? {
@@ -100,6 +137,7 @@ fn needs(op: Op) -> [Near; 2]? {
       try near(right),
     ]
     :calculate(_, _, slot, _) | :jump_unless(_, slot, _, _) | :force(slot) => [try near(slot); 2]
+    :select(slot, _, _) | :apply(_, slot, _, _) | :tail_apply(slot, _) => [try near(slot); 2]
     else => none
   }
 }
@@ -128,13 +166,98 @@ fn quick_form(code: Bytecode, label: Label) -> Quick? {
     :tail_call(routine, arguments) => {
       tail_call(code.routines[routine].entry, try moves(arguments, start: 0))
     }
+    :select(subject, lowest, distances) => select(code, label, try near(subject), lowest, distances)
+    :unpack(subject, fields) =>
+      :unpack(try near(subject), try padded(try all_near(fields)), u8(fields.size))
+    :build(target, object, parts) => build(code, try near(target), object, try all_near(parts))
+    :apply(_, function, _, remaining) => apply(code, label, try near(function), remaining)
+    :tail_apply(function, _) => apply(code, label, try near(function), count: 1)
     :give(slot) => :give(try near(slot))
-    else => none
+    :patch(_, _, _) | :no_match | :raise(_) | :trace(_) | :halt => none
   }
 }
 
 fn near(slot: Int) -> Near? {
   if 0 <= slot < frame.near_slots { u16(slot) } else { none }
+}
+
+fn all_near(slots: [Slot]) -> List<Near>? {
+  if slots.size > max_operands { return none }
+  var found = List<Near>()
+  for slot in slots { found.push(try near(slot)) }
+  found
+}
+
+fn select(
+  code: Bytecode,
+  label: Label,
+  subject: Near,
+  lowest: Size,
+  distances: [Distance],
+) -> Quick {
+  // Each arm's kind, its distance and its fields. The one with more fields is likelier.
+  var arms = List<(Kind, Distance, List<Slot>)>()
+  for position, distance in distances {
+    if distance == 1 { continue }
+    fields: List<Slot> = if code.instructions[label + distance].op is :unpack(_, slots) {
+      slots
+    } else {
+      []
+    }
+
+    arms.push((word.kind_of(word.pack(word.data_tag, lowest + position, 0)), distance, fields))
+  }
+
+  if not 1 <= arms.size <= 2 { return :select_from_table }
+  arms.sort_by(arm => arm.2.size)
+  ((other_kind, other_distance, _), (kind, distance, fields)) = (arms[0], arms[arms.size - 1])
+  fork = Fork { subject, kind, distance, other_kind, other_distance }
+  unpacking = Fork { ..fork, distance: distance + 1 }
+  match all_near(fields) else [] {
+    [a] => :select_1(unpacking, [a])
+    [a, b] => :select_2(unpacking, [a, b])
+    [a, b, c] => :select_3(unpacking, [a, b, c])
+    else => :select_0(fork)
+  }
+}
+
+fn build(code: Bytecode, target: Near, object: Object, parts: [Near]) -> Quick? {
+  kind = word.kind_of(code.pointer(object, 0))
+  :thunk(routine) | :function(routine) = object else {
+    if parts is [a, b] { return :data_2(target, kind, [a, b]) }
+    return :data_many(target, kind, try padded(parts), u8(parts.size))
+  }
+
+  closure = Closure { code_word: code.routines[routine].code_word(), kind, target }
+  match parts {
+    [] => :closure_many(closure, [0; max_operands], 0)
+    [a] => :closure_1(closure, [a])
+    [a, b] => :closure_2(closure, [a, b])
+    [a, b, c] => :closure_3(closure, [a, b, c])
+    else => :closure_many(closure, try padded(parts), u8(parts.size))
+  }
+}
+
+fn apply(code: Bytecode, label: Label, function: Near, count: Size) -> Quick? {
+  match count {
+    1 => :apply_1(try chain<1>(code, label, function))
+    2 => :apply_2(try chain<2>(code, label, function))
+    3 => :apply_3(try chain<3>(code, label, function))
+    4 => :apply_4(try chain<4>(code, label, function))
+    else => none
+  }
+}
+
+fn chain<n>(code: Bytecode, label: Label, function: Near) -> Chain<n>? {
+  var found = Chain<n> { function, arguments: [0; n], targets: [0; n], is_tail: false }
+  for position in 0..n {
+    link = code.application_at(label + position)
+    found.arguments[position] = try near(link.argument)
+    found.targets[position] = try near(link.target else 0)
+    found.is_tail = link.target is none
+  }
+
+  found
 }
 
 fn calculation(operator: Operator, target: Near, left: Near, right: Near) -> Quick {

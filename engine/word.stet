@@ -66,6 +66,11 @@ pub fn with_address(word: Word, address: Address) -> Word {
   (address << 32) | (word & 0xffff_ffff)
 }
 
+// A word's tag and detail together.
+pub fn kind_of(word: Word) -> u32 { u32.wrap(word) }
+
+pub fn pointer_to(address: Address, kind: u32) -> Word { (address << 32) | Int(kind) }
+
 pub fn is_thunk(word: Word) -> Bool { tag_of(word) == thunk_tag }
 
 pub fn is_pointer(word: Word) -> Bool {
