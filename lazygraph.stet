@@ -54,8 +54,8 @@ pub type Machine {
 // Checks and compiles a program. None of it is evaluated yet.
 pub fn Machine.new(program: Program, options: Options = Options {}) -> Machine fails ProgramError {
   resolved = resolve.resolve(program)
-  code = compile.compile(resolved, limits_calls: options.max_calls is not none)
-  Machine { processor: Processor.new(code, options), code, positions: resolved.positions }
+  var code = compile.compile(resolved, limits_calls: options.max_calls is not none)
+  Machine { processor: Processor.new(edit code, options), code, positions: resolved.positions }
 }
 
 // Evaluates a value just far enough to tell what it is. Release the fields when you're done with
@@ -78,7 +78,7 @@ pub fn Machine.apply(edit self, function: Value, arguments: [Value]) -> Value
   @slots.push(@word_for(function))
   for argument in arguments { @slots.push(@word_for(argument)) }
   caller = copy @callers.get_or_insert_by(arguments.size, () => @code.add_caller(arguments.size))
-  @hold(@processor.run(@code, caller, @slots))
+  @hold(@processor.run(edit @code, caller, @slots))
 }
 
 // Lets the machine reclaim a value that it returned. It's harmless to release a number or a global,
@@ -95,7 +95,11 @@ pub fn Machine.take_trace(edit self) -> List<Text> {
 pub fn Machine.statistics(self) -> Statistics { @processor.totals(@code) }
 
 fn Machine.force(edit self, value: Word) -> Word {
-  if word.is_thunk(value) { @processor.run(@code, bytecode.evaluate_label, [value]) } else { value }
+  if word.is_thunk(value) {
+    @processor.run(edit @code, bytecode.evaluate_label, [value])
+  } else {
+    value
+  }
 }
 
 fn Machine.hold(edit self, value: Word) -> Value {

@@ -45,7 +45,10 @@ pub fn is_satisfied(outcomes: Outcomes, left: Word, right: Word) -> Bool {
 
 pub type Operand = slot(Slot) | number(Word)
 
-pub type Object = thunk(routine: Size) | function(routine: Size) | data(constructor: Size)
+pub type Object =
+  | thunk(routine: Size)
+  | function(routine: Size, arity: Size)
+  | data(constructor: Size)
 
 // A call's target is above every other slot that's needed afterward, so its frame starts just
 // above that.
@@ -83,11 +86,19 @@ pub data Instruction {
   work: Work = Work {},  // What the routine has done on its way here.
 }
 
-// A routine's frame starts with its captures, and then its arguments. A thunk's arity is 0.
-pub data Routine { entry: Label, arity: u32, capture_count: u32 }
+// A routine's parameters are its captures, and then its arguments. The sizes are as it was
+// compiled.
+pub data Routine {
+  entry: Label = 0,
+  parameter_count: Size = 0,
+  size: Size = 0,
+  frame_size: Size = 0,
+}
 
 // The word that starts one of the routine's thunks or functions.
-pub fn Routine.code_word(self) -> Word { word.pack(word.code_tag, @capture_count, @entry) }
+pub fn Routine.code_word(self, capture_count: Size) -> Word {
+  word.pack(word.code_tag, capture_count, @entry)
+}
 
 pub data Bytecode {
   instructions: List<Instruction>,
@@ -126,11 +137,20 @@ pub fn Bytecode.append(edit self, take body: List<Instruction>) -> Label {
 // Returns the instructions for a call whose function may take any number of arguments. There's one
 // for each argument, which applies the result so far. A function that takes n of them gathers them
 // from n instructions, and returns as if the last of those had called it. So extra arguments need
-// no other record. A tail call has no target.
-pub fn application(target: Slot?, spare: Slot, function: Slot, arguments: [Slot]) -> List<Op> {
+// no other record. A tail call has no target, and `spare` gives the target of each other link.
+pub fn application(
+  target: Slot?,
+  function: Slot,
+  arguments: [Slot],
+  spare: fn(Int) -> Slot,
+) -> List<Op> {
   List.filled_by(arguments.size, used => {
-    (so_far, remaining) = (if used == 0 { function } else { spare }, arguments.size - used)
-    if remaining > 1 { return Op.apply(spare, so_far, arguments[used], remaining) }
+    (so_far, remaining) =
+      (if used == 0 { function } else { spare(used - 1) }, arguments.size - used)
+    if remaining > 1 {
+      return Op.apply(spare(used), so_far, arguments[used], remaining)
+    }
+
     match target {
       some(slot) => Op.apply(slot, so_far, arguments[used], remaining)
       none => Op.tail_apply(so_far, arguments[used])
@@ -143,7 +163,7 @@ pub fn Bytecode.add_caller(edit self, argument_count: Size) -> Label {
   if argument_count == 0 { return evaluate_label }
   arguments = List.filled_by(argument_count, position => Slot(position + 1))
   spare = Slot(argument_count + 1)
-  ops = application(target: none, spare, function: 0, arguments)
+  ops = application(target: none, function: 0, arguments, _ => spare)
   @append(ops.map(op => Instruction { op, top: spare + 1 }))
 }
 
@@ -152,12 +172,34 @@ pub fn Bytecode.add_text(edit self, text: Str) -> u32 {
   u32(@texts.size - 1)
 }
 
-pub fn Bytecode.pointer(self, object: Object, address: word.Address) -> Word {
-  match object {
+pub fn Object.pointer(self, address: word.Address) -> Word {
+  match self {
     :thunk(_) => word.pack(word.thunk_tag, 0, address)
-    :function(routine) => word.pack(word.function_tag, @routines[routine].arity, address)
+    :function(_, arity) => word.pack(word.function_tag, arity, address)
     :data(constructor) => word.pack(word.data_tag, constructor, address)
   }
+}
+
+// The routine that an instruction calls, or builds something for.
+pub fn Op.routine(self) -> Size? {
+  match self {
+    :call(_, routine, _) | :tail_call(routine, _) => routine
+    :build(_, :thunk(routine) | :function(routine, _), _) => routine
+    else => none
+  }
+}
+
+// How far a `select` jumps for a value that isn't a thunk.
+pub inline fn distance_for(subject: Word, lowest: Size, distances: [Distance]) -> Distance {
+  if word.tag_of(subject) != word.data_tag { return 1 }
+  distances.get(word.detail_of(subject) - lowest) else 1
+}
+
+// Adds an instruction that goes on to a routine, wherever its entry is by then.
+pub fn Bytecode.add_stub(edit self, routine: Size) -> Label {
+  count = @routines[routine].parameter_count
+  op = Op.tail_call(routine, List.filled_by(count, position => Slot(position)))
+  @append([Instruction { op, top: Slot(count) }])
 }
 
 // One link in the chain of instructions that `application` makes.

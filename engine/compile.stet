@@ -55,11 +55,7 @@ pub fn compile(program: Resolved, limits_calls: Bool) -> Bytecode {
     limits_calls,
   }
 
-  compiler.code.routines.grow_to(program.definitions.size, Routine {
-    entry: 0,
-    arity: 0,
-    capture_count: 0,
-  })
+  compiler.code.routines.grow_to(program.definitions.size, Routine {})
 
   for position, term in program.definitions {
     compiler.code.routines[position] = match term {
@@ -85,9 +81,10 @@ fn Compiler.routine(
   @evaluate(term, :caller)
   finished = replace(edit @body, outer)
   Routine {
+    parameter_count: captures.size + parameters.size,
+    size: finished.instructions.size,
+    frame_size: finished.instructions.map(instruction => instruction.top).max() else 0,
     entry: @code.append(finished.instructions),
-    arity: u32(parameters.size),
-    capture_count: u32(captures.size),
   }
 }
 
@@ -183,7 +180,8 @@ fn Compiler.apply(edit self, function: Term, arguments: [Term], destination: Des
   function_slot = @operand(function)
   slots = arguments.map(argument => @delay(argument))
   target: Slot? = if destination is :slot(slot) { slot } else { none }
-  for op in bytecode.application(target, spare: @new_slot(), function_slot, slots) { @emit(op) }
+  spare = @new_slot()
+  for op in bytecode.application(target, function_slot, slots, _ => spare) { @emit(op) }
 }
 
 fn Compiler.branch(
@@ -287,7 +285,7 @@ fn Compiler.delay_into(edit self, term: Term, target: Slot) {
     }
     :lambda(parameters, body) => {
       (routine, captures) = @inner_routine(:function, parameters, body)
-      @build(target, :function(routine), captures)
+      @build(target, :function(routine, parameters.size), captures)
     }
     :construct(constructor, fields) => {
       @build(target, :data(constructor), fields.map(field => @delay(field)))
@@ -311,11 +309,11 @@ fn Compiler.delay_together(edit self, variables: [Variable], values: [Term]) {
   for patch in @body.patches.take() { @emit(patch) }
 }
 
-// A part that doesn't exist yet is stored as a zero, and patched in later.
+// A part that doesn't exist yet is stored as a placeholder, and patched in later.
 fn Compiler.build(edit self, target: Slot, object: Object, take parts: List<Slot>) {
   for position, slot in parts {
     if @body.unbuilt.has(slot) {
-      @emit(:constant(slot, 0))
+      @emit(:constant(slot, word.placeholder))
       @body.patches.push(:patch(target, position + Int(object is not :data(_)), slot))
     }
   }

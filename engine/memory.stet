@@ -31,6 +31,7 @@ fn Processor.make_room(edit self, code: Bytecode, needed: Int) {
     if @free + needed > @full_limit { fail Fault.out_of_memory }
   } else {
     @collect(code, is_full: false)
+    @account_for(@words_in_use() + needed)
   }
 
   // Every collection visits all the handles.

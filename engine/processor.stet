@@ -17,6 +17,7 @@ import ./fault { Fault }
 import ./frame { Header }
 import ./handles { Handles }
 import ./liveness { Liveness }
+import ./optimize { Optimizer }
 import ./quick { Chain, Closure, Fork, Kind, Move, Near, QuickCode, Step }
 import ./statistics { Statistics }
 import ./word { Address, Word }
@@ -36,10 +37,14 @@ pub data Options {
   // at least `min_headroom_words`. More room means fewer collections.
   headroom_percent: u16 = 200,
   min_headroom_words: u32 = 1 << 16,
+
+  // Whether each routine is rewritten for speed when it's first needed.
+  is_optimized: Bool = true,
 }
 
 pub type Processor {
   statistics: Statistics,  // Without what the quick steps have counted.
+  optimizer: Optimizer,
   quick: QuickCode = QuickCode {},
   options: Options,
   next: Int = 0,        // The instruction to run.
@@ -64,14 +69,24 @@ pub type Processor {
 }
 
 // Why the inner loop stopped.
-type Stop = finished | needs_stack | needs_heap(words: Int) | traced(label: u32) | fault(Fault)
+type Stop =
+  | finished
+  | needs_quick_form
+  | needs_stack
+  | needs_heap(words: Int)
+  | traced(label: u32)
+  | fault(Fault)
 
-pub fn Processor.new(code: Bytecode, options: Options) -> Processor {
+pub fn Processor.new(edit code: Bytecode, options: Options) -> Processor {
   var heap: List<Word> = [0]
-  for routine in code.routines[..code.globals.size] { heap.push(routine.code_word()) }
+  for routine in 0..code.globals.size {
+    heap.push(word.pack(word.code_tag, 0, code.add_stub(routine)))
+  }
+
   Processor {
     statistics: Statistics { thunks_built: code.globals.count(word.is_thunk) },
     options,
+    optimizer: Optimizer.new(code),
     liveness: Liveness.new(),
     held: Handles.new(),
     collector: Collector.new(),
@@ -97,7 +112,8 @@ pub fn Processor.field(self, data: Word, position: Int) -> Word {
 }
 
 // Runs the routine at `entry`, with `slots` as the start of its frame, and returns its value.
-pub fn Processor.run(edit self, code: Bytecode, entry: Int, slots: [Word]) -> Word fails Fault {
+pub fn Processor.run(edit self, edit code: Bytecode, entry: Int, slots: [Word]) -> Word
+    fails Fault {
   @quick.steps.grow_to(code.instructions.size, Step {})
   @next = entry
   @frame = host_frame + 1
@@ -106,7 +122,7 @@ pub fn Processor.run(edit self, code: Bytecode, entry: Int, slots: [Word]) -> Wo
   @stack[host_frame] = frame.for_call(halt_label, 0)
 
   @calls_left = @options.max_calls else 0
-  @run_until_finished(code) catch fault {
+  @run_until_finished(edit code) catch fault {
     @abandon(code, fault)
     fail fault
   }
@@ -114,16 +130,27 @@ pub fn Processor.run(edit self, code: Bytecode, entry: Int, slots: [Word]) -> Wo
   @stack[host_frame]
 }
 
-fn Processor.run_until_finished(edit self, code: Bytecode) fails Fault {
+fn Processor.run_until_finished(edit self, edit code: Bytecode) fails Fault {
   loop {
     match @run_until_stopped(code) {
       :finished => return
+      :needs_quick_form => @quicken(edit code)
       :needs_stack => @grow_stack(code)
       :needs_heap(words) => @make_room(code, words)
       :traced(label) => @traced.push(label)
       :fault(fault) => fail fault
     }
   }
+}
+
+// Every instruction comes here before it first runs, so the routine that it names is ready by then.
+fn Processor.quicken(edit self, edit code: Bytecode) {
+  if @options.is_optimized and code.instructions[@next].op.routine() is some(routine) {
+    @optimizer.prepare(edit code, routine)
+    @quick.steps.grow_to(code.instructions.size, Step {})
+  }
+
+  @quick.quicken(code, Label(@next))
 }
 
 // Every frame has this much room above its start, so that only a new frame has to check for room.
@@ -154,11 +181,8 @@ fn Processor.count_work(edit self, code: Bytecode, label: Int) {
 fn Processor.run_until_stopped(edit self, code: Bytecode) -> Stop {
   loop {
     if @quick.steps[@next].quick is not :general { @run_quickly(code) }
-    if @quick.steps[@next].quick is :unseen {
-      @quick.quicken(code, Label(@next))
-    } else {
-      @step(code) catch stop { return stop }
-    }
+    if @quick.steps[@next].quick is :unseen { return :needs_quick_form }
+    @step(code) catch stop { return stop }
   }
 }
 
@@ -188,7 +212,7 @@ inline fn Processor.step(edit self, code: Bytecode) fails Stop {
     :select(subject, lowest, distances) => {
       value = @slot(subject)
       if word.is_thunk(value) { return @force(code, subject) }
-      @next += distance_for(value, lowest, distances)
+      @next += bytecode.distance_for(value, lowest, distances)
     }
     :unpack(subject, targets) => {
       data = @slot(subject)
@@ -243,11 +267,11 @@ inline fn Processor.build(edit self, code: Bytecode, object: Object, parts: [Slo
   first_part = Int(object is not :data(_))
   address = @allocate(first_part + parts.size)
   for position, slot in parts { @heap[address + first_part + position] = @slot(slot) }
-  if object is :thunk(routine) | :function(routine) {
-    @heap[address] = code.routines[routine].code_word()
+  if object is :thunk(routine) | :function(routine, _) {
+    @heap[address] = code.routines[routine].code_word(parts.size)
   }
 
-  code.pointer(object, address)
+  object.pointer(address)
 }
 
 // Returns two operands if they're numbers, or else starts to evaluate one. Anything else is only a
@@ -288,11 +312,6 @@ inline fn calculate(operator: Operator, left: Word, right: Word) -> Word fails S
   }
 
   answer else fail Stop.fault(:overflow)
-}
-
-inline fn distance_for(subject: Word, lowest: Size, distances: [Distance]) -> Distance {
-  if word.tag_of(subject) != word.data_tag { return 1 }
-  distances.get(word.detail_of(subject) - lowest) else 1
 }
 
 // A call's arguments are laid out here first, where they can't overwrite each other.

@@ -222,13 +222,13 @@ fn select(
 }
 
 fn build(code: Bytecode, target: Near, object: Object, parts: [Near]) -> Quick? {
-  kind = word.kind_of(code.pointer(object, 0))
-  :thunk(routine) | :function(routine) = object else {
+  kind = word.kind_of(object.pointer(0))
+  :thunk(routine) | :function(routine, _) = object else {
     if parts is [a, b] { return :data_2(target, kind, [a, b]) }
     return :data_many(target, kind, try padded(parts), u8(parts.size))
   }
 
-  closure = Closure { code_word: code.routines[routine].code_word(), kind, target }
+  closure = Closure { code_word: code.routines[routine].code_word(parts.size), kind, target }
   match parts {
     [] => :closure_many(closure, [0; max_operands], 0)
     [a] => :closure_1(closure, [a])

@@ -77,7 +77,7 @@ inline fn Processor.quick_step(edit self, code: Bytecode) fails Detour {
     :select_from_table => {
       :select(subject, lowest, distances) = code.instructions[@next].op else fail :leave
       if word.is_thunk(@slot(subject)) { fail :force }
-      @next += distance_for(@slot(subject), lowest, distances)
+      @next += bytecode.distance_for(@slot(subject), lowest, distances)
     }
     :unpack(subject, fields, count) => {
       @quick_unpack(@slot(subject), fields, count)

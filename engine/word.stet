@@ -35,6 +35,9 @@ pub const code_tag = 9
 pub const running_tag = 11
 pub const failed_tag = 13  // The detail says which fault stopped it.
 
+// Stands in for a part of an object until it's patched.
+pub const placeholder: Word = 15
+
 pub fn from_number(number: Number) -> Word {
   claim is_number(result) and to_number(result) == number
 
@@ -88,6 +91,8 @@ pub fn points_above(word: Word, address: Int) -> Bool {
 pub fn global(position: Int, arity: Int) -> Word {
   pack(if arity == 0 { thunk_tag } else { function_tag }, arity, 1 + position)
 }
+
+pub fn global_position(global: Word) -> Size { address_of(global) - 1 }
 
 // The arithmetic works on the words of numbers, without unpacking more than it must. Each function
 // returns none if the exact answer isn't a Number.

@@ -1,7 +1,8 @@
 // Runs random programs on the machine and on the model. Their traces have to be the same too, which
 // shows that they evaluate the same thunks, as often and in the same order.
 
-import lazygraph { Fault, Machine, Options, Value }
+import lazygraph { Fault, Machine, Options, Statistics, Value }
+import lazygraph/syntax { Program }
 import ./generate { random_program }
 import ./model { GaveUp, Model }
 
@@ -50,6 +51,21 @@ fn compare(seed: u64, options: Options) -> List<Text> {
   outcomes
 }
 
+fn expect_same_when_optimized(program: Program, options: Options) {
+  var plain = Machine.new(program, Options { ..options, is_optimized: false })
+  var optimized = Machine.new(program, options)
+  for definition in program.definitions {
+    expected = describe_in_machine(edit plain, :global(definition.name), depth: 4)
+    expect describe_in_machine(edit optimized, :global(definition.name), depth: 4) == expected
+    expect optimized.take_trace() == plain.take_trace()
+    expect work_of(optimized) == work_of(plain)
+  }
+}
+
+fn work_of(machine: Machine) -> Statistics {
+  Statistics { ..machine.statistics(), collections: 0, peak_words: 0 }
+}
+
 test "the machine agrees with the model on any program" (seed: u64) {
   _ = compare(seed, Options {})
   _ = compare(seed, cramped)
@@ -75,4 +91,14 @@ test "it agrees through constant collections, on programs that end in many ways"
 test "it agrees when young objects are collected by themselves" {
   set_time_limit(120s)
   for seed in 0..1000 { _ = compare(u64(seed), aging) }
+}
+
+test "optimizing changes no value, trace or count, even where a limit cuts an evaluation off" {
+  set_time_limit(120s)
+  for seed in 0..1000 {
+    expect_same_when_optimized(random_program(u64(seed)), Options {
+      ..aging,
+      max_calls: 1 + seed % 40,
+    })
+  }
 }

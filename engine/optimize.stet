@@ -1,0 +1,323 @@
+// Rewrites each routine when it's first needed, by running it on symbols and writing down only what
+// has to be left for the processor. Calls are followed into their routines, and an object is only
+// built if it outlives the routine or is passed to unknown code.
+//
+// Nothing is evaluated sooner, later or more often than it would have been, so the faults, the
+// traces and the statistics all stay the same.
+
+part residual
+
+import ../syntax { Operator, Relation }
+import ./bytecode { Bytecode, Distance, Instruction, Label, Object, Op, Operand, Routine, Slot }
+import ./liveness { Liveness }
+import ./statistics { Work }
+import ./symbolic { Frame, Register, State, Symbol }
+import ./word { Word }
+
+// A larger routine is run as it was compiled.
+const max_source_size = 200
+const max_source_slots = 64
+
+// Once a routine has been given this much, no more calls are followed into it.
+const max_instructions = 300
+const max_steps = 3000
+const max_frames = 16
+
+// A branch that's still to be written, and the jump that has to be aimed at it.
+data Branch { state: State, finished_work: Work, jump: Size, arm: Arm? }
+
+data Arm { subject: Symbol, constructor: Size }
+
+// The routine that's being written.
+data Draft {
+  instructions: List<Instruction> = [],
+  register_count: Register = 0,
+  steps: Int = 0,
+  branches: List<Branch> = [],
+}
+
+pub type Optimizer {
+  sources: List<Routine>,  // The routines as they were compiled.
+  prepared: Set<Size> = Set(),
+  liveness: Liveness,
+  draft: Draft = Draft {},
+  state: State = State {},        // It has no frames once the current path has ended.
+  finished_work: Work = Work {},  // What the frames that have ended on this path did.
+}
+
+pub fn Optimizer.new(code: Bytecode) -> Optimizer {
+  Optimizer { sources: code.routines, liveness: Liveness.new() }
+}
+
+// Gives a routine its final entry.
+pub fn Optimizer.prepare(edit self, edit code: Bytecode, routine: Size) {
+  if not @prepared.add(routine) or not @is_small(routine) { return }
+  Routine { entry, parameter_count, .. } = @sources[routine]
+  @state = State.at_start(routine, entry, parameter_count)
+  (@draft, @finished_work) = (Draft { register_count: Register(parameter_count) }, Work {})
+  loop {
+    while not @state.frames.is_empty() { @step(code) }
+    @resume(code, @draft.branches.pop() else break)
+  }
+
+  code.routines[routine].entry = code.append(@draft.instructions.take())
+}
+
+fn Optimizer.is_small(self, routine: Size) -> Bool {
+  @sources[routine].size <= max_source_size and @sources[routine].frame_size <= max_source_slots
+}
+
+fn Optimizer.has_budget(self) -> Bool {
+  @draft.instructions.size < max_instructions
+    and @draft.steps < max_steps
+    and @state.frames.size < max_frames
+}
+
+fn Optimizer.step(edit self, code: Bytecode) {
+  @draft.steps += 1
+  @forget_dead_slots(code)
+  match code.instructions[@state.top().label].op {
+    :constant(target, value) => @put(target, @constant(code, value))
+    :move(target, source) => @put(target, @state.get(source))
+    :force(slot) => if not @starts_thunk(code, slot) {
+      @force(code, @state.get(slot))
+      @state.top().label += 1
+    }
+    :build(target, object, parts) => @put(target, @build(code, object, @state.get_all(parts)))
+    :patch(object, offset, source) => {
+      @pass_on(
+        code,
+        :patch(@register(code, @state.get(object)), offset, @register(code, @state.get(source))),
+      )
+    }
+    :calculate(target, operator, left, right) => @calculate(code, target, operator, left, right)
+    :jump_unless(relation, left, right, distance) => @compare(code, relation, left, right, distance)
+    :select(subject, lowest, distances) => @select(code, subject, lowest, distances)
+    :unpack(subject, targets) => {
+      :object(_, parts, _, _) =
+        copy @state.cells[@state.get(subject)] else panic("it has been selected")
+      for position, target in targets { @state.set(target, parts[position]) }
+      @state.top().label += 1
+    }
+    :call(target, routine, arguments) => @call(code, routine, @state.get_all(arguments), target)
+    :tail_call(routine, arguments) => @call(code, routine, @state.get_all(arguments), target: none)
+    :apply(_, function, _, remaining) => @apply(code, function, remaining)
+    :tail_apply(function, _) => @apply(code, function, remaining: 1)
+    :give(slot) => @give(code, @state.get(slot))
+    :count_call => @pass_on(code, :count_call)
+    :trace(label) => @pass_on(code, :trace(label))
+    :no_match => @end_path(code, :no_match)
+    :raise(message) => @end_path(code, :raise(message))
+    :halt => panic("no routine halts")
+  }
+}
+
+fn Optimizer.forget_dead_slots(edit self, code: Bytecode) {
+  edit frame = @state.top()
+  var slots = List<Symbol>()
+  @liveness.visit(code, frame.label, slot => if slot != frame.awaited {
+    slots.grow_to(Int(slot) + 1, symbolic.nothing)
+    slots[slot] = frame.slots[slot]
+  })
+
+  frame.slots = slots
+}
+
+fn Optimizer.put(edit self, target: Slot, symbol: Symbol) {
+  @state.set(target, symbol)
+  @state.top().label += 1
+}
+
+fn Optimizer.constant(edit self, code: Bytecode, value: Word) -> Symbol {
+  if word.is_thunk(value) {
+    return @produce(code, is_evaluated: false, target => :constant(target, value))
+  }
+
+  if word.tag_of(value) == word.function_tag and @is_small(word.global_position(value)) {
+    function = Object.function(word.global_position(value), word.detail_of(value))
+    return @state.add(:object(function, [], none, []))
+  }
+
+  @state.add(:constant(value))
+}
+
+fn Optimizer.build(edit self, code: Bytecode, object: Object, take parts: List<Symbol>) -> Symbol {
+  is_large = object is :thunk(routine) | :function(routine, _) and not @is_small(routine)
+  if is_large or parts.any(part => @state.cells[part] == :constant(word.placeholder)) {
+    registers = @registers(code, parts)
+    return @produce(code, object is not :thunk(_), target => :build(target, object, registers))
+  }
+
+  @state.add(:object(object, parts, none, @state.top().ancestry))
+}
+
+// If a slot has a virtual thunk, this starts to evaluate it. The instruction then runs again.
+fn Optimizer.starts_thunk(edit self, code: Bytecode, slot: Slot) -> Bool {
+  symbol = @state.get(slot)
+  if not @state.is_virtual_thunk(symbol) { return false }
+  @enter_thunk(code, symbol, updates: [])
+  true
+}
+
+fn Optimizer.enter_thunk(edit self, code: Bytecode, thunk: Symbol, take updates: List<Symbol>) {
+  :object(:thunk(routine), slots, _, ancestry) =
+    replace(edit @state.cells[thunk], :running) else panic("it's a virtual thunk")
+  updates.push(thunk)
+  @state.frames.push(Frame { routine, label: @sources[routine].entry, slots, updates, ancestry })
+  if not @has_budget() { @outline(code) }
+}
+
+// Starts to evaluate the first operand that's a virtual thunk, after any that comes before it.
+fn Optimizer.starts_operand(edit self, code: Bytecode, left: Slot, right: Operand) -> Bool {
+  if @starts_thunk(code, left) { return true }
+  :slot(slot) = right else return false
+  if @state.is_virtual_thunk(@state.get(slot)) { @force(code, @state.get(left)) }
+  @starts_thunk(code, slot)
+}
+
+fn Optimizer.calculate(
+  edit self,
+  code: Bytecode,
+  target: Slot,
+  operator: Operator,
+  left: Slot,
+  right: Operand,
+) {
+  if @starts_operand(code, left, right) { return }
+  (first, second) = @operands(code, left, right, commutes: operator is :plus | :times)
+  @put(
+    target,
+    @produce(code, is_evaluated: true, answer => :calculate(answer, operator, first, second)),
+  )
+}
+
+fn Optimizer.compare(
+  edit self,
+  code: Bytecode,
+  relation: Relation,
+  left: Slot,
+  right: Operand,
+  distance: Distance,
+) {
+  if @starts_operand(code, left, right) { return }
+  (first, second) = @operands(code, left, right, commutes: relation is :equals | :differs_from)
+  @add_branch(distance, arm: none)
+  @pass_on(code, :jump_unless(relation, first, second, 0))
+}
+
+fn Optimizer.select(edit self, code: Bytecode, slot: Slot, lowest: Size, distances: [Distance]) {
+  if @starts_thunk(code, slot) { return }
+  subject = @state.get(slot)
+  known: Word? = match @state.cells[subject] {
+    :constant(value) => value
+    :object(object, _, _, _) => object.pointer(0)
+    else => none
+  }
+
+  if known is some(value) {
+    @state.top().label += bytecode.distance_for(value, lowest, distances)
+    return
+  }
+
+  register = @register(code, subject)
+  @mark_evaluated(subject)
+  for position, distance in distances {
+    if distance != 1 {
+      @add_branch(distance, Arm { subject, constructor: lowest + position })
+    }
+  }
+
+  @pass_on(code, :select(register, lowest, List.filled(distances.size, 1)))
+}
+
+// A tail call has no target.
+fn Optimizer.call(
+  edit self,
+  code: Bytecode,
+  routine: Size,
+  take arguments: List<Symbol>,
+  target: Slot?,
+) {
+  if not @is_small(routine) {
+    registers = @registers(code, arguments)
+    return @hand_over(code, target, result => match result {
+      some(register) => [Op.call(register, routine, registers)]
+      none => [Op.tail_call(routine, registers)]
+    })
+  }
+
+  var callee = Frame {
+    routine,
+    label: @sources[routine].entry,
+    slots: arguments,
+    ancestry: @state.top().ancestry,
+  }
+
+  is_recursive = callee.ancestry.has(routine)
+  callee.ancestry.push(routine)
+  if target is none {
+    callee.updates = @end_frame(code)
+  } else {
+    @state.top().label += 1
+    @state.top().awaited = target
+    @forget_dead_slots(code)
+  }
+
+  @state.frames.push(callee)
+  if is_recursive or not @has_budget() { @outline(code) }
+}
+
+fn Optimizer.apply(edit self, code: Bytecode, slot: Slot, remaining: Size) {
+  if @starts_thunk(code, slot) { return }
+  (function, label) = (@state.get(slot), copy @state.top().label)
+  used = if @state.cells[function] is :object(:function(_, arity), _, _, _) {
+    min(arity, remaining)
+  } else {
+    remaining
+  }
+
+  arguments =
+    List.filled_by(used, offset => @state.get(code.application_at(label + offset).argument))
+  target = code.application_at(label + used - 1).target
+
+  :object(:function(routine, arity), captures, _, _) = @state.cells[function] else {
+    (callee, registers) = (@register(code, function), @registers(code, arguments))
+    spares = List.filled_by(used - 1, _ => @new_register())
+    @mark_evaluated(function)
+    @state.top().label += u32(used - 1)
+    return @hand_over(
+      code,
+      target,
+      result => bytecode.application(result, callee, registers, link => spares[link]),
+    )
+  }
+
+  @state.top().label += u32(used - 1)
+  if used == arity { return @call(code, routine, captures + arguments, target) }
+  @finished_work.partials_built += 1
+  partial = @state.add(:object(:function(routine, arity - used), captures + arguments, none, []))
+  if target is some(result) { @put(result, partial) } else { @give(code, partial) }
+}
+
+fn Optimizer.give(edit self, code: Bytecode, symbol: Symbol) {
+  if @state.is_virtual_thunk(symbol) {
+    return @enter_thunk(code, symbol, updates: @end_frame(code))
+  }
+
+  if @state.frames.size == 1 { return @end_path(code, :give(@register(code, symbol))) }
+  @force(code, symbol)
+  @deliver(symbol, updates: @end_frame(code))
+}
+
+// Returns the thunks that were waiting for the frame's result.
+fn Optimizer.end_frame(edit self, code: Bytecode) -> List<Symbol> {
+  frame = @state.frames.pop() else panic("the path hasn't ended")
+  @finished_work = @finished_work.plus(code.instructions[frame.label].work)
+  frame.updates
+}
+
+// Passes the result of a frame that has ended to the one below it.
+fn Optimizer.deliver(edit self, result: Symbol, updates: [Symbol]) {
+  for thunk in updates { @state.cells[thunk] = :same_as(result) }
+  if @state.top().awaited.take() is some(target) { @state.set(target, result) }
+}

@@ -1,0 +1,178 @@
+// Writes the instructions that the optimizer leaves for the processor.
+
+part of optimize
+
+fn Optimizer.emit(edit self, code: Bytecode, take op: Op) {
+  var work = @finished_work
+  for frame in @state.frames {
+    work = work.plus(code.instructions[frame.label - u32(frame.awaited is not none)].work)
+  }
+
+  @draft.instructions.push(Instruction { op, top: @draft.register_count, work })
+}
+
+fn Optimizer.pass_on(edit self, code: Bytecode, take op: Op) {
+  @emit(code, op)
+  @state.top().label += 1
+}
+
+fn Optimizer.end_path(edit self, code: Bytecode, take op: Op) {
+  @emit(code, op)
+  @state.frames.clear()
+}
+
+fn Optimizer.new_register(edit self) -> Register {
+  @draft.register_count += 1
+  @draft.register_count - 1
+}
+
+// Emits an instruction that sets a new register, and returns a symbol for what it holds.
+fn Optimizer.produce(
+  edit self,
+  code: Bytecode,
+  is_evaluated: Bool,
+  op_for: fn(Register) -> Op,
+) -> Symbol {
+  register = @new_register()
+  @emit(code, op_for(register))
+  @state.add(:unknown(register, is_evaluated))
+}
+
+fn Optimizer.force(edit self, code: Bytecode, symbol: Symbol) {
+  if @state.cells[symbol] is :unknown(register, false) { @emit(code, :force(register)) }
+  @mark_evaluated(symbol)
+}
+
+fn Optimizer.mark_evaluated(edit self, symbol: Symbol) {
+  if edit @state.cells[symbol] is :unknown(_, is_evaluated) { is_evaluated = true }
+}
+
+// Returns the operands for an instruction that's about to evaluate them both.
+fn Optimizer.operands(
+  edit self,
+  code: Bytecode,
+  left: Slot,
+  right: Operand,
+  commutes: Bool,
+) -> (Register, Operand) {
+  var first = @state.get(left)
+  var second = match right {
+    :slot(slot) => @state.get(slot)
+    :number(value) => @state.add(:constant(value))
+  }
+
+  if commutes and @state.cells[first] is :constant(_) { swap(edit first, edit second) }
+  @mark_evaluated(first)
+  @mark_evaluated(second)
+  register = @register(code, first)
+  if @state.cells[second] is :constant(value) and word.is_number(value) {
+    return (register, :number(value))
+  }
+
+  (register, :slot(@register(code, second)))
+}
+
+// Sets aside a branch of the jump that's about to be emitted.
+fn Optimizer.add_branch(edit self, distance: Distance, arm: Arm?) {
+  var state = copy @state
+  state.top().label += distance
+  @draft.branches.push(Branch {
+    state,
+    finished_work: @finished_work,
+    jump: @draft.instructions.size,
+    arm,
+  })
+}
+
+fn Optimizer.resume(edit self, code: Bytecode, take branch: Branch) {
+  distance = Distance(@draft.instructions.size - branch.jump)
+  match edit @draft.instructions[branch.jump].op {
+    :jump_unless(_, _, _, aim) => aim = distance
+    :select(_, lowest, distances) =>
+      distances[(branch.arm else panic("it's an arm")).constructor - lowest] = distance
+    else => panic("only a jump has branches")
+  }
+
+  (@state, @finished_work) = (take branch.state, branch.finished_work)
+  Arm { subject, constructor } = branch.arm else return
+  register = @register(code, subject)
+  fields = List.filled_by(code.constructors[constructor].field_count, _ => @new_register())
+  if not fields.is_empty() { @emit(code, :unpack(register, fields)) }
+  parts = fields.map(field => @state.add(:unknown(field, false)))
+  @state.cells[subject] = :object(:data(constructor), parts, register, [])
+}
+
+// Emits a call that won't be followed, for the current instruction. It's given no register for its
+// result if it can be a tail call.
+fn Optimizer.hand_over(
+  edit self,
+  code: Bytecode,
+  target: Slot?,
+  ops_for: fn(Register?) -> List<Op>,
+) {
+  if target is some(slot) { return @put(slot, @emit_call(code, ops_for)) }
+  @emit_last_call(code, updates: @end_frame(code), ops_for)
+}
+
+// Emits a call whose result is that of a frame that has been taken off.
+fn Optimizer.emit_last_call(
+  edit self,
+  code: Bytecode,
+  updates: [Symbol],
+  ops_for: fn(Register?) -> List<Op>,
+) {
+  if not @state.frames.is_empty() { return @deliver(@emit_call(code, ops_for), updates) }
+  for op in ops_for(none) { @emit(code, op) }
+}
+
+fn Optimizer.emit_call(edit self, code: Bytecode, ops_for: fn(Register?) -> List<Op>) -> Symbol {
+  register = @new_register()
+  for op in ops_for(register) { @emit(code, op) }
+  @state.add(:unknown(register, true))
+}
+
+// Turns the top frame, which has just been started, back into a call.
+fn Optimizer.outline(edit self, code: Bytecode) {
+  registers = @registers(code, @state.top().slots)
+  frame = @state.frames.pop() else panic("it has just been started")
+  @emit_last_call(code, frame.updates, result => match result {
+    some(register) => [Op.call(register, frame.routine, registers)]
+    none => [Op.tail_call(frame.routine, registers)]
+  })
+}
+
+fn Optimizer.registers(edit self, code: Bytecode, symbols: [Symbol]) -> List<Register> {
+  symbols.map(symbol => @register(code, symbol))
+}
+
+// Returns a register that holds a symbol's word, and builds its object if that's still virtual.
+// allow(may-not-terminate): an object's parts are older than it, and one routine makes few.
+fn Optimizer.register(edit self, code: Bytecode, unresolved: Symbol) -> Register {
+  symbol = @state.resolved(unresolved)
+  match copy @state.cells[symbol] {
+    :unknown(register, _) | :object(_, _, some(register), _) => register
+    :constant(value) => @load(code, value)
+    :object(:function(routine, _), [], none, _) if routine < code.globals.size =>
+      @load(code, code.globals[routine])
+    :object(object, parts, none, _) => {
+      registers = @registers(code, parts)
+      target = @new_register()
+      @emit(code, :build(target, object, registers))
+      @state.cells[symbol] = if object is :thunk(_) {
+        :unknown(target, false)
+      } else {
+        :object(object, parts, target, [])
+      }
+
+      target
+    }
+    :running | :same_as(_) => panic("a virtual thunk can't reach itself")
+  }
+}
+
+// A constant is loaded each time that it's needed, so that it never takes room in a waiting frame.
+fn Optimizer.load(edit self, code: Bytecode, value: Word) -> Register {
+  register = @new_register()
+  @emit(code, :constant(register, value))
+  register
+}
