@@ -32,7 +32,7 @@ fn live_slots(code: Bytecode, start: Int) -> List<Slot> {
   live.keys()
 }
 
-fn visit_reads(op: Op, visit: fn(Slot)) {
+pub fn visit_reads(op: Op, visit: fn(Slot)) {
   match op {
     :constant(_, _) | :count_call | :no_match | :raise(_) | :trace(_) | :halt => {}
     :move(_, slot) | :force(slot) | :select(slot, _, _) | :unpack(slot, _) | :give(slot) =>
@@ -51,7 +51,7 @@ fn visit_reads(op: Op, visit: fn(Slot)) {
   }
 }
 
-fn visit_writes(op: Op, visit: fn(Slot)) {
+pub fn visit_writes(op: Op, visit: fn(Slot)) {
   match op {
     :constant(target, _) | :move(target, _) | :build(target, _, _) | :calculate(target, _, _, _) =>
       visit(target)
@@ -69,7 +69,7 @@ fn visit_writes(op: Op, visit: fn(Slot)) {
 }
 
 // Visits the distance to each instruction that can run next in the same frame, once.
-fn visit_successors(op: Op, visit: fn(Int)) {
+pub fn visit_successors(op: Op, visit: fn(Int)) {
   if op is :tail_call(_, _) | :tail_apply(_, _) | :give(_) | :no_match | :raise(_) | :halt {
     return
   }

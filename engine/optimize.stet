@@ -8,6 +8,7 @@
 part residual
 
 import ../syntax { Operator, Relation }
+import ./allocate
 import ./bytecode { Bytecode, Distance, Instruction, Label, Object, Op, Operand, Routine, Slot }
 import ./liveness { Liveness }
 import ./statistics { Work }
@@ -60,7 +61,8 @@ pub fn Optimizer.prepare(edit self, edit code: Bytecode, routine: Size) {
     @resume(code, @draft.branches.pop() else break)
   }
 
-  code.routines[routine].entry = code.append(@draft.instructions.take())
+  code.routines[routine].entry =
+    code.append(allocate.allocate_slots(@draft.instructions, @draft.register_count))
 }
 
 fn Optimizer.is_small(self, routine: Size) -> Bool {

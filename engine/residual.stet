@@ -8,7 +8,7 @@ fn Optimizer.emit(edit self, code: Bytecode, take op: Op) {
     work = work.plus(code.instructions[frame.label - u32(frame.awaited is not none)].work)
   }
 
-  @draft.instructions.push(Instruction { op, top: @draft.register_count, work })
+  @draft.instructions.push(Instruction { op, top: 0, work })
 }
 
 fn Optimizer.pass_on(edit self, code: Bytecode, take op: Op) {
