@@ -5,14 +5,14 @@
 // Nothing is evaluated sooner, later or more often than it would have been, so the faults, the
 // traces and the statistics all stay the same.
 
-part residual
+part residual, specialize
 
 import ../syntax { Operator, Relation }
 import ./allocate
 import ./bytecode { Bytecode, Distance, Instruction, Label, Object, Op, Operand, Routine, Slot }
 import ./liveness { Liveness }
 import ./statistics { Work }
-import ./symbolic { Frame, Register, State, Symbol }
+import ./symbolic { Contents, Frame, Register, State, Symbol }
 import ./word { Word }
 
 // A larger routine is run as it was compiled.
@@ -38,7 +38,8 @@ data Draft {
 }
 
 pub type Optimizer {
-  sources: List<Routine>,  // The routines as they were compiled.
+  sources: List<Routine>,        // The routines as they were compiled.
+  variants: Set<State> = Set(),  // How each of the routines after those starts.
   prepared: Set<Size> = Set(),
   liveness: Liveness,
   draft: Draft = Draft {},
@@ -52,15 +53,21 @@ pub fn Optimizer.new(code: Bytecode) -> Optimizer {
 
 // Gives a routine its final entry.
 pub fn Optimizer.prepare(edit self, edit code: Bytecode, routine: Size) {
-  if not @prepared.add(routine) or not @is_small(routine) { return }
-  Routine { entry, parameter_count, .. } = @sources[routine]
-  @state = State.at_start(routine, entry, parameter_count)
-  (@draft, @finished_work) = (Draft { register_count: Register(parameter_count) }, Work {})
+  is_variant = routine >= @sources.size
+  if not @prepared.add(routine) or not (is_variant or @is_small(routine)) { return }
+  @state = if is_variant {
+    @variants.key_at(routine - @sources.size)
+  } else {
+    @plain_start(routine)
+  }
+
+  (@draft, @finished_work) = (Draft { register_count: Register(@state.parameter_count) }, Work {})
   loop {
     while not @state.frames.is_empty() { @step(code) }
     @resume(code, @draft.branches.pop() else break)
   }
 
+  code.routines.grow_to(@sources.size + @variants.size, Routine {})
   code.routines[routine].entry =
     code.append(allocate.allocate_slots(@draft.instructions, @draft.register_count))
 }
@@ -193,6 +200,14 @@ fn Optimizer.calculate(
   )
 }
 
+// Once the budget is spent, only the first frame may branch. Otherwise the rest of each frame below
+// would be written again for every branch.
+fn Optimizer.outlines_choice(edit self, code: Bytecode) -> Bool {
+  if @has_budget() or @state.frames.size == 1 { return false }
+  @outline(code)
+  true
+}
+
 fn Optimizer.compare(
   edit self,
   code: Bytecode,
@@ -201,7 +216,7 @@ fn Optimizer.compare(
   right: Operand,
   distance: Distance,
 ) {
-  if @starts_operand(code, left, right) { return }
+  if @starts_operand(code, left, right) or @outlines_choice(code) { return }
   (first, second) = @operands(code, left, right, commutes: relation is :equals | :differs_from)
   @add_branch(distance, arm: none)
   @pass_on(code, :jump_unless(relation, first, second, 0))
@@ -221,6 +236,7 @@ fn Optimizer.select(edit self, code: Bytecode, slot: Slot, lowest: Size, distanc
     return
   }
 
+  if @outlines_choice(code) { return }
   register = @register(code, subject)
   @mark_evaluated(subject)
   for position, distance in distances {

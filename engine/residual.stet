@@ -131,16 +131,6 @@ fn Optimizer.emit_call(edit self, code: Bytecode, ops_for: fn(Register?) -> List
   @state.add(:unknown(register, true))
 }
 
-// Turns the top frame, which has just been started, back into a call.
-fn Optimizer.outline(edit self, code: Bytecode) {
-  registers = @registers(code, @state.top().slots)
-  frame = @state.frames.pop() else panic("it has just been started")
-  @emit_last_call(code, frame.updates, result => match result {
-    some(register) => [Op.call(register, frame.routine, registers)]
-    none => [Op.tail_call(frame.routine, registers)]
-  })
-}
-
 fn Optimizer.registers(edit self, code: Bytecode, symbols: [Symbol]) -> List<Register> {
   symbols.map(symbol => @register(code, symbol))
 }
@@ -154,20 +144,33 @@ fn Optimizer.register(edit self, code: Bytecode, unresolved: Symbol) -> Register
     :constant(value) => @load(code, value)
     :object(:function(routine, _), [], none, _) if routine < code.globals.size =>
       @load(code, code.globals[routine])
-    :object(object, parts, none, _) => {
-      registers = @registers(code, parts)
-      target = @new_register()
-      @emit(code, :build(target, object, registers))
-      @state.cells[symbol] = if object is :thunk(_) {
-        :unknown(target, false)
-      } else {
-        :object(object, parts, target, [])
-      }
-
-      target
+    :object(:data(constructor), parts, none, _) => {
+      @emit_build(code, symbol, :data(constructor), @registers(code, parts))
+    }
+    :object(:function(routine, arity), parts, none, _) => {
+      variant = @variant_to_build(code, symbol, routine, arity, parts)
+      @emit_build(code, symbol, :function(variant.routine, arity), variant.arguments)
+    }
+    :object(:thunk(routine), parts, none, _) => {
+      variant = @variant_to_build(code, symbol, routine, arity: 0, parts)
+      @emit_build(code, symbol, :thunk(variant.routine), variant.arguments)
     }
     :running | :same_as(_) => panic("a virtual thunk can't reach itself")
   }
+}
+
+fn Optimizer.emit_build(
+  edit self,
+  code: Bytecode,
+  symbol: Symbol,
+  object: Object,
+  take parts: List<Register>,
+) -> Register {
+  target = @new_register()
+  @emit(code, :build(target, object, parts))
+  if object is :thunk(_) { @state.cells[symbol] = :unknown(target, false) }
+  if edit @state.cells[symbol] is :object(_, _, register, _) { register = target }
+  target
 }
 
 // A constant is loaded each time that it's needed, so that it never takes room in a waiting frame.

@@ -36,7 +36,11 @@ pub data Frame {
   ancestry: Ancestry,
 }
 
-pub data State { frames: List<Frame> = [], cells: List<Cell> = [:constant(0)] }
+pub data State {
+  frames: List<Frame> = [],
+  cells: List<Cell> = [:constant(0)],
+  parameter_count: Size = 0,
+}
 
 pub fn State.add(edit self, take cell: Cell) -> Symbol {
   @cells.push(cell)
@@ -63,11 +67,62 @@ pub fn State.is_virtual_thunk(self, symbol: Symbol) -> Bool {
   @cells[symbol] is :object(:thunk(_), _, _, _)
 }
 
-// The state at the start of a routine, about whose parameters nothing is known.
-pub fn State.at_start(routine: Size, label: Label, parameter_count: Size) -> State {
-  var state = State {}
-  slots =
-    List.filled_by(parameter_count, position => state.add(:unknown(Register(position), false)))
-  state.frames.push(Frame { routine, label, slots, ancestry: [routine] })
-  state
+// Gives the top frame another slot, about which nothing is known.
+pub fn State.add_parameter(edit self) {
+  symbol = @add(:unknown(Register(@parameter_count), false))
+  @top().slots.push(symbol)
+  @parameter_count += 1
+}
+
+// Returns whether each cell can be reached from these frames, other than through the barrier.
+pub fn State.reachable(self, frames: [Frame], barrier: Symbol?) -> List<Bool> {
+  var is_reached = List.filled(@cells.size, false), waiting = frames.flat_map(frame => frame.slots)
+  while waiting.pop() is some(next) {
+    symbol = @resolved(next)
+    if symbol == barrier or replace(edit is_reached[symbol], true) { continue }
+    if @cells[symbol] is :object(_, parts, _, _) { waiting.extend(parts) }
+  }
+
+  is_reached
+}
+
+// The known thunks and functions that some symbols lead to, and the other values that are left.
+pub data Contents { objects: List<Symbol> = [], leaves: List<Symbol> = [] }
+
+pub fn State.contents(self, roots: [Symbol]) -> Contents {
+  var contents = Contents {}, waiting = roots.reversed()
+  while waiting.pop() is some(next) {
+    symbol = @resolved(next)
+    if symbol == nothing or contents.objects.has(symbol) { continue }
+    if @cells[symbol] is :object(:thunk(_) | :function(_, _), parts, _, _) {
+      contents.objects.push(symbol)
+      waiting.append(parts.reversed())
+    } else {
+      contents.leaves.push_unique(symbol)
+    }
+  }
+
+  contents
+}
+
+// Returns the state in which a routine would carry on from these frames, with the leaves as its
+// parameters. It has no trace of how they were reached, so two that are alike come out equal.
+pub fn State.restarted(self, frames: [Frame], contents: Contents) -> State {
+  kept = [nothing] + contents.leaves + contents.objects
+  var start = State { parameter_count: contents.leaves.size }
+  for position in 0..contents.leaves.size { _ = start.add(:unknown(Register(position), false)) }
+  for symbol in contents.objects {
+    :object(object, parts, _, _) = @cells[symbol] else panic("it's an object")
+    _ = start.add(:object(object, @renumbered(parts, kept), none, []))
+  }
+
+  start.frames = frames.map(frame => {
+    Frame { ..frame, slots: @renumbered(frame.slots, kept), updates: [], ancestry: [frame.routine] }
+  })
+
+  start
+}
+
+fn State.renumbered(self, symbols: [Symbol], kept: [Symbol]) -> List<Symbol> {
+  symbols.filter_map(symbol => kept.find(@resolved(symbol)))
 }

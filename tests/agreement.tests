@@ -4,6 +4,7 @@
 import lazygraph { Fault, Machine, Options, Statistics, Value }
 import lazygraph/syntax { Program }
 import ./generate { random_program }
+import ./pipelines { random_pipelines }
 import ./model { GaveUp, Model }
 
 // With no headroom, there's a collection before every object is built.
@@ -36,8 +37,7 @@ fn describe_in_model(edit model: Model, cell: Size, depth: Int) -> Text {
 }
 
 // Returns what each global turned out to be, up to the first that the model gave up on.
-fn compare(seed: u64, options: Options) -> List<Text> {
-  program = random_program(seed)
+fn compare(program: Program, options: Options) -> List<Text> {
   var machine = Machine.new(program, options), model = Model.new(program), outcomes = List<Text>()
   for definition in program.definitions {
     cell = model.global(definition.name)
@@ -51,12 +51,12 @@ fn compare(seed: u64, options: Options) -> List<Text> {
   outcomes
 }
 
-fn expect_same_when_optimized(program: Program, options: Options) {
+fn expect_same_when_optimized(program: Program, options: Options, depth: Int = 4) {
   var plain = Machine.new(program, Options { ..options, is_optimized: false })
   var optimized = Machine.new(program, options)
   for definition in program.definitions {
-    expected = describe_in_machine(edit plain, :global(definition.name), depth: 4)
-    expect describe_in_machine(edit optimized, :global(definition.name), depth: 4) == expected
+    expected = describe_in_machine(edit plain, :global(definition.name), depth)
+    expect describe_in_machine(edit optimized, :global(definition.name), depth) == expected
     expect optimized.take_trace() == plain.take_trace()
     expect work_of(optimized) == work_of(plain)
   }
@@ -67,14 +67,14 @@ fn work_of(machine: Machine) -> Statistics {
 }
 
 test "the machine agrees with the model on any program" (seed: u64) {
-  _ = compare(seed, Options {})
-  _ = compare(seed, cramped)
-  _ = compare(seed, aging)
+  _ = compare(random_program(seed), Options {})
+  _ = compare(random_program(seed), cramped)
+  _ = compare(random_program(seed), aging)
 }
 
 test "it agrees through constant collections, on programs that end in many ways" {
   set_time_limit(120s)
-  outcomes = List.filled_by(2000, seed => compare(u64(seed), cramped)).flatten()
+  outcomes = List.filled_by(2000, seed => compare(random_program(u64(seed)), cramped)).flatten()
   expect outcomes.count(outcome => outcome != "function" and not outcome.contains("<")) > 5000
   for fault in [
     Fault.loop,
@@ -90,7 +90,7 @@ test "it agrees through constant collections, on programs that end in many ways"
 
 test "it agrees when young objects are collected by themselves" {
   set_time_limit(120s)
-  for seed in 0..1000 { _ = compare(u64(seed), aging) }
+  for seed in 0..1000 { _ = compare(random_program(u64(seed)), aging) }
 }
 
 test "optimizing changes no value, trace or count, even where a limit cuts an evaluation off" {
@@ -101,4 +101,20 @@ test "optimizing changes no value, trace or count, even where a limit cuts an ev
       max_calls: 1 + seed % 40,
     })
   }
+}
+
+fn check_pipelines(seed: u64) {
+  program = random_pipelines(seed)
+  _ = compare(program, aging)
+  expect_same_when_optimized(program, Options { min_headroom_words: 20 }, depth: 12)
+  expect_same_when_optimized(program, Options { max_calls: 1 + Int(seed % 200) }, depth: 12)
+}
+
+test "any pipeline of list functions agrees with the model, optimized or not" (seed: u64) {
+  check_pipelines(seed)
+}
+
+test "many pipelines agree" {
+  set_time_limit(120s)
+  for seed in 0..300 { check_pipelines(u64(seed)) }
 }

@@ -1,0 +1,121 @@
+// Makes variants of routines, which start out knowing something about their parameters. A variant
+// of `map` can know its function, or know that its list is a thunk for a `filter` that nobody else
+// can see. It then takes that thunk's captures in its place, and the list between them is never
+// built.
+
+part of optimize
+
+// These keep a variant from knowing ever more, as a growing chain of thunks would have it do.
+const max_known_objects = 12
+const max_known_repeats = 3
+const max_variant_parameters = 10
+
+// A routine to call or to build something for, and what to give it.
+data Variant { routine: Size, arguments: List<Register> }
+
+// Turns the top frame into a call.
+fn Optimizer.outline(edit self, code: Bytecode) {
+  @forget_dead_slots(code)
+  last = @state.frames.size - 1
+  visible = @state.reachable(@state.frames[..last], barrier: none)
+  Variant { routine, arguments } = @variant(code, copy @state.frames[last..], visible, arity: 0)
+  frame = @state.frames.pop() else panic("it's the top frame")
+  @emit_last_call(code, frame.updates, result => match result {
+    some(register) => [Op.call(register, routine, arguments)]
+    none => [Op.tail_call(routine, arguments)]
+  })
+}
+
+// Returns the variant for a virtual thunk or function that has to be built.
+fn Optimizer.variant_to_build(
+  edit self,
+  code: Bytecode,
+  symbol: Symbol,
+  routine: Size,
+  arity: Size,
+  parts: [Symbol],
+) -> Variant {
+  // A function may run many times, so it can't take over the evaluation of any thunk.
+  visible = if arity == 0 {
+    @state.reachable(@state.frames, barrier: symbol)
+  } else {
+    List.filled(@state.cells.size, true)
+  }
+
+  frame = Frame { routine, label: @sources[routine].entry, slots: parts, ancestry: [] }
+  @variant(code, [frame], visible, arity)
+}
+
+// Returns a variant that carries on from these frames, after it's given `arity` more arguments. A
+// thunk that's `visible` to other code is built first, so that it's still evaluated only once.
+fn Optimizer.variant(
+  edit self,
+  code: Bytecode,
+  frames: [Frame],
+  visible: [Bool],
+  arity: Size,
+) -> Variant {
+  roots = frames.flat_map(frame => frame.slots)
+  while @first_to_build(roots, visible) is some(symbol) { _ = @register(code, symbol) }
+  while @knows_too_much(roots) {
+    largest =
+      roots.max_by(root => @state.contents([root]).objects.size) else panic("it knows something")
+    @hide(code, @state.resolved(largest))
+  }
+
+  contents = @state.contents(roots)
+  var start = @state.restarted(frames, contents)
+  for _ in 0..arity { start.add_parameter() }
+  Variant { routine: @routine_for(start), arguments: @registers(code, contents.leaves) }
+}
+
+fn Optimizer.first_to_build(self, roots: [Symbol], visible: [Bool]) -> Symbol? {
+  Contents { objects, leaves } = @state.contents(roots)
+  if objects.first_where(symbol => visible[symbol] and @state.is_virtual_thunk(symbol))
+      is some(thunk) {
+    return thunk
+  }
+
+  leaves.first_where(symbol => @state.cells[symbol] is :object(_, _, none, _))
+}
+
+fn Optimizer.knows_too_much(self, roots: [Symbol]) -> Bool {
+  Contents { objects, leaves } = @state.contents(roots)
+  if objects.is_empty() { return false }
+  kinds = objects.filter_map(symbol => if @state.cells[symbol] is :object(object, _, _, _) {
+    object
+  } else {
+    none
+  })
+
+  objects.size > max_known_objects
+    or kinds.any(kind => kinds.count(other => other == kind) > max_known_repeats)
+    or leaves.size > max_variant_parameters
+    or @has_made_enough()
+}
+
+// Some programs could have any number of variants, and each takes time to write.
+fn Optimizer.has_made_enough(self) -> Bool { @prepared.size > 256 + 4 * @sources.size }
+
+// Builds an object, and forgets what's in it.
+fn Optimizer.hide(edit self, code: Bytecode, symbol: Symbol) {
+  is_evaluated = not @state.is_virtual_thunk(symbol)
+  register = @register(code, symbol)
+  @state.cells[symbol] = :unknown(register, is_evaluated)
+}
+
+fn Optimizer.routine_for(edit self, start: State) -> Size {
+  routine = start.frames[0].routine
+  if start == @plain_start(routine) { return routine }
+  @variants.add(start)
+  @sources.size + (@variants.position(start) else panic("it has just been added"))
+}
+
+fn Optimizer.plain_start(self, routine: Size) -> State {
+  var state = State {
+    frames: [Frame { routine, label: @sources[routine].entry, slots: [], ancestry: [routine] }],
+  }
+
+  for _ in 0..@sources[routine].parameter_count { state.add_parameter() }
+  state
+}
