@@ -172,7 +172,15 @@ fn Optimizer.enter_thunk(edit self, code: Bytecode, thunk: Symbol, take updates:
   :object(:thunk(routine), slots, _, ancestry) =
     replace(edit @state.cells[thunk], :running) else panic("it's a virtual thunk")
   updates.push(thunk)
-  @state.frames.push(Frame { routine, label: @sources[routine].entry, slots, updates, ancestry })
+  @state.frames.push(Frame {
+    routine,
+    label: @sources[routine].entry,
+    slots,
+    updates,
+    inherited: ancestry.size,
+    ancestry,
+  })
+
   if not @has_budget() { @outline(code) }
 }
 
@@ -272,6 +280,8 @@ fn Optimizer.call(
   }
 
   is_recursive = callee.ancestry.has(routine)
+  callee.inherited = if target is none { @state.top().inherited } else { callee.ancestry.size }
+  is_loop = callee.ancestry[callee.inherited..].has(routine)
   callee.ancestry.push(routine)
   if target is none {
     callee.updates = @end_frame(code)
@@ -282,7 +292,11 @@ fn Optimizer.call(
   }
 
   @state.frames.push(callee)
-  if is_recursive or not @has_budget() { @outline(code) }
+  if is_loop and @can_outline_all() {
+    @outline(code, frame_count: @state.frames.size)
+  } else if is_recursive or not @has_budget() {
+    @outline(code)
+  }
 }
 
 fn Optimizer.apply(edit self, code: Bytecode, slot: Slot, remaining: Size) {

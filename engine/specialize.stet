@@ -13,14 +13,26 @@ const max_variant_parameters = 10
 // A routine to call or to build something for, and what to give it.
 data Variant { routine: Size, arguments: List<Register> }
 
-// Turns the top frame into a call.
-fn Optimizer.outline(edit self, code: Bytecode) {
+// A loop's variant can include the frames that are waiting for it, since they're the same on each
+// pass. Then what the loop returns to them needn't be built either.
+fn Optimizer.can_outline_all(self) -> Bool {
+  leaves = @state.contents(@state.frames.flat_map(frame => frame.slots)).leaves
+  @has_budget()
+    and not @has_made_enough()
+    and leaves.size <= max_variant_parameters
+    and not @state.has_running_part()
+}
+
+// Turns the top frames into a call.
+fn Optimizer.outline(edit self, code: Bytecode, frame_count: Size = 1) {
   @forget_dead_slots(code)
-  last = @state.frames.size - 1
-  visible = @state.reachable(@state.frames[..last], barrier: none)
-  Variant { routine, arguments } = @variant(code, copy @state.frames[last..], visible, arity: 0)
-  frame = @state.frames.pop() else panic("it's the top frame")
-  @emit_last_call(code, frame.updates, result => match result {
+  first = @state.frames.size - frame_count
+  visible = @state.reachable(@state.frames[..first], barrier: none)
+  var frames = copy @state.frames[first..]
+  updates = frames[0].updates.take()
+  Variant { routine, arguments } = @variant(code, frames, visible, arity: 0)
+  @state.frames.truncate(first)
+  @emit_last_call(code, updates, result => match result {
     some(register) => [Op.call(register, routine, arguments)]
     none => [Op.tail_call(routine, arguments)]
   })
@@ -58,8 +70,7 @@ fn Optimizer.variant(
   roots = frames.flat_map(frame => frame.slots)
   while @first_to_build(roots, visible) is some(symbol) { _ = @register(code, symbol) }
   while @knows_too_much(roots) {
-    largest =
-      roots.max_by(root => @state.contents([root]).objects.size) else panic("it knows something")
+    largest = roots.max_by(root => @known_objects([root]).size) else panic("it knows something")
     @hide(code, @state.resolved(largest))
   }
 
@@ -79,18 +90,18 @@ fn Optimizer.first_to_build(self, roots: [Symbol], visible: [Bool]) -> Symbol? {
   leaves.first_where(symbol => @state.cells[symbol] is :object(_, _, none, _))
 }
 
-fn Optimizer.knows_too_much(self, roots: [Symbol]) -> Bool {
-  Contents { objects, leaves } = @state.contents(roots)
-  if objects.is_empty() { return false }
-  kinds = objects.filter_map(symbol => if @state.cells[symbol] is :object(object, _, _, _) {
-    object
-  } else {
-    none
+fn Optimizer.known_objects(self, roots: [Symbol]) -> List<Object> {
+  @state.contents(roots).objects.filter_map(symbol => {
+    if @state.cells[symbol] is :object(object, _, _, _) { object } else { none }
   })
+}
 
-  objects.size > max_known_objects
+fn Optimizer.knows_too_much(self, roots: [Symbol]) -> Bool {
+  kinds = @known_objects(roots)
+  if kinds.is_empty() { return false }
+  kinds.size > max_known_objects
     or kinds.any(kind => kinds.count(other => other == kind) > max_known_repeats)
-    or leaves.size > max_variant_parameters
+    or @state.contents(roots).leaves.size > max_variant_parameters
     or @has_made_enough()
 }
 

@@ -34,6 +34,7 @@ pub data Frame {
   awaited: Slot? = none,       // Where the result of the call that it's waiting for will go.
   updates: List<Symbol> = [],  // The virtual thunks that will have its result.
   ancestry: Ancestry,
+  inherited: Size = 0,  // How much of the ancestry is from before this frame's own tail calls.
 }
 
 pub data State {
@@ -86,6 +87,20 @@ pub fn State.reachable(self, frames: [Frame], barrier: Symbol?) -> List<Bool> {
   is_reached
 }
 
+// Whether an object that's still needed holds a thunk that's being evaluated, and so can't be
+// built.
+pub fn State.has_running_part(self) -> Bool {
+  for symbol, is_reached in @reachable(@frames, barrier: none) {
+    if is_reached
+        and @cells[symbol] is :object(_, parts, _, _)
+        and parts.any(part => @cells[part] is :running) {
+      return true
+    }
+  }
+
+  false
+}
+
 // The known thunks and functions that some symbols lead to, and the other values that are left.
 pub data Contents { objects: List<Symbol> = [], leaves: List<Symbol> = [] }
 
@@ -94,7 +109,9 @@ pub fn State.contents(self, roots: [Symbol]) -> Contents {
   while waiting.pop() is some(next) {
     symbol = @resolved(next)
     if symbol == nothing or contents.objects.has(symbol) { continue }
-    if @cells[symbol] is :object(:thunk(_) | :function(_, _), parts, _, _) {
+    if @cells[symbol] is :running {
+      contents.objects.push(symbol)
+    } else if @cells[symbol] is :object(:thunk(_) | :function(_, _), parts, _, _) {
       contents.objects.push(symbol)
       waiting.append(parts.reversed())
     } else {
@@ -112,12 +129,20 @@ pub fn State.restarted(self, frames: [Frame], contents: Contents) -> State {
   var start = State { parameter_count: contents.leaves.size }
   for position in 0..contents.leaves.size { _ = start.add(:unknown(Register(position), false)) }
   for symbol in contents.objects {
-    :object(object, parts, _, _) = @cells[symbol] else panic("it's an object")
-    _ = start.add(:object(object, @renumbered(parts, kept), none, []))
+    _ = start.add(match @cells[symbol] {
+      :object(object, parts, _, _) => :object(object, @renumbered(parts, kept), none, [])
+      else => :running
+    })
   }
 
   start.frames = frames.map(frame => {
-    Frame { ..frame, slots: @renumbered(frame.slots, kept), updates: [], ancestry: [frame.routine] }
+    Frame {
+      ..frame,
+      slots: @renumbered(frame.slots, kept),
+      updates: @renumbered(frame.updates, kept),
+      ancestry: [frame.routine],
+      inherited: 0,
+    }
   })
 
   start
