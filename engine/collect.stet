@@ -5,19 +5,21 @@
 // the marks below it, and since every word says what it is, sliding needn't know where objects
 // start.
 
+import hint
 import ../syntax { Constructor }
 import ./word { Address, Word }
-
-// The marks for 64 words of the heap, and the address that the first marked one will move to.
-data Block { marks: u64 = 0, destination: Int = 0 }
 
 // Words that have been marked, and whose pointers are still to be followed.
 data Span { start: u32, end: u32 }
 
+const no_span = Span { start: 0, end: 0 }
+
+// A block is 64 words of the heap.
 pub type Collector {
-  start: Address = 1,  // Nothing below this is collected.
-  first_gap: Int = 1,  // Nothing below this moves.
-  blocks: List<Block> = [],
+  start: Address = 1,      // Nothing below this is collected.
+  first_gap: Address = 1,  // Nothing below this moves.
+  marks: List<u64> = [],
+  destinations: List<u32> = [],  // Where each block's first marked word will move to.
   unscanned: List<Span> = [],
 }
 
@@ -26,8 +28,9 @@ pub fn Collector.new() -> Collector { Collector {} }
 // Begins to collect the words from `start` up to `end`.
 pub fn Collector.begin(edit self, start: Address, end: Int) {
   @start = start
-  @blocks.clear()
-  @blocks.grow_to((end - start) / 64 + 2, Block {})
+  @marks.truncate(start / 64)
+  @marks.grow_to(end / 64 + 1, 0)
+  @destinations.grow_to(@marks.size, 0)
 }
 
 // Marks all that a root can reach, and returns a word to replace it.
@@ -37,62 +40,83 @@ pub inline fn Collector.mark_from(
   constructors: [Constructor],
   root: Word,
 ) -> Word {
-  value = @mark(heap, constructors, root)
-  if not @unscanned.is_empty() { @scan(edit heap, constructors) }
+  if not word.points_above(root, @start) { return root }
+  var value = root
+  span = mark(edit @marks, heap, constructors, @start, edit value)
+  if span.start < span.end {
+    scan(edit @marks, edit heap, constructors, @start, span, edit @unscanned)
+  }
+
   value
 }
 
-fn Collector.scan(edit self, edit heap: [Word], constructors: [Constructor]) {
-  while @unscanned.pop() is some(span) {
-    // The first field is followed first, so that a list's items don't pile up here.
-    for address in reverse span.start..span.end {
-      heap[address] = @mark(heap, constructors, heap[address])
+fn scan(
+  edit marks: [u64],
+  edit heap: [Word],
+  constructors: [Constructor],
+  start: Address,
+  first: Span,
+  edit unscanned: List<Span>,
+) {
+  hint.no_inline()
+  var span = first
+  loop {
+    // The first field is followed first, so that a list's items don't pile up.
+    var next = no_span
+    heap.prefetch(Int(span.start) + 96)
+    for address in span.start..span.end {
+      if not word.points_above(heap[address], start) { continue }
+      var value = heap[address]
+      found = mark(edit marks, heap, constructors, start, edit value)
+      heap[address] = value
+      if found.start == found.end { continue }
+      if next.end == 0 { next = found } else { unscanned.push(found) }
     }
+
+    span = if next.end != 0 { next } else { unscanned.pop() else return }
   }
 }
 
-// Marks the object that a word points to. A thunk that has been overwritten isn't kept, and its
-// value is returned to take its place.
-inline fn Collector.mark(
-  edit self,
+// Marks the object that a pointer leads to, and returns its parts, unless it was marked already. A
+// thunk that has been overwritten isn't kept, and its value replaces the pointer.
+inline fn mark(
+  edit marks: [u64],
   heap: [Word],
   constructors: [Constructor],
-  original: Word,
-) -> Word {
-  var value = original
-  loop {
-    address = word.address_of(value)
-    if not word.points_above(value, @start) { return value }
-    offset = address - @start
-    if ((@blocks[offset >> 6].marks >> (offset & 63)) & 1) == 1 { return value }
-
-    var (first_part, end) = (address + 1, address + 1)
-    if word.tag_of(value) == word.data_tag {
-      (first_part, end) = (address, address + constructors[word.detail_of(value)].field_count)
-    } else if word.tag_of(heap[address]) == word.code_tag {
-      end += word.detail_of(heap[address])
-    } else if word.tag_of(heap[address]) is not word.running_tag | word.failed_tag {
-      value = heap[address]
-      continue
-    }
-
-    @set_marks(offset, end - address)
-    if first_part < end {
-      @unscanned.push(Span { start: u32(first_part), end: u32(end) })
-    }
-
-    return value
+  start: Address,
+  edit pointer: Word,
+) -> Span {
+  while word.is_thunk(pointer) and word.is_value(heap[word.address_of(pointer)]) {
+    pointer = heap[word.address_of(pointer)]
+    if not word.points_above(pointer, start) { return no_span }
   }
+
+  address = word.address_of(pointer)
+  if ((marks[address >> 6] >> (address & 63)) & 1) == 1 { return no_span }
+  if word.tag_of(pointer) == word.data_tag {
+    count = constructors[word.detail_of(pointer)].field_count
+    set_marks(edit marks, address, count)
+    return Span { start: u32(address), end: u32(address + count) }
+  }
+
+  // A thunk that has been started no longer needs its captures.
+  count = if word.tag_of(heap[address]) == word.code_tag {
+    word.detail_of(heap[address])
+  } else {
+    0
+  }
+
+  set_marks(edit marks, address, 1 + count)
+  Span { start: u32(address + 1), end: u32(address + 1 + count) }
 }
 
-inline fn Collector.set_marks(edit self, offset: Size, count: Int) {
-  bit = offset & 63
-  if 0 <= count < 64 - bit {
-    @blocks[offset >> 6].marks |= marks_below(count) <<% bit
+inline fn set_marks(edit marks: [u64], first: Address, count: Size) {
+  bit = first & 63
+  if bit + count < 64 {
+    marks[first >> 6] |= marks_below(count) <<% bit
   } else {
-    for each_one in offset..offset + count {
-      @blocks[each_one >> 6].marks |= u64(1) << (each_one & 63)
-    }
+    hint.cold_path()
+    for address in first..first + count { marks[address >> 6] |= u64(1) << (address & 63) }
   }
 }
 
@@ -105,39 +129,36 @@ fn marks_below(bit: Int) -> u64 {
 // Once everything is marked, this works out where it will go. Returns the heap's new end.
 pub fn Collector.plan(edit self) -> Int {
   var destination: Int = @start
-  for edit block in @blocks {
-    block.destination = destination
-    destination += block.marks.count_ones()
+  @first_gap = @start
+  for block in @start / 64..@marks.size {
+    if destination == 64 * block { @first_gap = destination }
+    @destinations[block] = u32(destination)
+    destination += @marks[block].count_ones()
   }
 
-  full_blocks =
-    @blocks.find_where(block => block.marks != u64.max_value()) else panic("the last is empty")
-  @first_gap = @start + 64 * full_blocks
   destination
 }
 
 // Returns what a word will be after the slide.
 pub inline fn Collector.moved(self, value: Word) -> Word {
-  address = word.address_of(value)
   if not word.points_above(value, @first_gap) { return value }
-  word.with_address(value, @destination_of(address))
+  word.with_address(value, @destination_of(word.address_of(value)))
 }
 
-pub inline fn Collector.destination_of(self, address: Int) -> Int {
-  offset = address - @start
-  block = @blocks[offset >> 6]
-  block.destination + (block.marks & marks_below(offset & 63)).count_ones()
+pub inline fn Collector.destination_of(self, address: Size) -> Address {
+  Int(@destinations[address >> 6]) + (@marks[address >> 6] & marks_below(address & 63)).count_ones()
 }
 
 // Adds each word that ends up below `old_size`, and points above it, to `remembered`.
-pub fn Collector.slide(self, edit heap: [Word], old_size: Int, edit remembered: List<u32>) {
+pub fn Collector.slide(self, edit heap: [Word], old_size: Address, edit remembered: List<u32>) {
+  hint.no_inline()
   var destination: Int = @start
-  for position, block in @blocks {
-    var marks = block.marks
+  for block in @start / 64..@marks.size {
+    var marks = @marks[block]
     while marks != 0 {
-      value = @moved(heap[@start + 64 * position + marks.trailing_zeros()])
+      value = @moved(heap[64 * block + marks.trailing_zeros()])
       heap[destination] = value
-      if destination < old_size and word.points_above(value, old_size) {
+      if word.points_above(value, old_size) and destination < old_size {
         remembered.push(u32(destination))
       }
 

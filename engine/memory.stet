@@ -9,6 +9,9 @@ part of processor
 // How much is allocated between collections when the heap is large. It's meant to stay in a cache.
 const nursery_words = 1 << 16
 
+// Young collections may keep this many words for each 100 that are allocated.
+const survival_percent = 50
+
 fn Processor.grow_stack(edit self, code: Bytecode) {
   @account_for(@frame)
 
@@ -17,33 +20,48 @@ fn Processor.grow_stack(edit self, code: Bytecode) {
   @stack.grow_to(@frame + frame_margin(code) + extra, 0)
 }
 
-// Reclaims what's unreachable, and leaves room for an object of `needed` words.
+// Leaves room for an object of `needed` words, and reclaims what's unreachable if it's time to.
 fn Processor.make_room(edit self, code: Bytecode, needed: Int) {
-  @statistics.collections += 1
-  if @heap.size - heap_slack == @full_limit
-      or @free + needed > @full_limit
-      or @words_in_use() + needed > @options.max_words {
-    @collect(code, is_full: true)
-    @account_for(@words_in_use() + needed)
-    @headroom =
-      max(@words_in_use() * @options.headroom_percent / 100, Int(@options.min_headroom_words))
-    @full_limit = min(@free + needed + @headroom, word.max_address - heap_slack)
-    if @free + needed > @full_limit { fail Fault.out_of_memory }
-  } else {
-    @collect(code, is_full: false)
-    @account_for(@words_in_use() + needed)
+  is_at_limit = @limit == @full_limit or @free + needed > @full_limit
+  if is_at_limit or @words_in_use() + needed > @options.max_words {
+    @collect_all(code, needed)
+  } else if @credit >= 0 {
+    @collect_young(code, needed)
   }
 
-  // Every collection visits all the handles.
-  nursery =
-    max(min(@headroom / 4, nursery_words), max(Int(@options.min_headroom_words), @held.size))
-  resize(edit @heap, min(@free + needed + nursery, @full_limit) + heap_slack)
+  @limit = min(@free + needed + @nursery_size(), @full_limit)
+  @heap.grow_to(@limit + heap_slack, 0)
+  release_unused(edit @heap, @full_limit + heap_slack)
+}
+
+// Every collection visits all the handles, so there's room for at least as many words.
+fn Processor.nursery_size(self) -> Int {
+  max(min(@headroom / 4, nursery_words), max(Int(@options.min_headroom_words), @held.size))
+}
+
+fn Processor.collect_all(edit self, code: Bytecode, needed: Int) {
+  @collect(code, is_full: true)
+  @account_for(@words_in_use() + needed)
+  @headroom =
+    max(@words_in_use() * @options.headroom_percent / 100, Int(@options.min_headroom_words))
+  @full_limit = min(@free + needed + @headroom, word.max_address - heap_slack)
+  @credit = @nursery_size()
+  if @free + needed > @full_limit { fail Fault.out_of_memory }
+}
+
+// These only pay if most young objects die. If they don't, they stop until the next full one.
+fn Processor.collect_young(edit self, code: Bytecode, needed: Int) {
+  (start, allocated) = (@old_size, @free - @survivors_end)
+  @collect(code, is_full: false)
+  @account_for(@words_in_use() + needed)
+  @credit = min(@credit + allocated * survival_percent / 100 - (@free - start), 4 * @nursery_size())
 }
 
 // The roots count too, since a full collection has to visit them.
 fn Processor.words_in_use(self) -> Int { @free + @frame + @held.size }
 
 fn Processor.collect(edit self, code: Bytecode, is_full: Bool) {
+  @statistics.collections += 1
   var collector = replace(edit @collector, Collector.new())
   var heap = @heap.take()
   var remembered = @remembered.take()
@@ -126,9 +144,8 @@ fn Processor.account_for(edit self, words: Int) fails Fault {
 }
 
 // Gives memory back to the host only when most of it has gone unused.
-fn resize(edit words: List<Word>, size: Int) {
-  is_much_smaller = size < words.size / 4
+fn release_unused(edit words: List<Word>, size: Int) {
+  if size >= words.size / 4 { return }
   words.truncate(size)
-  words.grow_to(size, 0)
-  if is_much_smaller { words.shrink_to_fit() }
+  words.shrink_to_fit()
 }

@@ -35,7 +35,7 @@ pub data Options {
 
   // After a full collection, the heap may grow by this much, as a share of the words in use, and by
   // at least `min_headroom_words`. More room means fewer collections.
-  headroom_percent: u16 = 200,
+  headroom_percent: u16 = 300,
   min_headroom_words: u32 = 1 << 16,
 
   // Whether each routine is rewritten for speed when it's first needed.
@@ -59,11 +59,13 @@ pub type Processor {
   liveness: Liveness,
 
   heap: List<Word>,
-  old_size: Int,               // Only a full collection takes anything below this.
-  survivors_end: Int,          // What's below this has survived a collection.
-  free: Int,                   // Where the next object goes.
-  full_limit: Int,             // How far `free` can go before the next full collection.
-  headroom: Int = 0,           // How much room the last full collection left.
+  old_size: Address,  // Only a full collection takes anything below this.
+  survivors_end: Int,  // What's below this has survived a collection.
+  free: Int,  // Where the next object goes.
+  limit: Address,  // How far `free` can go before the heap needs more room.
+  full_limit: Int,  // How far `free` can go before the next full collection.
+  headroom: Int = 0,  // How much room the last full collection left.
+  credit: Int = 0,  // How much more young collections may keep, beyond their usual share.
   remembered: List<u32> = [],  // The old words that point to young objects.
   collector: Collector,
 }
@@ -93,8 +95,9 @@ pub fn Processor.new(edit code: Bytecode, options: Options) -> Processor {
     old_size: heap.size,
     survivors_end: heap.size,
     free: heap.size,
+    limit: heap.size,
     full_limit: heap.size,
-    heap,
+    heap: heap + List.filled(heap_slack, 0),
   }
 }
 
@@ -258,7 +261,7 @@ inline fn Processor.put(edit self, target: Slot, value: Word) {
 }
 
 inline fn Processor.allocate(edit self, words: Int) -> Address {
-  if @free + words > @heap.size - heap_slack { fail Stop.needs_heap(words) }
+  if @free + words > @limit { fail Stop.needs_heap(words) }
   @free += words
   @free - words
 }

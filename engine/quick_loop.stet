@@ -32,7 +32,7 @@ fn Processor.run_quickly(edit self, code: Bytecode) {
 
 // This is all that the quick loop needs in order to do without most checks.
 inline fn Processor.is_in_bounds(self) -> Bool {
-  1 <= @frame <= @stack.size - quick_margin and 0 <= @free and @heap.size <= word.max_address
+  1 <= @frame <= @stack.size - quick_margin and 0 <= @free and @limit <= @heap.size - heap_slack
 }
 
 inline fn Processor.quick_step(edit self, code: Bytecode) fails Detour {
@@ -180,13 +180,13 @@ inline fn Processor.quick_unpack(edit self, data: Word, fields: [Near], count: I
 // Returns an object's address, past which a whole `heap_slack` can be read.
 inline fn Processor.readable(self, pointer: Word) -> Address fails Detour {
   address = word.address_of(pointer)
-  if address > @heap.size - heap_slack { fail :leave }
+  if address > @limit { fail :leave }
   address
 }
 
 // Returns where the next object goes, with a whole `heap_slack` of room.
 inline fn Processor.room(self) -> Address fails Detour {
-  if @free >= @heap.size - heap_slack { fail :leave }
+  if @free >= @limit { fail :leave }
   @free
 }
 
@@ -328,7 +328,7 @@ inline fn Processor.quick_force(edit self, slot: Near) fails Detour {
 }
 
 inline fn Processor.quick_follow(edit self, slot: Near, state: Word) fails Detour {
-  if word.tag_of(state) is word.running_tag | word.failed_tag { fail :leave }
+  if not word.is_value(state) { fail :leave }
   @stack[@frame + slot] = state
 }
 

@@ -83,8 +83,17 @@ pub fn is_pointer(word: Word) -> Bool {
 }
 
 // Whether a word points to an object at this address or a higher one.
-pub fn points_above(word: Word, address: Int) -> Bool {
-  is_pointer(word) and address_of(word) >= address
+pub fn points_above(word: Word, address: Address) -> Bool {
+  claim if word >= 0 { result == (is_pointer(word) and address_of(word) >= address) }
+
+  word >= address << 32 and is_pointer(word)
+}
+
+// Whether a thunk's first word is what it was overwritten with.
+pub fn is_value(word: Word) -> Bool {
+  claim result == (is_number(word) or is_pointer(word))
+
+  (word & 9) != 9
 }
 
 // The top-level definitions are at the start of the heap, and never move. A value's arity is 0.
