@@ -93,6 +93,7 @@ pub data Routine {
   parameter_count: Size = 0,
   size: Size = 0,
   frame_size: Size = 0,
+  names_itself: Bool = false,
 }
 
 // The word that starts one of the routine's thunks or functions.

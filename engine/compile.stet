@@ -25,6 +25,7 @@ type Compiler {
   code: Bytecode,
   demands: List<List<Size>>,  // The leading demands of each top-level definition.
   limits_calls: Bool,
+  named: Set<Size> = Set(),  // The functions that the current definition has mentioned.
   body: Body = Body {},
 }
 
@@ -62,6 +63,9 @@ pub fn compile(program: Resolved, limits_calls: Bool) -> Bytecode {
       :lambda(parameters, body) => compiler.routine(:function, parameters, [], body)
       else => compiler.routine(:thunk, [], [], term)
     }
+
+    compiler.code.routines[position].names_itself = compiler.named.has(position)
+    compiler.named.clear()
   }
 
   compiler.code
@@ -162,6 +166,7 @@ fn Compiler.evaluate_slot(edit self, slot: Slot, destination: Destination) {
 }
 
 fn Compiler.call(edit self, routine: Size, arguments: [Term], destination: Destination) {
+  @named.add(routine)
   demanded = copy @demands[routine]
   var terms = List<read Term>(), evaluated = Map<Size, Slot>()
   for position in demanded { terms.push(arguments[position]) }
@@ -278,7 +283,10 @@ fn Compiler.delay(edit self, term: Term) -> Slot {
 
 fn Compiler.delay_into(edit self, term: Term, target: Slot) {
   match term {
-    :constant(word) => @emit(:constant(target, word))
+    :constant(value) => {
+      if word.tag_of(value) == word.function_tag { @named.add(word.global_position(value)) }
+      @emit(:constant(target, value))
+    }
     :global(position) => @emit(:constant(target, @code.globals[position]))
     :local(variable) if not @body.unbuilt.has(@body.slots[variable]) => {
       @emit(:move(target, @body.slots[variable]))

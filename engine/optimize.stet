@@ -20,9 +20,12 @@ const max_source_size = 200
 const max_source_slots = 64
 
 // Once a routine has been given this much, no more calls are followed into it.
-const max_instructions = 300
+const max_instructions = 120
 const max_steps = 3000
 const max_frames = 16
+
+// A routine that's shorter than this has one level of its recursion written out.
+const max_unrolled_size = 12
 
 // A branch that's still to be written, and the jump that has to be aimed at it.
 data Branch { state: State, finished_work: Work, jump: Size, arm: Arm? }
@@ -256,6 +259,13 @@ fn Optimizer.select(edit self, code: Bytecode, slot: Slot, lowest: Size, distanc
   @pass_on(code, :select(register, lowest, List.filled(distances.size, 1)))
 }
 
+// How many times a routine may be followed into itself.
+fn Optimizer.repeats_allowed(self, routine: Size, is_loop: Bool) -> Int {
+  // A helper such as `compose` often turns up inside itself, without any recursion.
+  if not @sources[routine].names_itself { return 2 }
+  Int(not is_loop and @draft.instructions.size < max_unrolled_size)
+}
+
 // A tail call has no target.
 fn Optimizer.call(
   edit self,
@@ -279,9 +289,10 @@ fn Optimizer.call(
     ancestry: @state.top().ancestry,
   }
 
-  is_recursive = callee.ancestry.has(routine)
   callee.inherited = if target is none { @state.top().inherited } else { callee.ancestry.size }
   is_loop = callee.ancestry[callee.inherited..].has(routine)
+  is_recursive =
+    callee.ancestry.count(earlier => earlier == routine) > @repeats_allowed(routine, is_loop)
   callee.ancestry.push(routine)
   if target is none {
     callee.updates = @end_frame(code)
@@ -292,7 +303,7 @@ fn Optimizer.call(
   }
 
   @state.frames.push(callee)
-  if is_loop and @can_outline_all() {
+  if is_recursive and is_loop and @can_outline_all() {
     @outline(code, frame_count: @state.frames.size)
   } else if is_recursive or not @has_budget() {
     @outline(code)

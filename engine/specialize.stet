@@ -6,8 +6,8 @@
 part of optimize
 
 // These keep a variant from knowing ever more, as a growing chain of thunks would have it do.
-const max_known_objects = 12
-const max_known_repeats = 3
+const max_known_objects = 14
+const max_known_repeats = 6
 const max_variant_parameters = 10
 
 // A routine to call or to build something for, and what to give it.
@@ -68,20 +68,27 @@ fn Optimizer.variant(
   arity: Size,
 ) -> Variant {
   roots = frames.flat_map(frame => frame.slots)
-  while @first_to_build(roots, visible) is some(symbol) { _ = @register(code, symbol) }
-  while @knows_too_much(roots) {
-    largest = roots.max_by(root => @known_objects([root]).size) else panic("it knows something")
-    @hide(code, @state.resolved(largest))
+  var contents = @state.contents(roots)
+  loop {
+    if @first_to_build(contents, visible) is some(symbol) {
+      _ = @register(code, symbol)
+    } else if @knows_too_much(contents) {
+      largest = roots.max_by(root => @known_objects(@state.contents([root])).size)
+      @hide(code, @state.resolved(largest else panic("it knows something")))
+    } else {
+      break
+    }
+
+    contents = @state.contents(roots)
   }
 
-  contents = @state.contents(roots)
   var start = @state.restarted(frames, contents)
   for _ in 0..arity { start.add_parameter() }
   Variant { routine: @routine_for(start), arguments: @registers(code, contents.leaves) }
 }
 
-fn Optimizer.first_to_build(self, roots: [Symbol], visible: [Bool]) -> Symbol? {
-  Contents { objects, leaves } = @state.contents(roots)
+fn Optimizer.first_to_build(self, contents: Contents, visible: [Bool]) -> Symbol? {
+  Contents { objects, leaves } = contents
   if objects.first_where(symbol => visible[symbol] and @state.is_virtual_thunk(symbol))
       is some(thunk) {
     return thunk
@@ -90,20 +97,23 @@ fn Optimizer.first_to_build(self, roots: [Symbol], visible: [Bool]) -> Symbol? {
   leaves.first_where(symbol => @state.cells[symbol] is :object(_, _, none, _))
 }
 
-fn Optimizer.known_objects(self, roots: [Symbol]) -> List<Object> {
-  @state.contents(roots).objects.filter_map(symbol => {
+fn Optimizer.known_objects(self, contents: Contents) -> List<Object> {
+  contents.objects.filter_map(symbol => {
     if @state.cells[symbol] is :object(object, _, _, _) { object } else { none }
   })
 }
 
-fn Optimizer.knows_too_much(self, roots: [Symbol]) -> Bool {
-  kinds = @known_objects(roots)
+fn Optimizer.knows_too_much(self, contents: Contents) -> Bool {
+  kinds = @known_objects(contents)
   if kinds.is_empty() { return false }
   kinds.size > max_known_objects
-    or kinds.any(kind => kinds.count(other => other == kind) > max_known_repeats)
-    or @state.contents(roots).leaves.size > max_variant_parameters
+    or kinds.any(kind => kinds.count(other => other == kind) > max_repeats(kind))
+    or contents.leaves.size > max_variant_parameters
     or @has_made_enough()
 }
+
+// Each of a few nested thunks often comes with a function, and so does the frame itself.
+fn max_repeats(kind: Object) -> Int { max_known_repeats + Int(kind is :function(_, _)) }
 
 // Some programs could have any number of variants, and each takes time to write.
 fn Optimizer.has_made_enough(self) -> Bool { @prepared.size > 256 + 4 * @sources.size }
@@ -115,11 +125,15 @@ fn Optimizer.hide(edit self, code: Bytecode, symbol: Symbol) {
   @state.cells[symbol] = :unknown(register, is_evaluated)
 }
 
-fn Optimizer.routine_for(edit self, start: State) -> Size {
-  routine = start.frames[0].routine
-  if start == @plain_start(routine) { return routine }
-  @variants.add(start)
-  @sources.size + (@variants.position(start) else panic("it has just been added"))
+fn Optimizer.routine_for(edit self, take start: State) -> Size {
+  routine = copy start.frames[0].routine
+  if start.cells.size == 1 + start.parameter_count and start == @plain_start(routine) {
+    return routine
+  }
+
+  if @variants.position(start) is some(position) { return @sources.size + position }
+  @variants.put(start)
+  @sources.size + @variants.size - 1
 }
 
 fn Optimizer.plain_start(self, routine: Size) -> State {

@@ -127,7 +127,12 @@ pub fn State.contents(self, roots: [Symbol]) -> Contents {
 pub fn State.restarted(self, frames: [Frame], contents: Contents) -> State {
   kept = [nothing] + contents.leaves + contents.objects
   var start = State { parameter_count: contents.leaves.size }
-  for position in 0..contents.leaves.size { _ = start.add(:unknown(Register(position), false)) }
+  for position, leaf in contents.leaves {
+    _ = start.add(
+      :unknown(Register(position), is_evaluated: @cells[leaf] is not :unknown(_, false))
+    )
+  }
+
   for symbol in contents.objects {
     _ = start.add(match @cells[symbol] {
       :object(object, parts, _, _) => :object(object, @renumbered(parts, kept), none, [])
