@@ -18,7 +18,7 @@ import ./frame { Header }
 import ./handles { Handles }
 import ./liveness { Liveness }
 import ./optimize { Optimizer }
-import ./quick { Chain, Closure, Fork, Kind, Move, Near, QuickCode, Step }
+import ./quick { Chain, Closure, Fork, Kind, Move, Near, QuickCode, Step, Sum }
 import ./statistics { Statistics }
 import ./word { Address, Word }
 
@@ -148,8 +148,14 @@ fn Processor.run_until_finished(edit self, edit code: Bytecode) fails Fault {
 
 // Every instruction comes here before it first runs, so the routine that it names is ready by then.
 fn Processor.quicken(edit self, edit code: Bytecode) {
-  if @options.is_optimized and code.instructions[@next].op.routine() is some(routine) {
-    @optimizer.prepare(edit code, routine)
+  if @options.is_optimized {
+    count = 1 + Int(quick.can_start_run(code.instructions[@next].op))
+    for label in @next..@next + count {
+      if code.instructions[label].op.routine() is some(routine) {
+        @optimizer.prepare(edit code, routine)
+      }
+    }
+
     @quick.steps.grow_to(code.instructions.size, Step {})
   }
 

@@ -2,6 +2,8 @@
 // operands of a fixed number, and leaves anything else to the general one at the same label. An
 // instruction gets its quick form when it's first reached.
 
+part fuse
+
 import ../syntax { Operator, Relation }
 import ./bytecode { Bytecode, Distance, Instruction, Label, Object, Op, Slot }
 import ./frame { Header }
@@ -29,6 +31,8 @@ pub data Fork {
 
 // A thunk or a function that's to be built.
 pub data Closure { code_word: Word, kind: Kind, target: Near }
+
+pub data Sum { target: Near, left: Near, right: Word }
 
 // A whole chain of `apply` instructions, with the argument and the target of each.
 pub data Chain<n> { function: Near, arguments: [Near; n], targets: [Near; n], is_tail: Bool }
@@ -89,6 +93,25 @@ pub type Quick =
   | tail_call_4(Label, [Move; 4])
   | tail_call_many(Label, [Move; max_operands], count: u8)
   | give(Near)
+  // Each of the rest does two or three instructions.
+  | if_sum_less(Sum, limit: Word, Distance)
+  | if_sum_greater(Sum, limit: Word, Distance)
+  | if_sum(Sum, expected: Word, Distance)
+  | if_not_sum(Sum, expected: Word, Distance)
+  | if_remainder(target: Near, left: Near, right: Near, expected: Word, Distance)
+  | if_not_remainder(target: Near, left: Near, right: Near, expected: Word, Distance)
+  | add_number_and_call(target: Near, left: Near, right: Word, Label, Header)
+  | add_number_and_jump(target: Near, left: Near, right: Word, Label)
+  | add_and_jump(target: Near, left: Near, right: Near, Label)
+  | give_sum(left: Near, right: Near)
+  | give_constant(Word)
+  | give_data_2(Kind, fields: [Near; 2])
+  | give_data_many(Kind, fields: [Near; max_operands], count: u8)
+  // These build a thunk, and return data whose second field it is.
+  | give_cell_1(Closure, captures: [Near; 1], Kind, head: Near)
+  | give_cell_2(Closure, captures: [Near; 2], Kind, head: Near)
+  | give_cell_3(Closure, captures: [Near; 3], Kind, head: Near)
+  | give_cell_many(Closure, captures: [Near; max_operands], count: u8, Kind, head: Near)
 
 pub data Step {
   quick: Quick = :unseen,
@@ -105,29 +128,19 @@ pub data QuickCode {
 
 // Gives the instruction at a label its quick form.
 pub fn QuickCode.quicken(edit self, code: Bytecode, label: Label) {
-  Instruction { op, top, .. } = code.instructions[label]
-
-  // The slot at `top` is for a header, or for a value that's being moved.
-  if top >= frame.near_slots {
-    @steps[label].quick = :general
-    return
-  }
-
-  header = match op {
-    :call(target, _, _) => frame.for_call(label + 1, target)
-    else => frame.for_thunk(label, top, slot: 0)
-  }
-
-  @steps[label] = Step {
-    quick: quick_form(code, label) else :general,
-    needs: needs(op) else [0, 0],
-    header,
-  }
-
-  last = if op is :apply(_, _, _, remaining) { label + u32(remaining - 1) } else { label }
+  op = code.instructions[label].op
+  (quick, count) = fused_form(code, label) else (quick_form(code, label) else :general, 1)
+  @steps[label] = Step { quick, needs: needs(op) else [0, 0], header: header_for(code, label) }
+  last = label + (if op is :apply(_, _, _, remaining) { u32(remaining) } else { count }) - 1
   if code.instructions[last].op is :give(_) | :tail_call(_, _) | :tail_apply(_, _) {
     @exits.push((label, last))
   }
+}
+
+fn header_for(code: Bytecode, label: Label) -> Header {
+  Instruction { op, top, .. } = code.instructions[label]
+  if op is :call(target, _, _) { return frame.for_call(label + 1, target) }
+  if top < frame.near_slots { frame.for_thunk(label, top, slot: 0) } else { 0 }
 }
 
 fn needs(op: Op) -> [Near; 2]? {
@@ -143,6 +156,7 @@ fn needs(op: Op) -> [Near; 2]? {
 }
 
 fn quick_form(code: Bytecode, label: Label) -> Quick? {
+  if code.instructions[label].top >= frame.near_slots { return none }
   match code.instructions[label].op {
     :constant(target, value) => :constant(try near(target), value)
     :move(target, source) => :move(Move { target: try near(target), source: try near(source) })

@@ -32,7 +32,9 @@ fn Processor.run_quickly(edit self, code: Bytecode) {
 
 // This is all that the quick loop needs in order to do without most checks.
 inline fn Processor.is_in_bounds(self) -> Bool {
-  1 <= @frame <= @stack.size - quick_margin and 0 <= @free and @limit <= @heap.size - heap_slack
+  1 <= @frame <= @stack.size - quick_margin
+    and 0 <= @free
+    and @limit <= min(@heap.size, word.max_address) - heap_slack
 }
 
 inline fn Processor.quick_step(edit self, code: Bytecode) fails Detour {
@@ -109,6 +111,44 @@ inline fn Processor.quick_step(edit self, code: Bytecode) fails Detour {
       value = @slot(slot)
       if word.is_thunk(value) { @quick_give_thunk(slot) } else { @quick_give(value) }
     }
+    :if_sum_less(sum, limit, distance) => @jump_past_unless(@sum(sum) < limit, distance)
+    :if_sum_greater(sum, limit, distance) => @jump_past_unless(@sum(sum) > limit, distance)
+    :if_sum(sum, expected, distance) => @jump_past_unless(@sum(sum) == expected, distance)
+    :if_not_sum(sum, expected, distance) => @jump_past_unless(@sum(sum) != expected, distance)
+    :if_remainder(target, left, right, expected, distance) => {
+      @jump_past_unless(
+        @keep(target, remainder(@number(left), @number(right))) == expected,
+        distance,
+      )
+    }
+    :if_not_remainder(target, left, right, expected, distance) => {
+      @jump_past_unless(
+        @keep(target, remainder(@number(left), @number(right))) != expected,
+        distance,
+      )
+    }
+    :add_number_and_call(target, left, right, entry, header) => {
+      callee = @callee(header)
+      _ = @sum(Sum { target, left, right })
+      @start_frame(callee, header, entry)
+    }
+    :add_number_and_jump(target, left, right, entry) => {
+      _ = @sum(Sum { target, left, right })
+      @quick_tail_call(entry, [])
+    }
+    :add_and_jump(target, left, right, entry) => {
+      _ = @keep(target, word.sum(@number(left), @number(right)))
+      @quick_tail_call(entry, [])
+    }
+    :give_sum(left, right) => @quick_give(word.sum(@number(left), @number(right)) else fail :leave)
+    :give_constant(value) => @quick_give(value)
+    :give_data_2(kind, fields) => @quick_give(@quick_data(kind, fields, 2))
+    :give_data_many(kind, fields, count) => @quick_give(@quick_data(kind, fields, count))
+    :give_cell_1(closure, captures, kind, head) => @give_cell(closure, captures, 1, kind, head)
+    :give_cell_2(closure, captures, kind, head) => @give_cell(closure, captures, 2, kind, head)
+    :give_cell_3(closure, captures, kind, head) => @give_cell(closure, captures, 3, kind, head)
+    :give_cell_many(closure, captures, count, kind, head) =>
+      @give_cell(closure, captures, count, kind, head)
   }
 }
 
@@ -132,6 +172,17 @@ inline fn Processor.put_answer(edit self, target: Near, answer: Word?) {
   @put(target, answer else fail Detour.leave)
 }
 
+// Stores an answer without going on to the next instruction.
+inline fn Processor.keep(edit self, target: Near, answer: Word?) -> Word {
+  value = answer else fail Detour.leave
+  @stack[@frame + target] = value
+  value
+}
+
+inline fn Processor.sum(edit self, sum: Sum) -> Word {
+  @keep(sum.target, word.sum(@number(sum.left), sum.right))
+}
+
 inline fn quotient(left: Word, right: Word) -> Word? {
   if word.to_number(right) == 0 { none } else { word.quotient(left, right) }
 }
@@ -152,6 +203,10 @@ inline fn Processor.compare(
 
 inline fn Processor.jump_unless(edit self, holds: Bool, distance: Distance) {
   if holds { @next += 1 } else { @next += distance }
+}
+
+inline fn Processor.jump_past_unless(edit self, holds: Bool, distance: Distance) {
+  if holds { @next += 2 } else { @next += distance }
 }
 
 inline fn Processor.quick_select(edit self, fork: Fork, fields: [Near]) {
@@ -217,6 +272,24 @@ inline fn Processor.quick_data(edit self, kind: Kind, fields: [Near], count: u8)
   word.pointer_to(address, kind)
 }
 
+inline fn Processor.give_cell(
+  edit self,
+  closure: Closure,
+  captures: [Near],
+  count: u8,
+  kind: Kind,
+  head: Near,
+) {
+  if count > quick.max_operands { fail Detour.leave }
+  cell = @room()
+  @heap[cell] = @slot(head)
+  @heap[cell + 1] = word.pointer_to(cell + 2, closure.kind)
+  @heap[cell + 2] = closure.code_word
+  @store(cell + 3, captures, count)
+  @free = cell + 3 + count
+  @quick_give(word.pointer_to(cell, kind))
+}
+
 inline fn Processor.quick_apply<n>(edit self, chain: Chain<n>) {
   function = @slot(chain.function)
   if word.tag_of(function) != word.function_tag { fail Detour.force }
@@ -261,9 +334,9 @@ inline fn Processor.move_each(edit self, moves: [Move], count: Int) {
   }
 }
 
-// Where this step's new frame would start.
-inline fn Processor.callee(self) -> Int fails Detour {
-  callee = @frame + frame.near_distance(@quick.steps[@next].header)
+// Where a new frame would start.
+inline fn Processor.callee(self, header: Header) -> Int fails Detour {
+  callee = @frame + frame.near_distance(header)
   if callee > @stack.size - quick_margin { fail :leave }
   callee
 }
@@ -279,7 +352,7 @@ inline fn Processor.quick_call(
   moves: [Move],
   count: Int = quick.max_operands,
 ) {
-  callee = @callee()
+  callee = @callee(@quick.steps[@next].header)
   @move_each(moves, count)
   @start_frame(callee, @quick.steps[@next].header, entry)
 }
@@ -321,7 +394,7 @@ inline fn Processor.quick_force(edit self, slot: Near) fails Detour {
   state = @heap[address]
   if word.tag_of(state) != word.code_tag { return @quick_follow(slot, state) }
   if word.detail_of(state) > max_captures { fail :leave }
-  callee = @callee()
+  callee = @callee(@quick.steps[@next].header)
   @copy_captures(address, word.detail_of(state), callee)
   @heap[address] = word.pack(word.running_tag, 0, 0)
   @start_frame(callee, frame.with_slot(@quick.steps[@next].header, slot), word.address_of(state))
