@@ -19,15 +19,20 @@ type Detour = force | leave
 fn Processor.run_quickly(edit self, code: Bytecode) {
   hint.no_inline()
   if not @is_in_bounds() { return }
+
+  // The label is passed around by itself, since as a field it wouldn't stay in a register.
+  var at = @next
   loop {
     invariant @is_in_bounds()
 
-    @quick_step(code) catch detour {
-      if detour is :leave { return }
-      [first, second] = @quick.steps[@next].needs
-      @quick_force(if word.is_thunk(@slot(first)) { first } else { second }) catch _ { return }
+    at = @quick_step(code, at) catch detour {
+      if detour is :leave { break }
+      [first, second] = @quick.steps[at].needs
+      @quick_force(at, if word.is_thunk(@slot(first)) { first } else { second }) catch _ { break }
     }
   }
+
+  @next = at
 }
 
 // This is all that the quick loop needs in order to do without most checks.
@@ -37,119 +42,124 @@ inline fn Processor.is_in_bounds(self) -> Bool {
     and @limit <= min(@heap.size, word.max_address) - heap_slack
 }
 
-inline fn Processor.quick_step(edit self, code: Bytecode) fails Detour {
-  match @quick.steps[@next].quick {
+// Runs the step at a label, and returns the next label, as the functions that take `at` all do.
+inline fn Processor.quick_step(edit self, code: Bytecode, at: Int) -> Int fails Detour {
+  match @quick.steps[at].quick {
     :unseen | :general => fail :leave
-    :constant(target, value) => @put(target, value)
-    :move(move) => @put(move.target, @slot(move.source))
-    :force(slot) => {
-      if word.is_thunk(@slot(slot)) { fail :force }
-      @next += 1
-    }
+    :constant(target, value) => @set(at, target, value)
+    :move(move) => @set(at, move.target, @slot(move.source))
+    :force(slot) => if word.is_thunk(@slot(slot)) { fail :force } else { at + 1 }
     :count_call => {
       if @calls_left <= 0 { fail :leave }
       @calls_left -= 1
-      @next += 1
+      at + 1
     }
-    :add(target, left, right) => @combine(target, left, right, word.sum)
-    :subtract(target, left, right) => @combine(target, left, right, word.difference)
-    :multiply(target, left, right) => @combine(target, left, right, word.product)
-    :divide(target, left, right) => @combine(target, left, right, quotient)
-    :remainder(target, left, right) => @combine(target, left, right, remainder)
-    :add_number(target, left, right) => @put_answer(target, word.sum(@number(left), right))
-    :multiply_by_number(target, left, right) =>
-      @put_answer(target, word.product(@number(left), right))
-    :divide_by_number(target, left, right) => @put_answer(target, quotient(@number(left), right))
-    :remainder_by_number(target, left, right) =>
-      @put_answer(target, remainder(@number(left), right))
-    :if_less(left, right, distance) => @compare(left, right, distance, (a, b) => a < b)
-    :if_at_most(left, right, distance) => @compare(left, right, distance, (a, b) => a <= b)
-    :if_greater(left, right, distance) => @compare(left, right, distance, (a, b) => a > b)
-    :if_at_least(left, right, distance) => @compare(left, right, distance, (a, b) => a >= b)
-    :if_equal(left, right, distance) => @compare(left, right, distance, (a, b) => a == b)
-    :if_different(left, right, distance) => @compare(left, right, distance, (a, b) => a != b)
-    :if_less_than_number(left, right, distance) => @jump_unless(@number(left) < right, distance)
-    :if_greater_than_number(left, right, distance) => @jump_unless(@number(left) > right, distance)
-    :if_number(left, right, distance) => @jump_unless(@number(left) == right, distance)
-    :if_not_number(left, right, distance) => @jump_unless(@number(left) != right, distance)
-    :select_0(fork) => @quick_select(fork, [])
-    :select_1(fork, fields) => @quick_select(fork, fields)
-    :select_2(fork, fields) => @quick_select(fork, fields)
-    :select_3(fork, fields) => @quick_select(fork, fields)
+    :add(target, left, right) => @set(at, target, add(@number(left), @number(right)))
+    :subtract(target, left, right) => @set(at, target, subtract(@number(left), @number(right)))
+    :multiply(target, left, right) => @set(at, target, multiply(@number(left), @number(right)))
+    :divide(target, left, right) => @set(at, target, divide(@number(left), @number(right)))
+    :remainder(target, left, right) => @set(at, target, remainder(@number(left), @number(right)))
+    :add_number(target, left, right) => @set(at, target, add(@number(left), right))
+    :multiply_by_number(target, left, right) => @set(at, target, multiply(@number(left), right))
+    :divide_by_number(target, left, right) => @set(at, target, divide(@number(left), right))
+    :remainder_by_number(target, left, right) => @set(at, target, remainder(@number(left), right))
+    :if_less(left, right, distance) => branch(at, @number(left) < @number(right), distance)
+    :if_at_most(left, right, distance) => branch(at, @number(left) <= @number(right), distance)
+    :if_greater(left, right, distance) => branch(at, @number(left) > @number(right), distance)
+    :if_at_least(left, right, distance) => branch(at, @number(left) >= @number(right), distance)
+    :if_equal(left, right, distance) => branch(at, @number(left) == @number(right), distance)
+    :if_different(left, right, distance) => branch(at, @number(left) != @number(right), distance)
+    :if_less_than_number(left, right, distance) => branch(at, @number(left) < right, distance)
+    :if_greater_than_number(left, right, distance) => branch(at, @number(left) > right, distance)
+    :if_number(left, right, distance) => branch(at, @number(left) == right, distance)
+    :if_not_number(left, right, distance) => branch(at, @number(left) != right, distance)
+    :select_0(fork) => @quick_select(at, fork, [])
+    :select_1(fork, fields) => @quick_select(at, fork, fields)
+    :select_2(fork, fields) => @quick_select(at, fork, fields)
+    :select_3(fork, fields) => @quick_select(at, fork, fields)
     :select_from_table => {
-      :select(subject, lowest, distances) = code.instructions[@next].op else fail :leave
+      :select(subject, lowest, distances) = code.instructions[at].op else fail :leave
       if word.is_thunk(@slot(subject)) { fail :force }
-      @next += bytecode.distance_for(@slot(subject), lowest, distances)
+      at + bytecode.distance_for(@slot(subject), lowest, distances)
     }
     :unpack(subject, fields, count) => {
       @quick_unpack(@slot(subject), fields, count)
-      @next += 1
+      at + 1
     }
-    :closure_1(closure, captures) => @put(closure.target, @quick_closure(closure, captures, 1))
-    :closure_2(closure, captures) => @put(closure.target, @quick_closure(closure, captures, 2))
-    :closure_3(closure, captures) => @put(closure.target, @quick_closure(closure, captures, 3))
-    :closure_many(closure, captures, count) =>
-      @put(closure.target, @quick_closure(closure, captures, count))
-    :data_2(target, kind, fields) => @put(target, @quick_data(kind, fields, 2))
-    :data_many(target, kind, fields, count) => @put(target, @quick_data(kind, fields, count))
-    :apply_1(chain) => @quick_apply(chain)
-    :apply_2(chain) => @quick_apply(chain)
-    :apply_3(chain) => @quick_apply(chain)
-    :apply_4(chain) => @quick_apply(chain)
-    :call_0(entry) => @quick_call(entry, [])
-    :call_1(entry, moves) => @quick_call(entry, moves)
-    :call_2(entry, moves) => @quick_call(entry, moves)
-    :call_3(entry, moves) => @quick_call(entry, moves)
-    :call_many(entry, moves, count) => @quick_call(entry, moves, count)
-    :tail_call_0(entry) => @quick_tail_call(entry, [])
-    :tail_call_1(entry, moves) => @quick_tail_call(entry, moves)
-    :tail_call_2(entry, moves) => @quick_tail_call(entry, moves)
-    :tail_call_3(entry, moves) => @quick_tail_call(entry, moves)
-    :tail_call_4(entry, moves) => @quick_tail_call(entry, moves)
-    :tail_call_many(entry, moves, count) => @quick_tail_call(entry, moves, count)
+    :closure_1(closure, captures) => @set(at, closure.target, @new_closure(closure, captures, 1))
+    :closure_2(closure, captures) => @set(at, closure.target, @new_closure(closure, captures, 2))
+    :closure_3(closure, captures) => @set(at, closure.target, @new_closure(closure, captures, 3))
+    :closure_many(closure, captures, count) => {
+      @set(at, closure.target, @new_closure(closure, captures, count))
+    }
+    :data_2(target, kind, fields) => @set(at, target, @new_data(kind, fields, 2))
+    :data_many(target, kind, fields, count) => @set(at, target, @new_data(kind, fields, count))
+    :apply_1(chain) => @quick_apply(at, chain)
+    :apply_2(chain) => @quick_apply(at, chain)
+    :apply_3(chain) => @quick_apply(at, chain)
+    :apply_4(chain) => @quick_apply(at, chain)
+    :call_0(entry) => @quick_call(at, entry, [])
+    :call_1(entry, moves) => @quick_call(at, entry, moves)
+    :call_2(entry, moves) => @quick_call(at, entry, moves)
+    :call_3(entry, moves) => @quick_call(at, entry, moves)
+    :call_many(entry, moves, count) => @quick_call(at, entry, moves, count)
+    :tail_call_0(entry) => @jump(at, entry, [])
+    :tail_call_1(entry, moves) => @jump(at, entry, moves)
+    :tail_call_2(entry, moves) => @jump(at, entry, moves)
+    :tail_call_3(entry, moves) => @jump(at, entry, moves)
+    :tail_call_4(entry, moves) => @jump(at, entry, moves)
+    :tail_call_many(entry, moves, count) => @jump(at, entry, moves, count)
     :give(slot) => {
       value = @slot(slot)
-      if word.is_thunk(value) { @quick_give_thunk(slot) } else { @quick_give(value) }
+      if word.is_thunk(value) { @quick_give_thunk(at, slot) } else { @quick_give(at, value) }
     }
-    :if_sum_less(sum, limit, distance) => @jump_past_unless(@sum(sum) < limit, distance)
-    :if_sum_greater(sum, limit, distance) => @jump_past_unless(@sum(sum) > limit, distance)
-    :if_sum(sum, expected, distance) => @jump_past_unless(@sum(sum) == expected, distance)
-    :if_not_sum(sum, expected, distance) => @jump_past_unless(@sum(sum) != expected, distance)
+    :if_sum_less(sum, limit, distance) => branch(at, @sum(sum) < limit, distance, size: 2)
+    :if_sum_greater(sum, limit, distance) => branch(at, @sum(sum) > limit, distance, size: 2)
+    :if_sum(sum, expected, distance) => branch(at, @sum(sum) == expected, distance, size: 2)
+    :if_not_sum(sum, expected, distance) => branch(at, @sum(sum) != expected, distance, size: 2)
     :if_remainder(target, left, right, expected, distance) => {
-      @jump_past_unless(
-        @keep(target, remainder(@number(left), @number(right))) == expected,
-        distance,
-      )
+      answer = @keep(target, remainder(@number(left), @number(right)))
+      branch(at, answer == expected, distance, size: 2)
     }
     :if_not_remainder(target, left, right, expected, distance) => {
-      @jump_past_unless(
-        @keep(target, remainder(@number(left), @number(right))) != expected,
-        distance,
-      )
+      answer = @keep(target, remainder(@number(left), @number(right)))
+      branch(at, answer != expected, distance, size: 2)
     }
     :add_number_and_call(target, left, right, entry, header) => {
       callee = @callee(header)
       _ = @sum(Sum { target, left, right })
-      @start_frame(callee, header, entry)
+      @start_frame(callee, header)
+      entry
     }
     :add_number_and_jump(target, left, right, entry) => {
       _ = @sum(Sum { target, left, right })
-      @quick_tail_call(entry, [])
+      @jump(at, entry, [])
     }
     :add_and_jump(target, left, right, entry) => {
-      _ = @keep(target, word.sum(@number(left), @number(right)))
-      @quick_tail_call(entry, [])
+      _ = @keep(target, add(@number(left), @number(right)))
+      @jump(at, entry, [])
     }
-    :give_sum(left, right) => @quick_give(word.sum(@number(left), @number(right)) else fail :leave)
-    :give_constant(value) => @quick_give(value)
-    :give_data_2(kind, fields) => @quick_give(@quick_data(kind, fields, 2))
-    :give_data_many(kind, fields, count) => @quick_give(@quick_data(kind, fields, count))
-    :give_cell_1(closure, captures, kind, head) => @give_cell(closure, captures, 1, kind, head)
-    :give_cell_2(closure, captures, kind, head) => @give_cell(closure, captures, 2, kind, head)
-    :give_cell_3(closure, captures, kind, head) => @give_cell(closure, captures, 3, kind, head)
-    :give_cell_many(closure, captures, count, kind, head) =>
-      @give_cell(closure, captures, count, kind, head)
+    :give_sum(left, right) => @quick_give(at, add(@number(left), @number(right)))
+    :give_constant(value) => @quick_give(at, value)
+    :give_data_2(kind, fields) => @quick_give(at, @new_data(kind, fields, 2))
+    :give_data_many(kind, fields, count) => @quick_give(at, @new_data(kind, fields, count))
+    :give_cell_1(closure, captures, kind, head) => @give_cell(at, closure, captures, 1, kind, head)
+    :give_cell_2(closure, captures, kind, head) => @give_cell(at, closure, captures, 2, kind, head)
+    :give_cell_3(closure, captures, kind, head) => @give_cell(at, closure, captures, 3, kind, head)
+    :give_cell_many(closure, captures, count, kind, head) => {
+      @give_cell(at, closure, captures, count, kind, head)
+    }
   }
+}
+
+inline fn Processor.set(edit self, at: Int, target: Near, value: Word) -> Int {
+  @stack[@frame + target] = value
+  at + 1
+}
+
+inline fn Processor.keep(edit self, target: Near, value: Word) -> Word {
+  @stack[@frame + target] = value
+  value
 }
 
 inline fn Processor.number(self, slot: Near) -> Word fails Detour {
@@ -158,74 +168,51 @@ inline fn Processor.number(self, slot: Near) -> Word fails Detour {
   value
 }
 
-inline fn Processor.combine(
-  edit self,
-  target: Near,
-  left: Near,
-  right: Near,
-  operation: fn(Word, Word) -> Word?,
-) {
-  @put_answer(target, operation(@number(left), @number(right)))
-}
-
-inline fn Processor.put_answer(edit self, target: Near, answer: Word?) {
-  @put(target, answer else fail Detour.leave)
-}
-
-// Stores an answer without going on to the next instruction.
-inline fn Processor.keep(edit self, target: Near, answer: Word?) -> Word {
-  value = answer else fail Detour.leave
-  @stack[@frame + target] = value
-  value
-}
-
 inline fn Processor.sum(edit self, sum: Sum) -> Word {
-  @keep(sum.target, word.sum(@number(sum.left), sum.right))
+  @keep(sum.target, add(@number(sum.left), sum.right))
 }
 
-inline fn quotient(left: Word, right: Word) -> Word? {
-  if word.to_number(right) == 0 { none } else { word.quotient(left, right) }
+inline fn add(left: Word, right: Word) -> Word { word.sum(left, right) else fail Detour.leave }
+
+inline fn subtract(left: Word, right: Word) -> Word {
+  word.difference(left, right) else fail Detour.leave
 }
 
-inline fn remainder(left: Word, right: Word) -> Word? {
-  if word.to_number(right) == 0 { none } else { word.remainder(left, right) }
+inline fn multiply(left: Word, right: Word) -> Word {
+  word.product(left, right) else fail Detour.leave
 }
 
-inline fn Processor.compare(
-  edit self,
-  left: Near,
-  right: Near,
-  distance: Distance,
-  holds: fn(Word, Word) -> Bool,
-) {
-  @jump_unless(holds(@number(left), @number(right)), distance)
+inline fn divide(left: Word, right: Word) -> Word {
+  if word.to_number(right) == 0 { fail Detour.leave }
+  word.quotient(left, right) else fail Detour.leave
 }
 
-inline fn Processor.jump_unless(edit self, holds: Bool, distance: Distance) {
-  if holds { @next += 1 } else { @next += distance }
+inline fn remainder(left: Word, right: Word) -> Word {
+  if word.to_number(right) == 0 { fail Detour.leave }
+  word.remainder(left, right)
 }
 
-inline fn Processor.jump_past_unless(edit self, holds: Bool, distance: Distance) {
-  if holds { @next += 2 } else { @next += distance }
+// `size` is how many instructions the step covers.
+inline fn branch(at: Int, holds: Bool, distance: Distance, size: Int = 1) -> Int {
+  if holds { at + size } else { at + distance }
 }
 
-inline fn Processor.quick_select(edit self, fork: Fork, fields: [Near]) {
+inline fn Processor.quick_select(edit self, at: Int, fork: Fork, fields: [Near]) -> Int {
   value = @slot(fork.subject)
   if word.kind_of(value) == fork.kind {
     @quick_unpack(value, fields, fields.size)
-    @next += fork.distance
+    at + fork.distance
   } else if word.is_thunk(value) {
-    @quick_force(fork.subject)
-  } else if word.kind_of(value) == fork.other_kind {
-    @next += fork.other_distance
+    @quick_force(at, fork.subject)
   } else {
-    @next += 1
+    branch(at, word.kind_of(value) != fork.other_kind, fork.other_distance)
   }
 }
 
 inline fn Processor.quick_unpack(edit self, data: Word, fields: [Near], count: Int) {
   if fields.is_empty() { return }
   address = @readable(data)
+  @heap.prefetch(address + 48)  // The rest of a list was usually built soon after.
   for position, field in fields {
     if position == count { break }
     @stack[@frame + field] = @heap[address + position]
@@ -234,7 +221,7 @@ inline fn Processor.quick_unpack(edit self, data: Word, fields: [Near], count: I
 
 // Returns an object's address, past which a whole `heap_slack` can be read.
 inline fn Processor.readable(self, pointer: Word) -> Address fails Detour {
-  address = word.address_of(pointer)
+  address = word.high_half(pointer)
   if address > @limit { fail :leave }
   address
 }
@@ -245,6 +232,7 @@ inline fn Processor.room(self) -> Address fails Detour {
   @free
 }
 
+// This loop and those like it have a fixed bound, so that they're fully unrolled.
 inline fn Processor.store(edit self, address: Int, slots: [Near], count: Int) {
   for position, slot in slots {
     if position == count { break }
@@ -252,12 +240,7 @@ inline fn Processor.store(edit self, address: Int, slots: [Near], count: Int) {
   }
 }
 
-inline fn Processor.quick_closure(
-  edit self,
-  closure: Closure,
-  captures: [Near],
-  count: u8,
-) -> Word {
+inline fn Processor.new_closure(edit self, closure: Closure, captures: [Near], count: u8) -> Word {
   address = @room()
   @heap[address] = closure.code_word
   @store(address + 1, captures, count)
@@ -265,7 +248,7 @@ inline fn Processor.quick_closure(
   word.pointer_to(address, closure.kind)
 }
 
-inline fn Processor.quick_data(edit self, kind: Kind, fields: [Near], count: u8) -> Word {
+inline fn Processor.new_data(edit self, kind: Kind, fields: [Near], count: u8) -> Word {
   address = @room()
   @store(address, fields, count)
   @free = address + count
@@ -274,23 +257,23 @@ inline fn Processor.quick_data(edit self, kind: Kind, fields: [Near], count: u8)
 
 inline fn Processor.give_cell(
   edit self,
+  at: Int,
   closure: Closure,
   captures: [Near],
   count: u8,
   kind: Kind,
   head: Near,
-) {
-  if count > quick.max_operands { fail Detour.leave }
+) -> Int {
   cell = @room()
   @heap[cell] = @slot(head)
   @heap[cell + 1] = word.pointer_to(cell + 2, closure.kind)
   @heap[cell + 2] = closure.code_word
   @store(cell + 3, captures, count)
   @free = cell + 3 + count
-  @quick_give(word.pointer_to(cell, kind))
+  @quick_give(at, word.pointer_to(cell, kind))
 }
 
-inline fn Processor.quick_apply<n>(edit self, chain: Chain<n>) {
+inline fn Processor.quick_apply<n>(edit self, at: Int, chain: Chain<n>) -> Int {
   function = @slot(chain.function)
   if word.tag_of(function) != word.function_tag { fail Detour.force }
   (address, wanted) = (@readable(function), word.detail_of(function))
@@ -304,29 +287,24 @@ inline fn Processor.quick_apply<n>(edit self, chain: Chain<n>) {
     @free = partial + 1 + captured + n
     @statistics.partials_built += 1
     value = word.pack(word.function_tag, wanted - n, partial)
-    if chain.is_tail { return @quick_give(value) }
-    @stack[@frame + chain.targets[n - 1]] = value
-    @next += n
-    return
+    if chain.is_tail { return @quick_give(at, value) }
+    return @set(at + n - 1, chain.targets[n - 1], value)
   }
 
   // The arguments that aren't wanted yet are copied too, to slots that aren't in use.
   arguments = arrays.map(chain.arguments, slot => @slot(slot))
   if chain.is_tail and wanted == n {
-    @quick.steps[@next].exits += 1
-    @next = entry
+    @quick.steps[at].exits += 1
   } else {
-    target = chain.targets[wanted - 1]
-    callee = @frame + target + 1
-    if callee > @stack.size - quick_margin { fail Detour.leave }
-    @start_frame(callee, frame.for_call(@next + wanted, target), entry)
+    header = frame.for_call(at + wanted, chain.targets[wanted - 1])
+    @start_frame(@callee(header), header)
   }
 
   @copy_captures(address, captured, @frame)
   for position in 0..n { @stack[@frame + captured + position] = arguments[position] }
+  entry
 }
 
-// The loop has a fixed bound so that it's fully unrolled.
 inline fn Processor.move_each(edit self, moves: [Move], count: Int) {
   for position, move in moves {
     if position == count { break }
@@ -341,94 +319,100 @@ inline fn Processor.callee(self, header: Header) -> Int fails Detour {
   callee
 }
 
-inline fn Processor.start_frame(edit self, callee: Int, header: Header, entry: Int) {
+inline fn Processor.start_frame(edit self, callee: Int, header: Header) {
   @stack[callee - 1] = header
-  (@frame, @next) = (callee, entry)
+  @frame = callee
 }
 
 inline fn Processor.quick_call(
   edit self,
+  at: Int,
   entry: Label,
   moves: [Move],
   count: Int = quick.max_operands,
-) {
-  callee = @callee(@quick.steps[@next].header)
+) -> Int {
+  header = @quick.steps[at].header
+  callee = @callee(header)
   @move_each(moves, count)
-  @start_frame(callee, @quick.steps[@next].header, entry)
+  @start_frame(callee, header)
+  entry
 }
 
-inline fn Processor.quick_tail_call(
+inline fn Processor.jump(
   edit self,
+  at: Int,
   entry: Label,
   moves: [Move],
   count: Int = quick.max_operands,
-) {
+) -> Int {
   @move_each(moves, count)
-  @quick.steps[@next].exits += 1
-  @next = entry
+  @quick.steps[at].exits += 1
+  entry
 }
 
-inline fn Processor.quick_give(edit self, value: Word) {
+inline fn Processor.quick_give(edit self, at: Int, value: Word) -> Int {
+  @quick.steps[at].exits += 1
   header = @stack[@frame - 1]
   if frame.updates(header) {
-    caller = @frame - frame.near_distance(header)
-    if caller < 1 { panic("the host's frame is the lowest") }
-    @quick.steps[@next].exits += 1
-    @overwrite(word.address_of(replace(edit @stack[caller + frame.slot(header)], value)), value)
-    @frame = caller
+    @return_to(@frame - frame.near_distance(header))
+    thunk = replace(edit @stack[@frame + frame.slot(header)], value)
+    @overwrite(word.high_half(thunk), value)
   } else {
-    caller = @frame - frame.distance(header)
-    if caller < 1 { panic("the host's frame is the lowest") }
-    @quick.steps[@next].exits += 1
     @stack[@frame - 1] = value
-    @frame = caller
+    @return_to(@frame - frame.distance(header))
   }
 
-  @next = frame.resume(header)
+  frame.resume(header)
 }
 
-inline fn Processor.quick_force(edit self, slot: Near) fails Detour {
+inline fn Processor.return_to(edit self, caller: Int) {
+  if caller < host_frame { panic("the host's frame is the lowest") }
+  @frame = caller
+}
+
+inline fn Processor.quick_force(edit self, at: Int, slot: Near) -> Int fails Detour {
   thunk = @slot(slot)
   if not word.is_thunk(thunk) { fail :leave }
   address = @readable(thunk)
   state = @heap[address]
-  if word.tag_of(state) != word.code_tag { return @quick_follow(slot, state) }
-  if word.detail_of(state) > max_captures { fail :leave }
-  callee = @callee(@quick.steps[@next].header)
-  @copy_captures(address, word.detail_of(state), callee)
+  if word.is_value(state) { return @retry_with(at, slot, state) }
+  if not can_enter(state) { fail :leave }
+  header = frame.with_slot(@quick.steps[at].header, slot)
+  @start_frame(@callee(@quick.steps[at].header), header)
+  @copy_captures(address, word.detail_of(state), @frame)
   @heap[address] = word.pack(word.running_tag, 0, 0)
-  @start_frame(callee, frame.with_slot(@quick.steps[@next].header, slot), word.address_of(state))
+  word.high_half(state)
 }
 
-inline fn Processor.quick_follow(edit self, slot: Near, state: Word) fails Detour {
-  if not word.is_value(state) { fail :leave }
-  @stack[@frame + slot] = state
+inline fn Processor.retry_with(edit self, at: Int, slot: Near, value: Word) -> Int {
+  @stack[@frame + slot] = value
+  at
 }
 
-inline fn Processor.quick_give_thunk(edit self, slot: Near) fails Detour {
+inline fn can_enter(state: Word) -> Bool {
+  word.tag_of(state) == word.code_tag and word.detail_of(state) <= max_captures
+}
+
+inline fn Processor.quick_give_thunk(edit self, at: Int, slot: Near) -> Int fails Detour {
   address = @readable(@slot(slot))
   state = @heap[address]
-  if word.tag_of(state) != word.code_tag { return @quick_follow(slot, state) }
-  if word.detail_of(state) > max_captures or @frame + 2 > @stack.size - quick_margin { fail :leave }
-  @quick.steps[@next].exits += 1
+  if word.is_value(state) { return @retry_with(at, slot, state) }
+  if not can_enter(state) or @frame + 2 > @stack.size - quick_margin { fail :leave }
+  @quick.steps[at].exits += 1
   header = @stack[@frame - 1]
   if frame.updates(header) {
     @overwrite(address, @stack[@frame - frame.near_distance(header) + frame.slot(header)])
-    @next = word.address_of(state)
   } else {
     @heap[address] = word.pack(word.running_tag, 0, 0)
     @stack[@frame] = @slot(slot)
-    @start_frame(
-      @frame + 2,
-      frame.for_thunk(evaluate_label, cell: 1, slot: 0),
-      word.address_of(state),
-    )
+    @start_frame(@frame + 2, frame.for_thunk(evaluate_label, cell: 1, slot: 0))
   }
 
   @copy_captures(address, word.detail_of(state), @frame)
+  word.high_half(state)
 }
 
-// This copies up to three words too many, which land in slots that aren't in use.
+// This copies up to four words too many, which land in slots that aren't in use.
 inline fn Processor.copy_captures(edit self, address: Int, count: Int, start: Int) {
   @copy_four(address + 1, start)
   if count <= 4 { return }

@@ -62,6 +62,13 @@ pub fn detail_of(word: Word) -> Detail { (word >> 4) & 0xfff_ffff }
 
 pub fn address_of(word: Word) -> Address { (word >> 32) & max_address }
 
+// The same as `address_of` for any word that isn't a number, and takes one step less.
+pub fn high_half(word: Word) -> u32 {
+  claim if word >= 0 { result == address_of(word) }
+
+  u32(u64.wrap(word) >> 32)
+}
+
 pub fn with_address(word: Word, address: Address) -> Word {
   claim tag_of(result) == tag_of(word) and detail_of(result) == detail_of(word)
   claim address_of(result) == address
