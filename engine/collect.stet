@@ -152,18 +152,37 @@ pub inline fn Collector.destination_of(self, address: Size) -> Address {
 // Adds each word that ends up below `old_size`, and points above it, to `remembered`.
 pub fn Collector.slide(self, edit heap: [Word], old_size: Address, edit remembered: List<u32>) {
   hint.no_inline()
-  var destination: Int = @start
-  for block in @start / 64..@marks.size {
+
+  // Below the first gap, which is often most of the heap, few words change.
+  lowest = min(@first_gap, old_size)
+  for address in @start..@first_gap {
+    if word.points_above(heap[address], lowest) {
+      @place(edit heap, address, address, old_size, edit remembered)
+    }
+  }
+
+  var destination: Int = @first_gap
+  for block in @first_gap / 64..@marks.size {
     var marks = @marks[block]
     while marks != 0 {
-      value = @moved(heap[64 * block + marks.trailing_zeros()])
-      heap[destination] = value
-      if word.points_above(value, old_size) and destination < old_size {
-        remembered.push(u32(destination))
-      }
-
+      @place(edit heap, 64 * block + marks.trailing_zeros(), destination, old_size, edit remembered)
       destination += 1
       marks &= marks - 1
     }
+  }
+}
+
+inline fn Collector.place(
+  self,
+  edit heap: [Word],
+  source: Int,
+  destination: Int,
+  old_size: Address,
+  edit remembered: List<u32>,
+) {
+  value = @moved(heap[source])
+  heap[destination] = value
+  if word.points_above(value, old_size) and destination < old_size {
+    remembered.push(u32(destination))
   }
 }

@@ -10,7 +10,7 @@ part of processor
 const nursery_words = 1 << 16
 
 // Young collections may keep this many words for each 100 that are allocated.
-const survival_percent = 50
+const survival_percent = 80
 
 fn Processor.grow_stack(edit self, code: Bytecode) {
   @account_for(@frame)
