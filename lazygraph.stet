@@ -5,7 +5,7 @@ pub module
 
 part show
 
-import ./engine/bytecode { Bytecode, Label }
+import ./engine/bytecode { Bytecode }
 import ./engine/compile
 import ./engine/fault
 import ./engine/handles
@@ -42,14 +42,7 @@ pub ValueError is Shown {
   }
 }
 
-pub type Machine {
-  code: Bytecode,
-  positions: Map<Text, Size>,
-  processor: Processor,
-  // The routine for a host's call with each number of arguments.
-  callers: Map<Size, Label> = Map(),
-  slots: List<Word> = [],  // The start of the frame for a host's call, kept for its capacity.
-}
+pub type Machine { code: Bytecode, positions: Map<Text, Size>, processor: Processor }
 
 // Checks and compiles a program. None of it is evaluated yet.
 pub fn Machine.new(program: Program, options: Options = Options {}) -> Machine fails ProgramError {
@@ -74,11 +67,10 @@ pub fn Machine.evaluate(edit self, value: Value) -> Form fails ValueError | Faul
 // what it is. Release the result when you're done with it.
 pub fn Machine.apply(edit self, function: Value, arguments: [Value]) -> Value
     fails ValueError | Fault {
-  @slots.clear()
-  @slots.push(@word_for(function))
-  for argument in arguments { @slots.push(@word_for(argument)) }
-  caller = copy @callers.get_or_insert_by(arguments.size, () => @code.add_caller(arguments.size))
-  @hold(@processor.run(edit @code, caller, @slots))
+  entry = @processor.caller(edit @code, arguments.size)
+  @processor.pass(0, @word_for(function))
+  for position, argument in arguments { @processor.pass(position + 1, @word_for(argument)) }
+  @hold(@processor.run(edit @code, entry))
 }
 
 // Lets the machine reclaim a value that it returned. It's harmless to release a number or a global,
@@ -95,11 +87,9 @@ pub fn Machine.take_trace(edit self) -> List<Text> {
 pub fn Machine.statistics(self) -> Statistics { @processor.totals(@code) }
 
 fn Machine.force(edit self, value: Word) -> Word {
-  if word.is_thunk(value) {
-    @processor.run(edit @code, bytecode.evaluate_label, [value])
-  } else {
-    value
-  }
+  if not word.is_thunk(value) { return value }
+  @processor.pass(0, value)
+  @processor.run(edit @code, bytecode.evaluate_label)
 }
 
 fn Machine.hold(edit self, value: Word) -> Value {

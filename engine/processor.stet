@@ -23,6 +23,7 @@ import ./statistics { Statistics }
 import ./word { Address, Word }
 
 const host_frame = 1
+const first_frame = 2
 
 // Memory is counted in words of 8 bytes.
 pub data Options {
@@ -45,15 +46,16 @@ pub data Options {
 pub type Processor {
   statistics: Statistics,  // Without what the quick steps have counted.
   optimizer: Optimizer,
-  quick: QuickCode = QuickCode {},
+  quick: QuickCode,
   options: Options,
-  next: Int = 0,        // The instruction to run.
-  calls_left: Int = 0,  // This is only used if there's a `max_calls`.
+  next: Int = 0,               // The instruction to run.
+  calls_left: Int = 0,         // This is only used if there's a `max_calls`.
+  callers: List<Label?> = [],  // The routine for a host's call with each number of arguments.
   pub held: Handles,
   pub traced: List<u32> = [],  // The labels of the traces that have run, in order.
   faults: List<Fault> = [],    // What the failed thunks failed with.
 
-  stack: List<Word> = [],
+  stack: List<Word>,
   frame: Int = 0,          // Where slot 0 is.
   settled_stack: Int = 0,  // The frames below this had no young objects at the last collection.
   liveness: Liveness,
@@ -89,6 +91,8 @@ pub fn Processor.new(edit code: Bytecode, options: Options) -> Processor {
     statistics: Statistics { thunks_built: code.globals.count(word.is_thunk) },
     options,
     optimizer: Optimizer.new(code),
+    quick: QuickCode { steps: List.filled(code.instructions.size, Step {}) },
+    stack: List.filled(first_frame + frame_margin(code), 0),
     liveness: Liveness.new(),
     held: Handles.new(),
     collector: Collector.new(),
@@ -114,20 +118,38 @@ pub fn Processor.field(self, data: Word, position: Int) -> Word {
   @heap[word.address_of(data) + position]
 }
 
-// Runs the routine at `entry`, with `slots` as the start of its frame, and returns its value.
-pub fn Processor.run(edit self, edit code: Bytecode, entry: Int, slots: [Word]) -> Word
-    fails Fault {
+// Puts a value in a slot of the frame that the next run starts with.
+pub inline fn Processor.pass(edit self, slot: Int, value: Word) {
+  @stack[first_frame + slot] = value
+}
+
+// Returns the routine that applies the function in slot 0 to this many slots after it.
+pub inline fn Processor.caller(edit self, edit code: Bytecode, argument_count: Size) -> Label {
+  if @callers.get(argument_count) is some(some(entry)) { return entry }
+  @add_caller(edit code, argument_count)
+}
+
+fn Processor.add_caller(edit self, edit code: Bytecode, argument_count: Size) -> Label {
+  entry = code.add_caller(argument_count)
+  @callers.grow_to(argument_count + 1, none)
+  @callers[argument_count] = entry
   @quick.steps.grow_to(code.instructions.size, Step {})
-  @next = entry
-  @frame = host_frame + 1
-  @stack.grow_to(@frame + frame_margin(code), 0)
-  @stack[@frame..@frame + slots.size].copy_from(slots)
+  @stack.grow_to(first_frame + frame_margin(code), 0)
+  entry
+}
+
+// Runs the routine at `entry` on what has been passed, and returns its value.
+pub inline fn Processor.run(edit self, edit code: Bytecode, entry: Label) -> Word fails Fault {
+  (@next, @frame, @calls_left) = (entry, first_frame, @options.max_calls else 0)
   @stack[host_frame] = frame.for_call(halt_label, 0)
 
-  @calls_left = @options.max_calls else 0
-  @run_until_finished(edit code) catch fault {
-    @abandon(code, fault)
-    fail fault
+  // A short run usually needs nothing but the quick loop.
+  @run_quickly(code)
+  if @next != halt_label {
+    @run_until_finished(edit code) catch fault {
+      @abandon(code, fault)
+      fail fault
+    }
   }
 
   @stack[host_frame]
