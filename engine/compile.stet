@@ -77,35 +77,52 @@ fn Compiler.routine(
   parameters: [Variable],
   captures: [Variable],
   term: Term,
+  // The name and the number of a local function that's recursive.
+  itself: (Variable, Size)? = none,
 ) -> Routine {
   outer = replace(edit @body, Body {})
   for variable in captures + parameters { _ = @bind(variable) }
   if role is :function and @limits_calls { @emit(:count_call) }
   @body.work = Work { calls: u32(role is :function), thunks_evaluated: u32(role is :thunk) }
+  if itself is some((variable, routine)) {
+    slots = captures.map(capture => @body.slots[capture])
+    @emit(:build(@bind(variable), :function(routine, parameters.size), slots))
+  }
+
   @evaluate(term, :caller)
   finished = replace(edit @body, outer)
   Routine {
     parameter_count: captures.size + parameters.size,
     size: finished.instructions.size,
     frame_size: finished.instructions.map(instruction => instruction.top).max() else 0,
+    names_itself: itself is not none,
     entry: @code.append(finished.instructions),
   }
 }
 
 // Compiles a routine that's inside the current one. Returns its number, and the slots that it
-// captures, which are just those that it uses.
+// captures, which are just those that it uses. A function doesn't capture its own name, but builds
+// itself again. The optimizer then knows what it's calling, and has no need to build anything.
 fn Compiler.inner_routine(
   edit self,
   role: Role,
   parameters: [Variable],
   term: Term,
+  name: Variable? = none,
 ) -> (Size, List<Slot>) {
   var mentioned = Set<Variable>()
   term.add_variables(edit mentioned)
-  captures = mentioned.keys().filter(variable => @body.slots.has(variable))
-  routine = @routine(role, parameters, captures, term)
-  @code.routines.push(routine)
-  (@code.routines.size - 1, captures.map(variable => @body.slots[variable]))
+  captures = mentioned.keys().filter(variable => variable != name and @body.slots.has(variable))
+  number = @code.routines.size
+  @code.routines.push(Routine {})
+  itself = if name is some(variable) and mentioned.has(variable) {
+    (variable, number)
+  } else {
+    none
+  }
+
+  @code.routines[number] = @routine(role, parameters, captures, term, itself)
+  (number, captures.map(variable => @body.slots[variable]))
 }
 
 // Emits the code that evaluates a term now, so that the destination never gets a thunk.
@@ -281,7 +298,7 @@ fn Compiler.delay(edit self, term: Term) -> Slot {
   slot
 }
 
-fn Compiler.delay_into(edit self, term: Term, target: Slot) {
+fn Compiler.delay_into(edit self, term: Term, target: Slot, name: Variable? = none) {
   match term {
     :constant(value) => {
       if word.tag_of(value) == word.function_tag { @named.add(word.global_position(value)) }
@@ -292,7 +309,7 @@ fn Compiler.delay_into(edit self, term: Term, target: Slot) {
       @emit(:move(target, @body.slots[variable]))
     }
     :lambda(parameters, body) => {
-      (routine, captures) = @inner_routine(:function, parameters, body)
+      (routine, captures) = @inner_routine(:function, parameters, body, name)
       @build(target, :function(routine, parameters.size), captures)
     }
     :construct(constructor, fields) => {
@@ -310,7 +327,7 @@ fn Compiler.delay_together(edit self, variables: [Variable], values: [Term]) {
   slots = variables.map(variable => @bind(variable))
   @body.unbuilt.extend(slots)
   for position, value in values {
-    @delay_into(value, slots[position])
+    @delay_into(value, slots[position], name: variables[position])
     @body.unbuilt.swap_remove(slots[position])
   }
 

@@ -24,6 +24,8 @@ pub fn random_pipelines(seed: u64) -> Program {
   program.function("compose", ["f", "g", "x"], apply(f, [call("g", [x])]))
   program.function("prepend", ["x", "rest"], cons(x, rest))
   program.function("below", ["n", "x"], x.less_than(n))
+  onward = lambda(["xs"], on_list("xs", list([]), cons(apply(f, [x]), call("go", [rest]))))
+  program.function("local_map", ["f", "ys"], let([bind("go", onward)], call("go", [name("ys")])))
   joined = call("append", [apply(f, [x]), call("flat_map", [f, rest])])
   program.function("flat_map", ["f", "xs"], on_list("xs", list([]), joined))
   zipped = cons(apply(name("g"), [x]), call("zip_with", [f, name("more"), rest]))
@@ -56,7 +58,8 @@ fn Generator.list(edit self, depth: Int) -> Expr {
     0 | 2 => call("take", [number(@rng.below(12)), call("from", [@number(below)])])
     1 | 3 => list(List.filled_by(@rng.below(5), _ => @number(below)))
     4 => call("take", [number(@rng.below(12)), call("iterate", [@function(below), @number(below)])])
-    5 | 6 => call("map", [@function(below), @list(below)])
+    5 | 6 =>
+      call(if @rng.chance(0.7) { "map" } else { "local_map" }, [@function(below), @list(below)])
     7 | 8 => call("filter", [@predicate(below), @list(below)])
     9 => call("append", [@list(below), @list(below)])
     10 => call("zip_with", [name("add"), @list(below), @list(below)])
