@@ -10,7 +10,7 @@ import ./engine/compile
 import ./engine/fault
 import ./engine/handles
 import ./engine/processor { Processor }
-import ./engine/resolve
+import ./engine/resolve { Resolved }
 import ./engine/statistics
 import ./engine/word { Number, Word }
 import ./syntax { Program }
@@ -46,9 +46,9 @@ pub type Machine { code: Bytecode, positions: Map<Text, Size>, processor: Proces
 
 // Checks and compiles a program. None of it is evaluated yet.
 pub fn Machine.new(program: Program, options: Options = Options {}) -> Machine fails ProgramError {
-  resolved = resolve.resolve(program)
-  var code = compile.compile(resolved, limits_calls: options.max_calls is not none)
-  Machine { processor: Processor.new(edit code, options), code, positions: resolved.positions }
+  Resolved { constructors, definitions, positions } = resolve.resolve(program)
+  var code = compile.compile(definitions, constructors, limits_calls: options.max_calls is not none)
+  Machine { processor: Processor.new(edit code, options), code, positions }
 }
 
 // Evaluates a value just far enough to tell what it is. Release the fields when you're done with

@@ -101,11 +101,16 @@ pub fn Routine.code_word(self, capture_count: Size) -> Word {
   word.pack(word.code_tag, capture_count, @entry)
 }
 
+// What a top-level value is known to give: a function, and constants for its first arguments.
+pub data Partial { routine: Size, arity: Size, arguments: List<Word> }
+
 pub data Bytecode {
   instructions: List<Instruction>,
   constructors: List<Constructor>,
   routines: List<Routine>,  // The top-level definitions come first, in order.
   globals: List<Word>,
+  value_count: Size,  // How many of the program's own definitions aren't functions.
+  partials: Map<Size, Partial> = Map(),
   texts: List<Text>,  // The messages of errors, and the labels of traces.
   largest_frame: Size,
 }
@@ -116,12 +121,17 @@ pub const halt_label: Label = 0
 // The routine that the host uses to evaluate whatever it has put in slot 0.
 pub const evaluate_label: Label = 1
 
-pub fn Bytecode.new(take constructors: List<Constructor>, take globals: List<Word>) -> Bytecode {
+pub fn Bytecode.new(
+  take constructors: List<Constructor>,
+  take globals: List<Word>,
+  value_count: Size,
+) -> Bytecode {
   Bytecode {
     instructions: [Instruction { op: :halt, top: 0 }, Instruction { op: :give(0), top: 1 }],
     constructors,
     routines: [],
     globals,
+    value_count,
     texts: [],
     largest_frame: 1,
   }

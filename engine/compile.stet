@@ -1,10 +1,11 @@
 // Compiles terms to bytecode. Slots are handed out like a stack: a term uses those above `top`, and
 // gives them back once its value is in place.
 
-import ../syntax { Relation }
-import ./bytecode { Bytecode, Distance, Instruction, Object, Op, Operand, Routine, Slot }
+import ../syntax { Constructor, Relation }
+import ./bytecode { Bytecode, Distance, Instruction, Object, Op, Operand, Partial, Routine, Slot }
 import ./demand
-import ./resolve { Alternative, Resolved, Term, Variable }
+import ./partials
+import ./resolve { Alternative, Term, Variable }
 import ./statistics { Work }
 import ./word
 
@@ -35,30 +36,32 @@ type Role = function | thunk | choice
 // Where a term's value goes: into a slot, or to the routine's caller.
 type Destination = slot(Slot) | caller
 
-pub fn compile(program: Resolved, limits_calls: Bool) -> Bytecode {
-  demands = program.definitions.map(term => {
+pub fn compile(
+  take definitions: List<Term>,
+  constructors: [Constructor],
+  limits_calls: Bool,
+) -> Bytecode {
+  values = definitions.count(term => term is not :lambda(_, _))
+  found = partials.hoist_partials(edit definitions)
+  demands = definitions.map(term => {
     if term is :lambda(parameters, body) { demand.leading_demands(parameters, body) } else { [] }
   })
 
-  globals = List.filled_by(program.definitions.size, position => {
-    arity = if program.definitions[position] is :lambda(parameters, _) {
-      parameters.size
-    } else {
-      0
-    }
+  globals = List.filled_by(definitions.size, position => {
+    arity = if definitions[position] is :lambda(parameters, _) { parameters.size } else { 0 }
 
     word.global(position, arity)
   })
 
   var compiler = Compiler {
-    code: Bytecode.new(program.constructors, globals),
+    code: Bytecode.new(constructors, globals, values),
     demands,
     limits_calls,
   }
 
-  compiler.code.routines.grow_to(program.definitions.size, Routine {})
+  compiler.code.routines.grow_to(definitions.size, Routine {})
 
-  for position, term in program.definitions {
+  for position, term in definitions {
     compiler.code.routines[position] = match term {
       :lambda(parameters, body) => compiler.routine(:function, parameters, [], body)
       else => compiler.routine(:thunk, [], [], term)
@@ -68,7 +71,25 @@ pub fn compile(program: Resolved, limits_calls: Bool) -> Bytecode {
     compiler.named.clear()
   }
 
+  for position, partial in found { compiler.add_partial(position, partial) }
+
   compiler.code
+}
+
+fn Compiler.add_partial(edit self, position: Size, partial: partials.Found) {
+  arguments = partial.arguments.map(argument => match argument {
+    :constant(value) => value
+    :global(other) => @code.globals[other]
+    else => panic("the others have been hoisted")
+  })
+
+  @code.partials[position] = Partial { routine: partial.routine, arity: partial.arity, arguments }
+
+  // The hoisted thunks still count as this value's work.
+  Routine { entry, size, .. } = @code.routines[position]
+  for edit instruction in @code.instructions[entry..entry + size] {
+    instruction.work.thunks_built += partial.hoisted_thunks
+  }
 }
 
 fn Compiler.routine(

@@ -9,7 +9,9 @@ part residual, specialize
 
 import ../syntax { Operator, Relation }
 import ./allocate
-import ./bytecode { Bytecode, Distance, Instruction, Label, Object, Op, Operand, Routine, Slot }
+import ./bytecode {
+  Bytecode, Distance, Instruction, Label, Object, Op, Operand, Partial, Routine, Slot,
+}
 import ./liveness { Liveness }
 import ./statistics { Work }
 import ./symbolic { Contents, Frame, Register, State, Symbol }
@@ -141,6 +143,12 @@ fn Optimizer.put(edit self, target: Slot, symbol: Symbol) {
 }
 
 fn Optimizer.constant(edit self, code: Bytecode, value: Word) -> Symbol {
+  if word.is_thunk(value)
+      and code.partials.get(word.global_position(value)) is some(partial)
+      and @is_small(partial.routine) {
+    return @state.add(:object(:thunk(word.global_position(value)), [], none, []))
+  }
+
   if word.is_thunk(value) {
     return @produce(code, is_evaluated: false, target => :constant(target, value))
   }
@@ -165,10 +173,28 @@ fn Optimizer.build(edit self, code: Bytecode, object: Object, take parts: List<S
 
 // If a slot has a virtual thunk, this starts to evaluate it. The instruction then runs again.
 fn Optimizer.starts_thunk(edit self, code: Bytecode, slot: Slot) -> Bool {
-  symbol = @state.get(slot)
+  symbol = @see_through(code, @state.get(slot))
   if not @state.is_virtual_thunk(symbol) { return false }
   @enter_thunk(code, symbol, updates: [])
   true
+}
+
+// If a symbol is a top-level partial function, this returns what it's known to give. Its thunk is a
+// real one, and is still evaluated, so that the statistics count it.
+fn Optimizer.see_through(edit self, code: Bytecode, symbol: Symbol) -> Symbol {
+  position = @global_of(code, symbol) else return symbol
+  Partial { routine, arity, arguments } = code.partials.get(position) else return symbol
+  @emit(code, :force(@load(code, code.globals[position])))
+  parts = arguments.map(argument => @constant(code, argument))
+  function = @state.add(:object(:function(routine, arity), parts, none, []))
+  @state.cells[symbol] = :same_as(function)
+  function
+}
+
+// Returns the position of the top-level definition that a symbol stands for.
+fn Optimizer.global_of(self, code: Bytecode, symbol: Symbol) -> Size? {
+  :object(:thunk(routine) | :function(routine, _), [], _, _) = @state.cells[symbol] else return none
+  if routine < code.globals.size { routine } else { none }
 }
 
 fn Optimizer.enter_thunk(edit self, code: Bytecode, thunk: Symbol, take updates: List<Symbol>) {
@@ -342,7 +368,8 @@ fn Optimizer.apply(edit self, code: Bytecode, slot: Slot, remaining: Size) {
   if target is some(result) { @put(result, partial) } else { @give(code, partial) }
 }
 
-fn Optimizer.give(edit self, code: Bytecode, symbol: Symbol) {
+fn Optimizer.give(edit self, code: Bytecode, given: Symbol) {
+  symbol = @see_through(code, given)
   if @state.is_virtual_thunk(symbol) {
     return @enter_thunk(code, symbol, updates: @end_frame(code))
   }

@@ -88,7 +88,7 @@ pub fn Processor.new(edit code: Bytecode, options: Options) -> Processor {
   }
 
   Processor {
-    statistics: Statistics { thunks_built: code.globals.count(word.is_thunk) },
+    statistics: Statistics { thunks_built: code.value_count },
     options,
     optimizer: Optimizer.new(code),
     quick: QuickCode { steps: List.filled(code.instructions.size, Step {}) },

@@ -139,11 +139,10 @@ fn Optimizer.registers(edit self, code: Bytecode, symbols: [Symbol]) -> List<Reg
 // allow(may-not-terminate): an object's parts are older than it, and one routine makes few.
 fn Optimizer.register(edit self, code: Bytecode, unresolved: Symbol) -> Register {
   symbol = @state.resolved(unresolved)
+  if @global_of(code, symbol) is some(position) { return @load(code, code.globals[position]) }
   match copy @state.cells[symbol] {
     :unknown(register, _) | :object(_, _, some(register), _) => register
     :constant(value) => @load(code, value)
-    :object(:function(routine, _), [], none, _) if routine < code.globals.size =>
-      @load(code, code.globals[routine])
     :object(:data(constructor), parts, none, _) => {
       @emit_build(code, symbol, :data(constructor), @registers(code, parts))
     }

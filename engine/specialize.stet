@@ -70,7 +70,7 @@ fn Optimizer.variant(
   roots = frames.flat_map(frame => frame.slots)
   var contents = @state.contents(roots)
   loop {
-    if @first_to_build(contents, visible) is some(symbol) {
+    if @first_to_build(code, contents, visible) is some(symbol) {
       _ = @register(code, symbol)
     } else if @knows_too_much(contents) {
       largest = roots.max_by(root => @known_objects(@state.contents([root])).size)
@@ -87,10 +87,13 @@ fn Optimizer.variant(
   Variant { routine: @routine_for(start), arguments: @registers(code, contents.leaves) }
 }
 
-fn Optimizer.first_to_build(self, contents: Contents, visible: [Bool]) -> Symbol? {
+fn Optimizer.first_to_build(self, code: Bytecode, contents: Contents, visible: [Bool]) -> Symbol? {
   Contents { objects, leaves } = contents
-  if objects.first_where(symbol => visible[symbol] and @state.is_virtual_thunk(symbol))
-      is some(thunk) {
+  if objects.first_where(
+    symbol => visible[symbol]
+      and @state.is_virtual_thunk(symbol)
+      and @global_of(code, symbol) is none
+  ) is some(thunk) {
     return thunk
   }
 

@@ -13,9 +13,10 @@ type Generator {
   lists: List<Text> = [],    // The variables in scope that hold lists,
   numbers: List<Text> = [],  // and those that hold numbers.
   label_count: Int = 0,
+  can_use_stage: Bool = false,
 }
 
-// It has four values, and the later ones may use the earlier.
+// Its values are numbers and lists, and the later ones may use the earlier.
 pub fn random_pipelines(seed: u64) -> Program {
   var generator = Generator { rng: random.new(seed) }, program = Program.new()
   add_list_functions(edit program)
@@ -31,6 +32,11 @@ pub fn random_pipelines(seed: u64) -> Program {
   zipped = cons(apply(name("g"), [x]), call("zip_with", [f, name("more"), rest]))
   inner = let([bind("g", apply(f, [x])), bind("more", rest)], on_list("ys", list([]), zipped))
   program.function("zip_with", ["f", "xs", "ys"], on_list("xs", list([]), inner))
+  program.value("bump", call("add", [number(1)]))
+  program.value("stage", call("map", [
+    call("compose", [name("bump"), generator.function(depth: 1)]),
+  ]))
+  generator.can_use_stage = true
   for position in 0..2 {
     program.value("n{position}", generator.number(depth: 4))
     generator.numbers.push("n{position}")
@@ -61,6 +67,7 @@ fn Generator.list(edit self, depth: Int) -> Expr {
     5 | 6 =>
       call(if @rng.chance(0.7) { "map" } else { "local_map" }, [@function(below), @list(below)])
     7 | 8 => call("filter", [@predicate(below), @list(below)])
+    9 if @rng.chance(0.3) and @can_use_stage => call("stage", [@list(below)])
     9 => call("append", [@list(below), @list(below)])
     10 => call("zip_with", [name("add"), @list(below), @list(below)])
     11 => call("flat_map", [@of_number((edit inner) => inner.list(below - 1)), @list(below)])
@@ -112,6 +119,7 @@ fn Generator.of_number(edit self, body: fn(edit Generator) -> Expr) -> Expr {
 
 fn Generator.function(edit self, depth: Int) -> Expr {
   @watched(match @rng.below(if depth > 0 { 4 } else { 3 }) {
+    0 if @rng.chance(0.3) => name("bump")
     0 => call("add", [@number(depth)])
     1 | 2 => @of_number((edit inner) => inner.number(depth))
     else => call("compose", [@function(depth - 1), @function(depth - 1)])
