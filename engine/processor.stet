@@ -73,13 +73,7 @@ pub type Processor {
 }
 
 // Why the inner loop stopped.
-type Stop =
-  | finished
-  | needs_quick_form
-  | needs_stack
-  | needs_heap(words: Int)
-  | traced(label: u32)
-  | fault(Fault)
+type Stop = finished | needs_quick_form | needs_stack | needs_heap(words: Int) | fault(Fault)
 
 pub fn Processor.new(edit code: Bytecode, options: Options) -> Processor {
   var heap: List<Word> = [0]
@@ -162,7 +156,6 @@ fn Processor.run_until_finished(edit self, edit code: Bytecode) fails Fault {
       :needs_quick_form => @quicken(edit code)
       :needs_stack => @grow_stack(code)
       :needs_heap(words) => @make_room(code, words)
-      :traced(label) => @traced.push(label)
       :fault(fault) => fail fault
     }
   }
@@ -273,8 +266,8 @@ inline fn Processor.step(edit self, code: Bytecode) fails Stop {
     :no_match => fail Stop.fault(:no_match)
     :raise(message) => fail Stop.fault(:error(code.texts[message]))
     :trace(label) => {
+      @traced.push(label)
       @next += 1
-      fail Stop.traced(label)
     }
     :halt => fail Stop.finished
   }

@@ -44,6 +44,7 @@ pub type Quick =
   | move(Move)
   | force(Near)
   | count_call
+  | trace(label: u32)
   | add(target: Near, left: Near, right: Near)
   | subtract(target: Near, left: Near, right: Near)
   | multiply(target: Near, left: Near, right: Near)
@@ -79,7 +80,7 @@ pub type Quick =
   | apply_1(Chain<1>)
   | apply_2(Chain<2>)
   | apply_3(Chain<3>)
-  | apply_4(Chain<4>)
+  | apply_many(Chain<8>, count: u8)
   // A call moves its arguments into place, in an order that overwrites none too soon.
   | call_0(Label)
   | call_1(Label, [Move; 1])
@@ -162,6 +163,7 @@ fn quick_form(code: Bytecode, label: Label) -> Quick? {
     :move(target, source) => :move(Move { target: try near(target), source: try near(source) })
     :force(slot) => :force(try near(slot))
     :count_call => :count_call
+    :trace(text) => :trace(text)
     :calculate(target, operator, left, :slot(right)) => {
       calculation(operator, try near(target), try near(left), try near(right))
     }
@@ -187,7 +189,7 @@ fn quick_form(code: Bytecode, label: Label) -> Quick? {
     :apply(_, function, _, remaining) => apply(code, label, try near(function), remaining)
     :tail_apply(function, _) => apply(code, label, try near(function), count: 1)
     :give(slot) => :give(try near(slot))
-    :patch(_, _, _) | :no_match | :raise(_) | :trace(_) | :halt => none
+    :patch(_, _, _) | :no_match | :raise(_) | :halt => none
   }
 }
 
@@ -254,17 +256,17 @@ fn build(code: Bytecode, target: Near, object: Object, parts: [Near]) -> Quick? 
 
 fn apply(code: Bytecode, label: Label, function: Near, count: Size) -> Quick? {
   match count {
-    1 => :apply_1(try chain<1>(code, label, function))
-    2 => :apply_2(try chain<2>(code, label, function))
-    3 => :apply_3(try chain<3>(code, label, function))
-    4 => :apply_4(try chain<4>(code, label, function))
+    1 => :apply_1(try chain<1>(code, label, function, count))
+    2 => :apply_2(try chain<2>(code, label, function, count))
+    3 => :apply_3(try chain<3>(code, label, function, count))
+    4..=8 => :apply_many(try chain<8>(code, label, function, count), u8(count))
     else => none
   }
 }
 
-fn chain<n>(code: Bytecode, label: Label, function: Near) -> Chain<n>? {
+fn chain<n>(code: Bytecode, label: Label, function: Near, count: Size) -> Chain<n>? {
   var found = Chain<n> { function, arguments: [0; n], targets: [0; n], is_tail: false }
-  for position in 0..n {
+  for position in 0..count {
     link = code.application_at(label + position)
     found.arguments[position] = try near(link.argument)
     found.targets[position] = try near(link.target else 0)

@@ -54,6 +54,10 @@ inline fn Processor.quick_step(edit self, code: Bytecode, at: Int) -> Int fails 
       @calls_left -= 1
       at + 1
     }
+    :trace(label) => {
+      @traced.push(label)
+      at + 1
+    }
     :add(target, left, right) => @set(at, target, add(@number(left), @number(right)))
     :subtract(target, left, right) => @set(at, target, subtract(@number(left), @number(right)))
     :multiply(target, left, right) => @set(at, target, multiply(@number(left), @number(right)))
@@ -94,10 +98,10 @@ inline fn Processor.quick_step(edit self, code: Bytecode, at: Int) -> Int fails 
     }
     :data_2(target, kind, fields) => @set(at, target, @new_data(kind, fields, 2))
     :data_many(target, kind, fields, count) => @set(at, target, @new_data(kind, fields, count))
-    :apply_1(chain) => @quick_apply(at, chain)
-    :apply_2(chain) => @quick_apply(at, chain)
-    :apply_3(chain) => @quick_apply(at, chain)
-    :apply_4(chain) => @quick_apply(at, chain)
+    :apply_1(chain) => @quick_apply(at, chain, 1)
+    :apply_2(chain) => @quick_apply(at, chain, 2)
+    :apply_3(chain) => @quick_apply(at, chain, 3)
+    :apply_many(chain, count) => @quick_apply(at, chain, count)
     :call_0(entry) => @quick_call(at, entry, [])
     :call_1(entry, moves) => @quick_call(at, entry, moves)
     :call_2(entry, moves) => @quick_call(at, entry, moves)
@@ -273,27 +277,27 @@ inline fn Processor.give_cell(
   @quick_give(at, word.pointer_to(cell, kind))
 }
 
-inline fn Processor.quick_apply<n>(edit self, at: Int, chain: Chain<n>) -> Int {
+inline fn Processor.quick_apply<n>(edit self, at: Int, chain: Chain<n>, count: u8) -> Int {
   function = @slot(chain.function)
   if word.tag_of(function) != word.function_tag { fail Detour.force }
   (address, wanted) = (@readable(function), word.detail_of(function))
   (entry, captured) = (word.address_of(@heap[address]), word.detail_of(@heap[address]))
   if captured > max_captures or wanted == 0 { fail Detour.leave }
-  if wanted > n {
+  if wanted > count {
     partial = @room()
-    @heap[partial] = word.pack(word.code_tag, captured + n, entry)
+    @heap[partial] = word.pack(word.code_tag, captured + count, entry)
     for offset in 1..=captured { @heap[partial + offset] = @heap[address + offset] }
-    @store(partial + 1 + captured, chain.arguments, n)
-    @free = partial + 1 + captured + n
+    @store(partial + 1 + captured, chain.arguments, count)
+    @free = partial + 1 + captured + count
     @statistics.partials_built += 1
-    value = word.pack(word.function_tag, wanted - n, partial)
+    value = word.pack(word.function_tag, wanted - count, partial)
     if chain.is_tail { return @quick_give(at, value) }
-    return @set(at + n - 1, chain.targets[n - 1], value)
+    return @set(at + count - 1, chain.targets[count - 1], value)
   }
 
   // The arguments that aren't wanted yet are copied too, to slots that aren't in use.
   arguments = arrays.map(chain.arguments, slot => @slot(slot))
-  if chain.is_tail and wanted == n {
+  if chain.is_tail and wanted == count {
     @quick.steps[at].exits += 1
   } else {
     header = frame.for_call(at + wanted, chain.targets[wanted - 1])
