@@ -1,6 +1,6 @@
 import lazygraph { Fault, ValueError }
 import lazygraph/syntax {
-  Expr, Program, arm, bind, case, cons, construct, error, let, list, name, number, traced,
+  Expr, Program, arm, bind, case, cons, construct, error, lambda, let, list, name, number, traced,
 }
 import ./helpers { evaluate, machine_for, trace_of }
 
@@ -67,4 +67,14 @@ test "a released handle stays released when its place is used again" {
   expect first != second
   expect machine.evaluate(first) fails ValueError.released
   expect machine.show(second, 9) == "[1]"
+}
+
+test "both fields of a cell can be the same thunk" {
+  both = let([bind("x", traced("x", name("n").plus(number(1))))], cons(name("x"), name("x")))
+  var machine = machine_for(lambda(["n"], both))
+  for n in 0..3 {
+    cell = machine.apply(:global("main"), [:number(n)])
+    expect machine.show(cell, 9) == "[{n + 1} | {n + 1}]"
+    expect machine.take_trace() == ["x"]
+  }
 }

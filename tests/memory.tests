@@ -94,3 +94,25 @@ test "the host can walk an endless list in constant space, and keep any part of 
   expect machine.statistics().collections > 100 and machine.statistics().peak_words < 100
   expect machine.apply(:global("item"), [:number(2), other]) == :number(-3)
 }
+
+test "a let survives collections that come while it's being built" {
+  // The first value refers to the last, so it may be old by the time that it's filled in.
+  var program = library(), bindings = [bind("first", cons(number(0), name("last")))].list()
+  for position in 0..each(0..60) {
+    bindings.push(bind("x{position}", cons(name("n"), name("first"))))
+  }
+
+  bindings.push(bind("last", call("from", [number(1)])))
+  walk = call("item", [name("n"), name("first")])
+  garbage = call("item", [number(100), call("id", [call("from", [name("n")])])])
+  program.function("main", ["n"], strict_let("unused", garbage, let(bindings, walk.plus(walk))))
+  var machine = Machine.new(program, Options {
+    headroom_percent: 400,
+    min_headroom_words: 0,
+    is_optimized: false,
+  })
+
+  for n in 0..40 {
+    expect machine.apply(:global("main"), [:number(n)]) == :number(2 * n)
+  }
+}

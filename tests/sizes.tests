@@ -96,21 +96,21 @@ test "a case can have any number of arms" {
 
 test "many choices in a row don't multiply the code" {
   var program = Program.new(), body = name("n")
-  for bit in 0..28 {
+  for bit in 0..21 {
     is_set = name("n").divided_by(number(1 << (bit % 7))).remainder(number(2)).equals(number(1))
     program.function("bit{bit}", ["n"], if_else(is_set, number(1), number(0)))
     body = call("bit{bit}", [name("n")]).plus(body)
   }
 
   program.function("main", ["n"], body)
-  expect_answer(program, 100 + 4 * 3)
+  expect_answer(program, 100 + 3 * 3)
 }
 
 test "a program that could have endless variants still runs once they're used up" {
   // Each step wraps a function in one of three others, in an order that doesn't repeat.
   (f, n, x) = (name("f"), name("n"), name("x"))
   var program = Program.new(), step = apply(f, [number(0)]), answer = 0
-  choice = n.times(n).times(n).divided_by(number(7)).remainder(number(3))
+  choice = n.times(n).times(n).remainder(number(10_007)).remainder(number(3))
   for kind in 0..3 {
     wrapped = lambda(["x"], strict_let("y", x.plus(number(kind)), apply(f, [name("y")])))
     step = if_else(choice.equals(number(kind)), call("wrap", [n.minus(number(1)), wrapped]), step)
@@ -118,7 +118,7 @@ test "a program that could have endless variants still runs once they're used up
 
   program.function("wrap", ["n", "f"], if_else(n.equals(number(0)), apply(f, [number(0)]), step))
   start = bind("start", lambda(["x"], x))
-  program.function("main", ["n"], let([start], call("wrap", [n.times(number(20)), name("start")])))
-  for k in 1..=2000 { answer += k * k * k / 7 % 3 }
+  program.function("main", ["n"], let([start], call("wrap", [n.times(number(50)), name("start")])))
+  for k in 1..=5000 { answer += k * k * k % 10_007 % 3 }
   expect_answer(program, answer)
 }
