@@ -5,7 +5,6 @@
 // the marks below it, and since every word says what it is, sliding needn't know where objects
 // start.
 
-import hint
 import ../syntax { Constructor }
 import ./word { Address, Word }
 
@@ -58,7 +57,6 @@ fn scan(
   first: Span,
   edit unscanned: List<Span>,
 ) {
-  hint.no_inline()
   var span = first
   loop {
     // The first field is followed first, so that a list's items don't pile up.
@@ -115,7 +113,6 @@ inline fn set_marks(edit marks: [u64], first: Address, count: Size) {
   if bit + count < 64 {
     marks[first >> 6] |= marks_below(count) <<% bit
   } else {
-    hint.cold_path()
     for address in first..first + count { marks[address >> 6] |= u64(1) << (address & 63) }
   }
 }
@@ -151,8 +148,6 @@ pub inline fn Collector.destination_of(self, address: Size) -> Address {
 
 // Adds each word that ends up below `old_size`, and points above it, to `remembered`.
 pub fn Collector.slide(self, edit heap: [Word], old_size: Address, edit remembered: List<u32>) {
-  hint.no_inline()
-
   // Below the first gap, which is often most of the heap, few words change.
   lowest = min(@first_gap, old_size)
   for address in @start..@first_gap {

@@ -9,7 +9,6 @@
 
 part memory, quick_loop
 
-import hint
 import ../syntax { Operator }
 import ./bytecode { Bytecode, Distance, Label, Object, Operand, Slot, evaluate_label, halt_label }
 import ./collect { Collector }

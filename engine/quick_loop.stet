@@ -3,8 +3,6 @@
 
 part of processor
 
-import arrays
-
 const max_captures = 32
 
 // Room for the near slots, and for a few captures to be copied past them.
@@ -17,7 +15,6 @@ const heap_slack = 2 * max_captures
 type Detour = force | leave
 
 fn Processor.run_quickly(edit self, code: Bytecode) {
-  hint.no_inline()
   if not @is_in_bounds() { return }
 
   // The label is passed around by itself, since as a field it wouldn't stay in a register.
@@ -296,7 +293,8 @@ inline fn Processor.quick_apply<n>(edit self, at: Int, chain: Chain<n>, count: u
   }
 
   // The arguments that aren't wanted yet are copied too, to slots that aren't in use.
-  arguments = arrays.map(chain.arguments, slot => @slot(slot))
+  var arguments = [0; n]
+  for position in 0..n { arguments[position] = @slot(chain.arguments[position]) }
   if chain.is_tail and wanted == count {
     @quick.steps[at].exits += 1
   } else {
