@@ -21,6 +21,9 @@ pub fn Handles.new() -> Handles { Handles {} }
 
 pub fn Handles.is_empty(self) -> Bool { @size == 0 }
 
+// This includes the vacant entries.
+pub fn Handles.capacity(self) -> Size { @entries.size }
+
 pub fn Handles.add(edit self, value: Word) -> Handle {
   @size += 1
   @last_serial += 1

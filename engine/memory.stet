@@ -22,11 +22,10 @@ fn Processor.grow_stack(edit self, code: Bytecode) {
 
 // Leaves room for an object of `needed` words, and reclaims what's unreachable if it's time to.
 fn Processor.make_room(edit self, code: Bytecode, needed: Int) {
-  is_at_limit = @limit == @full_limit or @free + needed > @full_limit
-  if is_at_limit or @words_in_use() + needed > @options.max_words {
+  if @limit == @full_limit or @free + needed > @full_limit {
     @collect_all(code, needed)
   } else if @credit >= 0 {
-    @collect_young(code, needed)
+    @collect_young(code)
   }
 
   @limit = min(@free + needed + @nursery_size(), @full_limit)
@@ -34,26 +33,28 @@ fn Processor.make_room(edit self, code: Bytecode, needed: Int) {
   release_unused(edit @heap, @full_limit + heap_slack)
 }
 
-// Every collection visits all the handles, so there's room for at least as many words.
-fn Processor.nursery_size(self) -> Int {
-  max(min(@headroom / 4, nursery_words), max(Int(@options.min_headroom_words), @held.size))
-}
+fn Processor.nursery_size(self) -> Int { max(min(@headroom / 4, nursery_words), @least_room()) }
+
+// Every collection visits each place for a handle, so there's room for at least as many words.
+fn Processor.least_room(self) -> Int { max(Int(@options.min_headroom_words), @held.capacity()) }
 
 fn Processor.collect_all(edit self, code: Bytecode, needed: Int) {
   @collect(code, is_full: true)
   @account_for(@words_in_use() + needed)
-  @headroom =
-    max(@words_in_use() * @options.headroom_percent / 100, Int(@options.min_headroom_words))
+  share = @words_in_use() * @options.headroom_percent / 100
+  @headroom = max(min(share, 2 * @options.max_words), @least_room())
   @full_limit = min(@free + needed + @headroom, word.max_address - heap_slack)
   @credit = @nursery_size()
   if @free + needed > @full_limit { fail Fault.out_of_memory }
 }
 
 // These only pay if most young objects die. If they don't, they stop until the next full one.
-fn Processor.collect_young(edit self, code: Bytecode, needed: Int) {
+fn Processor.collect_young(edit self, code: Bytecode) {
   (start, allocated) = (@old_size, @free - @survivors_end)
   @collect(code, is_full: false)
-  @account_for(@words_in_use() + needed)
+
+  // Some of the old objects may be garbage, so this can't show that `max_words` has been passed.
+  @statistics.peak_words = max(@statistics.peak_words, @words_in_use())
   @credit = min(@credit + allocated * survival_percent / 100 - (@free - start), 4 * @nursery_size())
 }
 

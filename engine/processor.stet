@@ -29,7 +29,8 @@ pub data Options {
   // How many functions one `evaluate` or `apply` may enter. This stops a program that never ends.
   max_calls: Size? = none,
 
-  // How much stack and reachable graph there may be. It's checked whenever either needs more room.
+  // How much stack and reachable graph there may be. It's checked at each full collection, and
+  // whenever the stack grows.
   // The default is all that a word can address, which is 16 GiB.
   max_words: Int where 0 <= it <= word.max_address = word.max_address,
 

@@ -42,3 +42,21 @@ test "a stack or a graph that never stops growing runs out of memory, and the ma
 
   expect 10_000 < machine.statistics().peak_words < 31_000
 }
+
+test "being close to max_words doesn't bring constant collections" {
+  var program = Program.new()
+  (n, one) = (name("n"), number(1))
+  program.function(
+    "build",
+    ["n", "xs"],
+    if_else(n.equals(one), name("xs"), call("build", [n.minus(one), cons(n, name("xs"))])),
+  )
+  var machine = Machine.new(program, Options { max_words: 10_500, min_headroom_words: 100 })
+  _ = machine.apply(:global("build"), [:number(5000), :number(0)])
+  before = machine.statistics().collections
+  for _ in 0..1000 {
+    machine.release(machine.apply(:global("build"), [:number(50), :number(0)]))
+  }
+
+  expect machine.statistics().collections - before < 50
+}
