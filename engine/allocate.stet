@@ -5,6 +5,8 @@ import ./bytecode { Instruction, Op, Operand, Slot }
 import ./liveness
 import ./symbolic { Register }
 
+const max_lookahead = 100
+
 type Allocator {
   instructions: [Instruction],
   live: List<List<Register>>,  // The registers that are needed from each instruction on.
@@ -75,7 +77,7 @@ fn Allocator.wanted_slot(self, register: Register, position: Size) -> Slot? {
     return end_of(kept.map(other => @slots[other])) + 1 + Slot(place)
   }
 
-  for later in @instructions[position..] {
+  for later in @instructions[position..].first_items(max_lookahead) {
     if later.op is :tail_call(_, arguments) and arguments.find(register) is some(place) {
       return Slot(place)
     }

@@ -25,6 +25,7 @@ const max_source_slots = 64
 const max_instructions = 120
 const max_steps = 3000
 const max_frames = 16
+const max_cells = 200
 
 // A routine that's shorter than this has one level of its recursion written out.
 const max_unrolled_size = 12
@@ -84,6 +85,7 @@ fn Optimizer.is_small(self, routine: Size) -> Bool {
 fn Optimizer.has_budget(self) -> Bool {
   @draft.instructions.size < max_instructions
     and @draft.steps < max_steps
+    and @state.cells.size < max_cells
     and @state.frames.size < max_frames
 }
 

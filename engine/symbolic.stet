@@ -106,16 +106,17 @@ pub data Contents { objects: List<Symbol> = [], leaves: List<Symbol> = [] }
 
 pub fn State.contents(self, roots: [Symbol]) -> Contents {
   var contents = Contents {}, waiting = roots.reversed()
+  var is_seen = List.filled(@cells.size, false)
   while waiting.pop() is some(next) {
     symbol = @resolved(next)
-    if symbol == nothing or contents.objects.has(symbol) { continue }
+    if symbol == nothing or replace(edit is_seen[symbol], true) { continue }
     if @cells[symbol] is :running {
       contents.objects.push(symbol)
     } else if @cells[symbol] is :object(:thunk(_) | :function(_, _), parts, _, _) {
       contents.objects.push(symbol)
       waiting.append(parts.reversed())
     } else {
-      contents.leaves.push_unique(symbol)
+      contents.leaves.push(symbol)
     }
   }
 

@@ -3,8 +3,8 @@
 
 import lazygraph { Machine, Options, Value }
 import lazygraph/syntax {
-  Arm, Expr, Program, apply, arm, bind, call, case, construct, if_else, lambda, let, name, number,
-  strict_let,
+  Arm, Expr, Program, apply, arm, bind, call, case, cons, construct, if_else, lambda, let, name,
+  number, strict_let,
 }
 
 fn sizes() -> Size { each(1, 2, 3, 4, 5, 8, 9, 10, 11, 32, 33, 41, 70, 1100) }
@@ -121,4 +121,18 @@ test "a program that could have endless variants still runs once they're used up
   program.function("main", ["n"], let([start], call("wrap", [n.times(number(50)), name("start")])))
   for k in 1..=5000 { answer += k * k * k % 10_007 % 3 }
   expect_answer(program, answer)
+}
+
+test "a short program can describe a very long chain of thunks" {
+  var program = Program.new()
+  program.function("f0", ["x"], cons(name("x").plus(number(1)), name("x")))
+  program.function("next", ["x"], case(name("x"), [arm("Cons", ["a", "b"], name("a"))]))
+  program.function("g0", ["k", "x"], call("k", [call("next", [call("f0", [name("x")])])]))
+  for level in 1..=10 {
+    rest = lambda(["y"], call("g{level - 1}", [name("k"), name("y")]))
+    program.function("g{level}", ["k", "x"], call("g{level - 1}", [rest, name("x")]))
+  }
+
+  program.function("main", ["n"], call("g10", [lambda(["x"], name("x")), name("n")]))
+  expect_answer(program, 100 + 1024)
 }
