@@ -49,7 +49,6 @@ pub fn compile(
 
   globals = List.filled_by(definitions.size, position => {
     arity = if definitions[position] is :lambda(parameters, _) { parameters.size } else { 0 }
-
     word.global(position, arity)
   })
 

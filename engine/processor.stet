@@ -30,8 +30,7 @@ pub data Options {
   max_calls: Size? = none,
 
   // How much stack and reachable graph there may be. It's checked at each full collection, and
-  // whenever the stack grows.
-  // The default is all that a word can address, which is 16 GiB.
+  // whenever the stack grows. The default is all that a word can address, which is 16 GiB.
   max_words: Int where 0 <= it <= word.max_address = word.max_address,
 
   // After a full collection, the heap may grow by this much, as a share of the words in use, and by

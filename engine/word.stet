@@ -77,9 +77,18 @@ pub fn with_address(word: Word, address: Address) -> Word {
 }
 
 // A word's tag and detail together.
-pub fn kind_of(word: Word) -> u32 { u32.wrap(word) }
+pub fn kind_of(word: Word) -> u32 {
+  claim tag_of(result) == tag_of(word) and detail_of(result) == detail_of(word)
 
-pub fn pointer_to(address: Address, kind: u32) -> Word { (address << 32) | Int(kind) }
+  u32.wrap(word)
+}
+
+pub fn pointer_to(address: Address, kind: u32) -> Word {
+  claim tag_of(result) == tag_of(kind) and detail_of(result) == detail_of(kind)
+  claim address_of(result) == address
+
+  (address << 32) | Int(kind)
+}
 
 pub fn is_thunk(word: Word) -> Bool { tag_of(word) == thunk_tag }
 
