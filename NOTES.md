@@ -3,6 +3,7 @@
 ## Open questions
 - SPEC.md says that a call with all its arguments builds no thunk "for the call itself". A call that is itself delayed, such as `g(x)` in `f(g(x))`, has to be a thunk, or it couldn't be skipped. So the rule is taken to be about a call whose value is needed.
 - SPEC.md asks that a value which depends "directly" on itself be reported. Every value that is needed during its own evaluation is reported, however many others lie between. A function that calls itself forever isn't such a loop.
+- SPEC.md says that nothing is worked out until it's needed. That's taken to rule out working out even a harmless `n + 1` early, though only the time would show it. A thunk that only one piece of code can reach may be evaluated in place, without being built.
 
 ## Rules that must always hold
 1. Nothing is worked out twice: each thunk is evaluated at most once.
@@ -22,3 +23,5 @@
 - A thunk that's cut off by `max_calls` or `max_words` keeps that fault too, since starting it again would evaluate it twice.
 - `max_calls` starts again with each `evaluate` or `apply`, and with each part that `show` evaluates.
 - The trace grows until the host takes it, and doesn't count toward `max_words`.
+- `statistics()` counts the calls, thunks and partial functions of the program as it's written, including those that the optimizer does without. Only `collections` and `peak_words` depend on how it's run.
+- `peak_words` can include old garbage that a full collection hasn't found yet, so it can pass `max_words` without a fault.

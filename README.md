@@ -25,7 +25,7 @@ fn main() {
 }
 ```
 
-demo/main.stet has more, and bench/workloads.stet has `map`, `filter` and other list functions to copy. Build the demo with `stet build demo/main.stet -o tmp/demo`.
+demo/main.stet has more, and bench/lists.stet has `map`, `filter` and other list functions to copy. Build the demo with `stet build demo/main.stet -o tmp/demo`.
 
 ## Building a program
 
@@ -58,30 +58,49 @@ A `Value` is `:number(n)`, `:global(name)` or a handle that the machine returned
 
 An evaluation can fail with a `Fault`, such as `:loop` for a value that depends on itself. Each thunk that was being evaluated keeps that fault, and the rest of the machine can still be used.
 
-If a program might never end, set limits, as in `Machine.new(program, Options { max_calls: 1_000_000, max_words: 1_000_000 })`. `max_words` counts what's in use, in words of 8 bytes. The collector copies, so the process can take several times that.
+If a program might never end, set limits, as in `Machine.new(program, Options { max_calls: 1_000_000, max_words: 1_000_000 })`. `max_words` counts what's in use, in words of 8 bytes. Garbage isn't counted, so the process can take about three times that.
+
+Each routine is optimized when it's first needed, which takes from 0.1 to 5 ms for the programs in bench/. If a machine will only do a little work, `Options { is_optimized: false }` saves that time, and gives the same answers.
 
 A top-level value is kept for as long as the machine is. To walk a long list in constant space, have a function return it.
 
 ## How it works
 
-engine/ has the parts. resolve.stet checks names, compile.stet makes the bytecode, and processor.stet runs it. A call looks at how many arguments its function takes, and builds a partial function only if there are too few. Tail calls reuse their frame. The collector keeps only the variables that will be read again.
+engine/ has the parts.
 
-bench/main.stet times seven workloads. On one core of a shared Xeon:
-
-| Workload | Time |
+| Files | What they do |
 |-|-|
-| Naive Fibonacci of 35, which is 30 million calls | 0.4 s |
-| A loop of 100 million tail calls | 1.1 s |
-| Summing 10 million items of a mapped and filtered endless list, which is 100 million calls | 3.2 s |
-| Building a chain of 10 million thunks, and evaluating it 10 million frames deep | 0.7 s |
+| resolve, compile | Check names, and make the bytecode |
+| optimize, specialize, allocate | Rewrite a routine when it's first needed, by running it on symbols. They follow calls, make variants for known functions, and fuse a thunk that has one owner into the code that uses it. So `sum (take n (map f (filter p xs)))` becomes one loop. Nothing is evaluated ahead of need |
+| processor | Runs any instruction, in every case. A call looks at how many arguments its function takes, and builds a partial function only if there are too few. Tail calls reuse their frame |
+| quick, fuse, quick_loop | Run the usual case of each instruction, or of two or three at once, and leave the rest to the processor |
+| memory, collect | Mark what's reachable and slide it down in place, taking young objects by themselves while that pays. Only the variables that will be read again are kept |
+
+bench/main.stet times these workloads. They were run on one core of a shared Xeon, whose times vary by about a fifth.
+
+| Workload | Time | Peak memory |
+|-|-|-|
+| Summing 10 million items of a mapped and filtered endless list | 0.23 s | |
+| The first 5,000 primes, by a lazy sieve | 0.11 s | |
+| Naive Fibonacci of 35, which is 30 million calls | 0.22 s | |
+| Counting the ways to place 11 queens | 0.18 s | |
+| Quicksorting 500,000 numbers | 1.2 s | 65 MB |
+| Inserting 500,000 numbers into a search tree | 0.84 s | 67 MB |
+| 10 million steps of a state monad | 0.07 s | |
+| A lazy left fold over 5 million items | 0.15 s | 104 MB |
+| A lazy right fold over 5 million items | 0.08 s | 96 MB |
+| A host that reads a million items, and applies a function to each | 0.16 s | |
+
+The others take under 15 MB.
 
 ## What's proved, and what's only tested
 
 Only the operations on single words are proved:
-- A number or a pointer that's packed into a word reads back the same, and neither is taken for the other.
-- Given two numbers, and a divisor that isn't zero, the helpers for the five operators give the exact answer, and refuse only if it doesn't fit in 63 bits. The helper for comparisons agrees with the host's on all six.
+- A number or a pointer that's packed into a word reads back the same, and neither is taken for the other. The shortcuts that test a word's tag agree with the plain way, and so do those that read a pointer's address, as long as its top bit is clear.
+- Given two numbers, and a divisor that isn't zero, the helpers for the five operators give the exact answer, and refuse only if it doesn't fit in 63 bits. The processor's helper for comparisons agrees with the host's on all six. The quick loop has its own comparisons, which are only tested.
 
-The compiler, the processor and the collector are only tested, and so is every rule in NOTES.md. Their indexes are checked at run time.
-- Thousands of random programs run on the machine and on a plain interpreter that takes arguments one at a time, with a collection before every allocation. They have to give the same values and faults, and evaluate the same traced expressions in the same order.
-- Other tests try every grouping of four arguments, count what each kind of call builds, and check that streams and tail calls run in constant space.
-- test/large.stet runs the deepest expressions that are allowed, programs that are 200,000 items wide, and a stack of 3 million frames.
+The compiler, the optimizer, the processor and the collector are only tested, and so is every rule in NOTES.md. Each of their indexes is checked at run time, unless it's proved to be in range.
+- Thousands of random programs run on the machine and on a plain interpreter that takes arguments one at a time, with a collection before every allocation, and again with mostly young collections. They have to give the same values and faults, and evaluate the same traced expressions in the same order. So do random pipelines of list functions.
+- Both kinds also run with the optimizer on and off. They have to count the same calls, thunks and partial functions too, even when `max_calls` cuts them off.
+- Other tests try every grouping of four arguments, count what each kind of call builds, vary the number of operands up to 1,100, and check that streams and tail calls run in constant space.
+- test/large.stet runs the deepest expressions that are allowed, programs that are 200,000 items wide, and a recursion that's 3 million calls deep.
