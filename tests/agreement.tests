@@ -103,10 +103,24 @@ test "optimizing changes no value, trace or count, even where a limit cuts an ev
   }
 }
 
+const call_budget = 20_000
+
+// A rare pipeline multiplies its lists so often that it can only be run with a limit.
+fn ends_soon(program: Program) -> Bool {
+  var machine = Machine.new(program, Options { max_calls: call_budget, is_optimized: false })
+  for definition in program.definitions {
+    outcome = describe_in_machine(edit machine, :global(definition.name), depth: 12)
+    if outcome.contains("<{Fault.too_many_calls}>") { return false }
+  }
+
+  true
+}
+
 fn check_pipelines(seed: u64) {
   program = random_pipelines(seed)
   _ = compare(program, aging)
-  expect_same_when_optimized(program, Options { min_headroom_words: 20 }, depth: 12)
+  max_calls: Size? = if ends_soon(program) { none } else { call_budget }
+  expect_same_when_optimized(program, Options { max_calls, min_headroom_words: 20 }, depth: 12)
   expect_same_when_optimized(program, Options { max_calls: 1 + Int(seed % 200) }, depth: 12)
 }
 
@@ -117,4 +131,9 @@ test "any pipeline of list functions agrees with the model, optimized or not" (s
 test "many pipelines agree" {
   set_time_limit(120s)
   for seed in 0..300 { check_pipelines(u64(seed)) }
+}
+
+test "a pipeline that's too long to finish agrees as far as it's run" {
+  expect not ends_soon(random_pipelines(27_866))
+  check_pipelines(27_866)
 }
