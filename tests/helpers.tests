@@ -1,5 +1,5 @@
-import lazygraph { Form, Machine }
-import lazygraph/syntax { Expr, Program }
+import lazygraph { Form, Machine, Options }
+import lazygraph/syntax { Expr, Program, if_else, list, number }
 
 // Returns a machine in which the expression is named "main".
 pub fn machine_for(take expr: Expr, take program: Program = Program.new()) -> Machine {
@@ -16,4 +16,35 @@ pub fn trace_of(take expr: Expr) -> List<Text> {
   var machine = machine_for(expr)
   _ = machine.evaluate(:global("main"))
   machine.take_trace()
+}
+
+// The ways in which a top-level function can be run. With `too_large` the optimizer is on, but
+// leaves those functions alone, and still rewrites the thunks and lambdas inside them.
+pub type Mode = optimized | plain | too_large
+
+pub fn machine_in(mode: Mode, program: Program, options: Options = Options {}) -> Machine {
+  settings = Options { ..options, is_optimized: mode is not :plain }
+  if mode is :too_large {
+    Machine.new(enlarged(program), settings)
+  } else {
+    Machine.new(program, settings)
+  }
+}
+
+// Gives each top-level function a long branch that's never taken.
+pub fn enlarged(program: Program) -> Program {
+  var larger = Program.new()
+  for constructor in program.constructors[larger.constructors.size..] {
+    larger.constructor(constructor.name, constructor.field_count)
+  }
+
+  (always, ballast) = (number(0).equals(number(0)), list(List.filled(150, number(0))))
+  for definition in program.definitions {
+    larger.value(definition.name, match definition.value {
+      :lambda(parameters, body) => :lambda(parameters, if_else(always, body, ballast))
+      other => other
+    })
+  }
+
+  larger
 }

@@ -1,8 +1,9 @@
-import lazygraph { Machine, Options, Value }
+import lazygraph { Machine, Options, Statistics, Value }
 import lazygraph/syntax {
   Expr, Program, apply, arm, bind, call, case, cons, error, if_else, lambda, let, name, number,
   strict_let,
 }
+import ./helpers { Mode, machine_in }
 
 const length = 20_000
 const small_heap = Options { min_headroom_words: 100 }
@@ -26,16 +27,27 @@ fn library() -> Program {
   program
 }
 
-// Runs a function of `n` that should give back `length`, and returns the memory that it took.
-fn peak_words(take body: Expr) -> Int {
+// Runs a function of `n` that should give back `length`. Its other parameter, `hidden_from`, is
+// `from`. The host passes it in, so the optimizer can't fuse away the list that it makes.
+fn run(mode: Mode, take body: Expr) -> Statistics {
   var program = library()
-  program.function("main", ["n"], body)
-  var machine = Machine.new(program, small_heap)
-  expect machine.apply(:global("main"), [:number(length)]) == :number(length)
-  machine.statistics().peak_words
+  program.function("main", ["n", "hidden_from"], body)
+  var machine = machine_in(mode, program, small_heap)
+  expect machine.apply(:global("main"), [:number(length), :global("from")]) == :number(length)
+  machine.statistics()
+}
+
+fn with_list(take body: Expr, source: Str = "hidden_from") -> Expr {
+  let([bind("xs", call(source, [number(0)]))], body)
+}
+
+// The peak is measured at collections, so it would show nothing if there were none.
+fn is_constant_space(statistics: Statistics) -> Bool {
+  statistics.collections > 100 and statistics.peak_words < 100
 }
 
 test "walking an endless list takes constant space, whoever had its start" {
+  set_time_limit(120s)
   walk = call("item", [name("n"), name("xs")])
   body = each(
     walk,
@@ -45,43 +57,62 @@ test "walking an endless list takes constant space, whoever had its start" {
     count_down(name("xs"), walk.plus(number(0))),                   // A branch that wasn't taken.
     if_else(name("n").greater_than(number(0)), walk.plus(number(0)), name("xs")),
   )
-  expect peak_words(let([bind("xs", call("from", [number(0)]))], body)) < 100
+  mode = each(Mode.all)
+  expect is_constant_space(run(mode, with_list(body)))
+
+  // A list that the optimizer can see isn't built at all.
+  seen = run(mode, with_list(body, source: "from"))
+  expect if mode is :optimized {
+    seen.collections == 0 and seen.peak_words < 100
+  } else {
+    is_constant_space(seen)
+  }
 }
 
 test "a slot isn't kept alive by a later variable that reuses it" {
-  item = call("item", [name("n"), name("xs")]).plus(number(0))
-  walk = let([bind("xs", call("from", [number(0)]))], item)
+  walk = with_list(call("item", [name("n"), name("xs")]).plus(number(0)))
   unpack = case(name("pair"), [arm("Cons", ["x", "rest"], name("found").plus(name("x")))])
   pair = bind("pair", cons(number(0), number(0)))
-  expect peak_words(let([pair], strict_let("found", walk, unpack))) < 100
+  expect is_constant_space(run(each(Mode.all), let([pair], strict_let("found", walk, unpack))))
 }
 
 test "a list that's used again is kept whole" {
   walk = call("item", [name("n"), name("xs")])
-  twice = walk.plus(walk).divided_by(number(2))
-  expect peak_words(let([bind("xs", call("from", [number(0)]))], twice)) > length
+  twice = with_list(walk.plus(walk).divided_by(number(2)), source: each("from", "hidden_from"))
+  expect run(each(Mode.all), twice).peak_words > length
 }
 
 test "tail calls take no stack, even through an unknown function or a thunk" {
-  again = call("main", [one_less()])
+  arguments: List<Expr> = [one_less(), name("hidden_from")]
+  again = call("main", arguments)
   step = each(
     again,
-    apply(call("id", [name("main")]), [one_less()]),
-    call("id", [name("main"), one_less()]),
+    apply(call("id", [name("main")]), arguments),
+    call("id", [name("main")].list() + arguments),
     call("id", [again]),
   )
-  expect peak_words(count_down(number(length), step)) < 100
+  expect run(each(Mode.all), count_down(number(length), step)).peak_words < 100
 }
 
 test "a deep stack survives collections" {
   // Each level holds a thunk across the call, and uses it afterwards.
   one = bind("one", name("n").minus(one_less()))
-  deeper = let([one], call("main", [one_less()]).plus(name("one")))
-  expect peak_words(count_down(number(0), deeper)) > length
+  deeper = let([one], call("main", [one_less(), name("hidden_from")]).plus(name("one")))
+  expect run(each(Mode.all), count_down(number(0), deeper)).peak_words > length
+}
+
+test "a deep stack survives collections when each level holds a list" {
+  below =
+    call("main", [one_less(), name("hidden_from")]).plus(call("item", [number(1), name("xs")]))
+  statistics = run(
+    each(Mode.all),
+    count_down(number(0), strict_let("xs", call("hidden_from", [number(0)]), below)),
+  )
+  expect statistics.collections > 3 and statistics.peak_words > length
 }
 
 test "the host can walk an endless list in constant space, and keep any part of it" {
-  var machine = Machine.new(library(), small_heap)
+  var machine = machine_in(each(Mode.all), library(), small_heap)
   other = machine.apply(:global("from"), [:number(-5)])
   var items = machine.apply(:global("from"), [:number(0)])
   for n in 0..length {
@@ -91,7 +122,7 @@ test "the host can walk an endless list in constant space, and keep any part of 
     items = rest
   }
 
-  expect machine.statistics().collections > 100 and machine.statistics().peak_words < 100
+  expect is_constant_space(machine.statistics())
   expect machine.apply(:global("item"), [:number(2), other]) == :number(-3)
 }
 
