@@ -1,5 +1,6 @@
 // A call that has all its arguments builds nothing for the call itself. The arguments here are
-// names and numbers, so that they need no thunks either.
+// names and numbers, so that they need no thunks either. These tests read the counts that the host
+// sees, and those in engine/processor.tests measure the heap itself.
 
 import lazygraph { Machine, Statistics }
 import lazygraph/syntax { Expr, Program, apply, call, lambda, name, number, strict_let }

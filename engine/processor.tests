@@ -1,0 +1,235 @@
+// `statistics()` counts the program as it's written. These tests look at the heap itself, to see
+// what the machine really builds.
+
+import ../syntax {
+  Expr, Program, apply, bind, call, if_else, lambda, let, name, number, strict_let,
+}
+import ../tests/generate { random_program }
+import ../tests/helpers { Mode, enlarged }
+import ../tests/pipelines { random_pipelines }
+import ./compile
+import ./resolve { Resolved }
+
+// A machine whose insides can be seen. Its heap is large enough never to be collected.
+type Rig {
+  code: Bytecode,
+  positions: Map<Text, Size>,
+  processor: Processor,
+  thunks_built: Int = 0,  // This is only counted by `run_slowly`.
+}
+
+fn Rig.new(mode: Mode, program: Program, max_calls: Size? = none) -> Rig {
+  Resolved { constructors, definitions, positions } =
+    resolve.resolve(if mode is :too_large { enlarged(program) } else { program })
+  var code = compile.compile(definitions, constructors, limits_calls: max_calls is not none)
+  var processor = Processor.new(edit code, Options { max_calls, is_optimized: mode is not :plain })
+  (processor.limit, processor.full_limit) = (1 << 16, 1 << 16)
+  processor.heap.grow_to(processor.limit + heap_slack, 0)
+  Rig { code, positions, processor }
+}
+
+fn Rig.global(self, name: Str) -> Word { @code.globals[@positions[name]] }
+
+// Applies a function as the host would, with the quick loop or without it.
+fn Rig.apply(edit self, function: Word, arguments: [Word], is_quick: Bool = true) -> Word {
+  entry = @processor.caller(edit @code, arguments.size)
+  @processor.pass(0, function)
+  for position, argument in arguments { @processor.pass(position + 1, argument) }
+  result = if is_quick { @processor.run(edit @code, entry) } else { @run_slowly(entry) }
+  expect @processor.statistics.collections == 0
+  result
+}
+
+// Does what `Processor.run` does, but with only the general instructions.
+fn Rig.run_slowly(edit self, entry: Label) -> Word fails Fault {
+  edit processor = @processor
+  (processor.next, processor.frame) = (entry, first_frame)
+  processor.calls_left = processor.options.max_calls else 0
+  processor.stack[host_frame] = frame.for_call(halt_label, 0)
+  loop {
+    if processor.quick.steps[processor.next].quick is :unseen { processor.quicken(edit @code) }
+    builds_thunk = @code.instructions[processor.next].op is :build(_, :thunk(_), _)
+    processor.step(@code) catch stop {
+      match stop {
+        :finished => return processor.stack[host_frame]
+        :needs_stack => processor.grow_stack(@code)
+        :needs_heap(_) | :needs_quick_form => panic("the rig's heap is too small")
+        :fault(fault) => {
+          processor.abandon(@code, fault)
+          fail fault
+        }
+      }
+
+      continue
+    }
+
+    @thunks_built += Int(builds_thunk)
+  }
+}
+
+// Returns how many words of the heap a call takes, which has to be the same each time.
+fn Rig.words_for(edit self, function: Word, arguments: [Word], answer: Int) -> Int {
+  words = [true, true, false].map(is_quick => {
+    before = copy @processor.free
+    expect @apply(function, arguments, is_quick) == word.from_number(answer)
+    @processor.free - before
+  })
+
+  expect words.all(each_time => each_time == words[0])
+  words[0]
+}
+
+// These lie on both sides of the sizes that the quick forms and the optimizer care about.
+fn arities() -> Size { each(1, 2, 3, 4, 5, 8, 9, 10, 11, 33, 41, 70, 1100) }
+
+// A function that gives its first argument, plus ten times its last.
+fn ends(arity: Size) -> Expr {
+  last = name("p{arity - 1}").times(number(10))
+  :lambda(List.filled_by(arity, position => "p{position}"), name("p0").plus(last))
+}
+
+// The arguments are names and numbers, so they need no thunks themselves. `x` will be 7.
+fn arguments_for(arity: Size) -> List<Expr> {
+  List.filled_by(arity, position => if position == arity - 1 { name("x") } else { number(7) })
+}
+
+fn rig_with(arity: Size, take body: Expr) -> Rig {
+  var program = Program.new()
+  program.value("known", ends(arity))
+  program.function("id", ["f"], name("f"))
+  program.function("main", ["x", "unknown"], body)
+  Rig.new(each(Mode.all), program)
+}
+
+fn Rig.words_for_main(edit self, unknown: Word) -> Int {
+  @words_for(@global("main"), [word.from_number(7), unknown], answer: 77)
+}
+
+// Puts a call in each kind of place where its value is needed.
+fn needed(take expr: Expr) -> Expr {
+  each(
+    expr,
+    expr.plus(number(0)),
+    strict_let("y", expr, name("y")),
+    if_else(expr.equals(number(77)), expr, number(0)).plus(number(0)),
+  )
+}
+
+test "a call with all its arguments, or more, takes nothing from the heap" {
+  set_time_limit(120s)
+  arity = arities()
+  arguments = arguments_for(arity)
+  whole = each(
+    call("known", arguments),
+    call("unknown", arguments),
+    call("id", [name("unknown")].list() + arguments),
+  )
+  var rig = rig_with(arity, needed(whole))
+  expect rig.words_for_main(rig.global("known")) == 0
+}
+
+test "nor does the host's call" {
+  arity = arities()
+  var rig = rig_with(arity, number(0))
+  expect rig.words_for(rig.global("known"), List.filled(arity, word.from_number(7)), answer: 77)
+    == 0
+}
+
+test "nor does the call that completes a partial function" {
+  arity = arities()
+  given = each(arity / 2, arity - 1)
+  var rig = rig_with(arity, needed(call("unknown", arguments_for(arity - given))))
+  before = copy rig.processor.free
+  partial = rig.apply(rig.global("known"), List.filled(given, word.from_number(7)))
+  expect rig.processor.free - before == if given == 0 { 0 } else { 1 + given }
+  expect rig.words_for_main(partial) == 0
+}
+
+test "a local function takes one word to build, however often it's called" {
+  arity = arities()
+  whole = call("local", arguments_for(arity))
+  body = let([bind("local", ends(arity))], whole.plus(whole).minus(whole))
+  var rig = rig_with(arity, body)
+  expect rig.words_for_main(0) <= 1
+}
+
+test "a function's calls of itself take nothing from the heap" {
+  n = name("n")
+  step = strict_let("n", n.minus(number(1)), call(each("count", "unknown"), [n, name("unknown")]))
+  var program = Program.new()
+  program.function(
+    "count",
+    ["n", "unknown"],
+    if_else(n.equals(number(0)), number(77), each(step, step.plus(number(0)))),
+  )
+  var rig = Rig.new(each(Mode.all), program)
+  expect rig.words_for(
+    rig.global("count"),
+    [word.from_number(100), rig.global("count")],
+    answer: 77,
+  ) == 0
+}
+
+test "a local function that calls itself builds at most a copy of itself for each call" {
+  n = name("n")
+  step = strict_let("n", n.minus(number(1)), call("count", [n]))
+  count = lambda(["n"], if_else(n.equals(number(0)), number(77), step))
+  var program = Program.new()
+  program.function("main", ["x", "unknown"], let([bind("count", count)], call("count", [
+    name("x"),
+  ])))
+  mode = each(Mode.all)
+  var rig = Rig.new(mode, program)
+
+  // It has no captures, so a copy is one word. The `let` builds one, and there are eight calls.
+  expect rig.words_for_main(0) == match mode {
+    :optimized => 0
+    :too_large => 1
+    :plain => 1 + 8
+  }
+}
+
+// Evaluates a word down to some depth, and carries on past a field that fails.
+fn Rig.describe(edit self, delayed: Word, depth: Int, is_quick: Bool) -> Text {
+  value = @apply(delayed, [], is_quick) catch fault { return "<{fault}>" }
+  if word.is_number(value) { return "{word.to_number(value)}" }
+  if word.tag_of(value) != word.data_tag { return "function" }
+  count = if depth == 0 { 0 } else { @code.constructors[word.detail_of(value)].field_count }
+  fields = List.filled_by(count, at => @describe(@processor.field(value, at), depth - 1, is_quick))
+  "{word.detail_of(value)}{fields}"
+}
+
+// Runs a program with the quick loop and without it.
+fn check_what_is_built(program: Program) {
+  for mode in Mode.all {
+    var with_loop = Rig.new(mode, program, max_calls: 200)
+    var without = Rig.new(mode, program, max_calls: 200)
+    for definition in program.definitions {
+      value = with_loop.global(definition.name)
+      expect with_loop.describe(value, depth: 4, is_quick: true)
+        == without.describe(value, depth: 4, is_quick: false)
+      expect with_loop.processor.traced == without.processor.traced
+      expect with_loop.processor.free == without.processor.free
+    }
+
+    // The top-level values are counted, though they're never built, and so are hoisted thunks.
+    written = with_loop.processor.totals(with_loop.code).thunks_built - with_loop.code.value_count
+    expect without.thunks_built <= written
+    if mode is :plain and with_loop.code.partials.is_empty() {
+      expect without.thunks_built == written
+    }
+  }
+}
+
+test "no program builds more thunks than it's written with, in the quick loop or out of it" (
+  seed: u64,
+) {
+  check_what_is_built(random_program(seed))
+  check_what_is_built(random_pipelines(seed))
+}
+
+test "many programs build no more" {
+  set_time_limit(120s)
+  for seed in 0..200 { check_what_is_built(random_program(u64(seed))) }
+  for seed in 0..50 { check_what_is_built(random_pipelines(u64(seed))) }
+}
