@@ -1,0 +1,110 @@
+// The optimizer's budgets change no answer, so these tests look at the code that it writes.
+
+import ../syntax {
+  Expr, Program, apply, arm, bind, call, case, if_else, lambda, let, name, number, strict_let,
+}
+import ../tests/generate { random_program }
+import ../tests/pipelines { random_pipelines }
+import ./compile
+import ./resolve { Resolved }
+
+const most_routines = 4000
+
+// Optimizes every routine, and the variants that those lead to. Returns the size of each.
+fn optimized_sizes(program: Program) -> List<Int> {
+  Resolved { constructors, definitions, .. } = resolve.resolve(program)
+  var code = compile.compile(definitions, constructors, limits_calls: false)
+  var optimizer = Optimizer.new(code), sizes = List<Int>()
+  while sizes.size < min(code.routines.size, most_routines) {
+    before = code.instructions.size
+    optimizer.prepare(edit code, sizes.size)
+    sizes.push(code.instructions.size - before)
+  }
+
+  sizes
+}
+
+// This is about four times the budget, since each path that's under way still has to be finished.
+const most_instructions = 500
+
+// Defines f0 as `first`, and each later function in terms of the name of the one before it.
+fn tower(height: Size, take first: Expr, next: fn(Str) -> Expr) -> Program {
+  var program = Program.new()
+  program.function("f0", ["x"], first)
+  for level in 1..height { program.function("f{level}", ["x"], next("f{level - 1}")) }
+  program
+}
+
+type Choice = comparison | case
+
+// Thirty choices in a row. None of their answers settles a choice that's made on it later.
+fn choices(kind: Choice) -> Expr {
+  var body = name("x")
+  for at in 0..30 {
+    body = match kind {
+      :comparison => if_else(name("x").equals(number(at)), number(at), body)
+      :case => case(name("x"), [arm("Cons", ["head", "x"], body)], otherwise: name("x"))
+    }
+  }
+
+  body
+}
+
+test "once the budget is spent, a callee's choices don't multiply its caller's code" {
+  // Writing each caller again for each of its callee's branches would take 100,000 instructions.
+  body = choices(each(Choice.all))
+  program = tower(3, body, below => strict_let("x", call(below, [name("x")]), body))
+  expect optimized_sizes(program).all(size => size <= most_instructions)
+}
+
+test "nor do calls or thunks that double at each level" {
+  x = name("x")
+  is_delayed = each(false, true)
+  program = tower(12, x.times(x), below => {
+    if is_delayed {
+      let(
+        [bind("y", call(below, [x])), bind("z", call(below, [name("y")]))],
+        name("z").plus(name("y")),
+      )
+    } else {
+      call(below, [x]).plus(call(below, [x]))
+    }
+  })
+
+  expect optimized_sizes(program).all(size => size <= most_instructions)
+}
+
+// Adds up ten thunks, each of which does the same until the levels run out.
+fn nested_thunks(levels: Size) -> Expr {
+  if levels == 0 { return name("x").times(name("x")) }
+  var total = number(0)
+  for at in 0..10 { total = total.plus(name("t{at}")) }
+  let(List.filled_by(10, at => bind("t{at}", nested_thunks(levels - 1))), total)
+}
+
+test "nor do thunks inside thunks, with no call between them" {
+  var program = Program.new()
+  program.function("main", ["x"], nested_thunks(levels: 3))
+  expect optimized_sizes(program).all(size => size <= most_instructions)
+}
+
+test "the routines of random programs stay small too" {
+  set_time_limit(120s)
+  for seed in 0..100 {
+    expect optimized_sizes(random_program(u64(seed))).all(size => size <= most_instructions)
+    expect optimized_sizes(random_pipelines(u64(seed))).all(size => size <= most_instructions)
+  }
+}
+
+test "a program that could have endless variants gets a limited number" {
+  // Each call wraps its function in one of three others.
+  (f, x) = (name("f"), name("x"))
+  var program = Program.new(), body = apply(f, [x])
+  for kind in 0..3 {
+    wrapped = lambda(["y"], apply(f, [name("y").plus(number(kind))]))
+    body = if_else(x.equals(number(kind)), call("wrap", [wrapped, x.times(x)]), body)
+  }
+
+  program.function("wrap", ["f", "x"], body)
+  expect 256 < optimized_sizes(program).size < most_routines
+}
