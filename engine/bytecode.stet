@@ -9,7 +9,7 @@
 
 import ../syntax { Constructor, Operator, Relation }
 import ./statistics { Work }
-import ./word { Word }
+import ./word { NumberWord, Word }
 
 pub type Slot = u32
 
@@ -43,7 +43,7 @@ pub fn is_satisfied(outcomes: Outcomes, left: Word, right: Word) -> Bool {
   ((outcomes >> (Int(left >= right) + Int(left > right))) & 1) == 1
 }
 
-pub type Operand = slot(Slot) | number(Word)
+pub type Operand = slot(Slot) | number(NumberWord)
 
 pub type Object =
   | thunk(routine: Size)

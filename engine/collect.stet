@@ -40,7 +40,7 @@ pub inline fn Collector.mark_from(
   root: Word,
 ) -> Word {
   if not word.points_above(root, @start) { return root }
-  var value = root
+  var value: Word = root
   span = mark(edit @marks, heap, constructors, @start, edit value)
   if span.start < span.end {
     scan(edit @marks, edit heap, constructors, @start, span, edit @unscanned)
@@ -64,7 +64,7 @@ fn scan(
     heap.prefetch(Int(span.start) + 96)
     for address in span.start..span.end {
       if not word.points_above(heap[address], start) { continue }
-      var value = heap[address]
+      var value: Word = heap[address]
       found = mark(edit marks, heap, constructors, start, edit value)
       heap[address] = value
       if found.start == found.end { continue }

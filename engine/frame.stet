@@ -6,7 +6,7 @@
 // A call's result replaces its header, which is in the caller's target slot. A thunk's result goes
 // to the caller's slot that points to the thunk, and overwrites the thunk too.
 
-pub type Header = Int
+pub type Header = Int where it >= 0
 
 // The slots that a thunk's header can name.
 pub const near_slots = 1024

@@ -19,7 +19,7 @@ import ./liveness { Liveness }
 import ./optimize { Optimizer }
 import ./quick { Chain, Closure, Fork, Kind, Move, Near, QuickCode, Step, Sum }
 import ./statistics { Statistics }
-import ./word { Address, Word }
+import ./word { Address, NumberWord, Word }
 
 const host_frame = 1
 const first_frame = 2
@@ -304,7 +304,7 @@ inline fn Processor.numbers(
   code: Bytecode,
   left: Slot,
   right: Operand,
-) -> (Word, Word)? {
+) -> (NumberWord, NumberWord)? {
   (a, b) = (
     @slot(left),
     match right {
@@ -324,7 +324,8 @@ inline fn Processor.numbers(
   none
 }
 
-inline fn calculate(operator: Operator, left: Word, right: Word) -> Word fails Stop {
+inline fn calculate(operator: Operator, left: NumberWord, right: NumberWord) -> NumberWord
+    fails Stop {
   answer = match operator {
     :plus => word.sum(left, right)
     :minus => word.difference(left, right)

@@ -7,7 +7,7 @@ part fuse
 import ../syntax { Operator, Relation }
 import ./bytecode { Bytecode, Distance, Instruction, Label, Object, Op, Slot }
 import ./frame { Header }
-import ./word { Word }
+import ./word { NumberWord, Word }
 
 // The quick loop keeps this much room above each frame, so it needs no check of these slots.
 pub type Near = u16 where it < frame.near_slots
@@ -32,7 +32,7 @@ pub data Fork {
 // A thunk or a function that's to be built.
 pub data Closure { code_word: Word, kind: Kind, target: Near }
 
-pub data Sum { target: Near, left: Near, right: Word }
+pub data Sum { target: Near, left: Near, right: NumberWord }
 
 // A whole chain of `apply` instructions, with the argument and the target of each.
 pub data Chain<n> { function: Near, arguments: [Near; n], targets: [Near; n], is_tail: Bool }
@@ -50,10 +50,10 @@ pub type Quick =
   | multiply(target: Near, left: Near, right: Near)
   | divide(target: Near, left: Near, right: Near)
   | remainder(target: Near, left: Near, right: Near)
-  | add_number(target: Near, left: Near, right: Word)
-  | multiply_by_number(target: Near, left: Near, right: Word)
-  | divide_by_number(target: Near, left: Near, right: Word)
-  | remainder_by_number(target: Near, left: Near, right: Word)
+  | add_number(target: Near, left: Near, right: NumberWord)
+  | multiply_by_number(target: Near, left: Near, right: NumberWord)
+  | divide_by_number(target: Near, left: Near, right: NumberWord)
+  | remainder_by_number(target: Near, left: Near, right: NumberWord)
   // These jump unless the relation holds.
   | if_less(left: Near, right: Near, Distance)
   | if_at_most(left: Near, right: Near, Distance)
@@ -61,10 +61,11 @@ pub type Quick =
   | if_at_least(left: Near, right: Near, Distance)
   | if_equal(left: Near, right: Near, Distance)
   | if_different(left: Near, right: Near, Distance)
-  | if_less_than_number(left: Near, right: Word, Distance)
-  | if_greater_than_number(left: Near, right: Word, Distance)
-  | if_number(left: Near, right: Word, Distance)
-  | if_not_number(left: Near, right: Word, Distance)
+  // A limit is compared with a number's word, and may lie between two of those.
+  | if_less_than_number(left: Near, limit: Int, Distance)
+  | if_greater_than_number(left: Near, limit: Int, Distance)
+  | if_number(left: Near, right: NumberWord, Distance)
+  | if_not_number(left: Near, right: NumberWord, Distance)
   | select_0(Fork)
   | select_1(Fork, fields: [Near; 1])
   | select_2(Fork, fields: [Near; 2])
@@ -95,14 +96,14 @@ pub type Quick =
   | tail_call_many(Label, [Move; max_operands], count: u8)
   | give(Near)
   // Each of the rest does two or three instructions.
-  | if_sum_less(Sum, limit: Word, Distance)
-  | if_sum_greater(Sum, limit: Word, Distance)
-  | if_sum(Sum, expected: Word, Distance)
-  | if_not_sum(Sum, expected: Word, Distance)
-  | if_remainder(target: Near, left: Near, right: Near, expected: Word, Distance)
-  | if_not_remainder(target: Near, left: Near, right: Near, expected: Word, Distance)
-  | add_number_and_call(target: Near, left: Near, right: Word, Label, Header)
-  | add_number_and_jump(target: Near, left: Near, right: Word, Label)
+  | if_sum_less(Sum, limit: Int, Distance)
+  | if_sum_greater(Sum, limit: Int, Distance)
+  | if_sum(Sum, expected: NumberWord, Distance)
+  | if_not_sum(Sum, expected: NumberWord, Distance)
+  | if_remainder(target: Near, left: Near, right: Near, expected: NumberWord, Distance)
+  | if_not_remainder(target: Near, left: Near, right: Near, expected: NumberWord, Distance)
+  | add_number_and_call(target: Near, left: Near, right: NumberWord, Label, Header)
+  | add_number_and_jump(target: Near, left: Near, right: NumberWord, Label)
   | add_and_jump(target: Near, left: Near, right: Near, Label)
   | give_sum(left: Near, right: Near)
   | give_constant(Word)
@@ -286,7 +287,12 @@ fn calculation(operator: Operator, target: Near, left: Near, right: Near) -> Qui
   }
 }
 
-fn calculation_with_number(operator: Operator, target: Near, left: Near, right: Word) -> Quick? {
+fn calculation_with_number(
+  operator: Operator,
+  target: Near,
+  left: Near,
+  right: NumberWord,
+) -> Quick? {
   match operator {
     :plus => :add_number(target, left, right)
     :minus => :add_number(target, left, try word.difference(word.from_number(0), right))
@@ -310,7 +316,7 @@ fn comparison(relation: Relation, left: Near, right: Near, distance: Distance) -
 fn comparison_with_number(
   relation: Relation,
   left: Near,
-  right: Word,
+  right: NumberWord,
   distance: Distance,
 ) -> Quick? {
   match relation {

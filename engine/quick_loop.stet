@@ -70,8 +70,8 @@ inline fn Processor.quick_step(edit self, code: Bytecode, at: Int) -> Int fails 
     :if_at_least(left, right, distance) => branch(at, @number(left) >= @number(right), distance)
     :if_equal(left, right, distance) => branch(at, @number(left) == @number(right), distance)
     :if_different(left, right, distance) => branch(at, @number(left) != @number(right), distance)
-    :if_less_than_number(left, right, distance) => branch(at, @number(left) < right, distance)
-    :if_greater_than_number(left, right, distance) => branch(at, @number(left) > right, distance)
+    :if_less_than_number(left, limit, distance) => branch(at, @number(left) < limit, distance)
+    :if_greater_than_number(left, limit, distance) => branch(at, @number(left) > limit, distance)
     :if_number(left, right, distance) => branch(at, @number(left) == right, distance)
     :if_not_number(left, right, distance) => branch(at, @number(left) != right, distance)
     :select_0(fork) => @quick_select(at, fork, [])
@@ -163,7 +163,7 @@ inline fn Processor.keep(edit self, target: Near, value: Word) -> Word {
   value
 }
 
-inline fn Processor.number(self, slot: Near) -> Word fails Detour {
+inline fn Processor.number(self, slot: Near) -> NumberWord fails Detour {
   value = @slot(slot)
   if not word.is_number(value) { fail :force }
   value
@@ -173,22 +173,24 @@ inline fn Processor.sum(edit self, sum: Sum) -> Word {
   @keep(sum.target, add(@number(sum.left), sum.right))
 }
 
-inline fn add(left: Word, right: Word) -> Word { word.sum(left, right) else fail Detour.leave }
+inline fn add(left: NumberWord, right: NumberWord) -> NumberWord {
+  word.sum(left, right) else fail Detour.leave
+}
 
-inline fn subtract(left: Word, right: Word) -> Word {
+inline fn subtract(left: NumberWord, right: NumberWord) -> NumberWord {
   word.difference(left, right) else fail Detour.leave
 }
 
-inline fn multiply(left: Word, right: Word) -> Word {
+inline fn multiply(left: NumberWord, right: NumberWord) -> NumberWord {
   word.product(left, right) else fail Detour.leave
 }
 
-inline fn divide(left: Word, right: Word) -> Word {
+inline fn divide(left: NumberWord, right: NumberWord) -> NumberWord {
   if word.to_number(right) == 0 { fail Detour.leave }
   word.quotient(left, right) else fail Detour.leave
 }
 
-inline fn remainder(left: Word, right: Word) -> Word {
+inline fn remainder(left: NumberWord, right: NumberWord) -> NumberWord {
   if word.to_number(right) == 0 { fail Detour.leave }
   word.remainder(left, right)
 }

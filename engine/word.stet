@@ -7,7 +7,11 @@
 // memory. A constructor is named by the word that points to it, so its object holds nothing but its
 // fields.
 
-pub type Word = Int
+// Only a number can have its top bit set, which the shortcuts for an address rely on.
+pub type Word = Int where it >= 0 or (it & 1) == 0
+
+// The word of a number.
+pub type NumberWord = Int where (it & 1) == 0
 
 pub const min_number = -(1 << 62)
 pub const max_number = (1 << 62) - 1
@@ -38,18 +42,19 @@ pub const failed_tag = 13  // The detail says which fault stopped it.
 // Stands in for a part of an object until it's patched.
 pub const placeholder: Word = 15
 
-pub fn from_number(number: Number) -> Word {
+pub fn from_number(number: Number) -> NumberWord {
   claim is_number(result) and to_number(result) == number
 
   number * 2
 }
 
-pub fn is_number(word: Word) -> Bool { (word & 1) == 0 }
+pub fn is_number(word: Int) -> Bool { (word & 1) == 0 }
 
 pub fn to_number(word: Word) -> Number { word >> 1 }
 
 pub fn pack(tag: Tag, detail: Detail, address: Address) -> Word {
-  claim not is_number(result)
+  claim never panics
+  claim result >= 0 and not is_number(result)
   claim tag_of(result) == tag and detail_of(result) == detail and address_of(result) == address
 
   (address << 32) | (detail << 4) | tag
@@ -64,14 +69,15 @@ pub fn address_of(word: Word) -> Address { (word >> 32) & max_address }
 
 // The same as `address_of` for any word that isn't a number, and takes one step less.
 pub fn high_half(word: Word) -> u32 {
-  claim if word >= 0 { result == address_of(word) }
+  claim if not is_number(word) { result == address_of(word) }
 
   u32(u64.wrap(word) >> 32)
 }
 
 pub fn with_address(word: Word, address: Address) -> Word {
+  claim never panics
   claim tag_of(result) == tag_of(word) and detail_of(result) == detail_of(word)
-  claim address_of(result) == address
+  claim result >= 0 and address_of(result) == address
 
   (address << 32) | (word & 0xffff_ffff)
 }
@@ -84,8 +90,9 @@ pub fn kind_of(word: Word) -> u32 {
 }
 
 pub fn pointer_to(address: Address, kind: u32) -> Word {
+  claim never panics
   claim tag_of(result) == tag_of(kind) and detail_of(result) == detail_of(kind)
-  claim address_of(result) == address
+  claim result >= 0 and address_of(result) == address
 
   (address << 32) | Int(kind)
 }
@@ -100,7 +107,7 @@ pub fn is_pointer(word: Word) -> Bool {
 
 // Whether a word points to an object at this address or a higher one.
 pub fn points_above(word: Word, address: Address) -> Bool {
-  claim if word >= 0 { result == (is_pointer(word) and address_of(word) >= address) }
+  claim result == (is_pointer(word) and address_of(word) >= address)
 
   word >= address << 32 and is_pointer(word)
 }
@@ -122,32 +129,29 @@ pub fn global_position(global: Word) -> Size { address_of(global) - 1 }
 // The arithmetic works on the words of numbers, without unpacking more than it must. Each function
 // returns none if the exact answer isn't a Number.
 
-pub fn sum(left: Word, right: Word) -> Word? {
-  claim if is_number(left) and is_number(right) {
-    is_exactly(result, to_number(left) + to_number(right))
-  }
+pub fn sum(left: NumberWord, right: NumberWord) -> NumberWord? {
+  claim never panics
+  claim is_exactly(result, to_number(left) + to_number(right))
 
   left.checked_add(right)
 }
 
-pub fn difference(left: Word, right: Word) -> Word? {
-  claim if is_number(left) and is_number(right) {
-    is_exactly(result, to_number(left) - to_number(right))
-  }
+pub fn difference(left: NumberWord, right: NumberWord) -> NumberWord? {
+  claim never panics
+  claim is_exactly(result, to_number(left) - to_number(right))
 
   left.checked_sub(right)
 }
 
-pub fn product(left: Word, right: Word) -> Word? {
-  claim if is_number(left) and is_number(right) {
-    is_exactly(result, to_number(left) * to_number(right))
-  }
+pub fn product(left: NumberWord, right: NumberWord) -> NumberWord? {
+  claim never panics
+  claim is_exactly(result, to_number(left) * to_number(right))
 
   left.checked_mul(to_number(right))
 }
 
 // Rounds toward zero.
-pub fn quotient(left: Word, right: Word) -> Word? {
+pub fn quotient(left: NumberWord, right: NumberWord) -> NumberWord? {
   require to_number(right) != 0
   claim is_exactly(result, to_number(left) / to_number(right))
 
@@ -155,16 +159,16 @@ pub fn quotient(left: Word, right: Word) -> Word? {
 }
 
 // Has the sign of the left operand, and always fits.
-pub fn remainder(left: Word, right: Word) -> Word {
+pub fn remainder(left: NumberWord, right: NumberWord) -> NumberWord {
   require to_number(right) != 0
   claim is_exactly(result, to_number(left) % to_number(right))
 
   from_number(to_number(left) % to_number(right))
 }
 
-spec fn is_exactly(answer: Word?, exact: Int) -> Bool {
+spec fn is_exactly(answer: NumberWord?, exact: Int) -> Bool {
   match answer {
-    some(word) => is_number(word) and to_number(word) == exact
+    some(word) => to_number(word) == exact
     none => exact < min_number or exact > max_number
   }
 }
