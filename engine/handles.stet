@@ -3,7 +3,7 @@
 import ./word { Word }
 
 // A position is used again once it's released, but a serial number never is.
-pub type Handle { position: Size, serial: Int }
+pub type Handle { position: Size, serial: Int where it > 0 }
 
 Handle is Equal
 
@@ -14,8 +14,23 @@ pub type Handles {
   pub readonly size: Int = 0,
   entries: List<Entry> = [],
   vacant: List<Size> = [],
-  last_serial: Int = 0,
+  last_serial: Int where it >= 0 = 0,
 }
+  claim every entry in @entries { 0 <= entry.serial <= @last_serial }
+  claim every entry in @entries { entry.serial != 0 or word.is_number(entry.value) }
+  claim @size == @entries.count(entry => entry.serial != 0)
+  // Each entry that isn't in use is waiting to be, so the list only grows when it's full.
+  claim @size + @vacant.size == @entries.size
+  claim every position in @vacant { position < @entries.size and @entries[position].serial == 0 }
+  claim every later in 0..@vacant.size {
+    every earlier in 0..later { @vacant[earlier] != @vacant[later] }
+  }
+  // A handle that has been released never works again.
+  claim every method {
+    every handle: Handle {
+      if (old self).has_released(handle) { @has_released(handle) }
+    }
+  }
 
 pub fn Handles.new() -> Handles { Handles {} }
 
@@ -24,7 +39,15 @@ pub fn Handles.is_empty(self) -> Bool { @size == 0 }
 // This includes the vacant entries.
 pub fn Handles.capacity(self) -> Size { @entries.size }
 
+pub spec fn Handles.has_released(self, handle: Handle) -> Bool {
+  handle.serial <= @last_serial and @get(handle) is none
+}
+
 pub fn Handles.add(edit self, value: Word) -> Handle {
+  claim @get(result) == value and (old self).get(result) is none
+  claim every other: Handle { other == result or @get(other) == (old self).get(other) }
+  claim @size == old @size + 1 and @capacity() == max((old self).capacity(), @size)
+
   @size += 1
   @last_serial += 1
   entry = Entry { serial: @last_serial, value }
@@ -39,12 +62,21 @@ pub fn Handles.get(self, handle: Handle) -> Word? {
 }
 
 pub fn Handles.release(edit self, handle: Handle) {
+  claim @get(handle) is none
+  claim if (old self).get(handle) is not none { @has_released(handle) and @size == old @size - 1 }
+  claim every other: Handle { other == handle or @get(other) == (old self).get(other) }
+
   if @get(handle) is none { return }
   @entries[handle.position] = Entry { serial: 0, value: word.from_number(0) }
   @vacant.push(handle.position)
   @size -= 1
 }
 
+// A collection uses this to move what the handles point to.
 pub fn Handles.replace_each(edit self, replacement: fn(Word) -> Word) {
-  for edit entry in @entries { entry.value = replacement(entry.value) }
+  claim every handle: Handle { (@get(handle) is none) == ((old self).get(handle) is none) }
+
+  for edit entry in @entries {
+    if entry.serial != 0 { entry.value = replacement(entry.value) }
+  }
 }

@@ -191,7 +191,7 @@ fn Processor.abandon(edit self, code: Bytecode, fault: Fault) {
     if frame.resume(header) != halt_label { @count_work(code, frame.origin(header)) }
     @frame -= frame.distance(header)
     if frame.updates(header) {
-      @heap[word.address_of(@slot(frame.slot(header)))] = word.pack(word.failed_tag, position, 0)
+      @heap[word.address_of(@slot(frame.slot_of(header)))] = word.pack(word.failed_tag, position, 0)
     }
   }
 }
@@ -435,7 +435,7 @@ inline fn Processor.give(edit self, code: Bytecode, value: Word) {
   var target = @frame - 1
   @frame -= frame.distance(header)
   if frame.updates(header) {
-    target = @frame + frame.slot(header)
+    target = @frame + frame.slot_of(header)
     @overwrite(word.address_of(@stack[target]), value)
   }
 
@@ -451,7 +451,7 @@ inline fn Processor.give_thunk(edit self, code: Bytecode, slot: Slot) {
   @count_work(code, @next)
   header = @stack[@frame - 1]
   if frame.updates(header) {
-    @enter_thunk(thunk, @stack[@frame - frame.distance(header) + frame.slot(header)])
+    @enter_thunk(thunk, @stack[@frame - frame.distance(header) + frame.slot_of(header)])
   } else {
     @stack[@frame] = thunk
     @push_frame(frame.for_thunk(evaluate_label, cell: 1, slot: 0))

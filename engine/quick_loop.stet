@@ -359,7 +359,7 @@ inline fn Processor.quick_give(edit self, at: Int, value: Word) -> Int {
   header = @stack[@frame - 1]
   if frame.updates(header) {
     @return_to(@frame - frame.near_distance(header))
-    thunk = replace(edit @stack[@frame + frame.slot(header)], value)
+    thunk = replace(edit @stack[@frame + frame.slot_of(header)], value)
     @overwrite(word.high_half(thunk), value)
   } else {
     @stack[@frame - 1] = value
@@ -405,7 +405,7 @@ inline fn Processor.quick_give_thunk(edit self, at: Int, slot: Near) -> Int fail
   @quick.steps[at].exits += 1
   header = @stack[@frame - 1]
   if frame.updates(header) {
-    @overwrite(address, @stack[@frame - frame.near_distance(header) + frame.slot(header)])
+    @overwrite(address, @stack[@frame - frame.near_distance(header) + frame.slot_of(header)])
   } else {
     @heap[address] = word.pack(word.running_tag, 0, 0)
     @stack[@frame] = @slot(slot)
