@@ -16,6 +16,7 @@ import ./fault { Fault }
 import ./frame { Header }
 import ./handles { Handles }
 import ./liveness { Liveness }
+import ./meaning { calculates, has_numbers, jumps_by }
 import ./optimize { Optimizer }
 import ./quick { Chain, Closure, Fork, Kind, Move, Near, QuickCode, Step, Sum }
 import ./statistics { Statistics }
@@ -210,6 +211,17 @@ fn Processor.run_until_stopped(edit self, code: Bytecode) -> Stop {
 }
 
 inline fn Processor.step(edit self, code: Bytecode) fails Stop {
+  spec op = code.instructions[old @next].op
+
+  // A comparison of two numbers jumps as it should, and a calculation stores its exact answer.
+  claim if succeeds and has_numbers(op, old @stack, old @frame) {
+    if op is :jump_unless(..) {
+      jumps_by(op, @stack, @frame, @next - old @next) and @stack == old @stack
+    } else {
+      calculates(op, old @stack, @stack, @frame) and @next == old @next + 1
+    }
+  }
+
   if @frame + frame_margin(code) > @stack.size { fail Stop.needs_stack }
   match code.instructions[@next].op {
     :constant(target, value) => @put(target, value)
@@ -326,6 +338,15 @@ inline fn Processor.numbers(
 
 inline fn calculate(operator: Operator, left: NumberWord, right: NumberWord) -> NumberWord
     fails Stop {
+  spec exact = meaning.exact(operator, word.to_number(left), word.to_number(right))
+
+  claim match exact {
+    none => fails :fault(:division_by_zero)
+    some(number) if word.min_number <= number <= word.max_number =>
+      succeeds and word.to_number(result) == number
+    else => fails :fault(:overflow)
+  }
+
   answer = match operator {
     :plus => word.sum(left, right)
     :minus => word.difference(left, right)

@@ -2,10 +2,10 @@
 // operands of a fixed number, and leaves anything else to the general one at the same label. An
 // instruction gets its quick form when it's first reached.
 
-part fuse
+part forms, fuse
 
 import ../syntax { Operator, Relation }
-import ./bytecode { Bytecode, Distance, Instruction, Label, Object, Op, Slot }
+import ./bytecode { Bytecode, Distance, Instruction, Label, Object, Op, Operand, Slot }
 import ./frame { Header }
 import ./word { NumberWord, Word }
 
@@ -130,6 +130,8 @@ pub data QuickCode {
 
 // Gives the instruction at a label its quick form.
 pub fn QuickCode.quicken(edit self, code: Bytecode, label: Label) {
+  claim @steps[label].quick.stands_for(code, label)
+
   op = code.instructions[label].op
   (quick, count) = fused_form(code, label) else (quick_form(code, label) else :general, 1)
   @steps[label] = Step { quick, needs: needs(op) else [0, 0], header: header_for(code, label) }
@@ -158,6 +160,11 @@ fn needs(op: Op) -> [Near; 2]? {
 }
 
 fn quick_form(code: Bytecode, label: Label) -> Quick? {
+  spec op = code.instructions[label].op
+
+  claim if result is some(form) { form.compares_as(op) == (op is :jump_unless(..)) }
+  claim if result is some(form) { form.calculates_as(op) == (op is :calculate(..)) }
+
   if code.instructions[label].top >= frame.near_slots { return none }
   match code.instructions[label].op {
     :constant(target, value) => :constant(try near(target), value)

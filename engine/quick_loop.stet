@@ -41,6 +41,29 @@ inline fn Processor.is_in_bounds(self) -> Bool {
 
 // Runs the step at a label, and returns the next label, as the functions that take `at` all do.
 inline fn Processor.quick_step(edit self, code: Bytecode, at: Int) -> Int fails Detour {
+  spec form = old @quick.steps[at].quick
+  spec op = code.instructions[at].op
+
+  // A comparison jumps as its instruction should, and a calculation stores its exact answer.
+  claim if succeeds and at < code.instructions.size {
+    if form.compares_as(op) {
+      jumps_by(op, @stack, @frame, result - at) and @stack == old @stack
+    }
+  }
+
+  claim if succeeds and at < code.instructions.size {
+    if form.calculates_as(op) {
+      calculates(op, old @stack, @stack, @frame) and result == at + 1
+    }
+  }
+
+  claim if succeeds
+      and code.instructions.get(at + 1) is some(next)
+      and form.does_both(op, next.op) {
+    calculates(op, old @stack, @stack, @frame)
+      and jumps_by(next.op, @stack, @frame, result - at - 1)
+  }
+
   match @quick.steps[at].quick {
     :unseen | :general => fail :leave
     :constant(target, value) => @set(at, target, value)
