@@ -7,7 +7,7 @@
 //
 // An instruction that stops for want of memory has changed nothing, so it can simply run again.
 
-part memory, quick_loop
+part memory, quick_loop, thunks
 
 import ../syntax { Operator }
 import ./bytecode { Bytecode, Distance, Label, Object, Operand, Slot, evaluate_label, halt_label }
@@ -415,6 +415,20 @@ inline fn Processor.apply(edit self, code: Bytecode, function_slot: Slot, remain
 
 // Replaces the thunk in a slot with its value. The current instruction then runs again.
 inline fn Processor.force(edit self, code: Bytecode, slot: Slot) {
+  spec tag = word.tag_of((old self).state_of(slot))
+
+  // A thunk that's needed while it's running is a loop, and only a failed one fails otherwise.
+  claim if tag == word.running_tag { fails :fault(:loop) }
+  claim fails == (tag == word.running_tag or tag == word.failed_tag)
+  claim if word.is_value((old self).state_of(slot)) {
+    has_reused(old self, self, slot) and @next == old @next
+  }
+
+  claim if tag == word.code_tag and code.instructions[old @next].top < frame.near_slots {
+    has_started(old self, self, slot, @next, mark: running())
+      and @waiting_position() == old @frame + slot
+  }
+
   thunk = @slot(slot)
   if @follow(slot) { return }
   top = code.instructions[@next].top
@@ -451,6 +465,8 @@ inline fn Processor.enter_thunk(edit self, thunk: Word, state: Word) {
 }
 
 inline fn Processor.give(edit self, code: Bytecode, value: Word) {
+  claim has_left(old self, self, @next) and has_delivered(old self, self, value)
+
   @count_work(code, @next)
   header = @stack[@frame - 1]
   var target = @frame - 1
@@ -467,6 +483,19 @@ inline fn Processor.give(edit self, code: Bytecode, value: Word) {
 // If the frame has a thunk to overwrite, both will have the same value. So the new one is made to
 // point to it, and takes over the frame, and a chain of them takes no more stack than one.
 inline fn Processor.give_thunk(edit self, code: Bytecode, slot: Slot) {
+  spec tag = word.tag_of((old self).state_of(slot))
+
+  claim if tag == word.running_tag { fails :fault(:loop) }
+  claim fails == (tag == word.running_tag or tag == word.failed_tag)
+  claim if word.is_value((old self).state_of(slot)) {
+    has_reused(old self, self, slot) and @next == old @next
+  }
+
+  claim if tag == word.code_tag {
+    has_started(old self, self, slot, @next, mark: (old self).mark_for_result())
+      and @remembers((old self).address_in(slot))
+  }
+
   thunk = @slot(slot)
   if @follow(slot) { return }
   @count_work(code, @next)

@@ -378,6 +378,11 @@ inline fn Processor.jump(
 }
 
 inline fn Processor.quick_give(edit self, at: Int, value: Word) -> Int {
+  claim has_left(old self, self, result)
+  claim if not word.is_number((old @stack).get((old self).waiting_position() else -1) else 1) {
+    has_delivered(old self, self, value)
+  }
+
   @quick.steps[at].exits += 1
   header = @stack[@frame - 1]
   if frame.updates(header) {
@@ -398,6 +403,13 @@ inline fn Processor.return_to(edit self, caller: Int) {
 }
 
 inline fn Processor.quick_force(edit self, at: Int, slot: Near) -> Int fails Detour {
+  // A thunk that's running or has failed is left to the general instruction.
+  claim if fails { identical(self, old self) }
+  claim if succeeds {
+    (has_reused(old self, self, slot) and result == at)
+      or has_started(old self, self, slot, result, mark: running())
+  }
+
   thunk = @slot(slot)
   if not word.is_thunk(thunk) { fail :leave }
   address = @readable(thunk)
@@ -421,6 +433,14 @@ inline fn can_enter(state: Word) -> Bool {
 }
 
 inline fn Processor.quick_give_thunk(edit self, at: Int, slot: Near) -> Int fails Detour {
+  proved require word.is_thunk(@stack.get(@frame + slot) else 0)
+  claim if fails { identical(self, old self) }
+  claim if succeeds {
+    (has_reused(old self, self, slot) and result == at)
+      or (has_started(old self, self, slot, result, mark: (old self).mark_for_result())
+        and @remembers((old self).address_in(slot)))
+  }
+
   address = @readable(@slot(slot))
   state = @heap[address]
   if word.is_value(state) { return @retry_with(at, slot, state) }
