@@ -122,3 +122,9 @@ pub spec fn Quick.stands_for(self, code: Bytecode, label: Int) -> Bool {
     else => true
   }
 }
+
+pub spec fn Quick.builds(self) -> Bool {
+  self is :closure_1(..) | :closure_2(..) | :closure_3(..) | :closure_many(..)
+    or self is :data_2(..) | :data_many(..) | :give_data_2(..) | :give_data_many(..)
+    or self is :give_cell_1(..) | :give_cell_2(..) | :give_cell_3(..) | :give_cell_many(..)
+}

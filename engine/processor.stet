@@ -7,7 +7,7 @@
 //
 // An instruction that stops for want of memory has changed nothing, so it can simply run again.
 
-part memory, quick_loop, thunks
+part calls, memory, quick_loop, thunks
 
 import ../syntax { Operator }
 import ./bytecode { Bytecode, Distance, Label, Object, Operand, Slot, evaluate_label, halt_label }
@@ -213,6 +213,9 @@ fn Processor.run_until_stopped(edit self, code: Bytecode) -> Stop {
 inline fn Processor.step(edit self, code: Bytecode) fails Stop {
   spec op = code.instructions[old @next].op
 
+  // Nothing is built but what a `build` names, and partial functions.
+  claim @free == old @free or op is :build(..) | :apply(..) | :tail_apply(..)
+
   // A comparison of two numbers jumps as it should, and a calculation stores its exact answer.
   claim if succeeds and has_numbers(op, old @stack, old @frame) {
     if op is :jump_unless(..) {
@@ -369,9 +372,28 @@ inline fn Processor.stage(edit self, code: Bytecode, arguments: [Slot]) {
 
 // Starts a routine on the staged arguments. A tail call has no header, and reuses the frame.
 inline fn Processor.enter(edit self, code: Bytecode, entry: Int, count: Int, header: Header?) {
+  spec staged = old @frame + code.largest_frame + 1
+
+  claim @next == entry and @free == old @free
+  claim if @frame <= staged {
+    every offset in 0..count {
+      @stack.get(@frame + offset) == (old @stack).get(staged + offset)
+    }
+  }
+
   start = @staging_area(code)
   if header is some(link) { @push_frame(link) } else { @count_work(code, @next) }
-  for offset in 0..count { @stack[@frame + offset] = @stack[start + offset] }
+  for offset in 0..count {
+    invariant if @frame <= start {
+      (every done in 0..offset { @stack.get(@frame + done) == (old @stack).get(start + done) })
+        and every later in start + offset..start + count {
+          @stack.get(later) == (old @stack).get(later)
+        }
+    }
+
+    @stack[@frame + offset] = @stack[start + offset]
+  }
+
   @next = entry
 }
 
@@ -383,11 +405,34 @@ inline fn Processor.push_frame(edit self, header: Header) {
 // Copies the captures of a thunk or a function to a position on the stack.
 inline fn Processor.load_captures(edit self, address: Address, start: Int) {
   for offset in 0..word.detail_of(@heap[address]) {
+    invariant every position in 0..start { @stack.get(position) == (old @stack).get(position) }
+    invariant every done in 0..offset { @stack.get(start + done) == @heap.get(address + 1 + done) }
+
     @stack[start + offset] = @heap[address + 1 + offset]
   }
 }
 
 inline fn Processor.apply(edit self, code: Bytecode, function_slot: Slot, remaining: Size) {
+  spec given = (old self).word_in(function_slot)
+  spec arity = word.detail_of(given)
+  spec slots = argument_slots(code, old @next, min(arity, remaining))
+  spec is_applied =
+    word.tag_of(given) == word.function_tag and fits_frame(code, old @next, min(arity, remaining))
+
+  // Only a function that has too few arguments builds anything.
+  claim @free == old @free or (word.tag_of(given) == word.function_tag and remaining < arity)
+  claim if succeeds and is_applied and arity <= remaining {
+    has_called(old self, self, given, slots, @next)
+  }
+
+  claim if succeeds
+      and is_applied
+      and arity > remaining
+      and code.instructions[old @next + remaining - 1].op is :apply(target, _, _, _) {
+    has_built_partial(old self, self, given, slots)
+      and is_function(@stack.get(@frame + target), old @free, arity - remaining)
+  }
+
   function = @slot(function_slot)
   if word.is_thunk(function) { return @force(code, function_slot) }
   if word.tag_of(function) != word.function_tag { fail Stop.fault(:not_a_function) }
@@ -396,6 +441,17 @@ inline fn Processor.apply(edit self, code: Bytecode, function_slot: Slot, remain
   (start, used) = (@staging_area(code), min(wanted, remaining))
   @load_captures(address, start)
   for offset in 0..used {
+    invariant every position in 0..start { @stack.get(position) == (old @stack).get(position) }
+    invariant every done in 0..captured {
+      @stack.get(start + done) == @heap.get(address + 1 + done)
+    }
+
+    invariant if is_applied {
+      every done in 0..offset {
+        @stack.get(start + captured + done) == (old @stack).get(@frame + slots[done])
+      }
+    }
+
     @stack[start + captured + offset] = @slot(code.application_at(@next + offset).argument)
   }
 

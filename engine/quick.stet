@@ -131,6 +131,7 @@ pub data QuickCode {
 // Gives the instruction at a label its quick form.
 pub fn QuickCode.quicken(edit self, code: Bytecode, label: Label) {
   claim @steps[label].quick.stands_for(code, label)
+  claim if @steps[label].quick.builds() { code.instructions[label].op is :build(..) }
 
   op = code.instructions[label].op
   (quick, count) = fused_form(code, label) else (quick_form(code, label) else :general, 1)
@@ -164,6 +165,7 @@ fn quick_form(code: Bytecode, label: Label) -> Quick? {
 
   claim if result is some(form) { form.compares_as(op) == (op is :jump_unless(..)) }
   claim if result is some(form) { form.calculates_as(op) == (op is :calculate(..)) }
+  claim if result is some(form) and form.builds() { op is :build(..) }
 
   if code.instructions[label].top >= frame.near_slots { return none }
   match code.instructions[label].op {

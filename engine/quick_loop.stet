@@ -44,6 +44,13 @@ inline fn Processor.quick_step(edit self, code: Bytecode, at: Int) -> Int fails 
   spec form = old @quick.steps[at].quick
   spec op = code.instructions[at].op
 
+  claim if (old self).is_in_bounds() { @is_in_bounds() }
+
+  // Nothing is built but what the form names, and partial functions.
+  claim @free == old @free
+    or form.builds()
+    or form is :apply_1(_) | :apply_2(_) | :apply_3(_) | :apply_many(..)
+
   // A comparison jumps as its instruction should, and a calculation stores its exact answer.
   claim if succeeds and at < code.instructions.size {
     if form.compares_as(op) {
@@ -300,6 +307,23 @@ inline fn Processor.give_cell(
 }
 
 inline fn Processor.quick_apply<n>(edit self, at: Int, chain: Chain<n>, count: u8) -> Int {
+  spec given = (old self).word_in(chain.function)
+  spec arity = word.detail_of(given)
+  spec slots = chain.arguments.map(slot => Int(slot)).first_items(min(arity, count))
+
+  claim if (old self).is_in_bounds() { @is_in_bounds() }
+  claim if fails { identical(self, old self) }
+  claim @free == old @free or count < arity
+  claim if succeeds and arity <= count <= n { has_called(old self, self, given, slots, result) }
+  claim if succeeds
+      and count < arity
+      and count <= n
+      and not chain.is_tail
+      and (old self).has_allocated(given) {
+    has_built_partial(old self, self, given, slots)
+      and is_function(@stack.get(@frame + chain.targets[count - 1]), old @free, arity - count)
+  }
+
   function = @slot(chain.function)
   if word.tag_of(function) != word.function_tag { fail Detour.force }
   (address, wanted) = (@readable(function), word.detail_of(function))
@@ -378,6 +402,7 @@ inline fn Processor.jump(
 }
 
 inline fn Processor.quick_give(edit self, at: Int, value: Word) -> Int {
+  claim if (old self).is_in_bounds() { @is_in_bounds() }
   claim has_left(old self, self, result)
   claim if not word.is_number((old @stack).get((old self).waiting_position() else -1) else 1) {
     has_delivered(old self, self, value)
@@ -403,6 +428,8 @@ inline fn Processor.return_to(edit self, caller: Int) {
 }
 
 inline fn Processor.quick_force(edit self, at: Int, slot: Near) -> Int fails Detour {
+  claim if (old self).is_in_bounds() { @is_in_bounds() }
+
   // A thunk that's running or has failed is left to the general instruction.
   claim if fails { identical(self, old self) }
   claim if succeeds {
@@ -433,7 +460,8 @@ inline fn can_enter(state: Word) -> Bool {
 }
 
 inline fn Processor.quick_give_thunk(edit self, at: Int, slot: Near) -> Int fails Detour {
-  proved require word.is_thunk(@stack.get(@frame + slot) else 0)
+  proved require word.is_thunk(@word_in(slot))
+  claim if (old self).is_in_bounds() { @is_in_bounds() }
   claim if fails { identical(self, old self) }
   claim if succeeds {
     (has_reused(old self, self, slot) and result == at)
@@ -461,6 +489,15 @@ inline fn Processor.quick_give_thunk(edit self, at: Int, slot: Near) -> Int fail
 
 // This copies up to four words too many, which land in slots that aren't in use.
 inline fn Processor.copy_captures(edit self, address: Int, count: Int, start: Int) {
+  claim if count <= max_captures {
+    every offset in 0..count {
+      @stack.get(start + offset) == @heap.get(address + 1 + offset)
+    }
+  }
+
+  claim every position in 0..start { @stack.get(position) == (old @stack).get(position) }
+  claim @stack.size == old @stack.size
+
   @copy_four(address + 1, start)
   if count <= 4 { return }
   for first in 4..max_captures by 4 {

@@ -3,9 +3,9 @@
 
 part of processor
 
-spec fn Processor.address_in(self, slot: Int) -> Int {
-  word.address_of(@stack.get(@frame + slot) else 0)
-}
+spec fn Processor.word_in(self, slot: Int) -> Word { @stack.get(@frame + slot) else 0 }
+
+spec fn Processor.address_in(self, slot: Int) -> Int { word.address_of(@word_in(slot)) }
 
 // A thunk's first word, which is its code word until it's started.
 spec fn Processor.state_of(self, slot: Int) -> Word { @heap.get(@address_in(slot)) else 0 }
