@@ -5,6 +5,8 @@
 // the marks below it, and since every word says what it is, sliding needn't know where objects
 // start.
 
+part marks
+
 import ../syntax { Constructor }
 import ./word { Address, Word }
 
@@ -21,11 +23,15 @@ pub type Collector {
   destinations: List<u32> = [],  // Where each block's first marked word will move to.
   unscanned: List<Span> = [],
 }
+  claim is_clear_below(@marks, @start) and @marks.size <= @destinations.size
 
 pub fn Collector.new() -> Collector { Collector {} }
 
 // Begins to collect the words from `start` up to `end`.
 pub fn Collector.begin(edit self, start: Address, end: Int) {
+  claim @start == start
+    and every address in start..64 * @marks.size { not is_marked(@marks, address) }
+
   @start = start
   @marks.truncate(start / 64)
   @marks.grow_to(end / 64 + 1, 0)
@@ -57,12 +63,18 @@ fn scan(
   first: Span,
   edit unscanned: List<Span>,
 ) {
+  claim only_adds(old marks, marks, start)
+
   var span = first
   loop {
+    invariant only_adds(old marks, marks, start)
+
     // The first field is followed first, so that a list's items don't pile up.
     var next = no_span
     heap.prefetch(Int(span.start) + 96)
     for address in span.start..span.end {
+      invariant only_adds(old marks, marks, start)
+
       if not word.points_above(heap[address], start) { continue }
       var value: Word = heap[address]
       found = mark(edit marks, heap, constructors, start, edit value)
@@ -84,7 +96,12 @@ inline fn mark(
   start: Address,
   edit pointer: Word,
 ) -> Span {
+  proved require word.points_above(pointer, start)
+  claim only_adds(old marks, marks, start)
+
   while word.is_thunk(pointer) and word.is_value(heap[word.address_of(pointer)]) {
+    invariant word.points_above(pointer, start)
+
     pointer = heap[word.address_of(pointer)]
     if not word.points_above(pointer, start) { return no_span }
   }
@@ -109,11 +126,27 @@ inline fn mark(
 }
 
 inline fn set_marks(edit marks: [u64], first: Address, count: Size) {
+  claim every address in 0..64 * marks.size {
+    is_marked(marks, address) == (is_marked(old marks, address) or first <= address < first + count)
+  }
+
+  claim count == 0 or first + count <= 64 * marks.size
+
   bit = first & 63
   if bit + count < 64 {
+    proof sets_run(marks.get(first >> 6) else 0, bit, count)
     marks[first >> 6] |= marks_below(count) <<% bit
   } else {
-    for address in first..first + count { marks[address >> 6] |= u64(1) << (address & 63) }
+    for address in first..first + count {
+      invariant every other in 0..64 * marks.size {
+        is_marked(marks, other) == (is_marked(old marks, other) or first <= other < address)
+      }
+
+      invariant address == first or address <= 64 * marks.size
+
+      proof set_bit_if(marks.get(address >> 6) else 0, address & 63, true)
+      marks[address >> 6] |= u64(1) << (address & 63)
+    }
   }
 }
 
@@ -125,9 +158,25 @@ fn marks_below(bit: Int) -> u64 {
 
 // Once everything is marked, this works out where it will go. Returns the heap's new end.
 pub fn Collector.plan(edit self) -> Int {
+  claim @marks == old @marks and @start == old @start
+  claim @is_planned() and result == place_of(@marks, @start, 64 * @marks.size)
+
   var destination: Int = @start
   @first_gap = @start
   for block in @start / 64..@marks.size {
+    invariant @destinations.size == old @destinations.size
+    invariant destination == place_of(@marks, @start, 64 * block)
+    invariant every done in @start / 64..block {
+      @destinations[done] == place_of(@marks, @start, 64 * done)
+    }
+
+    invariant (@first_gap == @start or (@first_gap > @start and @first_gap % 64 == 0))
+      and place_of(@marks, @start, @first_gap) == @first_gap
+
+    prove place_of(@marks, @start, 64 * block + 64) == destination + @marks[block].count_ones() by {
+      ones_count_marks(@marks, @start, block, 64)
+    }
+
     if destination == 64 * block { @first_gap = destination }
     @destinations[block] = u32(destination)
     destination += @marks[block].count_ones()
@@ -138,19 +187,58 @@ pub fn Collector.plan(edit self) -> Int {
 
 // Returns what a word will be after the slide.
 pub inline fn Collector.moved(self, value: Word) -> Word {
+  proved require @is_planned()
+  claim @is_moved(value, result)
+
+  prove if @start <= word.address_of(value) < @first_gap {
+    place_of(@marks, @start, word.address_of(value)) == word.address_of(value)
+  } by {
+    places_keep_order(@marks, @start, word.address_of(value), @first_gap)
+  }
+
   if not word.points_above(value, @first_gap) { return value }
   word.with_address(value, @destination_of(word.address_of(value)))
 }
 
 pub inline fn Collector.destination_of(self, address: Size) -> Address {
+  proved require @is_planned()
+  claim if address >= @start { result == place_of(@marks, @start, address) }
+
+  prove if address >= @start and address / 64 < @marks.size {
+    place_of(@marks, @start, address)
+      == place_of(@marks, @start, 64 * (address / 64))
+        + ones_below(@marks[address / 64], address % 64)
+  } by {
+    ones_count_marks(@marks, @start, address / 64, address % 64)
+  }
+
   Int(@destinations[address >> 6]) + (@marks[address >> 6] & marks_below(address & 63)).count_ones()
 }
 
 // Adds each word that ends up below `old_size`, and points above it, to `remembered`.
 pub fn Collector.slide(self, edit heap: [Word], old_size: Address, edit remembered: List<u32>) {
+  proved require @is_planned()
+  claim @has_slid(old heap, heap, 64 * @marks.size)
+  claim remembers_all(
+    heap,
+    @start,
+    place_of(@marks, @start, 64 * @marks.size),
+    old_size,
+    remembered,
+  )
+  claim (old remembered).is_prefix_of(remembered)
+
   // Below the first gap, which is often most of the heap, few words change.
   lowest = min(@first_gap, old_size)
+  prove every address in @start..=@first_gap { place_of(@marks, @start, address) == address } by {
+    places_keep_order(@marks, @start, address, @first_gap)
+  }
+
   for address in @start..@first_gap {
+    invariant @has_slid(old heap, heap, address)
+    invariant remembers_all(heap, @start, address, old_size, remembered)
+    invariant (old remembered).is_prefix_of(remembered)
+
     if word.points_above(heap[address], lowest) {
       @place(edit heap, address, address, old_size, edit remembered)
     }
@@ -158,12 +246,42 @@ pub fn Collector.slide(self, edit heap: [Word], old_size: Address, edit remember
 
   var destination: Int = @first_gap
   for block in @first_gap / 64..@marks.size {
+    invariant destination == place_of(@marks, @start, 64 * block)
+    invariant @has_slid(old heap, heap, max(64 * block, @start))
+    invariant remembers_all(heap, @start, destination, old_size, remembered)
+    invariant (old remembered).is_prefix_of(remembered)
+
     var marks = @marks[block]
+    spec var done = 0
     while marks != 0 {
+      invariant 0 <= done <= 64 and every bit in 0..64 {
+        has_bit(marks, bit) == (bit >= done and has_bit(@marks[block], bit))
+      }
+
+      invariant destination == place_of(@marks, @start, 64 * block + done)
+      invariant @has_slid(old heap, heap, max(64 * block + done, @start))
+      invariant remembers_all(heap, @start, destination, old_size, remembered)
+      invariant (old remembered).is_prefix_of(remembered)
+
+      spec source = 64 * block + marks.trailing_zeros()
+      proof lowest_bit(marks)
+      prove is_marked(@marks, source) and source >= @start and source >= 64 * block + done
+      prove every address in 64 * block + done..source { not is_marked(@marks, address) }
+      proof gaps_take_no_room(@marks, @start, 64 * block + done, source)
+      prove every address in @start..source {
+        if is_marked(@marks, address) { place_of(@marks, @start, address) < destination }
+      } by {
+        places_keep_order(@marks, @start, address, source)
+      }
+
+      spec done = marks.trailing_zeros() + 1
       @place(edit heap, 64 * block + marks.trailing_zeros(), destination, old_size, edit remembered)
       destination += 1
       marks &= marks - 1
     }
+
+    prove every address in 64 * block + done..64 * block + 64 { not is_marked(@marks, address) }
+    proof gaps_take_no_room(@marks, @start, 64 * block + done, 64 * block + 64)
   }
 }
 
@@ -175,6 +293,8 @@ inline fn Collector.place(
   old_size: Address,
   edit remembered: List<u32>,
 ) {
+  proved require @is_planned()
+
   value = @moved(heap[source])
   heap[destination] = value
   if word.points_above(value, old_size) and destination < old_size {
