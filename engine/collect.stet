@@ -24,6 +24,7 @@ pub type Collector {
   unscanned: List<Span> = [],
 }
   claim is_clear_below(@marks, @start) and @marks.size <= @destinations.size
+  claim @unscanned.is_empty()
 
 pub fn Collector.new() -> Collector { Collector {} }
 
@@ -45,6 +46,17 @@ pub inline fn Collector.mark_from(
   constructors: [Constructor],
   root: Word,
 ) -> Word {
+  claim @start == old @start and only_adds(old @marks, @marks, @start)
+
+  // No marked word is left pointing to an unmarked one, and nor is the root.
+  claim if is_sound(old heap, constructors, @start)
+      and is_sound_word(old heap, constructors, @start, root)
+      and is_closed(old @marks, old heap, @start, []) {
+    is_sound(heap, constructors, @start)
+      and is_closed(@marks, heap, @start, [])
+      and is_kept(@marks, @start, result)
+  }
+
   if not word.points_above(root, @start) { return root }
   var value: Word = root
   span = mark(edit @marks, heap, constructors, @start, edit value)
@@ -63,17 +75,49 @@ fn scan(
   first: Span,
   edit unscanned: List<Span>,
 ) {
-  claim only_adds(old marks, marks, start)
+  spec is_ready = is_sound(old heap, constructors, start)
+    and is_closed(old marks, old heap, start, [first])
+    and first.start >= start
+    and (old unscanned).is_empty()
+
+  claim only_adds(old marks, marks, start) and unscanned.is_empty()
+  claim if is_ready {
+    is_sound(heap, constructors, start) and is_closed(marks, heap, start, [])
+  }
 
   var span = first
   loop {
     invariant only_adds(old marks, marks, start)
+    invariant if is_ready {
+      span.start >= start and every waiting in unscanned { waiting.start >= start }
+    }
+
+    invariant if is_ready { is_sound(heap, constructors, start) }
+    invariant if is_ready {
+      every at in start..heap.size {
+        is_done(marks, heap, start, at) or span.has(at) or is_waiting(unscanned, at)
+      }
+    }
 
     // The first field is followed first, so that a list's items don't pile up.
     var next = no_span
     heap.prefetch(Int(span.start) + 96)
     for address in span.start..span.end {
       invariant only_adds(old marks, marks, start)
+      invariant if is_ready {
+        (next.end == 0 or next.start >= start)
+          and every waiting in unscanned { waiting.start >= start }
+      }
+
+      invariant if is_ready { is_sound(heap, constructors, start) }
+      invariant if is_ready {
+        every at in start..heap.size {
+          is_done(marks, heap, start, at)
+            or address <= at < span.end
+            or next.has(at)
+            or is_waiting(unscanned, at)
+        }
+      }
 
       if not word.points_above(heap[address], start) { continue }
       var value: Word = heap[address]
@@ -97,10 +141,35 @@ inline fn mark(
   edit pointer: Word,
 ) -> Span {
   proved require word.points_above(pointer, start)
-  claim only_adds(old marks, marks, start)
+  claim only_adds(old marks, marks, start) and word.is_value(pointer)
+  claim result.start == result.end or start <= result.start < result.end
+
+  // An object is marked whole.
+  claim if word.points_above(pointer, start)
+      and not is_marked(old marks, word.address_of(pointer)) {
+    every offset in 0..size_of(heap, constructors, pointer) {
+      is_marked(marks, word.address_of(pointer) + offset)
+    }
+  }
+
+  claim if is_sound(heap, constructors, start)
+      and is_sound_word(heap, constructors, start, old pointer) {
+    is_sound_word(heap, constructors, start, pointer)
+      and is_kept(marks, start, pointer)
+      and every at in start..heap.size {
+        is_marked(old marks, at)
+          or not is_marked(marks, at)
+          or result.has(at)
+          or not word.is_pointer(heap[at])
+      }
+  }
 
   while word.is_thunk(pointer) and word.is_value(heap[word.address_of(pointer)]) {
     invariant word.points_above(pointer, start)
+    invariant if is_sound(heap, constructors, start)
+        and is_sound_word(heap, constructors, start, old pointer) {
+      is_sound_word(heap, constructors, start, pointer)
+    }
 
     pointer = heap[word.address_of(pointer)]
     if not word.points_above(pointer, start) { return no_span }

@@ -31,6 +31,52 @@ spec fn only_adds(before: [u64], after: [u64], start: Int) -> Bool {
   }
 }
 
+// How many words of a pointer's object are still needed.
+spec fn size_of(heap: [Word], constructors: [Constructor], pointer: Word) -> Int {
+  if word.tag_of(pointer) == word.data_tag {
+    return constructors.get(word.detail_of(pointer))?.field_count else 0
+  }
+
+  first = heap.get(word.address_of(pointer)) else 0
+  if word.tag_of(first) == word.code_tag { 1 + word.detail_of(first) } else { 1 }
+}
+
+// What marking takes for granted: data in the heap has fields, and a function starts with its code.
+spec fn is_sound_word(
+  heap: [Word],
+  constructors: [Constructor],
+  start: Address,
+  value: Word,
+) -> Bool {
+  if not word.points_above(value, start) or word.is_thunk(value) { return true }
+  if word.tag_of(value) == word.data_tag { return size_of(heap, constructors, value) > 0 }
+  word.tag_of(heap.get(word.address_of(value)) else 0) == word.code_tag
+}
+
+spec fn is_sound(heap: [Word], constructors: [Constructor], start: Address) -> Bool {
+  every at in start..heap.size { is_sound_word(heap, constructors, start, heap[at]) }
+}
+
+// Whether what a word points to will outlast the collection.
+spec fn is_kept(marks: [u64], start: Address, value: Word) -> Bool {
+  not word.points_above(value, start) or is_marked(marks, word.address_of(value))
+}
+
+spec fn is_done(marks: [u64], heap: [Word], start: Address, at: Int) -> Bool {
+  not is_marked(marks, at) or is_kept(marks, start, heap.get(at) else 0)
+}
+
+spec fn Span.has(self, at: Int) -> Bool { @start <= at < @end }
+
+spec fn is_waiting(spans: [Span], at: Int) -> Bool {
+  any span in spans { span.has(at) }
+}
+
+// Whether each marked word's object is marked too, apart from the words that are still waiting.
+spec fn is_closed(marks: [u64], heap: [Word], start: Address, waiting: [Span]) -> Bool {
+  every at in start..heap.size { is_done(marks, heap, start, at) or is_waiting(waiting, at) }
+}
+
 pub spec fn Collector.is_planned(self) -> Bool {
   @marks.size <= @destinations.size
     and (every block in @start / 64..@marks.size {

@@ -71,14 +71,18 @@ fn Processor.collect(edit self, code: Bytecode, is_full: Bool) {
     (@old_size, @settled_stack) = (1 + code.globals.size, 0)
   }
 
-  collector.begin(@old_size, @free)
+  // What's past `end` is left over from earlier objects, and marking mustn't be led there.
+  end = copy @free
+  collector.begin(@old_size, end)
   for address in remembered {
-    heap[address] = collector.mark_from(edit heap, code.constructors, copy heap[address])
+    heap[address] = collector.mark_from(edit heap[..end], code.constructors, copy heap[address])
   }
 
-  @held.replace_each(root => collector.mark_from(edit heap, code.constructors, root))
-  last_frame =
-    @replace_slots(code, (root, _) => collector.mark_from(edit heap, code.constructors, root))
+  @held.replace_each(root => collector.mark_from(edit heap[..end], code.constructors, root))
+  last_frame = @replace_slots(
+    code,
+    (root, _) => collector.mark_from(edit heap[..end], code.constructors, root),
+  )
   @free = collector.plan()
   old_size = collector.destination_of(@survivors_end)
   (@old_size, @survivors_end) = (old_size, @free)
