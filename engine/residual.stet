@@ -165,6 +165,9 @@ fn Optimizer.emit_build(
   object: Object,
   take parts: List<Register>,
 ) -> Register {
+  // A thunk that has been built is left to the processor, and is never evaluated in place too.
+  claim if object is :thunk(_) { @state.cells[symbol] == :unknown(result, false) }
+
   target = @new_register()
   @emit(code, :build(target, object, parts))
   if object is :thunk(_) { @state.cells[symbol] = :unknown(target, false) }

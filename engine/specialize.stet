@@ -67,24 +67,44 @@ fn Optimizer.variant(
   visible: [Bool],
   arity: Size,
 ) -> Variant {
-  roots = frames.flat_map(frame => frame.slots)
+  contents = @contents_to_take(code, frames.flat_map(frame => frame.slots), visible)
+  var start = @state.restarted(frames, contents)
+  for _ in 0..arity { start.add_parameter() }
+  Variant { routine: @routine_for(start), arguments: @registers(code, contents.leaves) }
+}
+
+// Builds what a variant can't take over, and returns what's left.
+fn Optimizer.contents_to_take(
+  edit self,
+  code: Bytecode,
+  roots: [Symbol],
+  visible: [Bool],
+) -> Contents {
+  claim @state.covers(roots, result)
+
+  // The variant gets no thunk of its own that other code could evaluate too. A top-level value's
+  // thunk is always the real one.
+  claim every symbol in result.objects {
+    if @state.cells.get(symbol) is some(:object(:thunk(routine), _, _, _)) {
+      visible.get(symbol) == false or routine < code.globals.size
+    }
+  }
+
   var contents = @state.contents(roots)
   loop {
+    invariant @state.covers(roots, contents)
+
     if @first_to_build(code, contents, visible) is some(symbol) {
       _ = @register(code, symbol)
     } else if @knows_too_much(contents) {
       largest = roots.max_by(root => @known_objects(@state.contents([root])).size)
       @hide(code, @state.resolved(largest else panic("it knows something")))
     } else {
-      break
+      return contents
     }
 
     contents = @state.contents(roots)
   }
-
-  var start = @state.restarted(frames, contents)
-  for _ in 0..arity { start.add_parameter() }
-  Variant { routine: @routine_for(start), arguments: @registers(code, contents.leaves) }
 }
 
 fn Optimizer.first_to_build(self, code: Bytecode, contents: Contents, visible: [Bool]) -> Symbol? {

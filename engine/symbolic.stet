@@ -77,14 +77,46 @@ pub fn State.add_parameter(edit self) {
 
 // Returns whether each cell can be reached from these frames, other than through the barrier.
 pub fn State.reachable(self, frames: [Frame], barrier: Symbol?) -> List<Bool> {
+  spec roots = frames.flat_map(frame => frame.slots)
+
+  // Nothing is missed, since a thunk that seemed to have one owner could be evaluated twice.
+  claim every root in roots { @is_found(root, result, barrier) }
+  claim every symbol in 0..@cells.size {
+    if result.get(symbol) == true {
+      every part in @parts_of(symbol) { @is_found(part, result, barrier) }
+    }
+  }
+
   var is_reached = List.filled(@cells.size, false), waiting = frames.flat_map(frame => frame.slots)
   while waiting.pop() is some(next) {
+    invariant is_reached.size == @cells.size
+    invariant every root in roots { @is_found(root, is_reached, barrier) or waiting.has(root) }
+    invariant every reached in 0..@cells.size {
+      if is_reached[reached] {
+        every part in @parts_of(reached) {
+          @is_found(part, is_reached, barrier) or waiting.has(part)
+        }
+      }
+    }
+
     symbol = @resolved(next)
     if symbol == barrier or replace(edit is_reached[symbol], true) { continue }
     if @cells[symbol] is :object(_, parts, _, _) { waiting.extend(parts) }
   }
 
   is_reached
+}
+
+spec fn State.parts_of(self, symbol: Int) -> [Symbol] {
+  if @cells.get(symbol) is some(:object(_, parts, _, _)) { parts } else { [] }
+}
+
+spec fn State.final(self, symbol: Symbol) -> Symbol {
+  if @cells.get(symbol) is some(:same_as(value)) { value } else { symbol }
+}
+
+spec fn State.is_found(self, symbol: Symbol, is_reached: [Bool], barrier: Symbol?) -> Bool {
+  @final(symbol) == barrier or is_reached.get(@final(symbol)) == true
 }
 
 // Whether an object that's still needed holds a thunk that's being evaluated, and so can't be
@@ -104,10 +136,42 @@ pub fn State.has_running_part(self) -> Bool {
 // The known thunks and functions that some symbols lead to, and the other values that are left.
 pub data Contents { objects: List<Symbol> = [], leaves: List<Symbol> = [] }
 
+spec fn State.is_listed(self, symbol: Symbol, contents: Contents) -> Bool {
+  @final(symbol) == nothing
+    or contents.objects.has(@final(symbol))
+    or contents.leaves.has(@final(symbol))
+}
+
+// Whether `contents` has the roots, and the parts of each of its objects. No leaf is a virtual
+// thunk.
+pub spec fn State.covers(self, roots: [Symbol], contents: Contents) -> Bool {
+  (every root in roots { @is_listed(root, contents) })
+    and (every object in contents.objects {
+      every part in @parts_of(object) { @is_listed(part, contents) }
+    })
+    and every leaf in contents.leaves { @cells.get(leaf) is not some(:object(:thunk(_), _, _, _)) }
+}
+
 pub fn State.contents(self, roots: [Symbol]) -> Contents {
+  claim @covers(roots, result)
+
   var contents = Contents {}, waiting = roots.reversed()
   var is_seen = List.filled(@cells.size, false)
   while waiting.pop() is some(next) {
+    invariant is_seen.size == @cells.size
+    invariant every seen in 0..@cells.size {
+      if is_seen[seen] { contents.objects.has(seen) or contents.leaves.has(seen) }
+    }
+
+    invariant every root in roots { @is_listed(root, contents) or waiting.has(root) }
+    invariant every object in contents.objects {
+      every part in @parts_of(object) { @is_listed(part, contents) or waiting.has(part) }
+    }
+
+    invariant every leaf in contents.leaves {
+      @cells.get(leaf) is not some(:object(:thunk(_), _, _, _))
+    }
+
     symbol = @resolved(next)
     if symbol == nothing or replace(edit is_seen[symbol], true) { continue }
     if @cells[symbol] is :running {
