@@ -128,3 +128,27 @@ pub spec fn Quick.builds(self) -> Bool {
     or self is :data_2(..) | :data_many(..) | :give_data_2(..) | :give_data_many(..)
     or self is :give_cell_1(..) | :give_cell_2(..) | :give_cell_3(..) | :give_cell_many(..)
 }
+
+// Returns the slot whose value ends up in this one, once the moves have been made in order.
+spec fn source_of(moves: [Move], slot: Int) -> Int {
+  last = moves.last() else return slot
+  source_of(moves[..moves.size - 1], if slot == last.target { last.source } else { slot })
+}
+
+spec fn has_distinct_targets(moves: [Move]) -> Bool {
+  every later in 0..moves.size {
+    every earlier in 0..later { moves[earlier].target != moves[later].target }
+  }
+}
+
+// If each move's target is some move's source, there's no source left over to be the spare slot.
+proof fn cycles_leave_spare_free(moves: [Move], spare: Int) {
+  require has_distinct_targets(moves), every move in moves { move.target != spare }
+  require every move in moves {
+    any other in moves { other.source == move.target }
+  }
+
+  claim every move in moves { move.source != spare }
+
+  pigeonhole(moves, move => Int(move.target), moves.map(move => Int(move.source)))
+}

@@ -1,8 +1,8 @@
-// Says what a comparison and a calculation should do, in plain numbers. The general instructions
-// and the quick loop are both proved against this, and none of it is ever run.
+// Says what instructions mean: which slots each one uses, and what a comparison and a calculation
+// should do, in plain numbers. Other modules are proved against this, and none of it is ever run.
 
 import ../syntax { Operator, Relation }
-import ./bytecode { Op, Operand }
+import ./bytecode { Op, Operand, Slot }
 import ./word { Word }
 
 pub spec fn relates(relation: Relation, left: Int, right: Int) -> Bool {
@@ -63,4 +63,41 @@ pub spec fn calculates(op: Op, before: [Word], after: [Word], start: Int) -> Boo
     and every position in 0..after.size {
       position == start + target or after[position] == before[position]
     }
+}
+
+pub spec fn reads(op: Op, slot: Slot) -> Bool {
+  match op {
+    :move(_, source)
+      | :force(source)
+      | :select(source, _, _)
+      | :unpack(source, _)
+      | :give(source) => slot == source
+    :patch(object, _, source) => slot == object or slot == source
+    :apply(_, function, argument, _) | :tail_apply(function, argument) =>
+      slot == function or slot == argument
+    :calculate(_, _, left, right) | :jump_unless(_, left, right, _) =>
+      slot == left or right == :slot(slot)
+    :build(_, _, sources) | :call(_, _, sources) | :tail_call(_, sources) => sources.has(slot)
+    :constant(..) | :count_call | :no_match | :raise(_) | :trace(_) | :halt => false
+  }
+}
+
+pub spec fn writes(op: Op, slot: Slot) -> Bool {
+  match op {
+    :constant(target, _) | :move(target, _) | :build(target, _, _) | :calculate(target, _, _, _) =>
+      slot == target
+    :call(target, _, _) | :apply(target, _, _, _) => slot == target
+    :unpack(_, targets) => targets.has(slot)
+    else => false
+  }
+}
+
+// Whether the next instruction to run in the same frame can be this far on.
+pub spec fn can_advance(op: Op, distance: Int) -> Bool {
+  match op {
+    :tail_call(..) | :tail_apply(..) | :give(_) | :no_match | :raise(_) | :halt => false
+    :jump_unless(_, _, _, aim) => distance == 1 or distance == aim
+    :select(_, _, aims) => distance == 1 or any aim in aims { distance == aim }
+    else => distance == 1
+  }
 }

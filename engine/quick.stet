@@ -340,19 +340,48 @@ fn comparison_with_number(
 
 // Returns the moves that put arguments in the slots from `start` on.
 fn moves(arguments: [Slot], start: Int) -> List<Move>? {
+  // Each argument arrives, whatever the order or the cycles, and the slots below are left alone.
+  claim if result is some(found) {
+    (every position, source in arguments { source_of(found, start + position) == source })
+      and every slot in 0..start { source_of(found, slot) == slot }
+  }
+
   if arguments.size > 4 * max_operands { return none }
   spare = try near(max(start + arguments.size, Int(arguments.max() else 0) + 1))
   var waiting = List<Move>(), ordered = List<Move>()
   for position, source in arguments {
+    invariant every move in waiting {
+      start <= move.target < start + position and move.source == arguments[move.target - start]
+    }
+
+    invariant has_distinct_targets(waiting)
+    invariant every done in 0..position {
+      arguments[done] == start + done or any move in waiting { move.target == start + done }
+    }
+
     move = Move { target: try near(start + position), source: try near(source) }
     if move.target != move.source { waiting.push(move) }
   }
 
   while not waiting.is_empty() {
+    invariant has_distinct_targets(waiting)
+    invariant every move in waiting {
+      start <= move.target < start + arguments.size
+        and source_of(ordered, move.source) == arguments[move.target - start]
+    }
+
+    invariant every position, source in arguments {
+      source_of(ordered, start + position) == source
+        or any move in waiting { move.target == start + position }
+    }
+
+    invariant every slot in 0..start { source_of(ordered, slot) == slot }
+
     if waiting.find_where(move => waiting.all(other => other.source != move.target)) is some(safe) {
       ordered.push(waiting.remove(safe))
     } else {
       // What's left goes round in cycles, so one value is put aside.
+      proof cycles_leave_spare_free(waiting, spare)
       source = copy waiting[0].source
       ordered.push(Move { target: spare, source })
       waiting[0].source = spare
