@@ -79,3 +79,10 @@ spec fn fits_frame(code: Bytecode, label: Int, count: Int) -> Bool {
       target <= code.largest_frame
     }
 }
+
+spec fn has_only_staged(before: Processor, after: Processor, code: Bytecode) -> Bool {
+  identical(after, Processor { ..before, stack: after.stack })
+    and every position in 0..before.frame + code.largest_frame + 1 {
+      after.stack.get(position) == before.stack.get(position)
+    }
+}

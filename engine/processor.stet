@@ -213,6 +213,9 @@ fn Processor.run_until_stopped(edit self, code: Bytecode) -> Stop {
 inline fn Processor.step(edit self, code: Bytecode) fails Stop {
   spec op = code.instructions[old @next].op
 
+  // An instruction that's waiting for memory can run again. At most it has staged some arguments.
+  claim if fails :needs_heap(_) or fails :needs_stack { has_only_staged(old self, self, code) }
+
   // Nothing is built but what a `build` names, and partial functions.
   claim @free == old @free or op is :build(..) | :apply(..) | :tail_apply(..)
 
@@ -418,6 +421,8 @@ inline fn Processor.apply(edit self, code: Bytecode, function_slot: Slot, remain
   spec slots = argument_slots(code, old @next, min(arity, remaining))
   spec is_applied =
     word.tag_of(given) == word.function_tag and fits_frame(code, old @next, min(arity, remaining))
+
+  claim if fails :needs_heap(_) { has_only_staged(old self, self, code) }
 
   // Only a function that has too few arguments builds anything.
   claim @free == old @free or (word.tag_of(given) == word.function_tag and remaining < arity)

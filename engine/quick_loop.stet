@@ -46,6 +46,9 @@ inline fn Processor.quick_step(edit self, code: Bytecode, at: Int) -> Int fails 
 
   claim if (old self).is_in_bounds() { @is_in_bounds() }
 
+  // A step that's left to the general instruction hasn't been half done.
+  claim if fails { identical(self, old self) }
+
   // Nothing is built but what the form names, and partial functions.
   claim @free == old @free
     or form.builds()
