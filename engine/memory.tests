@@ -32,6 +32,8 @@ fn Auditor.new(program: Program, options: Options) -> Auditor {
   }
 }
 
+fn Auditor.global(self, name: Str) -> Word { @code.globals[@positions[name]] }
+
 // Unlike a collection, this always goes to the bottom of the stack.
 fn Auditor.roots(edit self) -> List<Word> {
   var roots = copy @code.globals
@@ -107,6 +109,18 @@ fn Auditor.remembers_young_objects(self) -> Bool {
   remembered.size == @processor.remembered.size
 }
 
+// Without these flags, each young collection would go to the bottom of a deep stack.
+fn Auditor.has_flagged_every_frame(self) -> Bool {
+  var start = copy @processor.frame
+  while start != host_frame {
+    header = @processor.stack[start - 1]
+    if not frame.has_been_collected(header) { return false }
+    start -= frame.distance(header)
+  }
+
+  true
+}
+
 fn Auditor.make_room(edit self, needed: Int) {
   expect @is_sound() and @remembers_young_objects()
   (before, collections) = (@picture(), copy @processor.statistics.collections)
@@ -114,6 +128,7 @@ fn Auditor.make_room(edit self, needed: Int) {
     @processor.limit == @processor.full_limit or @processor.free + needed > @processor.full_limit
   @processor.make_room(@code, needed)
   expect @picture() == before
+  if @processor.statistics.collections > collections { expect @has_flagged_every_frame() }
   if is_full {
     expect @processor.free == 1 + @code.globals.size + before.words
     @full_collections += 1
@@ -179,6 +194,17 @@ test "that holds for the workloads, through many collections of each kind" {
   (workload, size) = each(("primes", 60), ("quicksort", 150), ("tree", 200), ("queens", 8))
   options = Options { min_headroom_words: 30, is_optimized: each(true, false) }
   var auditor = Auditor.new(workloads(), options)
-  _ = auditor.apply(auditor.code.globals[auditor.positions[workload]], [word.from_number(size)])
+  _ = auditor.apply(auditor.global(workload), [word.from_number(size)])
   expect auditor.full_collections >= 3 and auditor.young_collections >= 10
+}
+
+test "the heap shrinks again once a large value has been dropped" {
+  var auditor = Auditor.new(workloads(), Options { min_headroom_words: 100 })
+  _ = auditor.apply(auditor.global("tree"), [word.from_number(500)])
+  largest = auditor.processor.heap.size
+
+  // Only a full collection can find that the tree is garbage, so one is made to come next.
+  (auditor.processor.limit, auditor.processor.full_limit) = (0, 0)
+  _ = auditor.apply(auditor.global("primes"), [word.from_number(10)])
+  expect auditor.processor.heap.size < largest / 4
 }

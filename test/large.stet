@@ -26,6 +26,21 @@ fn library() -> Program {
 
   onward = arm("Cons", ["x", "rest"], call("last", [name("x"), name("rest")]))
   program.function("last", ["n", "xs"], case(name("xs"), [onward], otherwise: n))
+
+  // This leaves a thunk for each step, and each of those needs the one before.
+  added = call("count", [n.minus(one), name("total").plus(one)])
+  program.function("count", ["n", "total"], if_else(n.equals(zero), name("total"), added))
+
+  // These nest data in its first field and in its second by turns, and then measure it.
+  (inner, x) = (name("inner"), name("x"))
+  wrapped = call("wrap", [n.minus(one), cons(cons(zero, inner), cons(zero, zero))])
+  program.function("wrap", ["n", "inner"], if_else(n.equals(zero), inner, wrapped))
+  within = case(x, [arm("Cons", ["x", "inner"], call("depth", [inner]).plus(one))])
+  program.function(
+    "depth",
+    ["xs"],
+    case(name("xs"), [arm("Cons", ["x", "rest"], within)], otherwise: zero),
+  )
   program
 }
 
@@ -89,6 +104,14 @@ fn main() {
   check_far_too_deep()
   check_wide()
   items = call("up_to", [number(steps)])
-  check("a deep stack", call("length", [items]), steps)
-  check("a long stream", call("last", [number(0), items]), 1, Options { max_words: 200 })
+  for is_optimized in [true, false] {
+    options = Options { is_optimized }
+    check("a deep stack", call("length", [items]), steps, options)
+    check("a deep chain of thunks", call("count", [number(steps), number(0)]), steps, options)
+    check("deep data", call("depth", [call("wrap", [number(steps), number(0)])]), steps, options)
+    check("a long stream", call("last", [number(0), items]), 1, Options {
+      ..options,
+      max_words: 200,
+    })
+  }
 }

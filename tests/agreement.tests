@@ -103,6 +103,15 @@ test "optimizing changes no value, trace or count, even where a limit cuts an ev
   }
 }
 
+test "it agrees when only some routines are small enough to optimize" {
+  set_time_limit(120s)
+  for seed in 0..200 {
+    program = random_program(u64(seed), has_ballast: true)
+    _ = compare(program, aging)
+    expect_same_when_optimized(program, Options { ..aging, max_calls: 1 + seed % 40 })
+  }
+}
+
 const call_budget = 20_000
 
 // A rare pipeline multiplies its lists so often that it can only be run with a limit.

@@ -6,6 +6,7 @@ import lazygraph/syntax {
   Binding, Expr, Operator, Program, Relation, arm, bind, case, cons, construct, error, if_else,
   list, name, number, strict_let, traced,
 }
+import ./helpers { with_ballast }
 
 // A function takes its arguments in whatever groups, so its kind just lists them one by one.
 type Kind = number | truth | list | pair | function(Kind, Kind)
@@ -17,10 +18,12 @@ type Generator {
   scope: List<Variable> = [],
   unfinished: Set<Int> = Set(),  // The positions in scope whose definitions are still to be made.
   label_count: Int = 0,
+  has_ballast: Bool,
 }
 
-pub fn random_program(seed: u64) -> Program {
-  var generator = Generator { rng: random.new(seed) }, program = Program.new()
+// With ballast, some of its functions and thunks are too large to optimize.
+pub fn random_program(seed: u64, has_ballast: Bool = false) -> Program {
+  var generator = Generator { rng: random.new(seed), has_ballast }, program = Program.new()
   program.constructor("Pair", 2)
   globals = List.filled_by(5, position => ("g{position}", generator.kind(3 - position)))
   for binding in generator.define(globals, depth: 5) { program.value(binding.name, binding.value) }
@@ -78,6 +81,7 @@ fn Generator.expr(edit self, kind: Kind, depth: Int) -> Expr {
   }
 
   if depth <= 0 { return @use_variable(kind, 0) }
+  if @has_ballast and @rng.chance(0.08) { return with_ballast(@expr(kind, depth)) }
   below = depth - 1
   match @rng.below(14) {
     0 | 1 => {

@@ -31,17 +31,21 @@ pub fn machine_in(mode: Mode, program: Program, options: Options = Options {}) -
   }
 }
 
-// Gives each top-level function a long branch that's never taken.
+// Adds a long branch that's never taken, so that the routine around it is too large to optimize.
+pub fn with_ballast(take expr: Expr) -> Expr {
+  if_else(number(0).equals(number(0)), expr, list(List.filled(150, number(0))))
+}
+
+// Makes each top-level function too large to optimize.
 pub fn enlarged(program: Program) -> Program {
   var larger = Program.new()
   for constructor in program.constructors[larger.constructors.size..] {
     larger.constructor(constructor.name, constructor.field_count)
   }
 
-  (always, ballast) = (number(0).equals(number(0)), list(List.filled(150, number(0))))
   for definition in program.definitions {
     larger.value(definition.name, match definition.value {
-      :lambda(parameters, body) => :lambda(parameters, if_else(always, body, ballast))
+      :lambda(parameters, body) => :lambda(parameters, with_ballast(body))
       other => other
     })
   }

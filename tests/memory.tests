@@ -17,6 +17,7 @@ fn one_less() -> Expr { name("n").minus(number(1)) }
 fn library() -> Program {
   var program = Program.new()
   program.function("id", ["x"], name("x"))
+  program.value("hidden_id", let([], name("id")))  // The optimizer doesn't look inside a value.
 
   // The endless list n, n + 1, ..., whose items are evaluated as it's walked.
   following = call("from", [name("first").plus(number(1))])
@@ -90,6 +91,7 @@ test "tail calls take no stack, even through an unknown function or a thunk" {
     apply(call("id", [name("main")]), arguments),
     call("id", [name("main")].list() + arguments),
     call("id", [again]),
+    call("hidden_id", [again]),
   )
   expect run(each(Mode.all), count_down(number(length), step)).peak_words < 100
 }

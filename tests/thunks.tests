@@ -1,6 +1,8 @@
-import lazygraph { Fault, Machine }
-import lazygraph/syntax { Program, bind, error, let, name, number, strict_let, traced }
-import ./helpers { evaluate, machine_for, trace_of }
+import lazygraph { Fault, Machine, Value }
+import lazygraph/syntax {
+  Expr, Program, bind, cons, construct, error, let, list, name, number, strict_let, traced,
+}
+import ./helpers { Mode, evaluate, machine_for, machine_in, trace_of }
 
 test "a thunk is evaluated once, however many names it has" {
   expr = let(
@@ -48,4 +50,58 @@ test "a thunk that has failed isn't evaluated again" {
   expect machine.evaluate(:global("main")) fails Fault.error("oops")
   expect machine.take_trace() == ["main"]
   expect machine.take_trace() == []
+}
+
+// Defines `main` to return a list of thunks, in which each needs the next, and the last is `end`.
+fn chain_of(edit program: Program, length: Int, take end: Expr) {
+  links =
+    List.filled_by(length, at => bind("x{at}", traced("x{at}", name("x{at + 1}").plus(number(1)))))
+  all = list(List.filled_by(length + 1, at => name("x{at}")))
+  program.function("main", ["n"], let(links + [bind("x{length}", end)], all))
+}
+
+fn fault_of(edit machine: Machine, value: Value) -> Fault? {
+  _ = machine.evaluate(value) catch Fault(fault) { return fault }
+  none
+}
+
+test "every thunk that was under way keeps the fault, however deep it was" {
+  length = 300
+  (end, fault) = each((error("end"), Fault.error("end")), (name("x150"), Fault.loop))
+  var program = Program.new()
+  chain_of(edit program, length, end)
+  var machine = machine_in(each(Mode.all), program)
+  var items = machine.apply(:global("main"), [:number(0)])
+  while machine.evaluate(items) is :data("Cons", [item, rest]) {
+    expect fault_of(edit machine, item) == fault
+    items = rest
+  }
+
+  expect machine.take_trace() == List.filled_by(length, at => "x{at}")
+}
+
+test "a thunk in a frame of any size is evaluated once, and fails or loops as any other does" {
+  // A header can only name the first 1,024 slots, so a larger frame takes a detour.
+  padding = List.filled_by(each(1018..1028), at => bind("pad{at}", number(0)))
+  (value, fault) =
+    each<(Expr, Fault?)>((number(3), none), (name("x"), :loop), (error("x"), :error("x")))
+  x = bind("x", traced("x", value))
+  bindings = each(padding + [x], [x].list() + padding)
+  var program = Program.new()
+  program.value("main", let(bindings, name("x").times(name("x"))))
+  var machine = machine_in(each(Mode.optimized, :plain), program)
+  expect fault_of(edit machine, :global("main")) == fault
+  if fault is none { expect machine.evaluate(:global("main")) == :number(9) }
+  expect machine.take_trace() == ["x"]
+  expect machine.statistics().thunks_built == 2 and machine.statistics().thunks_evaluated == 2
+}
+
+test "what's worked out last isn't returned in place of an earlier value" {
+  (a, b) = (name("a"), name("b"))
+  var program = Program.new()
+  program.constructor("Triple", 3)
+  unused = each(a.plus(b), number(9), cons(a, b), construct("Triple", [a, b, a]))
+  program.function("main", ["a", "b"], strict_let("unused", unused, b))
+  var machine = machine_in(each(Mode.all), program)
+  expect machine.apply(:global("main"), [:number(1), :number(2)]) == :number(2)
 }
