@@ -47,6 +47,7 @@ pub inline fn Collector.mark_from(
   root: Word,
 ) -> Word {
   claim @start == old @start and only_adds(old @marks, @marks, @start)
+  claim is_same_value(old heap, root, result) and has_same_values(old heap, heap)
 
   // No marked word is left pointing to an unmarked one, and nor is the root.
   claim if is_sound(old heap, constructors, @start)
@@ -81,13 +82,14 @@ fn scan(
     and (old unscanned).is_empty()
 
   claim only_adds(old marks, marks, start) and unscanned.is_empty()
+  claim has_same_values(old heap, heap)
   claim if is_ready {
     is_sound(heap, constructors, start) and is_closed(marks, heap, start, [])
   }
 
   var span = first
   loop {
-    invariant only_adds(old marks, marks, start)
+    invariant only_adds(old marks, marks, start) and has_same_values(old heap, heap)
     invariant if is_ready {
       span.start >= start and every waiting in unscanned { waiting.start >= start }
     }
@@ -103,7 +105,7 @@ fn scan(
     var next = no_span
     heap.prefetch(Int(span.start) + 96)
     for address in span.start..span.end {
-      invariant only_adds(old marks, marks, start)
+      invariant only_adds(old marks, marks, start) and has_same_values(old heap, heap)
       invariant if is_ready {
         (next.end == 0 or next.start >= start)
           and every waiting in unscanned { waiting.start >= start }
@@ -141,7 +143,7 @@ inline fn mark(
   edit pointer: Word,
 ) -> Span {
   proved require word.points_above(pointer, start)
-  claim only_adds(old marks, marks, start) and word.is_value(pointer)
+  claim only_adds(old marks, marks, start) and is_same_value(heap, old pointer, pointer)
   claim result.start == result.end or start <= result.start < result.end
 
   // An object is marked whole.
@@ -165,7 +167,7 @@ inline fn mark(
   }
 
   while word.is_thunk(pointer) and word.is_value(heap[word.address_of(pointer)]) {
-    invariant word.points_above(pointer, start)
+    invariant word.points_above(pointer, start) and is_same_value(heap, old pointer, pointer)
     invariant if is_sound(heap, constructors, start)
         and is_sound_word(heap, constructors, start, old pointer) {
       is_sound_word(heap, constructors, start, pointer)

@@ -57,6 +57,22 @@ spec fn is_sound(heap: [Word], constructors: [Constructor], start: Address) -> B
   every at in start..heap.size { is_sound_word(heap, constructors, start, heap[at]) }
 }
 
+// Marking only changes a pointer to a thunk that has been overwritten. Unless that holds another
+// thunk, the pointer becomes just what it holds.
+spec fn is_same_value(heap: [Word], before: Word, after: Word) -> Bool {
+  state = heap.get(word.address_of(before)) else word.placeholder
+  after == before
+    or (word.is_thunk(before)
+      and word.is_value(state)
+      and word.is_value(after)
+      and (word.is_thunk(state) or after == state))
+}
+
+spec fn has_same_values(before: [Word], after: [Word]) -> Bool {
+  after.size == before.size
+    and every at in 0..before.size { is_same_value(before, before[at], after[at]) }
+}
+
 // Whether what a word points to will outlast the collection.
 spec fn is_kept(marks: [u64], start: Address, value: Word) -> Bool {
   not word.points_above(value, start) or is_marked(marks, word.address_of(value))

@@ -106,10 +106,10 @@ fn main() {
   items = call("up_to", [number(steps)])
   for is_optimized in [true, false] {
     options = Options { is_optimized }
-    check("a deep stack", call("length", [items]), steps, options)
+    check("a deep stack", call("length", [copy items]), steps, options)
     check("a deep chain of thunks", call("count", [number(steps), number(0)]), steps, options)
     check("deep data", call("depth", [call("wrap", [number(steps), number(0)])]), steps, options)
-    check("a long stream", call("last", [number(0), items]), 1, Options {
+    check("a long stream", call("last", [number(0), copy items]), 1, Options {
       ..options,
       max_words: 200,
     })
