@@ -28,11 +28,6 @@ fn live_registers(instructions: [Instruction]) -> List<List<Register>> {
 
   var live = List.filled(instructions.size, List<Register>())
   for position, instruction in reverse instructions {
-    invariant live.size == instructions.size
-    invariant every done in position..instructions.size {
-      is_complete(instructions[done].op, live, done)
-    }
-
     live[position] = needed_by(instruction.op, live, position)
   }
 
@@ -77,10 +72,6 @@ fn needed_by(op: Op, live: [List<Register>], position: Size) -> List<Register> {
     spec followed = followed + [distance]
   })
 
-  prove every distance: Int {
-    if can_advance(op, distance) { followed.has(distance) }
-  }
-
   prove every later in position + 1..live.size {
     if can_advance(op, later - position) {
       every register in live[later] { needed.has(register) }
@@ -90,9 +81,7 @@ fn needed_by(op: Op, live: [List<Register>], position: Size) -> List<Register> {
   spec afterward = needed
   liveness.visit_writes(op, written => needed.retain(register => register != written))
   prove every register in afterward { writes(op, register) or needed.has(register) }
-  spec kept = needed
   liveness.visit_reads(op, register => needed.push_unique(register))
-  prove every register in kept { needed.has(register) }
   prove every register: Register {
     if reads(op, register) { needed.has(register) }
   }

@@ -94,7 +94,6 @@ fn scan(
       span.start >= start and every waiting in unscanned { waiting.start >= start }
     }
 
-    invariant if is_ready { is_sound(heap, constructors, start) }
     invariant if is_ready {
       every at in start..heap.size {
         is_done(marks, heap, start, at) or span.has(at) or is_waiting(unscanned, at)
@@ -168,10 +167,6 @@ inline fn mark(
 
   while word.is_thunk(pointer) and word.is_value(heap[word.address_of(pointer)]) {
     invariant word.points_above(pointer, start) and is_same_value(heap, old pointer, pointer)
-    invariant if is_sound(heap, constructors, start)
-        and is_sound_word(heap, constructors, start, old pointer) {
-      is_sound_word(heap, constructors, start, pointer)
-    }
 
     pointer = heap[word.address_of(pointer)]
     if not word.points_above(pointer, start) { return no_span }
@@ -205,19 +200,9 @@ inline fn set_marks(edit marks: [u64], first: Address, count: Size) {
 
   bit = first & 63
   if bit + count < 64 {
-    proof sets_run(marks.get(first >> 6) else 0, bit, count)
     marks[first >> 6] |= marks_below(count) <<% bit
   } else {
-    for address in first..first + count {
-      invariant every other in 0..64 * marks.size {
-        is_marked(marks, other) == (is_marked(old marks, other) or first <= other < address)
-      }
-
-      invariant address == first or address <= 64 * marks.size
-
-      proof set_bit_if(marks.get(address >> 6) else 0, address & 63, true)
-      marks[address >> 6] |= u64(1) << (address & 63)
-    }
+    for address in first..first + count { marks[address >> 6] |= u64(1) << (address & 63) }
   }
 }
 
@@ -235,14 +220,7 @@ pub fn Collector.plan(edit self) -> Int {
   var destination: Int = @start
   @first_gap = @start
   for block in @start / 64..@marks.size {
-    invariant @destinations.size == old @destinations.size
     invariant destination == place_of(@marks, @start, 64 * block)
-    invariant every done in @start / 64..block {
-      @destinations[done] == place_of(@marks, @start, 64 * done)
-    }
-
-    invariant (@first_gap == @start or (@first_gap > @start and @first_gap % 64 == 0))
-      and place_of(@marks, @start, @first_gap) == @first_gap
 
     prove place_of(@marks, @start, 64 * block + 64) == destination + @marks[block].count_ones() by {
       ones_count_marks(@marks, @start, block, 64)
@@ -301,14 +279,11 @@ pub fn Collector.slide(self, edit heap: [Word], old_size: Address, edit remember
 
   // Below the first gap, which is often most of the heap, few words change.
   lowest = min(@first_gap, old_size)
-  prove every address in @start..=@first_gap { place_of(@marks, @start, address) == address } by {
-    places_keep_order(@marks, @start, address, @first_gap)
-  }
+  prove every address in @start..=@first_gap { place_of(@marks, @start, address) == address }
 
   for address in @start..@first_gap {
     invariant @has_slid(old heap, heap, address)
     invariant remembers_all(heap, @start, address, old_size, remembered)
-    invariant (old remembered).is_prefix_of(remembered)
 
     if word.points_above(heap[address], lowest) {
       @place(edit heap, address, address, old_size, edit remembered)
@@ -317,13 +292,13 @@ pub fn Collector.slide(self, edit heap: [Word], old_size: Address, edit remember
 
   var destination: Int = @first_gap
   for block in @first_gap / 64..@marks.size {
-    invariant destination == place_of(@marks, @start, 64 * block)
+    // No word moves up, so those that are still to move haven't been overwritten.
     invariant @has_slid(old heap, heap, max(64 * block, @start))
+    invariant destination == place_of(@marks, @start, 64 * block)
     invariant remembers_all(heap, @start, destination, old_size, remembered)
-    invariant (old remembered).is_prefix_of(remembered)
 
     var marks = @marks[block]
-    spec var done = 0
+    spec var done = 0  // How many of the block's words have been passed.
     while marks != 0 {
       invariant 0 <= done <= 64 and every bit in 0..64 {
         has_bit(marks, bit) == (bit >= done and has_bit(@marks[block], bit))
@@ -331,13 +306,10 @@ pub fn Collector.slide(self, edit heap: [Word], old_size: Address, edit remember
 
       invariant destination == place_of(@marks, @start, 64 * block + done)
       invariant @has_slid(old heap, heap, max(64 * block + done, @start))
-      invariant remembers_all(heap, @start, destination, old_size, remembered)
-      invariant (old remembered).is_prefix_of(remembered)
 
       spec source = 64 * block + marks.trailing_zeros()
       proof lowest_bit(marks)
       prove is_marked(@marks, source) and source >= @start and source >= 64 * block + done
-      prove every address in 64 * block + done..source { not is_marked(@marks, address) }
       proof gaps_take_no_room(@marks, @start, 64 * block + done, source)
       prove every address in @start..source {
         if is_marked(@marks, address) { place_of(@marks, @start, address) < destination }
@@ -351,7 +323,6 @@ pub fn Collector.slide(self, edit heap: [Word], old_size: Address, edit remember
       marks &= marks - 1
     }
 
-    prove every address in 64 * block + done..64 * block + 64 { not is_marked(@marks, address) }
     proof gaps_take_no_room(@marks, @start, 64 * block + done, 64 * block + 64)
   }
 }

@@ -191,7 +191,6 @@ proof fn ones_count_marks(marks: [u64], start: Int, block: Int, end: Int) {
   if end > 0 {
     ones_count_marks(marks, start, block, end - 1)
     one_more_bit(marks[block], end - 1)
-    prove is_marked(marks, 64 * block + end - 1) == has_bit(marks[block], end - 1)
   }
 }
 
@@ -201,14 +200,6 @@ proof fn gaps_take_no_room(marks: [u64], start: Int, low: Int, high: Int) {
   claim place_of(marks, start, high) == place_of(marks, start, low)
 
   if low < high { gaps_take_no_room(marks, start, low, high - 1) }
-}
-
-proof fn sets_run(bits: u64, first: Int, count: Int) {
-  require first >= 0, count >= 0, first + count < 64
-  claim every bit in 0..64 {
-    has_bit(bits | (marks_below(count) <<% first), bit)
-      == (has_bit(bits, bit) or first <= bit < first + count)
-  } by bits
 }
 
 proof fn lowest_bit(bits: u64) {

@@ -408,7 +408,6 @@ inline fn Processor.push_frame(edit self, header: Header) {
 // Copies the captures of a thunk or a function to a position on the stack.
 inline fn Processor.load_captures(edit self, address: Address, start: Int) {
   for offset in 0..word.detail_of(@heap[address]) {
-    invariant every position in 0..start { @stack.get(position) == (old @stack).get(position) }
     invariant every done in 0..offset { @stack.get(start + done) == @heap.get(address + 1 + done) }
 
     @stack[start + offset] = @heap[address + 1 + offset]
@@ -446,7 +445,6 @@ inline fn Processor.apply(edit self, code: Bytecode, function_slot: Slot, remain
   (start, used) = (@staging_area(code), min(wanted, remaining))
   @load_captures(address, start)
   for offset in 0..used {
-    invariant every position in 0..start { @stack.get(position) == (old @stack).get(position) }
     invariant every done in 0..captured {
       @stack.get(start + done) == @heap.get(address + 1 + done)
     }

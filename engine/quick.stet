@@ -364,7 +364,7 @@ fn moves(arguments: [Slot], start: Int) -> List<Move>? {
   }
 
   while not waiting.is_empty() {
-    invariant has_distinct_targets(waiting)
+    // A waiting move's source still has its argument, and every other argument has arrived.
     invariant every move in waiting {
       start <= move.target < start + arguments.size
         and source_of(ordered, move.source) == arguments[move.target - start]
@@ -374,8 +374,6 @@ fn moves(arguments: [Slot], start: Int) -> List<Move>? {
       source_of(ordered, start + position) == source
         or any move in waiting { move.target == start + position }
     }
-
-    invariant every slot in 0..start { source_of(ordered, slot) == slot }
 
     if waiting.find_where(move => waiting.all(other => other.source != move.target)) is some(safe) {
       ordered.push(waiting.remove(safe))

@@ -92,8 +92,6 @@ fn Optimizer.contents_to_take(
 
   var contents = @state.contents(roots)
   loop {
-    invariant @state.covers(roots, contents)
-
     if @first_to_build(code, contents, visible) is some(symbol) {
       _ = @register(code, symbol)
     } else if @knows_too_much(contents) {

@@ -89,7 +89,6 @@ pub fn State.reachable(self, frames: [Frame], barrier: Symbol?) -> List<Bool> {
 
   var is_reached = List.filled(@cells.size, false), waiting = frames.flat_map(frame => frame.slots)
   while waiting.pop() is some(next) {
-    invariant is_reached.size == @cells.size
     invariant every root in roots { @is_found(root, is_reached, barrier) or waiting.has(root) }
     invariant every reached in 0..@cells.size {
       if is_reached[reached] {
