@@ -93,7 +93,7 @@ fn needed_by(op: Op, live: [List<Register>], position: Size) -> List<Register> {
 fn Allocator.assign(edit self, position: Size) -> Instruction {
   spec instruction = old @instructions[position]
 
-  // A new frame goes above all that's needed, and nothing that's set lands on something that is.
+  // A thunk's frame goes above all that's needed, and nothing that's set lands on any of that.
   claim every register in @live[position] { (old @slots)[register] < result.top }
   claim every register: Register {
     if writes(instruction.op, register) {

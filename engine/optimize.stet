@@ -182,13 +182,14 @@ fn Optimizer.starts_thunk(edit self, code: Bytecode, slot: Slot) -> Bool {
 }
 
 // If a symbol is a top-level partial function, this returns what it's known to give. Its thunk is a
-// real one, and is still evaluated, so that the statistics count it.
+// real one, and is still evaluated, so that the statistics count it and it needn't be built again.
 fn Optimizer.see_through(edit self, code: Bytecode, symbol: Symbol) -> Symbol {
   position = @global_of(code, symbol) else return symbol
   Partial { routine, arity, arguments } = code.partials.get(position) else return symbol
-  @emit(code, :force(@load(code, code.globals[position])))
+  register = @load(code, code.globals[position])
+  @emit(code, :force(register))
   parts = arguments.map(argument => @constant(code, argument))
-  function = @state.add(:object(:function(routine, arity), parts, none, []))
+  function = @state.add(:object(:function(routine, arity), parts, register, []))
   @state.cells[symbol] = :same_as(function)
   function
 }

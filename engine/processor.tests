@@ -145,6 +145,18 @@ test "nor does the call that completes a partial function" {
   expect rig.words_for_main(partial) == 0
 }
 
+test "calling a top-level partial function doesn't build it again for a later use" {
+  var program = Program.new()
+  program.value("known", ends(2))
+  program.value("partial", call("known", [number(7)]))
+  program.function("use", ["f"], call("f", [number(7)]))
+  both = strict_let("y", call("f", [name("x")]), call("unknown", [name("f")]))
+  program.function("main", ["x", "unknown"], let([bind("f", name("partial"))], both))
+  var rig = Rig.new(each(Mode.all), program)
+  _ = rig.apply(rig.global("partial"), [])
+  expect rig.words_for_main(rig.global("use")) == 0
+}
+
 test "a local function takes one word to build, however often it's called" {
   arity = arities()
   whole = call("local", arguments_for(arity))
