@@ -2,6 +2,7 @@
 
 ## Open questions
 - SPEC.md says that a call with all its arguments builds no thunk "for the call itself". A call that is itself delayed, such as `g(x)` in `f(g(x))`, has to be a thunk, or it couldn't be skipped. So the rule is taken to be about a call whose value is needed.
+- The same rule names only thunks and partial functions, so it's taken to allow a copy of a function that already exists. A local function that calls itself builds one on each call, unless it's optimized. A routine that the optimizer has specialized on a function, even a partial one, builds one each time that it passes that function to code that it can't see.
 - SPEC.md asks that a value which depends "directly" on itself be reported. Every value that is needed during its own evaluation is reported, however many others lie between. A function that calls itself forever isn't such a loop.
 - SPEC.md says that nothing is worked out until it's needed. That's taken to rule out working out even a harmless `n + 1` early, though only the time would show it. A thunk that only one piece of code can reach may be evaluated in place, without being built.
 
