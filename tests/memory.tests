@@ -77,6 +77,16 @@ test "a slot isn't kept alive by a later variable that reuses it" {
   expect is_constant_space(run(each(Mode.all), let([pair], strict_let("found", walk, unpack))))
 }
 
+test "a list isn't kept for a function that has no more use for it" {
+  next = name("found").plus(number(1))
+  var program = library()
+  program.function("after", ["xs", "found"], each(next, strict_let("unused", name("xs"), next)))
+  walk = call("item", [name("n"), name("xs")])
+  program.function("main", ["n", "hidden_from"], with_list(call("after", [name("xs"), walk])))
+  var machine = machine_in(each(Mode.all), program, Options { ..small_heap, max_words: 100 })
+  expect machine.apply(:global("main"), [:number(length), :global("from")]) == :number(length + 1)
+}
+
 test "a list that's used again is kept whole" {
   walk = call("item", [name("n"), name("xs")])
   twice = with_list(walk.plus(walk).divided_by(number(2)), source: each("from", "hidden_from"))
