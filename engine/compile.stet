@@ -3,7 +3,7 @@
 
 import ../syntax { Constructor, Relation }
 import ./bytecode { Bytecode, Distance, Instruction, Object, Op, Operand, Partial, Routine, Slot }
-import ./demand
+import ./demand { Demands }
 import ./partials
 import ./resolve { Alternative, Term, Variable }
 import ./statistics { Work }
@@ -24,7 +24,7 @@ type Body {
 
 type Compiler {
   code: Bytecode,
-  demands: List<List<Size>>,  // The leading demands of each top-level definition.
+  demands: List<Demands>,  // Those of each top-level definition.
   limits_calls: Bool,
   named: Set<Size> = Set(),  // The functions that the current definition has mentioned.
   body: Body = Body {},
@@ -44,7 +44,7 @@ pub fn compile(
   values = definitions.count(term => term is not :lambda(_, _))
   found = partials.hoist_partials(edit definitions)
   demands = definitions.map(term => {
-    if term is :lambda(parameters, body) { demand.leading_demands(parameters, body) } else { [] }
+    if term is :lambda(parameters, body) { demand.demands_of(parameters, body) } else { Demands {} }
   })
 
   globals = List.filled_by(definitions.size, position => {
@@ -204,14 +204,18 @@ fn Compiler.evaluate_slot(edit self, slot: Slot, destination: Destination) {
 
 fn Compiler.call(edit self, routine: Size, arguments: [Term], destination: Destination) {
   @named.add(routine)
-  demanded = copy @demands[routine]
+  Demands { leading, ignored } = copy @demands[routine]
   var terms = List<read Term>(), evaluated = Map<Size, Slot>()
-  for position in demanded { terms.push(arguments[position]) }
-  for order, slot in @operands_in_order(terms) { evaluated[demanded[order]] = slot }
-  slots = List.filled_by(
-    arguments.size,
-    position => evaluated.get(position) else @delay(arguments[position]),
-  )
+  for position in leading { terms.push(arguments[position]) }
+
+  // The function can't be left to evaluate any of them, unless it will get them all.
+  operands = @operands_in_order(terms, evaluates_all: not ignored.is_empty())
+  for order, slot in operands { evaluated[leading[order]] = slot }
+  slots = List.filled_by(arguments.size, position => {
+    if ignored.has(position) { return @delay(:constant(word.from_number(0))) }
+    evaluated.get(position) else @delay(arguments[position])
+  })
+
   @emit(match destination {
     :slot(target) => :call(target, routine, slots)
     :caller => :tail_call(routine, slots)
@@ -287,12 +291,16 @@ fn Compiler.operand(edit self, term: Term) -> Slot {
 // Returns an operand for each term, and keeps their evaluation in order. The instruction or
 // function that gets them will evaluate any thunks from first to last, but that's too late for a
 // name that comes before a term that's evaluated here.
-fn Compiler.operands_in_order(edit self, terms: [read Term]) -> List<Slot> {
+fn Compiler.operands_in_order(
+  edit self,
+  terms: [read Term],
+  evaluates_all: Bool = false,
+) -> List<Slot> {
   last_evaluated = terms.find_last_where(term => not is_atom(term)) else -1
   var slots = List<Slot>()
   for position, term in terms {
     slot = @operand(term)
-    if is_name(term) and position < last_evaluated { @emit(:force(slot)) }
+    if is_name(term) and (evaluates_all or position < last_evaluated) { @emit(:force(slot)) }
     slots.push(slot)
   }
 

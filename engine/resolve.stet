@@ -256,31 +256,45 @@ fn number_word(value: Int) -> Word {
   word.from_number(Number.of(value) else fail ProgramError.number_out_of_range(value))
 }
 
-// Adds each variable that the term mentions, including those that it binds itself.
-pub fn Term.add_variables(self, edit found: Set<Variable>) {
+// Adds each variable that the term mentions, including those that it binds itself. It doesn't look
+// in the values of the `skipped` variables.
+pub fn Term.add_variables(self, edit found: Set<Variable>, skipped: Set<Variable> = Set()) {
   match self {
     :constant(_) | :global(_) | :no_match | :error(_) => {}
     :local(variable) => found.add(variable)
-    :traced(_, inner) | :lambda(_, inner) => inner.add_variables(edit found)
-    :arithmetic(_, first, second) | :strict_let(_, first, second) => {
-      first.add_variables(edit found)
-      second.add_variables(edit found)
+    :traced(_, inner) | :lambda(_, inner) => inner.add_variables(edit found, skipped)
+    :arithmetic(_, left, right) => {
+      left.add_variables(edit found, skipped)
+      right.add_variables(edit found, skipped)
     }
     :branch(_, left, right, if_true, if_false) => {
-      left.add_variables(edit found)
-      right.add_variables(edit found)
-      if_true.add_variables(edit found)
-      if_false.add_variables(edit found)
+      left.add_variables(edit found, skipped)
+      right.add_variables(edit found, skipped)
+      if_true.add_variables(edit found, skipped)
+      if_false.add_variables(edit found, skipped)
     }
-    :construct(_, terms) | :call(_, terms) => for term in terms { term.add_variables(edit found) }
+    :construct(_, terms) | :call(_, terms) => {
+      for term in terms { term.add_variables(edit found, skipped) }
+    }
     :case(subject, alternatives, otherwise) => {
-      subject.add_variables(edit found)
-      for alternative in alternatives { alternative.body.add_variables(edit found) }
-      otherwise.add_variables(edit found)
+      subject.add_variables(edit found, skipped)
+      for alternative in alternatives { alternative.body.add_variables(edit found, skipped) }
+      otherwise.add_variables(edit found, skipped)
     }
-    :let(_, terms, other) | :apply(other, terms) => {
-      for term in terms { term.add_variables(edit found) }
-      other.add_variables(edit found)
+    :apply(function, arguments) => {
+      for argument in arguments { argument.add_variables(edit found, skipped) }
+      function.add_variables(edit found, skipped)
+    }
+    :let(variables, values, body) => {
+      for position, value in values {
+        if not skipped.has(variables[position]) { value.add_variables(edit found, skipped) }
+      }
+
+      body.add_variables(edit found, skipped)
+    }
+    :strict_let(variable, value, body) => {
+      if not skipped.has(variable) { value.add_variables(edit found, skipped) }
+      body.add_variables(edit found, skipped)
     }
   }
 }

@@ -41,3 +41,17 @@ test "a variable that's passed is evaluated before a later argument" {
   expect machine.evaluate(:global("main")) == :number(3)
   expect machine.take_trace() == ["a", "b"]
 }
+
+test "an argument that's evaluated and then ignored is still evaluated, in its turn" {
+  var program = Program.new()
+  program.function(
+    "f",
+    ["a", "b", "c"],
+    strict_let("x", name("a"), strict_let("y", name("b"), name("x"))),
+  )
+  bindings = ["a", "b", "c"].map(label => bind(label, traced(label, number(1))))
+  second = each(name("b"), traced("b", number(2)))
+  var machine = machine_for(let(bindings, call("f", [name("a"), second, name("c")])), program)
+  expect machine.evaluate(:global("main")) == :number(1)
+  expect machine.take_trace() == ["a", "b"]
+}

@@ -1,7 +1,7 @@
 // A full call may evaluate some arguments before its function starts. These tests check that it
 // holds no more meanwhile than the function would, if it were given them one at a time.
 
-import lazygraph { Options, Value }
+import lazygraph { Fault, Options }
 import random
 import lazygraph/syntax {
   Expr, Program, apply, bind, call, case, cons, if_else, lambda, let, name, number, strict_let,
@@ -48,14 +48,17 @@ fn any_number(edit rng: random.Rng, scope: [Text], depth: Int) -> Expr {
   }
 }
 
-// Returns the call's answer, and whether the list was kept while it was added up.
-fn run(mode: Mode, take body: Expr, take whole: Expr) -> (Value, Bool) {
+// Returns the call's answer or fault, and whether the list was kept while it was added up.
+fn run(mode: Mode, take body: Expr, take whole: Expr) -> (Text, Bool) {
   var program = Program.new()
   add_list_functions(edit program)
   program.function("use", ["xs", "total"], body)
   program.function("main", ["source"], let([bind("xs", call("source", [number(0)]))], whole))
   var machine = machine_in(mode, program, Options { min_headroom_words: 50 })
-  answer = machine.apply(:global("main"), [:global("from")])
+  answer = machine.show(machine.apply(:global("main"), [:global("from")]), 1) catch Fault(fault) {
+    "{fault}"
+  }
+
   (answer, machine.statistics().peak_words > length / 2)
 }
 
