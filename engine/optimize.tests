@@ -1,7 +1,7 @@
 // The optimizer's budgets change no answer, so these tests look at the code that it writes.
 
 import ../syntax {
-  Expr, Program, apply, arm, bind, call, case, if_else, lambda, let, name, number, strict_let,
+  Expr, Program, apply, arm, bind, call, case, if_else, lambda, let, list, name, number, strict_let,
 }
 import ../tests/generate { random_program }
 import ../tests/pipelines { random_pipelines }
@@ -107,4 +107,22 @@ test "a program that could have endless variants gets a limited number" {
 
   program.function("wrap", ["f", "x"], body)
   expect 256 < optimized_sizes(program).size < most_routines
+}
+
+// Each pass of this loop chooses one of the ways to fill in its next arguments.
+fn shuffling_loop(width: Size, ways: [List<Expr>]) -> Program {
+  var program = Program.new(), body = list(List.filled_by(width, at => name("x{at}")))
+  for choice, way in ways {
+    again = call("loop", [name("n").times(name("n"))].list() + way)
+    body = if_else(name("n").equals(number(choice)), again, body)
+  }
+
+  program.value("loop", :lambda(["n"] + List.filled_by(width, at => "x{at}"), body))
+  program
+}
+
+test "so does a loop that keeps a window of recent values" {
+  older = List.filled_by(18, at => name("x{at + 1}"))
+  ways = [number(0), name("x0")].map(newest => [name("x0"), newest].list() + older)
+  expect 256 < optimized_sizes(shuffling_loop(20, ways)).size < most_routines
 }
