@@ -1,7 +1,9 @@
 // The optimizer's budgets change no answer, so these tests look at the code that it writes.
 
+import random
 import ../syntax {
-  Expr, Program, apply, arm, bind, call, case, if_else, lambda, let, list, name, number, strict_let,
+  Expr, Program, apply, arm, bind, call, case, cons, if_else, lambda, let, list, name, number,
+  strict_let,
 }
 import ../tests/generate { random_program }
 import ../tests/pipelines { random_pipelines }
@@ -125,4 +127,28 @@ test "so does a loop that keeps a window of recent values" {
   older = List.filled_by(18, at => name("x{at + 1}"))
   ways = [number(0), name("x0")].map(newest => [name("x0"), newest].list() + older)
   expect 256 < optimized_sizes(shuffling_loop(20, ways)).size < most_routines
+}
+
+// Mostly moves each parameter along, and now and then repeats, replaces or wraps one.
+fn random_way(edit rng: random.Rng, width: Size) -> List<Expr> {
+  shift = rng.between(1, 3)
+  List.filled_by(width, at => {
+    moved = name("x{(at + shift) % width}")
+    match rng.below(30) {
+      0 | 1 => number(0)
+      2 | 3 => name("x{rng.below(width)}")
+      4 => moved.plus(number(1))
+      5 => lambda(["y"], moved)
+      6 => cons(moved, moved)
+      else => moved
+    }
+  })
+}
+
+test "so does any loop, whatever it does with its parameters" (seed: u64) {
+  set_time_limit(120s)
+  var rng = random.new(seed)
+  width = rng.between(8, 24)
+  ways = List.filled_by(3, _ => random_way(edit rng, width))
+  expect optimized_sizes(shuffling_loop(width, ways)).size < most_routines
 }
