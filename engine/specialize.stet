@@ -67,10 +67,24 @@ fn Optimizer.variant(
   visible: [Bool],
   arity: Size,
 ) -> Variant {
+  if @has_made_enough() and frames is [frame] { return @plain_variant(code, frame, arity) }
   contents = @contents_to_take(code, frames.flat_map(frame => frame.slots), visible)
   var start = @state.restarted(frames, contents)
   for _ in 0..arity { start.add_parameter() }
   Variant { routine: @routine_for(start), arguments: @registers(code, contents.leaves) }
+}
+
+// This kind knows nothing of its parameters, not even which are evaluated or which are the same. So
+// there are only a few for each instruction of the source.
+fn Optimizer.plain_variant(edit self, code: Bytecode, frame: Frame, arity: Size) -> Variant {
+  var start = State.starting_at(frame.routine, frame.label)
+  for symbol in frame.slots {
+    if symbol == symbolic.nothing { start.top().slots.push(symbol) } else { start.add_parameter() }
+  }
+
+  for _ in 0..arity { start.add_parameter() }
+  arguments = @registers(code, frame.slots.filter(symbol => symbol != symbolic.nothing))
+  Variant { routine: @routine_for(start), arguments }
 }
 
 // Builds what a variant can't take over, and returns what's left.
@@ -130,7 +144,6 @@ fn Optimizer.knows_too_much(self, contents: Contents) -> Bool {
   kinds.size > max_known_objects
     or kinds.any(kind => kinds.count(other => other == kind) > max_repeats(kind))
     or contents.leaves.size > max_variant_parameters
-    or @has_made_enough()
 }
 
 // Each of a few nested thunks often comes with a function, and so does the frame itself.
@@ -158,10 +171,7 @@ fn Optimizer.routine_for(edit self, take start: State) -> Size {
 }
 
 fn Optimizer.plain_start(self, routine: Size) -> State {
-  var state = State {
-    frames: [Frame { routine, label: @sources[routine].entry, slots: [], ancestry: [routine] }],
-  }
-
+  var state = State.starting_at(routine, @sources[routine].entry)
   for _ in 0..@sources[routine].parameter_count { state.add_parameter() }
   state
 }

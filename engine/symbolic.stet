@@ -43,6 +43,11 @@ pub data State {
   parameter_count: Size = 0,
 }
 
+// Its one frame has no slots yet.
+pub fn State.starting_at(routine: Size, label: Label) -> State {
+  State { frames: [Frame { routine, label, slots: [], ancestry: [routine] }] }
+}
+
 pub fn State.add(edit self, take cell: Cell) -> Symbol {
   @cells.push(cell)
   @cells.size - 1
