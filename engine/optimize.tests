@@ -90,6 +90,33 @@ test "nor do thunks inside thunks, with no call between them" {
   expect optimized_sizes(program).all(size => size <= most_instructions)
 }
 
+// Does some arithmetic on `x`, in two instructions for each term.
+fn long_sum(terms: Size) -> Expr {
+  var total = name("x")
+  for at in 0..terms { total = total.plus(name("x").times(number(at))) }
+  total
+}
+
+const constructor_count = 60
+
+fn with_constructors(take program: Program) -> Program {
+  for at in 0..constructor_count { program.constructor("C{at}", 0) }
+  program
+}
+
+fn wide_case(arms: Size, each_arm: Expr, take otherwise: Expr) -> Expr {
+  case(name("x"), List.filled_by(arms, at => arm("C{at}", [], copy each_arm)), otherwise)
+}
+
+test "nor do the arms that are set aside before the budget is spent" {
+  var program = tower(100, number(0), below => {
+    wide_case(constructor_count, number(1), otherwise: call(below, [name("x")]))
+  })
+
+  program.function("main", ["x"], strict_let("x", call("f99", [name("x")]), long_sum(50)))
+  expect (optimized_sizes(with_constructors(program)).max() else 0) <= most_instructions
+}
+
 test "the routines of random programs stay small too" {
   set_time_limit(120s)
   for seed in 0..100 {
