@@ -2,7 +2,7 @@
 
 import random
 import ../syntax {
-  Expr, Program, apply, arm, bind, call, case, cons, if_else, lambda, let, list, name, number,
+  Arm, Expr, Program, apply, arm, bind, call, case, cons, if_else, lambda, let, list, name, number,
   strict_let,
 }
 import ../tests/generate { random_program }
@@ -104,16 +104,43 @@ fn with_constructors(take program: Program) -> Program {
   program
 }
 
-fn wide_case(arms: Size, each_arm: Expr, take otherwise: Expr) -> Expr {
-  case(name("x"), List.filled_by(arms, at => arm("C{at}", [], copy each_arm)), otherwise)
+fn arms(count: Size, body: Expr) -> List<Arm> {
+  List.filled_by(count, at => arm("C{at}", [], copy body))
 }
 
 test "nor do the arms that are set aside before the budget is spent" {
   var program = tower(100, number(0), below => {
-    wide_case(constructor_count, number(1), otherwise: call(below, [name("x")]))
+    case(name("x"), arms(constructor_count, number(1)), otherwise: call(below, [name("x")]))
   })
 
   program.function("main", ["x"], strict_let("x", call("f99", [name("x")]), long_sum(50)))
+  expect (optimized_sizes(with_constructors(program)).max() else 0) <= most_instructions
+}
+
+// Puts a call, a choice, some arithmetic or some objects in front of the rest of a function.
+fn with_random_step(edit rng: random.Rng, below: Str, take rest: Expr) -> Expr {
+  x = name("x")
+  match rng.below(8) {
+    0 | 1 => strict_let("x", call(below, [x]), rest)
+    2 => let([bind("y", call(below, [x]))], strict_let("x", name("y"), rest))
+    3 => if_else(name("unknown").equals(number(0)), rest, x)
+    4 => if_else(name("unknown").equals(number(0)), x, rest)
+    5 => case(name("unknown"), arms(rng.below(constructor_count), x), otherwise: rest)
+    6 => strict_let("x", long_sum(rng.below(30)), rest)
+    else => strict_let("x", list(List.filled(rng.below(20), x.plus(x))), rest)
+  }
+}
+
+test "nor does any mix of calls, choices and objects" (seed: u64) {
+  set_time_limit(120s)
+  var rng = random.new(seed)
+  var program = tower(12, name("x"), below => {
+    var body = if rng.chance(0.5) { call(below, [name("x")]) } else { name("x") }
+    for _ in 0..rng.between(1, 6) { body = with_random_step(edit rng, below, body) }
+    body
+  })
+
+  program.value("unknown", number(0))
   expect (optimized_sizes(with_constructors(program)).max() else 0) <= most_instructions
 }
 
