@@ -82,3 +82,15 @@ pub fn visit_successors(op: Op, visit: fn(Int)) {
     }
   }
 }
+
+// How many instructions can run in a frame from this one on. Each branch comes straight after the
+// one before it, so they end where the last branch does.
+pub fn reachable_count(code: Bytecode, start: Int) -> Int {
+  var label = start
+  loop {
+    var furthest = 0
+    visit_successors(code.instructions[label].op, distance => furthest = max(furthest, distance))
+    if furthest == 0 { return label + 1 - start }
+    label += furthest
+  }
+}

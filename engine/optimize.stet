@@ -27,11 +27,14 @@ const max_steps = 3000
 const max_frames = 16
 const max_cells = 200
 
+// Nor are they once it's bound to grow this long, counting the paths that are still to be finished.
+const max_foreseen = 600
+
 // A routine that's shorter than this has one level of its recursion written out.
 const max_unrolled_size = 12
 
 // A branch that's still to be written, and the jump that has to be aimed at it.
-data Branch { state: State, finished_work: Work, jump: Size, arm: Arm? }
+data Branch { state: State, finished_work: Work, jump: Size, arm: Arm?, foreseen_size: Int }
 
 data Arm { subject: Symbol, constructor: Size }
 
@@ -82,11 +85,23 @@ fn Optimizer.is_small(self, routine: Size) -> Bool {
   @sources[routine].size <= max_source_size and @sources[routine].frame_size <= max_source_slots
 }
 
-fn Optimizer.has_budget(self) -> Bool {
+fn Optimizer.has_budget(self, code: Bytecode) -> Bool {
   @draft.instructions.size < max_instructions
     and @draft.steps < max_steps
     and @state.cells.size < max_cells
     and @state.frames.size < max_frames
+    and @foreseen_size(code) < max_foreseen
+}
+
+// About how long the routine will be, if no more calls are followed.
+fn Optimizer.foreseen_size(self, code: Bytecode) -> Int {
+  @draft.instructions.size
+    + source_left(code, @state.frames)
+    + @draft.branches.sum(branch => branch.foreseen_size)
+}
+
+fn source_left(code: Bytecode, frames: [Frame]) -> Int {
+  frames.sum(frame => liveness.reachable_count(code, frame.label))
 }
 
 fn Optimizer.step(edit self, code: Bytecode) {
@@ -213,7 +228,7 @@ fn Optimizer.enter_thunk(edit self, code: Bytecode, thunk: Symbol, take updates:
     ancestry,
   })
 
-  if not @has_budget() { @outline(code) }
+  if not @has_budget(code) { @outline(code) }
 }
 
 // Starts to evaluate the first operand that's a virtual thunk, after any that comes before it.
@@ -240,12 +255,28 @@ fn Optimizer.calculate(
   )
 }
 
-// Once the budget is spent, only the first frame may branch. Otherwise the rest of each frame below
-// would be written again for every branch.
-fn Optimizer.outlines_choice(edit self, code: Bytecode) -> Bool {
-  if @has_budget() or @state.frames.size == 1 { return false }
+// Each extra branch of a choice writes the rest of the frames below again, and may build every
+// virtual object again. If that's too much, the frame becomes a call, or the first frame builds its
+// objects now.
+fn Optimizer.outlines_choice(edit self, code: Bytecode, extra_branches: Int) -> Bool {
+  below = @state.frames[..@state.frames.size - 1]
+  repeated = source_left(code, below) + @state.virtual_count()
+  fits = @foreseen_size(code) + extra_branches * repeated < max_foreseen
+  if below.is_empty() {
+    if not fits { @hide_objects(code) }
+    return false
+  }
+
+  if fits and @has_budget(code) { return false }
   @outline(code)
   true
+}
+
+fn Optimizer.hide_objects(edit self, code: Bytecode) {
+  for slot in 0..@state.top().slots.size {
+    symbol = @state.get(Slot(slot))
+    if @state.cells[symbol] is :object(..) { @hide(code, symbol) }
+  }
 }
 
 fn Optimizer.compare(
@@ -256,9 +287,9 @@ fn Optimizer.compare(
   right: Operand,
   distance: Distance,
 ) {
-  if @starts_operand(code, left, right) or @outlines_choice(code) { return }
+  if @starts_operand(code, left, right) or @outlines_choice(code, extra_branches: 1) { return }
   (first, second) = @operands(code, left, right, commutes: relation is :equals | :differs_from)
-  @add_branch(distance, arm: none)
+  @add_branch(code, distance, arm: none)
   @pass_on(code, :jump_unless(relation, first, second, 0))
 }
 
@@ -276,12 +307,12 @@ fn Optimizer.select(edit self, code: Bytecode, slot: Slot, lowest: Size, distanc
     return
   }
 
-  if @outlines_choice(code) { return }
+  if @outlines_choice(code, distances.count(distance => distance != 1)) { return }
   register = @register(code, subject)
   @mark_evaluated(subject)
   for position, distance in distances {
     if distance != 1 {
-      @add_branch(distance, Arm { subject, constructor: lowest + position })
+      @add_branch(code, distance, Arm { subject, constructor: lowest + position })
     }
   }
 
@@ -332,9 +363,9 @@ fn Optimizer.call(
   }
 
   @state.frames.push(callee)
-  if is_recursive and is_loop and @can_outline_all() {
+  if is_recursive and is_loop and @can_outline_all(code) {
     @outline(code, frame_count: @state.frames.size)
-  } else if is_recursive or not @has_budget() {
+  } else if is_recursive or not @has_budget(code) {
     @outline(code)
   }
 }

@@ -99,6 +99,10 @@ fn long_sum(terms: Size) -> Expr {
 
 const constructor_count = 60
 
+// These programs use up the budget of 600 foreseen instructions. Each of those may have to load two
+// constants as well, and there may be 200 objects to build.
+const most_with_wide_choices = 2000
+
 fn with_constructors(take program: Program) -> Program {
   for at in 0..constructor_count { program.constructor("C{at}", 0) }
   program
@@ -114,7 +118,7 @@ test "nor do the arms that are set aside before the budget is spent" {
   })
 
   program.function("main", ["x"], strict_let("x", call("f99", [name("x")]), long_sum(50)))
-  expect (optimized_sizes(with_constructors(program)).max() else 0) <= most_instructions
+  expect (optimized_sizes(with_constructors(program)).max() else 0) <= most_with_wide_choices
 }
 
 // Puts a call, a choice, some arithmetic or some objects in front of the rest of a function.
@@ -141,7 +145,7 @@ test "nor does any mix of calls, choices and objects" (seed: u64) {
   })
 
   program.value("unknown", number(0))
-  expect (optimized_sizes(with_constructors(program)).max() else 0) <= most_instructions
+  expect (optimized_sizes(with_constructors(program)).max() else 0) <= most_with_wide_choices
 }
 
 test "the routines of random programs stay small too" {

@@ -73,10 +73,11 @@ fn Optimizer.operands(
 }
 
 // Sets aside a branch of the jump that's about to be emitted.
-fn Optimizer.add_branch(edit self, distance: Distance, arm: Arm?) {
+fn Optimizer.add_branch(edit self, code: Bytecode, distance: Distance, arm: Arm?) {
   var state = copy @state
   state.top().label += distance
   @draft.branches.push(Branch {
+    foreseen_size: source_left(code, state.frames) + state.virtual_count(),
     state,
     finished_work: @finished_work,
     jump: @draft.instructions.size,

@@ -15,9 +15,9 @@ data Variant { routine: Size, arguments: List<Register> }
 
 // A loop's variant can include the frames that are waiting for it, since they're the same on each
 // pass. Then what the loop returns to them needn't be built either.
-fn Optimizer.can_outline_all(self) -> Bool {
+fn Optimizer.can_outline_all(self, code: Bytecode) -> Bool {
   leaves = @state.contents(@state.frames.flat_map(frame => frame.slots)).leaves
-  @has_budget()
+  @has_budget(code)
     and not @has_made_enough()
     and leaves.size <= max_variant_parameters
     and not @state.has_running_part()

@@ -123,6 +123,16 @@ spec fn State.is_found(self, symbol: Symbol, is_reached: [Bool], barrier: Symbol
   @final(symbol) == barrier or is_reached.get(@final(symbol)) == true
 }
 
+// How many objects may still have to be built.
+pub fn State.virtual_count(self) -> Int {
+  var count = 0
+  for symbol, is_reached in @reachable(@frames, barrier: none) {
+    count += Int(is_reached and @cells[symbol] is :object(_, _, none, _))
+  }
+
+  count
+}
+
 // Whether an object that's still needed holds a thunk that's being evaluated, and so can't be
 // built.
 pub fn State.has_running_part(self) -> Bool {
