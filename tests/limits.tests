@@ -1,5 +1,6 @@
-import lazygraph { Fault, Machine, Options }
+import lazygraph { Fault, Machine, Options, Statistics }
 import lazygraph/syntax { Program, call, cons, if_else, name, number }
+import ./helpers { Mode, machine_in }
 
 fn machine_with(options: Options) -> Machine {
   var program = Program.new()
@@ -59,4 +60,33 @@ test "being close to max_words doesn't bring constant collections" {
   }
 
   expect machine.statistics().collections - before < 50
+}
+
+// Holds a list of two words a cell, and then makes nested calls, which build nothing.
+fn hold_and_descend(mode: Mode, cells: Int, depth: Int, options: Options) -> Statistics {
+  var program = Program.new()
+  (n, xs, zero, one) = (name("n"), name("xs"), number(0), number(1))
+  longer = call("build", [n.minus(one), cons(n, xs)])
+  program.function("build", ["n", "xs"], if_else(n.equals(zero), xs, longer))
+  program.function(
+    "descend",
+    ["n"],
+    if_else(n.equals(zero), n, call("descend", [n.minus(one)]).plus(n)),
+  )
+  var machine = machine_in(mode, program, options)
+  _ = machine.apply(:global("build"), [:number(cells), :number(0)])
+  _ = machine.apply(:global("descend"), [:number(depth)])
+  machine.statistics()
+}
+
+test "the stack and the graph count toward max_words together" {
+  options = Options { max_words: 100_000 }
+  expect hold_and_descend(:optimized, cells: 45_000, depth: 0, options) succeeds
+  expect hold_and_descend(:optimized, cells: 0, depth: 45_000, options) succeeds
+  expect hold_and_descend(
+    :optimized,
+    cells: 45_000,
+    depth: 45_000,
+    options,
+  ) fails Fault.out_of_memory
 }
