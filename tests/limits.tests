@@ -1,4 +1,5 @@
 import lazygraph { Fault, Machine, Options, Statistics }
+import random
 import lazygraph/syntax { Program, call, cons, if_else, name, number }
 import ./helpers { Mode, machine_in }
 
@@ -89,4 +90,26 @@ test "the stack and the graph count toward max_words together" {
     depth: 45_000,
     options,
   ) fails Fault.out_of_memory
+}
+
+test "any mix of stack and graph fails if it's well over max_words, and runs if it fits" (
+  mode: Mode,
+  seed: u64,
+) {
+  var rng = random.new(seed)
+  (cells, depth) = (rng.below(10_000), rng.below(10_000))
+  options = Options { max_words: 20_000 }
+
+  // A frame here has 2 to 8 words. The stack starts with about 1,100, and at most doubles
+  // unchecked.
+  if 2 * cells + depth > 20_000 + 1100 {
+    expect hold_and_descend(mode, cells, depth, options) fails Fault.out_of_memory
+  } else if 2 * cells + 8 * depth < 20_000 - 100 {
+    expect hold_and_descend(mode, cells, depth, options) succeeds
+  }
+}
+
+test "peak_words counts the graph that was kept when the stack grew" {
+  options = Options { headroom_percent: 10, min_headroom_words: 100 }
+  expect hold_and_descend(each(Mode.all), cells: 20_000, depth: 10_000, options).peak_words > 45_000
 }
