@@ -13,10 +13,19 @@ const nursery_words = 1 << 16
 const survival_percent = 80
 
 fn Processor.grow_stack(edit self, code: Bytecode) {
-  @account_for(@frame)
-
   // New room takes memory at once, so it's added a little at a time.
-  extra = min(min(@frame, 1 << 16), @options.max_words - @frame + 1)
+  var step = min(@frame, 1 << 16)
+
+  // Only a full collection can show that `max_words` has been passed. The stack then gets more
+  // room, so that it doesn't bring one after another. A finished run has no frame to collect from.
+  if @words_in_use() > @options.max_words and @frame != host_frame {
+    @collect_all(code, needed: 0)
+    @set_limit(needed: 0)
+    step = max(step, @frame / 4)
+  }
+
+  @note_peak(@words_in_use() - (@free - @survivors_end))
+  extra = min(step, @options.max_words - @frame + 1)
   @stack.grow_to(@frame + frame_margin(code) + extra, 0)
 }
 
@@ -28,6 +37,10 @@ fn Processor.make_room(edit self, code: Bytecode, needed: Int) {
     @collect_young(code)
   }
 
+  @set_limit(needed)
+}
+
+fn Processor.set_limit(edit self, needed: Int) {
   @limit = min(@free + needed + @nursery_size(), @full_limit)
   @heap.grow_to(@limit + heap_slack, 0)
   release_unused(edit @heap, @full_limit + heap_slack)
@@ -40,7 +53,8 @@ fn Processor.least_room(self) -> Int { max(Int(@options.min_headroom_words), @he
 
 fn Processor.collect_all(edit self, code: Bytecode, needed: Int) {
   @collect(code, is_full: true)
-  @account_for(@words_in_use() + needed)
+  @note_peak(@words_in_use() + needed)
+  if @words_in_use() + needed > @options.max_words { fail Fault.out_of_memory }
   share = @words_in_use() * @options.headroom_percent / 100
   @headroom = max(min(share, 2 * @options.max_words), @least_room())
   @full_limit = min(@free + needed + @headroom, word.max_address - heap_slack)
@@ -54,7 +68,7 @@ fn Processor.collect_young(edit self, code: Bytecode) {
   @collect(code, is_full: false)
 
   // Some of the old objects may be garbage, so this can't show that `max_words` has been passed.
-  @statistics.peak_words = max(@statistics.peak_words, @words_in_use())
+  @note_peak(@words_in_use())
   @credit = min(@credit + allocated * survival_percent / 100 - (@free - start), 4 * @nursery_size())
 }
 
@@ -143,9 +157,8 @@ inline fn Processor.overwrite(edit self, address: Int, value: Word) {
   if address < @old_size and word.points_above(value, @old_size) { @remembered.push(u32(address)) }
 }
 
-fn Processor.account_for(edit self, words: Int) fails Fault {
+fn Processor.note_peak(edit self, words: Int) {
   @statistics.peak_words = max(@statistics.peak_words, words)
-  if words > @options.max_words { fail :out_of_memory }
 }
 
 // Gives memory back to the host only when most of it has gone unused.

@@ -123,6 +123,29 @@ test "a deep stack survives collections when each level holds a list" {
   expect statistics.collections > 3 and statistics.peak_words > length
 }
 
+test "garbage doesn't count when the stack grows, and collecting it then loses nothing" {
+  (garbage, one) = (
+    call("item", [number(10), call("hidden_from", [name("n")])]),
+    call("item", [number(1), name("xs")]),
+  )
+  below = call("main", [one_less(), name("hidden_from")]).plus(one)
+  var program = library()
+  program.function(
+    "main",
+    ["n", "hidden_from"],
+    count_down(number(0), with_list(strict_let("unused", garbage, below))),
+  )
+
+  // The heap has room for all of the garbage, so only the stack brings collections after the first.
+  var machine = machine_in(each(Mode.all), program, Options {
+    max_words: 20 * length,
+    min_headroom_words: 200 * length,
+  })
+
+  expect machine.apply(:global("main"), [:number(length), :global("from")]) == :number(length)
+  expect 1 < machine.statistics().collections < 10
+}
+
 test "the host can walk an endless list in constant space, and keep any part of it" {
   var machine = machine_in(each(Mode.all), library(), small_heap)
   other = machine.apply(:global("from"), [:number(-5)])
