@@ -2,8 +2,8 @@
 
 import lazygraph { Machine, Options }
 import lazygraph/syntax {
-  Expr, Program, apply, arm, bind, call, case, cons, if_else, lambda, let, list, name, number,
-  strict_let,
+  Expr, Program, apply, arm, bind, call, case, cons, error, if_else, lambda, let, list, name,
+  number, strict_let,
 }
 
 const max_nesting = 2000
@@ -99,10 +99,31 @@ fn check_wide() {
   check("many extra arguments", call("id", List.filled(width, name("id")) + [number(7)]), 7)
 }
 
+// Times the failures of many values, which have this many different messages among them.
+fn time_faults(messages: Int) -> Duration {
+  var program = Program.new()
+  for n in 0..width { program.value("x{n}", error("{n % messages}")) }
+  var machine = Machine.new(program)
+  start = Clock.monotonic()
+  for n in 0..2 * width {
+    outcome = machine.show(:global("x{n % width}"), max_parts: 1) catch fault { "{fault}" }
+    if outcome != "the program failed: {n % messages}" { panic("x{n % width} gave {outcome}") }
+  }
+
+  Clock.monotonic() - start
+}
+
+fn check_many_faults() {
+  (alike, different) = (time_faults(messages: 1), time_faults(messages: width))
+  Console.print("many faults: {alike} if they're alike, and {different} if they differ")
+  if different > alike * 10 + 2s { panic("each new fault makes the next one slower") }
+}
+
 fn main() {
   check_deep()
   check_far_too_deep()
   check_wide()
+  check_many_faults()
   items = call("up_to", [number(steps)])
   for is_optimized in [true, false] {
     options = Options { is_optimized }
