@@ -53,7 +53,7 @@ pub type Processor {
   callers: List<Label?> = [],  // The routine for a host's call with each number of arguments.
   pub held: Handles,
   pub traced: List<u32> = [],  // The labels of the traces that have run, in order.
-  faults: List<Fault> = [],    // What the failed thunks failed with.
+  faults: Set<Fault> = Set(),  // What the failed thunks failed with.
 
   stack: List<Word>,
   frame: Int = 0,          // Where slot 0 is.
@@ -184,8 +184,8 @@ fn frame_margin(code: Bytecode) -> Int { max(2 * code.largest_frame + 2, quick_m
 // Overwrites each thunk that's being evaluated with the fault. It won't be evaluated again, and
 // won't be mistaken for a loop.
 fn Processor.abandon(edit self, code: Bytecode, fault: Fault) {
-  position = @faults.find(fault) else @faults.size
-  @faults.push_unique(fault)
+  position = @faults.position(fault) else @faults.size
+  @faults.add(fault)
   @count_work(code, @next)
   while @frame != host_frame {
     header = @stack[@frame - 1]
@@ -508,7 +508,7 @@ inline fn Processor.follow(edit self, slot: Slot) -> Bool {
   match word.tag_of(state) {
     word.code_tag => return false
     word.running_tag => fail Stop.fault(:loop)
-    word.failed_tag => fail Stop.fault(@faults[word.detail_of(state)])
+    word.failed_tag => fail Stop.fault(@faults.key_at(word.detail_of(state)))
     else => @stack[@frame + slot] = state
   }
 
