@@ -19,3 +19,9 @@ const most_for_each_arm = 64
 test "a case doesn't pay for the constructors that are declared between its own" {
   expect table_size([0, constructor_count - 1]) <= 2 * most_for_each_arm
 }
+
+type Choice = Int where 0 <= it < constructor_count
+
+test "any case's tables are in proportion to its arms" (chosen: Set<Choice>) {
+  expect table_size(chosen.map(at => Int(at))) <= chosen.size * most_for_each_arm
+}

@@ -94,6 +94,25 @@ test "a case can have any number of arms" {
   expect_answer(program, 100 * count + count * (count - 1) / 2 - 1)
 }
 
+test "a case's constructors can be any distance apart, and its arms in any order" {
+  gap = each(2, 63, 64, 65, 100)
+  chosen = [gap + 2, 1, 2 * gap + 3, gap + 3, 2]
+  var program = Program.new()
+  for at in 0..210 { program.constructor("C{at}", 1) }
+  arms = chosen.map(at => arm("C{at}", ["x"], name("x").times(number(at))))
+  program.function("pick", ["c"], case(name("c"), arms, otherwise: number(0)))
+  program.value("hidden_pick", let([], name("pick")))
+  pick = each("pick", "hidden_pick")
+  var total = number(0)
+  for at in 0..210 {
+    program.function("try{at}", ["n"], call(pick, [construct("C{at}", [name("n")])]))
+    total = total.plus(call("try{at}", [name("n")]).times(number(at + 1)))
+  }
+
+  program.function("main", ["n"], total)
+  expect_answer(program, chosen.sum(at => 100 * at * (at + 1)))
+}
+
 test "many choices in a row don't multiply the code" {
   var program = Program.new(), body = name("n")
   for bit in 0..21 {
