@@ -249,24 +249,48 @@ fn Compiler.branch(
   @evaluate(if_false, :caller)
 }
 
+// Each group of arms has a `select`, which goes on to the next one for any other value.
 fn Compiler.case(edit self, subject: Term, alternatives: [Alternative], otherwise: Term) {
   slot = @operand(subject)
-  select = @emit_placeholder()
+  groups = neighbors(alternatives.map(alternative => alternative.constructor))
+  selects = groups.map(_ => @emit_placeholder())
   (top, work) = (@body.top, @body.work)
   @evaluate(otherwise, :caller)
 
-  lowest = alternatives.map(alternative => alternative.constructor).min() else 0
-  var distances = List<Distance>()
-  for alternative in alternatives {
-    distances.grow_to(alternative.constructor - lowest + 1, 1)
-    distances[alternative.constructor - lowest] = @distance_from(select)
-    (@body.top, @body.work) = (top, work)
-    fields = alternative.fields.map(field => @bind(field))
-    if not fields.is_empty() { @emit(:unpack(slot, fields)) }
-    @evaluate(alternative.body, :caller)
+  for number, group in reverse groups {
+    lowest = group.map(position => alternatives[position].constructor).min() else 0
+    var distances = List<Distance>()
+    for position in group {
+      alternative = alternatives[position]
+      distances.grow_to(alternative.constructor - lowest + 1, 1)
+      distances[alternative.constructor - lowest] = @distance_from(selects[number])
+      (@body.top, @body.work) = (top, work)
+      fields = alternative.fields.map(field => @bind(field))
+      if not fields.is_empty() { @emit(:unpack(slot, fields)) }
+      @evaluate(alternative.body, :caller)
+    }
+
+    @body.instructions[selects[number]].op = :select(slot, lowest, distances)
+  }
+}
+
+// Constructors that are further apart than this don't share a table, which would be mostly empty.
+const max_table_gap = 64
+
+// Returns the positions of the constructors in each table. There's always one, to evaluate the
+// subject.
+fn neighbors(constructors: [Size]) -> List<List<Int>> {
+  var groups = List<List<Int>>(), group = List<Int>()
+  for position in List.filled_by(constructors.size, at => at).sorted_by(at => constructors[at]) {
+    if group.last() is some(last) and constructors[position] - constructors[last] > max_table_gap {
+      groups.push(group.take())
+    }
+
+    group.push(position)
   }
 
-  @body.instructions[select].op = :select(slot, lowest, distances)
+  groups.push(group)
+  groups
 }
 
 // Leaves room for a jump whose distance isn't known yet, and returns its position.
