@@ -3,6 +3,7 @@
 
 import ../syntax { Operator, Relation }
 import ./bytecode { Op, Operand, Slot }
+import ./fault { Fault }
 import ./word { Word }
 
 pub spec fn relates(relation: Relation, left: Int, right: Int) -> Bool {
@@ -63,6 +64,14 @@ pub spec fn calculates(op: Op, before: [Word], after: [Word], start: Int) -> Boo
     and every position in 0..after.size {
       position == start + target or after[position] == before[position]
     }
+}
+
+// The fault that's due, if `op` is a calculation on two numbers.
+pub spec fn fault_of(op: Op, stack: [Word], start: Int) -> Fault? {
+  :calculate(_, operator, left, right) = op else return none
+  (a, b) = (try number_in(stack, start, :slot(left)), try number_in(stack, start, right))
+  answer = exact(operator, a, b) else return :division_by_zero
+  if word.min_number <= answer <= word.max_number { none } else { :overflow }
 }
 
 pub spec fn reads(op: Op, slot: Slot) -> Bool {

@@ -228,6 +228,16 @@ inline fn Processor.step(edit self, code: Bytecode) fails Stop {
     }
   }
 
+  // Given room, those only fail if there's no exact answer that fits, and then they say why.
+  claim if old @frame + frame_margin(code) <= old @stack.size
+      and has_numbers(op, old @stack, old @frame) {
+    match meaning.fault_of(op, old @stack, old @frame) {
+      some(:overflow) => fails :fault(:overflow)
+      some(_) => fails :fault(:division_by_zero)
+      none => succeeds
+    }
+  }
+
   if @frame + frame_margin(code) > @stack.size { fail Stop.needs_stack }
   match code.instructions[@next].op {
     :constant(target, value) => @put(target, value)
@@ -422,6 +432,11 @@ inline fn Processor.apply(edit self, code: Bytecode, function_slot: Slot, remain
     word.tag_of(given) == word.function_tag and fits_frame(code, old @next, min(arity, remaining))
 
   claim if fails :needs_heap(_) { has_only_staged(old self, self, code) }
+
+  // A function is never refused, though a partial one may have to wait for memory.
+  claim if word.tag_of(given) == word.function_tag {
+    succeeds or (remaining < arity and fails :needs_heap(_))
+  }
 
   // Only a function that has too few arguments builds anything.
   claim @free == old @free or (word.tag_of(given) == word.function_tag and remaining < arity)
