@@ -1,6 +1,8 @@
 import lazygraph { Fault, Machine, ValueError }
-import lazygraph/syntax { Expr, Program, bind, error, if_else, let, list, name, number }
-import ./helpers { evaluate }
+import lazygraph/syntax {
+  Expr, Program, bind, call, error, if_else, let, list, name, number, strict_let,
+}
+import ./helpers { Mode, evaluate, machine_in, with_ballast }
 
 test "each operator gives the exact answer" (a: i16, b: i16) {
   expect evaluate(number(a).plus(number(b))) == :number(Int(a) + b)
@@ -94,4 +96,18 @@ test "the host's values are checked" {
   expect machine.evaluate(:number(-5)) == :number(-5)
   expect machine.evaluate(:number(1 << 62)) fails ValueError.number_out_of_range(_)
   expect machine.evaluate(:global("main")) fails ValueError.unknown_global("main")
+}
+
+// The quick loop has its own forms for these, which aren't proved.
+test "a sum that's passed on or returned at once is exact, or else overflows" {
+  (limit, step) = each(((1 << 62) - 1, 3), (-(1 << 62), -3))
+  sum = name("a").plus(each(name("b"), number(step)))
+  passed = strict_let("sum", sum, call("large", [name("sum")]))
+  var program = Program.new()
+  program.function("large", ["x"], with_ballast(name("x")))
+  program.function("main", ["a", "b"], each(sum, passed, passed.times(number(1))))
+  var machine = machine_in(each(Mode.all), program)
+  expect machine.apply(:global("main"), [:number(limit - step), :number(step)]) == :number(limit)
+  beyond = limit - step + step.sign()
+  expect machine.apply(:global("main"), [:number(beyond), :number(step)]) fails Fault.overflow
 }
