@@ -43,6 +43,8 @@ syntax.stet describes each of these. `Machine.new` checks the program, and fails
 
 Numbers have 63 bits, and overflow is a fault. An expression can be nested 2,000 levels deep, since compiling it uses the host's stack. A `list` or a `let` of any length is one level.
 
+Split a huge expression into top-level functions. Compiling takes time for each level around it, so a list of 100,000 items inside 1,900 lambdas takes 5 s. And a collection may have to read the rest of the routine that it interrupts, which makes one with 65,000 calls several times slower.
+
 ## Running it
 
 A `Value` is `:number(n)`, `:global(name)` or a handle that the machine returned. A handle keeps all that it can reach in memory until you release it, and only means something to its own machine.
@@ -58,9 +60,9 @@ A `Value` is `:number(n)`, `:global(name)` or a handle that the machine returned
 
 An evaluation can fail with a `Fault`, such as `:loop` for a value that depends on itself. Each thunk that was being evaluated keeps that fault, and the rest of the machine can still be used.
 
-If a program might never end, set limits, as in `Machine.new(program, Options { max_calls: 1_000_000, max_words: 1_000_000 })`. `max_words` counts what's in use, in words of 8 bytes. Garbage isn't counted, so the process can take about three times that.
+If a program might never end, set limits, as in `Machine.new(program, Options { max_calls: 1_000_000, max_words: 1_000_000 })`. `max_words` counts what's in use, in words of 8 bytes. Garbage isn't counted, so the heap can take about three times that, besides the stack.
 
-Each routine is optimized when it's first needed, which takes from 0.1 to 5 ms for the programs in bench/. If a machine will only do a little work, `Options { is_optimized: false }` saves that time, and gives the same answers.
+Each routine is optimized when it's first needed, which takes from 0.1 to 5 ms for the programs in bench/. If a machine will only do a little work, `Options { is_optimized: false }` saves that time, and gives the same answers. The two can need different amounts of memory, so only one may pass `max_words`.
 
 A top-level value is kept for as long as the machine is. To walk a long list in constant space, have a function return it.
 
@@ -102,18 +104,18 @@ The proofs are about single steps: one instruction, one phase of a collection, o
 | Words | A number or a pointer reads back as it was packed, and neither is taken for the other. A pointer's top bit is clear, and the shortcuts for its tag and address agree with the plain way | |
 | Frame headers | Each field reads back as it was written, even after a collection has flagged it | That a label or a slot fits in its field is checked at run time |
 | Handles | Adding or releasing one changes no other. A released one never works again, and its place keeps nothing alive. The table only grows when it's full | That a collection moves each handle to the right place |
-| Arithmetic and comparisons | Given two numbers, a calculation stores the exact answer and a comparison takes the right branch, in the processor and in the quick form that's chosen for it. The processor reports overflow or division by zero exactly when it happens | The four quick forms that add and then call or return. The order in which operands are evaluated. That a label keeps the form that was chosen |
+| Arithmetic and comparisons | Given two numbers, a calculation stores the exact answer and a comparison takes the right branch, in the processor and in the quick form that's chosen for it. The processor reports overflow or division by zero exactly when it happens, and no other fault | The four quick forms that add and then call or return. The order in which operands are evaluated. That a label keeps the form that was chosen |
 | Thunks (rules 1 and 3) | A step enters a thunk's code only if it hasn't been started, and marks it as it does so. One that's overwritten is reused, and one that's running is a loop. A frame's result overwrites the thunk that its header names | That no later step undoes the mark. Which header the quick loop gives a thunk. Frames of 1,024 slots or more. Marking thunks after a fault |
-| Calls (rules 4 and 5) | Applying a function passes its captures and then its arguments, or stores them in that order if there are too few. Only such a partial function, or a `build` instruction, takes anything from the heap. The moves that are worked out for a quick call put each argument in its place | That no `build` is written for a full call, and that instructions keep within their frame. A partial function that's returned at once. Decoding a chain of `apply` instructions for the quick loop |
+| Calls (rules 4 and 5) | Applying a function passes its captures and then its arguments, or stores them in that order if there are too few. The processor never refuses a function. Only such a partial function, or a `build` instruction, takes anything from the heap. The moves that are worked out for a quick call put each argument in its place | That no `build` is written for a full call, and that instructions keep within their frame. A partial function that's returned at once. Decoding a chain of `apply` instructions for the quick loop |
 | Interrupted steps | A quick step that gives up has changed nothing. An instruction that stops for memory has changed nothing but the scratch space above its frame | |
 | Collector (rule 7) | Marking only changes pointers to overwritten thunks, and leaves no marked word pointing to an unmarked one. Sliding keeps every marked word, in order, makes each pointer follow its object, and remembers each word that it leaves old and pointing to a young one | Marking takes for granted that data has fields, that a function starts with its code, and that objects don't overlap. Finding the roots, joining the phases, and how much memory is used |
-| Optimizer (rule 1) | The search for what some frames can reach misses nothing, and a variant takes over no thunk that it's told is within reach. The allocator finds each register that will be read, and sets no other in its slot | Which frames are searched, where a call's frame goes, and the rest of the rewriting |
+| Optimizer (rule 1) | The search for what some frames can reach misses nothing, and a variant takes over no thunk that it's told is within reach. The allocator finds each register that will be read, and sets no other in its slot | Which frames are searched, the plain variants that are made once the budget is spent, where a call's frame goes, and the rest of the rewriting |
 
 engine/meaning, forms, thunks, calls and marks have the terms that those claims use. The resolver and the compiler have no proofs, and nor do rules 2 and 6.
 
 The tests cover the rest:
 - **Answers (rules 1 to 4).** Thousands of random programs run on the machine and on a plain interpreter that takes arguments one at a time, with a collection before every allocation, and again with mostly young collections. They have to give the same values and faults, and evaluate the same traced expressions in the same order. So do random pipelines of list functions, and programs in which some routines are too large to optimize. Other tests try every grouping of four arguments, and up to 1,100 operands.
-- **Tuning.** The same programs run with the optimizer on and off. They have to count the same calls, thunks and partial functions too, even when `max_calls` cuts them off. Some also run with the quick loop and without it. engine/optimize.tests checks that the budgets limit the size of routines and the number of variants.
+- **Tuning.** The same programs run with the optimizer on and off. They have to count the same calls, thunks and partial functions too, even when `max_calls` cuts them off. Some also run with the quick loop and without it. engine/optimize.tests checks that the budgets limit the size of routines and the number of variants, on random loops and towers of calls too.
 - **What a call builds (rule 5).** engine/processor.tests measures the heap itself. A full call of up to 1,100 arguments takes no words, and no random program builds more thunks than it's written with.
 - **Depth (rule 6).** test/large.stet runs the deepest expressions that are allowed, and programs that are 200,000 items wide. It also runs calls, thunks and data that are 3 million deep, with the optimizer on and off.
-- **Memory (rule 7).** engine/memory.tests compares the whole graph before and after each collection, and checks that a full one keeps nothing else. Endless lists, random pipelines over them and tail calls have to run in constant space. They do so optimized, unoptimized and in routines that are too large to optimize, and with lists that the optimizer can't fuse away.
+- **Memory (rule 7).** engine/memory.tests compares the whole graph before and after each collection, and checks that a full one keeps nothing else. Endless lists, random pipelines over them and tail calls have to run in constant space. They do so optimized, unoptimized and in routines that are too large to optimize, and with lists that the optimizer can't fuse away. tests/holding.tests checks that a full call keeps no list that its function would have let go.
