@@ -1,11 +1,7 @@
 # Notes
 
 ## Open questions
-- SPEC.md says that a call with all its arguments builds no thunk "for the call itself". A call that is itself delayed, such as `g(x)` in `f(g(x))`, has to be a thunk, or it couldn't be skipped. So the rule is taken to be about a call whose value is needed.
-- The same rule names only thunks and partial functions, so it's taken to allow a copy of a function that already exists. A local function that calls itself builds one on each call, unless it's optimized. A routine that the optimizer has specialized on a function, even a partial one, builds one each time that it passes that function to code that it can't see. Copies that are stored take room: a list with one composed function in each of 400,000 cells takes four times the words when it's optimized, so it can pass a `max_words` that it otherwise wouldn't. Is that acceptable? The alternative is to always build the function and carry it along, which every specialized loop would pay for.
-- Should a machine refuse another machine's handle? Today it may take it for one of its own, and give or release the wrong value. Telling them apart would need an id from the host, or a source of random numbers.
-- SPEC.md asks that a value which depends "directly" on itself be reported. Every value that is needed during its own evaluation is reported, however many others lie between. A function that calls itself forever isn't such a loop.
-- SPEC.md says that nothing is worked out until it's needed. That's taken to rule out working out even a harmless `n + 1` early, though only the time would show it. A thunk that only one piece of code can reach may be evaluated in place, without being built.
+- Is it right that an `apply` which fails for want of an input isn't resumed? It returns no value to resume it by, so calling again is taken to be a new call, which enters the function again. The thunks that it had started do carry on from where they stopped. A host that wants the call itself to carry on uses `delay`.
 
 ## Rules that must always hold
 1. Nothing is worked out twice: each thunk is evaluated at most once.
@@ -15,16 +11,28 @@
 5. A call with all its arguments builds no thunk or partial function for the call.
 6. However deep my evaluation goes, it doesn't overflow the host's stack.
 7. Reclaiming memory never changes a value that I can still reach, and walking an endless list doesn't fill memory.
+8. Limits aside, however I slice my evaluations, take turns among them or delay their inputs, each value gets the answer or fault that it would with no pauses and its inputs supplied first.
+9. Pausing never makes anything be worked out twice, and I'm never asked for an input that isn't needed.
+10. If I release what I've finished with, feeding in an endless list, or giving up any number of paused evaluations, doesn't fill memory.
 
 ## Other rules
+- Rule 2 covers even a harmless `n + 1`. A thunk that only one piece of code can reach may be evaluated in place, without being built.
+- Rule 3 covers every value that's needed during its own evaluation, however many other values, inputs or pauses lie between. A function that calls itself forever isn't such a loop.
+- Rule 5 is about a call whose value is needed, since one that's delayed has to be a thunk. It allows a copy of a function that already exists. A local function that calls itself builds one on each call, unless it's optimized. A routine that the optimizer has specialized on a function builds one each time that it passes that function to code that it can't see.
+- Beware that those copies take room if they're stored. A list with one composed function in each of 400,000 cells takes four times the words when it's optimized, so it can pass a `max_words` that it otherwise wouldn't.
+- Beware that a machine doesn't refuse another machine's handle. It may take it for one of its own, and give, supply or release the wrong value.
 - Operands are evaluated from left to right, and a function before its arguments. If two parts would fail, the fault is the first one's.
 - An operand that isn't a number is only a fault once both operands have been evaluated.
 - A `case` with no arm for its value is `no_match`, and so is an `if_else` on anything but True or False.
 - A name can't be given twice in one `let`, parameter list or arm, and a `case` can't have two arms for one constructor.
 - A constructor always takes all of its fields. To pass one as a function, wrap it in a `lambda`.
 - A thunk that's cut off by `max_calls` or `max_words` keeps that fault too, since starting it again would evaluate it twice.
-- `max_calls` starts again with each `evaluate` or `apply`, and with each part that `show` evaluates.
+- `max_calls` starts again with each `evaluate` or `apply`, and with each part that `show` evaluates. If one of those has taken up paused work and is cut off, that work keeps the fault too.
+- A slice is paused when it has entered exactly its budget of functions and needs another. A full call of a top-level function may evaluate arguments, and so wait for an input, before it counts as entered.
+- Only the handle that `input` returned can supply that input, and only releasing that handle gives it up. Another handle to it, such as a field that `evaluate` returned, does neither.
+- Making a value, or supplying an input with one that may not have been evaluated, takes memory. So it can fail with `out_of_memory`, and then changes nothing.
+- Paused work counts toward `max_words` as it did on the stack, with a few more words for each evaluation. It's checked when an evaluation pauses too, and can pass the limit by about a quarter before that's noticed.
 - The trace grows until the host takes it, and doesn't count toward `max_words`. Nor does the code, which the program's size limits.
 - The stack keeps the largest size that it has had, and going that deep again isn't checked against `max_words` until the next full collection.
-- `statistics()` counts the calls, thunks and partial functions of the program as it's written, including those that the optimizer does without. A full call of a top-level function that starts by evaluating some arguments takes no thunks for those, or for any that it ignores. Only `collections` and `peak_words` depend on how it's run.
+- `statistics()` counts the calls, thunks and partial functions of the program as it's written, including those that the optimizer does without. A full call of a top-level function that starts by evaluating some arguments takes no thunks for those, or for any that it ignores. Paused work counts, even once it's given up. A delayed call is one thunk, and an input is none. Only `collections` and `peak_words` depend on how it's run.
 - `peak_words` can include old garbage that a full collection hasn't found yet, so it can pass `max_words` without a fault.
