@@ -29,8 +29,23 @@ pub type Handle = handles.Handle
 // What a value turned out to be. The fields may not have been evaluated yet.
 pub type Form = number(Int) | data(constructor: Text, fields: List<Value>) | function
 
-// The host passed a Value that doesn't stand for anything.
-pub type ValueError = unknown_global(Text) | number_out_of_range(Int) | released
+// How a slice ended. To carry on, evaluate the value again.
+pub type Progress = finished(Form) | paused
+
+// The machine was made without `allows_slices`.
+pub data SlicesNotAllowed {}
+
+pub SlicesNotAllowed is Shown {
+  fn text(self) -> Text { "a slice needs a machine that was made with allows_slices" }
+}
+
+// The host passed a Value that doesn't stand for anything, or asked for one that can't be made.
+pub type ValueError =
+  | unknown_global(Text)
+  | number_out_of_range(Int)
+  | released
+  | unknown_constructor(Text)
+  | wrong_field_count(constructor: Text, expected: Int, given: Int)
 
 pub ValueError is Shown {
   fn text(self) -> Text {
@@ -38,29 +53,42 @@ pub ValueError is Shown {
       :unknown_global(name) => "the program doesn't define {name}"
       :number_out_of_range(number) => "{number} doesn't fit in 63 bits"
       :released => "the value has been released"
+      :unknown_constructor(name) => "no constructor is named {name}"
+      :wrong_field_count(name, expected, given) => {
+        "{name} has {expected.with_noun("field")}, and not {given}"
+      }
     }
   }
 }
 
-pub type Machine { code: Bytecode, positions: Map<Text, Size>, processor: Processor }
+pub type Machine {
+  code: Bytecode,
+  positions: Map<Text, Size>,
+  constructor_names: Set<Text>,  // Each one's position is its number.
+  processor: Processor,
+}
 
 // Checks and compiles a program. None of it is evaluated yet.
 pub fn Machine.new(program: Program, options: Options = Options {}) -> Machine fails ProgramError {
   Resolved { constructors, definitions, positions } = resolve.resolve(program)
-  var code = compile.compile(definitions, constructors, limits_calls: options.max_calls is not none)
-  Machine { processor: Processor.new(edit code, options), code, positions }
+  var code = compile.compile(definitions, constructors, limits_calls: options.limits_calls())
+  constructor_names = Set.of(constructors.map(constructor => constructor.name))
+  Machine { processor: Processor.new(edit code, options), code, positions, constructor_names }
 }
 
 // Evaluates a value just far enough to tell what it is. Release the fields when you're done with
 // them.
 pub fn Machine.evaluate(edit self, value: Value) -> Form fails ValueError | Fault {
-  result = @force(@word_for(value))
-  if word.is_number(result) { return :number(word.to_number(result)) }
-  if word.tag_of(result) != word.data_tag { return :function }
-  constructor = word.detail_of(result)
-  count = @code.constructors[constructor].field_count
-  fields = List.filled_by(count, position => @hold(@processor.field(result, position)))
-  :data(@code.constructors[constructor].name, fields)
+  @form_of(@force(@word_for(value)))
+}
+
+// Evaluates a value as `evaluate` does, but pauses if it needs more calls than the budget, which
+// takes the place of `max_calls`. Whatever needs the value next carries on from where it stopped.
+pub fn Machine.run_slice(edit self, value: Value, budget: Size) -> Progress
+    fails ValueError | Fault | SlicesNotAllowed {
+  if not @processor.options.allows_slices { fail SlicesNotAllowed {} }
+  result = @processor.run_slice(edit @code, @word_for(value), budget) else return :paused
+  :finished(@form_of(result))
 }
 
 // Calls a function with any number of arguments, and evaluates the result just far enough to tell
@@ -71,6 +99,24 @@ pub fn Machine.apply(edit self, function: Value, arguments: [Value]) -> Value
   @processor.pass(0, @word_for(function))
   for position, argument in arguments { @processor.pass(position + 1, @word_for(argument)) }
   @hold(@processor.run(edit @code, entry))
+}
+
+// Returns a thunk for a call, without evaluating anything. Release it when you're done with it.
+pub fn Machine.delay(edit self, function: Value, arguments: [Value]) -> Value
+    fails ValueError | Fault {
+  @processor.reserve(@code, 2 + arguments.size)
+  parts = [@word_for(function)].list() + arguments.map(argument => @word_for(argument))
+  @hold(@processor.new_call(edit @code, parts))
+}
+
+// Returns data, without evaluating its fields. Release it when you're done with it.
+pub fn Machine.construct(edit self, constructor: Str, fields: [Value]) -> Value
+    fails ValueError | Fault {
+  position = @constructor_names.position(constructor) else fail :unknown_constructor(constructor)
+  expected = @code.constructors[position].field_count
+  if fields.size != expected { fail :wrong_field_count(constructor, expected, fields.size) }
+  @processor.reserve(@code, fields.size)
+  @hold(@processor.construct(position, fields.map(field => @word_for(field))))
 }
 
 // Lets the machine reclaim a value that it returned. It's harmless to release a number or a global,
@@ -90,6 +136,15 @@ fn Machine.force(edit self, value: Word) -> Word {
   if not word.is_thunk(value) { return value }
   @processor.pass(0, value)
   @processor.run(edit @code, bytecode.evaluate_label)
+}
+
+inline fn Machine.form_of(edit self, result: Word) -> Form {
+  if word.is_number(result) { return :number(word.to_number(result)) }
+  if word.tag_of(result) != word.data_tag { return :function }
+  constructor = word.detail_of(result)
+  count = @code.constructors[constructor].field_count
+  fields = List.filled_by(count, position => @hold(@processor.field(result, position)))
+  :data(@code.constructors[constructor].name, fields)
 }
 
 fn Machine.hold(edit self, value: Word) -> Value {

@@ -73,7 +73,7 @@ pub type Op =
   | tail_apply(function: Slot, argument: Slot)
   // Returns the slot's value, which is evaluated if it's a thunk.
   | give(Slot)
-  // Starts each function if the host has set a limit on calls.
+  // Starts each function if the host has set a limit on calls, or may ask for slices.
   | count_call
   | no_match
   | raise(message: u32)
@@ -170,12 +170,12 @@ pub fn application(
 }
 
 // Adds a routine that applies the function in slot 0 to the slots after it, for the host's calls.
-pub fn Bytecode.add_caller(edit self, argument_count: Size) -> Label {
-  if argument_count == 0 { return evaluate_label }
+pub fn Bytecode.add_caller(edit self, argument_count: Size, work: Work = Work {}) -> Label {
+  if argument_count == 0 { return @append([Instruction { op: :give(0), top: 1, work }]) }
   arguments = List.filled_by(argument_count, position => Slot(position + 1))
   spare = Slot(argument_count + 1)
   ops = application(target: none, function: 0, arguments, _ => spare)
-  @append(ops.map(op => Instruction { op, top: spare + 1 }))
+  @append(ops.map(op => Instruction { op, top: spare + 1, work }))
 }
 
 pub fn Bytecode.add_text(edit self, text: Str) -> u32 {

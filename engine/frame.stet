@@ -60,6 +60,16 @@ pub fn collected(header: Header) -> Header {
   header | collected_flag
 }
 
+// A frame that's moved has other frames below it, so the flag would no longer be true.
+pub fn uncollected(header: Header) -> Header {
+  claim not has_been_collected(result) and updates(result) == updates(header)
+  claim resume(result) == resume(header) and origin(result) == origin(header)
+  claim distance(result) == distance(header) and near_distance(result) == near_distance(header)
+  claim slot_of(result) == slot_of(header)
+
+  header & ~collected_flag
+}
+
 // Whether a collection has seen the frame, in which case those below it haven't run since.
 pub fn has_been_collected(header: Header) -> Bool { (header & collected_flag) != 0 }
 

@@ -29,6 +29,16 @@ fn Processor.grow_stack(edit self, code: Bytecode) {
   @stack.grow_to(@frame + frame_margin(code) + extra, 0)
 }
 
+// Paused work takes nothing from the heap, so it has to bring full collections by itself.
+fn Processor.make_room_to_pause(edit self, code: Bytecode) {
+  if @paused.words_in_use() + @frame > @paused_limit {
+    @collect_all(code, needed: 0)
+    @set_limit(needed: 0)
+  }
+
+  @note_peak(@words_in_use() - (@free - @survivors_end))
+}
+
 // Leaves room for an object of `needed` words, and reclaims what's unreachable if it's time to.
 fn Processor.make_room(edit self, code: Bytecode, needed: Int) {
   if @limit == @full_limit or @free + needed > @full_limit {
@@ -48,8 +58,11 @@ fn Processor.set_limit(edit self, needed: Int) {
 
 fn Processor.nursery_size(self) -> Int { max(min(@headroom / 4, nursery_words), @least_room()) }
 
-// Every collection visits each place for a handle, so there's room for at least as many words.
-fn Processor.least_room(self) -> Int { max(Int(@options.min_headroom_words), @held.capacity()) }
+// Every collection visits each place for a handle or a paused stack, so there's room for at least
+// as many words.
+fn Processor.least_room(self) -> Int {
+  max(Int(@options.min_headroom_words), @held.capacity() + @paused.capacity())
+}
 
 fn Processor.collect_all(edit self, code: Bytecode, needed: Int) {
   @collect(code, is_full: true)
@@ -59,6 +72,10 @@ fn Processor.collect_all(edit self, code: Bytecode, needed: Int) {
   @headroom = max(min(share, 2 * @options.max_words), @least_room())
   @full_limit = min(@free + needed + @headroom, word.max_address - heap_slack)
   @credit = @nursery_size()
+
+  // Like the stack, paused work gets some room even if it's close to `max_words`.
+  room = min(@headroom, max(@options.max_words - @words_in_use(), @words_in_use() / 4))
+  @paused_limit = min(@paused.words_in_use() + @frame + room, word.max_address)
   if @free + needed > @full_limit { fail Fault.out_of_memory }
 }
 
@@ -73,7 +90,7 @@ fn Processor.collect_young(edit self, code: Bytecode) {
 }
 
 // The roots count too, since a full collection has to visit them.
-fn Processor.words_in_use(self) -> Int { @free + @frame + @held.size }
+fn Processor.words_in_use(self) -> Int { @free + @frame + @held.size + @paused.words_in_use() }
 
 fn Processor.collect(edit self, code: Bytecode, is_full: Bool) {
   @statistics.collections += 1
@@ -83,6 +100,7 @@ fn Processor.collect(edit self, code: Bytecode, is_full: Bool) {
   if is_full {
     remembered = List.filled_by(code.globals.size, position => u32(1 + position))
     (@old_size, @settled_stack) = (1 + code.globals.size, 0)
+    @paused.unsettle()
   }
 
   // What's past `end` is left over from earlier objects, and marking mustn't be led there.
@@ -97,6 +115,12 @@ fn Processor.collect(edit self, code: Bytecode, is_full: Bool) {
     code,
     (root, _) => collector.mark_from(edit heap[..end], code.constructors, root),
   )
+  @paused.replace_slots(
+    code,
+    edit @liveness,
+    young_start: none,
+    root => collector.mark_from(edit heap[..end], code.constructors, root),
+  )
   @free = collector.plan()
   old_size = collector.destination_of(@survivors_end)
   (@old_size, @survivors_end) = (old_size, @free)
@@ -105,6 +129,7 @@ fn Processor.collect(edit self, code: Bytecode, is_full: Bool) {
   remembered.retain(address => word.points_above(heap[address], old_size))
   collector.slide(edit heap, old_size, edit remembered)
   @held.replace_each(root => collector.moved(root))
+  @paused.replace_slots(code, edit @liveness, young_start: old_size, root => collector.moved(root))
   var settled_stack = @frame
   _ = @replace_slots(code, (root, start) => {
     value = collector.moved(root)

@@ -7,7 +7,7 @@
 //
 // An instruction that stops for want of memory has changed nothing, so it can simply run again.
 
-part calls, memory, quick_loop, thunks
+part calls, host, memory, pausing, quick_loop, thunks
 
 import ../syntax { Operator }
 import ./bytecode { Bytecode, Distance, Label, Object, Operand, Slot, evaluate_label, halt_label }
@@ -18,8 +18,9 @@ import ./handles { Handles }
 import ./liveness { Liveness }
 import ./meaning { calculates, has_numbers, jumps_by }
 import ./optimize { Optimizer }
+import ./paused { PausedStacks }
 import ./quick { Chain, Closure, Fork, Kind, Move, Near, QuickCode, Step, Sum }
-import ./statistics { Statistics }
+import ./statistics { Statistics, Work }
 import ./word { Address, NumberWord, Word }
 
 const host_frame = 1
@@ -30,8 +31,9 @@ pub data Options {
   // How many functions one `evaluate` or `apply` may enter. This stops a program that never ends.
   max_calls: Size? = none,
 
-  // How much stack and reachable graph there may be. It's checked at each full collection, and
-  // whenever the stack grows. The default is all that a word can address, which is 16 GiB.
+  // How much stack, paused work and reachable graph there may be. It's checked at each full
+  // collection, and as the stack or the paused work grows. The default is all that a word can
+  // address, which is 16 GiB.
   max_words: Int where 0 <= it <= word.max_address = word.max_address,
 
   // After a full collection, the heap may grow by this much, as a share of the words in use, and by
@@ -41,16 +43,22 @@ pub data Options {
 
   // Whether each routine is rewritten for speed when it's first needed.
   is_optimized: Bool = true,
+
+  // Whether `run_slice` can be used. Each call then has to be counted, which takes some time.
+  allows_slices: Bool = false,
 }
+
+pub fn Options.limits_calls(self) -> Bool { @allows_slices or @max_calls is not none }
 
 pub type Processor {
   statistics: Statistics,  // Without what the quick steps have counted.
   optimizer: Optimizer,
   quick: QuickCode,
-  options: Options,
-  next: Int = 0,               // The instruction to run.
-  calls_left: Int = 0,         // This is only used if there's a `max_calls`.
+  pub readonly options: Options,
+  next: Int = 0,  // The instruction to run.
+  calls_left: Int = 0,  // This is only used if the options limit calls.
   callers: List<Label?> = [],  // The routine for a host's call with each number of arguments.
+  delayed_callers: Map<Size, Label> = Map(),  // The same for the host's delayed calls.
   pub held: Handles,
   pub traced: List<u32> = [],  // The labels of the traces that have run, in order.
   faults: Set<Fault> = Set(),  // What the failed thunks failed with.
@@ -59,6 +67,9 @@ pub type Processor {
   frame: Int = 0,          // Where slot 0 is.
   settled_stack: Int = 0,  // The frames below this had no young objects at the last collection.
   liveness: Liveness,
+
+  paused: PausedStacks,
+  paused_limit: Int = 0,  // How many words those can take before the next full collection.
 
   heap: List<Word>,
   old_size: Address,  // Only a full collection takes anything below this.
@@ -73,7 +84,16 @@ pub type Processor {
 }
 
 // Why the inner loop stopped.
-type Stop = finished | needs_quick_form | needs_stack | needs_heap(words: Int) | fault(Fault)
+type Stop =
+  | finished
+  | needs_quick_form
+  | needs_stack
+  | needs_heap(words: Int)
+  | needs_call
+  | fault(Fault)
+
+// The run has entered all the functions that it may. Its frames are still on the stack.
+data OutOfCalls {}
 
 pub fn Processor.new(edit code: Bytecode, options: Options) -> Processor {
   var heap: List<Word> = [0]
@@ -88,6 +108,7 @@ pub fn Processor.new(edit code: Bytecode, options: Options) -> Processor {
     quick: QuickCode { steps: List.filled(code.instructions.size, Step {}) },
     stack: List.filled(first_frame + frame_margin(code), 0),
     liveness: Liveness.new(),
+    paused: PausedStacks.new(),
     held: Handles.new(),
     collector: Collector.new(),
     old_size: heap.size,
@@ -127,20 +148,43 @@ fn Processor.add_caller(edit self, edit code: Bytecode, argument_count: Size) ->
   entry = code.add_caller(argument_count)
   @callers.grow_to(argument_count + 1, none)
   @callers[argument_count] = entry
+  @fit_to(code)
+  entry
+}
+
+// Makes room for a routine that has been added for the host.
+fn Processor.fit_to(edit self, code: Bytecode) {
   @quick.steps.grow_to(code.instructions.size, Step {})
   @stack.grow_to(first_frame + frame_margin(code), 0)
-  entry
 }
 
 // Runs the routine at `entry` on what has been passed, and returns its value.
 pub inline fn Processor.run(edit self, edit code: Bytecode, entry: Label) -> Word fails Fault {
-  (@next, @frame, @calls_left) = (entry, first_frame, @options.max_calls else 0)
+  @run_for(edit code, entry, calls: @options.max_calls else Int.max_value()) catch OutOfCalls(_) {
+    @abandon(code, :too_many_calls)
+    fail Fault.too_many_calls
+  }
+}
+
+// Evaluates a word, or returns none if that has been paused after this many calls.
+pub fn Processor.run_slice(edit self, edit code: Bytecode, value: Word, calls: Size) -> Word?
+    fails Fault {
+  @pass(0, value)
+  @run_for(edit code, evaluate_label, calls) catch OutOfCalls(_) {
+    @pause(code)
+    return none
+  }
+}
+
+inline fn Processor.run_for(edit self, edit code: Bytecode, entry: Label, calls: Int) -> Word
+    fails Fault | OutOfCalls {
+  (@next, @frame, @calls_left) = (entry, first_frame, calls)
   @stack[host_frame] = frame.for_call(halt_label, 0)
 
   // A short run usually needs nothing but the quick loop.
   @run_quickly(code)
   if @next != halt_label {
-    @run_until_finished(edit code) catch fault {
+    @run_until_finished(edit code) catch Fault(fault) {
       @abandon(code, fault)
       fail fault
     }
@@ -149,13 +193,14 @@ pub inline fn Processor.run(edit self, edit code: Bytecode, entry: Label) -> Wor
   @stack[host_frame]
 }
 
-fn Processor.run_until_finished(edit self, edit code: Bytecode) fails Fault {
+fn Processor.run_until_finished(edit self, edit code: Bytecode) fails Fault | OutOfCalls {
   loop {
     match @run_until_stopped(code) {
       :finished => return
       :needs_quick_form => @quicken(edit code)
       :needs_stack => @grow_stack(code)
       :needs_heap(words) => @make_room(code, words)
+      :needs_call => fail OutOfCalls {}
       :fault(fault) => fail fault
     }
   }
@@ -286,7 +331,7 @@ inline fn Processor.step(edit self, code: Bytecode) fails Stop {
       @give(code, @slot(slot))
     }
     :count_call => {
-      if @calls_left == 0 { fail Stop.fault(:too_many_calls) }
+      if @calls_left == 0 { fail Stop.needs_call }
       @calls_left -= 1
       @next += 1
     }
@@ -508,7 +553,7 @@ inline fn Processor.force(edit self, code: Bytecode, slot: Slot) {
   top = code.instructions[@next].top
   if top < frame.near_slots {
     @push_frame(frame.for_thunk(@next, top, slot))
-    @enter_thunk(thunk, word.pack(word.running_tag, 0, 0))
+    @enter_thunk(code, thunk, word.pack(word.running_tag, 0, 0))
   } else {
     // A header can't name this slot, so the thunk is evaluated from a small frame.
     @push_frame(frame.for_detour(@next, top))
@@ -517,11 +562,12 @@ inline fn Processor.force(edit self, code: Bytecode, slot: Slot) {
   }
 }
 
-// Handles a slot's thunk if its evaluation has already been started, and returns whether it had.
+// Handles a slot's thunk unless it's one to start or to take up, and returns whether it did.
 inline fn Processor.follow(edit self, slot: Slot) -> Bool {
   state = @heap[word.address_of(@slot(slot))]
   match word.tag_of(state) {
     word.code_tag => return false
+    word.running_tag if word.is_paused(state) => return false
     word.running_tag => fail Stop.fault(:loop)
     word.failed_tag => fail Stop.fault(@faults.key_at(word.detail_of(state)))
     else => @stack[@frame + slot] = state
@@ -531,11 +577,17 @@ inline fn Processor.follow(edit self, slot: Slot) -> Bool {
 }
 
 // The captures are copied to the frame, so a running thunk keeps nothing alive by itself.
-inline fn Processor.enter_thunk(edit self, thunk: Word, state: Word) {
+inline fn Processor.enter_thunk(edit self, code: Bytecode, thunk: Word, mark: Word) {
   address = word.address_of(thunk)
-  @load_captures(address, @frame)
-  @next = word.address_of(@heap[address])
-  @overwrite(address, state)
+  state = @heap[address]
+  if word.is_paused(state) {
+    @restore(code, word.detail_of(state), word.address_of(state))
+  } else {
+    @load_captures(address, @frame)
+    @next = word.address_of(state)
+  }
+
+  @overwrite(address, mark)
 }
 
 inline fn Processor.give(edit self, code: Bytecode, value: Word) {
@@ -575,10 +627,10 @@ inline fn Processor.give_thunk(edit self, code: Bytecode, slot: Slot) {
   @count_work(code, @next)
   header = @stack[@frame - 1]
   if frame.updates(header) {
-    @enter_thunk(thunk, @stack[@frame - frame.distance(header) + frame.slot_of(header)])
+    @enter_thunk(code, thunk, @stack[@frame - frame.distance(header) + frame.slot_of(header)])
   } else {
     @stack[@frame] = thunk
     @push_frame(frame.for_thunk(evaluate_label, cell: 1, slot: 0))
-    @enter_thunk(thunk, word.pack(word.running_tag, 0, 0))
+    @enter_thunk(code, thunk, word.pack(word.running_tag, 0, 0))
   }
 }

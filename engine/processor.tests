@@ -54,6 +54,10 @@ fn Rig.run_slowly(edit self, entry: Label) -> Word fails Fault {
         :finished => return processor.stack[host_frame]
         :needs_stack => processor.grow_stack(@code)
         :needs_heap(_) | :needs_quick_form => panic("the rig's heap is too small")
+        :needs_call => {
+          processor.abandon(@code, :too_many_calls)
+          fail Fault.too_many_calls
+        }
         :fault(fault) => {
           processor.abandon(@code, fault)
           fail fault

@@ -36,8 +36,8 @@ pub const function_tag = 5
 pub const code_tag = 9
 
 // A thunk's code word is replaced by one of these, or in the end by the thunk's value.
-pub const running_tag = 11
-pub const failed_tag = 13  // The detail says which fault stopped it.
+pub const running_tag = 11  // The rest is 0, unless it's paused.
+pub const failed_tag = 13   // The detail says which fault stopped it.
 
 // Stands in for a part of an object until it's patched.
 pub const placeholder: Word = 15
@@ -118,6 +118,16 @@ pub fn is_value(word: Word) -> Bool {
 
   (word & 9) != 9
 }
+
+// The first word of a thunk whose frames start at this position in a paused stack.
+pub fn paused(stack: Detail, position: Address) -> Word {
+  require position > 0
+  claim is_paused(result) and detail_of(result) == stack and address_of(result) == position
+
+  pack(running_tag, stack, position)
+}
+
+pub fn is_paused(word: Word) -> Bool { tag_of(word) == running_tag and address_of(word) != 0 }
 
 // The top-level definitions are at the start of the heap, and never move. A value's arity is 0.
 pub fn global(position: Int, arity: Int) -> Word {

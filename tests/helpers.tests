@@ -1,5 +1,5 @@
 import lazygraph { Form, Machine, Options }
-import lazygraph/syntax { Expr, Program, if_else, list, number }
+import lazygraph/syntax { Expr, Program, call, if_else, list, name, number }
 
 // Returns a machine in which the expression is named "main".
 pub fn machine_for(take expr: Expr, take program: Program = Program.new()) -> Machine {
@@ -51,4 +51,17 @@ pub fn enlarged(program: Program) -> Program {
   }
 
   larger
+}
+
+// Has `count n = if n == 0 then 0 else 1 + count (n - 1)`, so `count 9` makes 10 calls.
+pub fn with_count() -> Program {
+  var program = Program.new()
+  (n, zero, one) = (name("n"), number(0), number(1))
+  deeper = one.plus(call("count", [n.minus(one)]))
+  program.function("count", ["n"], if_else(n.equals(zero), zero, deeper))
+  program
+}
+
+pub fn sliced_machine(program: Program, options: Options = Options {}) -> Machine {
+  machine_in(each(Mode.all), program, Options { ..options, allows_slices: true })
 }

@@ -1,0 +1,137 @@
+import lazygraph { Fault, Machine, Options, SlicesNotAllowed, Value }
+import lazygraph/syntax { Expr, Program, bind, call, error, let, list, name, number, traced }
+import ./helpers { sliced_machine, with_count }
+
+fn count(n: Int) -> Expr { call("count", [number(n)]) }
+
+// `a` and `b` both need `shared`.
+fn with_shared(take shared: Expr) -> Program {
+  var program = with_count()
+  program.value("shared", traced("s", shared))
+  program.value("a", name("shared").plus(number(1)))
+  program.value("b", name("shared").plus(number(2)))
+  program
+}
+
+test "a slice pauses after exactly its budget of calls, whatever max_calls is" {
+  var machine = sliced_machine(with_count(), Options { max_calls: each(none, 3) })
+  first = machine.delay(:global("count"), [:number(9)])
+  expect machine.statistics().calls == 0
+  expect machine.run_slice(first, budget: 0) == :paused and machine.statistics().calls == 0
+  expect machine.run_slice(first, budget: 4) == :paused and machine.statistics().calls == 4
+  expect machine.run_slice(first, budget: 4) == :paused and machine.statistics().calls == 8
+  expect machine.run_slice(first, budget: 4) == :finished(:number(9))
+  expect machine.statistics().calls == 10
+  expect machine.run_slice(first, budget: 0) == :finished(:number(9))
+
+  second = machine.delay(:global("count"), [:number(9)])
+  expect machine.run_slice(second, budget: 10) == :finished(:number(9))
+}
+
+test "a value that needs no calls finishes in a slice of none" {
+  var machine = sliced_machine(with_shared(number(1).plus(number(2))))
+  expect machine.run_slice(:number(5), budget: 0) == :finished(:number(5))
+  expect machine.run_slice(:global("count"), budget: 0) == :finished(:function)
+  expect machine.run_slice(:global("a"), budget: 0) == :finished(:number(4))
+}
+
+test "a slice needs the option" {
+  var machine = Machine.new(with_count(), Options { max_calls: each(none, 3) })
+  expect machine.run_slice(:number(1), budget: 1) fails SlicesNotAllowed {}
+}
+
+test "another value's slice carries on with shared work" {
+  var machine = sliced_machine(with_shared(count(9)))
+  expect machine.run_slice(:global("a"), budget: 4) == :paused
+  expect machine.run_slice(:global("b"), budget: 6) == :finished(:number(11))
+  expect machine.run_slice(:global("a"), budget: 0) == :finished(:number(10))
+  expect machine.take_trace() == ["s"] and machine.statistics().calls == 10
+}
+
+test "so does a plain evaluation, call or showing" {
+  var machine = sliced_machine(with_shared(count(999)))
+  expect machine.run_slice(:global("a"), budget: 400) == :paused
+  value = Value.global(each("a", "b", "shared"))
+  match each(0..3) {
+    0 => _ = machine.evaluate(value)
+    1 => _ = machine.apply(value, [])
+    else => _ = machine.show(value, max_parts: 1)
+  }
+
+  expect machine.statistics().calls == 1000
+  expect machine.run_slice(:global("a"), budget: 0) == :finished(:number(1000))
+  expect machine.take_trace() == ["s"]
+}
+
+test "a loop is reported, however many pauses it spans" {
+  var program = with_count()
+  program.value("x", count(9).plus(name("y")))
+  program.value("y", count(9).plus(name("x")))
+  var machine = sliced_machine(program)
+  expect machine.run_slice(:global("x"), budget: 4) == :paused
+  expect machine.run_slice(:global("y"), budget: 4) == :paused
+  expect machine.run_slice(:global("x"), budget: 100) fails Fault.loop
+  expect machine.evaluate(:global("y")) fails Fault.loop
+  expect machine.statistics().calls == 20
+}
+
+test "a fault in shared work reaches each value that was waiting for it" {
+  var machine = sliced_machine(with_shared(count(9).plus(error("late"))))
+  expect machine.run_slice(:global("a"), budget: 4) == :paused
+  expect machine.run_slice(:global("b"), budget: 6) fails Fault.error("late")
+  expect machine.run_slice(:global("a"), budget: 0) fails Fault.error("late")
+}
+
+test "max_calls still spoils the paused work that it cuts off, and a slice reports that" {
+  var machine = sliced_machine(with_shared(count(999)), Options { max_calls: 3 })
+  expect machine.run_slice(:global("a"), budget: 400) == :paused
+  expect machine.evaluate(:global(each("a", "b"))) fails Fault.too_many_calls
+  for value in ["shared", "a", "b"] {
+    expect machine.run_slice(:global(value), budget: 9999) fails Fault.too_many_calls
+  }
+
+  expect machine.statistics().calls == 403
+}
+
+test "a frame of over a thousand slots can be paused, and can take up paused work" {
+  padding = List.filled_by(1100, at => bind("p{at}", list([number(at)])))
+  var program = with_shared(count(9))
+  program.value("wide", let(padding, name("shared").plus(count(9)).plus(name("a"))))
+  var machine = sliced_machine(program)
+  expect machine.run_slice(:global("a"), budget: 4) == :paused
+  for _ in 0..15 {
+    expect machine.run_slice(:global("wide"), budget: 1) == :paused
+  }
+
+  expect machine.run_slice(:global("wide"), budget: 1) == :finished(:number(28))
+}
+
+test "paused work survives the collections that other work brings" {
+  var program = with_count()
+  held = let([bind("n", count(20))], call("count", [name("m")]).plus(name("n")))
+  program.function("main", ["m"], held)
+  var machine =
+    sliced_machine(program, Options { headroom_percent: each(0, 60), min_headroom_words: 0 })
+
+  var values = List<Value>()
+  for n in 0..30 {
+    values.push(machine.delay(:global("main"), [:number(n + 20)]))
+    for value in values { expect machine.run_slice(value, budget: 1) == :paused }
+  }
+
+  for n, value in reverse values { expect machine.evaluate(value) == :number(n + 40) }
+}
+
+test "paused work counts toward max_words" {
+  var machine = sliced_machine(with_count(), Options { max_words: 50_000 })
+  values = List.filled_by(100, _ => machine.delay(:global("count"), [:number(1_000_000)]))
+  spoiled = values.find_where(value => {
+    expect (machine.run_slice(value, budget: 5000) catch :out_of_memory { return true }) == :paused
+    false
+  })
+
+  position = spoiled else panic("they all fit")
+  expect 1 < position < 30
+  expect machine.run_slice(values[position], budget: 0) fails Fault.out_of_memory
+  expect 50_000 < machine.statistics().peak_words < 75_000
+}
