@@ -22,6 +22,7 @@ pub type Collector {
   marks: List<u64> = [],
   destinations: List<u32> = [],  // Where each block's first marked word will move to.
   unscanned: List<Span> = [],
+  paused: List<Word> = [],  // The first word of each paused thunk that has been marked.
 }
   claim is_clear_below(@marks, @start) and @marks.size <= @destinations.size
   claim @unscanned.is_empty()
@@ -34,9 +35,18 @@ pub fn Collector.begin(edit self, start: Address, end: Int) {
     and every address in start..64 * @marks.size { not is_marked(@marks, address) }
 
   @start = start
+  @paused.clear()
   @marks.truncate(start / 64)
   @marks.grow_to(end / 64 + 1, 0)
   @destinations.grow_to(@marks.size, 0)
+}
+
+// A paused thunk's frames aren't in the heap, so it's left to the caller to mark from them.
+pub fn Collector.next_paused(edit self) -> Word? { @paused.pop() }
+
+// This is for the first word of a thunk that's kept without being marked, as a top-level one is.
+pub fn Collector.note_if_paused(edit self, state: Word) {
+  if word.is_paused(state) { @paused.push(state) }
 }
 
 // Marks all that a root can reach, and returns a word to replace it.
@@ -60,9 +70,9 @@ pub inline fn Collector.mark_from(
 
   if not word.points_above(root, @start) { return root }
   var value: Word = root
-  span = mark(edit @marks, heap, constructors, @start, edit value)
+  span = mark(edit @marks, heap, constructors, @start, edit value, edit @paused)
   if span.start < span.end {
-    scan(edit @marks, edit heap, constructors, @start, span, edit @unscanned)
+    scan(edit @marks, edit heap, constructors, @start, span, edit @unscanned, edit @paused)
   }
 
   value
@@ -75,6 +85,7 @@ fn scan(
   start: Address,
   first: Span,
   edit unscanned: List<Span>,
+  edit paused: List<Word>,
 ) {
   spec is_ready = is_sound(old heap, constructors, start)
     and is_closed(old marks, old heap, start, [first])
@@ -122,7 +133,7 @@ fn scan(
 
       if not word.points_above(heap[address], start) { continue }
       var value: Word = heap[address]
-      found = mark(edit marks, heap, constructors, start, edit value)
+      found = mark(edit marks, heap, constructors, start, edit value, edit paused)
       heap[address] = value
       if found.start == found.end { continue }
       if next.end == 0 { next = found } else { unscanned.push(found) }
@@ -140,6 +151,7 @@ inline fn mark(
   constructors: [Constructor],
   start: Address,
   edit pointer: Word,
+  edit paused: List<Word>,
 ) -> Span {
   proved require word.points_above(pointer, start)
   claim only_adds(old marks, marks, start) and is_same_value(heap, old pointer, pointer)
@@ -184,6 +196,7 @@ inline fn mark(
   count = if word.tag_of(heap[address]) == word.code_tag {
     word.detail_of(heap[address])
   } else {
+    if word.is_paused(heap[address]) { paused.push(heap[address]) }
     0
   }
 

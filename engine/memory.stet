@@ -100,13 +100,14 @@ fn Processor.collect(edit self, code: Bytecode, is_full: Bool) {
   if is_full {
     remembered = List.filled_by(code.globals.size, position => u32(1 + position))
     (@old_size, @settled_stack) = (1 + code.globals.size, 0)
-    @paused.unsettle()
+    @paused.begin_full_collection()
   }
 
   // What's past `end` is left over from earlier objects, and marking mustn't be led there.
   end = copy @free
   collector.begin(@old_size, end)
   for address in remembered {
+    collector.note_if_paused(heap[address])
     heap[address] = collector.mark_from(edit heap[..end], code.constructors, copy heap[address])
   }
 
@@ -115,12 +116,7 @@ fn Processor.collect(edit self, code: Bytecode, is_full: Bool) {
     code,
     (root, _) => collector.mark_from(edit heap[..end], code.constructors, root),
   )
-  @paused.replace_slots(
-    code,
-    edit @liveness,
-    young_start: none,
-    root => collector.mark_from(edit heap[..end], code.constructors, root),
-  )
+  @mark_from_paused(code, edit collector, edit heap[..end], is_full)
   @free = collector.plan()
   old_size = collector.destination_of(@survivors_end)
   (@old_size, @survivors_end) = (old_size, @free)
@@ -129,7 +125,7 @@ fn Processor.collect(edit self, code: Bytecode, is_full: Bool) {
   remembered.retain(address => word.points_above(heap[address], old_size))
   collector.slide(edit heap, old_size, edit remembered)
   @held.replace_each(root => collector.moved(root))
-  @paused.replace_slots(code, edit @liveness, young_start: old_size, root => collector.moved(root))
+  @paused.follow_objects(code, edit @liveness, old_size, root => collector.moved(root))
   var settled_stack = @frame
   _ = @replace_slots(code, (root, start) => {
     value = collector.moved(root)
@@ -139,6 +135,29 @@ fn Processor.collect(edit self, code: Bytecode, is_full: Bool) {
 
   @flag_frames(last_frame)
   (@collector, @heap, @remembered, @settled_stack) = (collector, heap, remembered, settled_stack)
+}
+
+// This comes after the other roots. A paused thunk's frames can lead to more paused thunks.
+fn Processor.mark_from_paused(
+  edit self,
+  code: Bytecode,
+  edit collector: Collector,
+  edit heap: [Word],
+  is_full: Bool,
+) {
+  if not is_full {
+    return @paused.mark_unsettled(code, edit @liveness, root => {
+      collector.mark_from(edit heap, code.constructors, root)
+    })
+  }
+
+  while collector.next_paused() is some(state) {
+    @paused.mark_thunk(code, edit @liveness, state, root => {
+      collector.mark_from(edit heap, code.constructors, root)
+    })
+  }
+
+  @paused.drop_unreached(edit heap)
 }
 
 // Replaces what's in each live slot, from the top frame down, and returns the last frame's start.

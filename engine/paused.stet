@@ -3,20 +3,27 @@
 // They're laid out as they were on the processor's stack, except that the top frame has a header
 // above it too, which says where it carries on. A position in a stack is where a frame starts, so
 // it's just past a header.
+//
+// A frame is only needed by the paused thunks at or below it. So a full collection keeps each stack
+// from the lowest thunk that it finds.
 
-import ./bytecode { Bytecode }
+import ./bytecode { Bytecode, evaluate_label }
 import ./frame { Header }
 import ./liveness { Liveness }
-import ./word { Word }
+import ./word { Address, Word }
 
 // About what a stack takes besides its frames.
 const overhead_words = 8
+
+// Where a stack's first thunk starts, if the frame below it holds nothing but that thunk.
+pub const root_position = 2
 
 // A stack with no words is vacant.
 data Stack {
   words: List<Word> = [],
   largest: Size = 0,  // The most words that it has had since it last gave memory back.
   settled: Size = 0,  // The frames below this had no young objects at the last collection.
+  reached: Size = 0,  // A full collection has marked from the frames that start here or later.
 }
 
 pub type PausedStacks { stacks: List<Stack> = [], vacant: List<Size> = [], frame_words: Int = 0 }
@@ -55,12 +62,14 @@ pub fn PausedStacks.truncate(edit self, number: Size, position: Size) {
   @frame_words -= stack.words.size - position
   stack.words.truncate(position)
   stack.settled = min(stack.settled, position)
-  if position <= stack.largest / 4 {
-    stack.words.shrink_to_fit()
-    stack.largest = position
-  }
-
+  stack.release_unused()
   if position == 0 { @vacant.push(number) }
+}
+
+fn Stack.release_unused(edit self) {
+  if @words.size > @largest / 4 { return }
+  @words.shrink_to_fit()
+  @largest = @words.size
 }
 
 // Visits the header above each frame that starts at `lowest` or later, from the top down.
@@ -86,34 +95,106 @@ pub inline fn PausedStacks.visit_thunks(self, number: Size, lowest: Int, visit: 
   }
 }
 
-// Makes the next collection visit every frame.
-pub fn PausedStacks.unsettle(edit self) {
-  for edit stack in @stacks { stack.settled = 0 }
+pub fn PausedStacks.begin_full_collection(edit self) {
+  for edit stack in @stacks { (stack.settled, stack.reached) = (0, stack.words.size) }
 }
 
-// Replaces what's in each live slot of the frames that aren't settled. Those are then settled up to
-// the first that points to an object from `young_start` on.
-pub inline fn PausedStacks.replace_slots(
+// Marks from the frames that a paused thunk needs, unless a lower one has needed them already.
+pub inline fn PausedStacks.mark_thunk(
   edit self,
   code: Bytecode,
   edit liveness: Liveness,
-  young_start: word.Address?,
-  replacement: fn(Word) -> Word,
+  state: Word,
+  mark: fn(Word) -> Word,
+) {
+  edit stack = @stacks[word.detail_of(state)]
+  position = word.address_of(state)
+  stack.replace_slots(code, edit liveness, position, copy stack.reached, (root, _) => mark(root))
+  stack.reached = min(stack.reached, position)
+}
+
+// Drops the frames that no marked thunk needs, and tells the thunks above where they are now.
+pub fn PausedStacks.drop_unreached(edit self, edit heap: [Word]) {
+  for number in 0..@stacks.size {
+    (reached, size) = (copy @stacks[number].reached, @stacks[number].words.size)
+    if size == 0 { continue }
+    if reached == size {
+      @truncate(number, 0)
+    } else {
+      @stacks[number].start_at(reached)
+      @frame_words -= reached - root_position
+      if reached > root_position { @mark_as_paused(number, lowest: 0, edit heap) }
+    }
+  }
+}
+
+// Replaces the frames below a thunk's with one that just holds it, as the host's does.
+fn Stack.start_at(edit self, position: Size) {
+  header = copy @words[position - 1]
+  thunk = copy @words[position - frame.distance(header) + frame.slot_of(header)]
+  @words.replace_range(0, position, [thunk, frame.for_thunk(evaluate_label, cell: 1, slot: 0)])
+  @release_unused()
+}
+
+// Tells each thunk from `lowest` on where its frames are.
+pub fn PausedStacks.mark_as_paused(self, number: Size, lowest: Int, edit heap: [Word]) {
+  @visit_thunks(number, lowest, (thunk, position) => {
+    heap[word.address_of(thunk)] = word.paused(number, position)
+  })
+}
+
+// A young collection can't tell which frames are needed, so it marks from all that aren't settled.
+pub inline fn PausedStacks.mark_unsettled(
+  edit self,
+  code: Bytecode,
+  edit liveness: Liveness,
+  mark: fn(Word) -> Word,
 ) {
   for edit stack in @stacks {
-    var end = stack.words.size, settled = stack.words.size
-    while end > stack.settled {
-      header = copy stack.words[end - 1]
-      start = end - frame.distance(header)
-      liveness.visit(code, frame.resume(header), slot => if start + slot < end - 1 {
-        edit value = stack.words[start + slot]
-        value = replacement(value)
-        if young_start is some(address) and word.points_above(value, address) { settled = start }
-      })
+    (lowest, end) = (copy stack.settled, stack.words.size)
+    stack.replace_slots(code, edit liveness, lowest, end, (root, _) => mark(root))
+  }
+}
 
-      end = start
-    }
+// Makes the slots follow their objects, and settles the frames below any that has a young one.
+pub inline fn PausedStacks.follow_objects(
+  edit self,
+  code: Bytecode,
+  edit liveness: Liveness,
+  old_size: Address,
+  moved: fn(Word) -> Word,
+) {
+  for edit stack in @stacks {
+    var settled = stack.words.size
+    stack.replace_slots(code, edit liveness, copy stack.settled, copy settled, (root, start) => {
+      value = moved(root)
+      if word.points_above(value, old_size) { settled = start }
+      value
+    })
 
-    if young_start is not none { stack.settled = settled }
+    stack.settled = settled
+  }
+}
+
+// Replaces what's in each live slot of the frames between two positions, from the top down.
+inline fn Stack.replace_slots(
+  edit self,
+  code: Bytecode,
+  edit liveness: Liveness,
+  lowest: Int,
+  highest: Int,
+  replacement: fn(Word, Int) -> Word,
+) {
+  var end = highest
+  while end > lowest {
+    header = copy @words[end - 1]
+    start = end - frame.distance(header)
+
+    // The slot that a call will return to holds the call's header until then.
+    liveness.visit(code, frame.resume(header), slot => if start + slot < end - 1 {
+      @words[start + slot] = replacement(@words[start + slot], start)
+    })
+
+    end = start
   }
 }

@@ -27,10 +27,7 @@ fn Processor.pause(edit self, code: Bytecode) fails Fault {
 
   number = @paused.add()
   @paused.push(number, @stack[first_frame..end])
-  @paused.visit_thunks(number, lowest: 0, (thunk, position) => {
-    @heap[word.address_of(thunk)] = word.paused(number, position)
-  })
-
+  @paused.mark_as_paused(number, lowest: 0, edit @heap)
   @frame = host_frame
 }
 
