@@ -151,6 +151,10 @@ fn Processor.mark_from_paused(
     })
   }
 
+  if @resumed is some(number) {
+    _ = collector.mark_from(edit heap, code.constructors, @paused.words(number)[0])
+  }
+
   while collector.next_paused() is some(state) {
     @paused.mark_thunk(code, edit @liveness, state, root => {
       collector.mark_from(edit heap, code.constructors, root)

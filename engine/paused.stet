@@ -15,7 +15,7 @@ import ./word { Address, Word }
 // About what a stack takes besides its frames.
 const overhead_words = 8
 
-// Where a stack's first thunk starts, if the frame below it holds nothing but that thunk.
+// A stack's *root* is the thunk that the host was evaluating. The frame below it just holds it.
 pub const root_position = 2
 
 // A stack with no words is vacant.
@@ -72,6 +72,25 @@ fn Stack.release_unused(edit self) {
   @largest = @words.size
 }
 
+// Returns where the top frames start, taking just over this many words, but none below the root.
+pub fn PausedStacks.start_of_top(self, number: Size, word_count: Size) -> Size {
+  words = @stacks[number].words
+  var start = words.size
+  while start > root_position and words.size - start <= word_count {
+    start -= frame.distance(words[start - 1])
+  }
+
+  start
+}
+
+// Returns the thunk that's waiting for the result of the frame at a position, if there is one.
+pub inline fn PausedStacks.thunk_at(self, number: Size, position: Int) -> Word? {
+  words = @stacks[number].words
+  header = words[position - 1]
+  if not frame.updates(header) { return none }
+  words[position - frame.distance(header) + frame.slot_of(header)]
+}
+
 // Visits the header above each frame that starts at `lowest` or later, from the top down.
 pub inline fn PausedStacks.visit_headers(self, number: Size, lowest: Int, visit: fn(Header)) {
   words = @stacks[number].words
@@ -88,10 +107,8 @@ pub inline fn PausedStacks.visit_thunks(self, number: Size, lowest: Int, visit: 
   words = @stacks[number].words
   var start = words.size - frame.distance(words[words.size - 1])
   while start >= max(lowest, 1) {
-    header = words[start - 1]
-    caller = start - frame.distance(header)
-    if frame.updates(header) { visit(words[caller + frame.slot_of(header)], start) }
-    start = caller
+    if @thunk_at(number, start) is some(thunk) { visit(thunk, start) }
+    start -= frame.distance(words[start - 1])
   }
 }
 
@@ -121,19 +138,19 @@ pub fn PausedStacks.drop_unreached(edit self, edit heap: [Word]) {
     if reached == size {
       @truncate(number, 0)
     } else {
-      @stacks[number].start_at(reached)
-      @frame_words -= reached - root_position
+      @start_at(number, reached)
       if reached > root_position { @mark_as_paused(number, lowest: 0, edit heap) }
     }
   }
 }
 
 // Replaces the frames below a thunk's with one that just holds it, as the host's does.
-fn Stack.start_at(edit self, position: Size) {
-  header = copy @words[position - 1]
-  thunk = copy @words[position - frame.distance(header) + frame.slot_of(header)]
-  @words.replace_range(0, position, [thunk, frame.for_thunk(evaluate_label, cell: 1, slot: 0)])
-  @release_unused()
+fn PausedStacks.start_at(edit self, number: Size, position: Size) {
+  thunk = @thunk_at(number, position) else panic("a paused thunk's frames start there")
+  edit stack = @stacks[number]
+  stack.words.replace_range(0, position, [thunk, frame.for_thunk(evaluate_label, cell: 1, slot: 0)])
+  stack.release_unused()
+  @frame_words -= position - root_position
 }
 
 // Tells each thunk from `lowest` on where its frames are.

@@ -4,10 +4,17 @@
 // all the frames above them. The frame below is then left waiting for the thunk, and just runs its
 // instruction again when its own turn comes.
 //
+// But if the host evaluates a stack's root again, that stack is *resumed*. Its frames come back a
+// few at a time, as those above them end, so that its depth costs nothing. The rest still count as
+// part of the evaluation: needing one of their thunks is a loop, and a fault spoils them all.
+//
 // A frame's work is only counted when it ends. So it's added to the statistics as the frame is put
 // aside, and taken off again as it comes back.
 
 part of processor
+
+// About how much of a resumed stack comes back at a time.
+const resumed_words = 64
 
 // Leaves the stack empty. The instruction that's next will run when the frames come back.
 fn Processor.pause(edit self, code: Bytecode) fails Fault {
@@ -17,18 +24,74 @@ fn Processor.pause(edit self, code: Bytecode) fails Fault {
   }
 
   @push_frame(frame.for_detour(@next, code.instructions[@next].top))
-  end = copy @frame
-  while @frame > first_frame {
+  number = @resumed.take() else @paused.add()
+  lowest = @paused.words(number).size
+
+  // The frame that `resume` adds to hold a thunk isn't kept.
+  holds_thunk = lowest > 0 and @paused.thunk_at(number, lowest) is not none
+  (start, end) = (first_frame + if holds_thunk { root_position } else { 0 }, copy @frame)
+  while @frame > start {
     header = frame.uncollected(@stack[@frame - 1])
     @stack[@frame - 1] = header
     @count_work(code, frame.origin(header))
     @frame -= frame.distance(header)
   }
 
-  number = @paused.add()
-  @paused.push(number, @stack[first_frame..end])
-  @paused.mark_as_paused(number, lowest: 0, edit @heap)
+  @paused.push(number, @stack[start..end])
+  @paused.mark_as_paused(number, lowest, edit @heap)
   @frame = host_frame
+}
+
+// Carries on with a paused thunk in the current frame, and gives it a new first word.
+fn Processor.take_up(edit self, code: Bytecode, thunk: Word, mark: Word) {
+  state = @heap[word.address_of(thunk)]
+  (number, position) = (word.detail_of(state), word.address_of(state))
+  if position == root_position and @is_only_evaluating(thunk) {
+    @resumed = number
+    return @resume(code, number, result: word.from_number(0))
+  }
+
+  @restore(code, number, position)
+  @overwrite(word.address_of(thunk), mark)
+}
+
+// Whether the current frame is for this thunk, and its result will go straight to the host.
+fn Processor.is_only_evaluating(self, thunk: Word) -> Bool {
+  @resumed is none
+    and @frame == first_frame + root_position
+    and frame.resume(@stack[@frame - 1]) == evaluate_label
+    and @stack[first_frame] == thunk
+}
+
+// Starts the stack again with the top frames of the resumed one. They return to the host's frame,
+// so their result is passed on here, to the frames that were waiting for it.
+fn Processor.resume(edit self, code: Bytecode, number: Size, result: Word) {
+  position = @paused.start_of_top(number, resumed_words)
+  @frame = first_frame
+  @stack[host_frame] = frame.for_call(halt_label, 0)
+  if @paused.thunk_at(number, position) is some(thunk) {
+    @stack[@frame] = thunk
+    @push_frame(frame.for_thunk(evaluate_label, cell: 1, slot: 0))
+    @heap[word.address_of(thunk)] = word.pack(word.running_tag, 0, 0)
+  }
+
+  // As ever, a result replaces its header. If that wasn't a call's, its slot isn't in use.
+  header_position = @frame + @paused.words(number).size - position - 1
+  @restore(code, number, position)
+  @stack[header_position] = result
+  if position == root_position { @drop_resumed(number) }
+}
+
+// Overwrites each thunk that's still in the resumed stack, if there is one.
+fn Processor.abandon_resumed(edit self, failure: Word) {
+  number = @resumed else return
+  @paused.visit_thunks(number, lowest: 0, (thunk, _) => @heap[word.address_of(thunk)] = failure)
+  @drop_resumed(number)
+}
+
+fn Processor.drop_resumed(edit self, number: Size) {
+  @paused.truncate(number, 0)
+  @resumed = none
 }
 
 // Brings back the frames of a stack from a position on. The first takes the current frame's place.

@@ -18,7 +18,7 @@ import ./handles { Handles }
 import ./liveness { Liveness }
 import ./meaning { calculates, has_numbers, jumps_by }
 import ./optimize { Optimizer }
-import ./paused { PausedStacks }
+import ./paused { PausedStacks, root_position }
 import ./quick { Chain, Closure, Fork, Kind, Move, Near, QuickCode, Step, Sum }
 import ./statistics { Statistics, Work }
 import ./word { Address, NumberWord, Word }
@@ -69,6 +69,7 @@ pub type Processor {
   liveness: Liveness,
 
   paused: PausedStacks,
+  resumed: Size? = none,  // The paused stack that has the lower frames of this evaluation.
   paused_limit: Int = 0,  // How many words those can take before the next full collection.
 
   heap: List<Word>,
@@ -196,7 +197,7 @@ inline fn Processor.run_for(edit self, edit code: Bytecode, entry: Label, calls:
 fn Processor.run_until_finished(edit self, edit code: Bytecode) fails Fault | OutOfCalls {
   loop {
     match @run_until_stopped(code) {
-      :finished => return
+      :finished => @resume(code, @resumed else return, result: copy @stack[host_frame])
       :needs_quick_form => @quicken(edit code)
       :needs_stack => @grow_stack(code)
       :needs_heap(words) => @make_room(code, words)
@@ -229,17 +230,25 @@ fn frame_margin(code: Bytecode) -> Int { max(2 * code.largest_frame + 2, quick_m
 // Overwrites each thunk that's being evaluated with the fault. It won't be evaluated again, and
 // won't be mistaken for a loop.
 fn Processor.abandon(edit self, code: Bytecode, fault: Fault) {
-  position = @faults.position(fault) else @faults.size
-  @faults.add(fault)
+  failure = @failure_for(fault)
   @count_work(code, @next)
   while @frame != host_frame {
     header = @stack[@frame - 1]
     if frame.resume(header) != halt_label { @count_work(code, frame.origin(header)) }
     @frame -= frame.distance(header)
     if frame.updates(header) {
-      @heap[word.address_of(@slot(frame.slot_of(header)))] = word.pack(word.failed_tag, position, 0)
+      @heap[word.address_of(@slot(frame.slot_of(header)))] = failure
     }
   }
+
+  @abandon_resumed(failure)
+}
+
+// Returns the first word of a thunk that has failed with this fault.
+fn Processor.failure_for(edit self, fault: Fault) -> Word {
+  position = @faults.position(fault) else @faults.size
+  @faults.add(fault)
+  word.pack(word.failed_tag, position, 0)
 }
 
 // Counts what a routine did on its way to the instruction at which it ends.
@@ -567,7 +576,7 @@ inline fn Processor.follow(edit self, slot: Slot) -> Bool {
   state = @heap[word.address_of(@slot(slot))]
   match word.tag_of(state) {
     word.code_tag => return false
-    word.running_tag if word.is_paused(state) => return false
+    word.running_tag if word.is_paused(state) and word.detail_of(state) != @resumed => return false
     word.running_tag => fail Stop.fault(:loop)
     word.failed_tag => fail Stop.fault(@faults.key_at(word.detail_of(state)))
     else => @stack[@frame + slot] = state
@@ -579,14 +588,9 @@ inline fn Processor.follow(edit self, slot: Slot) -> Bool {
 // The captures are copied to the frame, so a running thunk keeps nothing alive by itself.
 inline fn Processor.enter_thunk(edit self, code: Bytecode, thunk: Word, mark: Word) {
   address = word.address_of(thunk)
-  state = @heap[address]
-  if word.is_paused(state) {
-    @restore(code, word.detail_of(state), word.address_of(state))
-  } else {
-    @load_captures(address, @frame)
-    @next = word.address_of(state)
-  }
-
+  if word.is_paused(@heap[address]) { return @take_up(code, thunk, mark) }
+  @load_captures(address, @frame)
+  @next = word.address_of(@heap[address])
   @overwrite(address, mark)
 }
 

@@ -75,6 +75,50 @@ test "a loop is reported, however many pauses it spans" {
   expect machine.statistics().calls == 20
 }
 
+// Each of `x0` to `x{depth}` needs the next, and the last is `bottom`.
+fn with_chain(depth: Int, take bottom: Expr) -> Program {
+  var program = with_count()
+  for at in 0..depth { program.value("x{at}", name("x{at + 1}").plus(number(1))) }
+  program.value("x{depth}", bottom)
+  program
+}
+
+test "deep work gives the same answer and counts in slices of any size" {
+  var machine = sliced_machine(with_chain(100, count(299)))
+  var whole = copy machine
+  budget = each(1, 7, 100, 299)
+  for slice in 1..=299 / budget {
+    expect machine.run_slice(:global("x0"), budget) == :paused
+    expect machine.statistics().calls == slice * budget
+  }
+
+  expect machine.run_slice(:global("x0"), budget) == :finished(whole.evaluate(:global("x0")))
+  expect machine.statistics().calls == 300
+  expect machine.statistics().thunks_evaluated == whole.statistics().thunks_evaluated
+}
+
+test "needing a thunk at any depth of the same paused work is a loop" {
+  var machine = sliced_machine(with_chain(100, count(9).plus(name("x{each(0, 1, 50, 99, 100)}"))))
+  expect machine.run_slice(:global("x0"), budget: 4) == :paused
+  expect machine.run_slice(:global("x0"), budget: 6) fails Fault.loop
+  for at in 0..=100 {
+    expect machine.run_slice(:global("x{at}"), budget: 0) fails Fault.loop
+  }
+}
+
+test "deep work can be taken up from any of its thunks, and then from the others" {
+  var machine = sliced_machine(with_chain(100, count(999)))
+  for at in [0, 0, each(1, 50, 100), 0, 70, 30, 30, 0] {
+    expect machine.run_slice(:global("x{at}"), budget: 100) == :paused
+  }
+
+  for at in [60, 0, 100, 30] {
+    expect machine.run_slice(:global("x{at}"), budget: 200) == :finished(:number(1099 - at))
+  }
+
+  expect machine.statistics().calls == 1000
+}
+
 test "a fault in shared work reaches each value that was waiting for it" {
   var machine = sliced_machine(with_shared(count(9).plus(error("late"))))
   expect machine.run_slice(:global("a"), budget: 4) == :paused
