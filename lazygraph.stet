@@ -9,7 +9,7 @@ import ./engine/bytecode { Bytecode }
 import ./engine/compile
 import ./engine/fault
 import ./engine/handles
-import ./engine/processor { Processor }
+import ./engine/processor { Processor, Waiting }
 import ./engine/resolve { Resolved }
 import ./engine/statistics
 import ./engine/word { Number, Word }
@@ -30,7 +30,15 @@ pub type Handle = handles.Handle
 pub type Form = number(Int) | data(constructor: Text, fields: List<Value>) | function
 
 // How a slice ended. To carry on, evaluate the value again.
-pub type Progress = finished(Form) | paused
+pub type Progress = finished(Form) | paused | waiting(input: Value)
+
+// An `evaluate`, an `apply` or a `show` needs this input, which hasn't been supplied. It isn't a
+// fault, and nothing is spoiled.
+pub data NeedsInput { input: Value }
+
+pub NeedsInput is Shown {
+  fn text(self) -> Text { "the evaluation needs an input that hasn't been supplied" }
+}
 
 // The machine was made without `allows_slices`.
 pub data SlicesNotAllowed {}
@@ -39,13 +47,14 @@ pub SlicesNotAllowed is Shown {
   fn text(self) -> Text { "a slice needs a machine that was made with allows_slices" }
 }
 
-// The host passed a Value that doesn't stand for anything, or asked for one that can't be made.
+// The host passed a Value that doesn't stand for anything, or that can't be made or supplied.
 pub type ValueError =
   | unknown_global(Text)
   | number_out_of_range(Int)
   | released
   | unknown_constructor(Text)
   | wrong_field_count(constructor: Text, expected: Int, given: Int)
+  | not_an_open_input  // It isn't what `input` returned, or it has been supplied already.
 
 pub ValueError is Shown {
   fn text(self) -> Text {
@@ -57,6 +66,7 @@ pub ValueError is Shown {
       :wrong_field_count(name, expected, given) => {
         "{name} has {expected.with_noun("field")}, and not {given}"
       }
+      :not_an_open_input => "the value isn't an input that's still to be supplied"
     }
   }
 }
@@ -78,7 +88,7 @@ pub fn Machine.new(program: Program, options: Options = Options {}) -> Machine f
 
 // Evaluates a value just far enough to tell what it is. Release the fields when you're done with
 // them.
-pub fn Machine.evaluate(edit self, value: Value) -> Form fails ValueError | Fault {
+pub fn Machine.evaluate(edit self, value: Value) -> Form fails ValueError | Fault | NeedsInput {
   @form_of(@force(@word_for(value)))
 }
 
@@ -87,18 +97,21 @@ pub fn Machine.evaluate(edit self, value: Value) -> Form fails ValueError | Faul
 pub fn Machine.run_slice(edit self, value: Value, budget: Size) -> Progress
     fails ValueError | Fault | SlicesNotAllowed {
   if not @processor.options.allows_slices { fail SlicesNotAllowed {} }
-  result = @processor.run_slice(edit @code, @word_for(value), budget) else return :paused
-  :finished(@form_of(result))
+  result = @processor.run_slice(edit @code, @word_for(value), budget) catch Waiting(waiting) {
+    return :waiting(:held(waiting.input))
+  }
+
+  :finished(@form_of(result else return :paused))
 }
 
 // Calls a function with any number of arguments, and evaluates the result just far enough to tell
 // what it is. Release the result when you're done with it.
 pub fn Machine.apply(edit self, function: Value, arguments: [Value]) -> Value
-    fails ValueError | Fault {
+    fails ValueError | Fault | NeedsInput {
   entry = @processor.caller(edit @code, arguments.size)
   @processor.pass(0, @word_for(function))
   for position, argument in arguments { @processor.pass(position + 1, @word_for(argument)) }
-  @hold(@processor.run(edit @code, entry))
+  @hold(@run(entry))
 }
 
 // Returns a thunk for a call, without evaluating anything. Release it when you're done with it.
@@ -119,10 +132,28 @@ pub fn Machine.construct(edit self, constructor: Str, fields: [Value]) -> Value
   @hold(@processor.construct(position, fields.map(field => @word_for(field))))
 }
 
-// Lets the machine reclaim a value that it returned. It's harmless to release a number or a global,
-// or to release a value twice.
+// Returns a value that stands for one that you'll supply later. Release it when you're done with
+// it.
+pub fn Machine.input(edit self) -> Value fails Fault {
+  @processor.reserve(@code, 1)
+  :held(@processor.new_input())
+}
+
+// Says what an input stands for, without evaluating anything. `input` has to be the very Value that
+// `Machine.input` returned.
+pub fn Machine.supply(edit self, input: Value, value: Value) fails ValueError | Fault {
+  _ = @word_for(input)
+  :held(handle) = input else fail :not_an_open_input
+  if @processor.open_input(handle) is none { fail :not_an_open_input }
+  if word.is_thunk(@word_for(value)) { @processor.reserve(@code, processor.forwarding_words) }
+  @processor.supply(handle, @word_for(value))
+}
+
+// Lets the machine reclaim a value that it returned, and any paused work that only it needed. If
+// it's an input that hasn't been supplied, whatever needs that fails with `:input_released`. It's
+// harmless to release a number or a global, or to release a value twice.
 pub fn Machine.release(edit self, value: Value) {
-  if value is :held(handle) { @processor.held.release(handle) }
+  if value is :held(handle) { @processor.release(handle) }
 }
 
 // Returns the labels of the `traced` expressions that have been evaluated since the last call.
@@ -135,7 +166,13 @@ pub fn Machine.statistics(self) -> Statistics { @processor.totals(@code) }
 fn Machine.force(edit self, value: Word) -> Word {
   if not word.is_thunk(value) { return value }
   @processor.pass(0, value)
-  @processor.run(edit @code, bytecode.evaluate_label)
+  @run(bytecode.evaluate_label)
+}
+
+inline fn Machine.run(edit self, entry: bytecode.Label) -> Word {
+  @processor.run(edit @code, entry) catch Waiting(waiting) {
+    fail NeedsInput { input: :held(waiting.input) }
+  }
 }
 
 inline fn Machine.form_of(edit self, result: Word) -> Form {

@@ -10,7 +10,8 @@ type Printer { output: Text = "", pieces: List<Piece>, parts_left: Size }
 // Evaluates a value all the way down, from left to right, and returns text such as
 // `[1, Pair(2, True), <function>]`. After `max_parts` numbers, functions and constructors, it
 // evaluates nothing more, and prints `...` for what's left. A list is one part, besides its items.
-pub fn Machine.show(edit self, value: Value, max_parts: Size) -> Text fails ValueError | Fault {
+pub fn Machine.show(edit self, value: Value, max_parts: Size) -> Text
+    fails ValueError | Fault | NeedsInput {
   // Each piece is released once it's printed, so the first has to be a handle of our own.
   var printer = Printer { pieces: [:whole(@hold(@word_for(value)))], parts_left: max_parts }
   while printer.pieces.pop() is some(piece) {

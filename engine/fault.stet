@@ -10,6 +10,7 @@ pub type Fault =
   | division_by_zero
   | too_many_calls
   | out_of_memory
+  | input_released  // The host released an input without supplying it.
 
 pub Fault is Shown {
   fn text(self) -> Text {
@@ -23,6 +24,7 @@ pub Fault is Shown {
       :division_by_zero => "division by zero"
       :too_many_calls => "the evaluation needs more calls than max_calls allows"
       :out_of_memory => "the evaluation needs more memory than max_words allows"
+      :input_released => "an input was released without being supplied"
     }
   }
 }

@@ -61,6 +61,15 @@ pub fn Handles.get(self, handle: Handle) -> Word? {
   if entry.serial == handle.serial { entry.value } else { none }
 }
 
+pub fn position_of(handle: Handle) -> Size { handle.position }
+
+// Returns the handle that has this position now.
+pub fn Handles.at(self, position: Size) -> Handle {
+  claim position_of(result) == position and @get(result) is not none
+
+  Handle { position, serial: @entries[position].serial }
+}
+
 pub fn Handles.release(edit self, handle: Handle) {
   claim @get(handle) is none
   claim if (old self).get(handle) is not none { @has_released(handle) and @size == old @size - 1 }

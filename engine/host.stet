@@ -1,4 +1,4 @@
-// Builds values for the host, between runs.
+// Builds values for the host, and looks after its inputs. This all happens between runs.
 
 part of processor
 
@@ -27,6 +27,42 @@ pub fn Processor.new_call(edit self, edit code: Bytecode, parts: [Word]) -> Word
 
 pub fn Processor.construct(edit self, constructor: Size, fields: [Word]) -> Word {
   Object.data(constructor).pointer(if fields.is_empty() { 0 } else { @add_words(fields) })
+}
+
+// Returns the handle through which a new input is to be supplied. It takes one word.
+pub fn Processor.new_input(edit self) -> Handle {
+  address = @add_words([word.placeholder])
+  handle = @held.add(word.pack(word.thunk_tag, 0, address))
+  @heap[address] = input_word(handle)
+  handle
+}
+
+fn input_word(handle: Handle) -> Word { word.pack(word.input_tag, 0, handles.position_of(handle)) }
+
+// Returns where an input is, if this is the handle that it was made with and it's still unsupplied.
+pub inline fn Processor.open_input(self, handle: Handle) -> Address? {
+  input = try @held.get(handle)
+  if not word.is_thunk(input) or @heap[word.address_of(input)] != input_word(handle) { return none }
+  word.address_of(input)
+}
+
+// The room that `supply` needs for a thunk.
+pub const forwarding_words = 2
+
+// An input that's given a thunk points to a new one, which just returns it. If it pointed straight
+// there, inputs could make a ring that nothing would ever start, and so find to be a loop.
+pub fn Processor.supply(edit self, handle: Handle, value: Word) {
+  address = @open_input(handle) else panic("it has been checked")
+  @overwrite(
+    address,
+    if word.is_thunk(value) { @new_thunk(evaluate_label, [value]) } else { value },
+  )
+}
+
+// An input that's still unsupplied now never can be.
+pub inline fn Processor.release(edit self, handle: Handle) {
+  if @open_input(handle) is some(address) { @heap[address] = @failure_for(:input_released) }
+  @held.release(handle)
 }
 
 fn Processor.new_thunk(edit self, entry: Label, captures: [Word]) -> Word {

@@ -151,6 +151,7 @@ fn Auditor.apply(edit self, function: Word, arguments: [Word]) -> Word fails Fau
       :needs_quick_form => @processor.quicken(edit @code)
       :needs_stack => @processor.grow_stack(@code)
       :needs_heap(words) => @make_room(words)
+      :needs_input(_) => panic("the auditor has no inputs")
       :needs_call => {
         @processor.abandon(@code, :too_many_calls)
         fail Fault.too_many_calls

@@ -18,11 +18,7 @@ const resumed_words = 64
 
 // Leaves the stack empty. The instruction that's next will run when the frames come back.
 fn Processor.pause(edit self, code: Bytecode) fails Fault {
-  @make_room_to_pause(code) catch fault {
-    @abandon(code, fault)
-    fail fault
-  }
-
+  @make_room_to_pause(code)
   @push_frame(frame.for_detour(@next, code.instructions[@next].top))
   number = @resumed.take() else @paused.add()
   lowest = @paused.words(number).size

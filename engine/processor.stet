@@ -14,7 +14,7 @@ import ./bytecode { Bytecode, Distance, Label, Object, Operand, Slot, evaluate_l
 import ./collect { Collector }
 import ./fault { Fault }
 import ./frame { Header }
-import ./handles { Handles }
+import ./handles { Handle, Handles }
 import ./liveness { Liveness }
 import ./meaning { calculates, has_numbers, jumps_by }
 import ./optimize { Optimizer }
@@ -91,10 +91,14 @@ type Stop =
   | needs_stack
   | needs_heap(words: Int)
   | needs_call
+  | needs_input(handle_position: Size)
   | fault(Fault)
 
 // The run has entered all the functions that it may. Its frames are still on the stack.
 data OutOfCalls {}
+
+// The run needs an input that hasn't been supplied, and has been paused.
+pub data Waiting { input: Handle }
 
 pub fn Processor.new(edit code: Bytecode, options: Options) -> Processor {
   var heap: List<Word> = [0]
@@ -160,7 +164,8 @@ fn Processor.fit_to(edit self, code: Bytecode) {
 }
 
 // Runs the routine at `entry` on what has been passed, and returns its value.
-pub inline fn Processor.run(edit self, edit code: Bytecode, entry: Label) -> Word fails Fault {
+pub inline fn Processor.run(edit self, edit code: Bytecode, entry: Label) -> Word
+    fails Fault | Waiting {
   @run_for(edit code, entry, calls: @options.max_calls else Int.max_value()) catch OutOfCalls(_) {
     @abandon(code, :too_many_calls)
     fail Fault.too_many_calls
@@ -169,16 +174,20 @@ pub inline fn Processor.run(edit self, edit code: Bytecode, entry: Label) -> Wor
 
 // Evaluates a word, or returns none if that has been paused after this many calls.
 pub fn Processor.run_slice(edit self, edit code: Bytecode, value: Word, calls: Size) -> Word?
-    fails Fault {
+    fails Fault | Waiting {
   @pass(0, value)
   @run_for(edit code, evaluate_label, calls) catch OutOfCalls(_) {
-    @pause(code)
+    @pause(code) catch fault {
+      @abandon(code, fault)
+      fail fault
+    }
+
     return none
   }
 }
 
 inline fn Processor.run_for(edit self, edit code: Bytecode, entry: Label, calls: Int) -> Word
-    fails Fault | OutOfCalls {
+    fails Fault | Waiting | OutOfCalls {
   (@next, @frame, @calls_left) = (entry, first_frame, calls)
   @stack[host_frame] = frame.for_call(halt_label, 0)
 
@@ -194,7 +203,7 @@ inline fn Processor.run_for(edit self, edit code: Bytecode, entry: Label, calls:
   @stack[host_frame]
 }
 
-fn Processor.run_until_finished(edit self, edit code: Bytecode) fails Fault | OutOfCalls {
+fn Processor.run_until_finished(edit self, edit code: Bytecode) fails Fault | Waiting | OutOfCalls {
   loop {
     match @run_until_stopped(code) {
       :finished => @resume(code, @resumed else return, result: copy @stack[host_frame])
@@ -202,6 +211,10 @@ fn Processor.run_until_finished(edit self, edit code: Bytecode) fails Fault | Ou
       :needs_stack => @grow_stack(code)
       :needs_heap(words) => @make_room(code, words)
       :needs_call => fail OutOfCalls {}
+      :needs_input(position) => {
+        @pause(code)
+        fail Waiting { input: @held.at(position) }
+      }
       :fault(fault) => fail fault
     }
   }
@@ -579,6 +592,7 @@ inline fn Processor.follow(edit self, slot: Slot) -> Bool {
     word.running_tag if word.is_paused(state) and word.detail_of(state) != @resumed => return false
     word.running_tag => fail Stop.fault(:loop)
     word.failed_tag => fail Stop.fault(@faults.key_at(word.detail_of(state)))
+    word.input_tag => fail Stop.needs_input(word.address_of(state))
     else => @stack[@frame + slot] = state
   }
 

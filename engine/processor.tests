@@ -54,6 +54,7 @@ fn Rig.run_slowly(edit self, entry: Label) -> Word fails Fault {
         :finished => return processor.stack[host_frame]
         :needs_stack => processor.grow_stack(@code)
         :needs_heap(_) | :needs_quick_form => panic("the rig's heap is too small")
+        :needs_input(_) => panic("the rig has no inputs")
         :needs_call => {
           processor.abandon(@code, :too_many_calls)
           fail Fault.too_many_calls
@@ -207,7 +208,7 @@ test "a local function that calls itself builds at most a copy of itself for eac
 
 // Evaluates a word down to some depth, and carries on past a field that fails.
 fn Rig.describe(edit self, delayed: Word, depth: Int, is_quick: Bool) -> Text {
-  value = @apply(delayed, [], is_quick) catch fault { return "<{fault}>" }
+  value = @apply(delayed, [], is_quick) catch Fault(fault) { return "<{fault}>" }
   if word.is_number(value) { return "{word.to_number(value)}" }
   if word.tag_of(value) != word.data_tag { return "function" }
   count = if depth == 0 { 0 } else { @code.constructors[word.detail_of(value)].field_count }

@@ -39,7 +39,11 @@ pub const code_tag = 9
 pub const running_tag = 11  // The rest is 0, unless it's paused.
 pub const failed_tag = 13   // The detail says which fault stopped it.
 
-// Stands in for a part of an object until it's patched.
+// An input is a thunk with no code. Until it's supplied, its one word has this tag, and the
+// position of the host's handle to it as the address.
+pub const input_tag = 15
+
+// Stands in for a part of an object until it's patched. It's never a thunk's first word.
 pub const placeholder: Word = 15
 
 pub fn from_number(number: Number) -> NumberWord {
