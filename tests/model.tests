@@ -1,6 +1,6 @@
 // A plain lazy interpreter, written from SPEC.md and the comments in syntax.stet. It walks the
 // expressions, delays every argument, and applies functions to one argument at a time. It shares no
-// code with the machine.
+// code with the machine. It never pauses, so its inputs have to be supplied first.
 
 import lazygraph { Fault }
 import lazygraph/syntax { Binding, Expr, Operator, Program, Relation }
@@ -13,7 +13,7 @@ pub type Answer =
   | data(constructor: Text, fields: List<Size>)
   | function(parameters: List<Text>, body: Expr, Scope)
 
-type Cell = delayed(Expr, Scope) | running | done(Answer) | failed(Fault)
+type Cell = delayed(Expr, Scope) | input(supplied: Size?) | running | done(Answer) | failed(Fault)
 
 // The program ran for too long, and may never end.
 pub data GaveUp {}
@@ -21,17 +21,36 @@ pub data GaveUp {}
 pub type Model {
   cells: List<Cell> = [],
   globals: Scope = [],
-  steps_left: Int = 3000,
+  steps_left: Int,
   pub trace: List<Text> = [],
 }
 
-pub fn Model.new(program: Program) -> Model {
-  var model = Model {}
+pub fn Model.new(program: Program, steps: Int = 3000) -> Model {
+  var model = Model { steps_left: steps }
   model.globals = model.bind_together(program.definitions, [])
   model
 }
 
 pub fn Model.global(self, name: Str) -> Size { look_up(@globals, name) }
+
+pub fn Model.number(edit self, value: Int) -> Size { @add(:done(:number(value))) }
+
+pub fn Model.construct(edit self, constructor: Str, fields: [Size]) -> Size {
+  @add(:done(:data(constructor, fields)))
+}
+
+pub fn Model.delay(edit self, function: Size, arguments: [Size]) -> Size {
+  scope = List.filled_by(arguments.size, at => ("x{at}", arguments[at]))
+  applied = Expr.apply(:name("f"), scope.map(entry => Expr.name(entry.0)))
+  @add(:delayed(applied, scope + [("f", function)]))
+}
+
+// One that's never supplied is taken to have been released.
+pub fn Model.input(edit self) -> Size { @add(:input(none)) }
+
+pub fn Model.supply(edit self, input: Size, value: Size) { @cells[input] = :input(value) }
+
+pub fn Model.has_needed(self, input: Size) -> Bool { @cells[input] is not :input(_) }
 
 fn look_up(scope: Scope, name: Str) -> Size {
   (scope.last_where(entry => entry.0 == name) else panic("{name} isn't in scope")).1
@@ -53,6 +72,10 @@ pub fn Model.force(edit self, cell: Size) -> Answer fails Fault | GaveUp {
     :running => fail Fault.loop
     :done(answer) => @cells[cell] = :done(answer)
     :failed(fault) => @cells[cell] = :failed(fault)
+    :input(none) => @cells[cell] = :failed(:input_released)
+    :input(some(value)) => {
+      @cells[cell] = Cell.done(@force(value)) catch Fault(fault) { Cell.failed(fault) }
+    }
     :delayed(expr, scope) => {
       @cells[cell] = Cell.done(@evaluate(expr, scope)) catch Fault(fault) { Cell.failed(fault) }
     }
