@@ -1,0 +1,165 @@
+// Runs slices and inputs at full size, and checks that their time doesn't grow with depth.
+
+import lazygraph { Fault, Machine, NeedsInput, Options, Progress, Value }
+import lazygraph/syntax { Program, call, cons, if_else, list, name, number, strict_let }
+import ../bench/lists { add_list_functions, on_list }
+
+const depth = 3_000_000
+const million = 1_000_000
+
+fn library() -> Program {
+  var program = Program.new()
+  add_list_functions(edit program)
+  (n, x, zero, one) = (name("n"), name("x"), number(0), number(1))
+  program.function("count", ["n"], if_else(n.equals(zero), zero, one.plus(call("count", [
+    n.minus(one),
+  ]))))
+
+  // This makes a chain of n thunks, the deepest of which needs `x`.
+  linked = call("chain", [n.minus(one), x.plus(one)])
+  program.function("chain", ["n", "x"], if_else(n.equals(zero), x, linked))
+
+  onward = cons(name("u"), call("totals", [name("u"), name("rest")]))
+  added = strict_let("u", name("t").plus(x), onward)
+  program.function("totals", ["t", "xs"], on_list("xs", list([]), added))
+  program
+}
+
+fn ensure(holds: Bool, failure: Str) {
+  if not holds { panic("{failure}") }
+}
+
+fn timed<E>(title: Str, work: fn() fails E) -> Duration fails E {
+  start = Clock.monotonic()
+  work()
+  elapsed = Clock.monotonic() - start
+  Console.print("{title}: {elapsed}")
+  elapsed
+}
+
+// Supplies an input with an item and a new input, which it returns.
+fn feed(edit machine: Machine, input: Value, item: Int) -> Value {
+  rest = machine.input()
+  cell = machine.construct("Cons", [:number(item), rest])
+  machine.supply(input, cell)
+  machine.release(cell)
+  machine.release(input)
+  rest
+}
+
+fn feed_totals(options: Options) {
+  var machine = Machine.new(library(), Options { ..options, max_words: 10_000 })
+  var input = machine.input(), total = Value.number(0)
+  var totals = machine.delay(:global("totals"), [:number(0), input])
+  for n in 1..=million {
+    ensure(machine.run_slice(totals, budget: 100) == :waiting(input), "it isn't waiting")
+    input = feed(edit machine, input, n)
+    :finished(:data("Cons", [head, tail])) = machine.run_slice(totals, 100) else panic("not a Cons")
+    total = head
+    machine.release(replace(edit totals, tail))
+  }
+
+  ensure(total == :number(500_000_500_000), "the last total is wrong")
+}
+
+// Returns whether every slice was paused, or else false for `out_of_memory`.
+fn pause_a_thousand(options: Options, gives_up: Bool) -> Bool {
+  var machine = Machine.new(library(), Options { ..options, max_words: 500_000 })
+  {
+    for _ in 0..1000 {
+      value = machine.delay(:global("count"), [:number(million)])
+      ensure(machine.run_slice(value, budget: 10_000) == :paused, "it isn't paused")
+      if gives_up { machine.release(value) }
+    }
+  } catch :out_of_memory {
+    return false
+  }
+
+  true
+}
+
+// Returns the best time of three, since the machine may be busy.
+fn count_in_turns(options: Options, budget: Int) -> Duration {
+  times = List.filled_by(3, _ => timed("two deep counts, in slices of {budget}", () => {
+    var machine = Machine.new(library(), options)
+    values = List.filled_by(2, _ => machine.delay(:global("count"), [:number(depth)]))
+    for slice in 0..=depth / budget {
+      expected: Progress = if slice < depth / budget { :paused } else { :finished(:number(depth)) }
+      for value in values {
+        ensure(machine.run_slice(value, budget) == expected, "a slice is wrong")
+      }
+
+      ensure(
+        machine.statistics().calls == 2 * min((slice + 1) * budget, depth + 1),
+        "calls are lost",
+      )
+    }
+  }))
+
+  times.min() else panic("there are three")
+}
+
+// Feeds a list to a sum that waits beneath a chain of this many thunks. Returns the time that
+// takes.
+fn feed_beneath(options: Options, thunks: Int) -> Duration {
+  var machine = Machine.new(library(), options), input = machine.input()
+  value = machine.delay(:global("chain"), [:number(thunks), machine.delay(:global("sum"), [input])])
+  ensure(machine.run_slice(value, budget: 2 * depth) == :waiting(input), "it isn't waiting")
+  elapsed = timed("feeding a sum beneath {thunks} thunks", () => {
+    for _ in 0..200_000 {
+      input = feed(edit machine, input, 1)
+      _ = machine.show(value, max_parts: 1) catch NeedsInput(_) { continue }
+      panic("it didn't need an input")
+    }
+  })
+
+  machine.supply(input, machine.construct("Nil", []))
+  ensure(machine.evaluate(value) == :number(thunks + 200_000), "the sum is wrong")
+  elapsed
+}
+
+// Each value waits for an input of its own, which is then supplied with the next value.
+fn wait_side_by_side(options: Options) {
+  var machine = Machine.new(library(), options)
+  inputs = List.filled_by(million, _ => machine.input())
+  values = inputs.map(input => machine.delay(:global("add"), [input, :number(1)]))
+  for at, value in values {
+    ensure(machine.run_slice(value, budget: 1) == :waiting(inputs[at]), "it isn't waiting")
+  }
+
+  for at, input in inputs { machine.supply(input, values.get(at + 1) else :number(0)) }
+  for value in values[1..] { machine.release(value) }
+  ensure(machine.evaluate(values[0]) == :number(million), "the sum is wrong")
+}
+
+// Each input is supplied with the next, while the first is being waited for.
+fn forward_inputs(options: Options) {
+  var machine = Machine.new(library(), options)
+  inputs = List.filled_by(million, _ => machine.input())
+  for at in 1..million {
+    machine.supply(inputs[at - 1], inputs[at])
+    ensure(machine.run_slice(inputs[0], budget: 0) == :waiting(inputs[at]), "it isn't waiting")
+  }
+
+  machine.supply(inputs[million - 1], inputs[0])
+  _ = machine.evaluate(inputs[0]) catch Fault.loop { return }
+  panic("a ring of inputs isn't a loop")
+}
+
+fn main() {
+  for is_optimized in [true, false] {
+    options = Options { is_optimized, allows_slices: true }
+    _ = timed("a million totals", () => feed_totals(options))
+    _ = timed(
+      "giving up",
+      () => ensure(pause_a_thousand(options, gives_up: true), "memory ran out"),
+    )
+    ensure(not pause_a_thousand(options, gives_up: false), "paused work doesn't count")
+    (whole, sliced) = (count_in_turns(options, budget: 2 * depth), count_in_turns(options, 1000))
+    ensure(sliced <= whole * 10, "deep work is too slow in slices")
+    (shallow, deep) = (feed_beneath(options, thunks: 100), feed_beneath(options, thunks: depth))
+    ensure(deep <= shallow * 10 + 2s, "resuming takes longer beneath more thunks")
+    _ = timed("a million waiting values", () => wait_side_by_side(options))
+    _ = timed("a million forwarded inputs", () => forward_inputs(options))
+  }
+}
