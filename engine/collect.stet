@@ -7,6 +7,7 @@
 
 part marks
 
+import hint
 import ../syntax { Constructor }
 import ./word { Address, Word }
 
@@ -196,6 +197,7 @@ inline fn mark(
   count = if word.tag_of(heap[address]) == word.code_tag {
     word.detail_of(heap[address])
   } else {
+    hint.cold_path()
     if word.is_paused(heap[address]) { paused.push(heap[address]) }
     0
   }

@@ -71,7 +71,7 @@ fn pause_a_thousand(options: Options, gives_up: Bool) -> Bool {
       ensure(machine.run_slice(value, budget: 10_000) == :paused, "it isn't paused")
       if gives_up { machine.release(value) }
     }
-  } catch :out_of_memory {
+  } catch Fault.out_of_memory {
     return false
   }
 
