@@ -142,6 +142,10 @@ pub fn Machine.input(edit self) -> Value fails Fault {
 // Says what an input stands for, without evaluating anything. `input` has to be the very Value that
 // `Machine.input` returned.
 pub fn Machine.supply(edit self, input: Value, value: Value) fails ValueError | Fault {
+  claim if input is not :held(handle) or (old @processor).open_input(handle) is none {
+    fails and identical(self, old self)
+  }
+
   _ = @word_for(input)
   :held(handle) = input else fail :not_an_open_input
   if @processor.open_input(handle) is none { fail :not_an_open_input }

@@ -52,6 +52,12 @@ pub const forwarding_words = 2
 // An input that's given a thunk points to a new one, which just returns it. If it pointed straight
 // there, inputs could make a ring that nothing would ever start, and so find to be a loop.
 pub fn Processor.supply(edit self, handle: Handle, value: Word) {
+  // An input can't be supplied twice, and no other object changes.
+  claim if word.is_value(value) { @open_input(handle) is none }
+  claim every address in 0..old @free {
+    (old self).open_input(handle) == address or @heap.get(address) == (old @heap).get(address)
+  }
+
   address = @open_input(handle) else panic("it has been checked")
   @overwrite(
     address,

@@ -27,6 +27,7 @@ data Stack {
 }
 
 pub type PausedStacks { stacks: List<Stack> = [], vacant: List<Size> = [], frame_words: Int = 0 }
+  // No paused frame is left out of the count that's checked against `max_words`.
   claim @frame_words == @stacks.sum(stack => stack.words.size)
 
 pub fn PausedStacks.new() -> PausedStacks { PausedStacks {} }
@@ -40,6 +41,16 @@ pub fn PausedStacks.capacity(self) -> Size { @stacks.size }
 
 pub fn PausedStacks.words(self, number: Size) -> [Word] { @stacks[number].words }
 
+pub spec fn PausedStacks.frames_of(self, number: Int) -> [Word] {
+  if @stacks.get(number) is some(stack) { stack.words } else { [] }
+}
+
+pub spec fn PausedStacks.differs_only_in(self, before: PausedStacks, number: Int) -> Bool {
+  every other: Int {
+    other == number or @frames_of(other) == before.frames_of(other)
+  }
+}
+
 // Returns the number of an empty stack, which has to be given some frames.
 pub fn PausedStacks.add(edit self) -> Size {
   if @vacant.pop() is some(number) { return number }
@@ -48,6 +59,9 @@ pub fn PausedStacks.add(edit self) -> Size {
 }
 
 pub fn PausedStacks.push(edit self, number: Size, frames: [Word]) {
+  claim @frames_of(number) == (old self).frames_of(number) + frames
+  claim @differs_only_in(old self, number)
+
   edit stack = @stacks[number]
   stack.words.extend(frames)
   stack.largest = max(stack.largest, stack.words.size)
@@ -57,6 +71,8 @@ pub fn PausedStacks.push(edit self, number: Size, frames: [Word]) {
 // Drops the frames from a position on.
 pub fn PausedStacks.truncate(edit self, number: Size, position: Size) {
   require position < @stacks[number].words.size
+  claim @frames_of(number) == (old self).frames_of(number)[..position]
+  claim @differs_only_in(old self, number)
 
   edit stack = @stacks[number]
   @frame_words -= stack.words.size - position

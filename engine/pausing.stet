@@ -92,6 +92,17 @@ fn Processor.drop_resumed(edit self, number: Size) {
 
 // Brings back the frames of a stack from a position on. The first takes the current frame's place.
 fn Processor.restore(edit self, code: Bytecode, number: Size, position: Size) {
+  spec saved = (old @paused).frames_of(number)
+
+  // The frames are moved, word for word, so they can't run a second time.
+  claim every offset in 0..saved.size - position {
+    @stack.get(old @frame + offset) == saved.get(position + offset)
+  }
+
+  claim @paused.frames_of(number) == saved.first_items(position)
+  claim @paused.differs_only_in(old @paused, number)
+  claim saved.last() is some(header) and header >= 0 and @next == frame.resume(header)
+
   @paused.visit_thunks(number, lowest: position + 1, (thunk, _) => {
     @heap[word.address_of(thunk)] = word.pack(word.running_tag, 0, 0)
   })

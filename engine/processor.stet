@@ -283,6 +283,15 @@ inline fn Processor.step(edit self, code: Bytecode) fails Stop {
   // An instruction that's waiting for memory can run again. At most it has staged some arguments.
   claim if fails :needs_heap(_) or fails :needs_stack { has_only_staged(old self, self, code) }
 
+  // So can one that's waiting for a call or an input.
+  claim if fails :needs_call or fails :needs_input(_) { identical(self, old self) }
+
+  // Only `count_call` uses up a call or waits for one, and it only waits when none is left.
+  claim @calls_left == old @calls_left - Int(succeeds and op is :count_call)
+  claim if not fails :needs_stack {
+    (fails :needs_call) == (op is :count_call and old @calls_left == 0)
+  }
+
   // Nothing is built but what a `build` names, and partial functions.
   claim @free == old @free or op is :build(..) | :apply(..) | :tail_apply(..)
 
@@ -556,11 +565,21 @@ inline fn Processor.apply(edit self, code: Bytecode, function_slot: Slot, remain
 
 // Replaces the thunk in a slot with its value. The current instruction then runs again.
 inline fn Processor.force(edit self, code: Bytecode, slot: Slot) {
-  spec tag = word.tag_of((old self).state_of(slot))
+  spec state = (old self).state_of(slot)
+  spec tag = word.tag_of(state)
 
-  // A thunk that's needed while it's running is a loop, and only a failed one fails otherwise.
-  claim if tag == word.running_tag { fails :fault(:loop) }
-  claim fails == (tag == word.running_tag or tag == word.failed_tag)
+  // A thunk that's needed while this evaluation is running it is a loop. Otherwise only a failed
+  // one or an unsupplied input stops the step, and one that's paused carries on.
+  claim if (old self).is_running(state) { fails :fault(:loop) }
+  claim fails == ((old self).is_running(state) or tag == word.failed_tag or tag == word.input_tag)
+  claim if tag == word.input_tag { fails :needs_input(at) and at == word.address_of(state) }
+  claim if fails { identical(self, old self) }
+  claim if succeeds
+      and tag == word.running_tag
+      and code.instructions[old @next].top < frame.near_slots {
+    (old self).stopped_at(state) == @next
+  }
+
   claim if word.is_value((old self).state_of(slot)) {
     has_reused(old self, self, slot) and @next == old @next
   }
@@ -627,10 +646,14 @@ inline fn Processor.give(edit self, code: Bytecode, value: Word) {
 // If the frame has a thunk to overwrite, both will have the same value. So the new one is made to
 // point to it, and takes over the frame, and a chain of them takes no more stack than one.
 inline fn Processor.give_thunk(edit self, code: Bytecode, slot: Slot) {
-  spec tag = word.tag_of((old self).state_of(slot))
+  spec state = (old self).state_of(slot)
+  spec tag = word.tag_of(state)
 
-  claim if tag == word.running_tag { fails :fault(:loop) }
-  claim fails == (tag == word.running_tag or tag == word.failed_tag)
+  claim if (old self).is_running(state) { fails :fault(:loop) }
+  claim fails == ((old self).is_running(state) or tag == word.failed_tag or tag == word.input_tag)
+  claim if tag == word.input_tag { fails :needs_input(at) and at == word.address_of(state) }
+  claim if fails { identical(self, old self) }
+  claim if succeeds and tag == word.running_tag { (old self).stopped_at(state) == @next }
   claim if word.is_value((old self).state_of(slot)) {
     has_reused(old self, self, slot) and @next == old @next
   }

@@ -49,6 +49,10 @@ inline fn Processor.quick_step(edit self, code: Bytecode, at: Int) -> Int fails 
   // A step that's left to the general instruction hasn't been half done.
   claim if fails { identical(self, old self) }
 
+  // Only `count_call` uses up a call, and never one that isn't left.
+  claim @calls_left == old @calls_left - Int(succeeds and form is :count_call)
+  claim @calls_left >= min(old @calls_left, 0)
+
   // Nothing is built but what the form names, and partial functions.
   claim @free == old @free
     or form.builds()
@@ -433,7 +437,7 @@ inline fn Processor.return_to(edit self, caller: Int) {
 inline fn Processor.quick_force(edit self, at: Int, slot: Near) -> Int fails Detour {
   claim if (old self).is_in_bounds() { @is_in_bounds() }
 
-  // A thunk that's running or has failed is left to the general instruction.
+  // An input, or a thunk that's running, paused or failed, is left to the general instruction.
   claim if fails { identical(self, old self) }
   claim if succeeds {
     (has_reused(old self, self, slot) and result == at)

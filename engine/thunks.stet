@@ -33,6 +33,19 @@ spec fn has_started(before: Processor, after: Processor, slot: Int, next: Int, m
 
 spec fn running() -> Word { word.pack(word.running_tag, 0, 0) }
 
+// Whether a thunk with this first word has frames in the current evaluation. They're either on the
+// stack, or in the paused one that it has resumed.
+spec fn Processor.is_running(self, state: Word) -> Bool {
+  word.tag_of(state) == word.running_tag
+    and (word.address_of(state) == 0 or @resumed == word.detail_of(state))
+}
+
+// The instruction that a paused thunk's work was about to run.
+spec fn Processor.stopped_at(self, state: Word) -> Int? {
+  header = try @paused.frames_of(word.detail_of(state)).last()
+  if header >= 0 { frame.resume(header) } else { none }
+}
+
 // Where the caller keeps the thunk that's waiting for this frame's result, if there is one.
 spec fn Processor.waiting_position(self) -> Int? {
   header = try @stack.get(@frame - 1)
