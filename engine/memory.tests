@@ -2,6 +2,7 @@
 // marking and sliding, so this checks what they take for granted, and the code that finds the
 // roots.
 
+import random
 import ../bench/workloads { workloads }
 import ../syntax { Program }
 import ../tests/generate { random_program }
@@ -10,7 +11,7 @@ import ./compile
 import ./resolve { Resolved }
 
 // All that can be reached, with the objects numbered in the order that they're found.
-data Picture { parts: List<(Int, Int)> = [], words: Int = 0 }
+data Picture { parts: List<(Int, Int)> = [], words: Int = 0, paused_frames: Int = 0 }
 
 type Auditor {
   code: Bytecode,
@@ -23,7 +24,7 @@ type Auditor {
 
 fn Auditor.new(program: Program, options: Options) -> Auditor {
   Resolved { constructors, definitions, positions } = resolve.resolve(program)
-  var code = compile.compile(definitions, constructors, limits_calls: options.max_calls is not none)
+  var code = compile.compile(definitions, constructors, limits_calls: options.limits_calls())
   Auditor {
     processor: Processor.new(edit code, options),
     code,
@@ -51,11 +52,40 @@ fn Auditor.roots(edit self) -> List<Word> {
     (start, label, end) = (start - frame.distance(header), frame.resume(header), start - 1)
   }
 
+  if @processor.resumed is some(number) { roots.push(@processor.paused.words(number)[0]) }
   roots
 }
 
+// Returns what's in the live slots of a paused thunk's frames and those above, and notes each
+// frame.
+fn Auditor.paused_roots(edit self, state: Word, edit frames: Set<(Int, Int)>) -> List<Word> {
+  words = @processor.paused.words(word.detail_of(state))
+  var roots = List<Word>(), end = words.size
+  while end > word.address_of(state) {
+    start = end - frame.distance(words[end - 1])
+    frames.add((word.detail_of(state), start))
+    @liveness.visit(@code, frame.resume(words[end - 1]), slot => if start + slot < end - 1 {
+      roots.push(words[start + slot])
+    })
+
+    end = start
+  }
+
+  roots
+}
+
+// This leaves out the frame that just holds each stack's root.
+fn Auditor.paused_frame_count(self) -> Int {
+  var count = 0
+  for number in 0..@processor.paused.capacity() {
+    @processor.paused.visit_headers(number, lowest: root_position, _ => count += 1)
+  }
+
+  count
+}
+
 fn Auditor.picture(edit self) -> Picture {
-  var waiting = @roots(), picture = Picture {}, objects = Set<Int>()
+  var waiting = @roots(), picture = Picture {}, objects = Set<Int>(), frames = Set<(Int, Int)>()
   heap = @processor.heap
   while waiting.pop() is some(value) {
     (tag, address) = (word.tag_of(value), word.address_of(value))
@@ -73,7 +103,12 @@ fn Auditor.picture(edit self) -> Picture {
           1
         }
 
-        waiting.extend(heap[address..address + size])
+        if tag == word.thunk_tag and word.is_paused(heap[address]) {
+          waiting.append(@paused_roots(heap[address], edit frames))
+        } else {
+          waiting.extend(heap[address..address + size])
+        }
+
         if address > @code.globals.size { picture.words += size }
       }
 
@@ -81,7 +116,7 @@ fn Auditor.picture(edit self) -> Picture {
     }
   }
 
-  picture
+  Picture { ..picture, paused_frames: frames.size }
 }
 
 // This is `is_sound`, which marking takes for granted, even of garbage.
@@ -131,27 +166,38 @@ fn Auditor.make_room(edit self, needed: Int) {
   if @processor.statistics.collections > collections { expect @has_flagged_every_frame() }
   if is_full {
     expect @processor.free == 1 + @code.globals.size + before.words
+    expect @paused_frame_count() == before.paused_frames
     @full_collections += 1
   } else {
     @young_collections += @processor.statistics.collections - collections
   }
 }
 
-// Does what `Processor.run` does, and watches each collection.
-fn Auditor.apply(edit self, function: Word, arguments: [Word]) -> Word fails Fault {
+data Paused {}
+
+// Does what `Processor.run` does, or `run_slice` if there's a budget, and watches each collection.
+fn Auditor.apply(edit self, function: Word, arguments: [Word], budget: Size? = none) -> Word
+    fails Fault | Paused {
   entry = @processor.caller(edit @code, arguments.size)
   @processor.pass(0, function)
   for position, argument in arguments { @processor.pass(position + 1, argument) }
   (@processor.next, @processor.frame) = (entry, first_frame)
-  @processor.calls_left = @processor.options.max_calls else 0
+  @processor.calls_left = budget else @processor.options.max_calls else 0
   @processor.stack[host_frame] = frame.for_call(halt_label, 0)
   loop {
     match @processor.run_until_stopped(@code) {
-      :finished => return @processor.stack[host_frame]
+      :finished => {
+        result = copy @processor.stack[host_frame]
+        @processor.resume(@code, @processor.resumed else return result, result)
+      }
       :needs_quick_form => @processor.quicken(edit @code)
       :needs_stack => @processor.grow_stack(@code)
       :needs_heap(words) => @make_room(words)
       :needs_input(_) => panic("the auditor has no inputs")
+      :needs_call if budget is not none => {
+        @processor.pause(@code)
+        fail Paused {}
+      }
       :needs_call => {
         @processor.abandon(@code, :too_many_calls)
         fail Fault.too_many_calls
@@ -201,6 +247,40 @@ test "that holds for the workloads, through many collections of each kind" {
   var auditor = Auditor.new(workloads(), options)
   _ = auditor.apply(auditor.global(workload), [word.from_number(size)])
   expect auditor.full_collections >= 3 and auditor.young_collections >= 10
+}
+
+test "it holds for paused work, while values that share it take turns and are given up" (
+  seed: u64,
+  is_optimized: Bool,
+) {
+  options = Options {
+    allows_slices: true,
+    headroom_percent: 40,
+    min_headroom_words: 0,
+    is_optimized,
+  }
+
+  var auditor = Auditor.new(workloads(), options), rng = random.new(seed), values = List<Handle>()
+  for _ in 0..100 {
+    if values.size < 4 {
+      auditor.processor.reserve(auditor.code, 4)
+      held = values.map(handle => auditor.processor.held.get(handle) else panic("it's held"))
+      parts: List<Word> = if held.size < 2 or rng.chance(0.3) {
+        [auditor.global(["left", "right", "quicksort"][rng.below(3)]), word.from_number(25)]
+      } else {
+        [auditor.global("add"), held[rng.below(held.size)], held[held.size - 1]]
+      }
+
+      values.push(auditor.processor.held.add(auditor.processor.new_call(edit auditor.code, parts)))
+    }
+
+    at = rng.below(values.size)
+    value = auditor.processor.held.get(values[at]) else panic("it's held")
+    _ = auditor.apply(value, [], budget: rng.below(30)) catch Paused(_) { 0 }
+    if rng.chance(0.2) { auditor.processor.release(values.remove(at)) }
+  }
+
+  expect auditor.full_collections > 0 and auditor.young_collections > 0
 }
 
 test "the heap shrinks again once a large value has been dropped" {
