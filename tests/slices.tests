@@ -1,5 +1,7 @@
 import lazygraph { Fault, Machine, Options, SlicesNotAllowed, Value }
-import lazygraph/syntax { Expr, Program, bind, call, error, let, list, name, number, traced }
+import lazygraph/syntax {
+  Expr, Program, bind, call, error, if_else, let, list, name, number, strict_let, traced,
+}
 import ./helpers { sliced_machine, with_count }
 
 fn count(n: Int) -> Expr { call("count", [number(n)]) }
@@ -117,6 +119,30 @@ test "deep work can be taken up from any of its thunks, and then from the others
   }
 
   expect machine.statistics().calls == 1000
+}
+
+test "a plain call carries on after the paused work that it takes up" {
+  var program = with_shared(count(9))
+  program.function("next", ["x"], name("x").plus(number(1)))
+  var machine = sliced_machine(program)
+  expect machine.run_slice(:global("shared"), budget: 4) == :paused
+  expect machine.apply(:global("next"), [:global("shared")]) == :number(10)
+}
+
+test "any frame of deep work can return another paused value" {
+  // The call at the depth of `chosen` returns `x`, and those around it each add one.
+  (n, z) = (name("n"), name("z"))
+  inner = call("descend", [n.minus(number(1)), name("chosen"), name("x")])
+  afterward =
+    strict_let("z", inner, if_else(n.equals(name("chosen")), name("x"), z.plus(number(1))))
+  var program = with_shared(count(9))
+  program.function("descend", ["n", "chosen", "x"], if_else(n.equals(number(0)), n, afterward))
+  var machine = sliced_machine(program)
+  chosen = each(1..40)
+  deep = machine.delay(:global("descend"), [:number(99), :number(chosen), :global("shared")])
+  expect machine.run_slice(:global("shared"), budget: 4) == :paused
+  expect machine.run_slice(deep, budget: 99) == :paused
+  expect machine.run_slice(deep, budget: 7) == :finished(:number(9 + 99 - chosen))
 }
 
 test "a fault in shared work reaches each value that was waiting for it" {
