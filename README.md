@@ -1,6 +1,6 @@
 # lazygraph
 
-A runtime for lazy functional programs, as a Stet package. You build a program by calls, and the machine compiles it to bytecode and runs it over a graph of delayed computations, called thunks. A thunk is evaluated when it's first needed, on an explicit stack, and is then overwritten with its value. A function can be given too few arguments or too many.
+A runtime for lazy functional programs, as a Stet package. You build a program by calls, and the machine compiles it to bytecode and runs it over a graph of delayed computations, called thunks. A thunk is evaluated when it's first needed, on an explicit stack, and is then overwritten with its value. A function can be given too few arguments or too many. An evaluation can be paused, for time or for input, and carried on later.
 
 ## Starting
 
@@ -47,14 +47,19 @@ Split a huge expression into top-level functions. Compiling takes time for each 
 
 ## Running it
 
-A `Value` is `:number(n)`, `:global(name)` or a handle that the machine returned. A handle keeps all that it can reach in memory until you release it, and only means something to its own machine.
+A `Value` is `:number(n)`, `:global(name)` or a handle that the machine returned. A handle keeps all that it can reach in memory until you release it, and only means something to its own machine. Another machine won't refuse it, and may take it for one of its own.
 
 | Call | What it does |
 |-|-|
 | `evaluate(value)` | Evaluates just enough to return a number, a constructor with a Value for each field, or `:function` |
 | `apply(function, arguments)` | Calls a function with any number of arguments, and returns a Value |
 | `show(value, max_parts)` | Evaluates a value all the way down, up to a limit, and returns it as text |
-| `release(value)` | Lets the machine reclaim a Value |
+| `run_slice(value, budget)` | Evaluates a value for at most this many calls, and says whether it's finished, paused or waiting |
+| `delay(function, arguments)` | Makes a thunk for a call |
+| `construct(constructor, fields)` | Makes data |
+| `input()` | Makes a Value that stands for one that you'll supply later |
+| `supply(input, value)` | Says what an input stands for, once |
+| `release(value)` | Lets the machine reclaim a Value, and any paused work that only it needed |
 | `take_trace()` | Returns the labels of the `traced` expressions that have been evaluated |
 | `statistics()` | Counts calls, thunks, partial functions and collections |
 
@@ -62,9 +67,43 @@ An evaluation can fail with a `Fault`, such as `:loop` for a value that depends 
 
 If a program might never end, set limits, as in `Machine.new(program, Options { max_calls: 1_000_000, max_words: 1_000_000 })`. `max_words` counts what's in use, in words of 8 bytes. Garbage isn't counted, so the heap can take about three times that, besides the stack.
 
-Each routine is optimized when it's first needed, which takes from 0.1 to 5 ms for the programs in bench/. If a machine will only do a little work, `Options { is_optimized: false }` saves that time, and gives the same answers. The two can need different amounts of memory, so only one may pass `max_words`.
+Each routine is optimized when it's first needed, which takes from 0.1 to 5 ms for the programs in bench/. If a machine will only do a little work, `Options { is_optimized: false }` saves that time, and gives the same answers. The two can need different amounts of memory, so only one may pass `max_words`. In particular, optimized code may store a copy of a function where plain code would share it.
 
 A top-level value is kept for as long as the machine is. To walk a long list in constant space, have a function return it.
+
+## Taking turns, and feeding in data
+
+`delay`, `construct`, `input` and `supply` evaluate nothing. With them, you can give a program a list whose items haven't arrived yet. This is the start of what demo/feed.stet does, for a function `totals` that makes a list of running totals:
+
+```stet fragment
+var machine = Machine.new(program, Options { allows_slices: true })
+input = machine.input()
+totals = machine.delay(:global("totals"), [:number(0), input])
+first = machine.run_slice(totals, budget: 100)  // :waiting(input)
+
+// The list starts with 5, and the rest of it is another input.
+rest = machine.input()
+cell = machine.construct("Cons", [:number(5), rest])
+machine.supply(input, cell)
+machine.release(cell)
+machine.release(input)
+second = machine.run_slice(totals, budget: 100)  // :finished(:data("Cons", [:number(5), later]))
+```
+
+Run the whole example with `stet run demo/feed.stet`. It releases each part once it's done with it, so it could go on forever in constant space.
+
+| A slice ends as | When |
+|-|-|
+| `:finished(form)` | The value is known, as `evaluate` would give it |
+| `:paused` | It has entered exactly `budget` functions, and needs another. `max_calls` doesn't apply |
+| `:waiting(input)` | It needs an input that you haven't supplied |
+
+It can also fail with a `Fault`. To carry on, evaluate the value again, and to give up, release it. Any number of values can be paused at once. Whatever needs a half-evaluated thunk next carries on from where it stopped.
+
+- **Slices need `allows_slices`,** since each call then has to be counted. Most of the workloads below take up to a tenth longer with it, and the tightest loops up to three times as long.
+- **Inputs work without it.** An `evaluate`, `apply` or `show` that needs one fails with `NeedsInput { input }`, and spoils nothing. But a second `apply` is a new call, so `delay` a call that should carry on.
+- **Supply an input through the Value that `input()` returned.** If you release that first, whatever needs the input fails with `:input_released`.
+- **Resuming a value takes the same time however deep its work is.** Two evaluations that are each 3 million calls deep take about three times as long in slices of 1,000 as in one slice each. But when a different value or an `apply` takes up paused work, that work is moved. So two values that take turns at one deep thunk pay for its depth on each turn. Finish such a thunk by slices of its own.
 
 ## How it works
 
@@ -76,6 +115,8 @@ engine/ has the parts.
 | optimize, specialize, allocate | Rewrite a routine when it's first needed, by running it on symbols. They follow calls, make variants for known functions, and fuse a thunk that has one owner into the code that uses it. So `sum (take n (map f (filter p xs)))` becomes one loop. Nothing is evaluated ahead of need |
 | processor | Runs any instruction, in every case. A call looks at how many arguments its function takes, and builds a partial function only if there are too few. Tail calls reuse their frame |
 | quick, fuse, quick_loop | Run the usual case of each instruction, or of two or three at once, and leave the rest to the processor |
+| host | Builds the host's values, and supplies its inputs |
+| pausing, paused | Move a paused evaluation's frames to a stack of their own, and back when one of its thunks is needed. A full collection drops the frames that no reachable thunk needs |
 | memory, collect | Mark what's reachable and slide it down in place, taking young objects by themselves while that pays. Only the variables that will be read again are kept |
 
 bench/main.stet times these workloads. They were run on one core of a shared Xeon, whose times vary by about a fifth.
@@ -105,17 +146,21 @@ The proofs are about single steps: one instruction, one phase of a collection, o
 | Frame headers | Each field reads back as it was written, even after a collection has flagged it | That a label or a slot fits in its field is checked at run time |
 | Handles | Adding or releasing one changes no other. A released one never works again, and its place keeps nothing alive. The table only grows when it's full | That a collection moves each handle to the right place |
 | Arithmetic and comparisons | Given two numbers, a calculation stores the exact answer and a comparison takes the right branch, in the processor and in the quick form that's chosen for it. The processor reports overflow or division by zero exactly when it happens, and no other fault | The four quick forms that add and then call or return. The order in which operands are evaluated. That a label keeps the form that was chosen |
-| Thunks (rules 1 and 3) | A step enters a thunk's code only if it hasn't been started, and marks it as it does so. One that's overwritten is reused, and one that's running is a loop. A frame's result overwrites the thunk that its header names | That no later step undoes the mark. Which header the quick loop gives a thunk. Frames of 1,024 slots or more. Marking thunks after a fault |
+| Thunks (rules 1 and 3) | A step enters a thunk's code only if it hasn't been started, and marks it as it does so. One that's overwritten is reused, and one that's running in the same evaluation is a loop. A frame's result overwrites the thunk that its header names | That no later step undoes the mark. Which header the quick loop gives a thunk. Frames of 1,024 slots or more. Marking thunks after a fault |
 | Calls (rules 4 and 5) | Applying a function passes its captures and then its arguments, or stores them in that order if there are too few. The processor never refuses a function. Only such a partial function, or a `build` instruction, takes anything from the heap. The moves that are worked out for a quick call put each argument in its place | That no `build` is written for a full call, and that instructions keep within their frame. A partial function that's returned at once. Decoding a chain of `apply` instructions for the quick loop |
-| Interrupted steps | A quick step that gives up has changed nothing. An instruction that stops for memory has changed nothing but the scratch space above its frame | |
-| Collector (rule 7) | Marking only changes pointers to overwritten thunks, and leaves no marked word pointing to an unmarked one. Sliding keeps every marked word, in order, makes each pointer follow its object, and remembers each word that it leaves old and pointing to a young one | Marking takes for granted that data has fields, that a function starts with its code, and that objects don't overlap. Finding the roots, joining the phases, and how much memory is used |
+| Interrupted steps | A quick step that gives up has changed nothing, and nor has an instruction that stops for a call or an input. One that stops for memory has changed nothing but the scratch space above its frame | |
+| Slices (rules 8 and 9) | Only the step that counts a call uses up the budget, by one, and it stops the run only when none is left. A thunk that's paused in another evaluation goes on from the instruction that its stack names, and isn't a loop. Frames come back word for word, and leave their paused stack as they do. The count of paused words includes every frame | That each function starts with that step. Putting frames aside, marking their thunks, and passing results down a resumed stack. Frames of 1,024 slots or more. The statistics |
+| Inputs | A step that needs an unsupplied input stops, and names that input. Supplying anything but an open input is refused, and changes nothing. Supplying one closes it, and the write changes no other object | Telling which handle is an open input's, that such a one is accepted, and that it then has the value |
+| Collector (rule 7) | Marking only changes pointers to overwritten thunks, and leaves no marked word pointing to an unmarked one. Sliding keeps every marked word, in order, makes each pointer follow its object, and remembers each word that it leaves old and pointing to a young one | Marking takes for granted that data has fields, that a function starts with its code, and that objects don't overlap. Finding the roots and the paused frames to keep, joining the phases, and how much memory is used |
 | Optimizer (rule 1) | The search for what some frames can reach misses nothing, and a variant takes over no thunk that it's told is within reach. The allocator finds each register that will be read, and sets no other in its slot | Which frames are searched, the plain variants that are made once the budget is spent, where a call's frame goes, and the rest of the rewriting |
 
-engine/meaning, forms, thunks, calls and marks have the terms that those claims use. The resolver and the compiler have no proofs, and nor do rules 2 and 6.
+engine/meaning, forms, thunks, calls and marks have the terms that those claims use. The resolver and the compiler have no proofs, and nor do rules 2, 6 and 10.
 
 The tests cover the rest:
 - **Answers (rules 1 to 4).** Thousands of random programs run on the machine and on a plain interpreter that takes arguments one at a time, with a collection before every allocation, and again with mostly young collections. They have to give the same values and faults, and evaluate the same traced expressions in the same order. So do random pipelines of list functions, and programs in which some routines are too large to optimize. Other tests try every grouping of four arguments, and up to 1,100 operands.
 - **Tuning.** The same programs run with the optimizer on and off. They have to count the same calls, thunks and partial functions too, even when `max_calls` cuts them off. Some also run with the quick loop and without it. engine/optimize.tests checks that the budgets limit the size of routines and the number of variants, on random loops and towers of calls too.
+- **Pauses and inputs (rules 8 and 9).** In tests/turns.tests, a host takes random turns among values that share work, supplies each input only when it's asked for, and sometimes gives values up. The answers and faults have to be those of the plain interpreter, which has its inputs first and never pauses. No traced expression may run more often, and no input be asked for that the interpreter didn't need. Each turn has to end the same way, with the same counts, with the optimizer on and off.
 - **What a call builds (rule 5).** engine/processor.tests measures the heap itself. A full call of up to 1,100 arguments takes no words, and no random program builds more thunks than it's written with.
 - **Depth (rule 6).** test/large.stet runs the deepest expressions that are allowed, and programs that are 200,000 items wide. It also runs calls, thunks and data that are 3 million deep, with the optimizer on and off.
-- **Memory (rule 7).** engine/memory.tests compares the whole graph before and after each collection, and checks that a full one keeps nothing else. Endless lists, random pipelines over them and tail calls have to run in constant space. They do so optimized, unoptimized and in routines that are too large to optimize, and with lists that the optimizer can't fuse away. tests/holding.tests checks that a full call keeps no list that its function would have let go.
+- **Memory (rule 7).** engine/memory.tests compares the whole graph before and after each collection, and checks that a full one keeps nothing else, even of paused work. Endless lists, random pipelines over them and tail calls have to run in constant space. They do so optimized, unoptimized and in routines that are too large to optimize, and with lists that the optimizer can't fuse away. tests/holding.tests checks that a full call keeps no list that its function would have let go.
+- **Feeding and giving up (rule 10).** test/turns.stet feeds in a million items within 10,000 words, gives up a thousand deep evaluations, and has a million values waiting at once. It also checks that resuming doesn't slow down with depth. tests/giving_up.tests checks that shared work outlives a value that's released, and that the rest doesn't.
