@@ -100,7 +100,7 @@ Run the whole example with `stet run demo/feed.stet`. It releases each part once
 
 It can also fail with a `Fault`. To carry on, evaluate the value again, and to give up, release it. Any number of values can be paused at once. Whatever needs a half-evaluated thunk next carries on from where it stopped.
 
-- **Slices need `allows_slices`,** since each call then has to be counted. Most of the workloads below take up to a tenth longer with it, and the tightest loops up to three times as long.
+- **Slices need `allows_slices`,** since each call then has to be counted. Most of the workloads below take up to a tenth longer with it, and the tightest loops up to about three times as long.
 - **Inputs work without it.** An `evaluate`, `apply` or `show` that needs one fails with `NeedsInput { input }`, and spoils nothing. But a second `apply` is a new call, so `delay` a call that should carry on.
 - **Supply an input through the Value that `input()` returned.** If you release that first, whatever needs the input fails with `:input_released`.
 - **Resuming a value takes the same time however deep its work is.** Two evaluations that are each 3 million calls deep take about three times as long in slices of 1,000 as in one slice each. But when a different value or an `apply` takes up paused work, that work is moved. So two values that take turns at one deep thunk pay for its depth on each turn. Finish such a thunk by slices of its own.

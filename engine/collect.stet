@@ -7,7 +7,6 @@
 
 part marks
 
-import hint
 import ../syntax { Constructor }
 import ./word { Address, Word }
 
@@ -197,7 +196,6 @@ inline fn mark(
   count = if word.tag_of(heap[address]) == word.code_tag {
     word.detail_of(heap[address])
   } else {
-    hint.cold_path()
     if word.is_paused(heap[address]) { paused.push(heap[address]) }
     0
   }
