@@ -16,6 +16,7 @@ pub type Expr =
   | list(List<Expr>)
   | case(subject: Expr, List<Arm>, otherwise: Expr?)
   | error(message: Text)
+  | fallback(first: Expr, second: Expr)
   | traced(label: Text, Expr)
 
 pub type Operator = plus | minus | times | divided_by | remainder
@@ -141,6 +142,10 @@ pub fn if_else(take condition: Expr, take if_true: Expr, take if_false: Expr) ->
 
 // Fails with this message, if it's ever evaluated.
 pub fn error(message: Str) -> Expr { :error(message) }
+
+// Evaluates the first part just far enough to tell what it is, and gives the second instead if that
+// ends in a fault. It never hides a loop, or the faults of `max_calls` and `max_words`.
+pub fn Expr.or_else(take self, take second: Expr) -> Expr { :fallback(self, second) }
 
 // Stands for `expr`, and adds the label to the machine's trace each time that its evaluation
 // starts.

@@ -203,7 +203,7 @@ fn renamed(op: Op, slots: [Slot]) -> Op {
     }
     :tail_apply(function, argument) => :tail_apply(slots[function], slots[argument])
     :give(slot) => :give(slots[slot])
-    :count_call | :no_match | :raise(_) | :trace(_) | :halt => op
+    :on_fault(_) | :count_call | :no_match | :raise(_) | :trace(_) | :halt => op
   }
 }
 

@@ -68,6 +68,9 @@ pub type Op =
   // These call a routine with exactly what it takes.
   | call(target: Slot, routine: Size, arguments: List<Slot>)
   | tail_call(routine: Size, arguments: List<Slot>)
+  // Comes straight after a `call`, and does nothing if that returns. If the call ends in a fault
+  // that a fallback covers, the frame carries on this far from here.
+  | on_fault(Distance)
   // These give an argument to whatever function is in a slot. See `application`.
   | apply(target: Slot, function: Slot, argument: Slot, remaining: Size)
   | tail_apply(function: Slot, argument: Slot)

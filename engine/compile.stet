@@ -162,7 +162,7 @@ fn Compiler.evaluate(edit self, term: Term, destination: Destination) {
       @produce(destination, target => :calculate(target, operator, first, second))
     }
     // Branches never meet again, so a choice that isn't the routine's last act gets its own.
-    :branch(_, _, _, _, _) | :case(_, _, _) if destination is :slot(target) => {
+    :branch(_, _, _, _, _) | :case(_, _, _) | :fallback(_, _) if destination is :slot(target) => {
       (routine, captures) = @inner_routine(:choice, [], term)
       @emit(:call(target, routine, captures))
     }
@@ -187,6 +187,7 @@ fn Compiler.evaluate(edit self, term: Term, destination: Destination) {
     :case(subject, alternatives, otherwise) => @case(subject, alternatives, otherwise)
     :no_match => @emit(:no_match)
     :error(message) => @emit(:raise(@code.add_text(message)))
+    :fallback(first, second) => @fallback(first, second)
     :traced(label, inner) => {
       @emit(:trace(@code.add_text(label)))
       @evaluate(inner, destination)
@@ -247,6 +248,18 @@ fn Compiler.branch(
   @body.work = work
   @body.instructions[test].op = :jump_unless(relation, first, second, @distance_from(test))
   @evaluate(if_false, :caller)
+}
+
+// The first part gets a frame of its own, so that a fault can end it and leave this one.
+fn Compiler.fallback(edit self, first: Term, second: Term) {
+  (routine, captures) = @inner_routine(:choice, [], first)
+  target = @new_slot()
+  @emit(:call(target, routine, captures))
+  jump = @emit_placeholder()
+  @emit(:give(target))
+  @body.top = target
+  @body.instructions[jump].op = :on_fault(@distance_from(jump))
+  @evaluate(second, :caller)
 }
 
 // Each group of arms has a `select`, which goes on to the next one for any other value.

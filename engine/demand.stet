@@ -55,6 +55,7 @@ fn Scanner.scan(edit self, term: Term, is_tail: Bool = false) -> Bool {
     }
     :arithmetic(_, left, right) | :branch(_, left, right, _, _) => _ = @scan(left) and @scan(right)
     :case(first, _, _) | :apply(first, _) => _ = @scan(first)
+    :fallback(_, _) => {}  // A fault in the caller would be outside the fallback.
     :local(_) | :global(_) | :call(_, _) | :no_match | :error(_) | :traced(_, _) => {}
   }
 

@@ -12,6 +12,10 @@ pub type Fault =
   | out_of_memory
   | input_released  // The host released an input without supplying it.
 
+// Whether a fallback takes over after this fault. The limits are the host's. A loop has to be
+// reported, and hiding one would make its values depend on which of them was needed first.
+pub fn Fault.is_covered(self) -> Bool { self is not :too_many_calls | :out_of_memory | :loop }
+
 pub Fault is Shown {
   fn text(self) -> Text {
     match self {

@@ -34,7 +34,7 @@ fn live_slots(code: Bytecode, start: Int) -> List<Slot> {
 
 pub fn visit_reads(op: Op, visit: fn(Slot)) {
   match op {
-    :constant(_, _) | :count_call | :no_match | :raise(_) | :trace(_) | :halt => {}
+    :constant(_, _) | :on_fault(_) | :count_call | :no_match | :raise(_) | :trace(_) | :halt => {}
     :move(_, slot) | :force(slot) | :select(slot, _, _) | :unpack(slot, _) | :give(slot) =>
       visit(slot)
     :patch(first, _, second) | :apply(_, first, second, _) | :tail_apply(first, second) => {
@@ -59,6 +59,7 @@ pub fn visit_writes(op: Op, visit: fn(Slot)) {
     :unpack(_, targets) => for target in targets { visit(target) }
     :force(_) | :patch(_, _, _) | :jump_unless(_, _, _, _) | :select(_, _, _) | :count_call => {}
     :tail_call(_, _)
+      | :on_fault(_)
       | :tail_apply(_, _)
       | :give(_)
       | :no_match
@@ -75,7 +76,7 @@ pub fn visit_successors(op: Op, visit: fn(Int)) {
   }
 
   visit(1)
-  if op is :jump_unless(_, _, _, distance) { visit(distance) }
+  if op is :jump_unless(_, _, _, distance) | :on_fault(distance) { visit(distance) }
   if op is :select(_, _, distances) {
     for distance in distances {
       if distance != 1 { visit(distance) }

@@ -87,7 +87,7 @@ pub spec fn reads(op: Op, slot: Slot) -> Bool {
     :calculate(_, _, left, right) | :jump_unless(_, left, right, _) =>
       slot == left or right == :slot(slot)
     :build(_, _, sources) | :call(_, _, sources) | :tail_call(_, sources) => sources.has(slot)
-    :constant(..) | :count_call | :no_match | :raise(_) | :trace(_) | :halt => false
+    :constant(..) | :on_fault(_) | :count_call | :no_match | :raise(_) | :trace(_) | :halt => false
   }
 }
 
@@ -105,7 +105,7 @@ pub spec fn writes(op: Op, slot: Slot) -> Bool {
 pub spec fn can_advance(op: Op, distance: Int) -> Bool {
   match op {
     :tail_call(..) | :tail_apply(..) | :give(_) | :no_match | :raise(_) | :halt => false
-    :jump_unless(_, _, _, aim) => distance == 1 or distance == aim
+    :jump_unless(_, _, _, aim) | :on_fault(aim) => distance == 1 or distance == aim
     :select(_, _, aims) => distance == 1 or any aim in aims { distance == aim }
     else => distance == 1
   }

@@ -199,13 +199,10 @@ fn Auditor.apply(edit self, function: Word, arguments: [Word], budget: Size? = n
         fail Paused {}
       }
       :needs_call => {
-        @processor.abandon(@code, :too_many_calls)
+        _ = @processor.unwind(@code, :too_many_calls)
         fail Fault.too_many_calls
       }
-      :fault(fault) => {
-        @processor.abandon(@code, fault)
-        fail fault
-      }
+      :fault(fault) => if not @processor.unwind(@code, fault) { fail fault }
     }
   }
 }

@@ -130,7 +130,15 @@ fn Optimizer.step(edit self, code: Bytecode) {
       for position, target in targets { @state.set(target, parts[position]) }
       @state.top().label += 1
     }
-    :call(target, routine, arguments) => @call(code, routine, @state.get_all(arguments), target)
+    :call(target, routine, arguments) => {
+      // Nothing may come between a call and its `on_fault`, so that branch is budgeted for now.
+      if @has_fallback(code) and @outlines_choice(code, extra_branches: 1) { return }
+      @call(code, routine, @state.get_all(arguments), target)
+    }
+    :on_fault(distance) => {
+      @add_branch(code, distance, arm: none)
+      @pass_on(code, :on_fault(0))
+    }
     :tail_call(routine, arguments) => @call(code, routine, @state.get_all(arguments), target: none)
     :apply(_, function, _, remaining) => @apply(code, function, remaining)
     :tail_apply(function, _) => @apply(code, function, remaining: 1)
@@ -326,6 +334,12 @@ fn Optimizer.repeats_allowed(self, routine: Size, is_loop: Bool) -> Int {
   Int(not is_loop and @draft.instructions.size < max_unrolled_size)
 }
 
+// Whether the current instruction calls the first part of a fallback. Such a call is never
+// followed, since a fault needs a real frame to end, and real thunks to leave itself in.
+fn Optimizer.has_fallback(self, code: Bytecode) -> Bool {
+  code.instructions[@state.top().label + 1].op is :on_fault(_)
+}
+
 // A tail call has no target.
 fn Optimizer.call(
   edit self,
@@ -342,6 +356,7 @@ fn Optimizer.call(
     })
   }
 
+  has_fallback = target is not none and @has_fallback(code)
   var callee = Frame {
     routine,
     label: @sources[routine].entry,
@@ -365,7 +380,7 @@ fn Optimizer.call(
   @state.frames.push(callee)
   if is_recursive and is_loop and @can_outline_all(code) {
     @outline(code, frame_count: @state.frames.size)
-  } else if is_recursive or not @has_budget(code) {
+  } else if is_recursive or has_fallback or not @has_budget(code) {
     @outline(code)
   }
 }

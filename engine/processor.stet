@@ -167,7 +167,7 @@ fn Processor.fit_to(edit self, code: Bytecode) {
 pub inline fn Processor.run(edit self, edit code: Bytecode, entry: Label) -> Word
     fails Fault | Waiting {
   @run_for(edit code, entry, calls: @options.max_calls else Int.max_value()) catch OutOfCalls(_) {
-    @abandon(code, :too_many_calls)
+    _ = @unwind(code, :too_many_calls)
     fail Fault.too_many_calls
   }
 }
@@ -178,7 +178,7 @@ pub fn Processor.run_slice(edit self, edit code: Bytecode, value: Word, calls: S
   @pass(0, value)
   @run_for(edit code, evaluate_label, calls) catch OutOfCalls(_) {
     @pause(code) catch fault {
-      @abandon(code, fault)
+      _ = @unwind(code, fault)
       fail fault
     }
 
@@ -193,10 +193,9 @@ inline fn Processor.run_for(edit self, edit code: Bytecode, entry: Label, calls:
 
   // A short run usually needs nothing but the quick loop.
   @run_quickly(code)
-  if @next != halt_label {
+  while @next != halt_label {
     @run_until_finished(edit code) catch Fault(fault) {
-      @abandon(code, fault)
-      fail fault
+      if not @unwind(code, fault) { fail fault }
     }
   }
 
@@ -240,21 +239,34 @@ fn Processor.quicken(edit self, edit code: Bytecode) {
 // It's enough for the frame itself, and for laying out the arguments of a call above it.
 fn frame_margin(code: Bytecode) -> Int { max(2 * code.largest_frame + 2, quick_margin) }
 
-// Overwrites each thunk that's being evaluated with the fault. It won't be evaluated again, and
-// won't be mistaken for a loop.
-fn Processor.abandon(edit self, code: Bytecode, fault: Fault) {
+// Ends the frames above the nearest fallback that covers a fault, and returns true with its second
+// part next. If there's none, it ends them all. Each thunk that they were evaluating is overwritten
+// with the fault, so it won't be evaluated again, and won't be mistaken for a loop.
+fn Processor.unwind(edit self, code: Bytecode, fault: Fault) -> Bool {
   failure = @failure_for(fault)
   @count_work(code, @next)
   while @frame != host_frame {
     header = @stack[@frame - 1]
-    if frame.resume(header) != halt_label { @count_work(code, frame.origin(header)) }
     @frame -= frame.distance(header)
+    if fault.is_covered() and fallback_for(code, header) is some(second) {
+      @next = second
+      return true
+    }
+
+    if frame.resume(header) != halt_label { @count_work(code, frame.origin(header)) }
     if frame.updates(header) {
       @heap[word.address_of(@slot(frame.slot_of(header)))] = failure
     }
   }
 
   @abandon_resumed(failure)
+  false
+}
+
+// Returns where a fallback's second part starts, if the frame with this header is its first part.
+inline fn fallback_for(code: Bytecode, header: Header) -> Int? {
+  label = frame.resume(header)
+  if code.instructions[label].op is :on_fault(distance) { label + distance } else { none }
 }
 
 // Returns the first word of a thunk that has failed with this fault.
@@ -350,6 +362,7 @@ inline fn Processor.step(edit self, code: Bytecode) fails Stop {
       @stage(code, arguments)
       @enter(code, code.routines[routine].entry, arguments.size, frame.for_call(@next + 1, target))
     }
+    :on_fault(_) => @next += 1
     :tail_call(routine, arguments) => {
       @stage(code, arguments)
       @enter(code, code.routines[routine].entry, arguments.size, header: none)

@@ -56,13 +56,10 @@ fn Rig.run_slowly(edit self, entry: Label) -> Word fails Fault {
         :needs_heap(_) | :needs_quick_form => panic("the rig's heap is too small")
         :needs_input(_) => panic("the rig has no inputs")
         :needs_call => {
-          processor.abandon(@code, :too_many_calls)
+          _ = processor.unwind(@code, :too_many_calls)
           fail Fault.too_many_calls
         }
-        :fault(fault) => {
-          processor.abandon(@code, fault)
-          fail fault
-        }
+        :fault(fault) => if not processor.unwind(@code, fault) { fail fault }
       }
 
       continue

@@ -172,6 +172,7 @@ fn quick_form(code: Bytecode, label: Label) -> Quick? {
     :constant(target, value) => :constant(try near(target), value)
     :move(target, source) => :move(Move { target: try near(target), source: try near(source) })
     :force(slot) => :force(try near(slot))
+    :on_fault(_) => :move(Move { target: 0, source: 0 })  // There's nothing to do.
     :count_call => :count_call
     :trace(text) => :trace(text)
     :calculate(target, operator, left, :slot(right)) => {

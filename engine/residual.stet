@@ -88,7 +88,7 @@ fn Optimizer.add_branch(edit self, code: Bytecode, distance: Distance, arm: Arm?
 fn Optimizer.resume(edit self, code: Bytecode, take branch: Branch) {
   distance = Distance(@draft.instructions.size - branch.jump)
   match edit @draft.instructions[branch.jump].op {
-    :jump_unless(_, _, _, aim) => aim = distance
+    :jump_unless(_, _, _, aim) | :on_fault(aim) => aim = distance
     :select(_, lowest, distances) =>
       distances[(branch.arm else panic("it's an arm")).constructor - lowest] = distance
     else => panic("only a jump has branches")

@@ -48,6 +48,7 @@ pub type Term =
   | case(subject: Term, List<Alternative>, otherwise: Term)
   | no_match
   | error(message: Text)
+  | fallback(first: Term, second: Term)
   | traced(label: Text, Term)
 
 pub data Alternative { constructor: Size, fields: List<Variable>, body: Term }
@@ -155,6 +156,7 @@ fn Resolver.term(edit self, expr: Expr) -> Term {
     :list(items) => @list(items)
     :case(subject, arms, otherwise) => @case(subject, arms, otherwise)
     :error(message) => :error(message)
+    :fallback(first, second) => :fallback(@term(first), @term(second))
     :traced(label, inner) => :traced(label, @term(inner))
   }
 }
@@ -263,7 +265,7 @@ pub fn Term.add_variables(self, edit found: Set<Variable>, skipped: Set<Variable
     :constant(_) | :global(_) | :no_match | :error(_) => {}
     :local(variable) => found.add(variable)
     :traced(_, inner) | :lambda(_, inner) => inner.add_variables(edit found, skipped)
-    :arithmetic(_, left, right) => {
+    :arithmetic(_, left, right) | :fallback(left, right) => {
       left.add_variables(edit found, skipped)
       right.add_variables(edit found, skipped)
     }

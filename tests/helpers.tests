@@ -1,5 +1,5 @@
 import lazygraph { Form, Machine, Options }
-import lazygraph/syntax { Expr, Program, call, if_else, list, name, number }
+import lazygraph/syntax { Expr, Program, call, error, if_else, list, name, number }
 
 // Returns a machine in which the expression is named "main".
 pub fn machine_for(take expr: Expr, take program: Program = Program.new()) -> Machine {
@@ -59,6 +59,15 @@ pub fn with_count() -> Program {
   (n, zero, one) = (name("n"), number(0), number(1))
   deeper = one.plus(call("count", [n.minus(one)]))
   program.function("count", ["n"], if_else(n.equals(zero), zero, deeper))
+  program
+}
+
+// Also has `sink n = if n == 0 then error "bottom" else 1 + sink (n - 1)`, which makes as many.
+pub fn with_sink() -> Program {
+  var program = with_count()
+  (n, zero, one) = (name("n"), number(0), number(1))
+  deeper = one.plus(call("sink", [n.minus(one)]))
+  program.function("sink", ["n"], if_else(n.equals(zero), error("bottom"), deeper))
   program
 }
 

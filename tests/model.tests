@@ -133,6 +133,11 @@ fn Model.evaluate(edit self, expr: Expr, scope: Scope) -> Answer fails Fault | G
       @evaluate(otherwise else fail Fault.no_match, scope)
     }
     :error(message) => fail Fault.error(message)
+    :fallback(first, second) => @evaluate(first, scope) catch Fault(fault) {
+      // The model has no limits, and rule 3 says that a loop is reported.
+      if fault is :loop { fail fault }
+      @evaluate(second, scope)
+    }
     :traced(label, inner) => {
       @trace.push(label)
       @evaluate(inner, scope)
