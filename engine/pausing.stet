@@ -6,7 +6,8 @@
 //
 // But if the host evaluates a stack's root again, that stack is *resumed*. Its frames come back a
 // few at a time, as those above them end, so that its depth costs nothing. The rest still count as
-// part of the evaluation: needing one of their thunks is a loop, and a fault spoils them all.
+// part of the evaluation: needing one of their thunks is a loop, and a fault spoils all those above
+// the nearest fallback.
 //
 // A frame's work is only counted when it ends. So it's added to the statistics as the frame is put
 // aside, and taken off again as it comes back.
@@ -78,11 +79,37 @@ fn Processor.resume(edit self, code: Bytecode, number: Size, result: Word) {
   if position == root_position { @drop_resumed(number) }
 }
 
-// Overwrites each thunk that's still in the resumed stack, if there is one.
-fn Processor.abandon_resumed(edit self, failure: Word) {
-  number = @resumed else return
-  @paused.visit_thunks(number, lowest: 0, (thunk, _) => @heap[word.address_of(thunk)] = failure)
-  @drop_resumed(number)
+// Does what `unwind` does to the frames that are still in the resumed stack, if there is one.
+fn Processor.unwind_resumed(edit self, code: Bytecode, fault: Fault, failure: Word) -> Bool {
+  number = @resumed else return false
+  found = if fault.is_covered() { nearest_fallback(code, @paused.words(number)) } else { none }
+  @paused.visit_thunks(number, lowest: found?.position else 0, (thunk, _) => {
+    @heap[word.address_of(thunk)] = failure
+  })
+
+  Fallback { position, second } = found else {
+    @drop_resumed(number)
+    return false
+  }
+
+  if position < @paused.words(number).size { @paused.truncate(number, position) }
+  @resume(code, number, result: word.from_number(0))
+  @next = second
+  true
+}
+
+// Where a first part's frame starts in a paused stack, and the label of its second part.
+data Fallback { position: Size, second: Int }
+
+fn nearest_fallback(code: Bytecode, words: [Word]) -> Fallback? {
+  var position = words.size
+  while position > root_position {
+    header = words[position - 1]
+    if fallback_for(code, header) is some(second) { return Fallback { position, second } }
+    position -= frame.distance(header)
+  }
+
+  none
 }
 
 fn Processor.drop_resumed(edit self, number: Size) {

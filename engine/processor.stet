@@ -259,8 +259,7 @@ fn Processor.unwind(edit self, code: Bytecode, fault: Fault) -> Bool {
     }
   }
 
-  @abandon_resumed(failure)
-  false
+  @unwind_resumed(code, fault, failure)
 }
 
 // Returns where a fallback's second part starts, if the frame with this header is its first part.
