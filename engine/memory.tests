@@ -6,6 +6,7 @@ import random
 import ../bench/workloads { workloads }
 import ../syntax { Program }
 import ../tests/generate { random_program }
+import ../tests/mishaps { with_mishaps }
 import ../tests/pipelines { random_pipelines }
 import ./compile
 import ./resolve { Resolved }
@@ -235,6 +236,7 @@ test "no collection changes what can be reached, and a full one keeps nothing el
 ) {
   audit(random_program(seed), is_optimized)
   audit(random_pipelines(seed), is_optimized)
+  audit(with_mishaps(random_pipelines(seed), seed), is_optimized)
 }
 
 test "that holds for the workloads, through many collections of each kind" {

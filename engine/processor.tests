@@ -6,6 +6,7 @@ import ../syntax {
 }
 import ../tests/generate { random_program }
 import ../tests/helpers { Mode, enlarged }
+import ../tests/mishaps { with_mishaps }
 import ../tests/pipelines { random_pipelines }
 import ./compile
 import ./resolve { Resolved }
@@ -240,6 +241,7 @@ test "no program builds more thunks than it's written with, in the quick loop or
 ) {
   check_what_is_built(random_program(seed))
   check_what_is_built(random_pipelines(seed))
+  check_what_is_built(with_mishaps(random_program(seed), seed))
 }
 
 test "many programs build no more" {

@@ -4,6 +4,7 @@
 import lazygraph { Fault, Machine, Options, Statistics, Value }
 import lazygraph/syntax { Program }
 import ./generate { random_program }
+import ./mishaps { with_mishaps }
 import ./pipelines { random_pipelines }
 import ./model { GaveUp, Model }
 
@@ -145,4 +146,30 @@ test "many pipelines agree" {
 test "a pipeline that's too long to finish agrees as far as it's run" {
   expect not ends_soon(random_pipelines(27_866))
   check_pipelines(27_866)
+}
+
+// Returns how many second parts were evaluated.
+fn check_fallbacks(original: Program, seed: u64) -> Int {
+  program = with_mishaps(original, seed)
+  _ = compare(program, if seed % 2 == 0 { cramped } else { aging })
+  expect_same_when_optimized(program, Options { ..aging, max_calls: 1 + Int(seed % 200) })
+  var machine = Machine.new(program, Options { max_calls: 200 })
+  for definition in program.definitions {
+    _ = describe_in_machine(edit machine, :global(definition.name), depth: 4)
+  }
+
+  machine.take_trace().count(label => label.starts_with("second"))
+}
+
+test "any program with fallbacks agrees with the model, optimized or not" (seed: u64) {
+  set_time_limit(120s)
+  _ = check_fallbacks(random_program(seed, has_ballast: seed % 5 == 0), seed)
+  _ = check_fallbacks(random_pipelines(seed), seed)
+}
+
+test "many do, and their second parts are often needed" {
+  set_time_limit(120s)
+  programs = List.filled_by(500, seed => check_fallbacks(random_program(u64(seed)), u64(seed)))
+  pipelines = List.filled_by(100, seed => check_fallbacks(random_pipelines(u64(seed)), u64(seed)))
+  expect programs.count(needed => needed > 0) > 250 and pipelines.count(needed => needed > 0) > 50
 }

@@ -53,12 +53,26 @@ fn links() -> List<Binding> {
   ]
 }
 
+// These go wrong at various depths, and fall back from their own faults and from those of `x`.
+fn links_with_fallbacks() -> List<Binding> {
+  (n, x, y, zero, one) = (name("n"), name("x"), name("y"), number(0), number(1))
+  (fewer, is_last, second) = (n.minus(one), n.equals(zero), traced("second", y))
+  now_and_then = n.divided_by(n.remainder(number(25)))
+  retried = call("retry", [fewer, x, y]).plus(now_and_then)
+  [
+    bind("try", call("count", [n]).plus(x).or_else(second)),
+    bind("fall", if_else(is_last, x.divided_by(zero), call("fall", [fewer, x, y]).plus(n))),
+    bind("rescue", call("fall", [n, x, y]).or_else(second).plus(call("count", [n]))),
+    bind("retry", if_else(is_last, x, retried.or_else(traced("second", n)))),
+  ]
+}
+
 // Its values share deep work, return each other, and sometimes need each other in a loop.
-pub fn random_web(seed: u64) -> Plan {
+pub fn random_web(seed: u64, has_fallbacks: Bool = false) -> Plan {
   var plan = Plan { program: with_count() }, rng = random.new(seed), functions = List<Size>()
   both = strict_let("x", name("x"), strict_let("y", name("y"), name("x")))
   plan.program.function("both", ["x", "y"], both)
-  for link in links() {
+  for link in if has_fallbacks { links() + links_with_fallbacks() } else { links() } {
     plan.program.function(link.name, ["n", "x", "y"], traced(link.name, link.value))
     functions.push(plan.add(:global(link.name)))
   }

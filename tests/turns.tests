@@ -5,6 +5,7 @@ import lazygraph { Fault, Form, Machine, NeedsInput, Options, Progress, Statisti
 import random
 import ./generate { random_program }
 import ./helpers { Mode, machine_in }
+import ./mishaps { with_mishaps }
 import ./model { Answer, GaveUp, Model }
 import ./pipelines { random_pipelines }
 import ./plans { Plan, plan_for, random_web }
@@ -226,4 +227,18 @@ test "it holds for many other programs" {
   }
 
   for ending in ["paused", "waiting"] { expect turns.count(turn => turn.starts_with(ending)) > 200 }
+}
+
+test "it holds for any program with fallbacks" (seed: u64) {
+  set_time_limit(120s)
+  _ = check(random_web(seed, has_fallbacks: true), seed)
+  _ = check(plan_for(with_mishaps(random_program(seed), seed)), seed)
+}
+
+test "and for many webs with fallbacks, whose turns end in every way" {
+  set_time_limit(120s)
+  turns = List.filled_by(150, seed => check(random_web(u64(seed), has_fallbacks: true), u64(seed)))
+  for ending in ["paused", "waiting", "<{Fault.loop}>", "<{Fault.division_by_zero}>"] {
+    expect turns.flatten().count(turn => turn.starts_with(ending)) >= 5
+  }
 }
