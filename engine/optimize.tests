@@ -37,7 +37,7 @@ fn tower(height: Size, take first: Expr, next: fn(Str) -> Expr) -> Program {
   program
 }
 
-type Choice = comparison | case
+type Choice = comparison | case | fallback
 
 // Thirty choices in a row. None of their answers settles a choice that's made on it later.
 fn choices(kind: Choice) -> Expr {
@@ -46,6 +46,7 @@ fn choices(kind: Choice) -> Expr {
     body = match kind {
       :comparison => if_else(name("x").equals(number(at)), number(at), body)
       :case => case(name("x"), [arm("Cons", ["head", "x"], body)], otherwise: name("x"))
+      :fallback => name("x").plus(number(at)).or_else(body)
     }
   }
 
@@ -146,6 +147,20 @@ test "nor does any mix of calls, choices and objects" (seed: u64) {
 
   program.value("unknown", number(0))
   expect (optimized_sizes(with_constructors(program)).max() else 0) <= most_with_wide_choices
+}
+
+// Returns the size of the largest routine for a sum of thirty terms.
+fn largest_for_sum(term: fn(Expr) -> Expr) -> Int {
+  var program = Program.new(), total = name("x")
+  for at in 0..30 { total = total.plus(term(number(at))) }
+  program.function("main", ["x"], total)
+  optimized_sizes(program).max() else 0
+}
+
+test "fallbacks in a row, each of which doubles the paths, take no more than conditions do" {
+  x = name("x")
+  expect largest_for_sum(n => x.plus(n).or_else(n))
+    <= largest_for_sum(n => if_else(x.equals(n), x.plus(n), n))
 }
 
 test "the routines of random programs stay small too" {

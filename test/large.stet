@@ -31,6 +31,17 @@ fn library() -> Program {
   added = call("count", [n.minus(one), name("total").plus(one)])
   program.function("count", ["n", "total"], if_else(n.equals(zero), name("total"), added))
 
+  // Each level has a fallback. With `rise` they're all tried, and with `settle` just the deepest.
+  bottom = error("bottom")
+  risen = if_else(n.equals(number(steps)), n, bottom)
+  program.function(
+    "rise",
+    ["n"],
+    if_else(n.equals(zero), bottom, call("rise", [n.minus(one)]).or_else(risen)),
+  )
+  settled = call("settle", [n.minus(one)]).plus(one).or_else(one)
+  program.function("settle", ["n"], if_else(n.equals(zero), bottom, settled))
+
   // These nest data in its first field and in its second by turns, and then measure it.
   (inner, x) = (name("inner"), name("x"))
   wrapped = call("wrap", [n.minus(one), cons(cons(zero, inner), cons(zero, zero))])
@@ -71,6 +82,9 @@ fn check_deep() {
   check("nested cases", nest(1, inner => case(zero, [], otherwise: inner)), 7)
   check("nested conditions", nest(1, inner => if_else(zero.equals(zero), inner, zero)), 7)
   check("nested lambdas", nest(2, inner => apply(lambda(["x"], inner), [zero])), 7)
+  check("nested first parts", nest(1, inner => inner.or_else(zero)), 7)
+  check("nested second parts", nest(1, inner => error("no").or_else(inner)), 7)
+  check("nested fallbacks in sums", nest(2, inner => zero.plus(inner.or_else(zero))), 7)
   check("nested lists", nest(2, inner => call("length", [list([inner])])), 1)
 }
 
@@ -96,6 +110,10 @@ fn check_wide() {
     apply(apply(function, numbers[..width / 2]), numbers[width / 2..]),
     width,
   )
+  readings = list(numbers.map(n => number(1).divided_by(n.remainder(number(2))).or_else(number(7))))
+  check("many fallbacks", call("last", [number(0), readings]), 1)
+  far = strict_let("y", error("no").or_else(name("x7")), name("y").or_else(number(0)))
+  check("a fallback in a wide frame", apply(Expr.lambda(names, far), numbers), 7)
   check("many extra arguments", call("id", List.filled(width, name("id")) + [number(7)]), 7)
 }
 
@@ -130,6 +148,14 @@ fn main() {
     check("a deep stack", call("length", [copy items]), steps, options)
     check("a deep chain of thunks", call("count", [number(steps), number(0)]), steps, options)
     check("deep data", call("depth", [call("wrap", [number(steps), number(0)])]), steps, options)
+    check(
+      "a deep fault",
+      call("count", [number(steps), error("no")]).or_else(number(7)),
+      7,
+      options,
+    )
+    check("deep fallbacks that are all tried", call("rise", [number(steps)]), steps, options)
+    check("deep fallbacks that aren't", call("settle", [number(steps)]), steps, options)
     check("a long stream", call("last", [number(0), copy items]), 1, Options {
       ..options,
       max_words: 200,

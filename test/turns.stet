@@ -22,6 +22,18 @@ fn library() -> Program {
   onward = cons(name("u"), call("totals", [name("u"), name("rest")]))
   added = strict_let("u", name("t").plus(x), onward)
   program.function("totals", ["t", "xs"], on_list("xs", list([]), added))
+
+  rate = name("t").plus(number(100).divided_by(x)).or_else(name("t"))
+  rated = strict_let("u", rate, cons(name("u"), call("rates", [name("u"), name("rest")])))
+  program.function("rates", ["t", "xs"], on_list("xs", list([]), rated))
+
+  // This goes wrong n calls deep, and then again in each second part but the last.
+  again = n.divided_by(n.divided_by(number(depth)))
+  program.function(
+    "rise",
+    ["n"],
+    if_else(n.equals(zero), again, call("rise", [n.minus(one)]).or_else(again)),
+  )
   program
 }
 
@@ -60,6 +72,29 @@ fn feed_totals(options: Options) {
   }
 
   ensure(total == :number(500_000_500_000), "the last total is wrong")
+}
+
+// Every 500th reading is 0, and the others each add 20.
+fn feed_rates(options: Options) {
+  var machine = Machine.new(library(), Options { ..options, max_words: 10_000 })
+  var input = machine.input()
+  var rates = machine.delay(:global("rates"), [:number(0), input])
+  for n in 1..=million {
+    input = feed(edit machine, input, if n % 500 == 0 { 0 } else { 5 })
+    :finished(:data("Cons", [head, tail])) = machine.run_slice(rates, 100) else panic("not a Cons")
+    ensure(head == :number(20 * (n - n / 500)), "a total is wrong")
+    machine.release(replace(edit rates, tail))
+  }
+}
+
+// Returns the time that it takes for a fault at each level of deep work to find its fallback.
+fn rise_in_slices(options: Options, budget: Int) -> Duration {
+  var machine = Machine.new(library(), options)
+  value = machine.delay(:global("rise"), [:number(depth)])
+  timed("deep fallbacks, in slices of {budget}", () => {
+    while machine.run_slice(value, budget) is :paused {}
+    ensure(machine.evaluate(value) == :number(depth), "the last fallback wasn't reached")
+  })
 }
 
 // Returns whether every slice was paused, or else false for `out_of_memory`.
@@ -150,6 +185,7 @@ fn main() {
   for is_optimized in [true, false] {
     options = Options { is_optimized, allows_slices: true }
     _ = timed("a million totals", () => feed_totals(options))
+    _ = timed("a million rates", () => feed_rates(options))
     _ = timed(
       "giving up",
       () => ensure(pause_a_thousand(options, gives_up: true), "memory ran out"),
@@ -159,6 +195,8 @@ fn main() {
     ensure(sliced <= whole * 10, "deep work is too slow in slices")
     (shallow, deep) = (feed_beneath(options, thunks: 100), feed_beneath(options, thunks: depth))
     ensure(deep <= shallow * 10 + 2s, "resuming takes longer beneath more thunks")
+    (at_once, paused) = (rise_in_slices(options, budget: 2 * depth), rise_in_slices(options, 1000))
+    ensure(paused <= at_once * 10 + 2s, "paused fallbacks are too slow to find")
     _ = timed("a million waiting values", () => wait_side_by_side(options))
     _ = timed("a million forwarded inputs", () => forward_inputs(options))
   }

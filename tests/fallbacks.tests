@@ -1,9 +1,9 @@
 import lazygraph { Fault, Machine, Options, Statistics, Value }
 import lazygraph/syntax {
-  Expr, Program, apply, arm, bind, call, case, cons, error, lambda, let, list, name, number,
-  strict_let, traced,
+  Expr, Program, apply, arm, bind, call, case, cons, error, if_else, lambda, let, list, name,
+  number, strict_let, traced,
 }
-import ../bench/lists { on_list }
+import ../bench/lists { add_list_functions, on_list }
 import ./helpers { Mode, machine_in, with_sink }
 
 const main = Value.global("main")
@@ -164,4 +164,31 @@ test "an argument's fault is covered only if it's first needed in the first part
   program.function("before", ["x", "y"], x.plus(x.or_else(y)))
   expect show(call("inside", [error("no"), number(2)]), program) == "4"
   expect show(call("before", [error("no"), number(2)]), program) fails Fault.error("no")
+}
+
+test "a call in either part builds no thunk for the call" {
+  var machine = machine_for(number(1).plus(sink(0).or_else(call("count", [number(0)]))))
+  expect machine.evaluate(main) == :number(1)
+  expect work_of(machine) == Statistics { calls: 2, thunks_built: 1, thunks_evaluated: 1 }
+}
+
+const tight = Options { max_words: 500, min_headroom_words: 100 }
+
+test "a first part can walk a long list, if the second doesn't need it" {
+  var program = Program.new()
+  add_list_functions(edit program)
+  program.function("safe_sum", ["xs"], call("sum", [name("xs")]).or_else(number(0)).plus(number(1)))
+  items = call("take", [number(10_000), call("from", [number(1)])])
+  var machine = machine_for(call("safe_sum", [items]), program, tight)
+  expect machine.evaluate(main) == :number(50_005_001)
+}
+
+test "a second part can be a tail call, so trying again and again doesn't fill memory" {
+  var program = with_sink()
+  n = name("n")
+  tried = if_else(n.equals(number(0)), number(7), name("bad").plus(name("bad")))
+  again = tried.or_else(call("retry", [n.minus(number(1))]))
+  program.function("retry", ["n"], let([bind("bad", sink(3))], again))
+  var machine = machine_for(call("retry", [number(10_000)]), program, tight)
+  expect machine.evaluate(main) == :number(7)
 }
