@@ -116,6 +116,7 @@ pub data Bytecode {
   partials: Map<Size, Partial> = Map(),
   texts: List<Text>,  // The messages of errors, and the labels of traces.
   largest_frame: Size,
+  has_fallbacks: Bool = false,  // If not, a fault needn't look for one.
 }
 
 // The frame that the host starts returns to this instruction.

@@ -252,6 +252,7 @@ fn Compiler.branch(
 
 // The first part gets a frame of its own, so that a fault can end it and leave this one.
 fn Compiler.fallback(edit self, first: Term, second: Term) {
+  @code.has_fallbacks = true
   (routine, captures) = @inner_routine(:choice, [], first)
   target = @new_slot()
   @emit(:call(target, routine, captures))

@@ -80,9 +80,9 @@ fn Processor.resume(edit self, code: Bytecode, number: Size, result: Word) {
 }
 
 // Does what `unwind` does to the frames that are still in the resumed stack, if there is one.
-fn Processor.unwind_resumed(edit self, code: Bytecode, fault: Fault, failure: Word) -> Bool {
+fn Processor.unwind_resumed(edit self, code: Bytecode, failure: Word, may_fall_back: Bool) -> Bool {
   number = @resumed else return false
-  found = if fault.is_covered() { nearest_fallback(code, @paused.words(number)) } else { none }
+  found = if may_fall_back { nearest_fallback(code, @paused.words(number)) } else { none }
   @paused.visit_thunks(number, lowest: found?.position else 0, (thunk, _) => {
     @heap[word.address_of(thunk)] = failure
   })

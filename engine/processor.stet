@@ -193,13 +193,17 @@ inline fn Processor.run_for(edit self, edit code: Bytecode, entry: Label, calls:
 
   // A short run usually needs nothing but the quick loop.
   @run_quickly(code)
+  if @next != halt_label { @run_through_faults(edit code) }
+  @stack[host_frame]
+}
+
+// Only fails with a fault that no fallback covers.
+fn Processor.run_through_faults(edit self, edit code: Bytecode) fails Fault | Waiting | OutOfCalls {
   while @next != halt_label {
     @run_until_finished(edit code) catch Fault(fault) {
       if not @unwind(code, fault) { fail fault }
     }
   }
-
-  @stack[host_frame]
 }
 
 fn Processor.run_until_finished(edit self, edit code: Bytecode) fails Fault | Waiting | OutOfCalls {
@@ -243,12 +247,12 @@ fn frame_margin(code: Bytecode) -> Int { max(2 * code.largest_frame + 2, quick_m
 // part next. If there's none, it ends them all. Each thunk that they were evaluating is overwritten
 // with the fault, so it won't be evaluated again, and won't be mistaken for a loop.
 fn Processor.unwind(edit self, code: Bytecode, fault: Fault) -> Bool {
-  failure = @failure_for(fault)
+  (failure, may_fall_back) = (@failure_for(fault), code.has_fallbacks and fault.is_covered())
   @count_work(code, @next)
   while @frame != host_frame {
     header = @stack[@frame - 1]
     @frame -= frame.distance(header)
-    if fault.is_covered() and fallback_for(code, header) is some(second) {
+    if may_fall_back and fallback_for(code, header) is some(second) {
       @next = second
       return true
     }
@@ -259,7 +263,7 @@ fn Processor.unwind(edit self, code: Bytecode, fault: Fault) -> Bool {
     }
   }
 
-  @unwind_resumed(code, fault, failure)
+  @unwind_resumed(code, failure, may_fall_back)
 }
 
 // Returns where a fallback's second part starts, if the frame with this header is its first part.
