@@ -108,7 +108,8 @@ spec fn Quick.adds_and_leaves(self) -> Bool {
   self is :add_number_and_call(..) | :add_number_and_jump(..) | :add_and_jump(..) | :give_sum(..)
 }
 
-// Whether a form suits the instruction at a label, if that's a comparison or a calculation.
+// Whether a form suits the instruction at a label, if that's a comparison, a calculation or an
+// `on_fault`.
 pub spec fn Quick.stands_for(self, code: Bytecode, label: Int) -> Bool {
   instruction = code.instructions.get(label) else return false
   match instruction.op {
@@ -119,9 +120,12 @@ pub spec fn Quick.stands_for(self, code: Bytecode, label: Int) -> Bool {
         or @adds_and_leaves()
         or (code.instructions.get(label + 1) is some(next) and @does_both(instruction.op, next.op))
     }
+    :on_fault(_) => self is :general or @does_nothing()
     else => true
   }
 }
+
+pub spec fn Quick.does_nothing(self) -> Bool { self is :move(move) and move.target == move.source }
 
 pub spec fn Quick.builds(self) -> Bool {
   self is :closure_1(..) | :closure_2(..) | :closure_3(..) | :closure_many(..)

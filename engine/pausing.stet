@@ -102,8 +102,15 @@ fn Processor.unwind_resumed(edit self, code: Bytecode, failure: Word, may_fall_b
 data Fallback { position: Size, second: Int }
 
 fn nearest_fallback(code: Bytecode, words: [Word]) -> Fallback? {
+  spec nearest = nearest_first_part(code, words, words.size, bottom: root_position)
+
+  claim result?.position == nearest
+  claim if result is some(found) { found.second == second_part(code, words, found.position) }
+
   var position = words.size
   while position > root_position {
+    invariant nearest_first_part(code, words, position, root_position) == nearest
+
     header = words[position - 1]
     if fallback_for(code, header) is some(second) { return Fallback { position, second } }
     position -= frame.distance(header)

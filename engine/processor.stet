@@ -7,7 +7,7 @@
 //
 // An instruction that stops for want of memory has changed nothing, so it can simply run again.
 
-part calls, host, memory, pausing, quick_loop, thunks
+part calls, fallbacks, host, memory, pausing, quick_loop, thunks
 
 import ../syntax { Operator }
 import ./bytecode { Bytecode, Distance, Label, Object, Operand, Slot, evaluate_label, halt_label }
@@ -247,9 +247,29 @@ fn frame_margin(code: Bytecode) -> Int { max(2 * code.largest_frame + 2, quick_m
 // part next. If there's none, it ends them all. Each thunk that they were evaluating is overwritten
 // with the fault, so it won't be evaluated again, and won't be mistaken for a loop.
 fn Processor.unwind(edit self, code: Bytecode, fault: Fault) -> Bool {
+  spec nearest = nearest_first_part(code, old @stack, old @frame, bottom: host_frame)
+  spec must_be_reported = fault is :loop | :too_many_calls | :out_of_memory
+
+  // No fallback hides a loop or a limit.
+  claim if must_be_reported { not result }
+
+  // What went wrong stays in the trace, and earns no calls back.
+  claim @calls_left == old @calls_left and @traced == old @traced
+
+  // Every other fault goes to the nearest fallback, and no other frame is taken for one.
+  claim if nearest is some(start) and code.has_fallbacks and not must_be_reported {
+    result and has_fallen_back(old self, self, code, start)
+  }
+
+  claim if nearest is none and old @resumed is none { not result }
+
   (failure, may_fall_back) = (@failure_for(fault), code.has_fallbacks and fault.is_covered())
   @count_work(code, @next)
   while @frame != host_frame {
+    invariant if may_fall_back {
+      nearest_first_part(code, @stack, @frame, host_frame) == nearest
+    }
+
     header = @stack[@frame - 1]
     @frame -= frame.distance(header)
     if may_fall_back and fallback_for(code, header) is some(second) {
@@ -305,6 +325,11 @@ inline fn Processor.step(edit self, code: Bytecode) fails Stop {
   claim @calls_left == old @calls_left - Int(succeeds and op is :count_call)
   claim if not fails :needs_stack {
     (fails :needs_call) == (op is :count_call and old @calls_left == 0)
+  }
+
+  // When a fallback's first part returns, its second part isn't started.
+  claim if not (fails :needs_stack) and op is :on_fault(_) {
+    succeeds and identical(self, Processor { ..old self, next: old @next + 1 })
   }
 
   // Nothing is built but what a `build` names, and partial functions.

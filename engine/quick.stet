@@ -166,6 +166,7 @@ fn quick_form(code: Bytecode, label: Label) -> Quick? {
   claim if result is some(form) { form.compares_as(op) == (op is :jump_unless(..)) }
   claim if result is some(form) { form.calculates_as(op) == (op is :calculate(..)) }
   claim if result is some(form) and form.builds() { op is :build(..) }
+  claim if result is some(form) and op is :on_fault(_) { form.does_nothing() }
 
   if code.instructions[label].top >= frame.near_slots { return none }
   match code.instructions[label].op {

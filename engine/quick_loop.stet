@@ -53,6 +53,9 @@ inline fn Processor.quick_step(edit self, code: Bytecode, at: Int) -> Int fails 
   claim @calls_left == old @calls_left - Int(succeeds and form is :count_call)
   claim @calls_left >= min(old @calls_left, 0)
 
+  // The form for an `on_fault` just goes on to the next instruction.
+  claim if form.does_nothing() { succeeds and result == at + 1 and @stack == old @stack }
+
   // Nothing is built but what the form names, and partial functions.
   claim @free == old @free
     or form.builds()
