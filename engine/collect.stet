@@ -307,6 +307,8 @@ pub fn Collector.slide(self, edit heap: [Word], old_size: Address, edit remember
   for block in @first_gap / 64..@marks.size {
     // No word moves up, so those that are still to move haven't been overwritten.
     invariant @has_slid(old heap, heap, max(64 * block, @start))
+
+    // The block's words go where the plan said, which is where their pointers will lead.
     invariant destination == place_of(@marks, @start, 64 * block)
     invariant remembers_all(heap, @start, destination, old_size, remembered)
 

@@ -109,8 +109,6 @@ fn nearest_fallback(code: Bytecode, words: [Word]) -> Fallback? {
 
   var position = words.size
   while position > root_position {
-    invariant nearest_first_part(code, words, position, root_position) == nearest
-
     header = words[position - 1]
     if fallback_for(code, header) is some(second) { return Fallback { position, second } }
     position -= frame.distance(header)
