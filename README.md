@@ -40,6 +40,19 @@ syntax.stet describes each of these. `Machine.new` checks the program, and fails
 | Functions | `lambda`, `apply`, `call` |
 | Data | `construct`, `cons`, `list`, `case` with `arm` |
 | Failing and watching | `error`, `traced` |
+| Falling back after a fault | `.or_else` |
+
+`first.or_else(second)` gives the first part's value, or the second's if the first goes wrong, however many calls deep. So this keeps a total as it was when a reading is 0:
+
+```stet fragment
+rate = number(100).divided_by(name("reading"))
+next_total = name("total").plus(rate).or_else(name("total"))
+```
+
+- **The first part is only evaluated far enough to tell what it is.** A later fault in one of its fields, or in a call of it, isn't covered.
+- **The nearest fallback is tried first.** If its second part goes wrong too, that's the fault that counts.
+- **It never hides a loop, or the faults of `max_calls` and `max_words`.**
+- **A call in the second part can be a tail call, but one in the first can't.** The fallback waits on the stack, and keeps what its second part would need. So put it around one item's work, and not around the call for the rest of an endless list.
 
 Numbers have 63 bits, and overflow is a fault. An expression can be nested 2,000 levels deep, since compiling it uses the host's stack. A `list` or a `let` of any length is one level.
 
@@ -63,7 +76,7 @@ A `Value` is `:number(n)`, `:global(name)` or a handle that the machine returned
 | `take_trace()` | Returns the labels of the `traced` expressions that have been evaluated |
 | `statistics()` | Counts calls, thunks, partial functions and collections |
 
-An evaluation can fail with a `Fault`, such as `:loop` for a value that depends on itself. Each thunk that was being evaluated keeps that fault, and the rest of the machine can still be used.
+An evaluation can fail with a `Fault`, such as `:loop` for a value that depends on itself. Each thunk that it interrupted keeps that fault, and the rest of the machine can still be used.
 
 If a program might never end, set limits, as in `Machine.new(program, Options { max_calls: 1_000_000, max_words: 1_000_000 })`. `max_words` counts what's in use, in words of 8 bytes. Garbage isn't counted, so the heap can take about three times that, besides the stack.
 
@@ -113,7 +126,7 @@ engine/ has the parts.
 |-|-|
 | resolve, compile | Check names, and make the bytecode |
 | optimize, specialize, allocate | Rewrite a routine when it's first needed, by running it on symbols. They follow calls, make variants for known functions, and fuse a thunk that has one owner into the code that uses it. So `sum (take n (map f (filter p xs)))` becomes one loop. Nothing is evaluated ahead of need |
-| processor | Runs any instruction, in every case. A call looks at how many arguments its function takes, and builds a partial function only if there are too few. Tail calls reuse their frame |
+| processor | Runs any instruction, in every case. A call looks at how many arguments its function takes, and builds a partial function only if there are too few. Tail calls reuse their frame. A fallback's first part has a frame of its own, and a fault ends frames down to the nearest of those |
 | quick, fuse, quick_loop | Run the usual case of each instruction, or of two or three at once, and leave the rest to the processor |
 | host | Builds the host's values, and supplies its inputs |
 | pausing, paused | Move a paused evaluation's frames to a stack of their own, and back when one of its thunks is needed. A full collection drops the frames that no reachable thunk needs |
@@ -151,15 +164,17 @@ The proofs are about single steps: one instruction, one phase of a collection, o
 | Interrupted steps | A quick step that gives up has changed nothing, and nor has an instruction that stops for a call or an input. One that stops for memory has changed nothing but the scratch space above its frame | |
 | Slices (rules 8 and 9) | Only the step that counts a call uses up the budget, by one, and it stops the run only when none is left. A thunk that's paused in another evaluation goes on from the instruction that its stack names, and isn't a loop. Frames come back word for word, and leave their paused stack as they do. The count of paused words includes every frame | That each function starts with that step. Putting frames aside, marking their thunks, and passing results down a resumed stack. Frames of 1,024 slots or more. The statistics |
 | Inputs | A step that needs an unsupplied input stops, and names that input. Supplying anything but an open input is refused, and changes nothing. Supplying one closes it, and the write changes no other object | Telling which handle is an open input's, that such a one is accepted, and that it then has the value |
+| Fallbacks (rules 3 and 11) | When a first part returns, the next step passes over the second part and changes nothing. No fallback takes a loop or a limit's fault. Any other fault goes to the second part of the nearest one on the stack, with every slot, the trace and the call budget as they were. The search of a resumed evaluation's paused frames finds the nearest one too | That the compiler and the optimizer lay a fallback out that way, and note that the program has one. Bringing back the paused frames that were found. The statistics |
 | Collector (rule 7) | Marking only changes pointers to overwritten thunks, and leaves no marked word pointing to an unmarked one. Sliding keeps every marked word, in order, makes each pointer follow its object, and remembers each word that it leaves old and pointing to a young one | Marking takes for granted that data has fields, that a function starts with its code, and that objects don't overlap. Finding the roots and the paused frames to keep, joining the phases, and how much memory is used |
 | Optimizer (rule 1) | The search for what some frames can reach misses nothing, and a variant takes over no thunk that it's told is within reach. The allocator finds each register that will be read, and sets no other in its slot | Which frames are searched, the plain variants that are made once the budget is spent, where a call's frame goes, and the rest of the rewriting |
 
-engine/meaning, forms, thunks, calls and marks have the terms that those claims use. The resolver and the compiler have no proofs, and nor do rules 2, 6 and 10.
+engine/meaning, forms, thunks, calls, fallbacks and marks have the terms that those claims use. The resolver and the compiler have no proofs, and nor do rules 2, 6 and 10.
 
 The tests cover the rest:
 - **Answers (rules 1 to 4).** Thousands of random programs run on the machine and on a plain interpreter that takes arguments one at a time, with a collection before every allocation, and again with mostly young collections. They have to give the same values and faults, and evaluate the same traced expressions in the same order. So do random pipelines of list functions, and programs in which some routines are too large to optimize. Other tests try every grouping of four arguments, and up to 1,100 operands.
 - **Tuning.** The same programs run with the optimizer on and off. They have to count the same calls, thunks and partial functions too, even when `max_calls` cuts them off. Some also run with the quick loop and without it. engine/optimize.tests checks that the budgets limit the size of routines and the number of variants, on random loops and towers of calls too.
 - **Pauses and inputs (rules 8 and 9).** In tests/turns.tests, a host takes random turns among values that share work, supplies each input only when it's asked for, and sometimes gives values up. The answers and faults have to be those of the plain interpreter, which has its inputs first and never pauses. No traced expression may run more often, and no input be asked for that the interpreter didn't need. Each turn has to end the same way, with the same counts, with the optimizer on and off.
+- **Fallbacks (rule 11).** Faults and fallbacks are scattered through the random programs and pipelines, which then have to agree with the plain interpreter, and give the same counts with the optimizer on and off. Random turns are taken among values with fallbacks too. The scripts run 3 million fallbacks inside each other, at once and in slices, and feed in a million readings, some of them bad, within 10,000 words.
 - **What a call builds (rule 5).** engine/processor.tests measures the heap itself. A full call of up to 1,100 arguments takes no words, and no random program builds more thunks than it's written with.
 - **Depth (rule 6).** test/large.stet runs the deepest expressions that are allowed, and programs that are 200,000 items wide. It also runs calls, thunks and data that are 3 million deep, with the optimizer on and off.
 - **Memory (rule 7).** engine/memory.tests compares the whole graph before and after each collection, and checks that a full one keeps nothing else, even of paused work. Endless lists, random pipelines over them and tail calls have to run in constant space. They do so optimized, unoptimized and in routines that are too large to optimize, and with lists that the optimizer can't fuse away. tests/holding.tests checks that a full call keeps no list that its function would have let go.
