@@ -3,6 +3,7 @@
 ## Open questions
 - Is it right that a fallback never hides a loop? The ticket only exempts the two limits, but rule 3 says that a value that needs itself is reported as a loop. Hiding one would break rule 8 too: with `a = b or 1` and `b = a or 2`, both would be 2 if `a` went first, and 1 if `b` did. So the rules win. A fallback that's wholly outside the loop, as in `(let x = x + 1 in x) or 7`, could be allowed without breaking rule 8, but that loop would go unreported, so it's a loop too.
 - Is it right that a fallback covers `:input_released`? The host causes that fault, as it does those of the limits, but the ticket only exempts the limits.
+- Should the stack be held closer to `max_words`? With a limit of 20,000, a program can use about 25,500 words without a fault, since the stack may double between checks. Checking sooner would make some programs fail that now give answers, so it's left as it is.
 
 ## Rules that must always hold
 1. Nothing is worked out twice: each thunk is evaluated at most once.
@@ -38,6 +39,7 @@
 - Making a value, or supplying an input with one that may not have been evaluated, takes memory. So it can fail with `out_of_memory`, and then changes nothing.
 - Paused work counts toward `max_words` as it did on the stack, with a few more words for each evaluation. It's checked when an evaluation pauses too, and can pass the limit by about a quarter before that's noticed.
 - The trace grows until the host takes it, and doesn't count toward `max_words`. Nor does the code, which the program's size limits.
+- The stack is checked against `max_words` when it grows, and may double before the next check. So together with the graph, it can pass the limit by up to its own size at the last check.
 - The stack keeps the largest size that it has had, and going that deep again isn't checked against `max_words` until the next full collection.
 - `statistics()` counts the calls, thunks and partial functions of the program as it's written, including those that the optimizer does without. A full call of a top-level function that starts by evaluating some arguments takes no thunks for those, or for any that it ignores. Paused work counts, even once it's given up. A delayed call is one thunk, and an input is none. Only `collections` and `peak_words` depend on how it's run.
 - `peak_words` can include old garbage that a full collection hasn't found yet, so it can pass `max_words` without a fault.

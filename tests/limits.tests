@@ -100,13 +100,20 @@ test "any mix of stack and graph fails if it's well over max_words, and runs if 
   (cells, depth) = (rng.below(10_000), rng.below(10_000))
   options = Options { max_words: 20_000 }
 
-  // A frame here has 2 to 8 words. The stack starts with about 1,100, and at most doubles
-  // unchecked.
-  if 2 * cells + depth > 20_000 + 1100 {
+  // A level here takes 2 to 8 words, but the optimizer fits two levels in a frame of 3. The stack
+  // starts with about 1,100, and at most doubles unchecked.
+  least_stack = if mode is :optimized { 3 * depth / 2 } else { 2 * depth }
+  if 2 * cells + least_stack / 2 > 20_000 + 1100 {
     expect hold_and_descend(mode, cells, depth, options) fails Fault.out_of_memory
   } else if 2 * cells + 8 * depth < 20_000 - 100 {
     expect hold_and_descend(mode, cells, depth, options) succeeds
   }
+}
+
+test "a stack that passes max_words between two growths is stopped at the second" {
+  options = Options { max_words: 20_000 }
+  expect hold_and_descend(:optimized, cells: 6668, depth: 8082, options) succeeds
+  expect hold_and_descend(:optimized, cells: 6668, depth: 8200, options) fails Fault.out_of_memory
 }
 
 test "peak_words counts the graph that was kept when the stack grew" {
