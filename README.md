@@ -151,24 +151,33 @@ The others take under 15 MB.
 
 ## What's proved, and what's only tested
 
-The proofs are about single steps: one instruction, one phase of a collection, or one decision of the optimizer. Nothing proves that a whole program gives the right answer, so each rule in NOTES.md is only tested as a whole. A proof covers the calls that return. An index is checked at run time unless it's proved to be in range, and so is the rule that only a number's word has its top bit set.
+**Nothing proves that a whole program gives the right answer.** The proofs are about small pieces of the machine, such as one instruction or one phase of a collection. So each numbered rule in NOTES.md is only tested as a whole, and the table names the rules that a piece helps with.
 
-| Part | Proved | Where the proof stops |
+These gaps apply throughout:
+- The code that checks a program's names and compiles it has no proofs. Nor do rules 2, 6 and 10, the statistics, or how long anything takes.
+- A proof says what a piece does when it's used. That each instruction or call of `Machine` uses the right pieces, and passes on their answers, is mostly only tested.
+- Most proofs don't rule out a panic. An index is checked at run time unless it's proved to be in range, and so is the rule that only a number's word has its top bit set.
+- In a frame of 1,024 slots or more, starting or resuming a thunk is only tested.
+
+A *frame* is the part of the stack for one call or thunk. Its *slots* hold the variables, and its *header* says where to return. A *quick form* is a faster version of an instruction, which gives up and leaves any unusual case to the *processor*. A *step* runs one instruction or one quick form.
+
+| Part | Proved | Not proved |
 |-|-|-|
-| Words | A number or a pointer reads back as it was packed, and neither is taken for the other. A pointer's top bit is clear, and the shortcuts for its tag and address agree with the plain way | |
-| Frame headers | Each field reads back as it was written, even after a collection has flagged it | That a label or a slot fits in its field is checked at run time |
-| Handles | Adding or releasing one changes no other. A released one never works again, and its place keeps nothing alive. The table only grows when it's full | That a collection moves each handle to the right place |
-| Arithmetic and comparisons | Given two numbers, a calculation stores the exact answer and a comparison takes the right branch, in the processor and in the quick form that's chosen for it. The processor reports overflow or division by zero exactly when it happens, and no other fault | The four quick forms that add and then call or return. The order in which operands are evaluated. That a label keeps the form that was chosen |
-| Thunks (rules 1 and 3) | A step enters a thunk's code only if it hasn't been started, and marks it as it does so. One that's overwritten is reused, and one that's running in the same evaluation is a loop. A frame's result overwrites the thunk that its header names | That no later step undoes the mark. Which header the quick loop gives a thunk. Frames of 1,024 slots or more. Marking thunks after a fault |
-| Calls (rules 4 and 5) | Applying a function passes its captures and then its arguments, or stores them in that order if there are too few. The processor never refuses a function. Only such a partial function, or a `build` instruction, takes anything from the heap. The moves that are worked out for a quick call put each argument in its place | That no `build` is written for a full call, and that instructions keep within their frame. A partial function that's returned at once. Decoding a chain of `apply` instructions for the quick loop |
-| Interrupted steps | A quick step that gives up has changed nothing, and nor has an instruction that stops for a call or an input. One that stops for memory has changed nothing but the scratch space above its frame | |
-| Slices (rules 8 and 9) | Only the step that counts a call uses up the budget, by one, and it stops the run only when none is left. A thunk that's paused in another evaluation goes on from the instruction that its stack names, and isn't a loop. Frames come back word for word, and leave their paused stack as they do. The count of paused words includes every frame | That each function starts with that step. Putting frames aside, marking their thunks, and passing results down a resumed stack. Frames of 1,024 slots or more. The statistics |
-| Inputs | A step that needs an unsupplied input stops, and names that input. Supplying anything but an open input is refused, and changes nothing. Supplying one closes it, and the write changes no other object | Telling which handle is an open input's, that such a one is accepted, and that it then has the value |
-| Fallbacks (rules 3 and 11) | When a first part returns, the next step passes over the second part and changes nothing. No fallback takes a loop or a limit's fault. Any other fault goes to the second part of the nearest one on the stack, with every slot, the trace and the call budget as they were. The search of a resumed evaluation's paused frames finds the nearest one too | That the compiler and the optimizer lay a fallback out that way, and note that the program has one. Bringing back the paused frames that were found. The statistics |
-| Collector (rule 7) | Marking only changes pointers to overwritten thunks, and leaves no marked word pointing to an unmarked one. Sliding keeps every marked word, in order, makes each pointer follow its object, and remembers each word that it leaves old and pointing to a young one | Marking takes for granted that data has fields, that a function starts with its code, and that objects don't overlap. Finding the roots and the paused frames to keep, joining the phases, and how much memory is used |
-| Optimizer (rule 1) | The search for what some frames can reach misses nothing, and a variant takes over no thunk that it's told is within reach. The allocator finds each register that will be read, and sets no other in its slot | Which frames are searched, the plain variants that are made once the budget is spent, where a call's frame goes, and the rest of the rewriting |
+| Words | A number or a pointer reads back as it was stored, and neither is taken for the other. The fast ways to read a pointer agree with the plain way | |
+| Frame headers | Each field reads back as it was written, even after a collection has flagged the header | That a value fits in its field, which is checked at run time |
+| Handles | Adding or releasing one changes no other. A released one never works again, and keeps nothing alive. Their table only grows when it's full | That a handle still leads to its value after a collection |
+| Arithmetic and comparisons | Given two numbers, a calculation stores the exact answer and a comparison takes the right branch, in the processor and in the quick form that's chosen for it. The processor reports overflow or division by zero exactly when it happens, and no other fault | The four quick forms that add and then call or return. The order in which operands are evaluated. That an instruction keeps the quick form that was chosen |
+| Thunks (rules 1 and 3) | A thunk's code is only entered if it hasn't been started, and the thunk is then marked as started. One that has its value is reused, and one that's running in the same evaluation is a loop. A frame's result overwrites the thunk that its header names | That no later step undoes the mark. That a quick form's header names the right thunk. That a failed thunk keeps its fault, and gives the same one again |
+| Calls (rules 4 and 5) | Applying a function value passes what it has captured and then its arguments. With too few arguments, it stores them in that order, as a partial function. The processor never refuses a function. Only such a partial function, or a `build` instruction, takes anything from the heap | That extra arguments reach the function's result. That no `build` is written for a full call, and that instructions keep within their frame. A partial function that's returned at once. That a quick form is given the right arguments |
+| Full calls of a top-level function | The list of moves that's worked out for a quick call would put each argument in its place | Making those moves, and the processor's own way of passing the arguments |
+| Interrupted steps | A quick form that gives up has changed nothing, and nor has an instruction that stops for the call budget or an input. One that stops for memory has changed nothing but the scratch space above its frame | |
+| Slices (rules 8 and 9) | Only the step that counts a call uses up the budget, by one, and it stops the run only when none is left. A thunk that's paused in another evaluation isn't taken for a loop, and goes on from the instruction that was saved for it. Paused frames come back word for word, and no copy is left to run again. The count of paused words includes every frame | That each function starts by counting its call. Saving the frames and that instruction, and marking their thunks as paused. Passing a result to the frames that are still paused |
+| Inputs | A step that needs an unsupplied input stops, and names that input. Supplying anything but an unsupplied input is refused, and changes nothing. Once one is supplied it can't be again, and storing its value changes no other object | Telling which handles are unsupplied inputs, that those are accepted, and that they then have the value |
+| Fallbacks (rules 3 and 11) | The instruction that follows a first part passes over the second part, and changes nothing. No fallback takes a loop or a limit's fault. Any other fault goes to the second part of the nearest fallback on the stack, with every slot, the trace and the call budget as they were. The search of a resumed evaluation's paused frames finds the nearest one too | That the compiler and the optimizer lay a fallback out that way, and note that the program has one. Bringing back the paused frames that were found |
+| Collector (rule 7) | Marking keeps whatever a kept word points to. It changes nothing but pointers to overwritten thunks. Sliding keeps every marked word, in order, and makes each pointer follow its object. It also notes each old word that it leaves pointing to a young one | That the heap is well formed: data has fields, a function starts with its code, and objects don't overlap. Where a pointer ends up when one overwritten thunk leads to another. Finding what the stack, the handles and the paused frames still need. That the phases fit together, and how much memory is used |
+| Optimizer (rule 1) | The search for the objects that some frames can reach misses none. A variant of a routine doesn't take over a thunk that it's told other code can reach. A variable that will be read again never has its slot given to another | That the right frames are searched. The simpler variants that are made once the optimizer has made too many. Where a call's frame goes. All the rest of the rewriting, and so that optimized code gives the same answers |
 
-engine/meaning, forms, thunks, calls, fallbacks and marks have the terms that those claims use. The resolver and the compiler have no proofs, and nor do rules 2, 6 and 10.
+The claims use terms that are defined in engine/, in the files meaning, forms, thunks, calls, fallbacks and marks.
 
 The tests cover the rest:
 - **Answers (rules 1 to 4).** Thousands of random programs run on the machine and on a plain interpreter that takes arguments one at a time, with a collection before every allocation, and again with mostly young collections. They have to give the same values and faults, and evaluate the same traced expressions in the same order. So do random pipelines of list functions, and programs in which some routines are too large to optimize. Other tests try every grouping of four arguments, and up to 1,100 operands.
