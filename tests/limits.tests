@@ -1,7 +1,7 @@
 import lazygraph { Fault, Machine, Options, Statistics }
 import random
-import lazygraph/syntax { Program, call, cons, if_else, name, number }
-import ./helpers { Mode, machine_in }
+import lazygraph/syntax { Program, call, cons, if_else, name, number, strict_let, traced }
+import ./helpers { Mode, machine_in, with_count }
 
 fn machine_with(options: Options) -> Machine {
   var program = Program.new()
@@ -27,6 +27,32 @@ test "a thunk that's cut off keeps the fault, and isn't started again" {
   expect machine.evaluate(:global("stuck")) fails Fault.too_many_calls
   expect machine.evaluate(:global("stuck")) fails Fault.too_many_calls
   expect machine.statistics().calls == 100
+}
+
+test "a job that runs out of calls doesn't spoil a table that later jobs share" {
+  var program = with_count()
+  program.value("table", traced("t", call("count", [number(50)])))
+  program.function("job", ["n"], strict_let("done", call("count", [name("n")]), name("table")))
+  options = Options { max_calls: 100, allows_slices: each(true, false) }
+  var machine = machine_in(each(Mode.all), program, options)
+  expect machine.apply(:global("job"), [:number(80)]) fails Fault.too_many_calls
+  expect machine.statistics().calls == 100
+  expect machine.apply(:global("job"), [:number(0)]) == :number(50)
+  expect machine.statistics().calls == 135 and machine.take_trace() == ["t"]
+}
+
+test "a value that ran out of calls carries on, but calling again is a new call" {
+  var program = with_count()
+  program.value("big", call("count", [number(250)]))
+  program.value("safe", name("big").or_else(number(0)))
+  var machine = machine_in(each(Mode.all), program, Options { max_calls: 100 })
+  expect machine.evaluate(:global("safe")) fails Fault.too_many_calls
+  expect machine.evaluate(:global("big")) fails Fault.too_many_calls
+  expect machine.evaluate(:global("safe")) == :number(250)
+  expect machine.statistics().calls == 251
+  for _ in 0..5 {
+    expect machine.apply(:global("count"), [:number(250)]) fails Fault.too_many_calls
+  }
 }
 
 test "a fault doesn't lose count of the calls that were under way" {
