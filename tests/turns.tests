@@ -3,6 +3,7 @@
 
 import lazygraph { Fault, Form, Machine, NeedsInput, Options, Progress, Statistics, Value }
 import random
+import lazygraph/syntax { name, number, strict_let }
 import ./generate { random_program }
 import ./helpers { Mode, machine_in }
 import ./mishaps { with_mishaps }
@@ -10,8 +11,9 @@ import ./model { Answer, GaveUp, Model }
 import ./pipelines { random_pipelines }
 import ./plans { Plan, plan_for, random_web }
 
-// How the host behaves. `at_once` supplies every input first, and never pauses.
-type Manner = at_once | in_turns | giving_up
+// How the host behaves. `at_once` supplies every input first, and never pauses. `cut_off` has a
+// tight `max_calls`, and just tries again.
+type Manner = at_once | in_turns | giving_up | cut_off
 
 // A value in the machine, and the model's cell for it.
 data Twin { value: Value, cell: Size }
@@ -26,6 +28,8 @@ type Host {
   model: Model,
   rng: random.Rng,
   manner: Manner,
+  options: Options,
+  jobs: Int = 0,  // How many calls of `job` it has made.
   wanted: List<Wanted> = [],
   inputs: List<OpenInput> = [],
   log: List<Text> = [],  // How each turn ended, and the work that had been done by then.
@@ -92,9 +96,25 @@ fn Host.settle(edit self, input: OpenInput) {
   @machine.release(input.twin.value)
 }
 
+// Evaluates a value without a slice. Sometimes a job needs it first.
+fn Host.evaluate(edit self, value: Value) -> Progress {
+  before = @machine.statistics().calls
+  {
+    if @manner is :cut_off and @rng.chance(0.3) {
+      @jobs += 1
+      _ = @machine.apply(:global("job"), [value])
+    }
+
+    Progress.finished(@machine.evaluate(value))
+  } catch Fault.too_many_calls {
+    expect @machine.statistics().calls - before == @options.max_calls
+    :paused
+  }
+}
+
 fn Host.advance(edit self, value: Value) -> Progress {
-  if @manner is :at_once or @rng.chance(0.03) {
-    return :finished(@machine.evaluate(value) catch NeedsInput(e) { return :waiting(e.input) })
+  if not @options.allows_slices or @rng.chance(if @manner is :cut_off { 0.7 } else { 0.03 }) {
+    return @evaluate(value) catch NeedsInput(e) { :waiting(e.input) }
   }
 
   (budget, before) =
@@ -142,22 +162,28 @@ fn Host.drop(edit self, at: Size, outcome: Str) -> Text {
   outcome
 }
 
+// Each job is a new call, so those are left out.
 fn Host.work(self) -> Statistics {
-  Statistics { ..@machine.statistics(), collections: 0, peak_words: 0 }
+  totals = @machine.statistics()
+  Statistics { ..totals, calls: totals.calls - @jobs, collections: 0, peak_words: 0 }
 }
 
 fn play(plan: Plan, seed: u64, mode: Mode, manner: Manner, headroom_percent: u16) -> Host {
   options = Options {
-    allows_slices: manner is not :at_once,
+    allows_slices: if manner is :cut_off { seed % 2 == 0 } else { manner is not :at_once },
+    max_calls: if manner is :cut_off { 1 + Int(seed % 25) } else { none },
     headroom_percent,
     min_headroom_words: 0,
   }
 
+  var program = plan.program
+  program.function("job", ["x"], strict_let("y", name("x"), number(0)))
   var host = Host {
-    machine: machine_in(mode, plan.program, options),
+    machine: machine_in(mode, program, options),
     model: Model.new(plan.program, steps: 6000),
     rng: random.new(seed),
     manner,
+    options,
   }
 
   host.make_values(plan)
@@ -189,11 +215,15 @@ fn check(plan: Plan, seed: u64) -> List<Text> {
   sliced = play(plan, seed, :optimized, :in_turns, headroom_percent: 60)
   expect sliced.work() == whole.work()
   expect play(plan, seed, :plain, :in_turns, headroom_percent: 0).log == sliced.log
-  _ = play(plan, seed, Mode.all[Int(seed % 3)], :giving_up, headroom_percent: u16(seed % 2) * 60)
+  mode = Mode.all[Int(seed % 3)]
+  _ = play(plan, seed, mode, :giving_up, headroom_percent: u16(seed % 2) * 60)
+  expect play(plan, seed, mode, :cut_off, headroom_percent: 60).work() == whole.work()
   sliced.log
 }
 
-test "pauses and late inputs change no answer, and repeat no work" (seed: u64) {
+test "pauses, late inputs and running out of calls change no answer, and repeat no work" (
+  seed: u64,
+) {
   set_time_limit(120s)
   _ = check(random_web(seed), seed)
   _ = check(plan_for(random_program(seed)), seed)
