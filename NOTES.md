@@ -1,9 +1,7 @@
 # Notes
 
 ## Open questions
-- Is it right that a fallback never hides a loop? The ticket only exempts the two limits, but rule 3 says that a value that needs itself is reported as a loop. Hiding one would break rule 8 too: with `a = b or 1` and `b = a or 2`, both would be 2 if `a` went first, and 1 if `b` did. So the rules win. A fallback that's wholly outside the loop, as in `(let x = x + 1 in x) or 7`, could be allowed without breaking rule 8, but that loop would go unreported, so it's a loop too.
-- Is it right that a fallback covers `:input_released`? The host causes that fault, as it does those of the limits, but the ticket only exempts the limits.
-- Should the stack be held closer to `max_words`? With a limit of 20,000, a program can use about 25,500 words without a fault, since the stack may double between checks. Checking sooner would make some programs fail that now give answers, so it's left as it is.
+None.
 
 ## Rules that must always hold
 1. Nothing is worked out twice: each thunk is evaluated at most once.
@@ -17,6 +15,7 @@
 9. Pausing never makes anything be worked out twice, and I'm never asked for an input that isn't needed.
 10. If I release what I've finished with, feeding in an endless list, or giving up any number of paused evaluations, doesn't fill memory.
 11. When the first part of a fallback has a value, I get that value, and the second part isn't evaluated.
+12. Memory aside, running out of calls never changes a value's later answer, or makes anything be worked out twice.
 
 ## Other rules
 - Rule 2 covers even a harmless `n + 1`. A thunk that only one piece of code can reach may be evaluated in place, without being built.
@@ -27,13 +26,13 @@
 - Operands are evaluated from left to right, and a function before its arguments. If two parts would fail, the fault is the first one's.
 - An operand that isn't a number is only a fault once both operands have been evaluated.
 - A `case` with no arm for its value is `no_match`, and so is an `if_else` on anything but True or False.
-- A fallback covers every fault but `loop`, `too_many_calls` and `out_of_memory`, whether it's new or one that a thunk has kept. An input that hasn't been supplied yet isn't a fault, so the first part waits for it.
+- A fallback covers every fault but `loop`, `too_many_calls` and `out_of_memory`, whether it's new or one that a thunk has kept. So it covers `input_released`, and never a loop, even one that's wholly inside its first part. An input that hasn't been supplied yet isn't a fault, so the first part waits for it.
 - The thunks that a fallback's first part was evaluating keep their fault. A fallback itself counts as neither a call nor a thunk.
 - A name can't be given twice in one `let`, parameter list or arm, and a `case` can't have two arms for one constructor.
 - A constructor always takes all of its fields. To pass one as a function, wrap it in a `lambda`.
-- A thunk that's cut off by `max_calls` or `max_words` keeps that fault too, since starting it again would evaluate it twice.
-- `max_calls` starts again with each `evaluate` or `apply`, and with each part that `show` evaluates. If one of those has taken up paused work and is cut off, that work keeps the fault too.
-- An `apply` that fails for want of an input isn't resumed. Calling again is a new call, which enters the function again, though the thunks that it had started carry on from where they stopped.
+- A thunk that's cut off by `max_words` keeps that fault too, since starting it again would evaluate it twice.
+- `max_calls` starts again with each `evaluate` or `apply`, and with each part that `show` evaluates. One that's cut off leaves its thunks paused. If there's no room for them, it fails with `out_of_memory` instead, as one that needs an input does.
+- An `apply` that fails for want of an input or of calls isn't resumed. Calling again is a new call, which enters the function again, though the thunks that it had started carry on from where they stopped.
 - A slice is paused when it has entered exactly its budget of functions and needs another. A full call of a top-level function may evaluate arguments, and so wait for an input, before it counts as entered.
 - Only the handle that `input` returned can supply that input, and only releasing that handle gives it up. Another handle to it, such as a field that `evaluate` returned, does neither.
 - Making a value, or supplying an input with one that may not have been evaluated, takes memory. So it can fail with `out_of_memory`, and then changes nothing.

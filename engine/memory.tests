@@ -195,13 +195,9 @@ fn Auditor.apply(edit self, function: Word, arguments: [Word], budget: Size? = n
       :needs_stack => @processor.grow_stack(@code)
       :needs_heap(words) => @make_room(words)
       :needs_input(_) => panic("the auditor has no inputs")
-      :needs_call if budget is not none => {
+      :needs_call => {
         @processor.pause(@code)
         fail Paused {}
-      }
-      :needs_call => {
-        _ = @processor.unwind(@code, :too_many_calls)
-        fail Fault.too_many_calls
       }
       :fault(fault) => if not @processor.unwind(@code, fault) { fail fault }
     }

@@ -19,24 +19,37 @@ const resumed_words = 64
 
 // Leaves the stack empty. The instruction that's next will run when the frames come back.
 fn Processor.pause(edit self, code: Bytecode) fails Fault {
-  @make_room_to_pause(code)
+  // Only a thunk can carry on, so without one the frames take no room, and can't run out of it.
+  is_kept = @resumed is not none or @has_running_thunk()
+  if is_kept { @make_room_to_pause(code) }
   @push_frame(frame.for_detour(@next, code.instructions[@next].top))
-  number = @resumed.take() else @paused.add()
-  lowest = @paused.words(number).size
-
-  // The frame that `resume` adds to hold a thunk isn't kept.
-  holds_thunk = lowest > 0 and @paused.thunk_at(number, lowest) is not none
-  (start, end) = (first_frame + if holds_thunk { root_position } else { 0 }, copy @frame)
-  while @frame > start {
+  end = copy @frame
+  while @frame > first_frame {
     header = frame.uncollected(@stack[@frame - 1])
     @stack[@frame - 1] = header
     @count_work(code, frame.origin(header))
     @frame -= frame.distance(header)
   }
 
-  @paused.push(number, @stack[start..end])
-  @paused.mark_as_paused(number, lowest, edit @heap)
   @frame = host_frame
+  if not is_kept { return }
+  number = @resumed.take() else @paused.add()
+  lowest = @paused.words(number).size
+
+  // The frame that `resume` adds to hold a thunk isn't kept.
+  holds_thunk = lowest > 0 and @paused.thunk_at(number, lowest) is not none
+  @paused.push(number, @stack[first_frame + if holds_thunk { root_position } else { 0 }..end])
+  @paused.mark_as_paused(number, lowest, edit @heap)
+}
+
+fn Processor.has_running_thunk(self) -> Bool {
+  var start = @frame
+  while start > first_frame {
+    if frame.updates(@stack[start - 1]) { return true }
+    start -= frame.distance(@stack[start - 1])
+  }
+
+  false
 }
 
 // Carries on with a paused thunk in the current frame, and gives it a new first word.

@@ -29,6 +29,7 @@ const first_frame = 2
 // Memory is counted in words of 8 bytes.
 pub data Options {
   // How many functions one `evaluate` or `apply` may enter. This stops a program that never ends.
+  // Work that's cut off is left paused, and whatever needs it next carries on.
   max_calls: Size? = none,
 
   // How much stack, paused work and reachable graph there may be. It's checked at each full
@@ -94,7 +95,7 @@ type Stop =
   | needs_input(handle_position: Size)
   | fault(Fault)
 
-// The run has entered all the functions that it may. Its frames are still on the stack.
+// The run has entered all the functions that it may, and has been paused.
 data OutOfCalls {}
 
 // The run needs an input that hasn't been supplied, and has been paused.
@@ -167,7 +168,6 @@ fn Processor.fit_to(edit self, code: Bytecode) {
 pub inline fn Processor.run(edit self, edit code: Bytecode, entry: Label) -> Word
     fails Fault | Waiting {
   @run_for(edit code, entry, calls: @options.max_calls else Int.max_value()) catch OutOfCalls(_) {
-    _ = @unwind(code, :too_many_calls)
     fail Fault.too_many_calls
   }
 }
@@ -176,14 +176,7 @@ pub inline fn Processor.run(edit self, edit code: Bytecode, entry: Label) -> Wor
 pub fn Processor.run_slice(edit self, edit code: Bytecode, value: Word, calls: Size) -> Word?
     fails Fault | Waiting {
   @pass(0, value)
-  @run_for(edit code, evaluate_label, calls) catch OutOfCalls(_) {
-    @pause(code) catch fault {
-      _ = @unwind(code, fault)
-      fail fault
-    }
-
-    return none
-  }
+  @run_for(edit code, evaluate_label, calls) catch OutOfCalls(_) { return none }
 }
 
 inline fn Processor.run_for(edit self, edit code: Bytecode, entry: Label, calls: Int) -> Word
@@ -213,7 +206,10 @@ fn Processor.run_until_finished(edit self, edit code: Bytecode) fails Fault | Wa
       :needs_quick_form => @quicken(edit code)
       :needs_stack => @grow_stack(code)
       :needs_heap(words) => @make_room(code, words)
-      :needs_call => fail OutOfCalls {}
+      :needs_call => {
+        @pause(code)
+        fail OutOfCalls {}
+      }
       :needs_input(position) => {
         @pause(code)
         fail Waiting { input: @held.at(position) }

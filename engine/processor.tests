@@ -24,7 +24,7 @@ fn Rig.new(mode: Mode, program: Program, max_calls: Size? = none) -> Rig {
     resolve.resolve(if mode is :too_large { enlarged(program) } else { program })
   var code = compile.compile(definitions, constructors, limits_calls: max_calls is not none)
   var processor = Processor.new(edit code, Options { max_calls, is_optimized: mode is not :plain })
-  (processor.limit, processor.full_limit) = (1 << 16, 1 << 16)
+  (processor.limit, processor.full_limit, processor.paused_limit) = (1 << 16, 1 << 16, 1 << 16)
   processor.heap.grow_to(processor.limit + heap_slack, 0)
   Rig { code, positions, processor }
 }
@@ -52,12 +52,15 @@ fn Rig.run_slowly(edit self, entry: Label) -> Word fails Fault {
     builds_thunk = @code.instructions[processor.next].op is :build(_, :thunk(_), _)
     processor.step(@code) catch stop {
       match stop {
-        :finished => return processor.stack[host_frame]
+        :finished => {
+          result = copy processor.stack[host_frame]
+          processor.resume(@code, processor.resumed else return result, result)
+        }
         :needs_stack => processor.grow_stack(@code)
         :needs_heap(_) | :needs_quick_form => panic("the rig's heap is too small")
         :needs_input(_) => panic("the rig has no inputs")
         :needs_call => {
-          _ = processor.unwind(@code, :too_many_calls)
+          processor.pause(@code)
           fail Fault.too_many_calls
         }
         :fault(fault) => if not processor.unwind(@code, fault) { fail fault }

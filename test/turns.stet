@@ -113,6 +113,14 @@ fn pause_a_thousand(options: Options, gives_up: Bool) -> Bool {
   true
 }
 
+fn cut_off_a_thousand(options: Options) {
+  var machine = Machine.new(library(), Options { ..options, max_calls: 10_000, max_words: 500_000 })
+  for _ in 0..1000 {
+    _ = machine.apply(:global("count"), [:number(million)]) catch Fault.too_many_calls { continue }
+    panic("it wasn't cut off")
+  }
+}
+
 // Returns the best time of three, since the machine may be busy.
 fn count_in_turns(options: Options, budget: Int) -> Duration {
   times = List.filled_by(3, _ => timed("two deep counts, in slices of {budget}", () => {
@@ -191,6 +199,7 @@ fn main() {
       () => ensure(pause_a_thousand(options, gives_up: true), "memory ran out"),
     )
     ensure(not pause_a_thousand(options, gives_up: false), "paused work doesn't count")
+    _ = timed("cutting off", () => cut_off_a_thousand(Options { is_optimized }))
     (whole, sliced) = (count_in_turns(options, budget: 2 * depth), count_in_turns(options, 1000))
     ensure(sliced <= whole * 10, "deep work is too slow in slices")
     (shallow, deep) = (feed_beneath(options, thunks: 100), feed_beneath(options, thunks: depth))

@@ -103,7 +103,7 @@ test "the limits aren't covered" {
   expect hurried.take_trace() == [] and cramped.take_trace() == []
 }
 
-test "nor is a limit's fault that a thunk has kept" {
+test "nor are they when a thunk that they've cut off is needed again" {
   var program = with_sink()
   program.value("deep", sink(3_000_000))
   expr = name("deep").or_else(number(5))

@@ -22,11 +22,11 @@ test "each evaluation may make exactly max_calls calls" {
   }
 }
 
-test "a thunk that's cut off keeps the fault, and isn't started again" {
+test "a thunk that never ends is cut off each time, after max_calls more calls" {
   var machine = machine_with(Options { max_calls: 100 })
   expect machine.evaluate(:global("stuck")) fails Fault.too_many_calls
   expect machine.evaluate(:global("stuck")) fails Fault.too_many_calls
-  expect machine.statistics().calls == 100
+  expect machine.statistics().calls == 200
 }
 
 test "a job that runs out of calls doesn't spoil a table that later jobs share" {
@@ -53,6 +53,40 @@ test "a value that ran out of calls carries on, but calling again is a new call"
   for _ in 0..5 {
     expect machine.apply(:global("count"), [:number(250)]) fails Fault.too_many_calls
   }
+}
+
+test "work that ran out of calls is reclaimed once nothing needs it" {
+  set_time_limit(120s)
+  options = Options { max_calls: 1000, max_words: 50_000 }
+  var machine = machine_in(each(Mode.all), with_count(), options)
+  for _ in 0..200 {
+    expect machine.apply(:global("count"), [:number(1_000_000)]) fails Fault.too_many_calls
+    value = machine.delay(:global("count"), [:number(1_000_000)])
+    expect machine.evaluate(value) fails Fault.too_many_calls
+    machine.release(value)
+  }
+}
+
+test "it counts toward max_words while it's kept, and that limit spoils it" {
+  options = Options { max_calls: 1000, max_words: 50_000 }
+  var machine = machine_in(each(Mode.all), with_count(), options)
+  value = machine.delay(:global("count"), [:number(1_000_000)])
+  var faults = List.filled_by(200, _ => {
+    _ = machine.evaluate(value) catch Fault(fault) { return fault }
+    panic("it has finished")
+  })
+
+  faults.dedup()
+  expect faults == [:too_many_calls, :out_of_memory]
+  calls = machine.statistics().calls
+  expect machine.evaluate(value) fails Fault.out_of_memory
+  expect machine.statistics().calls == calls
+}
+
+test "a call that's cut off while it's evaluating no thunk needs no room to be paused" {
+  var machine = machine_with(Options { max_calls: 100, max_words: 10 })
+  expect machine.apply(:global("spin"), [:number(0)]) fails Fault.too_many_calls
+  expect machine.statistics().collections == 0
 }
 
 test "a fault doesn't lose count of the calls that were under way" {

@@ -152,15 +152,16 @@ test "a fault in shared work reaches each value that was waiting for it" {
   expect machine.run_slice(:global("a"), budget: 0) fails Fault.error("late")
 }
 
-test "max_calls still spoils the paused work that it cuts off, and a slice reports that" {
+test "a slice carries on with the paused work that max_calls has cut off" {
   var machine = sliced_machine(with_shared(count(999)), Options { max_calls: 3 })
   expect machine.run_slice(:global("a"), budget: 400) == :paused
   expect machine.evaluate(:global(each("a", "b"))) fails Fault.too_many_calls
-  for value in ["shared", "a", "b"] {
-    expect machine.run_slice(:global(value), budget: 9999) fails Fault.too_many_calls
+  expect machine.statistics().calls == 403
+  for extra, value in ["shared", "a", "b"] {
+    expect machine.run_slice(:global(value), budget: 9999) == :finished(:number(999 + extra))
   }
 
-  expect machine.statistics().calls == 403
+  expect machine.statistics().calls == 1000 and machine.take_trace() == ["s"]
 }
 
 test "a frame of over a thousand slots can be paused, and can take up paused work" {

@@ -215,8 +215,8 @@ fn check(plan: Plan, seed: u64) -> List<Text> {
   sliced = play(plan, seed, :optimized, :in_turns, headroom_percent: 60)
   expect sliced.work() == whole.work()
   expect play(plan, seed, :plain, :in_turns, headroom_percent: 0).log == sliced.log
-  mode = Mode.all[Int(seed % 3)]
-  _ = play(plan, seed, mode, :giving_up, headroom_percent: u16(seed % 2) * 60)
+  _ = play(plan, seed, Mode.all[Int(seed % 3)], :giving_up, headroom_percent: u16(seed % 2) * 60)
+  mode: Mode = if seed % 3 == 0 { :plain } else { :optimized }
   expect play(plan, seed, mode, :cut_off, headroom_percent: 60).work() == whole.work()
   sliced.log
 }
