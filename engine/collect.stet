@@ -70,7 +70,7 @@ pub inline fn Collector.mark_from(
 
   if not word.points_above(root, @start) { return root }
   var value: Word = root
-  span = mark(edit @marks, heap, constructors, @start, edit value, edit @paused)
+  span = mark(edit @marks, edit heap, constructors, @start, edit value, edit @paused)
   if span.start < span.end {
     scan(edit @marks, edit heap, constructors, @start, span, edit @unscanned, edit @paused)
   }
@@ -133,7 +133,7 @@ fn scan(
 
       if not word.points_above(heap[address], start) { continue }
       var value: Word = heap[address]
-      found = mark(edit marks, heap, constructors, start, edit value, edit paused)
+      found = mark(edit marks, edit heap, constructors, start, edit value, edit paused)
       heap[address] = value
       if found.start == found.end { continue }
       if next.end == 0 { next = found } else { unscanned.push(found) }
@@ -147,7 +147,7 @@ fn scan(
 // thunk that has been overwritten isn't kept, and its value replaces the pointer.
 inline fn mark(
   edit marks: [u64],
-  heap: [Word],
+  edit heap: [Word],
   constructors: [Constructor],
   start: Address,
   edit pointer: Word,
@@ -180,8 +180,14 @@ inline fn mark(
   while word.is_thunk(pointer) and word.is_value(heap[word.address_of(pointer)]) {
     invariant word.points_above(pointer, start) and is_same_value(heap, old pointer, pointer)
 
-    pointer = heap[word.address_of(pointer)]
+    link = word.address_of(pointer)
+    pointer = heap[link]
     if not word.points_above(pointer, start) { return no_span }
+
+    // Many pointers may lead into one long chain of thunks, so each walk halves it.
+    if word.is_thunk(pointer) and word.is_thunk(heap[word.address_of(pointer)]) {
+      heap[link] = heap[word.address_of(pointer)]
+    }
   }
 
   address = word.address_of(pointer)

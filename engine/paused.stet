@@ -107,6 +107,15 @@ pub inline fn PausedStacks.thunk_at(self, number: Size, position: Int) -> Word? 
   words[position - frame.distance(header) + frame.slot_of(header)]
 }
 
+// Replaces the thunk that the top frame is waiting for with one that has the same value.
+pub fn PausedStacks.wait_for(edit self, number: Size, thunk: Word) {
+  edit stack = @stacks[number]
+  header = copy stack.words[stack.words.size - 1]
+  start = stack.words.size - frame.distance(header)
+  stack.words[start + frame.slot_of(header)] = thunk
+  stack.settled = min(stack.settled, start)
+}
+
 // Visits the header above each frame that starts at `lowest` or later, from the top down.
 pub inline fn PausedStacks.visit_headers(self, number: Size, lowest: Int, visit: fn(Header)) {
   words = @stacks[number].words

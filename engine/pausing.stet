@@ -36,8 +36,10 @@ fn Processor.pause(edit self, code: Bytecode) fails Fault {
   number = @resumed.take() else @paused.add()
   lowest = @paused.words(number).size
 
-  // The frame that `resume` adds to hold a thunk isn't kept.
+  // The frame that `resume` adds to hold a thunk isn't kept. By now it may hold one that the first
+  // has returned.
   holds_thunk = lowest > 0 and @paused.thunk_at(number, lowest) is not none
+  if holds_thunk { @paused.wait_for(number, @stack[first_frame]) }
   @paused.push(number, @stack[first_frame + if holds_thunk { root_position } else { 0 }..end])
   @paused.mark_as_paused(number, lowest, edit @heap)
 }
@@ -52,8 +54,8 @@ fn Processor.has_running_thunk(self) -> Bool {
   false
 }
 
-// Carries on with a paused thunk in the current frame, and gives it a new first word.
-fn Processor.take_up(edit self, code: Bytecode, thunk: Word, mark: Word) {
+// Carries on with a paused thunk in the current frame.
+fn Processor.take_up(edit self, code: Bytecode, thunk: Word) {
   state = @heap[word.address_of(thunk)]
   (number, position) = (word.detail_of(state), word.address_of(state))
   if position == root_position and @is_only_evaluating(thunk) {
@@ -62,7 +64,7 @@ fn Processor.take_up(edit self, code: Bytecode, thunk: Word, mark: Word) {
   }
 
   @restore(code, number, position)
-  @overwrite(word.address_of(thunk), mark)
+  @heap[word.address_of(thunk)] = word.pack(word.running_tag, 0, 0)
 }
 
 // Whether the current frame is for this thunk, and its result will go straight to the host.

@@ -649,16 +649,35 @@ inline fn Processor.follow(edit self, slot: Slot) -> Bool {
     word.running_tag => fail Stop.fault(:loop)
     word.failed_tag => fail Stop.fault(@faults.key_at(word.detail_of(state)))
     word.input_tag => fail Stop.needs_input(word.address_of(state))
-    else => @stack[@frame + slot] = state
+    else => {
+      @shorten_chain(word.address_of(@slot(slot)))
+      @stack[@frame + slot] = state
+    }
   }
 
   true
 }
 
+// Thunks that return paused ones can form a chain of any length, each pointing to the next. So one
+// that's read skips a link, and reading them all takes little more time than walking it once.
+inline fn Processor.shorten_chain(edit self, address: Address) {
+  link = copy @heap[address]
+  if not @leads_on(link) { return }
+
+  // A word mustn't be remembered twice. One that has been points to a young thunk, which can skip.
+  if address < @old_size and word.points_above(link, @old_size) { return }
+  @overwrite(address, @heap[word.address_of(link)])
+}
+
+// Whether a word is a thunk that has been overwritten with another.
+inline fn Processor.leads_on(self, link: Word) -> Bool {
+  word.is_thunk(link) and word.is_thunk(@heap[word.address_of(link)])
+}
+
 // The captures are copied to the frame, so a running thunk keeps nothing alive by itself.
 inline fn Processor.enter_thunk(edit self, code: Bytecode, thunk: Word, mark: Word) {
   address = word.address_of(thunk)
-  if word.is_paused(@heap[address]) { return @take_up(code, thunk, mark) }
+  if word.is_paused(@heap[address]) { return @take_up(code, thunk) }
   @load_captures(address, @frame)
   @next = word.address_of(@heap[address])
   @overwrite(address, mark)
@@ -681,7 +700,9 @@ inline fn Processor.give(edit self, code: Bytecode, value: Word) {
 }
 
 // If the frame has a thunk to overwrite, both will have the same value. So the new one is made to
-// point to it, and takes over the frame, and a chain of them takes no more stack than one.
+// point to it, and takes over the frame, and a chain of them takes no more stack than one. But a
+// paused one is pointed to instead, and is left to the caller, so its frames can stay where they
+// are.
 inline fn Processor.give_thunk(edit self, code: Bytecode, slot: Slot) {
   spec state = (old self).state_of(slot)
   spec tag = word.tag_of(state)
@@ -690,7 +711,14 @@ inline fn Processor.give_thunk(edit self, code: Bytecode, slot: Slot) {
   claim fails == ((old self).is_running(state) or tag == word.failed_tag or tag == word.input_tag)
   claim if tag == word.input_tag { fails :needs_input(at) and at == word.address_of(state) }
   claim if fails { identical(self, old self) }
-  claim if succeeds and tag == word.running_tag { (old self).stopped_at(state) == @next }
+  claim if succeeds and tag == word.running_tag {
+    if (old self).waiting_position() is none {
+      (old self).stopped_at(state) == @next
+    } else {
+      has_left(old self, self, @next) and has_delivered(old self, self, (old self).word_in(slot))
+    }
+  }
+
   claim if word.is_value((old self).state_of(slot)) {
     has_reused(old self, self, slot) and @next == old @next
   }
@@ -702,8 +730,12 @@ inline fn Processor.give_thunk(edit self, code: Bytecode, slot: Slot) {
 
   thunk = @slot(slot)
   if @follow(slot) { return }
-  @count_work(code, @next)
   header = @stack[@frame - 1]
+  if frame.updates(header) and word.is_paused(@heap[word.address_of(thunk)]) {
+    return @give(code, thunk)
+  }
+
+  @count_work(code, @next)
   if frame.updates(header) {
     @enter_thunk(code, thunk, @stack[@frame - frame.distance(header) + frame.slot_of(header)])
   } else {

@@ -461,6 +461,7 @@ inline fn Processor.quick_force(edit self, at: Int, slot: Near) -> Int fails Det
 }
 
 inline fn Processor.retry_with(edit self, at: Int, slot: Near, value: Word) -> Int {
+  if @leads_on(value) { fail Detour.leave }
   @stack[@frame + slot] = value
   at
 }

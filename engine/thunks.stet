@@ -10,12 +10,21 @@ spec fn Processor.address_in(self, slot: Int) -> Int { word.address_of(@word_in(
 // A thunk's first word, which is its code word until it's started.
 spec fn Processor.state_of(self, slot: Int) -> Word { @heap.get(@address_in(slot)) else 0 }
 
-// The thunk had been overwritten, so the slot now has what it was overwritten with. Nothing ran.
+// The thunk had been overwritten, so the slot now has what it was overwritten with. Nothing ran. If
+// that's a thunk that points to another, the first may now point straight there.
 spec fn has_reused(before: Processor, after: Processor, slot: Int) -> Bool {
-  word.is_value(before.state_of(slot))
-    and after.heap == before.heap
+  (address, state) = (before.address_in(slot), before.state_of(slot))
+  onward = before.heap.get(word.address_of(state)) else 0
+  has_skipped = word.is_thunk(state)
+    and word.is_thunk(onward)
+    and address < before.heap.size
+    and after.heap == before.heap.with_item_at(address, onward)
+    and after.remembers(address)
+
+  word.is_value(state)
+    and (after.heap == before.heap or has_skipped)
     and after.frame == before.frame
-    and after.stack.get(after.frame + slot) == before.state_of(slot)
+    and after.stack.get(after.frame + slot) == state
 }
 
 // The thunk had never been started. Now its code is next, with its captures in the frame, and

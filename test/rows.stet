@@ -73,6 +73,27 @@ fn pass_on_a_loop(options: Options) {
   ensure(machine.statistics().calls == 20_100_001, "the calls are wrong")
 }
 
+// Every row is paused before one slice passes down them all, so each is left pointing to the next.
+fn collect_a_chain(options: Options) {
+  var machine = Machine.new(library(), options)
+  input = machine.input()
+  rows = rates(edit machine, input, 300_000)
+  for row in rows[1..] {
+    ensure(machine.run_slice(row, 0) == :paused, "it isn't paused")
+  }
+
+  ensure(machine.run_slice(rows[300_000], 300_000) == :waiting(input), "it isn't waiting")
+
+  // Pausing this much work brings a full collection.
+  deep = machine.delay(:global("count"), [:number(100_000_000)])
+  collections = machine.statistics().collections
+  while machine.statistics().collections == collections { _ = machine.run_slice(deep, 1_000_000) }
+  machine.supply(input, :number(20))
+  for row in rows {
+    ensure(machine.evaluate(row) == :number(20), "a row is wrong")
+  }
+}
+
 const row_count = 100_000
 
 // What the first row is. A loop and a recursion are both still running after every row's turn.
@@ -178,5 +199,6 @@ fn main() {
     options = Options { is_optimized, allows_slices: true }
     in_good_time("passing on a loop's result", () => pass_on_a_loop(options))
     in_good_time("passing on an input", () => pass_on_an_input(options))
+    in_good_time("collecting a chain", () => collect_a_chain(options))
   }
 }

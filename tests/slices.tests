@@ -145,6 +145,41 @@ test "any frame of deep work can return another paused value" {
   expect machine.run_slice(deep, budget: 7) == :finished(:number(9 + 99 - chosen))
 }
 
+test "so can any of its thunks, and that value can be paused again, and moved" {
+  var program = with_count()
+  program.function("after", ["x", "y"], strict_let("z", name("x"), name("y")))
+  program.function("next", ["x"], name("x").plus(number(1)))
+  var machine = sliced_machine(program, Options { headroom_percent: 60, min_headroom_words: 0 })
+
+  // The thunk that's `chosen` from the bottom returns `late`, and the others each add one.
+  (bottom, late, chosen) = (machine.input(), machine.input(), each(0..40))
+  var value = bottom
+  for at in 0..80 {
+    value = if at == chosen {
+      machine.delay(:global("after"), [value, late])
+    } else {
+      machine.delay(:global("next"), [value])
+    }
+  }
+
+  expect machine.run_slice(value, budget: 80) == :waiting(bottom)
+  make_garbage(edit machine, words: 2000)
+
+  // This is younger than the frames that will wait for it.
+  newer = machine.delay(:global("count"), [:number(9)])
+  expect machine.run_slice(newer, budget: 1) == :paused
+  machine.supply(late, newer)
+  machine.supply(bottom, :number(0))
+  expect machine.run_slice(value, budget: 1) == :paused
+  make_garbage(edit machine, words: 2000)
+  expect machine.evaluate(value) == :number(9 + 79 - chosen)
+  expect machine.evaluate(newer) == :number(9)
+}
+
+fn make_garbage(edit machine: Machine, words: Int) {
+  for _ in 0..words { machine.release(machine.input()) }
+}
+
 test "a fault in shared work reaches each value that was waiting for it" {
   var machine = sliced_machine(with_shared(count(9).plus(error("late"))))
   expect machine.run_slice(:global("a"), budget: 4) == :paused
