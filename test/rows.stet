@@ -8,6 +8,8 @@ import lazygraph/syntax { Program, call, if_else, name, number, strict_let }
 // Each of these takes well under a second, and took minutes when its time was quadratic.
 const time_limit = 5s
 
+const row_count = 100_000
+
 fn library() -> Program {
   var program = Program.new()
   (n, before, zero, one) = (name("n"), name("before"), number(0), number(1))
@@ -15,6 +17,7 @@ fn library() -> Program {
   program.function("rate", ["x", "before"], number(100).divided_by(name("x")).or_else(before))
   deeper = one.plus(call("count", [n.minus(one)]))
   program.function("count", ["n"], if_else(n.equals(zero), zero, deeper))
+  program.function("next", ["before"], before.plus(one))
   program.function("same", ["x", "before"], before)
   program.function("later", ["x", "before"], strict_let("y", call("spin", [one]), before))
   program
@@ -40,6 +43,23 @@ fn rates(edit machine: Machine, first: Value, count: Size) -> List<Value> {
   }
 
   rows
+}
+
+fn add_up(options: Options, order: Order, budget: Size) {
+  var machine = Machine.new(library(), options), rng = random.new(1)
+  input = machine.input()
+  var rows: List<Value> = [input]
+  for at in 0..row_count { rows.push(machine.delay(:global("next"), [rows[at]])) }
+  for at in positions_in(order, edit rng) {
+    ensure(machine.run_slice(rows[at], budget) == :waiting(input), "it isn't waiting")
+  }
+
+  machine.supply(input, :number(20))
+  for at, row in rows {
+    ensure(machine.evaluate(row) == :number(20 + at), "a row is wrong")
+  }
+
+  ensure(machine.statistics().calls == row_count, "the calls are wrong")
 }
 
 fn pass_on_an_input(options: Options) {
@@ -93,8 +113,6 @@ fn collect_a_chain(options: Options) {
     ensure(machine.evaluate(row) == :number(20), "a row is wrong")
   }
 }
-
-const row_count = 100_000
 
 // What the first row is. A loop and a recursion are both still running after every row's turn.
 type Start = input | loop | recursion
@@ -197,6 +215,8 @@ fn main() {
 
   for is_optimized in [true, false] {
     options = Options { is_optimized, allows_slices: true }
+    in_good_time("totals, from first to last", () => add_up(options, :forward, budget: 100))
+    in_good_time("totals, from last to first", () => add_up(options, :backward, budget: 1_000_000))
     in_good_time("passing on a loop's result", () => pass_on_a_loop(options))
     in_good_time("passing on an input", () => pass_on_an_input(options))
     in_good_time("collecting a chain", () => collect_a_chain(options))
