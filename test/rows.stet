@@ -18,6 +18,10 @@ fn library() -> Program {
   deeper = one.plus(call("count", [n.minus(one)]))
   program.function("count", ["n"], if_else(n.equals(zero), zero, deeper))
   program.function("next", ["before"], before.plus(one))
+  program.function("add", ["x", "before"], before.plus(one))
+  program.function("try_add", ["x", "before"], one.plus(before).or_else(zero))
+  lower = one.plus(call("beneath", [n.minus(one), name("x")]))
+  program.function("beneath", ["n", "x"], if_else(n.equals(zero), name("x"), lower))
   program.function("same", ["x", "before"], before)
   program.function("later", ["x", "before"], strict_let("y", call("spin", [one]), before))
   program
@@ -114,8 +118,10 @@ fn collect_a_chain(options: Options) {
   }
 }
 
-// What the first row is. A loop and a recursion are both still running after every row's turn.
-type Start = input | loop | recursion
+// What the first row is. The first two wait, and the others are still running after every turn.
+type Start = input | deep_input | loop | recursion
+
+fn Start.waits(self) -> Bool { self is :input | :deep_input }
 
 type Order = forward | backward | shuffled
 
@@ -135,9 +141,13 @@ data Column {
 fn pick<T: Copy>(edit rng: random.Rng, choices: [T]) -> T { choices[rng.below(choices.size)] }
 
 fn draw_column(edit rng: random.Rng) -> Column {
-  functions: List<Text> = ["rate", "same", "later"]
+  start = pick(edit rng, Start.all)
+
+  // Rows that add make deep work, and taking turns at that is only cheap while it's waiting.
+  var functions: List<Text> = ["rate", "same", "later"]
+  if start.waits() { functions.extend(["add", "try_add"]) }
   Column {
-    start: pick(edit rng, Start.all),
+    start,
     functions: List.filled_by(1 + rng.below(3), _ => pick(edit rng, functions)),
     head_start: if rng.chance(0.5) { rng.below(2) } else { none },
     turn: pick(edit rng, Turn.all),
@@ -154,55 +164,63 @@ fn positions_in(order: Order, edit rng: random.Rng) -> List<Int> {
   positions
 }
 
-const calls_per_turn = 10
-
-fn take_turn(edit machine: Machine, turn: Turn, row: Value) {
+// Returns the input that the row is waiting for, or none if it has run out of calls.
+fn take_turn(edit machine: Machine, turn: Turn, row: Value, budget: Size) -> Value? {
   {
     match turn {
-      :slice => if machine.run_slice(row, calls_per_turn) is not :finished(_) { return }
+      :slice => match machine.run_slice(row, budget) {
+        :waiting(input) => return input
+        :paused => return none
+        :finished(_) => {}
+      }
       :evaluation => _ = machine.evaluate(row)
       :call => _ = machine.apply(:global("same"), [:number(0), row])
     }
   } catch e {
-    if e is NeedsInput(_) | Fault(:too_many_calls) { return }
+    if e is NeedsInput(needs) { return needs.input }
+    if e is Fault(:too_many_calls) { return none }
   }
 
   panic("a row has ended too soon")
 }
 
 fn run_column(column: Column, edit rng: random.Rng) {
-  options = Options {
-    is_optimized: column.is_optimized,
-    allows_slices: true,
-    max_calls: calls_per_turn,
-  }
-
+  (length, plenty) = (20 * row_count, 100 * row_count)
+  budget = if column.start.waits() { plenty } else { 10 }
+  options = Options { is_optimized: column.is_optimized, allows_slices: true, max_calls: budget }
   var machine = Machine.new(library(), options)
-  length = 2 * calls_per_turn * row_count
+  inputs = [machine.input(), machine.input()]
   (first, answer) = match column.start {
-    :input => (machine.input(), 20)
+    :input => (inputs[0], 20)
+    :deep_input => (machine.delay(:global("beneath"), [:number(length), inputs[0]]), length + 20)
     :loop => (machine.delay(:global("spin"), [:number(length)]), 0)
     :recursion => (machine.delay(:global("count"), [:number(length)]), length)
   }
 
-  var rows: List<Value> = [first]
+  var rows: List<Value> = [first], answers: List<Int> = [answer]
   for at in 0..row_count {
     function = column.functions[at % column.functions.size]
     rows.push(machine.delay(:global(function), [:number(0), rows[at]]))
+    answers.push(answers[at] + Int(function.ends_with("add")))
   }
 
-  if column.head_start is some(budget) {
-    for at in positions_in(:backward, edit rng) { _ = machine.run_slice(rows[at], budget) }
+  if column.head_start is some(calls) {
+    for at in positions_in(:backward, edit rng) { _ = machine.run_slice(rows[at], calls) }
   }
 
-  for at in positions_in(column.turn_order, edit rng) {
-    take_turn(edit machine, column.turn, rows[at])
+  // The first input is supplied with the second, so rows that wait have to wait again.
+  for round, input in inputs {
+    awaited: Value? = if column.start.waits() { input } else { none }
+    for at in positions_in(column.turn_order, edit rng) {
+      ensure(take_turn(edit machine, column.turn, rows[at], budget) == awaited, "a turn is wrong")
+    }
+
+    if awaited is none { break }
+    machine.supply(input, inputs.get(round + 1) else :number(20))
   }
 
-  if column.start is :input { machine.supply(first, :number(answer)) }
   for at in positions_in(column.read_order, edit rng) {
-    progress = machine.run_slice(rows[at], budget: length + 4 * row_count)
-    ensure(progress == :finished(:number(answer)), "a row is wrong")
+    ensure(machine.run_slice(rows[at], plenty) == :finished(:number(answers[at])), "a row is wrong")
   }
 }
 
