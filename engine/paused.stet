@@ -9,6 +9,7 @@
 
 import ./bytecode { Bytecode, evaluate_label }
 import ./frame { Header }
+import ./handles { Handle }
 import ./liveness { Liveness }
 import ./word { Address, Word }
 
@@ -21,9 +22,10 @@ pub const root_position = 2
 // A stack with no words is vacant.
 data Stack {
   words: List<Word> = [],
-  largest: Size = 0,  // The most words that it has had since it last gave memory back.
-  settled: Size = 0,  // The frames below this had no young objects at the last collection.
-  reached: Size = 0,  // A full collection has marked from the frames that start here or later.
+  largest: Size = 0,      // The most words that it has had since it last gave memory back.
+  settled: Size = 0,      // The frames below this had no young objects at the last collection.
+  reached: Size = 0,      // A full collection has marked from the frames that start here or later.
+  input: Handle? = none,  // What it last stopped for, unless that was a call.
 }
 
 pub type PausedStacks { stacks: List<Stack> = [], vacant: List<Size> = [], frame_words: Int = 0 }
@@ -40,6 +42,12 @@ pub fn PausedStacks.words_in_use(self) -> Int {
 pub fn PausedStacks.capacity(self) -> Size { @stacks.size }
 
 pub fn PausedStacks.words(self, number: Size) -> [Word] { @stacks[number].words }
+
+pub fn PausedStacks.input(self, number: Size) -> Handle? { @stacks[number].input }
+
+pub fn PausedStacks.set_input(edit self, number: Size, input: Handle?) {
+  @stacks[number].input = input
+}
 
 pub spec fn PausedStacks.frames_of(self, number: Int) -> [Word] {
   if @stacks.get(number) is some(stack) { stack.words } else { [] }

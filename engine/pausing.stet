@@ -9,6 +9,9 @@
 // part of the evaluation: needing one of their thunks is a loop, and a fault spoils all those above
 // the nearest fallback.
 //
+// A stack that stopped for an input remembers which, and isn't touched until the host supplies or
+// releases that. Whatever needs one of its thunks meanwhile just stops for the same input.
+//
 // A frame's work is only counted when it ends. So it's added to the statistics as the frame is put
 // aside, and taken off again as it comes back.
 
@@ -18,7 +21,7 @@ part of processor
 const resumed_words = 64
 
 // Leaves the stack empty. The instruction that's next will run when the frames come back.
-fn Processor.pause(edit self, code: Bytecode) fails Fault {
+fn Processor.pause(edit self, code: Bytecode, input: Handle? = none) fails Fault {
   // Only a thunk can carry on, so without one the frames take no room, and can't run out of it.
   is_kept = @resumed is not none or @has_running_thunk()
   if is_kept { @make_room_to_pause(code) }
@@ -42,6 +45,16 @@ fn Processor.pause(edit self, code: Bytecode) fails Fault {
   if holds_thunk { @paused.wait_for(number, @stack[first_frame]) }
   @paused.push(number, @stack[first_frame + if holds_thunk { root_position } else { 0 }..end])
   @paused.mark_as_paused(number, lowest, edit @heap)
+  @paused.set_input(number, input)
+}
+
+// Returns the input that a thunk with this first word is still waiting for, if it's known to be.
+inline fn Processor.awaited_by(self, state: Word) -> Handle? {
+  claim if result is some(input) { word.is_paused(state) and @open_input(input) is not none }
+
+  if not word.is_paused(state) { return none }
+  input = try @paused.input(word.detail_of(state))
+  if @open_input(input) is none { none } else { input }
 }
 
 fn Processor.has_running_thunk(self) -> Bool {

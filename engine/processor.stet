@@ -211,8 +211,9 @@ fn Processor.run_until_finished(edit self, edit code: Bytecode) fails Fault | Wa
         fail OutOfCalls {}
       }
       :needs_input(position) => {
-        @pause(code)
-        fail Waiting { input: @held.at(position) }
+        input = @held.at(position)
+        @pause(code, input)
+        fail Waiting { input }
       }
       :fault(fault) => fail fault
     }
@@ -604,16 +605,21 @@ inline fn Processor.apply(edit self, code: Bytecode, function_slot: Slot, remain
 inline fn Processor.force(edit self, code: Bytecode, slot: Slot) {
   spec state = (old self).state_of(slot)
   spec tag = word.tag_of(state)
+  spec is_near = code.instructions[old @next].top < frame.near_slots
+  spec awaited = if is_near { (old self).awaited_by(state) } else { none }
 
   // A thunk that's needed while this evaluation is running it is a loop. Otherwise only a failed
-  // one or an unsupplied input stops the step, and one that's paused carries on.
+  // one or an unsupplied input stops the step, and one that's paused carries on unless it's
+  // waiting.
   claim if (old self).is_running(state) { fails :fault(:loop) }
-  claim fails == ((old self).is_running(state) or tag == word.failed_tag or tag == word.input_tag)
+  claim fails == ((old self).always_stops(state) or awaited is not none)
   claim if tag == word.input_tag { fails :needs_input(at) and at == word.address_of(state) }
+  claim if awaited is some(input) and not (old self).is_running(state) {
+    fails :needs_input(at) and at == handles.position_of(input)
+  }
+
   claim if fails { identical(self, old self) }
-  claim if succeeds
-      and tag == word.running_tag
-      and code.instructions[old @next].top < frame.near_slots {
+  claim if succeeds and tag == word.running_tag and is_near {
     (old self).stopped_at(state) == @next
   }
 
@@ -621,7 +627,7 @@ inline fn Processor.force(edit self, code: Bytecode, slot: Slot) {
     has_reused(old self, self, slot) and @next == old @next
   }
 
-  claim if tag == word.code_tag and code.instructions[old @next].top < frame.near_slots {
+  claim if tag == word.code_tag and is_near {
     has_started(old self, self, slot, @next, mark: running())
       and @waiting_position() == old @frame + slot
   }
@@ -630,6 +636,7 @@ inline fn Processor.force(edit self, code: Bytecode, slot: Slot) {
   if @follow(slot) { return }
   top = code.instructions[@next].top
   if top < frame.near_slots {
+    @stop_if_waiting(thunk)
     @push_frame(frame.for_thunk(@next, top, slot))
     @enter_thunk(code, thunk, word.pack(word.running_tag, 0, 0))
   } else {
@@ -656,6 +663,13 @@ inline fn Processor.follow(edit self, slot: Slot) -> Bool {
   }
 
   true
+}
+
+// A thunk that's waiting would only stop again, so its frames are left where they are.
+inline fn Processor.stop_if_waiting(self, thunk: Word) {
+  if @awaited_by(@heap[word.address_of(thunk)]) is some(input) {
+    fail Stop.needs_input(handles.position_of(input))
+  }
 }
 
 // Thunks that return paused ones can form a chain of any length, each pointing to the next. So one
@@ -706,16 +720,22 @@ inline fn Processor.give(edit self, code: Bytecode, value: Word) {
 inline fn Processor.give_thunk(edit self, code: Bytecode, slot: Slot) {
   spec state = (old self).state_of(slot)
   spec tag = word.tag_of(state)
+  spec updates = (old self).waiting_position() is not none
+  spec awaited = if updates { none } else { (old self).awaited_by(state) }
 
   claim if (old self).is_running(state) { fails :fault(:loop) }
-  claim fails == ((old self).is_running(state) or tag == word.failed_tag or tag == word.input_tag)
+  claim fails == ((old self).always_stops(state) or awaited is not none)
   claim if tag == word.input_tag { fails :needs_input(at) and at == word.address_of(state) }
+  claim if awaited is some(input) and not (old self).is_running(state) {
+    fails :needs_input(at) and at == handles.position_of(input)
+  }
+
   claim if fails { identical(self, old self) }
   claim if succeeds and tag == word.running_tag {
-    if (old self).waiting_position() is none {
-      (old self).stopped_at(state) == @next
-    } else {
+    if updates {
       has_left(old self, self, @next) and has_delivered(old self, self, (old self).word_in(slot))
+    } else {
+      (old self).stopped_at(state) == @next
     }
   }
 
@@ -735,6 +755,7 @@ inline fn Processor.give_thunk(edit self, code: Bytecode, slot: Slot) {
     return @give(code, thunk)
   }
 
+  @stop_if_waiting(thunk)
   @count_work(code, @next)
   if frame.updates(header) {
     @enter_thunk(code, thunk, @stack[@frame - frame.distance(header) + frame.slot_of(header)])

@@ -49,6 +49,13 @@ spec fn Processor.is_running(self, state: Word) -> Bool {
     and (word.address_of(state) == 0 or @resumed == word.detail_of(state))
 }
 
+// Whether no step can get past a thunk with this first word.
+spec fn Processor.always_stops(self, state: Word) -> Bool {
+  @is_running(state)
+    or word.tag_of(state) == word.failed_tag
+    or word.tag_of(state) == word.input_tag
+}
+
 // The instruction that a paused thunk's work was about to run.
 spec fn Processor.stopped_at(self, state: Word) -> Int? {
   header = try @paused.frames_of(word.detail_of(state)).last()

@@ -100,6 +100,19 @@ test "a value that just returns paused work takes no more room than that work" {
   expect machine.evaluate(value) == :number(9)
 }
 
+test "nor does one that returns work that's waiting for an input" {
+  var machine = sliced_machine(library(), Options { max_words: 200, min_headroom_words: 20 })
+  input = machine.input()
+  var value = machine.delay(:global("count"), [input])
+  for _ in 0..1000 {
+    machine.release(replace(edit value, machine.delay(:global("id"), [value])))
+    expect machine.run_slice(value, budget: 9) == :waiting(input)
+  }
+
+  machine.supply(input, :number(9))
+  expect machine.evaluate(value) == :number(9)
+}
+
 test "the machine recovers once the host gives up what took it past max_words" {
   var machine = sliced_machine(library(), Options { max_words: 20_000 })
   var kept = List<Value>()

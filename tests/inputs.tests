@@ -39,6 +39,29 @@ test "an evaluation waits for just the inputs that it needs, in order" {
   expect machine.evaluate(i) == :number(40)
 }
 
+test "values that wait behind each other name the input that's needed now" {
+  var machine = sliced_machine(library())
+  inputs = List.filled_by(3, _ => machine.input())
+  var rows: List<Value> = [:number(0)]
+  for at, input in inputs { rows.push(machine.delay(:global("add"), [rows[at], input])) }
+  order = each([1, 2, 3], [3, 2, 1], [2, 3, 1])
+  for at in order {
+    expect machine.run_slice(rows[at], budget: 9) == :waiting(inputs[0])
+  }
+
+  // The new input takes the first one's place among the handles.
+  machine.supply(inputs[0], :number(5))
+  machine.release(inputs[0])
+  _ = machine.input()
+  for at in order {
+    expect machine.run_slice(rows[at], budget: 0)
+      == if at == 1 { :finished(:number(5)) } else { :waiting(inputs[1]) }
+  }
+
+  machine.release(inputs[1])
+  expect machine.evaluate(rows[3]) fails Fault.input_released
+}
+
 test "a list can be fed an item at a time" {
   var machine = sliced_machine(library())
   (i, j, k) = (machine.input(), machine.input(), machine.input())
