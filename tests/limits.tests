@@ -1,6 +1,6 @@
 import lazygraph { Fault, Machine, Options, Statistics }
 import random
-import lazygraph/syntax { Program, call, cons, if_else, name, number, strict_let, traced }
+import lazygraph/syntax { Program, call, cons, if_else, list, name, number, strict_let, traced }
 import ./helpers { Mode, machine_in, with_count }
 
 fn machine_with(options: Options) -> Machine {
@@ -179,4 +179,15 @@ test "a stack that passes max_words between two growths is stopped at the second
 test "peak_words counts the graph that was kept when the stack grew" {
   options = Options { headroom_percent: 10, min_headroom_words: 100 }
   expect hold_and_descend(each(Mode.all), cells: 20_000, depth: 10_000, options).peak_words > 45_000
+}
+
+test "a long list that's never used doesn't loosen max_words" {
+  set_time_limit(120s)
+  var program = with_count()
+  program.value("unused", list(List.filled_by(200_000, n => number(n + 1))))
+  options = Options { max_words: 10_000, is_optimized: each(true, false) }
+  var machine = Machine.new(program, options)
+  expect machine.apply(:global("count"), [:number(300_000)]) fails Fault.out_of_memory
+  expect machine.statistics().peak_words > 10_000
+  expect machine.apply(:global("count"), [:number(100)]) == :number(100)
 }
