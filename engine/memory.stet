@@ -17,16 +17,16 @@ fn Processor.grow_stack(edit self, code: Bytecode) {
   var step = min(@frame, 1 << 16)
 
   // Only a full collection can show that `max_words` has been passed. The stack then gets more
-  // room, so that it doesn't bring one after another. A finished run has no frame to collect from.
-  if @words_in_use() > @options.max_words and @frame != host_frame {
+  // room, so that it doesn't bring one after another.
+  if @words_in_use() > @options.max_words {
     @collect_all(code, needed: 0)
     @set_limit(needed: 0)
     step = max(step, @frame / 4)
   }
 
   @note_peak(@words_in_use() - (@free - @survivors_end))
-  extra = min(step, @options.max_words - @frame + 1)
-  @stack.grow_to(@frame + frame_margin(code) + extra, 0)
+  @stack_limit = min(@frame + step, @options.max_words + 1)
+  @fit_to(code)
 }
 
 // Paused work takes nothing from the heap, so it has to bring full collections by itself.

@@ -65,7 +65,8 @@ pub type Processor {
   faults: Set<Fault> = Set(),  // What the failed thunks failed with.
 
   stack: List<Word>,
-  frame: Int = 0,          // Where slot 0 is.
+  frame: Int = 0,  // Where slot 0 is.
+  stack_limit: Int = first_frame,  // How far `frame` can go before `max_words` is checked again.
   settled_stack: Int = 0,  // The frames below this had no young objects at the last collection.
   liveness: Liveness,
 
@@ -158,10 +159,10 @@ fn Processor.add_caller(edit self, edit code: Bytecode, argument_count: Size) ->
   entry
 }
 
-// Makes room for a routine that has been added for the host.
+// Makes room for the routines that have been added.
 fn Processor.fit_to(edit self, code: Bytecode) {
   @quick.steps.grow_to(code.instructions.size, Step {})
-  @stack.grow_to(first_frame + frame_margin(code), 0)
+  @stack.grow_to(@stack_limit + frame_margin(code), 0)
 }
 
 // Runs the routine at `entry` on what has been passed, and returns its value.
@@ -230,13 +231,13 @@ fn Processor.quicken(edit self, edit code: Bytecode) {
       }
     }
 
-    @quick.steps.grow_to(code.instructions.size, Step {})
+    @fit_to(code)
   }
 
   @quick.quicken(code, Label(@next))
 }
 
-// Every frame has this much room above its start, so that only a new frame has to check for room.
+// The stack has this much room above its limit, so that only a new frame has to check for room.
 // It's enough for the frame itself, and for laying out the arguments of a call above it.
 fn frame_margin(code: Bytecode) -> Int { max(2 * code.largest_frame + 2, quick_margin) }
 
@@ -318,6 +319,9 @@ inline fn Processor.step(edit self, code: Bytecode) fails Stop {
   // So can one that's waiting for a call or an input.
   claim if fails :needs_call or fails :needs_input(_) { identical(self, old self) }
 
+  // Nothing runs above the stack's limit, however much room the widest routine has been given.
+  claim (fails :needs_stack) == (old @frame > old @stack_limit)
+
   // Only `count_call` uses up a call or waits for one, and it only waits when none is left.
   claim @calls_left == old @calls_left - Int(succeeds and op is :count_call)
   claim if not fails :needs_stack {
@@ -342,8 +346,7 @@ inline fn Processor.step(edit self, code: Bytecode) fails Stop {
   }
 
   // Given room, those only fail if there's no exact answer that fits, and then they say why.
-  claim if old @frame + frame_margin(code) <= old @stack.size
-      and has_numbers(op, old @stack, old @frame) {
+  claim if old @frame <= old @stack_limit and has_numbers(op, old @stack, old @frame) {
     match meaning.fault_of(op, old @stack, old @frame) {
       some(:overflow) => fails :fault(:overflow)
       some(_) => fails :fault(:division_by_zero)
@@ -351,7 +354,7 @@ inline fn Processor.step(edit self, code: Bytecode) fails Stop {
     }
   }
 
-  if @frame + frame_margin(code) > @stack.size { fail Stop.needs_stack }
+  if @frame > @stack_limit { fail Stop.needs_stack }
   match code.instructions[@next].op {
     :constant(target, value) => @put(target, value)
     :move(target, source) => @put(target, @slot(source))

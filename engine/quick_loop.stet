@@ -34,7 +34,7 @@ fn Processor.run_quickly(edit self, code: Bytecode) {
 
 // This is all that the quick loop needs in order to do without most checks.
 inline fn Processor.is_in_bounds(self) -> Bool {
-  1 <= @frame <= @stack.size - quick_margin
+  1 <= @frame <= @stack_limit <= @stack.size - quick_margin
     and 0 <= @free
     and @limit <= min(@heap.size, word.max_address) - heap_slack
 }
@@ -376,7 +376,7 @@ inline fn Processor.move_each(edit self, moves: [Move], count: Int) {
 // Where a new frame would start.
 inline fn Processor.callee(self, header: Header) -> Int fails Detour {
   callee = @frame + frame.near_distance(header)
-  if callee > @stack.size - quick_margin { fail :leave }
+  if callee > @stack_limit { fail :leave }
   callee
 }
 
@@ -483,7 +483,7 @@ inline fn Processor.quick_give_thunk(edit self, at: Int, slot: Near) -> Int fail
   address = @readable(@slot(slot))
   state = @heap[address]
   if word.is_value(state) { return @retry_with(at, slot, state) }
-  if not can_enter(state) or @frame + 2 > @stack.size - quick_margin { fail :leave }
+  if not can_enter(state) or @frame + 2 > @stack_limit { fail :leave }
   @quick.steps[at].exits += 1
   header = @stack[@frame - 1]
   if frame.updates(header) {
