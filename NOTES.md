@@ -16,6 +16,7 @@ None.
 10. If I release what I've finished with, feeding in an endless list, or giving up any number of paused evaluations, doesn't fill memory.
 11. When the first part of a fallback has a value, I get that value, and the second part isn't evaluated.
 12. Memory aside, running out of calls never changes a value's later answer, or makes anything be worked out twice.
+13. Definitions that I never use don't let a program go further past the memory limit.
 
 ## Other rules
 - Rule 2 covers even a harmless `n + 1`. A thunk that only one piece of code can reach may be evaluated in place, without being built.
@@ -37,7 +38,7 @@ None.
 - Only the handle that `input` returned can supply that input, and only releasing that handle gives it up. Another handle to it, such as a field that `evaluate` returned, does neither.
 - Making a value, or supplying an input with one that may not have been evaluated, takes memory. So it can fail with `out_of_memory`, and then changes nothing.
 - Paused work counts toward `max_words` as it did on the stack, with a few more words for each evaluation. It's checked when an evaluation pauses too, and can pass the limit by about a quarter before that's noticed.
-- The trace grows until the host takes it, and doesn't count toward `max_words`. Nor does the code, which the program's size limits.
+- The trace grows until the host takes it, and doesn't count toward `max_words`. Nor does the code, which the program's size limits. Each top-level definition counts as one word, but one that isn't used never puts off a check.
 - The stack is checked against `max_words` when it grows, and may double before the next check. So together with the graph, it can pass the limit by up to its own size at the last check.
 - The stack keeps the largest size that it has had, and going that deep again isn't checked against `max_words` until the next full collection.
 - `statistics()` counts the calls, thunks and partial functions of the program as it's written, including those that the optimizer does without. A full call of a top-level function that starts by evaluating some arguments takes no thunks for those, or for any that it ignores. Paused work counts, even once it's given up. A delayed call is one thunk, and an input is none. Only `collections` and `peak_words` depend on how it's run.

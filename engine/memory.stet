@@ -17,8 +17,9 @@ fn Processor.grow_stack(edit self, code: Bytecode) {
   var step = min(@frame, 1 << 16)
 
   // Only a full collection can show that `max_words` has been passed. The stack then gets more
-  // room, so that it doesn't bring one after another.
-  if @words_in_use() > @options.max_words {
+  // room, so that it doesn't bring one after another. Unused definitions only bring one that's sure
+  // to fail, since one that passed would put off the next.
+  if max(@words_at_work(code), @frame + code.globals.size) > @options.max_words {
     @collect_all(code, needed: 0)
     @set_limit(needed: 0)
     step = max(step, @frame / 4)
@@ -68,13 +69,14 @@ fn Processor.collect_all(edit self, code: Bytecode, needed: Int) {
   @collect(code, is_full: true)
   @note_peak(@words_in_use() + needed)
   if @words_in_use() + needed > @options.max_words { fail Fault.out_of_memory }
-  share = @words_in_use() * @options.headroom_percent / 100
+  at_work = @words_at_work(code)
+  share = at_work * @options.headroom_percent / 100
   @headroom = max(min(share, 2 * @options.max_words), @least_room())
   @full_limit = min(@free + needed + @headroom, word.max_address - heap_slack)
   @credit = @nursery_size()
 
   // Like the stack, paused work gets some room even if it's close to `max_words`.
-  room = min(@headroom, max(@options.max_words - @words_in_use(), @words_in_use() / 4))
+  room = min(@headroom, max(@options.max_words - at_work, at_work / 4))
   @paused_limit = min(@paused.words_in_use() + @frame + room, word.max_address)
   if @free + needed > @full_limit { fail Fault.out_of_memory }
 }
@@ -92,13 +94,20 @@ fn Processor.collect_young(edit self, code: Bytecode) {
 // The roots count too, since a full collection has to visit them.
 fn Processor.words_in_use(self) -> Int { @free + @frame + @held.size + @paused.words_in_use() }
 
+// This leaves out the definitions that haven't been started. It decides when `max_words` is
+// checked, since they could otherwise put a check off. A collection doesn't visit them, so they
+// need no room.
+fn Processor.words_at_work(self, code: Bytecode) -> Int {
+  @words_in_use() - (code.globals.size - @started.size)
+}
+
 fn Processor.collect(edit self, code: Bytecode, is_full: Bool) {
   @statistics.collections += 1
   var collector = replace(edit @collector, Collector.new())
   var heap = @heap.take()
   var remembered = @remembered.take()
   if is_full {
-    remembered = List.filled_by(code.globals.size, position => u32(1 + position))
+    remembered = @started
     (@old_size, @settled_stack) = (1 + code.globals.size, 0)
     @paused.begin_full_collection()
   }

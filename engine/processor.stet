@@ -74,6 +74,9 @@ pub type Processor {
   resumed: Size? = none,  // The paused stack that has the lower frames of this evaluation.
   paused_limit: Int = 0,  // How many words those can take before the next full collection.
 
+  first_stub: Label,        // The word of each top-level definition starts out leading to a stub.
+  started: List<u32> = [],  // Where those words are, if their stubs have run. No other can change.
+
   heap: List<Word>,
   old_size: Address,  // Only a full collection takes anything below this.
   survivors_end: Int,  // What's below this has survived a collection.
@@ -104,6 +107,7 @@ pub data Waiting { input: Handle }
 
 pub fn Processor.new(edit code: Bytecode, options: Options) -> Processor {
   var heap: List<Word> = [0]
+  first_stub = Label(code.instructions.size)
   for routine in 0..code.globals.size {
     heap.push(word.pack(word.code_tag, 0, code.add_stub(routine)))
   }
@@ -118,6 +122,7 @@ pub fn Processor.new(edit code: Bytecode, options: Options) -> Processor {
     paused: PausedStacks.new(),
     held: Handles.new(),
     collector: Collector.new(),
+    first_stub,
     old_size: heap.size,
     survivors_end: heap.size,
     free: heap.size,
@@ -223,6 +228,7 @@ fn Processor.run_until_finished(edit self, edit code: Bytecode) fails Fault | Wa
 
 // Every instruction comes here before it first runs, so the routine that it names is ready by then.
 fn Processor.quicken(edit self, edit code: Bytecode) {
+  if 0 <= @next - @first_stub < code.globals.size { @started.push(u32(1 + @next - @first_stub)) }
   if @options.is_optimized {
     count = 1 + Int(quick.can_start_run(code.instructions[@next].op))
     for label in @next..@next + count {
