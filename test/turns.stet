@@ -1,7 +1,9 @@
-// Runs slices and inputs at full size, and checks that their time doesn't grow with depth.
+// Runs slices and inputs at full size, and checks that their time doesn't grow with depth or width.
 
 import lazygraph { Fault, Machine, NeedsInput, Options, Progress, Value }
-import lazygraph/syntax { Program, call, cons, if_else, list, name, number, strict_let }
+import lazygraph/syntax {
+  Expr, Program, bind, call, cons, if_else, let, list, name, number, strict_let,
+}
 import ../bench/lists { add_list_functions, on_list }
 
 const depth = 3_000_000
@@ -22,6 +24,10 @@ fn library() -> Program {
   onward = cons(name("u"), call("totals", [name("u"), name("rest")]))
   added = strict_let("u", name("t").plus(x), onward)
   program.function("totals", ["t", "xs"], on_list("xs", list([]), added))
+
+  rest = strict_let("u", name("t").plus(x), call("total", [name("u"), name("rest")]))
+  program.function("total", ["t", "xs"], on_list("xs", name("t"), rest))
+  program.function("spin", ["n"], if_else(n.equals(zero), zero, call("spin", [n.minus(one)])))
 
   rate = name("t").plus(number(100).divided_by(x)).or_else(name("t"))
   rated = strict_let("u", rate, cons(name("u"), call("rates", [name("u"), name("rest")])))
@@ -189,9 +195,44 @@ fn forward_inputs(options: Options) {
   panic("a ring of inputs isn't a loop")
 }
 
+fn with_settings(take body: Expr) -> Expr {
+  let(List.filled_by(200_000, n => bind("s{n}", number(n))), body)
+}
+
+fn feed_beneath_settings(options: Options) {
+  var program = library()
+  body = call("total", [name("s0"), name("xs")]).or_else(number(0))
+  program.function("job", ["xs"], with_settings(body))
+  var machine = Machine.new(program, options), input = machine.input()
+  job = machine.delay(:global("job"), [input])
+  for _ in 0..million {
+    ensure(machine.run_slice(job, budget: 100) == :waiting(input), "it isn't waiting")
+    input = feed(edit machine, input, 1)
+  }
+
+  machine.supply(input, machine.construct("Nil", []))
+  ensure(machine.evaluate(job) == :number(million), "the sum is wrong")
+  ensure(machine.statistics().calls == million + 2, "the calls are wrong")
+}
+
+fn spin_beneath_settings(options: Options) {
+  var program = library()
+  program.value("main", with_settings(name("s1").plus(call("spin", [number(10 * million)]))))
+  var machine = Machine.new(program, options)
+  for _ in 0..100_000 {
+    ensure(machine.run_slice(:global("main"), budget: 100) == :paused, "it isn't paused")
+  }
+
+  ensure(machine.run_slice(:global("main"), 100) == :finished(:number(1)), "it hasn't finished")
+}
+
 fn main() {
   for is_optimized in [true, false] {
     options = Options { is_optimized, allows_slices: true }
+    spun = timed("a loop beneath a long let", () => spin_beneath_settings(options))
+    ensure(spun < 5s, "each slice pays for a long let")
+    fed = timed("feeding a sum beneath a long let", () => feed_beneath_settings(options))
+    ensure(fed < 5s, "each item pays for a long let")
     _ = timed("a million totals", () => feed_totals(options))
     _ = timed("a million rates", () => feed_rates(options))
     _ = timed(
