@@ -98,6 +98,12 @@ fn Stack.release_unused(edit self) {
 
 // Returns where the top frames start, taking just over this many words, but none below the root.
 pub fn PausedStacks.start_of_top(self, number: Size, word_count: Size) -> Size {
+  spec frames = @frames_of(number)
+
+  // Only the frame that's about to run may be larger. The others are just waiting for it.
+  claim frames.size - result <= word_count
+    or (frames.last() is some(header) and frames.size - result == frame.distance(header))
+
   words = @stacks[number].words
   var start = words.size
   while start > root_position and words.size - start <= word_count {
