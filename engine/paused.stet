@@ -96,7 +96,8 @@ fn Stack.release_unused(edit self) {
   @largest = @words.size
 }
 
-// Returns where the top frames start, taking just over this many words, but none below the root.
+// Returns where the top frames start, taking as many as fit in this many words, but at least one,
+// and none below the root.
 pub fn PausedStacks.start_of_top(self, number: Size, word_count: Size) -> Size {
   spec frames = @frames_of(number)
 
@@ -105,9 +106,11 @@ pub fn PausedStacks.start_of_top(self, number: Size, word_count: Size) -> Size {
     or (frames.last() is some(header) and frames.size - result == frame.distance(header))
 
   words = @stacks[number].words
-  var start = words.size
-  while start > root_position and words.size - start <= word_count {
-    start -= frame.distance(words[start - 1])
+  var start = words.size - frame.distance(words[words.size - 1])
+  while start > root_position {
+    lower = start - frame.distance(words[start - 1])
+    if words.size - lower > word_count { break }
+    start = lower
   }
 
   start
