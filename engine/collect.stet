@@ -154,7 +154,8 @@ inline fn mark(
   edit paused: List<Word>,
 ) -> Span {
   proved require word.points_above(pointer, start)
-  claim only_adds(old marks, marks, start) and is_same_value(heap, old pointer, pointer)
+  claim only_adds(old marks, marks, start) and is_same_value(old heap, old pointer, pointer)
+  claim has_same_values(old heap, heap)
   claim result.start == result.end or start <= result.start < result.end
 
   // An object is marked whole.
@@ -165,9 +166,12 @@ inline fn mark(
     }
   }
 
-  claim if is_sound(heap, constructors, start)
-      and is_sound_word(heap, constructors, start, old pointer) {
-    is_sound_word(heap, constructors, start, pointer)
+  // A word that's already marked has had its turn, and is left alone.
+  claim every at in start..heap.size { not is_marked(old marks, at) or heap[at] == (old heap)[at] }
+  claim if is_sound(old heap, constructors, start)
+      and is_sound_word(old heap, constructors, start, old pointer) {
+    is_sound(heap, constructors, start)
+      and is_sound_word(heap, constructors, start, pointer)
       and is_kept(marks, start, pointer)
       and every at in start..heap.size {
         is_marked(old marks, at)
@@ -178,20 +182,28 @@ inline fn mark(
   }
 
   while word.is_thunk(pointer) and word.is_value(heap[word.address_of(pointer)]) {
-    invariant word.points_above(pointer, start) and is_same_value(heap, old pointer, pointer)
+    invariant word.points_above(pointer, start) and is_same_value(old heap, old pointer, pointer)
+    invariant has_same_values(old heap, heap)
+    invariant every at in 0..heap.size {
+      heap[at] == (old heap)[at]
+        or (not is_marked(marks, at) and word.is_thunk(heap[at]) and word.is_thunk((old heap)[at]))
+    }
 
     link = word.address_of(pointer)
     pointer = heap[link]
     if not word.points_above(pointer, start) { return no_span }
 
-    // Many pointers may lead into one long chain of thunks, so each walk halves it.
-    if word.is_thunk(pointer) and word.is_thunk(heap[word.address_of(pointer)]) {
+    // Many pointers may lead into one long chain of thunks, so each walk halves it. A link is never
+    // marked in a well-formed heap, but the claims don't assume one.
+    if word.is_thunk(pointer)
+        and word.is_thunk(heap[word.address_of(pointer)])
+        and not has_mark(marks, link) {
       heap[link] = heap[word.address_of(pointer)]
     }
   }
 
   address = word.address_of(pointer)
-  if ((marks[address >> 6] >> (address & 63)) & 1) == 1 { return no_span }
+  if has_mark(marks, address) { return no_span }
   if word.tag_of(pointer) == word.data_tag {
     count = constructors[word.detail_of(pointer)].field_count
     set_marks(edit marks, address, count)
@@ -208,6 +220,10 @@ inline fn mark(
 
   set_marks(edit marks, address, 1 + count)
   Span { start: u32(address + 1), end: u32(address + 1 + count) }
+}
+
+inline fn has_mark(marks: [u64], address: Address) -> Bool {
+  ((marks[address >> 6] >> (address & 63)) & 1) == 1
 }
 
 inline fn set_marks(edit marks: [u64], first: Address, count: Size) {

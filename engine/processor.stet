@@ -615,7 +615,11 @@ inline fn Processor.force(edit self, code: Bytecode, slot: Slot) {
   spec state = (old self).state_of(slot)
   spec tag = word.tag_of(state)
   spec is_near = code.instructions[old @next].top < frame.near_slots
-  spec awaited = if is_near { (old self).awaited_by(state) } else { none }
+  spec awaited = if (old self).is_elsewhere(state) and is_near {
+    (old self).awaited_by(state)
+  } else {
+    none
+  }
 
   // A thunk that's needed while this evaluation is running it is a loop. Otherwise only a failed
   // one or an unsupplied input stops the step, and one that's paused carries on unless it's
@@ -623,9 +627,7 @@ inline fn Processor.force(edit self, code: Bytecode, slot: Slot) {
   claim if (old self).is_running(state) { fails :fault(:loop) }
   claim fails == ((old self).always_stops(state) or awaited is not none)
   claim if tag == word.input_tag { fails :needs_input(at) and at == word.address_of(state) }
-  claim if awaited is some(input) and not (old self).is_running(state) {
-    fails :needs_input(at) and at == handles.position_of(input)
-  }
+  claim if awaited is some(input) { fails :needs_input(at) and at == handles.position_of(input) }
 
   claim if fails { identical(self, old self) }
   claim if succeeds and tag == word.running_tag and is_near {
@@ -730,14 +732,16 @@ inline fn Processor.give_thunk(edit self, code: Bytecode, slot: Slot) {
   spec state = (old self).state_of(slot)
   spec tag = word.tag_of(state)
   spec updates = (old self).waiting_position() is not none
-  spec awaited = if updates { none } else { (old self).awaited_by(state) }
+  spec awaited = if (old self).is_elsewhere(state) and not updates {
+    (old self).awaited_by(state)
+  } else {
+    none
+  }
 
   claim if (old self).is_running(state) { fails :fault(:loop) }
   claim fails == ((old self).always_stops(state) or awaited is not none)
   claim if tag == word.input_tag { fails :needs_input(at) and at == word.address_of(state) }
-  claim if awaited is some(input) and not (old self).is_running(state) {
-    fails :needs_input(at) and at == handles.position_of(input)
-  }
+  claim if awaited is some(input) { fails :needs_input(at) and at == handles.position_of(input) }
 
   claim if fails { identical(self, old self) }
   claim if succeeds and tag == word.running_tag {

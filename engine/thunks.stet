@@ -49,6 +49,11 @@ spec fn Processor.is_running(self, state: Word) -> Bool {
     and (word.address_of(state) == 0 or @resumed == word.detail_of(state))
 }
 
+// Whether it's paused in another evaluation.
+spec fn Processor.is_elsewhere(self, state: Word) -> Bool {
+  word.is_paused(state) and not @is_running(state)
+}
+
 // Whether no step can get past a thunk with this first word.
 spec fn Processor.always_stops(self, state: Word) -> Bool {
   @is_running(state)
