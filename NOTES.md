@@ -1,7 +1,8 @@
 # Notes
 
 ## Open questions
-None.
+- Is it right that an evaluation which runs out of calls, and has no room to be paused, fails with `out_of_memory`? The ticket says that it "still fails for too many calls", but also that the memory limit still spoils what it cuts off. So it gets the fault that its thunks will keep, as a slice does.
+- Does the settled cost of taking turns at work that's still running include a long `let` in that work? It's taken to. Two different values that take turns at such a thunk move the `let`'s frame on each turn, unless one only returns the other.
 
 ## Rules that must always hold
 1. Nothing is worked out twice: each thunk is evaluated at most once.
@@ -32,12 +33,12 @@ None.
 - A name can't be given twice in one `let`, parameter list or arm, and a `case` can't have two arms for one constructor.
 - A constructor always takes all of its fields. To pass one as a function, wrap it in a `lambda`.
 - A thunk that's cut off by `max_words` keeps that fault too, since starting it again would evaluate it twice.
-- `max_calls` starts again with each `evaluate` or `apply`, and with each part that `show` evaluates. One that's cut off leaves its thunks paused. If there's no room for them, it fails with `out_of_memory` instead, as one that needs an input does.
+- `max_calls` starts again with each `evaluate` or `apply`, and with each part that `show` evaluates. One that's cut off leaves its thunks paused. If there's no room for them, it fails with `out_of_memory` instead. An `apply` that's evaluating no thunk leaves nothing, and needs no room.
 - An `apply` that fails for want of an input or of calls isn't resumed. Calling again is a new call, which enters the function again, though the thunks that it had started carry on from where they stopped.
 - A slice is paused when it has entered exactly its budget of functions and needs another. A full call of a top-level function may evaluate arguments, and so wait for an input, before it counts as entered.
 - Only the handle that `input` returned can supply that input, and only releasing that handle gives it up. Another handle to it, such as a field that `evaluate` returned, does neither.
 - Making a value, or supplying an input with one that may not have been evaluated, takes memory. So it can fail with `out_of_memory`, and then changes nothing.
-- Paused work counts toward `max_words` as it did on the stack, with a few more words for each evaluation. It's checked when an evaluation pauses too, and can pass the limit by about a quarter before that's noticed.
+- Paused work counts toward `max_words` as it did on the stack, with about ten more words for each evaluation, such as each row of a column that's asked from first to last. It's checked when an evaluation pauses too, and can pass the limit by about a quarter before that's noticed.
 - The trace grows until the host takes it, and doesn't count toward `max_words`. Nor does the code, which the program's size limits. Each top-level definition counts as one word, but one that isn't used never puts off a check.
 - The stack is checked against `max_words` when it grows, and may double before the next check. So together with the graph, it can pass the limit by up to its own size at the last check.
 - The stack keeps the largest size that it has had, and going that deep again isn't checked against `max_words` until the next full collection.

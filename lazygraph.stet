@@ -105,8 +105,8 @@ pub fn Machine.run_slice(edit self, value: Value, budget: Size) -> Progress
 }
 
 // Calls a function with any number of arguments, and evaluates the result just far enough to tell
-// what it is. Release the result when you're done with it. If it needs an input, calling again
-// starts the function again, so use `delay` for a call that should carry on.
+// what it is. Release the result when you're done with it. If it needs an input or runs out of
+// calls, calling again starts the function again, so use `delay` for a call that should carry on.
 pub fn Machine.apply(edit self, function: Value, arguments: [Value]) -> Value
     fails ValueError | Fault | NeedsInput {
   entry = @processor.caller(edit @code, arguments.size)

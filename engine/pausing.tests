@@ -54,6 +54,6 @@ test "a slice moves no wide frame that's only waiting for it" {
   for _ in 0..3 {
     processor.stack.fill(untouched)
     expect processor.run_slice(edit code, main, calls: 1) is none
-    expect processor.stack.count(value => value != untouched) < 2 * resumed_words
+    expect processor.stack.count(value => value != untouched) < 128
   }
 }
