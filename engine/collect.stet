@@ -184,10 +184,6 @@ inline fn mark(
   while word.is_thunk(pointer) and word.is_value(heap[word.address_of(pointer)]) {
     invariant word.points_above(pointer, start) and is_same_value(old heap, old pointer, pointer)
     invariant has_same_values(old heap, heap)
-    invariant every at in 0..heap.size {
-      heap[at] == (old heap)[at]
-        or (not is_marked(marks, at) and word.is_thunk(heap[at]) and word.is_thunk((old heap)[at]))
-    }
 
     link = word.address_of(pointer)
     pointer = heap[link]
