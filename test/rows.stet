@@ -5,8 +5,9 @@ import lazygraph { Fault, Machine, NeedsInput, Options, Value }
 import random
 import lazygraph/syntax { Program, call, if_else, name, number, strict_let }
 
-// Each of these takes well under a second, and took minutes when its time was quadratic.
-const time_limit = 5s
+// Each column takes up to 2 s as `stet test` builds it, and would take minutes if it were
+// quadratic.
+const time_limit = 15s
 
 const row_count = 100_000
 

@@ -230,9 +230,9 @@ fn main() {
   for is_optimized in [true, false] {
     options = Options { is_optimized, allows_slices: true }
     spun = timed("a loop beneath a long let", () => spin_beneath_settings(options))
-    ensure(spun < 5s, "each slice pays for a long let")
+    ensure(spun < 15s, "each slice pays for a long let")
     fed = timed("feeding a sum beneath a long let", () => feed_beneath_settings(options))
-    ensure(fed < 5s, "each item pays for a long let")
+    ensure(fed < 15s, "each item pays for a long let")
     _ = timed("a million totals", () => feed_totals(options))
     _ = timed("a million rates", () => feed_rates(options))
     _ = timed(
