@@ -60,7 +60,7 @@ Split a huge expression into top-level functions. Compiling takes time for each 
 
 ## Running it
 
-A `Value` is `:number(n)`, `:global(name)` or a handle that the machine returned. A handle keeps all that it can reach in memory until you release it, and only means something to its own machine. Another machine won't refuse it, and may take it for one of its own.
+A `Value` is `:number(n)`, `:global(name)` or a handle that the machine returned. A handle keeps all that it can reach in memory until you release it, and only means something to its own machine. Another machine won't refuse it, and may take it for one of its own, and give, supply or release the wrong value.
 
 | Call | What it does |
 |-|-|
@@ -86,7 +86,7 @@ If a program might never end, set limits, as in `Machine.new(program, Options { 
 - **The memory limit is for the whole machine,** so one job's memory can make another fail.
 - **A top-level value keeps all that's been built of it,** even after running out of memory, and only a new machine is free of it. So make an endless list by a function, which also lets you walk it in constant space.
 
-Each routine is optimized when it's first needed, which takes from 0.1 to 5 ms for the programs in bench/. If a machine will only do a little work, `Options { is_optimized: false }` saves that time, and gives the same answers. The two can need different amounts of memory, so only one may pass `max_words`. In particular, optimized code may store a copy of a function where plain code would share it.
+Each routine is optimized when it's first needed, which takes from 0.1 to 5 ms for the programs in bench/. If a machine will only do a little work, `Options { is_optimized: false }` saves that time, and gives the same answers. The two can need different amounts of memory, so only one may pass `max_words`. In particular, optimized code may store a copy of a function where plain code would share it, so a list with one composed function in each cell can take four times the words.
 
 ## Taking turns, and feeding in data
 
@@ -122,7 +122,7 @@ It can also fail with a `Fault`. To carry on, evaluate the value again, and to g
 - **Supply an input through the Value that `input()` returned.** If you release that first, whatever needs the input fails with `:input_released`.
 - **Resuming a value takes the same time however deep its work is,** and however long a `let` is waiting for it. Two evaluations that are each 3 million calls deep take about three times as long in slices of 1,000 as in one slice each.
 - **Any number of values can wait behind each other.** Work that's waiting for an input stays where it is until you supply or release that input, so asking each row of a long column takes time in step with the rows. So does a column whose rows only return the row before, whatever the first is doing.
-- **Taking turns at work that's still running costs more.** When a different value or an `apply` takes up paused work, that work is moved. So two values that take turns at one thunk pay for its depth, and for any long `let` in it, on each turn. Finish such a thunk by slices of its own.
+- **Taking turns at work that's still running costs more.** When a different value or an `apply` takes up paused work, that work is moved. So two values that take turns at one thunk pay for its depth, and for any long `let` in it, on each turn, unless one only returns the other. Finish such a thunk by slices of its own.
 
 ## How it works
 
@@ -160,7 +160,7 @@ The others take under 15 MB.
 **Nothing proves that a whole program gives the right answer.** The proofs are about small pieces of the machine, such as one instruction or one phase of a collection. So each numbered rule in NOTES.md is only tested as a whole, and the table names the rules that a piece helps with.
 
 These gaps apply throughout:
-- The code that checks a program's names and compiles it has no proofs. Nor do rules 2, 6, 10 and 12, the statistics, or how long anything takes.
+- The code that checks a program's names and compiles it has no proofs. Nor do rules 2, 6 and 9, the statistics, or how long anything takes.
 - A proof says what a piece does when it's used. That each instruction or call of `Machine` uses the right pieces, and passes on their answers, is mostly only tested.
 - Most proofs don't rule out a panic. An index is checked at run time unless it's proved to be in range, and so is the rule that only a number's word has its top bit set.
 - In a frame of 1,024 slots or more, starting, resuming or waiting for a thunk is only tested.
@@ -177,10 +177,10 @@ A *frame* is the part of the stack for one call or thunk. Its *slots* hold the v
 | Calls (rules 4 and 5) | Applying a function value passes what it has captured and then its arguments. With too few arguments, it stores them in that order, as a partial function. The processor never refuses a function. Only such a partial function, or a `build` instruction, takes anything from the heap | That extra arguments reach the function's result. That no `build` is written for a full call, and that instructions keep within their frame. A partial function that's returned at once. That a quick form is given the right arguments |
 | Full calls of a top-level function | The list of moves that's worked out for a quick call would put each argument in its place | Making those moves, and the processor's own way of passing the arguments |
 | Interrupted steps | A quick form that gives up has changed nothing, and nor has an instruction that stops for the call budget or an input. One that stops for memory has changed nothing but the scratch space above its frame | |
-| Slices (rules 8 and 9) | Only the step that counts a call uses up the budget, by one, and it stops the run only when none is left. A thunk that's paused in another evaluation isn't taken for a loop, and if it's taken up, it goes on from the instruction that was saved for it. If another thunk returns it, that one is overwritten to point to it. Paused frames come back word for word, and no copy is left to run again. The frames that are chosen to resume with fit in the words that were asked for, or else are just the top one. The count of paused words includes every frame | That each function starts by counting its call. Saving the frames and that instruction, and marking their thunks as paused. Passing a result to the frames that are still paused |
+| Slices (rules 1 and 8) | Only the step that counts a call uses up the budget, by one, and it stops the run only when none is left. A thunk that's paused in another evaluation isn't taken for a loop, and if it's taken up, it goes on from the instruction that was saved for it. If another thunk returns it, that one is overwritten to point to it. Paused frames come back word for word, and no copy is left to run again. The frames that are chosen to resume with fit in the words that were asked for, or else are just the top one. The count of paused words includes every frame | That each function starts by counting its call. Saving the frames and that instruction, and marking their thunks as paused. Passing a result to the frames that are still paused |
 | Inputs | A step that needs an unsupplied input stops, and names that input. So does one that would take up paused work whose noted input is still unsupplied. Supplying anything but an unsupplied input is refused, and changes nothing. Once one is supplied it can't be again, and storing its value changes no other object | Noting the right input for paused work, and looking it up. Telling which handles are unsupplied inputs, that those are accepted, and that they then have the value |
-| Fallbacks (rules 3 and 11) | The instruction that follows a first part passes over the second part, and changes nothing. No fallback takes a loop or a limit's fault. Any other fault goes to the second part of the nearest fallback on the stack, with every slot, the trace and the call budget as they were. The search of a resumed evaluation's paused frames finds the nearest one too | That the compiler and the optimizer lay a fallback out that way, and note that the program has one. Bringing back the paused frames that were found |
-| The stack's limit (rule 13) | No step runs in a frame that starts above the point where the stack is next due to be checked, however much room there is | Where that point is put, the check itself, and when the heap and the paused work are checked |
+| Fallbacks (rules 3 and 10) | The instruction that follows a first part passes over the second part, and changes nothing. No fallback takes a loop or a limit's fault. Any other fault goes to the second part of the nearest fallback on the stack, with every slot, the trace and the call budget as they were. The search of a resumed evaluation's paused frames finds the nearest one too | That the compiler and the optimizer lay a fallback out that way, and note that the program has one. Bringing back the paused frames that were found |
+| The stack's limit (rule 11) | No step runs in a frame that starts above the point where the stack is next due to be checked, however much room there is | Where that point is put, the check itself, and when the heap and the paused work are checked |
 | Collector (rule 7) | Marking keeps whatever a kept word points to. It changes nothing but pointers to overwritten thunks. Sliding keeps every marked word, in order, and makes each pointer follow its object. It also notes each old word that it leaves pointing to a young one | That the heap is well formed: data has fields, a function starts with its code, and objects don't overlap. Where a pointer ends up when one overwritten thunk leads to another. Finding what the stack, the handles and the paused frames still need. That the phases fit together, and how much memory is used |
 | Optimizer (rule 1) | The search for the objects that some frames can reach misses none. A variant of a routine doesn't take over a thunk that it's told other code can reach. A variable that will be read again never has its slot given to another | That the right frames are searched. The simpler variants that are made once the optimizer has made too many. Where a call's frame goes. All the rest of the rewriting, and so that optimized code gives the same answers |
 
@@ -189,12 +189,12 @@ The claims use terms that are defined in engine/, in the files meaning, forms, t
 The tests cover the rest:
 - **Answers (rules 1 to 4).** Thousands of random programs run on the machine and on a plain interpreter that takes arguments one at a time, with a collection before every allocation, and again with mostly young collections. They have to give the same values and faults, and evaluate the same traced expressions in the same order. So do random pipelines of list functions, and programs in which some routines are too large to optimize. Other tests try every grouping of four arguments, and up to 1,100 operands.
 - **Tuning.** The same programs run with the optimizer on and off. They have to count the same calls, thunks and partial functions too, even when `max_calls` cuts them off. Some also run with the quick loop and without it. engine/optimize.tests checks that the budgets limit the size of routines and the number of variants, on random loops and towers of calls too.
-- **Pauses and inputs (rules 8 and 9).** In tests/turns.tests, a host takes random turns among values that share work, supplies each input only when it's asked for, and sometimes gives values up. The answers and faults have to be those of the plain interpreter, which has its inputs first and never pauses. No traced expression may run more often, and no input be asked for that the interpreter didn't need. Each turn has to end the same way, with the same counts, with the optimizer on and off.
-- **Running out of calls (rule 12).** The same turns are taken with a `max_calls` of 1 to 25, with and without slices. The answers have to be the plain interpreter's, and the counts those of a run with no limit.
-- **Unused definitions (rule 13).** tests/unused.tests runs programs until memory is full, with and without wide or many definitions that they don't use. With those they may make no more calls.
+- **Pauses and inputs (rules 1, 2 and 8).** In tests/turns.tests, a host takes random turns among values that share work, supplies each input only when it's asked for, and sometimes gives values up. The answers and faults have to be those of the plain interpreter, which has its inputs first and never pauses. No traced expression may run more often, and no input be asked for that the interpreter didn't need. Each turn has to end the same way, with the same counts, with the optimizer on and off.
+- **Running out of calls (rules 1 and 8).** The same turns are taken with a `max_calls` of 1 to 25, with and without slices. The answers have to be the plain interpreter's, and the counts those of a run with no limit.
+- **Unused definitions (rule 11).** tests/unused.tests runs programs until memory is full, with and without wide or many definitions that they don't use. With those they may make no more calls.
 - **The time of waiting.** test/rows.stet times 100 random columns of 100,000 rows, which are asked and read in any order. test/turns.stet takes a million slices beneath a `let` of 200,000 names, and engine/pausing.tests checks that a slice moves no wide frame that's only waiting.
-- **Fallbacks (rule 11).** Faults and fallbacks are scattered through the random programs and pipelines, which then have to agree with the plain interpreter, and give the same counts with the optimizer on and off. Random turns are taken among values with fallbacks too. The scripts run 3 million fallbacks inside each other, at once and in slices, and feed in a million readings, some of them bad, within 10,000 words.
+- **Fallbacks (rule 10).** Faults and fallbacks are scattered through the random programs and pipelines, which then have to agree with the plain interpreter, and give the same counts with the optimizer on and off. Random turns are taken among values with fallbacks too. The scripts run 3 million fallbacks inside each other, at once and in slices, and feed in a million readings, some of them bad, within 10,000 words.
 - **What a call builds (rule 5).** engine/processor.tests measures the heap itself. A full call of up to 1,100 arguments takes no words, and no random program builds more thunks than it's written with.
 - **Depth (rule 6).** test/large.stet runs the deepest expressions that are allowed, and programs that are 200,000 items wide. It also runs calls, thunks and data that are 3 million deep, with the optimizer on and off.
 - **Memory (rule 7).** engine/memory.tests compares the whole graph before and after each collection, and checks that a full one keeps nothing else, even of paused work. Endless lists, random pipelines over them and tail calls have to run in constant space. They do so optimized, unoptimized and in routines that are too large to optimize, and with lists that the optimizer can't fuse away. tests/holding.tests checks that a full call keeps no list that its function would have let go.
-- **Feeding and giving up (rule 10).** test/turns.stet feeds in a million items within 10,000 words, gives up a thousand deep evaluations, and has a million values waiting at once. It also checks that resuming doesn't slow down with depth. tests/giving_up.tests checks that shared work outlives a value that's released, and that the rest doesn't.
+- **Feeding and giving up (rule 9).** test/turns.stet feeds in a million items within 10,000 words, gives up a thousand deep evaluations, and has a million values waiting at once. It also checks that resuming doesn't slow down with depth. tests/giving_up.tests checks that shared work outlives a value that's released, and that the rest doesn't.
