@@ -1,5 +1,5 @@
 import lazygraph { Fault, Machine, NeedsInput, Options, Value, ValueError }
-import lazygraph/syntax { Program, call, cons, list, name, number, strict_let, traced }
+import lazygraph/syntax { Program, bind, call, cons, let, list, name, number, strict_let, traced }
 import ../bench/lists { add_list_functions, on_list }
 import ./helpers { Mode, machine_in, sliced_machine, with_count }
 
@@ -114,6 +114,22 @@ test "an input that only refers to itself isn't" {
   k = machine.input()
   machine.supply(k, machine.construct("Cons", [:number(1), k]))
   expect machine.show(k, max_parts: 4) == "[1, 1, 1, ...]"
+}
+
+test "a cycle that holds an input only needs it when that part is shown" {
+  var program = Program.new()
+  cycle = [bind("a", cons(name("x"), name("b"))), bind("b", cons(number(2), name("a")))]
+  program.function("ring", ["x"], let(cycle, name("a")))
+  var machine = machine_in(each(Mode.all), program)
+
+  // The first input's word is also the placeholder that the cycle is built with.
+  input = machine.input()
+  ring = machine.apply(:global("ring"), [input])
+  expect machine.show(input, max_parts: 0) == "..."
+  expect machine.show(ring, max_parts: 1) == "[..., ...]"
+  expect machine.show(ring, max_parts: 5) fails NeedsInput { input }
+  machine.supply(input, :number(1))
+  expect machine.show(ring, max_parts: 5) == "[1, 2, 1, 2, ...]"
 }
 
 test "supplying an input evaluates nothing, and may leave it waiting for another" {

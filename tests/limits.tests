@@ -55,6 +55,29 @@ test "a value that ran out of calls carries on, but calling again is a new call"
   }
 }
 
+fn with_three_counts() -> Program {
+  var program = with_count()
+  program.value("three", list(List.filled(3, call("count", [number(9)]))))
+  program
+}
+
+test "each part that's shown may make max_calls calls" {
+  var machine = machine_in(each(Mode.all), with_three_counts(), Options { max_calls: 10 })
+  expect machine.show(:global("three"), max_parts: 99) == "[9, 9, 9]"
+  expect machine.statistics().calls == 30
+}
+
+test "showing a value again carries on with the part that ran out of calls" {
+  var machine = machine_in(each(Mode.all), with_three_counts(), Options { max_calls: 9 })
+  for calls in [9, 19, 29] {
+    expect machine.show(:global("three"), max_parts: 99) fails Fault.too_many_calls
+    expect machine.statistics().calls == calls
+  }
+
+  expect machine.show(:global("three"), max_parts: 99) == "[9, 9, 9]"
+  expect machine.statistics().calls == 30
+}
+
 test "work that ran out of calls is reclaimed once nothing needs it" {
   set_time_limit(120s)
   options = Options { max_calls: 1000, max_words: 50_000 }
@@ -190,4 +213,14 @@ test "a long list that's never used doesn't loosen max_words" {
   expect machine.apply(:global("count"), [:number(300_000)]) fails Fault.out_of_memory
   expect machine.statistics().peak_words > 10_000
   expect machine.apply(:global("count"), [:number(100)]) == :number(100)
+}
+
+test "the trace isn't held to max_words" {
+  var program = Program.new()
+  (n, zero) = (name("n"), number(0))
+  again = traced("t", call("go", [n.minus(number(1))]))
+  program.function("go", ["n"], if_else(n.equals(zero), zero, again))
+  var machine = machine_in(each(Mode.all), program, Options { max_words: 1000 })
+  expect machine.apply(:global("go"), [:number(100_000)]) == :number(0)
+  expect machine.take_trace().size == 100_000
 }

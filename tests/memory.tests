@@ -1,4 +1,4 @@
-import lazygraph { Machine, Options, Statistics, Value }
+import lazygraph { Fault, Machine, Options, Statistics, Value }
 import lazygraph/syntax {
   Expr, Program, apply, arm, bind, call, case, cons, error, if_else, lambda, let, name, number,
   strict_let,
@@ -91,6 +91,18 @@ test "a list that's used again is kept whole" {
   walk = call("item", [name("n"), name("xs")])
   twice = with_list(walk.plus(walk).divided_by(number(2)), source: each("from", "hidden_from"))
   expect run(each(Mode.all), twice).peak_words > length
+}
+
+test "an endless list is let go if a function makes it, and kept if it's a top-level value" {
+  set_time_limit(120s)
+  var program = library()
+  naturals = call("from", [number(0)])
+  program.value("nats", naturals)
+  program.function("fresh", ["n"], call("item", [name("n"), naturals]))
+  program.function("kept", ["n"], call("item", [name("n"), name("nats")]))
+  var machine = machine_in(each(Mode.all), program, Options { max_words: 10_000 })
+  expect machine.apply(:global("fresh"), [:number(1_000_000)]) == :number(1_000_000)
+  expect machine.apply(:global("kept"), [:number(1_000_000)]) fails Fault.out_of_memory
 }
 
 test "tail calls take no stack, even through an unknown function or a thunk" {

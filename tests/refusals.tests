@@ -1,0 +1,34 @@
+// Tests the programs and the values that a machine refuses, and what it says of them.
+
+import lazygraph { Machine, Options }
+import lazygraph/syntax { Expr, Program, arm, case, construct, lambda, name, number }
+
+fn with_constructors() -> Program {
+  var program = Program.new()
+  program.constructor("Pair", 2)
+  program.constructor("Box", 1)
+  program
+}
+
+fn refusal_of(take expr: Expr) -> Text {
+  var program = with_constructors()
+  program.value("main", expr)
+  _ = Machine.new(program, Options { is_optimized: each(true, false) }) catch e { return "{e}" }
+  panic("it wasn't refused")
+}
+
+test "a name that's given twice in a parameter list or an arm is refused" {
+  x = name("x")
+  expect refusal_of(each(lambda(["x", "x"], x), case(number(1), [arm("Pair", ["x", "x"], x)])))
+    == "x is given twice"
+}
+
+test "a program that gives a constructor too few fields is told how many it has" {
+  expect refusal_of(construct("Pair", [number(1)])) == "Pair has 2 fields, and not 1"
+}
+
+test "a host that gives a constructor too few fields is told how many it has" {
+  var machine = Machine.new(with_constructors(), Options { is_optimized: each(true, false) })
+  outcome = machine.show(machine.construct("Box", []), max_parts: 1) catch e { "{e}" }
+  expect outcome == "Box has 1 field, and not 0"
+}
