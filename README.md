@@ -184,7 +184,7 @@ A *frame* is the part of the stack for one call or thunk. Its *slots* hold the v
 | Collector (rule 7) | Marking keeps whatever a kept word points to. It changes nothing but pointers to overwritten thunks. Sliding keeps every marked word, in order, and makes each pointer follow its object. It also notes each old word that it leaves pointing to a young one | That the heap is well formed: data has fields, a function starts with its code, and objects don't overlap. Where a pointer ends up when one overwritten thunk leads to another. Finding what the stack, the handles and the paused frames still need. That the phases fit together, and how much memory is used |
 | Optimizer (rule 1) | The search for the objects that some frames can reach misses none. A variant of a routine doesn't take over a thunk that it's told other code can reach. A variable that will be read again never has its slot given to another | That the right frames are searched. The simpler variants that are made once the optimizer has made too many. Where a call's frame goes. All the rest of the rewriting, and so that optimized code gives the same answers |
 
-The claims use terms that are defined in engine/, in the files meaning, forms, thunks, calls, fallbacks and marks.
+The claims use terms that are defined in engine/, in the files meaning, forms, thunk_terms, call_terms, fallback_terms and marks.
 
 The tests cover the rest:
 - **Answers (rules 1 to 4).** Thousands of random programs run on the machine and on a plain interpreter that takes arguments one at a time, with a collection before every allocation, and again with mostly young collections. They have to give the same values and faults, and evaluate the same traced expressions in the same order. So do random pipelines of list functions, and programs in which some routines are too large to optimize. Other tests try every grouping of four arguments, and up to 1,100 operands.

@@ -7,7 +7,7 @@
 //
 // An instruction that stops for want of memory has changed nothing, so it can simply run again.
 
-part calls, fallbacks, host, memory, pausing, quick_loop, thunks
+part call_terms, fallback_terms, host, memory, pausing, quick_loop, thunk_terms
 
 import ../syntax { Operator }
 import ./bytecode { Bytecode, Distance, Label, Object, Operand, Slot, evaluate_label, halt_label }
