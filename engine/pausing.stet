@@ -107,44 +107,6 @@ fn Processor.resume(edit self, code: Bytecode, number: Size, result: Word) {
   if position == root_position { @drop_resumed(number) }
 }
 
-// Does what `unwind` does to the frames that are still in the resumed stack, if there is one.
-fn Processor.unwind_resumed(edit self, code: Bytecode, failure: Word, may_fall_back: Bool) -> Bool {
-  number = @resumed else return false
-  found = if may_fall_back { nearest_fallback(code, @paused.words(number)) } else { none }
-  @paused.visit_thunks(number, lowest: found?.position else 0, (thunk, _) => {
-    @heap[word.address_of(thunk)] = failure
-  })
-
-  Fallback { position, second } = found else {
-    @drop_resumed(number)
-    return false
-  }
-
-  if position < @paused.words(number).size { @paused.truncate(number, position) }
-  @resume(code, number, result: word.from_number(0))
-  @next = second
-  true
-}
-
-// Where a first part's frame starts in a paused stack, and the label of its second part.
-data Fallback { position: Size, second: Int }
-
-fn nearest_fallback(code: Bytecode, words: [Word]) -> Fallback? {
-  spec nearest = nearest_first_part(code, words, words.size, bottom: root_position)
-
-  claim result?.position == nearest
-  claim if result is some(found) { found.second == second_part(code, words, found.position) }
-
-  var position = words.size
-  while position > root_position {
-    header = words[position - 1]
-    if fallback_for(code, header) is some(second) { return Fallback { position, second } }
-    position -= frame.distance(header)
-  }
-
-  none
-}
-
 fn Processor.drop_resumed(edit self, number: Size) {
   @paused.truncate(number, 0)
   @resumed = none

@@ -7,7 +7,8 @@
 //
 // An instruction that stops for want of memory has changed nothing, so it can simply run again.
 
-part call_terms, fallback_terms, host, memory, pausing, quick_loop, thunk_terms
+part calls, fallbacks, host, memory, pausing, quick_loop, thunks
+part call_terms, fallback_terms, thunk_terms
 
 import ../syntax { Operator }
 import ./bytecode { Bytecode, Distance, Label, Object, Operand, Slot, evaluate_label, halt_label }
@@ -247,67 +248,6 @@ fn Processor.quicken(edit self, edit code: Bytecode) {
 // It's enough for the frame itself, and for laying out the arguments of a call above it.
 fn frame_margin(code: Bytecode) -> Int { max(2 * code.largest_frame + 2, quick_margin) }
 
-// Ends the frames above the nearest fallback that covers a fault, and returns true with its second
-// part next. If there's none, it ends them all. Each thunk that they were evaluating is overwritten
-// with the fault, so it won't be evaluated again, and won't be mistaken for a loop.
-fn Processor.unwind(edit self, code: Bytecode, fault: Fault) -> Bool {
-  spec nearest = nearest_first_part(code, old @stack, old @frame, bottom: host_frame)
-  spec must_be_reported = fault is :loop | :too_many_calls | :out_of_memory
-
-  // No fallback hides a loop or a limit.
-  claim if must_be_reported { not result }
-
-  // What went wrong stays in the trace, and earns no calls back.
-  claim @calls_left == old @calls_left and @traced == old @traced
-
-  // Every other fault goes to the nearest fallback, and no other frame is taken for one.
-  claim if nearest is some(start) and code.has_fallbacks and not must_be_reported {
-    result and has_fallen_back(old self, self, code, start)
-  }
-
-  claim if nearest is none and old @resumed is none { not result }
-
-  (failure, may_fall_back) = (@failure_for(fault), code.has_fallbacks and fault.is_covered())
-  @count_work(code, @next)
-  while @frame != host_frame {
-    invariant if may_fall_back {
-      nearest_first_part(code, @stack, @frame, host_frame) == nearest
-    }
-
-    header = @stack[@frame - 1]
-    @frame -= frame.distance(header)
-    if may_fall_back and fallback_for(code, header) is some(second) {
-      @next = second
-      return true
-    }
-
-    if frame.resume(header) != halt_label { @count_work(code, frame.origin(header)) }
-    if frame.updates(header) {
-      @heap[word.address_of(@slot(frame.slot_of(header)))] = failure
-    }
-  }
-
-  @unwind_resumed(code, failure, may_fall_back)
-}
-
-// Returns where a fallback's second part starts, if the frame with this header is its first part.
-inline fn fallback_for(code: Bytecode, header: Header) -> Int? {
-  label = frame.resume(header)
-  if code.instructions[label].op is :on_fault(distance) { label + distance } else { none }
-}
-
-// Returns the first word of a thunk that has failed with this fault.
-fn Processor.failure_for(edit self, fault: Fault) -> Word {
-  position = @faults.position(fault) else @faults.size
-  @faults.add(fault)
-  word.pack(word.failed_tag, position, 0)
-}
-
-// Counts what a routine did on its way to the instruction at which it ends.
-fn Processor.count_work(edit self, code: Bytecode, label: Int) {
-  code.instructions[label].work.add_to(edit @statistics)
-}
-
 fn Processor.run_until_stopped(edit self, code: Bytecode) -> Stop {
   loop {
     if @quick.steps[@next].quick is not :general { @run_quickly(code) }
@@ -496,285 +436,4 @@ inline fn calculate(operator: Operator, left: NumberWord, right: NumberWord) -> 
   }
 
   answer else fail Stop.fault(:overflow)
-}
-
-// A call's arguments are laid out here first, where they can't overwrite each other.
-inline fn Processor.staging_area(self, code: Bytecode) -> Int { @frame + code.largest_frame + 1 }
-
-inline fn Processor.stage(edit self, code: Bytecode, arguments: [Slot]) {
-  start = @staging_area(code)
-  for position, slot in arguments { @stack[start + position] = @slot(slot) }
-}
-
-// Starts a routine on the staged arguments. A tail call has no header, and reuses the frame.
-inline fn Processor.enter(edit self, code: Bytecode, entry: Int, count: Int, header: Header?) {
-  spec staged = old @frame + code.largest_frame + 1
-
-  claim @next == entry and @free == old @free
-  claim if @frame <= staged {
-    every offset in 0..count {
-      @stack.get(@frame + offset) == (old @stack).get(staged + offset)
-    }
-  }
-
-  start = @staging_area(code)
-  if header is some(link) { @push_frame(link) } else { @count_work(code, @next) }
-  for offset in 0..count {
-    invariant if @frame <= start {
-      (every done in 0..offset { @stack.get(@frame + done) == (old @stack).get(start + done) })
-        and every later in start + offset..start + count {
-          @stack.get(later) == (old @stack).get(later)
-        }
-    }
-
-    @stack[@frame + offset] = @stack[start + offset]
-  }
-
-  @next = entry
-}
-
-inline fn Processor.push_frame(edit self, header: Header) {
-  @frame += frame.distance(header)
-  @stack[@frame - 1] = header
-}
-
-// Copies the captures of a thunk or a function to a position on the stack.
-inline fn Processor.load_captures(edit self, address: Address, start: Int) {
-  for offset in 0..word.detail_of(@heap[address]) {
-    invariant every done in 0..offset { @stack.get(start + done) == @heap.get(address + 1 + done) }
-
-    @stack[start + offset] = @heap[address + 1 + offset]
-  }
-}
-
-inline fn Processor.apply(edit self, code: Bytecode, function_slot: Slot, remaining: Size) {
-  spec given = (old self).word_in(function_slot)
-  spec arity = word.detail_of(given)
-  spec slots = argument_slots(code, old @next, min(arity, remaining))
-  spec is_applied =
-    word.tag_of(given) == word.function_tag and fits_frame(code, old @next, min(arity, remaining))
-
-  claim if fails :needs_heap(_) { has_only_staged(old self, self, code) }
-
-  // A function is never refused, though a partial one may have to wait for memory.
-  claim if word.tag_of(given) == word.function_tag {
-    succeeds or (remaining < arity and fails :needs_heap(_))
-  }
-
-  // Only a function that has too few arguments builds anything.
-  claim @free == old @free or (word.tag_of(given) == word.function_tag and remaining < arity)
-  claim if succeeds and is_applied and arity <= remaining {
-    has_called(old self, self, given, slots, @next)
-  }
-
-  claim if succeeds
-      and is_applied
-      and arity > remaining
-      and code.instructions[old @next + remaining - 1].op is :apply(target, _, _, _) {
-    has_built_partial(old self, self, given, slots)
-      and is_function(@stack.get(@frame + target), old @free, arity - remaining)
-  }
-
-  function = @slot(function_slot)
-  if word.is_thunk(function) { return @force(code, function_slot) }
-  if word.tag_of(function) != word.function_tag { fail Stop.fault(:not_a_function) }
-  (address, wanted) = (word.address_of(function), word.detail_of(function))
-  (entry, captured) = (word.address_of(@heap[address]), word.detail_of(@heap[address]))
-  (start, used) = (@staging_area(code), min(wanted, remaining))
-  @load_captures(address, start)
-  for offset in 0..used {
-    invariant every done in 0..captured {
-      @stack.get(start + done) == @heap.get(address + 1 + done)
-    }
-
-    invariant if is_applied {
-      every done in 0..offset {
-        @stack.get(start + captured + done) == (old @stack).get(@frame + slots[done])
-      }
-    }
-
-    @stack[start + captured + offset] = @slot(code.application_at(@next + offset).argument)
-  }
-
-  (count, target) = (captured + used, code.application_at(@next + used - 1).target)
-  if used == wanted {
-    return @enter(code, entry, count, target.map(slot => frame.for_call(@next + used, slot)))
-  }
-
-  partial = @allocate(1 + count)
-  @heap[partial] = word.pack(word.code_tag, count, entry)
-  @heap[partial + 1..partial + 1 + count].copy_from(@stack[start..start + count])
-  @statistics.partials_built += 1
-  @next += used - 1
-  value = word.pack(word.function_tag, wanted - used, partial)
-  if target is some(slot) { @put(slot, value) } else { @give(code, value) }
-}
-
-// Replaces the thunk in a slot with its value. The current instruction then runs again.
-inline fn Processor.force(edit self, code: Bytecode, slot: Slot) {
-  spec state = (old self).state_of(slot)
-  spec tag = word.tag_of(state)
-  spec is_near = code.instructions[old @next].top < frame.near_slots
-  spec awaited = if (old self).is_elsewhere(state) and is_near {
-    (old self).awaited_by(state)
-  } else {
-    none
-  }
-
-  // A thunk that's needed while this evaluation is running it is a loop. Otherwise only a failed
-  // one or an unsupplied input stops the step, and one that's paused carries on unless it's
-  // waiting.
-  claim if (old self).is_running(state) { fails :fault(:loop) }
-  claim fails == ((old self).always_stops(state) or awaited is not none)
-  claim if tag == word.input_tag { fails :needs_input(at) and at == word.address_of(state) }
-  claim if awaited is some(input) { fails :needs_input(at) and at == handles.position_of(input) }
-
-  claim if fails { identical(self, old self) }
-  claim if succeeds and tag == word.running_tag and is_near {
-    (old self).stopped_at(state) == @next
-  }
-
-  claim if word.is_value((old self).state_of(slot)) {
-    has_reused(old self, self, slot) and @next == old @next
-  }
-
-  claim if tag == word.code_tag and is_near {
-    has_started(old self, self, slot, @next, mark: running())
-      and @waiting_position() == old @frame + slot
-  }
-
-  thunk = @slot(slot)
-  if @follow(slot) { return }
-  top = code.instructions[@next].top
-  if top < frame.near_slots {
-    @stop_if_waiting(thunk)
-    @push_frame(frame.for_thunk(@next, top, slot))
-    @enter_thunk(code, thunk, word.pack(word.running_tag, 0, 0))
-  } else {
-    // A header can't name this slot, so the thunk is evaluated from a small frame.
-    @push_frame(frame.for_detour(@next, top))
-    @stack[@frame] = thunk
-    @next = evaluate_label
-  }
-}
-
-// Handles a slot's thunk unless it's one to start or to take up, and returns whether it did.
-inline fn Processor.follow(edit self, slot: Slot) -> Bool {
-  state = @heap[word.address_of(@slot(slot))]
-  match word.tag_of(state) {
-    word.code_tag => return false
-    word.running_tag if word.is_paused(state) and word.detail_of(state) != @resumed => return false
-    word.running_tag => fail Stop.fault(:loop)
-    word.failed_tag => fail Stop.fault(@faults.key_at(word.detail_of(state)))
-    word.input_tag => fail Stop.needs_input(word.address_of(state))
-    else => {
-      @shorten_chain(word.address_of(@slot(slot)))
-      @stack[@frame + slot] = state
-    }
-  }
-
-  true
-}
-
-// A thunk that's waiting would only stop again, so its frames are left where they are.
-inline fn Processor.stop_if_waiting(self, thunk: Word) {
-  if @awaited_by(@heap[word.address_of(thunk)]) is some(input) {
-    fail Stop.needs_input(handles.position_of(input))
-  }
-}
-
-// Thunks that return paused ones can form a chain of any length, each pointing to the next. So one
-// that's read skips a link, and reading them all takes little more time than walking it once.
-inline fn Processor.shorten_chain(edit self, address: Address) {
-  link = copy @heap[address]
-  if not @leads_on(link) { return }
-
-  // A word mustn't be remembered twice. One that has been points to a young thunk, which can skip.
-  if address < @old_size and word.points_above(link, @old_size) { return }
-  @overwrite(address, @heap[word.address_of(link)])
-}
-
-// Whether a word is a thunk that has been overwritten with another.
-inline fn Processor.leads_on(self, link: Word) -> Bool {
-  word.is_thunk(link) and word.is_thunk(@heap[word.address_of(link)])
-}
-
-// The captures are copied to the frame, so a running thunk keeps nothing alive by itself.
-inline fn Processor.enter_thunk(edit self, code: Bytecode, thunk: Word, mark: Word) {
-  address = word.address_of(thunk)
-  if word.is_paused(@heap[address]) { return @take_up(code, thunk) }
-  @load_captures(address, @frame)
-  @next = word.address_of(@heap[address])
-  @overwrite(address, mark)
-}
-
-inline fn Processor.give(edit self, code: Bytecode, value: Word) {
-  claim has_left(old self, self, @next) and has_delivered(old self, self, value)
-
-  @count_work(code, @next)
-  header = @stack[@frame - 1]
-  var target = @frame - 1
-  @frame -= frame.distance(header)
-  if frame.updates(header) {
-    target = @frame + frame.slot_of(header)
-    @overwrite(word.address_of(@stack[target]), value)
-  }
-
-  @stack[target] = value
-  @next = frame.resume(header)
-}
-
-// If the frame has a thunk to overwrite, both will have the same value. So the new one is made to
-// point to it, and takes over the frame, and a chain of them takes no more stack than one. But a
-// paused one is pointed to instead, and is left to the caller, so its frames can stay where they
-// are.
-inline fn Processor.give_thunk(edit self, code: Bytecode, slot: Slot) {
-  spec state = (old self).state_of(slot)
-  spec tag = word.tag_of(state)
-  spec updates = (old self).waiting_position() is not none
-  spec awaited = if (old self).is_elsewhere(state) and not updates {
-    (old self).awaited_by(state)
-  } else {
-    none
-  }
-
-  claim if (old self).is_running(state) { fails :fault(:loop) }
-  claim fails == ((old self).always_stops(state) or awaited is not none)
-  claim if tag == word.input_tag { fails :needs_input(at) and at == word.address_of(state) }
-  claim if awaited is some(input) { fails :needs_input(at) and at == handles.position_of(input) }
-
-  claim if fails { identical(self, old self) }
-  claim if succeeds and tag == word.running_tag {
-    if updates {
-      has_left(old self, self, @next) and has_delivered(old self, self, (old self).word_in(slot))
-    } else {
-      (old self).stopped_at(state) == @next
-    }
-  }
-
-  claim if word.is_value((old self).state_of(slot)) {
-    has_reused(old self, self, slot) and @next == old @next
-  }
-
-  claim if tag == word.code_tag {
-    has_started(old self, self, slot, @next, mark: (old self).mark_for_result())
-      and @remembers((old self).address_in(slot))
-  }
-
-  thunk = @slot(slot)
-  if @follow(slot) { return }
-  header = @stack[@frame - 1]
-  if frame.updates(header) and word.is_paused(@heap[word.address_of(thunk)]) {
-    return @give(code, thunk)
-  }
-
-  @stop_if_waiting(thunk)
-  @count_work(code, @next)
-  if frame.updates(header) {
-    @enter_thunk(code, thunk, @stack[@frame - frame.distance(header) + frame.slot_of(header)])
-  } else {
-    @stack[@frame] = thunk
-    @push_frame(frame.for_thunk(evaluate_label, cell: 1, slot: 0))
-    @enter_thunk(code, thunk, word.pack(word.running_tag, 0, 0))
-  }
 }
