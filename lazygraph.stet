@@ -9,6 +9,7 @@ import ./engine/bytecode { Bytecode }
 import ./engine/compile
 import ./engine/fault
 import ./engine/handles
+import ./engine/options
 import ./engine/processor { Processor, Waiting }
 import ./engine/resolve { Resolved }
 import ./engine/statistics
@@ -17,7 +18,7 @@ import ./syntax { Program }
 
 pub type ProgramError = resolve.ProgramError
 pub type Fault = fault.Fault
-pub type Options = processor.Options
+pub type Options = options.Options
 pub type Statistics = statistics.Statistics
 
 // Something that a machine can evaluate: a number, a top-level definition, or a part of its graph.

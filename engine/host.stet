@@ -13,6 +13,20 @@ pub fn Processor.reserve(edit self, code: Bytecode, words: Int) fails Fault {
   @make_room(code, words)
 }
 
+// Returns the routine that applies the function in slot 0 to this many slots after it.
+pub inline fn Processor.caller(edit self, edit code: Bytecode, argument_count: Size) -> Label {
+  if @callers.get(argument_count) is some(some(entry)) { return entry }
+  @add_caller(edit code, argument_count)
+}
+
+fn Processor.add_caller(edit self, edit code: Bytecode, argument_count: Size) -> Label {
+  entry = code.add_caller(argument_count)
+  @callers.grow_to(argument_count + 1, none)
+  @callers[argument_count] = entry
+  @fit_to(code)
+  entry
+}
+
 // Returns a thunk that applies the first part to the rest. It takes one more word than they do.
 pub fn Processor.new_call(edit self, edit code: Bytecode, parts: [Word]) -> Word {
   count = parts.size - 1

@@ -40,6 +40,12 @@ fn Processor.make_room_to_pause(edit self, code: Bytecode) {
   @note_peak(@words_in_use() - (@free - @survivors_end))
 }
 
+inline fn Processor.allocate(edit self, words: Int) -> Address {
+  if @free + words > @limit { fail Stop.needs_heap(words) }
+  @free += words
+  @free - words
+}
+
 // Leaves room for an object of `needed` words, and reclaims what's unreachable if it's time to.
 fn Processor.make_room(edit self, code: Bytecode, needed: Int) {
   if @limit == @full_limit or @free + needed > @full_limit {
