@@ -10,7 +10,7 @@ import ./engine/compile
 import ./engine/fault
 import ./engine/handles
 import ./engine/options
-import ./engine/processor { Processor, Waiting }
+import ./engine/processor { OutOfCalls, Processor, Waiting }
 import ./engine/resolve { Resolved }
 import ./engine/statistics
 import ./engine/word { Number, Word }
@@ -98,11 +98,16 @@ pub fn Machine.evaluate(edit self, value: Value) -> Form fails ValueError | Faul
 pub fn Machine.run_slice(edit self, value: Value, budget: Size) -> Progress
     fails ValueError | Fault | SlicesNotAllowed {
   if not @processor.options.allows_slices { fail SlicesNotAllowed {} }
-  result = @processor.run_slice(edit @code, @word_for(value), budget) catch Waiting(waiting) {
-    return :waiting(:held(waiting.input))
+  @processor.pass(0, @word_for(value))
+  result = @processor.run(edit @code, bytecode.evaluate_label, budget) catch stop {
+    match stop {
+      OutOfCalls(_) => return :paused
+      Waiting(waiting) => return :waiting(:held(waiting.input))
+      Fault(fault) => fail fault
+    }
   }
 
-  :finished(@form_of(result else return :paused))
+  :finished(@form_of(result))
 }
 
 // Calls a function with any number of arguments, and evaluates the result just far enough to tell
@@ -176,8 +181,12 @@ fn Machine.force(edit self, value: Word) -> Word {
 }
 
 inline fn Machine.run(edit self, entry: bytecode.Label) -> Word {
-  @processor.run(edit @code, entry) catch Waiting(waiting) {
-    fail NeedsInput { input: :held(waiting.input) }
+  @processor.run(edit @code, entry, calls: @processor.options.call_budget()) catch stop {
+    match stop {
+      OutOfCalls(_) => fail Fault.too_many_calls
+      Waiting(waiting) => fail NeedsInput { input: :held(waiting.input) }
+      Fault(fault) => fail fault
+    }
   }
 }
 

@@ -5,7 +5,7 @@
 
 part of processor
 
-// Why the inner loop stopped.
+// Why the processor can't take another step.
 type Stop =
   | finished
   | needs_quick_form

@@ -176,7 +176,7 @@ fn Auditor.make_room(edit self, needed: Int) {
 
 data Paused {}
 
-// Does what `Processor.run` does, or `run_slice` if there's a budget, and watches each collection.
+// Does what `Processor.run` does, and watches each collection.
 fn Auditor.apply(edit self, function: Word, arguments: [Word], budget: Size? = none) -> Word
     fails Fault | Paused {
   entry = @processor.caller(edit @code, arguments.size)
@@ -186,7 +186,7 @@ fn Auditor.apply(edit self, function: Word, arguments: [Word], budget: Size? = n
   @processor.calls_left = budget else @processor.options.max_calls else 0
   @processor.stack[host_frame] = frame.for_call(halt_label, 0)
   loop {
-    match @processor.run_until_stopped(@code) {
+    match @processor.step_until_stopped(@code) {
       :finished => {
         result = copy @processor.stack[host_frame]
         @processor.resume(@code, @processor.resumed else return result, result)

@@ -26,3 +26,6 @@ pub data Options {
 }
 
 pub fn Options.limits_calls(self) -> Bool { @allows_slices or @max_calls is not none }
+
+// How many functions one `evaluate` or `apply` may enter.
+pub fn Options.call_budget(self) -> Int { @max_calls else Int.max_value() }

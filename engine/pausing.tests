@@ -3,6 +3,12 @@ import ../tests/helpers { with_count }
 import ./compile
 import ./resolve { Resolved }
 
+// Evaluates a word, or returns none if that has been paused after this many calls.
+fn Processor.run_slice(edit self, edit code: Bytecode, value: Word, calls: Size) -> Word? {
+  @pass(0, value)
+  @run(edit code, evaluate_label, calls) catch OutOfCalls(_) { return none }
+}
+
 test "resuming deep work only brings back the frames that it needs" {
   Resolved { constructors, definitions, .. } = resolve.resolve(with_count())
   var code = compile.compile(definitions, constructors, limits_calls: true)

@@ -36,9 +36,15 @@ fn Rig.apply(edit self, function: Word, arguments: [Word], is_quick: Bool = true
   entry = @processor.caller(edit @code, arguments.size)
   @processor.pass(0, function)
   for position, argument in arguments { @processor.pass(position + 1, argument) }
-  result = if is_quick { @processor.run(edit @code, entry) } else { @run_slowly(entry) }
+  result = if is_quick { @run_quickly(entry) } else { @run_slowly(entry) }
   expect @processor.statistics.collections == 0
   result
+}
+
+fn Rig.run_quickly(edit self, entry: Label) -> Word {
+  @processor.run(edit @code, entry, calls: @processor.options.call_budget()) catch OutOfCalls(_) {
+    fail Fault.too_many_calls
+  }
 }
 
 // Does what `Processor.run` does, but with only the general instructions.

@@ -14,7 +14,7 @@ const heap_slack = 2 * max_captures
 
 type Detour = force | leave
 
-fn Processor.run_quickly(edit self, code: Bytecode) {
+fn Processor.take_quick_steps(edit self, code: Bytecode) {
   if not @is_in_bounds() { return }
 
   // The label is passed around by itself, since as a field it wouldn't stay in a register.

@@ -3,7 +3,7 @@
 part of processor
 
 // The run has entered all the functions that it may, and has been paused.
-data OutOfCalls {}
+pub data OutOfCalls {}
 
 // The run needs an input that hasn't been supplied, and has been paused.
 pub data Waiting { input: Handle }
@@ -13,65 +13,49 @@ pub inline fn Processor.pass(edit self, slot: Int, value: Word) {
   @stack[first_frame + slot] = value
 }
 
-// Runs the routine at `entry` on what has been passed, and returns its value.
-pub inline fn Processor.run(edit self, edit code: Bytecode, entry: Label) -> Word
-    fails Fault | Waiting {
-  @run_for(edit code, entry, calls: @options.max_calls else Int.max_value()) catch OutOfCalls(_) {
-    fail Fault.too_many_calls
-  }
-}
-
-// Evaluates a word, or returns none if that has been paused after this many calls.
-pub fn Processor.run_slice(edit self, edit code: Bytecode, value: Word, calls: Size) -> Word?
-    fails Fault | Waiting {
-  @pass(0, value)
-  @run_for(edit code, evaluate_label, calls) catch OutOfCalls(_) { return none }
-}
-
-inline fn Processor.run_for(edit self, edit code: Bytecode, entry: Label, calls: Int) -> Word
+// Runs the routine at `entry` on what has been passed, and returns its value. It may enter `calls`
+// functions. It only fails with a fault that no fallback covers.
+pub inline fn Processor.run(edit self, edit code: Bytecode, entry: Label, calls: Int) -> Word
     fails Fault | Waiting | OutOfCalls {
   (@next, @frame, @calls_left) = (entry, first_frame, calls)
   @stack[host_frame] = frame.for_call(halt_label, 0)
 
   // A short run usually needs nothing but the quick loop.
-  @run_quickly(code)
-  if @next != halt_label { @run_through_faults(edit code) }
+  @take_quick_steps(code)
+  if @next != halt_label { @finish(edit code) }
   @stack[host_frame]
 }
 
-// Only fails with a fault that no fallback covers.
-fn Processor.run_through_faults(edit self, edit code: Bytecode) fails Fault | Waiting | OutOfCalls {
-  while @next != halt_label {
-    @run_until_finished(edit code) catch Fault(fault) {
+// Takes steps, and deals with each stop, until the host's frame has the result.
+fn Processor.finish(edit self, edit code: Bytecode) fails Fault | Waiting | OutOfCalls {
+  loop {
+    {
+      match @step_until_stopped(code) {
+        :finished => @resume(code, @resumed else return, result: copy @stack[host_frame])
+        :needs_quick_form => @quicken(edit code)
+        :needs_stack => @grow_stack(code)
+        :needs_heap(words) => @make_room(code, words)
+        :needs_call => {
+          @pause(code)
+          fail OutOfCalls {}
+        }
+        :needs_input(position) => {
+          input = @held.at(position)
+          @pause(code, input)
+          fail Waiting { input }
+        }
+        :fault(fault) => fail fault
+      }
+    } catch Fault(fault) {
+      // Making room and pausing can run out of memory, which is unwound like any other fault.
       if not @unwind(code, fault) { fail fault }
     }
   }
 }
 
-fn Processor.run_until_finished(edit self, edit code: Bytecode) fails Fault | Waiting | OutOfCalls {
+fn Processor.step_until_stopped(edit self, code: Bytecode) -> Stop {
   loop {
-    match @run_until_stopped(code) {
-      :finished => @resume(code, @resumed else return, result: copy @stack[host_frame])
-      :needs_quick_form => @quicken(edit code)
-      :needs_stack => @grow_stack(code)
-      :needs_heap(words) => @make_room(code, words)
-      :needs_call => {
-        @pause(code)
-        fail OutOfCalls {}
-      }
-      :needs_input(position) => {
-        input = @held.at(position)
-        @pause(code, input)
-        fail Waiting { input }
-      }
-      :fault(fault) => fail fault
-    }
-  }
-}
-
-fn Processor.run_until_stopped(edit self, code: Bytecode) -> Stop {
-  loop {
-    if @quick.steps[@next].quick is not :general { @run_quickly(code) }
+    if @quick.steps[@next].quick is not :general { @take_quick_steps(code) }
     if @quick.steps[@next].quick is :unseen { return :needs_quick_form }
     @step(code) catch stop { return stop }
   }
