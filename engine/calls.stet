@@ -38,6 +38,12 @@ inline fn Processor.enter(edit self, code: Bytecode, entry: Int, count: Int, hea
   @next = entry
 }
 
+// Leaves just one frame on the stack, which returns to the host.
+inline fn Processor.start_first_frame(edit self) {
+  @frame = first_frame
+  @stack[host_frame] = frame.host_header
+}
+
 inline fn Processor.push_frame(edit self, header: Header) {
   @frame += frame.distance(header)
   @stack[@frame - 1] = header

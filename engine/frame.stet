@@ -6,6 +6,8 @@
 // A call's result replaces its header, which is in the caller's target slot. A thunk's result goes
 // to the caller's slot that points to the thunk, and overwrites the thunk too.
 
+import ./bytecode { evaluate_label, halt_label }
+
 pub type Header = Int where it >= 0
 
 // The slots that a thunk's header can name.
@@ -19,6 +21,15 @@ type NearSlot = Int where 0 <= it < near_slots
 const updates_flag = 1 << 31
 const reruns_flag = 1 << 30
 const collected_flag = 1 << 29
+
+// The header of the frame that a run starts with. Returning through it ends the run.
+pub const host_header: Header = for_call(halt_label, 0)
+
+// A *holding frame* stands in where a thunk has no caller with a slot for it. It just holds the
+// thunk, and then returns its value. Its words are that one slot, and the header of the thunk's own
+// frame.
+pub const holding_size = 2
+pub const holding_header: Header = for_thunk(evaluate_label, cell: holding_size - 1, slot: 0)
 
 // `cell` is the caller's slot that the header goes in.
 pub fn for_call(label: Label, cell: Cell) -> Header {

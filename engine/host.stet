@@ -8,8 +8,8 @@ pub fn Processor.reserve(edit self, code: Bytecode, words: Int) fails Fault {
   if @free + words <= @limit { return }
 
   // A collection starts from a frame, and this one has no live slots.
-  (@next, @frame) = (halt_label, first_frame)
-  @stack[host_frame] = frame.for_call(halt_label, 0)
+  @start_first_frame()
+  @next = halt_label
   @make_room(code, words)
 }
 

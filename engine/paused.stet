@@ -7,7 +7,7 @@
 // A frame is only needed by the paused thunks at or below it. So a full collection keeps each stack
 // from the lowest thunk that it finds.
 
-import ./bytecode { Bytecode, evaluate_label }
+import ./bytecode { Bytecode }
 import ./frame { Header }
 import ./handles { Handle }
 import ./liveness { Liveness }
@@ -16,8 +16,9 @@ import ./word { Address, Word }
 // About what a stack takes besides its frames.
 const overhead_words = 8
 
-// A stack's *root* is the thunk that the host was evaluating. The frame below it just holds it.
-pub const root_position = 2
+// A stack's *root* is the thunk that the host was evaluating. Its frames start here, just past
+// a holding frame.
+pub const root_position = frame.holding_size
 
 // A stack with no words is vacant.
 data Stack {
@@ -186,11 +187,11 @@ pub fn PausedStacks.drop_unreached(edit self, edit heap: [Word]) {
   }
 }
 
-// Replaces the frames below a thunk's with one that just holds it, as the host's does.
+// Replaces the frames below a thunk's with a holding frame, which makes it the root.
 fn PausedStacks.start_at(edit self, number: Size, position: Size) {
   thunk = @thunk_at(number, position) else panic("a paused thunk's frames start there")
   edit stack = @stacks[number]
-  stack.words.replace_range(0, position, [thunk, frame.for_thunk(evaluate_label, cell: 1, slot: 0)])
+  stack.words.replace_range(0, position, [thunk, frame.holding_header])
   stack.release_unused()
   @frame_words -= position - root_position
 }

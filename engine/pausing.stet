@@ -43,7 +43,7 @@ fn Processor.pause(edit self, code: Bytecode, input: Handle? = none) fails Fault
   // has returned.
   holds_thunk = lowest > 0 and @paused.thunk_at(number, lowest) is not none
   if holds_thunk { @paused.wait_for(number, @stack[first_frame]) }
-  @paused.push(number, @stack[first_frame + if holds_thunk { root_position } else { 0 }..end])
+  @paused.push(number, @stack[first_frame + if holds_thunk { frame.holding_size } else { 0 }..end])
   @paused.mark_as_paused(number, lowest, edit @heap)
   @paused.set_input(number, input)
 }
@@ -77,13 +77,13 @@ fn Processor.take_up(edit self, code: Bytecode, thunk: Word) {
   }
 
   @restore(code, number, position)
-  @heap[word.address_of(thunk)] = word.pack(word.running_tag, 0, 0)
+  @heap[word.address_of(thunk)] = word.running
 }
 
 // Whether the current frame is for this thunk, and its result will go straight to the host.
 fn Processor.is_only_evaluating(self, thunk: Word) -> Bool {
   @resumed is none
-    and @frame == first_frame + root_position
+    and @frame == first_frame + frame.holding_size
     and frame.resume(@stack[@frame - 1]) == evaluate_label
     and @stack[first_frame] == thunk
 }
@@ -92,12 +92,10 @@ fn Processor.is_only_evaluating(self, thunk: Word) -> Bool {
 // so their result is passed on here, to the frames that were waiting for it.
 fn Processor.resume(edit self, code: Bytecode, number: Size, result: Word) {
   position = @paused.start_of_top(number, resumed_words)
-  @frame = first_frame
-  @stack[host_frame] = frame.for_call(halt_label, 0)
+  @start_first_frame()
   if @paused.thunk_at(number, position) is some(thunk) {
-    @stack[@frame] = thunk
-    @push_frame(frame.for_thunk(evaluate_label, cell: 1, slot: 0))
-    @heap[word.address_of(thunk)] = word.pack(word.running_tag, 0, 0)
+    @hold_thunk(thunk)
+    @heap[word.address_of(thunk)] = word.running
   }
 
   // As ever, a result replaces its header. If that wasn't a call's, its slot isn't in use.
@@ -126,7 +124,7 @@ fn Processor.restore(edit self, code: Bytecode, number: Size, position: Size) {
   claim saved.last() is some(header) and header >= 0 and @next == frame.resume(header)
 
   @paused.visit_thunks(number, lowest: position + 1, (thunk, _) => {
-    @heap[word.address_of(thunk)] = word.pack(word.running_tag, 0, 0)
+    @heap[word.address_of(thunk)] = word.running
   })
 
   @paused.visit_headers(number, lowest: position, header => {

@@ -456,7 +456,7 @@ inline fn Processor.quick_force(edit self, at: Int, slot: Near) -> Int fails Det
   header = frame.with_slot(@quick.steps[at].header, slot)
   @start_frame(@callee(@quick.steps[at].header), header)
   @copy_captures(address, word.detail_of(state), @frame)
-  @heap[address] = word.pack(word.running_tag, 0, 0)
+  @heap[address] = word.running
   word.high_half(state)
 }
 
@@ -483,15 +483,15 @@ inline fn Processor.quick_give_thunk(edit self, at: Int, slot: Near) -> Int fail
   address = @readable(@slot(slot))
   state = @heap[address]
   if word.is_value(state) { return @retry_with(at, slot, state) }
-  if not can_enter(state) or @frame + 2 > @stack_limit { fail :leave }
+  if not can_enter(state) or @frame + frame.holding_size > @stack_limit { fail :leave }
   @quick.steps[at].exits += 1
   header = @stack[@frame - 1]
   if frame.updates(header) {
     @overwrite(address, @stack[@frame - frame.near_distance(header) + frame.slot_of(header)])
   } else {
-    @heap[address] = word.pack(word.running_tag, 0, 0)
+    @heap[address] = word.running
     @stack[@frame] = @slot(slot)
-    @start_frame(@frame + 2, frame.for_thunk(evaluate_label, cell: 1, slot: 0))
+    @start_frame(@frame + frame.holding_size, frame.holding_header)
   }
 
   @copy_captures(address, word.detail_of(state), @frame)

@@ -17,8 +17,8 @@ pub inline fn Processor.pass(edit self, slot: Int, value: Word) {
 // functions. It only fails with a fault that no fallback covers.
 pub inline fn Processor.run(edit self, edit code: Bytecode, entry: Label, calls: Int) -> Word
     fails Fault | Waiting | OutOfCalls {
-  (@next, @frame, @calls_left) = (entry, first_frame, calls)
-  @stack[host_frame] = frame.for_call(halt_label, 0)
+  @start_first_frame()
+  (@next, @calls_left) = (entry, calls)
 
   // A short run usually needs nothing but the quick loop.
   @take_quick_steps(code)

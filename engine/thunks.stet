@@ -41,7 +41,7 @@ inline fn Processor.force(edit self, code: Bytecode, slot: Slot) {
   if top < frame.near_slots {
     @stop_if_waiting(thunk)
     @push_frame(frame.for_thunk(@next, top, slot))
-    @enter_thunk(code, thunk, word.pack(word.running_tag, 0, 0))
+    @enter_thunk(code, thunk, word.running)
   } else {
     // A header can't name this slot, so the thunk is evaluated from a small frame.
     @push_frame(frame.for_detour(@next, top))
@@ -99,9 +99,8 @@ inline fn Processor.give_thunk(edit self, code: Bytecode, slot: Slot) {
   if frame.updates(header) {
     @enter_thunk(code, thunk, @stack[@frame - frame.distance(header) + frame.slot_of(header)])
   } else {
-    @stack[@frame] = thunk
-    @push_frame(frame.for_thunk(evaluate_label, cell: 1, slot: 0))
-    @enter_thunk(code, thunk, word.pack(word.running_tag, 0, 0))
+    @hold_thunk(thunk)
+    @enter_thunk(code, thunk, word.running)
   }
 }
 
@@ -144,6 +143,12 @@ inline fn Processor.shorten_chain(edit self, address: Address) {
 // Whether a word is a thunk that has been overwritten with another.
 inline fn Processor.leads_on(self, link: Word) -> Bool {
   word.is_thunk(link) and word.is_thunk(@heap[word.address_of(link)])
+}
+
+// Makes the current frame a holding frame, and starts the thunk's own above it.
+inline fn Processor.hold_thunk(edit self, thunk: Word) {
+  @stack[@frame] = thunk
+  @push_frame(frame.holding_header)
 }
 
 // The captures are copied to the frame, so a running thunk keeps nothing alive by itself.

@@ -39,6 +39,9 @@ pub const code_tag = 9
 pub const running_tag = 11  // The rest is 0, unless it's paused.
 pub const failed_tag = 13   // The detail says which fault stopped it.
 
+// The first word of a thunk whose frames are on the processor's stack.
+pub const running: Word = pack(running_tag, 0, 0)
+
 // An input is a thunk with no code. Until it's supplied, its one word has this tag, and the
 // position of the host's handle to it as the address.
 pub const input_tag = 15
