@@ -48,11 +48,11 @@ fn Processor.pause(edit self, code: Bytecode, input: Handle? = none) fails Fault
   @paused.set_input(number, input)
 }
 
-// Returns the input that a thunk with this first word is still waiting for, if it's known to be.
+// Returns the input that a paused thunk with this first word is still waiting for, if any.
 inline fn Processor.awaited_by(self, state: Word) -> Handle? {
-  claim if result is some(input) { word.is_paused(state) and @open_input(input) is not none }
+  proved require word.is_paused(state)
+  claim if result is some(input) { @open_input(input) is not none }
 
-  if not word.is_paused(state) { return none }
   input = try @paused.input(word.detail_of(state))
   if @open_input(input) is none { none } else { input }
 }

@@ -2,6 +2,25 @@
 
 part of processor
 
+// What a step can do with a thunk whose value it needs.
+type Status =
+  | overwritten  // Its first word is its value, or another thunk that has the same value.
+  | unstarted
+  | paused  // Its frames belong to another evaluation, and can be taken up.
+
+// Stops the step if it can't get past the thunk.
+inline fn Processor.status_of(self, thunk: Word) -> Status fails Stop {
+  state = @heap[word.address_of(thunk)]
+  match word.tag_of(state) {
+    word.code_tag => :unstarted
+    word.running_tag if word.is_paused(state) and word.detail_of(state) != @resumed => :paused
+    word.running_tag => fail Stop.fault(:loop)
+    word.failed_tag => fail Stop.fault(@faults.key_at(word.detail_of(state)))
+    word.input_tag => fail Stop.needs_input(word.address_of(state))
+    else => :overwritten
+  }
+}
+
 // Replaces the thunk in a slot with its value. The current instruction then runs again.
 inline fn Processor.force(edit self, code: Bytecode, slot: Slot) {
   spec state = (old self).state_of(slot)
@@ -35,23 +54,31 @@ inline fn Processor.force(edit self, code: Bytecode, slot: Slot) {
       and @waiting_position() == old @frame + slot
   }
 
-  thunk = @slot(slot)
-  if @follow(slot) { return }
-  top = code.instructions[@next].top
-  if top < frame.near_slots {
-    @stop_if_waiting(thunk)
-    @push_frame(frame.for_thunk(@next, top, slot))
-    @enter_thunk(code, thunk, word.running)
-  } else {
-    // A header can't name this slot, so the thunk is evaluated from a small frame.
-    @push_frame(frame.for_detour(@next, top))
-    @stack[@frame] = thunk
-    @next = evaluate_label
+  (thunk, top) = (@slot(slot), code.instructions[@next].top)
+  match @status_of(thunk) {
+    :overwritten => @reuse(slot)
+    :unstarted | :paused if top >= frame.near_slots => {
+      // A header can't name this slot, so the thunk is evaluated from a small frame.
+      @push_frame(frame.for_detour(@next, top))
+      @stack[@frame] = thunk
+      @next = evaluate_label
+    }
+    :unstarted => {
+      @push_frame(frame.for_thunk(@next, top, slot))
+      @start_thunk(thunk, state: word.running)
+    }
+    :paused => {
+      @stop_if_waiting(thunk)
+      @push_frame(frame.for_thunk(@next, top, slot))
+      @take_up(code, thunk)
+    }
   }
 }
 
-// If the frame has a thunk to overwrite, both will have the same value. So the new one is made to
-// point to it, and takes over the frame, and a chain of them takes no more stack than one. But a
+// Returns the value of the thunk in a slot.
+//
+// If the frame has a thunk to overwrite, both will have the same value. So an unstarted one is made
+// to point to it, and takes over the frame, and a chain of them takes no more stack than one. But a
 // paused one is pointed to instead, and is left to the caller, so its frames can stay where they
 // are.
 inline fn Processor.give_thunk(edit self, code: Bytecode, slot: Slot) {
@@ -87,46 +114,34 @@ inline fn Processor.give_thunk(edit self, code: Bytecode, slot: Slot) {
       and @remembers((old self).address_in(slot))
   }
 
-  thunk = @slot(slot)
-  if @follow(slot) { return }
-  header = @stack[@frame - 1]
-  if frame.updates(header) and word.is_paused(@heap[word.address_of(thunk)]) {
-    return @give(code, thunk)
-  }
-
-  @stop_if_waiting(thunk)
-  @count_work(code, @next)
-  if frame.updates(header) {
-    @enter_thunk(code, thunk, @stack[@frame - frame.distance(header) + frame.slot_of(header)])
-  } else {
-    @hold_thunk(thunk)
-    @enter_thunk(code, thunk, word.running)
-  }
-}
-
-// Handles a slot's thunk unless it's one to start or to take up, and returns whether it did.
-inline fn Processor.follow(edit self, slot: Slot) -> Bool {
-  state = @heap[word.address_of(@slot(slot))]
-  match word.tag_of(state) {
-    word.code_tag => return false
-    word.running_tag if word.is_paused(state) and word.detail_of(state) != @resumed => return false
-    word.running_tag => fail Stop.fault(:loop)
-    word.failed_tag => fail Stop.fault(@faults.key_at(word.detail_of(state)))
-    word.input_tag => fail Stop.needs_input(word.address_of(state))
-    else => {
-      @shorten_chain(word.address_of(@slot(slot)))
-      @stack[@frame + slot] = state
+  (thunk, header) = (@slot(slot), @stack[@frame - 1])
+  match @status_of(thunk) {
+    :overwritten => @reuse(slot)
+    :unstarted if frame.updates(header) => {
+      @count_work(code, @next)
+      @start_thunk(thunk, state: @stack[@frame - frame.distance(header) + frame.slot_of(header)])
+    }
+    :unstarted => {
+      @count_work(code, @next)
+      @hold_thunk(thunk)
+      @start_thunk(thunk, state: word.running)
+    }
+    :paused if frame.updates(header) => @give(code, thunk)
+    :paused => {
+      @stop_if_waiting(thunk)
+      @count_work(code, @next)
+      @hold_thunk(thunk)
+      @take_up(code, thunk)
     }
   }
-
-  true
 }
 
-// A thunk that's waiting would only stop again, so its frames are left where they are.
-inline fn Processor.stop_if_waiting(self, thunk: Word) {
-  if @awaited_by(@heap[word.address_of(thunk)]) is some(input) {
-    fail Stop.needs_input(handles.position_of(input))
-  }
+// Puts what an overwritten thunk holds in its slot.
+inline fn Processor.reuse(edit self, slot: Slot) {
+  address = word.address_of(@slot(slot))
+  value = copy @heap[address]
+  @shorten_chain(address)
+  @stack[@frame + slot] = value
 }
 
 // Thunks that return paused ones can form a chain of any length, each pointing to the next. So one
@@ -151,11 +166,19 @@ inline fn Processor.hold_thunk(edit self, thunk: Word) {
   @push_frame(frame.holding_header)
 }
 
-// The captures are copied to the frame, so a running thunk keeps nothing alive by itself.
-inline fn Processor.enter_thunk(edit self, code: Bytecode, thunk: Word, mark: Word) {
+// Starts an unstarted thunk's code in the current frame, and makes `state` its first word. The
+// captures are copied to the frame, so a running thunk keeps nothing alive by itself.
+inline fn Processor.start_thunk(edit self, thunk: Word, state: Word) {
   address = word.address_of(thunk)
-  if word.is_paused(@heap[address]) { return @take_up(code, thunk) }
   @load_captures(address, @frame)
   @next = word.address_of(@heap[address])
-  @overwrite(address, mark)
+  @overwrite(address, state)
+}
+
+// A paused thunk that's waiting for an input would only stop again, so its frames are left where
+// they are.
+inline fn Processor.stop_if_waiting(self, thunk: Word) {
+  if @awaited_by(@heap[word.address_of(thunk)]) is some(input) {
+    fail Stop.needs_input(handles.position_of(input))
+  }
 }
