@@ -182,7 +182,7 @@ pub fn PausedStacks.drop_unreached(edit self, edit heap: [Word]) {
       @truncate(number, 0)
     } else {
       @start_at(number, reached)
-      if reached > root_position { @mark_as_paused(number, lowest: 0, edit heap) }
+      if reached > root_position { @point_thunks_to_frames(number, lowest: 0, edit heap) }
     }
   }
 }
@@ -197,7 +197,7 @@ fn PausedStacks.start_at(edit self, number: Size, position: Size) {
 }
 
 // Tells each thunk from `lowest` on where its frames are.
-pub fn PausedStacks.mark_as_paused(self, number: Size, lowest: Int, edit heap: [Word]) {
+pub fn PausedStacks.point_thunks_to_frames(self, number: Size, lowest: Int, edit heap: [Word]) {
   @visit_thunks(number, lowest, (thunk, position) => {
     heap[word.address_of(thunk)] = word.paused(number, position)
   })

@@ -25,36 +25,8 @@ fn Processor.pause(edit self, code: Bytecode, input: Handle? = none) fails Fault
   // Only a thunk can carry on, so without one the frames take no room, and can't run out of it.
   is_kept = @resumed is not none or @has_running_thunk()
   if is_kept { @make_room_to_pause(code) }
-  @push_frame(frame.for_detour(@next, code.instructions[@next].top))
-  end = copy @frame
-  while @frame > first_frame {
-    header = frame.uncollected(@stack[@frame - 1])
-    @stack[@frame - 1] = header
-    @count_work(code, frame.origin(header))
-    @frame -= frame.distance(header)
-  }
-
-  @frame = host_frame
-  if not is_kept { return }
-  number = @resumed.take() else @paused.add()
-  lowest = @paused.words(number).size
-
-  // The frame that `resume` adds to hold a thunk isn't kept. By now it may hold one that the first
-  // has returned.
-  holds_thunk = lowest > 0 and @paused.thunk_at(number, lowest) is not none
-  if holds_thunk { @paused.wait_for(number, @stack[first_frame]) }
-  @paused.push(number, @stack[first_frame + if holds_thunk { frame.holding_size } else { 0 }..end])
-  @paused.mark_as_paused(number, lowest, edit @heap)
-  @paused.set_input(number, input)
-}
-
-// Returns the input that a paused thunk with this first word is still waiting for, if any.
-inline fn Processor.awaited_by(self, state: Word) -> Handle? {
-  proved require word.is_paused(state)
-  claim if result is some(input) { @open_input(input) is not none }
-
-  input = try @paused.input(word.detail_of(state))
-  if @open_input(input) is none { none } else { input }
+  end = @leave_frames(code)
+  if is_kept { @save_frames(end, input) }
 }
 
 fn Processor.has_running_thunk(self) -> Bool {
@@ -65,6 +37,51 @@ fn Processor.has_running_thunk(self) -> Bool {
   }
 
   false
+}
+
+// Goes back to the host's frame, and counts the work of those above it. Their words are left ready
+// to be saved, with a last header that says where to carry on. Returns where they end.
+fn Processor.leave_frames(edit self, code: Bytecode) -> Int {
+  @push_frame(frame.for_detour(@next, code.instructions[@next].top))
+  end = copy @frame
+  while @frame > first_frame {
+    header = frame.uncollected(@stack[@frame - 1])
+    @stack[@frame - 1] = header
+    @count_work(code, frame.origin(header))
+    @frame -= frame.distance(header)
+  }
+
+  @frame = host_frame
+  end
+}
+
+// Copies the frames below `end` to the top of the resumed stack, or else to a new one.
+fn Processor.save_frames(edit self, end: Int, input: Handle?) {
+  number = @resumed.take() else @paused.add()
+  lowest = @paused.words(number).size
+  start = if lowest > 0 { @drop_holding_frame(number) } else { first_frame }
+  @paused.push(number, @stack[start..end])
+  @paused.point_thunks_to_frames(number, lowest, edit @heap)
+  @paused.set_input(number, input)
+}
+
+// If a resumed stack's top frame is waiting for a thunk, `resume` added a holding frame for that,
+// which isn't saved. Returns where the frames that are saved start.
+fn Processor.drop_holding_frame(edit self, number: Size) -> Int {
+  if @paused.thunk_at(number, @paused.words(number).size) is none { return first_frame }
+
+  // By now it may hold a thunk that the first has returned.
+  @paused.wait_for(number, @stack[first_frame])
+  first_frame + frame.holding_size
+}
+
+// Returns the input that a paused thunk with this first word is still waiting for, if any.
+inline fn Processor.awaited_by(self, state: Word) -> Handle? {
+  proved require word.is_paused(state)
+  claim if result is some(input) { @open_input(input) is not none }
+
+  input = try @paused.input(word.detail_of(state))
+  if @open_input(input) is none { none } else { input }
 }
 
 // Carries on with a paused thunk in the current frame.
