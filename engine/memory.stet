@@ -3,6 +3,12 @@
 // The heap is in order of age. Most collections leave its old part alone, and take only the new
 // objects and those that have survived once. A thunk is often updated just after a collection, and
 // if it were old by then, it would keep the rest of its list alive.
+//
+// Memory is measured in three ways:
+//
+//   words_in_use    everything, which a full collection compares with `max_words`
+//   words_at_work   all but the unused definitions, which decides when that's next done
+//   words_kept      all but the newest objects, which goes into `peak_words` between collections
 
 part of processor
 
@@ -15,29 +21,42 @@ const survival_percent = 80
 fn Processor.grow_stack(edit self, code: Bytecode) {
   // New room takes memory at once, so it's added a little at a time.
   var step = min(@frame, 1 << 16)
+  if @is_check_due(code) {
+    @check_max_words(code)
 
-  // Only a full collection can show that `max_words` has been passed. The stack then gets more
-  // room, so that it doesn't bring one after another. Unused definitions only bring one that's sure
-  // to fail, since one that passed would put off the next.
-  if max(@words_at_work(code), @frame + code.globals.size) > @options.max_words {
-    @collect_all(code, needed: 0)
-    @set_limit(needed: 0)
+    // The stack gets more room after a check, so that it doesn't bring one after another.
     step = max(step, @frame / 4)
   }
 
-  @note_peak(@words_in_use() - (@free - @survivors_end))
+  @note_peak(@words_kept())
   @stack_limit = min(@frame + step, @options.max_words + 1)
   @fit_to(code)
 }
 
+// Whether a stack that's growing calls for a check of `max_words`.
+//
+// The plain test would be `words_in_use() > max_words`. But then unused definitions could bring a
+// check early, and if that passed, the extra room would put off the next one and let the program go
+// further. So they only bring a check that can't pass.
+fn Processor.is_check_due(self, code: Bytecode) -> Bool {
+  // Some of these words may be garbage, so the check may pass.
+  may_be_over = @words_at_work(code) > @options.max_words
+
+  // No collection takes back the stack, or the word of a definition.
+  is_surely_over = @frame + code.globals.size > @options.max_words
+  may_be_over or is_surely_over
+}
+
+// Only a full collection can show that `max_words` has been passed, and it fails if so.
+fn Processor.check_max_words(edit self, code: Bytecode) {
+  @collect_all(code, needed: 0)
+  @set_limit(needed: 0)
+}
+
 // Paused work takes nothing from the heap, so it has to bring full collections by itself.
 fn Processor.make_room_to_pause(edit self, code: Bytecode) {
-  if @paused.words_in_use() + @frame > @paused_limit {
-    @collect_all(code, needed: 0)
-    @set_limit(needed: 0)
-  }
-
-  @note_peak(@words_in_use() - (@free - @survivors_end))
+  if @paused.words_in_use() + @frame > @paused_limit { @check_max_words(code) }
+  @note_peak(@words_kept())
 }
 
 inline fn Processor.allocate(edit self, words: Int) -> Address {
@@ -100,28 +119,40 @@ fn Processor.collect_young(edit self, code: Bytecode) {
 // The roots count too, since a full collection has to visit them.
 fn Processor.words_in_use(self) -> Int { @free + @frame + @held.size + @paused.words_in_use() }
 
-// This leaves out the definitions that haven't been started. It decides when `max_words` is
-// checked, since they could otherwise put a check off. A collection doesn't visit them, so they
-// need no room.
+// This leaves out the definitions that haven't been started, since they could otherwise put a check
+// off. A collection doesn't visit them, so they need no room.
 fn Processor.words_at_work(self, code: Bytecode) -> Int {
-  @words_in_use() - (code.globals.size - @started.size)
+  @words_in_use() - (code.globals.size - @started_globals.size)
+}
+
+// This leaves out what has been built since the last collection, since most of that is garbage.
+fn Processor.words_kept(self) -> Int { @words_in_use() - (@free - @survivors_end) }
+
+// A definition's word can only point into the heap once the definition has been started, so a full
+// collection takes just those words as roots. This has to see each instruction before it first
+// runs, and a definition starts with its stub.
+fn Processor.note_if_global_starts(edit self, code: Bytecode) {
+  position = @next - @first_stub
+  is_stub = 0 <= position < code.globals.size
+  if is_stub { @started_globals.push(u32(word.global_address(position))) }
 }
 
 fn Processor.collect(edit self, code: Bytecode, is_full: Bool) {
   @statistics.collections += 1
   var collector = replace(edit @collector, Collector.new())
   var heap = @heap.take()
-  var remembered = @remembered.take()
+
+  // The addresses of the words that aren't being collected, but may point to some that are.
+  old_roots = if is_full { copy @started_globals } else { @remembered.take() }
   if is_full {
-    remembered = @started
-    (@old_size, @settled_stack) = (1 + code.globals.size, 0)
+    (@old_size, @settled_stack) = (word.global_address(code.globals.size), 0)
     @paused.begin_full_collection()
   }
 
   // What's past `end` is left over from earlier objects, and marking mustn't be led there.
   end = copy @free
   collector.begin(@old_size, end)
-  for address in remembered {
+  for address in old_roots {
     collector.note_if_paused(heap[address])
     heap[address] = collector.mark_from(edit heap[..end], code.constructors, copy heap[address])
   }
@@ -136,7 +167,10 @@ fn Processor.collect(edit self, code: Bytecode, is_full: Bool) {
   old_size = collector.destination_of(@survivors_end)
   (@old_size, @survivors_end) = (old_size, @free)
 
-  for address in remembered { heap[address] = collector.moved(heap[address]) }
+  for address in old_roots { heap[address] = collector.moved(heap[address]) }
+
+  // The next collection needs those that still point to young objects, and any that the slide adds.
+  var remembered = old_roots
   remembered.retain(address => word.points_above(heap[address], old_size))
   collector.slide(edit heap, old_size, edit remembered)
   @held.replace_each(root => collector.moved(root))

@@ -191,7 +191,7 @@ fn Auditor.apply(edit self, function: Word, arguments: [Word], budget: Size? = n
         result = copy @processor.stack[host_frame]
         @processor.resume(@code, @processor.resumed else return result, result)
       }
-      :needs_quick_form => @processor.quicken(edit @code)
+      :needs_quick_form => @processor.prepare_next(edit @code)
       :needs_stack => @processor.grow_stack(@code)
       :needs_heap(words) => @make_room(words)
       :needs_input(_) => panic("the auditor has no inputs")

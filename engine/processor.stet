@@ -56,8 +56,9 @@ pub type Processor {
   resumed: Size? = none,  // The paused stack that has the lower frames of this evaluation.
   paused_limit: Int = 0,  // How many words those can take before the next full collection.
 
-  first_stub: Label,        // The word of each top-level definition starts out leading to a stub.
-  started: List<u32> = [],  // Where those words are, if their stubs have run. No other can change.
+  // The word of each top-level definition starts out leading to a stub, and those are in order.
+  first_stub: Label,
+  started_globals: List<u32> = [],  // The addresses of the words whose stubs have run.
 
   heap: List<Word>,
   old_size: Address,  // Only a full collection takes anything below this.

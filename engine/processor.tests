@@ -54,7 +54,7 @@ fn Rig.run_slowly(edit self, entry: Label) -> Word fails Fault {
   processor.calls_left = processor.options.max_calls else 0
   processor.stack[host_frame] = frame.for_call(halt_label, 0)
   loop {
-    if processor.quick.steps[processor.next].quick is :unseen { processor.quicken(edit @code) }
+    if processor.quick.steps[processor.next].quick is :unseen { processor.prepare_next(edit @code) }
     builds_thunk = @code.instructions[processor.next].op is :build(_, :thunk(_), _)
     processor.step(@code) catch stop {
       match stop {

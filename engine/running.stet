@@ -32,7 +32,7 @@ fn Processor.finish(edit self, edit code: Bytecode) fails Fault | Waiting | OutO
     {
       match @step_until_stopped(code) {
         :finished => @resume(code, @resumed else return, result: copy @stack[host_frame])
-        :needs_quick_form => @quicken(edit code)
+        :needs_quick_form => @prepare_next(edit code)
         :needs_stack => @grow_stack(code)
         :needs_heap(words) => @make_room(code, words)
         :needs_call => {
@@ -61,19 +61,22 @@ fn Processor.step_until_stopped(edit self, code: Bytecode) -> Stop {
   }
 }
 
-// Every instruction comes here before it first runs, so the routine that it names is ready by then.
-fn Processor.quicken(edit self, edit code: Bytecode) {
-  if 0 <= @next - @first_stub < code.globals.size { @started.push(u32(1 + @next - @first_stub)) }
-  if @options.is_optimized {
-    count = 1 + Int(quick.can_start_run(code.instructions[@next].op))
-    for label in @next..@next + count {
-      if code.instructions[label].op.routine() is some(routine) {
-        @optimizer.prepare(edit code, routine)
-      }
-    }
+// Every instruction comes here once, before it first runs.
+fn Processor.prepare_next(edit self, edit code: Bytecode) {
+  @note_if_global_starts(code)
+  if @options.is_optimized { @optimize_callees(edit code) }
+  @quick.quicken(code, Label(@next))
+}
 
-    @fit_to(code)
+// A quick form holds the entries of the routines that it names, so those have to be ready first. It
+// may take in the instruction after its own.
+fn Processor.optimize_callees(edit self, edit code: Bytecode) {
+  count = 1 + Int(quick.can_start_run(code.instructions[@next].op))
+  for label in @next..@next + count {
+    if code.instructions[label].op.routine() is some(routine) {
+      @optimizer.prepare(edit code, routine)
+    }
   }
 
-  @quick.quicken(code, Label(@next))
+  @fit_to(code)
 }

@@ -138,8 +138,10 @@ pub fn is_paused(word: Word) -> Bool { tag_of(word) == running_tag and address_o
 
 // The top-level definitions are at the start of the heap, and never move. A value's arity is 0.
 pub fn global(position: Int, arity: Int) -> Word {
-  pack(if arity == 0 { thunk_tag } else { function_tag }, arity, 1 + position)
+  pack(if arity == 0 { thunk_tag } else { function_tag }, arity, global_address(position))
 }
+
+pub fn global_address(position: Int) -> Int { 1 + position }
 
 pub fn global_position(global: Word) -> Size { address_of(global) - 1 }
 
