@@ -174,7 +174,7 @@ pub fn application(
 }
 
 // Adds a routine that applies the function in slot 0 to the slots after it, for the host's calls.
-pub fn Bytecode.add_caller(edit self, argument_count: Size, work: Work = Work {}) -> Label {
+pub fn Bytecode.add_caller(edit self, argument_count: Size, work: Work) -> Label {
   if argument_count == 0 { return @append([Instruction { op: :give(0), top: 1, work }]) }
   arguments = List.filled_by(argument_count, position => Slot(position + 1))
   spare = Slot(argument_count + 1)

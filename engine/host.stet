@@ -1,4 +1,4 @@
-// Builds values for the host, and looks after its inputs. This all happens between runs.
+// Builds calls and values for the host, and looks after its inputs. This all happens between runs.
 
 part of processor
 
@@ -13,30 +13,39 @@ pub fn Processor.reserve(edit self, code: Bytecode, words: Int) fails Fault {
   @make_room(code, words)
 }
 
+// A host's call is either made at once, or is a thunk, whose evaluation is counted as work.
+pub type Timing = immediate | delayed
+
 // Returns the routine that applies the function in slot 0 to this many slots after it.
-pub inline fn Processor.caller(edit self, edit code: Bytecode, argument_count: Size) -> Label {
-  if @callers.get(argument_count) is some(some(entry)) { return entry }
-  @add_caller(edit code, argument_count)
+pub inline fn Processor.caller(
+  edit self,
+  edit code: Bytecode,
+  argument_count: Size,
+  timing: Timing = :immediate,
+) -> Label {
+  if @callers[Int(timing)].get(argument_count) is some(some(entry)) { return entry }
+  @add_caller(edit code, argument_count, timing)
 }
 
-fn Processor.add_caller(edit self, edit code: Bytecode, argument_count: Size) -> Label {
-  entry = code.add_caller(argument_count)
-  @callers.grow_to(argument_count + 1, none)
-  @callers[argument_count] = entry
+fn Processor.add_caller(
+  edit self,
+  edit code: Bytecode,
+  argument_count: Size,
+  timing: Timing,
+) -> Label {
+  entry = code.add_caller(argument_count, Work { thunks_evaluated: u32(timing is :delayed) })
+  edit entries = @callers[Int(timing)]
+  entries.grow_to(argument_count + 1, none)
+  entries[argument_count] = entry
   @fit_to(code)
   entry
 }
 
 // Returns a thunk that applies the first part to the rest. It takes one more word than they do.
 pub fn Processor.new_call(edit self, edit code: Bytecode, parts: [Word]) -> Word {
-  count = parts.size - 1
-  if not @delayed_callers.has(count) {
-    @delayed_callers[count] = code.add_caller(count, Work { thunks_evaluated: 1 })
-    @fit_to(code)
-  }
-
+  entry = @caller(edit code, parts.size - 1, :delayed)
   @statistics.thunks_built += 1
-  @new_thunk(@delayed_callers[count], parts)
+  @new_thunk(entry, parts)
 }
 
 pub fn Processor.construct(edit self, constructor: Size, fields: [Word]) -> Word {

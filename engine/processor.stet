@@ -38,10 +38,9 @@ pub type Processor {
   optimizer: Optimizer,
   quick: QuickCode,
   pub readonly options: Options,
-  next: Int = 0,  // The instruction to run.
-  calls_left: Int = 0,  // This is only used if the options limit calls.
-  callers: List<Label?> = [],  // The routine for a host's call with each number of arguments.
-  delayed_callers: Map<Size, Label> = Map(),  // The same for the host's delayed calls.
+  next: Int = 0,                          // The instruction to run.
+  calls_left: Int = 0,                    // This is only used if the options limit calls.
+  callers: [List<Label?>; 2] = [[], []],  // For the host's calls, by Timing and argument count.
   pub held: Handles,
   pub traced: List<u32> = [],  // The labels of the traces that have run, in order.
   faults: Set<Fault> = Set(),  // What the failed thunks failed with.
