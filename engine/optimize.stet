@@ -317,7 +317,7 @@ fn Optimizer.select(edit self, code: Bytecode, slot: Slot, lowest: Size, distanc
 
   if @outlines_choice(code, distances.count(distance => distance != 1)) { return }
   register = @register(code, subject)
-  @mark_evaluated(subject)
+  @note_evaluated(subject)
   for position, distance in distances {
     if distance != 1 {
       @add_branch(code, distance, Arm { subject, constructor: lowest + position })
@@ -401,7 +401,7 @@ fn Optimizer.apply(edit self, code: Bytecode, slot: Slot, remaining: Size) {
   :object(:function(routine, arity), captures, _, _) = @state.cells[function] else {
     (callee, registers) = (@register(code, function), @registers(code, arguments))
     spares = List.filled_by(used - 1, _ => @new_register())
-    @mark_evaluated(function)
+    @note_evaluated(function)
     @state.top().label += u32(used - 1)
     return @hand_over(
       code,

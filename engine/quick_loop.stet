@@ -444,7 +444,7 @@ inline fn Processor.quick_force(edit self, at: Int, slot: Near) -> Int fails Det
   claim if fails { identical(self, old self) }
   claim if succeeds {
     (has_reused(old self, self, slot) and result == at)
-      or has_started(old self, self, slot, result, mark: running())
+      or has_started(old self, self, slot, result, new_state: running())
   }
 
   thunk = @slot(slot)
@@ -476,7 +476,7 @@ inline fn Processor.quick_give_thunk(edit self, at: Int, slot: Near) -> Int fail
   claim if fails { identical(self, old self) }
   claim if succeeds {
     (has_reused(old self, self, slot) and result == at)
-      or (has_started(old self, self, slot, result, mark: (old self).mark_for_result())
+      or (has_started(old self, self, slot, result, new_state: (old self).state_for_result())
         and @remembers((old self).address_in(slot)))
   }
 

@@ -40,10 +40,10 @@ fn Optimizer.produce(
 
 fn Optimizer.force(edit self, code: Bytecode, symbol: Symbol) {
   if @state.cells[symbol] is :unknown(register, false) { @emit(code, :force(register)) }
-  @mark_evaluated(symbol)
+  @note_evaluated(symbol)
 }
 
-fn Optimizer.mark_evaluated(edit self, symbol: Symbol) {
+fn Optimizer.note_evaluated(edit self, symbol: Symbol) {
   if edit @state.cells[symbol] is :unknown(_, is_evaluated) { is_evaluated = true }
 }
 
@@ -62,8 +62,8 @@ fn Optimizer.operands(
   }
 
   if commutes and @state.cells[first] is :constant(_) { swap(edit first, edit second) }
-  @mark_evaluated(first)
-  @mark_evaluated(second)
+  @note_evaluated(first)
+  @note_evaluated(second)
   register = @register(code, first)
   if @state.cells[second] is :constant(value) and word.is_number(value) {
     return (register, :number(value))

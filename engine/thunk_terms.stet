@@ -7,7 +7,7 @@ spec fn Processor.word_in(self, slot: Int) -> Word { @stack.get(@frame + slot) e
 
 spec fn Processor.address_in(self, slot: Int) -> Int { word.address_of(@word_in(slot)) }
 
-// A thunk's first word, which is its code word until it's started.
+// A thunk's *state* is its first word, which is its code word until it's started.
 spec fn Processor.state_of(self, slot: Int) -> Word { @heap.get(@address_in(slot)) else 0 }
 
 // The thunk had been overwritten, so the slot now has what it was overwritten with. Nothing ran. If
@@ -28,13 +28,19 @@ spec fn has_reused(before: Processor, after: Processor, slot: Int) -> Bool {
 }
 
 // The thunk had never been started. Now its code is next, with its captures in the frame, and
-// `mark` has replaced its code word. No other object has changed.
-spec fn has_started(before: Processor, after: Processor, slot: Int, next: Int, mark: Word) -> Bool {
+// `new_state` has replaced its code word. No other object has changed.
+spec fn has_started(
+  before: Processor,
+  after: Processor,
+  slot: Int,
+  next: Int,
+  new_state: Word,
+) -> Bool {
   (address, state) = (before.address_in(slot), before.state_of(slot))
   word.tag_of(state) == word.code_tag
     and next == word.address_of(state)
     and address < before.heap.size
-    and after.heap == before.heap.with_item_at(address, mark)
+    and after.heap == before.heap.with_item_at(address, new_state)
     and every offset in 0..word.detail_of(state) {
       after.stack.get(after.frame + offset) == before.heap.get(address + 1 + offset)
     }
@@ -74,9 +80,9 @@ spec fn Processor.waiting_position(self) -> Int? {
   @frame - frame.distance(header) + frame.slot_of(header)
 }
 
-// What marks a thunk that's returned unevaluated. If another is waiting for the same result, it
-// points to that one.
-spec fn Processor.mark_for_result(self) -> Word {
+// The first word that a thunk gets if it's returned unevaluated. If another is waiting for the same
+// result, it points to that one.
+spec fn Processor.state_for_result(self) -> Word {
   position = @waiting_position() else return running()
   @stack.get(position) else 0
 }

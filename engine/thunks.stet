@@ -50,7 +50,7 @@ inline fn Processor.force(edit self, code: Bytecode, slot: Slot) {
   }
 
   claim if tag == word.code_tag and is_near {
-    has_started(old self, self, slot, @next, mark: running())
+    has_started(old self, self, slot, @next, new_state: running())
       and @waiting_position() == old @frame + slot
   }
 
@@ -110,7 +110,7 @@ inline fn Processor.give_thunk(edit self, code: Bytecode, slot: Slot) {
   }
 
   claim if tag == word.code_tag {
-    has_started(old self, self, slot, @next, mark: (old self).mark_for_result())
+    has_started(old self, self, slot, @next, new_state: (old self).state_for_result())
       and @remembers((old self).address_in(slot))
   }
 

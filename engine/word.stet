@@ -46,7 +46,9 @@ pub const running: Word = pack(running_tag, 0, 0)
 // position of the host's handle to it as the address.
 pub const input_tag = 15
 
-// Stands in for a part of an object until it's patched. It's never a thunk's first word.
+// Stands in for a part of an object until it's patched. It's neither a number nor a pointer, so a
+// collection passes over it. It's also the word of an input whose handle is at position 0. That
+// does no harm, since it's always patched before it could be read as a thunk's first word.
 pub const placeholder: Word = 15
 
 pub fn from_number(number: Number) -> NumberWord {

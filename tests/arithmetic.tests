@@ -14,7 +14,7 @@ test "each operator gives the exact answer" (a: i16, b: i16) {
   }
 }
 
-test "a constant works on either side of the size that fits in an instruction" {
+test "a constant operand can be large, whatever its sign" {
   constant = each(-(1 << 30) - 1, -(1 << 30), (1 << 30) - 1, 1 << 30)
   expect evaluate(number(5).plus(number(constant))) == :number(5 + constant)
   expect evaluate(number(5).minus(number(constant))) == :number(5 - constant)
