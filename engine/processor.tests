@@ -179,27 +179,27 @@ test "a local function takes one word to build, however often it's called" {
 
 test "a function's calls of itself take nothing from the heap" {
   n = name("n")
-  step = strict_let("n", n.minus(number(1)), call(each("count", "unknown"), [n, name("unknown")]))
+  step = strict_let("n", n.minus(number(1)), call(each("repeat", "unknown"), [n, name("unknown")]))
   var program = Program.new()
   program.function(
-    "count",
+    "repeat",
     ["n", "unknown"],
     if_else(n.equals(number(0)), number(77), each(step, step.plus(number(0)))),
   )
   var rig = Rig.new(each(Mode.all), program)
   expect rig.words_for(
-    rig.global("count"),
-    [word.from_number(100), rig.global("count")],
+    rig.global("repeat"),
+    [word.from_number(100), rig.global("repeat")],
     answer: 77,
   ) == 0
 }
 
 test "a local function that calls itself builds at most a copy of itself for each call" {
   n = name("n")
-  step = strict_let("n", n.minus(number(1)), call("count", [n]))
-  count = lambda(["n"], if_else(n.equals(number(0)), number(77), step))
+  step = strict_let("n", n.minus(number(1)), call("repeat", [n]))
+  repeat = lambda(["n"], if_else(n.equals(number(0)), number(77), step))
   var program = Program.new()
-  program.function("main", ["x", "unknown"], let([bind("count", count)], call("count", [
+  program.function("main", ["x", "unknown"], let([bind("repeat", repeat)], call("repeat", [
     name("x"),
   ])))
   mode = each(Mode.all)

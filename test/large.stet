@@ -5,6 +5,7 @@ import lazygraph/syntax {
   Expr, Program, apply, arm, bind, call, case, cons, error, if_else, lambda, let, list, name,
   number, strict_let,
 }
+import ../tests/programs { add_chain }
 
 const max_nesting = 2000
 const width = 200_000
@@ -12,6 +13,7 @@ const steps = 3_000_000
 
 fn library() -> Program {
   var program = Program.new()
+  add_chain(edit program)
   (n, zero, one) = (name("n"), number(0), number(1))
   program.function("id", ["x"], name("x"))
   program.function(
@@ -26,10 +28,6 @@ fn library() -> Program {
 
   onward = arm("Cons", ["x", "rest"], call("last", [name("x"), name("rest")]))
   program.function("last", ["n", "xs"], case(name("xs"), [onward], otherwise: n))
-
-  // This leaves a thunk for each step, and each of those needs the one before.
-  added = call("count", [n.minus(one), name("total").plus(one)])
-  program.function("count", ["n", "total"], if_else(n.equals(zero), name("total"), added))
 
   // Each level has a fallback. With `rise` they're all tried, and with `settle` just the deepest.
   bottom = error("bottom")
@@ -146,11 +144,11 @@ fn main() {
   for is_optimized in [true, false] {
     options = Options { is_optimized }
     check("a deep stack", call("length", [copy items]), steps, options)
-    check("a deep chain of thunks", call("count", [number(steps), number(0)]), steps, options)
+    check("a deep chain of thunks", call("chain", [number(steps), number(0)]), steps, options)
     check("deep data", call("depth", [call("wrap", [number(steps), number(0)])]), steps, options)
     check(
       "a deep fault",
-      call("count", [number(steps), error("no")]).or_else(number(7)),
+      call("chain", [number(steps), error("no")]).or_else(number(7)),
       7,
       options,
     )

@@ -4,6 +4,7 @@
 import lazygraph { Fault, Machine, NeedsInput, Options, Value }
 import random
 import lazygraph/syntax { Program, call, if_else, name, number, strict_let }
+import ../tests/programs { add_count, add_spin }
 
 // Each column takes up to 2 s as `stet test` builds it, and would take minutes if it were
 // quadratic.
@@ -13,11 +14,10 @@ const row_count = 100_000
 
 fn library() -> Program {
   var program = Program.new()
+  add_count(edit program)
+  add_spin(edit program)
   (n, before, zero, one) = (name("n"), name("before"), number(0), number(1))
-  program.function("spin", ["n"], if_else(n.equals(zero), zero, call("spin", [n.minus(one)])))
   program.function("rate", ["x", "before"], number(100).divided_by(name("x")).or_else(before))
-  deeper = one.plus(call("count", [n.minus(one)]))
-  program.function("count", ["n"], if_else(n.equals(zero), zero, deeper))
   program.function("next", ["before"], before.plus(one))
   program.function("add", ["x", "before"], before.plus(one))
   program.function("try_add", ["x", "before"], one.plus(before).or_else(zero))

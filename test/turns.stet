@@ -5,6 +5,7 @@ import lazygraph/syntax {
   Expr, Program, bind, call, cons, if_else, let, list, name, number, strict_let,
 }
 import ../bench/lists { add_list_functions, on_list }
+import ../tests/programs { add_chain, add_count, add_spin, add_totals, feed }
 
 const depth = 3_000_000
 const million = 1_000_000
@@ -12,22 +13,14 @@ const million = 1_000_000
 fn library() -> Program {
   var program = Program.new()
   add_list_functions(edit program)
+  add_count(edit program)
+  add_spin(edit program)
+  add_chain(edit program)
+  add_totals(edit program)
+
   (n, x, zero, one) = (name("n"), name("x"), number(0), number(1))
-  program.function("count", ["n"], if_else(n.equals(zero), zero, one.plus(call("count", [
-    n.minus(one),
-  ]))))
-
-  // This makes a chain of n thunks, the deepest of which needs `x`.
-  linked = call("chain", [n.minus(one), x.plus(one)])
-  program.function("chain", ["n", "x"], if_else(n.equals(zero), x, linked))
-
-  onward = cons(name("u"), call("totals", [name("u"), name("rest")]))
-  added = strict_let("u", name("t").plus(x), onward)
-  program.function("totals", ["t", "xs"], on_list("xs", list([]), added))
-
   rest = strict_let("u", name("t").plus(x), call("total", [name("u"), name("rest")]))
   program.function("total", ["t", "xs"], on_list("xs", name("t"), rest))
-  program.function("spin", ["n"], if_else(n.equals(zero), zero, call("spin", [n.minus(one)])))
 
   rate = name("t").plus(number(100).divided_by(x)).or_else(name("t"))
   rated = strict_let("u", rate, cons(name("u"), call("rates", [name("u"), name("rest")])))
@@ -53,16 +46,6 @@ fn timed<E>(title: Str, work: fn() fails E) -> Duration fails E {
   elapsed = Clock.monotonic() - start
   Console.print("{title}: {elapsed}")
   elapsed
-}
-
-// Supplies an input with an item and a new input, which it returns.
-fn feed(edit machine: Machine, input: Value, item: Int) -> Value {
-  rest = machine.input()
-  cell = machine.construct("Cons", [:number(item), rest])
-  machine.supply(input, cell)
-  machine.release(cell)
-  machine.release(input)
-  rest
 }
 
 fn feed_totals(options: Options) {

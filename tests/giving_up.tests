@@ -3,22 +3,19 @@
 import lazygraph { Fault, Machine, Options, Value }
 import lazygraph/syntax { Program, call, cons, if_else, name, number, strict_let, traced }
 import ./helpers { sliced_machine, with_count }
+import ./programs { add_build, add_chain }
 
 fn library() -> Program {
   var program = with_count()
-  (n, xs, zero, one) = (name("n"), name("xs"), number(0), number(1))
+  add_build(edit program)
+  add_chain(edit program)
   program.function("id", ["x"], name("x"))
   program.function("add", ["a", "b"], traced("add", name("a").plus(name("b"))))
-  longer = call("build", [n.minus(one), cons(n, xs)])
-  program.function("build", ["n", "xs"], if_else(n.equals(zero), xs, longer))
 
-  // This builds a list of two words a cell, and holds it while it evaluates `x`.
-  afterward = strict_let("y", name("x"), cons(name("y"), xs))
-  program.function("hold", ["n", "x"], strict_let("xs", call("build", [n, zero]), afterward))
-
-  // This makes n calls, and then needs a chain of n thunks, the deepest of which needs `x`.
-  linked = call("chain", [n.minus(one), name("x").plus(one)])
-  program.function("chain", ["n", "x"], if_else(n.equals(zero), name("x"), linked))
+  // This builds a list, and holds it while it evaluates `x`.
+  built = call("build", [name("n"), number(0)])
+  afterward = strict_let("y", name("x"), cons(name("y"), name("xs")))
+  program.function("hold", ["n", "x"], strict_let("xs", built, afterward))
   program
 }
 

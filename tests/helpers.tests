@@ -1,5 +1,8 @@
+// Makes the machines and the programs that many tests share.
+
 import lazygraph { Form, Machine, Options }
-import lazygraph/syntax { Expr, Program, call, error, if_else, list, name, number }
+import lazygraph/syntax { Expr, Program, if_else, list, number }
+import ./programs { add_count, add_sink }
 
 // Returns a machine in which the expression is named "main".
 pub fn machine_for(take expr: Expr, take program: Program = Program.new()) -> Machine {
@@ -53,21 +56,16 @@ pub fn enlarged(program: Program) -> Program {
   larger
 }
 
-// Has `count n = if n == 0 then 0 else 1 + count (n - 1)`, so `count 9` makes 10 calls.
 pub fn with_count() -> Program {
   var program = Program.new()
-  (n, zero, one) = (name("n"), number(0), number(1))
-  deeper = one.plus(call("count", [n.minus(one)]))
-  program.function("count", ["n"], if_else(n.equals(zero), zero, deeper))
+  add_count(edit program)
   program
 }
 
-// Also has `sink n = if n == 0 then error "bottom" else 1 + sink (n - 1)`, which makes as many.
+// This has `count` too.
 pub fn with_sink() -> Program {
   var program = with_count()
-  (n, zero, one) = (name("n"), number(0), number(1))
-  deeper = one.plus(call("sink", [n.minus(one)]))
-  program.function("sink", ["n"], if_else(n.equals(zero), error("bottom"), deeper))
+  add_sink(edit program)
   program
 }
 

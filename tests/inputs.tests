@@ -2,26 +2,15 @@ import lazygraph { Fault, Machine, NeedsInput, Options, Value, ValueError }
 import lazygraph/syntax { Program, bind, call, cons, let, list, name, number, strict_let, traced }
 import ../bench/lists { add_list_functions, on_list }
 import ./helpers { Mode, machine_in, sliced_machine, with_count }
+import ./programs { add_totals, feed }
 
 fn library() -> Program {
   var program = with_count()
   add_list_functions(edit program)
   program.function("f", ["a", "b", "c"], traced("f", name("a").plus(name("b"))))
-  onward = cons(name("u"), call("totals", [name("u"), name("rest")]))
-  added = strict_let("u", name("t").plus(name("x")), onward)
-  program.function("totals", ["t", "xs"], on_list("xs", list([]), added))
+  add_totals(edit program)
   program.value("watched", traced("watched", number(7)))
   program
-}
-
-// Supplies an input with an item and a new input, which it returns.
-fn feed(edit machine: Machine, input: Value, item: Int) -> Value {
-  rest = machine.input()
-  cell = machine.construct("Cons", [:number(item), rest])
-  machine.supply(input, cell)
-  machine.release(cell)
-  machine.release(input)
-  rest
 }
 
 test "an evaluation waits for just the inputs that it needs, in order" {

@@ -2,23 +2,25 @@ import lazygraph { Fault, Machine, Options, Statistics }
 import random
 import lazygraph/syntax { Program, call, cons, if_else, list, name, number, strict_let, traced }
 import ./helpers { Mode, machine_in, with_count }
+import ./programs { add_build, add_spin }
 
+// Only `spin` ever ends. `idle` takes no memory, `deepen` takes stack and `hoard` takes graph.
 fn machine_with(options: Options) -> Machine {
   var program = Program.new()
   (n, one) = (name("n"), number(1))
-  program.function("count", ["n"], if_else(n.equals(one), n, call("count", [n.minus(one)])))
-  program.function("spin", ["n"], call("spin", [n]))
-  program.function("sink", ["n"], call("sink", [n]).plus(one))
+  add_spin(edit program)
+  program.function("idle", ["n"], call("idle", [n]))
+  program.function("deepen", ["n"], call("deepen", [n]).plus(one))
   program.function("hoard", ["n"], call("hoard", [cons(one, n)]))
-  program.value("stuck", call("spin", [one]))
+  program.value("stuck", call("idle", [one]))
   Machine.new(program, options)
 }
 
 test "each evaluation may make exactly max_calls calls" {
   var machine = machine_with(Options { max_calls: 100 })
   for _ in 0..3 {
-    expect machine.apply(:global("count"), [:number(100)]) == :number(1)
-    expect machine.apply(:global("count"), [:number(101)]) fails Fault.too_many_calls
+    expect machine.apply(:global("spin"), [:number(99)]) == :number(0)
+    expect machine.apply(:global("spin"), [:number(100)]) fails Fault.too_many_calls
   }
 }
 
@@ -108,21 +110,21 @@ test "it counts toward max_words while it's kept, and that limit spoils it" {
 
 test "a call that's cut off while it's evaluating no thunk needs no room to be paused" {
   var machine = machine_with(Options { max_calls: 100, max_words: 10 })
-  expect machine.apply(:global("spin"), [:number(0)]) fails Fault.too_many_calls
+  expect machine.apply(:global("idle"), [:number(0)]) fails Fault.too_many_calls
   expect machine.statistics().collections == 0
 }
 
 test "a fault doesn't lose count of the calls that were under way" {
   var machine = machine_with(Options { max_calls: 100 })
-  expect machine.apply(:global("sink"), [:number(0)]) fails Fault.too_many_calls
+  expect machine.apply(:global("deepen"), [:number(0)]) fails Fault.too_many_calls
   expect machine.statistics().calls == 100
 }
 
 test "a stack or a graph that never stops growing runs out of memory, and the machine recovers" {
   var machine = machine_with(Options { max_words: 10_000, min_headroom_words: 100 })
-  for function in ["sink", "hoard", "sink"] {
+  for function in ["deepen", "hoard", "deepen"] {
     expect machine.apply(:global(function), [:number(0)]) fails Fault.out_of_memory
-    expect machine.apply(:global("count"), [:number(20_000)]) == :number(1)
+    expect machine.apply(:global("spin"), [:number(20_000)]) == :number(0)
   }
 
   expect 10_000 < machine.statistics().peak_words < 31_000
@@ -130,12 +132,7 @@ test "a stack or a graph that never stops growing runs out of memory, and the ma
 
 test "being close to max_words doesn't bring constant collections" {
   var program = Program.new()
-  (n, one) = (name("n"), number(1))
-  program.function(
-    "build",
-    ["n", "xs"],
-    if_else(n.equals(one), name("xs"), call("build", [n.minus(one), cons(n, name("xs"))])),
-  )
+  add_build(edit program)
   var machine = Machine.new(program, Options { max_words: 10_500, min_headroom_words: 100 })
   _ = machine.apply(:global("build"), [:number(5000), :number(0)])
   before = machine.statistics().collections
@@ -149,9 +146,8 @@ test "being close to max_words doesn't bring constant collections" {
 // Holds a list of two words a cell, and then makes nested calls, which build nothing.
 fn hold_and_descend(mode: Mode, cells: Int, depth: Int, options: Options) -> Statistics {
   var program = Program.new()
-  (n, xs, zero, one) = (name("n"), name("xs"), number(0), number(1))
-  longer = call("build", [n.minus(one), cons(n, xs)])
-  program.function("build", ["n", "xs"], if_else(n.equals(zero), xs, longer))
+  (n, zero, one) = (name("n"), number(0), number(1))
+  add_build(edit program)
   program.function(
     "descend",
     ["n"],

@@ -46,11 +46,11 @@ test "a call can have any number of arguments, and a loop can rotate them" {
   count = sizes()
   variables = names(count)
   rotated = List.filled_by(count, position => name(variables[(position + 1) % count]))
-  again = call("spin", [name("turns").minus(number(1))] + rotated)
+  again = call("rotate", [name("turns").minus(number(1))] + rotated)
   var program = Program.new()
   body = if_else(name("turns").equals(number(0)), checksum(variables), again)
-  program.value("spin", :lambda(["turns"] + variables, body))
-  program.function("main", ["n"], call("spin", [number(7)] + values(count)).plus(number(0)))
+  program.value("rotate", :lambda(["turns"] + variables, body))
+  program.function("main", ["n"], call("rotate", [number(7)] + values(count)).plus(number(0)))
   expect_answer(program, expected_checksum(count, rotation: 7))
 }
 
