@@ -1,14 +1,10 @@
 import ./syntax { Expr, bind, cons, construct, error, lambda, let, list, name, number }
-
-fn machine_for(take expr: Expr) -> Machine {
-  var program = Program.new()
-  program.constructor("Pair", 2)
-  program.value("main", expr)
-  Machine.new(program)
-}
+import ./tests/helpers { machine_for }
 
 fn show(take expr: Expr, max_parts: Size) -> Text {
-  var machine = machine_for(expr)
+  var program = Program.new()
+  program.constructor("Pair", 2)
+  var machine = machine_for(expr, program)
   text = machine.show(:global("main"), max_parts)
   expect machine.processor.held.is_empty()
   text

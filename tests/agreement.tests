@@ -4,6 +4,7 @@
 import lazygraph { Fault, Machine, Options, Statistics, Value }
 import lazygraph/syntax { Program }
 import ./generate { random_program }
+import ./helpers { work_of }
 import ./mishaps { with_mishaps }
 import ./pipelines { random_pipelines }
 import ./model { GaveUp, Model }
@@ -61,10 +62,6 @@ fn expect_same_when_optimized(program: Program, options: Options, depth: Int = 4
     expect optimized.take_trace() == plain.take_trace()
     expect work_of(optimized) == work_of(plain)
   }
-}
-
-fn work_of(machine: Machine) -> Statistics {
-  Statistics { ..machine.statistics(), collections: 0, peak_words: 0 }
 }
 
 test "the machine agrees with the model on any program" (seed: u64) {

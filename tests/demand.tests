@@ -5,14 +5,17 @@ import lazygraph { Fault, Machine }
 import lazygraph/syntax {
   Expr, Program, bind, call, error, if_else, let, name, number, strict_let, traced,
 }
-import ./helpers { machine_for }
+import ./helpers { Mode, machine_for, machine_in, with_main }
 
 // Calls a function of `a` and `b` with traced arguments. Returns the trace, and the number of
 // thunks that the arguments took.
 fn run(take body: Expr) -> (List<Text>, Int) {
   var program = Program.new()
   program.function("f", ["a", "b"], body)
-  var machine = machine_for(call("f", [traced("a", number(1)), traced("b", number(0))]), program)
+  whole = call("f", [traced("a", number(1)), traced("b", number(0))])
+
+  // The other mode would put a choice in front of the body, and so change what it needs at once.
+  var machine = machine_in(each(Mode.optimized, :plain), with_main(whole, program))
   _ = machine.evaluate(:global("main")) catch Fault(_) { :function }
   (machine.take_trace(), machine.statistics().thunks_built - 1)
 }

@@ -4,19 +4,9 @@ import lazygraph/syntax {
   number, strict_let, traced,
 }
 import ../bench/lists { add_list_functions, on_list }
-import ./helpers { Mode, machine_in, with_sink }
+import ./helpers { Mode, machine_for, machine_in, with_sink, work_of }
 
 const main = Value.global("main")
-
-// Returns a machine in each mode, in which the expression is named "main".
-fn machine_for(
-  take expr: Expr,
-  take program: Program = with_sink(),
-  options: Options = Options {},
-) -> Machine {
-  program.value("main", expr)
-  machine_in(each(Mode.all), program, options)
-}
 
 fn show(take expr: Expr, take program: Program = with_sink()) -> Text {
   var machine = machine_for(expr, program)
@@ -26,10 +16,6 @@ fn show(take expr: Expr, take program: Program = with_sink()) -> Text {
 fn divide(left: Int, right: Int) -> Expr { number(left).divided_by(number(right)) }
 
 fn sink(n: Int) -> Expr { call("sink", [number(n)]) }
-
-fn work_of(machine: Machine) -> Statistics {
-  Statistics { ..machine.statistics(), collections: 0, peak_words: 0 }
-}
 
 test "the second part isn't evaluated if the first has a value" {
   var machine = machine_for(divide(12, 4).or_else(traced("second", number(0))))
@@ -89,16 +75,16 @@ test "a bad reading doesn't end a running total" {
 }
 
 test "deep trouble is covered, and its calls are counted" {
-  var machine = machine_for(sink(3_000_000).or_else(number(5)))
+  var machine = machine_for(sink(3_000_000).or_else(number(5)), with_sink())
   expect machine.evaluate(main) == :number(5)
   expect machine.statistics().calls == 3_000_001
 }
 
 test "the limits aren't covered" {
   expr = sink(3_000_000).or_else(traced("second", number(5)))
-  var hurried = machine_for(expr, options: Options { max_calls: 100 })
+  var hurried = machine_for(expr, with_sink(), Options { max_calls: 100 })
   expect hurried.evaluate(main) fails Fault.too_many_calls
-  var cramped = machine_for(expr, options: Options { max_words: 10_000 })
+  var cramped = machine_for(expr, with_sink(), Options { max_words: 10_000 })
   expect cramped.evaluate(main) fails Fault.out_of_memory
   expect hurried.take_trace() == [] and cramped.take_trace() == []
 }
@@ -117,9 +103,9 @@ test "nor are they when a thunk that they've cut off is needed again" {
 
 test "the first part's calls count toward max_calls" {
   expr = sink(9).or_else(call("count", [number(9)]))
-  var enough = machine_for(expr, options: Options { max_calls: 20 })
+  var enough = machine_for(expr, with_sink(), Options { max_calls: 20 })
   expect enough.evaluate(main) == :number(9)
-  var short = machine_for(expr, options: Options { max_calls: 19 })
+  var short = machine_for(expr, with_sink(), Options { max_calls: 19 })
   expect short.evaluate(main) fails Fault.too_many_calls
 }
 
@@ -144,7 +130,8 @@ test "so two values that fall back from each other don't depend on which goes fi
 test "a thunk that went wrong in a first part keeps its fault, and isn't started again" {
   x = name("x")
   bad = bind("x", traced("x", sink(3)))
-  var machine = machine_for(let([bad], x.plus(x).or_else(x.or_else(traced("last", x)))))
+  tried = x.plus(x).or_else(x.or_else(traced("last", x)))
+  var machine = machine_for(let([bad], tried), with_sink())
   expect machine.evaluate(main) fails Fault.error("bottom")
   expect machine.take_trace() == ["x", "last"] and machine.statistics().calls == 4
 }
@@ -167,7 +154,8 @@ test "an argument's fault is covered only if it's first needed in the first part
 }
 
 test "a call in either part builds no thunk for the call" {
-  var machine = machine_for(number(1).plus(sink(0).or_else(call("count", [number(0)]))))
+  expr = number(1).plus(sink(0).or_else(call("count", [number(0)])))
+  var machine = machine_for(expr, with_sink())
   expect machine.evaluate(main) == :number(1)
   expect work_of(machine) == Statistics { calls: 2, thunks_built: 1, thunks_evaluated: 1 }
 }

@@ -2,12 +2,10 @@
 
 import lazygraph { Fault }
 import lazygraph/syntax { Expr, Program, apply, error, list, number, traced }
-import ./helpers { Mode, machine_in }
+import ./helpers { machine_for }
 
 fn expect_fault(take expr: Expr, fault: Fault, trace: [Text]) {
-  var program = Program.new()
-  program.value("main", expr)
-  var machine = machine_in(each(Mode.all), program)
+  var machine = machine_for(expr)
   expect machine.evaluate(:global("main")) fails Fault(found) and found == fault
   expect machine.take_trace() == trace
 }

@@ -1,25 +1,8 @@
 // Makes the machines and the programs that many tests share.
 
-import lazygraph { Form, Machine, Options }
+import lazygraph { Fault, Form, Machine, Options, Statistics, Value }
 import lazygraph/syntax { Expr, Program, if_else, list, number }
 import ./programs { add_count, add_sink }
-
-// Returns a machine in which the expression is named "main".
-pub fn machine_for(take expr: Expr, take program: Program = Program.new()) -> Machine {
-  program.value("main", expr)
-  Machine.new(program)
-}
-
-pub fn evaluate(take expr: Expr) -> Form {
-  var machine = machine_for(expr)
-  machine.evaluate(:global("main"))
-}
-
-pub fn trace_of(take expr: Expr) -> List<Text> {
-  var machine = machine_for(expr)
-  _ = machine.evaluate(:global("main"))
-  machine.take_trace()
-}
 
 // The ways in which a top-level function can be run. With `too_large` the optimizer is on, but
 // leaves those functions alone, and still rewrites the thunks and lambdas inside them.
@@ -32,6 +15,59 @@ pub fn machine_in(mode: Mode, program: Program, options: Options = Options {}) -
   } else {
     Machine.new(program, settings)
   }
+}
+
+pub fn sliced_machine(program: Program, options: Options = Options {}) -> Machine {
+  machine_in(each(Mode.all), program, Options { ..options, allows_slices: true })
+}
+
+pub fn with_main(take expr: Expr, take program: Program = Program.new()) -> Program {
+  program.value("main", expr)
+  program
+}
+
+// Returns a machine in each mode, in which the expression is named "main".
+pub fn machine_for(
+  take expr: Expr,
+  take program: Program = Program.new(),
+  options: Options = Options {},
+) -> Machine {
+  machine_in(each(Mode.all), with_main(expr, program), options)
+}
+
+type Ending = form(Form) | fault(Fault)
+
+// Evaluates an expression in every mode, and they have to agree. This doesn't use `each`, since a
+// test that evaluated a dozen expressions would then run for every mix of their modes.
+fn run_in_every_mode(take expr: Expr) -> (Ending, List<Text>) {
+  program = with_main(expr)
+  runs = Mode.all.map(mode => {
+    var machine = machine_in(mode, program)
+    ending = Ending.form(machine.evaluate(:global("main"))) catch Fault(fault) { :fault(fault) }
+    (ending, machine.take_trace())
+  })
+
+  expect runs.all(run => run == runs[0])
+  runs[0]
+}
+
+pub fn evaluate(take expr: Expr) -> Form {
+  match run_in_every_mode(expr).0 {
+    :form(form) => form
+    :fault(fault) => fail fault
+  }
+}
+
+// Returns the trace of an expression that has a value.
+pub fn trace_of(take expr: Expr) -> List<Text> {
+  (ending, trace) = run_in_every_mode(expr)
+  expect ending is :form(_)
+  trace
+}
+
+// Returns the statistics that don't depend on how the program was run.
+pub fn work_of(machine: Machine) -> Statistics {
+  Statistics { ..machine.statistics(), collections: 0, peak_words: 0 }
 }
 
 // Adds a long branch that's never taken, so that the routine around it is too large to optimize.
@@ -67,8 +103,4 @@ pub fn with_sink() -> Program {
   var program = with_count()
   add_sink(edit program)
   program
-}
-
-pub fn sliced_machine(program: Program, options: Options = Options {}) -> Machine {
-  machine_in(each(Mode.all), program, Options { ..options, allows_slices: true })
 }

@@ -1,7 +1,7 @@
 // Tests the programs and the values that a machine refuses, and what it says of them.
 
-import lazygraph { Machine, Options }
 import lazygraph/syntax { Expr, Program, arm, case, construct, lambda, name, number }
+import ./helpers { Mode, machine_for, machine_in }
 
 fn with_constructors() -> Program {
   var program = Program.new()
@@ -11,9 +11,7 @@ fn with_constructors() -> Program {
 }
 
 fn refusal_of(take expr: Expr) -> Text {
-  var program = with_constructors()
-  program.value("main", expr)
-  _ = Machine.new(program, Options { is_optimized: each(true, false) }) catch e { return "{e}" }
+  _ = machine_for(expr, with_constructors()) catch e { return "{e}" }
   panic("it wasn't refused")
 }
 
@@ -28,7 +26,7 @@ test "a program that gives a constructor too few fields is told how many it has"
 }
 
 test "a host that gives a constructor too few fields is told how many it has" {
-  var machine = Machine.new(with_constructors(), Options { is_optimized: each(true, false) })
+  var machine = machine_in(each(Mode.all), with_constructors())
   outcome = machine.show(machine.construct("Box", []), max_parts: 1) catch e { "{e}" }
   expect outcome == "Box has 1 field, and not 0"
 }

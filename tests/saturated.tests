@@ -4,6 +4,7 @@
 
 import lazygraph { Machine, Statistics }
 import lazygraph/syntax { Expr, Program, apply, call, lambda, name, number, strict_let }
+import ./helpers { work_of }
 
 fn subtraction() -> Expr { lambda(["a", "b"], name("a").minus(name("b"))) }
 
@@ -15,7 +16,7 @@ fn cost_of(take body: Expr, answer: Int) -> Statistics {
   program.function("main", ["x", "unknown"], body)
   var machine = Machine.new(program)
   expect machine.apply(:global("main"), [:number(7), :global("subtract")]) == :number(answer)
-  Statistics { ..machine.statistics(), collections: 0, peak_words: 0 }
+  work_of(machine)
 }
 
 test "a call with all its arguments builds no thunk or partial function" {

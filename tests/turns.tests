@@ -5,7 +5,7 @@ import lazygraph { Fault, Form, Machine, NeedsInput, Options, Progress, Statisti
 import random
 import lazygraph/syntax { name, number, strict_let }
 import ./generate { random_program }
-import ./helpers { Mode, machine_in }
+import ./helpers { Mode, machine_in, work_of }
 import ./mishaps { with_mishaps }
 import ./model { Answer, GaveUp, Model }
 import ./pipelines { random_pipelines }
@@ -164,8 +164,8 @@ fn Host.drop(edit self, at: Size, outcome: Str) -> Text {
 
 // Each job is a new call, so those are left out.
 fn Host.work(self) -> Statistics {
-  totals = @machine.statistics()
-  Statistics { ..totals, calls: totals.calls - @jobs, collections: 0, peak_words: 0 }
+  work = work_of(@machine)
+  Statistics { ..work, calls: work.calls - @jobs }
 }
 
 fn play(plan: Plan, seed: u64, mode: Mode, manner: Manner, headroom_percent: u16) -> Host {
