@@ -8,15 +8,14 @@ import ../syntax { Program }
 import ../tests/generate { random_program }
 import ../tests/mishaps { with_mishaps }
 import ../tests/pipelines { random_pipelines }
-import ./compile
-import ./resolve { Resolved }
+import ./assembly { Assembly, assemble, pass_call }
 
 // All that can be reached, with the objects numbered in the order that they're found.
 data Picture { parts: List<(Int, Int)> = [], words: Int = 0, paused_frames: Int = 0 }
 
 type Auditor {
   code: Bytecode,
-  positions: Map<Text, Size>,
+  globals: Map<Text, Word>,
   processor: Processor,
   liveness: Liveness,
   full_collections: Int = 0,
@@ -24,17 +23,9 @@ type Auditor {
 }
 
 fn Auditor.new(program: Program, options: Options) -> Auditor {
-  Resolved { constructors, definitions, positions } = resolve.resolve(program)
-  var code = compile.compile(definitions, constructors, limits_calls: options.limits_calls())
-  Auditor {
-    processor: Processor.new(edit code, options),
-    code,
-    positions,
-    liveness: Liveness.new(),
-  }
+  Assembly { code, globals, processor } = assemble(program, options)
+  Auditor { code, globals, processor, liveness: Liveness.new() }
 }
-
-fn Auditor.global(self, name: Str) -> Word { @code.globals[@positions[name]] }
 
 // Unlike a collection, this always goes to the bottom of the stack.
 fn Auditor.roots(edit self) -> List<Word> {
@@ -179,9 +170,7 @@ data Paused {}
 // Does what `Processor.run` does, and watches each collection.
 fn Auditor.apply(edit self, function: Word, arguments: [Word], budget: Size? = none) -> Word
     fails Fault | Paused {
-  entry = @processor.caller(edit @code, arguments.size)
-  @processor.pass(0, function)
-  for position, argument in arguments { @processor.pass(position + 1, argument) }
+  entry = pass_call(edit @processor, edit @code, function, arguments)
   (@processor.next, @processor.frame) = (entry, first_frame)
   @processor.calls_left = budget else @processor.options.max_calls else 0
   @processor.stack[host_frame] = frame.for_call(halt_label, 0)
@@ -240,7 +229,7 @@ test "that holds for the workloads, through many collections of each kind" {
   (workload, size) = each(("primes", 60), ("quicksort", 150), ("tree", 200), ("queens", 8))
   options = Options { min_headroom_words: 30, is_optimized: each(true, false) }
   var auditor = Auditor.new(workloads(), options)
-  _ = auditor.apply(auditor.global(workload), [word.from_number(size)])
+  _ = auditor.apply(auditor.globals[workload], [word.from_number(size)])
   expect auditor.full_collections >= 3 and auditor.young_collections >= 10
 }
 
@@ -261,9 +250,9 @@ test "it holds for paused work, while values that share it take turns and are gi
       auditor.processor.reserve(auditor.code, 4)
       held = values.map(handle => auditor.processor.held.get(handle) else panic("it's held"))
       parts: List<Word> = if held.size < 2 or rng.chance(0.3) {
-        [auditor.global(["left", "right", "quicksort"][rng.below(3)]), word.from_number(25)]
+        [auditor.globals[["left", "right", "quicksort"][rng.below(3)]], word.from_number(25)]
       } else {
-        [auditor.global("add"), held[rng.below(held.size)], held[held.size - 1]]
+        [auditor.globals["add"], held[rng.below(held.size)], held[held.size - 1]]
       }
 
       values.push(auditor.processor.held.add(auditor.processor.new_call(edit auditor.code, parts)))
@@ -280,11 +269,11 @@ test "it holds for paused work, while values that share it take turns and are gi
 
 test "the heap shrinks again once a large value has been dropped" {
   var auditor = Auditor.new(workloads(), Options { min_headroom_words: 100 })
-  _ = auditor.apply(auditor.global("tree"), [word.from_number(500)])
+  _ = auditor.apply(auditor.globals["tree"], [word.from_number(500)])
   largest = auditor.processor.heap.size
 
   // Only a full collection can find that the tree is garbage, so one is made to come next.
   (auditor.processor.limit, auditor.processor.full_limit) = (0, 0)
-  _ = auditor.apply(auditor.global("primes"), [word.from_number(10)])
+  _ = auditor.apply(auditor.globals["primes"], [word.from_number(10)])
   expect auditor.processor.heap.size < largest / 4
 }

@@ -1,26 +1,32 @@
-import ../syntax { Expr, apply, bind, call, case, lambda, let, name, number, strict_let }
+import ../syntax { Expr, Program, apply, bind, call, case, lambda, let, name, number, strict_let }
 import ../tests/helpers { with_count }
-import ./compile
-import ./resolve { Resolved }
+import ./assembly { Assembly, assemble }
+
+// Returns an assembly that allows slices, with the optimizer on and then off.
+fn assemble_for_slices(program: Program) -> Assembly {
+  assemble(program, Options { allows_slices: true, is_optimized: each(true, false) })
+}
 
 // Evaluates a word, or returns none if that has been paused after this many calls.
-fn Processor.run_slice(edit self, edit code: Bytecode, value: Word, calls: Size) -> Word? {
-  @pass(0, value)
-  @run(edit code, evaluate_label, calls) catch OutOfCalls(_) { return none }
+fn run_slice(edit assembly: Assembly, value: Word, calls: Size) -> Word? {
+  assembly.processor.pass(0, value)
+  assembly.processor.run(edit assembly.code, evaluate_label, calls) catch OutOfCalls(_) {
+    return none
+  }
 }
 
 test "resuming deep work only brings back the frames that it needs" {
-  Resolved { constructors, definitions, .. } = resolve.resolve(with_count())
-  var code = compile.compile(definitions, constructors, limits_calls: true)
-  var processor = Processor.new(edit code, Options { is_optimized: each(true, false) })
-  processor.reserve(code, 3)
-  count = copy code.globals[0]
-  handle = processor.held.add(processor.new_call(edit code, [count, word.from_number(20_000)]))
+  var assembly = assemble_for_slices(with_count())
+  assembly.processor.reserve(assembly.code, 3)
+  parts: List<Word> = [assembly.globals["count"], word.from_number(20_000)]
+  handle = assembly.processor.held.add(assembly.processor.new_call(edit assembly.code, parts))
   var result: Word? = none
   while result is none {
-    result = processor.run_slice(edit code, processor.held.get(handle) else panic("it's held"), 50)
+    value = assembly.processor.held.get(handle) else panic("it's held")
+    result = run_slice(edit assembly, value, calls: 50)
   }
 
+  processor = assembly.processor
   expect result == word.from_number(20_000)
   expect processor.statistics.peak_words > 10_000 and processor.stack.size < 2 * quick_margin
   expect processor.paused.words_in_use() == 0
@@ -49,17 +55,15 @@ test "a slice moves no wide frame that's only waiting for it" {
   var program = with_count()
   wide = wide_around(call("count", [number(100)]), width: each(500, 1100))
   program.value("main", each(wide, apply(lambda(["x"], name("x").plus(number(1))), [wide])))
-  Resolved { constructors, definitions, positions } = resolve.resolve(program)
-  var code = compile.compile(definitions, constructors, limits_calls: true)
-  var processor = Processor.new(edit code, Options { is_optimized: each(true, false) })
-  main = copy code.globals[positions["main"]]
-  expect processor.run_slice(edit code, main, calls: 3) is none
+  var assembly = assemble_for_slices(program)
+  main = copy assembly.globals["main"]
+  expect run_slice(edit assembly, main, calls: 3) is none
 
   // The stack is empty between slices, so whatever is in it afterward was put there by the slice.
   untouched = word.from_number(-7)
   for _ in 0..3 {
-    processor.stack.fill(untouched)
-    expect processor.run_slice(edit code, main, calls: 1) is none
-    expect processor.stack.count(value => value != untouched) < 128
+    assembly.processor.stack.fill(untouched)
+    expect run_slice(edit assembly, main, calls: 1) is none
+    expect assembly.processor.stack.count(value => value != untouched) < 128
   }
 }

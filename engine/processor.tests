@@ -5,37 +5,34 @@ import ../syntax {
   Expr, Program, apply, bind, call, if_else, lambda, let, name, number, strict_let,
 }
 import ../tests/generate { random_program }
-import ../tests/helpers { Mode, enlarged }
+import ../tests/helpers { Mode }
 import ../tests/mishaps { with_mishaps }
 import ../tests/pipelines { random_pipelines }
-import ./compile
-import ./resolve { Resolved }
+import ./assembly { Assembly, assemble, pass_call }
 
 // A machine whose insides can be seen. Its heap is large enough never to be collected.
 type Rig {
   code: Bytecode,
-  positions: Map<Text, Size>,
+  globals: Map<Text, Word>,
   processor: Processor,
   thunks_built: Int = 0,  // This is only counted by `run_slowly`.
 }
 
 fn Rig.new(mode: Mode, program: Program, max_calls: Size? = none) -> Rig {
-  Resolved { constructors, definitions, positions } =
-    resolve.resolve(if mode is :too_large { enlarged(program) } else { program })
-  var code = compile.compile(definitions, constructors, limits_calls: max_calls is not none)
-  var processor = Processor.new(edit code, Options { max_calls, is_optimized: mode is not :plain })
-  (processor.limit, processor.full_limit, processor.paused_limit) = (1 << 16, 1 << 16, 1 << 16)
-  processor.heap.grow_to(processor.limit + heap_slack, 0)
-  Rig { code, positions, processor }
+  Assembly { code, globals, processor } =
+    assemble(mode.program(program), mode.options(Options { max_calls }))
+  Rig { code, globals, processor: with_room(processor, words: 1 << 16) }
 }
 
-fn Rig.global(self, name: Str) -> Word { @code.globals[@positions[name]] }
+fn with_room(take processor: Processor, words: Address) -> Processor {
+  (processor.limit, processor.full_limit, processor.paused_limit) = (words, words, words)
+  processor.heap.grow_to(words + heap_slack, 0)
+  processor
+}
 
 // Applies a function as the host would, with the quick loop or without it.
 fn Rig.apply(edit self, function: Word, arguments: [Word], is_quick: Bool = true) -> Word {
-  entry = @processor.caller(edit @code, arguments.size)
-  @processor.pass(0, function)
-  for position, argument in arguments { @processor.pass(position + 1, argument) }
+  entry = pass_call(edit @processor, edit @code, function, arguments)
   result = if is_quick { @run_quickly(entry) } else { @run_slowly(entry) }
   expect @processor.statistics.collections == 0
   result
@@ -114,7 +111,7 @@ fn rig_with(arity: Size, take body: Expr) -> Rig {
 }
 
 fn Rig.words_for_main(edit self, unknown: Word) -> Int {
-  @words_for(@global("main"), [word.from_number(7), unknown], answer: 77)
+  @words_for(@globals["main"], [word.from_number(7), unknown], answer: 77)
 }
 
 // Puts a call in each kind of place where its value is needed.
@@ -137,13 +134,13 @@ test "a call with all its arguments, or more, takes nothing from the heap" {
     call("id", [name("unknown")].list() + arguments),
   )
   var rig = rig_with(arity, needed(whole))
-  expect rig.words_for_main(rig.global("known")) == 0
+  expect rig.words_for_main(rig.globals["known"]) == 0
 }
 
 test "nor does the host's call" {
   arity = arities()
   var rig = rig_with(arity, number(0))
-  expect rig.words_for(rig.global("known"), List.filled(arity, word.from_number(7)), answer: 77)
+  expect rig.words_for(rig.globals["known"], List.filled(arity, word.from_number(7)), answer: 77)
     == 0
 }
 
@@ -152,7 +149,7 @@ test "nor does the call that completes a partial function" {
   given = each(arity / 2, arity - 1)
   var rig = rig_with(arity, needed(call("unknown", arguments_for(arity - given))))
   before = copy rig.processor.free
-  partial = rig.apply(rig.global("known"), List.filled(given, word.from_number(7)))
+  partial = rig.apply(rig.globals["known"], List.filled(given, word.from_number(7)))
   expect rig.processor.free - before == if given == 0 { 0 } else { 1 + given }
   expect rig.words_for_main(partial) == 0
 }
@@ -165,8 +162,8 @@ test "calling a top-level partial function doesn't build it again for a later us
   both = strict_let("y", call("f", [name("x")]), call("unknown", [name("f")]))
   program.function("main", ["x", "unknown"], let([bind("f", name("partial"))], both))
   var rig = Rig.new(each(Mode.all), program)
-  _ = rig.apply(rig.global("partial"), [])
-  expect rig.words_for_main(rig.global("use")) == 0
+  _ = rig.apply(rig.globals["partial"], [])
+  expect rig.words_for_main(rig.globals["use"]) == 0
 }
 
 test "a local function takes one word to build, however often it's called" {
@@ -188,8 +185,8 @@ test "a function's calls of itself take nothing from the heap" {
   )
   var rig = Rig.new(each(Mode.all), program)
   expect rig.words_for(
-    rig.global("repeat"),
-    [word.from_number(100), rig.global("repeat")],
+    rig.globals["repeat"],
+    [word.from_number(100), rig.globals["repeat"]],
     answer: 77,
   ) == 0
 }
@@ -229,7 +226,7 @@ fn check_what_is_built(program: Program) {
     var with_loop = Rig.new(mode, program, max_calls: 200)
     var without = Rig.new(mode, program, max_calls: 200)
     for definition in program.definitions {
-      value = with_loop.global(definition.name)
+      value = with_loop.globals[definition.name]
       expect with_loop.describe(value, depth: 4, is_quick: true)
         == without.describe(value, depth: 4, is_quick: false)
       expect with_loop.processor.traced == without.processor.traced

@@ -8,13 +8,16 @@ import ./programs { add_count, add_sink }
 // leaves those functions alone, and still rewrites the thunks and lambdas inside them.
 pub type Mode = optimized | plain | too_large
 
+pub fn Mode.program(self, program: Program) -> Program {
+  if self is :too_large { enlarged(program) } else { program }
+}
+
+pub fn Mode.options(self, options: Options) -> Options {
+  Options { ..options, is_optimized: self is not :plain }
+}
+
 pub fn machine_in(mode: Mode, program: Program, options: Options = Options {}) -> Machine {
-  settings = Options { ..options, is_optimized: mode is not :plain }
-  if mode is :too_large {
-    Machine.new(enlarged(program), settings)
-  } else {
-    Machine.new(program, settings)
-  }
+  Machine.new(mode.program(program), mode.options(options))
 }
 
 pub fn sliced_machine(program: Program, options: Options = Options {}) -> Machine {
@@ -76,7 +79,7 @@ pub fn with_ballast(take expr: Expr) -> Expr {
 }
 
 // Makes each top-level function too large to optimize.
-pub fn enlarged(program: Program) -> Program {
+fn enlarged(program: Program) -> Program {
   var larger = Program.new()
   for constructor in program.constructors[larger.constructors.size..] {
     larger.constructor(constructor.name, constructor.field_count)
