@@ -6,6 +6,7 @@ import lazygraph/syntax {
   number, strict_let,
 }
 import ../tests/programs { add_chain }
+import ./checks { ensure, timed }
 
 const max_nesting = 2000
 const width = 200_000
@@ -54,13 +55,12 @@ fn library() -> Program {
 }
 
 fn check(title: Str, take expr: Expr, expected: Int, options: Options = Options {}) {
-  start = Clock.monotonic()
   var program = library()
   program.value("main", expr)
-  var machine = Machine.new(program, options)
-  form = machine.evaluate(:global("main"))
-  if form != :number(expected) { panic("{title} didn't give {expected}") }
-  Console.print("{title}: {Clock.monotonic() - start}")
+  _ = timed(title, () => {
+    var machine = Machine.new(program, options)
+    ensure(machine.evaluate(:global("main")) == :number(expected), "{title} didn't give {expected}")
+  })
 }
 
 // Wraps the number 7 until it's as deep as an expression can be.
@@ -120,19 +120,17 @@ fn time_faults(messages: Int) -> Duration {
   var program = Program.new()
   for n in 0..width { program.value("x{n}", error("{n % messages}")) }
   var machine = Machine.new(program)
-  start = Clock.monotonic()
-  for n in 0..2 * width {
-    outcome = machine.show(:global("x{n % width}"), max_parts: 1) catch fault { "{fault}" }
-    if outcome != "the program failed: {n % messages}" { panic("x{n % width} gave {outcome}") }
-  }
-
-  Clock.monotonic() - start
+  timed("many faults, with {messages.with_noun("message")}", () => {
+    for n in 0..2 * width {
+      outcome = machine.show(:global("x{n % width}"), max_parts: 1) catch fault { "{fault}" }
+      ensure(outcome == "the program failed: {n % messages}", "x{n % width} gave {outcome}")
+    }
+  })
 }
 
 fn check_many_faults() {
   (alike, different) = (time_faults(messages: 1), time_faults(messages: width))
-  Console.print("many faults: {alike} if they're alike, and {different} if they differ")
-  if different > alike * 10 + 2s { panic("each new fault makes the next one slower") }
+  ensure(different <= alike * 10 + 2s, "each new fault makes the next one slower")
 }
 
 fn main() {

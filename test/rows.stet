@@ -5,10 +5,7 @@ import lazygraph { Fault, Machine, NeedsInput, Options, Value }
 import random
 import lazygraph/syntax { Program, call, if_else, name, number, strict_let }
 import ../tests/programs { add_count, add_spin }
-
-// Each column takes up to 2 s as `stet test` builds it, and would take minutes if it were
-// quadratic.
-const time_limit = 15s
+import ./checks { ensure, in_good_time }
 
 const row_count = 100_000
 
@@ -26,18 +23,6 @@ fn library() -> Program {
   program.function("same", ["x", "before"], before)
   program.function("later", ["x", "before"], strict_let("y", call("spin", [one]), before))
   program
-}
-
-fn ensure(holds: Bool, failure: Str) {
-  if not holds { panic("{failure}") }
-}
-
-fn in_good_time<E>(title: Str, work: fn() fails E) fails E {
-  start = Clock.monotonic()
-  work()
-  elapsed = Clock.monotonic() - start
-  Console.print("{title}: {elapsed}")
-  ensure(elapsed < time_limit, "{title} took too long")
 }
 
 // Returns the first row, and this many after it that pass on the row before.

@@ -6,6 +6,7 @@ import lazygraph/syntax {
 }
 import ../bench/lists { add_list_functions, on_list }
 import ../tests/programs { add_chain, add_count, add_spin, add_totals, feed }
+import ./checks { ensure, in_good_time, timed }
 
 const depth = 3_000_000
 const million = 1_000_000
@@ -34,18 +35,6 @@ fn library() -> Program {
     if_else(n.equals(zero), again, call("rise", [n.minus(one)]).or_else(again)),
   )
   program
-}
-
-fn ensure(holds: Bool, failure: Str) {
-  if not holds { panic("{failure}") }
-}
-
-fn timed<E>(title: Str, work: fn() fails E) -> Duration fails E {
-  start = Clock.monotonic()
-  work()
-  elapsed = Clock.monotonic() - start
-  Console.print("{title}: {elapsed}")
-  elapsed
 }
 
 fn feed_totals(options: Options) {
@@ -212,10 +201,8 @@ fn spin_beneath_settings(options: Options) {
 fn main() {
   for is_optimized in [true, false] {
     options = Options { is_optimized, allows_slices: true }
-    spun = timed("a loop beneath a long let", () => spin_beneath_settings(options))
-    ensure(spun < 15s, "each slice pays for a long let")
-    fed = timed("feeding a sum beneath a long let", () => feed_beneath_settings(options))
-    ensure(fed < 15s, "each item pays for a long let")
+    in_good_time("a loop beneath a long let", () => spin_beneath_settings(options))
+    in_good_time("feeding a sum beneath a long let", () => feed_beneath_settings(options))
     _ = timed("a million totals", () => feed_totals(options))
     _ = timed("a million rates", () => feed_rates(options))
     _ = timed(
