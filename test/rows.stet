@@ -1,7 +1,7 @@
 // Runs long columns of rows, each of which needs the row before, and checks that their time grows
 // in step with the rows.
 
-import lazygraph { Fault, Machine, NeedsInput, Options, Value }
+import lazygraph { Fault, Machine, NeedsInput, Options, Progress, Value }
 import random
 import lazygraph/syntax { Program, call, if_else, name, number, strict_let }
 import ../tests/programs { add_count, add_spin }
@@ -25,69 +25,68 @@ fn library() -> Program {
   program
 }
 
-// Returns the first row, and this many after it that pass on the row before.
-fn rates(edit machine: Machine, first: Value, count: Size) -> List<Value> {
+// What each row after the first does with the row before.
+type Link = add_one | pass_on
+
+// Returns the first row, and this many after it.
+fn rows_from(edit machine: Machine, first: Value, link: Link, count: Size) -> List<Value> {
   var rows: List<Value> = [first]
   for at in 0..count {
-    rows.push(machine.delay(:global("rate"), [:number(0), rows[at]]))
+    rows.push(match link {
+      :add_one => machine.delay(:global("next"), [rows[at]])
+      :pass_on => machine.delay(:global("rate"), [:number(0), rows[at]])
+    })
   }
 
   rows
 }
 
-fn add_up(options: Options, order: Order, budget: Size) {
-  var machine = Machine.new(library(), options), rng = random.new(1)
-  input = machine.input()
-  var rows: List<Value> = [input]
-  for at in 0..row_count { rows.push(machine.delay(:global("next"), [rows[at]])) }
-  for at in positions_in(order, edit rng) {
-    ensure(machine.run_slice(rows[at], budget) == :waiting(input), "it isn't waiting")
-  }
-
-  machine.supply(input, :number(20))
+fn ensure_answers(edit machine: Machine, rows: [Value], link: Link, first_answer: Int) {
   for at, row in rows {
-    ensure(machine.evaluate(row) == :number(20 + at), "a row is wrong")
+    answer = if link is :add_one { first_answer + at } else { first_answer }
+    ensure(machine.evaluate(row) == :number(answer), "a row is wrong")
   }
-
-  ensure(machine.statistics().calls == row_count, "the calls are wrong")
 }
 
-fn pass_on_an_input(options: Options) {
-  var machine = Machine.new(library(), options)
-  input = machine.input()
-  rows = rates(edit machine, input, 300_000)
-  for row in rows {
-    ensure(machine.run_slice(row, 100) == :waiting(input), "it isn't waiting")
+// Each row is given a slice that can't finish it, and then they're all read. The first row is an
+// input if the column waits, and otherwise a long loop.
+data Sweep { waits: Bool, link: Link, count: Size, order: Order = :forward, budget: Size = 100 }
+
+const sweeps: List<Sweep> = [
+  Sweep { waits: true, link: :add_one, count: 100_000 },
+  Sweep { waits: true, link: :add_one, count: 100_000, order: :backward, budget: 1_000_000 },
+  Sweep { waits: false, link: :pass_on, count: 100_000 },
+  Sweep { waits: true, link: :pass_on, count: 300_000 },
+]
+
+fn run_sweep(sweep: Sweep, options: Options) {
+  var machine = Machine.new(library(), options), rng = random.new(1)
+  (first, first_answer, first_calls) = if sweep.waits {
+    (machine.input(), 20, 0)
+  } else {
+    (machine.delay(:global("spin"), [:number(20_000_000)]), 0, 20_000_001)
   }
 
-  machine.supply(input, :number(20))
-  for row in rows {
-    ensure(machine.evaluate(row) == :number(20), "a row is wrong")
+  rows = rows_from(edit machine, first, sweep.link, sweep.count)
+  unfinished: Progress = if sweep.waits { :waiting(first) } else { :paused }
+  if sweep.waits {
+    ensure(machine.run_slice(first, sweep.budget) == unfinished, "the input isn't waiting")
   }
 
-  ensure(machine.statistics().calls == 300_000, "the calls are wrong")
-}
-
-fn pass_on_a_loop(options: Options) {
-  var machine = Machine.new(library(), options)
-  first = machine.delay(:global("spin"), [:number(20_000_000)])
-  rows = rates(edit machine, first, 100_000)
-  for row in rows[1..] {
-    ensure(machine.run_slice(row, 100) == :paused, "it isn't paused")
+  for at in positions_in(sweep.order, sweep.count, edit rng) {
+    ensure(machine.run_slice(rows[at], sweep.budget) == unfinished, "a slice is wrong")
   }
 
-  for row in rows {
-    ensure(machine.evaluate(row) == :number(0), "a row is wrong")
-  }
-
-  ensure(machine.statistics().calls == 20_100_001, "the calls are wrong")
+  if sweep.waits { machine.supply(first, :number(first_answer)) }
+  ensure_answers(edit machine, rows, sweep.link, first_answer)
+  ensure(machine.statistics().calls == first_calls + sweep.count, "the calls are wrong")
 }
 
 // Every row is paused before one slice passes down them all, so each is left pointing to the next.
 fn collect_a_chain(options: Options) {
   var machine = Machine.new(library(), options)
   input = machine.input()
-  rows = rates(edit machine, input, 300_000)
+  rows = rows_from(edit machine, input, :pass_on, 300_000)
   for row in rows[1..] {
     ensure(machine.run_slice(row, 0) == :paused, "it isn't paused")
   }
@@ -99,9 +98,7 @@ fn collect_a_chain(options: Options) {
   collections = machine.statistics().collections
   while machine.statistics().collections == collections { _ = machine.run_slice(deep, 1_000_000) }
   machine.supply(input, :number(20))
-  for row in rows {
-    ensure(machine.evaluate(row) == :number(20), "a row is wrong")
-  }
+  ensure_answers(edit machine, rows, :pass_on, first_answer: 20)
 }
 
 // What the first row is. The first two wait, and the others are still running after every turn.
@@ -143,8 +140,9 @@ fn draw_column(edit rng: random.Rng) -> Column {
   }
 }
 
-fn positions_in(order: Order, edit rng: random.Rng) -> List<Int> {
-  var positions = List.filled_by(row_count, at => at + 1)
+// Returns the positions of this many rows after the first.
+fn positions_in(order: Order, count: Size, edit rng: random.Rng) -> List<Int> {
+  var positions = List.filled_by(count, at => at + 1)
   if order is :backward { positions.reverse() }
   if order is :shuffled { rng.shuffle(edit positions) }
   positions
@@ -191,13 +189,15 @@ fn run_column(column: Column, edit rng: random.Rng) {
   }
 
   if column.head_start is some(calls) {
-    for at in positions_in(:backward, edit rng) { _ = machine.run_slice(rows[at], calls) }
+    for at in positions_in(:backward, row_count, edit rng) {
+      _ = machine.run_slice(rows[at], calls)
+    }
   }
 
   // The first input is supplied with the second, so rows that wait have to wait again.
   for round, input in inputs {
     awaited: Value? = if column.start.waits() { input } else { none }
-    for at in positions_in(column.turn_order, edit rng) {
+    for at in positions_in(column.turn_order, row_count, edit rng) {
       ensure(take_turn(edit machine, column.turn, rows[at], budget) == awaited, "a turn is wrong")
     }
 
@@ -205,7 +205,7 @@ fn run_column(column: Column, edit rng: random.Rng) {
     machine.supply(input, inputs.get(round + 1) else :number(20))
   }
 
-  for at in positions_in(column.read_order, edit rng) {
+  for at in positions_in(column.read_order, row_count, edit rng) {
     ensure(machine.run_slice(rows[at], plenty) == :finished(:number(answers[at])), "a row is wrong")
   }
 }
@@ -219,10 +219,7 @@ fn main() {
 
   for is_optimized in [true, false] {
     options = Options { is_optimized, allows_slices: true }
-    in_good_time("totals, from first to last", () => add_up(options, :forward, budget: 100))
-    in_good_time("totals, from last to first", () => add_up(options, :backward, budget: 1_000_000))
-    in_good_time("passing on a loop's result", () => pass_on_a_loop(options))
-    in_good_time("passing on an input", () => pass_on_an_input(options))
+    for sweep in sweeps { in_good_time("{sweep}", () => run_sweep(sweep, options)) }
     in_good_time("collecting a chain", () => collect_a_chain(options))
   }
 }
