@@ -1,3 +1,5 @@
+// Tests `show`. The rest of what a user can call is tested in tests/.
+
 import ./syntax { Expr, bind, cons, construct, error, lambda, let, list, name, number }
 import ./tests/helpers { machine_for }
 

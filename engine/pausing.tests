@@ -1,3 +1,5 @@
+// Looks at the processor's stack, to see which frames a slice brings back.
+
 import ../syntax { Expr, Program, apply, bind, call, case, lambda, let, name, number, strict_let }
 import ../tests/helpers { with_count }
 import ./assembly { Assembly, assemble }

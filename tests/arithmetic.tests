@@ -1,3 +1,5 @@
+// Tests the operators and the comparisons.
+
 import lazygraph { Fault, Machine, ValueError }
 import lazygraph/syntax {
   Expr, Program, bind, call, error, if_else, let, list, name, number, strict_let,
@@ -54,48 +56,6 @@ test "overflow and division by zero are faults" {
   expect evaluate(lowest.divided_by(number(-1))) fails Fault.overflow
   expect evaluate(number(1).divided_by(number(0))) fails Fault.division_by_zero
   expect evaluate(number(1).remainder(number(0))) fails Fault.division_by_zero
-}
-
-test "a value that's used twice is evaluated once" {
-  // Without sharing, this would take 2^60 additions.
-  var program = Program.new()
-  program.value("x0", number(1))
-  for n in 1..=60 {
-    program.value("x{n}", name("x{n - 1}").plus(name("x{n - 1}")))
-  }
-
-  var machine = Machine.new(program)
-  expect machine.evaluate(:global("x60")) == :number(1 << 60)
-}
-
-test "a value that needs itself is a loop, and the others still work" {
-  var program = Program.new()
-  program.value("same", name("same"))
-  program.value("next", name("next").plus(number(1)))
-  program.value("ping", name("pong"))
-  program.value("pong", name("ping").times(number(2)))
-  program.value("fine", number(7))
-  var machine = Machine.new(program)
-  expect machine.evaluate(:global(each("same", "next", "ping", "pong"))) fails Fault.loop
-  expect machine.evaluate(:global("fine")) == :number(7)
-}
-
-test "a value that has failed fails the same way again, and isn't taken for a loop" {
-  var program = Program.new()
-  program.value("bad", number(1).divided_by(number(0)))
-  program.value("alias", name("bad"))
-  program.value("user", name("alias").plus(number(1)))
-  var machine = Machine.new(program)
-  for global in ["user", "user", "alias", "bad"] {
-    expect machine.evaluate(:global(global)) fails Fault.division_by_zero
-  }
-}
-
-test "the host's values are checked" {
-  var machine = Machine.new(Program.new())
-  expect machine.evaluate(:number(-5)) == :number(-5)
-  expect machine.evaluate(:number(1 << 62)) fails ValueError.number_out_of_range(_)
-  expect machine.evaluate(:global("main")) fails ValueError.unknown_global("main")
 }
 
 // The quick loop has its own forms for these, which aren't proved.

@@ -1,3 +1,5 @@
+// Tests constructors and `case`, and the handles through which the host reads data.
+
 import lazygraph { Fault, ValueError }
 import lazygraph/syntax {
   Expr, Program, arm, bind, case, cons, construct, error, lambda, let, list, name, number, traced,

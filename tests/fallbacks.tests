@@ -1,3 +1,5 @@
+// Tests `or_else`. Fallbacks beneath paused work are in paused_fallbacks.tests.
+
 import lazygraph { Fault, Machine, Options, Statistics, Value }
 import lazygraph/syntax {
   Expr, Program, apply, arm, bind, call, case, cons, error, if_else, lambda, let, list, name,

@@ -1,4 +1,4 @@
-// Tests which fault is reported, and what becomes of the thunks that it interrupts.
+// Tests which fault is reported, when an expression could have more than one.
 
 import lazygraph { Fault }
 import lazygraph/syntax { Expr, Program, apply, error, list, number, traced }

@@ -1,3 +1,5 @@
+// Tests calls with too few arguments, just enough and too many.
+
 import lazygraph { Fault, Machine, Value }
 import lazygraph/syntax {
   Expr, Program, apply, bind, call, error, if_else, lambda, let, name, number, traced,

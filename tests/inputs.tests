@@ -1,3 +1,5 @@
+// Tests the values that the host supplies later, and the work that waits for them.
+
 import lazygraph { Fault, Machine, NeedsInput, Options, Value, ValueError }
 import lazygraph/syntax { Program, bind, call, cons, let, list, name, number, strict_let, traced }
 import ../bench/lists { add_list_functions, on_list }

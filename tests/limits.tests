@@ -1,3 +1,5 @@
+// Tests `max_calls` and `max_words`.
+
 import lazygraph { Fault, Machine, Options, Statistics }
 import random
 import lazygraph/syntax { Program, call, cons, if_else, list, name, number, strict_let, traced }

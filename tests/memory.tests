@@ -1,3 +1,5 @@
+// Tests what collections keep, and that endless lists and tail calls run in constant space.
+
 import lazygraph { Fault, Machine, Options, Statistics, Value }
 import lazygraph/syntax {
   Expr, Program, apply, arm, bind, call, case, cons, error, if_else, lambda, let, name, number,

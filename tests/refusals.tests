@@ -1,4 +1,4 @@
-// Tests the programs and the values that a machine refuses, and what it says of them.
+// Tests the words in which a machine refuses a program or a value.
 
 import lazygraph/syntax { Expr, Program, arm, case, construct, lambda, name, number }
 import ./helpers { Mode, machine_for, machine_in }

@@ -1,3 +1,5 @@
+// Tests pausing an evaluation and carrying on with it, from the same value or from another.
+
 import lazygraph { Fault, Machine, Options, SlicesNotAllowed, Value }
 import lazygraph/syntax {
   Expr, Program, bind, call, error, if_else, let, list, name, number, strict_let, traced,

@@ -1,3 +1,5 @@
+// Tests when a thunk is evaluated, and that it's shared, found to be a loop, or keeps its fault.
+
 import lazygraph { Fault, Machine, Value }
 import lazygraph/syntax {
   Expr, Program, bind, cons, construct, error, let, list, name, number, strict_let, traced,
@@ -11,6 +13,18 @@ test "a thunk is evaluated once, however many names it has" {
   )
   expect evaluate(expr) == :number(15)
   expect trace_of(expr) == ["x"]
+}
+
+test "a value that's used twice is evaluated once" {
+  // Without sharing, this would take 2^60 additions.
+  var program = Program.new()
+  program.value("x0", number(1))
+  for n in 1..=60 {
+    program.value("x{n}", name("x{n - 1}").plus(name("x{n - 1}")))
+  }
+
+  var machine = Machine.new(program)
+  expect machine.evaluate(:global("x60")) == :number(1 << 60)
 }
 
 test "a thunk that isn't needed isn't evaluated" {
@@ -37,6 +51,18 @@ test "an inner name hides an outer one, but only in its own body" {
   expect evaluate(let([bind("x", number(10))], inner.times(name("x")))) == :number(110)
 }
 
+test "a top-level value that needs itself is a loop, and the others still work" {
+  var program = Program.new()
+  program.value("same", name("same"))
+  program.value("next", name("next").plus(number(1)))
+  program.value("ping", name("pong"))
+  program.value("pong", name("ping").times(number(2)))
+  program.value("fine", number(7))
+  var machine = Machine.new(program)
+  expect machine.evaluate(:global(each("same", "next", "ping", "pong"))) fails Fault.loop
+  expect machine.evaluate(:global("fine")) == :number(7)
+}
+
 test "a local value that needs itself is a loop" {
   expect evaluate(let([bind("x", name("x"))], name("x"))) fails Fault.loop
   expect evaluate(let([bind("x", number(1).plus(name("x")))], name("x"))) fails Fault.loop
@@ -50,6 +76,17 @@ test "a thunk that has failed isn't evaluated again" {
   expect machine.evaluate(:global("main")) fails Fault.error("oops")
   expect machine.take_trace() == ["main"]
   expect machine.take_trace() == []
+}
+
+test "a value that has failed fails the same way again, and isn't taken for a loop" {
+  var program = Program.new()
+  program.value("bad", number(1).divided_by(number(0)))
+  program.value("alias", name("bad"))
+  program.value("user", name("alias").plus(number(1)))
+  var machine = Machine.new(program)
+  for global in ["user", "user", "alias", "bad"] {
+    expect machine.evaluate(:global(global)) fails Fault.division_by_zero
+  }
 }
 
 // Defines `main` to return a list of thunks, in which each needs the next, and the last is `end`.

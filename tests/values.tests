@@ -1,4 +1,4 @@
-// Tests the delayed calls and the data that the host makes.
+// Tests the values that the host passes, and the delayed calls and the data that it makes.
 
 import lazygraph { Fault, Machine, Options, Value, ValueError }
 import lazygraph/syntax { Program, error, name, number, traced }
@@ -53,6 +53,13 @@ test "data is made without evaluating its fields, and outlives their handles" {
   machine.release(nil)
   expect machine.take_trace() == []
   expect machine.show(triple, max_parts: 3) == "Triple(7, [], ...)"
+}
+
+test "a number that's out of range, or a name that isn't defined, is refused" {
+  var machine = Machine.new(Program.new())
+  expect machine.evaluate(:number(-5)) == :number(-5)
+  expect machine.evaluate(:number(1 << 62)) fails ValueError.number_out_of_range(_)
+  expect machine.evaluate(:global("main")) fails ValueError.unknown_global("main")
 }
 
 test "values that can't be made are refused" {
