@@ -19,7 +19,7 @@ test "every kind of value can be shown" {
   expect show(cons(number(1), number(2)), 99) == "[1 | 2]"
 }
 
-test "what's past the limit isn't evaluated" {
+test "showing a value evaluates nothing past max_parts" {
   expect show(error("no"), 0) == "..."
   expect show(cons(number(1), error("no")), 2) == "[1, ...]"
   expect show(construct("Pair", [number(1), error("no")]), 2) == "Pair(1, ...)"

@@ -224,7 +224,7 @@ test "no collection changes what can be reached, and a full one keeps nothing el
   audit(with_mishaps(random_pipelines(seed), seed), is_optimized)
 }
 
-test "that holds for the workloads, through many collections of each kind" {
+test "many full and young collections keep just what the workloads can reach" {
   set_time_limit(120s)
   (workload, size) = each(("primes", 60), ("quicksort", 150), ("tree", 200), ("queens", 8))
   options = Options { min_headroom_words: 30, is_optimized: each(true, false) }
@@ -233,7 +233,7 @@ test "that holds for the workloads, through many collections of each kind" {
   expect auditor.full_collections >= 3 and auditor.young_collections >= 10
 }
 
-test "it holds for paused work, while values that share it take turns and are given up" (
+test "collections keep just the paused work that's needed, as values take turns or are given up" (
   seed: u64,
   is_optimized: Bool,
 ) {

@@ -60,7 +60,7 @@ test "once the budget is spent, a callee's choices don't multiply its caller's c
   expect optimized_sizes(program).all(size => size <= most_instructions)
 }
 
-test "nor do calls or thunks that double at each level" {
+test "calls or thunks that double at each level don't multiply the optimized code" {
   x = name("x")
   is_delayed = each(false, true)
   program = tower(12, x.times(x), below => {
@@ -85,7 +85,7 @@ fn nested_thunks(levels: Size) -> Expr {
   let(List.filled_by(10, at => bind("t{at}", nested_thunks(levels - 1))), total)
 }
 
-test "nor do thunks inside thunks, with no call between them" {
+test "thunks inside thunks, with no call between them, don't multiply the optimized code" {
   var program = Program.new()
   program.function("main", ["x"], nested_thunks(levels: 3))
   expect optimized_sizes(program).all(size => size <= most_instructions)
@@ -113,7 +113,7 @@ fn arms(count: Size, body: Expr) -> List<Arm> {
   List.filled_by(count, at => arm("C{at}", [], copy body))
 }
 
-test "nor do the arms that are set aside before the budget is spent" {
+test "the arms that are set aside before the budget is spent don't multiply the optimized code" {
   var program = tower(100, number(0), below => {
     case(name("x"), arms(constructor_count, number(1)), otherwise: call(below, [name("x")]))
   })
@@ -136,7 +136,7 @@ fn with_random_step(edit rng: random.Rng, below: Str, take rest: Expr) -> Expr {
   }
 }
 
-test "nor does any mix of calls, choices and objects" (seed: u64) {
+test "no mix of calls, choices and objects multiplies the optimized code" (seed: u64) {
   set_time_limit(120s)
   var rng = random.new(seed)
   var program = tower(12, name("x"), below => {
@@ -163,7 +163,7 @@ test "fallbacks in a row, each of which doubles the paths, take no more than con
     <= largest_for_sum(n => if_else(x.equals(n), x.plus(n), n))
 }
 
-test "the routines of random programs stay small too" {
+test "the optimized routines of random programs stay small" {
   set_time_limit(120s)
   for seed in 0..100 {
     expect optimized_sizes(random_program(u64(seed))).all(size => size <= most_instructions)
@@ -196,7 +196,7 @@ fn shuffling_loop(width: Size, ways: [List<Expr>]) -> Program {
   program
 }
 
-test "so does a loop that keeps a window of recent values" {
+test "a loop that keeps a window of recent values gets a limited number of variants" {
   older = List.filled_by(18, at => name("x{at + 1}"))
   ways = [number(0), name("x0")].map(newest => [name("x0"), newest].list() + older)
   expect 256 < optimized_sizes(shuffling_loop(20, ways)).size < most_routines
@@ -218,7 +218,9 @@ fn random_way(edit rng: random.Rng, width: Size) -> List<Expr> {
   })
 }
 
-test "so does any loop, whatever it does with its parameters" (seed: u64) {
+test "any loop gets a limited number of variants, whatever it does with its parameters" (
+  seed: u64,
+) {
   set_time_limit(120s)
   var rng = random.new(seed)
   width = rng.between(8, 24)

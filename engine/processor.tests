@@ -137,14 +137,14 @@ test "a call with all its arguments, or more, takes nothing from the heap" {
   expect rig.words_for_main(rig.globals["known"]) == 0
 }
 
-test "nor does the host's call" {
+test "the host's call with all its arguments takes nothing from the heap" {
   arity = arities()
   var rig = rig_with(arity, number(0))
   expect rig.words_for(rig.globals["known"], List.filled(arity, word.from_number(7)), answer: 77)
     == 0
 }
 
-test "nor does the call that completes a partial function" {
+test "the call that completes a partial function takes nothing from the heap" {
   arity = arities()
   given = each(arity / 2, arity - 1)
   var rig = rig_with(arity, needed(call("unknown", arguments_for(arity - given))))
@@ -250,7 +250,7 @@ test "no program builds more thunks than it's written with, in the quick loop or
   check_what_is_built(with_mishaps(random_program(seed), seed))
 }
 
-test "many programs build no more" {
+test "many programs build no more thunks than they're written with" {
   set_time_limit(120s)
   for seed in 0..200 { check_what_is_built(random_program(u64(seed))) }
   for seed in 0..50 { check_what_is_built(random_pipelines(u64(seed))) }

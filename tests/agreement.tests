@@ -70,7 +70,7 @@ test "the machine agrees with the model on any program" (seed: u64) {
   _ = compare(random_program(seed), aging)
 }
 
-test "it agrees through constant collections, on programs that end in many ways" {
+test "programs that end in many ways agree with the model through constant collections" {
   set_time_limit(120s)
   outcomes = List.filled_by(2000, seed => compare(random_program(u64(seed)), cramped)).flatten()
   expect outcomes.count(outcome => outcome != "function" and not outcome.contains("<")) > 5000
@@ -86,7 +86,7 @@ test "it agrees through constant collections, on programs that end in many ways"
   }
 }
 
-test "it agrees when young objects are collected by themselves" {
+test "programs agree with the model when young objects are collected by themselves" {
   set_time_limit(120s)
   for seed in 0..1000 { _ = compare(random_program(u64(seed)), aging) }
 }
@@ -101,7 +101,7 @@ test "optimizing changes no value, trace or count, even where a limit cuts an ev
   }
 }
 
-test "it agrees when only some routines are small enough to optimize" {
+test "programs agree with the model when only some routines are small enough to optimize" {
   set_time_limit(120s)
   for seed in 0..200 {
     program = random_program(u64(seed), has_ballast: true)
@@ -135,12 +135,12 @@ test "any pipeline of list functions agrees with the model, optimized or not" (s
   check_pipelines(seed)
 }
 
-test "many pipelines agree" {
+test "many pipelines agree with the model, optimized or not" {
   set_time_limit(120s)
   for seed in 0..300 { check_pipelines(u64(seed)) }
 }
 
-test "a pipeline that's too long to finish agrees as far as it's run" {
+test "a pipeline that's too long to finish agrees with the model as far as it's run" {
   expect not ends_soon(random_pipelines(27_866))
   check_pipelines(27_866)
 }
@@ -164,7 +164,7 @@ test "any program with fallbacks agrees with the model, optimized or not" (seed:
   _ = check_fallbacks(random_pipelines(seed), seed)
 }
 
-test "many do, and their second parts are often needed" {
+test "many programs with fallbacks agree with the model, and often need their second parts" {
   set_time_limit(120s)
   programs = List.filled_by(500, seed => check_fallbacks(random_program(u64(seed)), u64(seed)))
   pipelines = List.filled_by(100, seed => check_fallbacks(random_pipelines(u64(seed)), u64(seed)))

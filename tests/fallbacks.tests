@@ -19,21 +19,21 @@ fn divide(left: Int, right: Int) -> Expr { number(left).divided_by(number(right)
 
 fn sink(n: Int) -> Expr { call("sink", [number(n)]) }
 
-test "the second part isn't evaluated if the first has a value" {
+test "a fallback's second part isn't evaluated if the first has a value" {
   var machine = machine_for(divide(12, 4).or_else(traced("second", number(0))))
   expect machine.evaluate(main) == :number(3)
   expect machine.take_trace() == []
   expect work_of(machine) == Statistics { thunks_built: 1, thunks_evaluated: 1 }  // That's main.
 }
 
-test "it's the result if the first goes wrong" {
+test "a fallback gives its second part if the first goes wrong" {
   var machine = machine_for(traced("first", divide(12, 0)).or_else(traced("second", number(0))))
   expect machine.evaluate(main) == :number(0)
   expect machine.take_trace() == ["first", "second"]
   expect work_of(machine) == Statistics { thunks_built: 1, thunks_evaluated: 1 }
 }
 
-test "each kind of trouble is covered" {
+test "a fallback covers each kind of fault that a program can cause" {
   first = each(
     error("no"),
     number(4_611_686_018_427_387_903).plus(number(1)),
@@ -53,13 +53,13 @@ test "the nearest fallback is tried first, and its second part's fault is the on
   expect show(number(1).or_else(number(2)).divided_by(number(0))) fails Fault.division_by_zero
 }
 
-test "a later fault in a field isn't covered" {
+test "a fallback doesn't cover a later fault in a field of its value" {
   var machine = machine_for(cons(divide(1, 0), list([])).or_else(list([])))
   :data("Cons", [head, _]) = machine.evaluate(main) else panic("not a Cons")
   expect machine.evaluate(head) fails Fault.division_by_zero
 }
 
-test "nor is one in a later call" {
+test "a fallback doesn't cover a fault in a later call of its value" {
   function = lambda(["x"], number(1).divided_by(name("x"))).or_else(lambda(["x"], number(0)))
   expect show(apply(function, [number(0)])) fails Fault.division_by_zero
   var machine = machine_for(function)
@@ -76,13 +76,13 @@ test "a bad reading doesn't end a running total" {
   expect show(call("rates", [number(0), readings]), program) == "[20, 20, 25]"
 }
 
-test "deep trouble is covered, and its calls are counted" {
+test "a fallback covers a deep fault, and the calls that led there are counted" {
   var machine = machine_for(sink(3_000_000).or_else(number(5)), with_sink())
   expect machine.evaluate(main) == :number(5)
   expect machine.statistics().calls == 3_000_001
 }
 
-test "the limits aren't covered" {
+test "a fallback doesn't cover max_calls or max_words" {
   expr = sink(3_000_000).or_else(traced("second", number(5)))
   var hurried = machine_for(expr, with_sink(), Options { max_calls: 100 })
   expect hurried.evaluate(main) fails Fault.too_many_calls
@@ -91,7 +91,7 @@ test "the limits aren't covered" {
   expect hurried.take_trace() == [] and cramped.take_trace() == []
 }
 
-test "nor are they when a thunk that they've cut off is needed again" {
+test "a fallback doesn't cover a limit when a thunk that it has cut off is needed again" {
   var program = with_sink()
   program.value("deep", sink(3_000_000))
   expr = name("deep").or_else(number(5))
@@ -103,7 +103,7 @@ test "nor are they when a thunk that they've cut off is needed again" {
   }
 }
 
-test "the first part's calls count toward max_calls" {
+test "the calls in a fallback's first part count toward max_calls" {
   expr = sink(9).or_else(call("count", [number(9)]))
   var enough = machine_for(expr, with_sink(), Options { max_calls: 20 })
   expect enough.evaluate(main) == :number(9)
@@ -119,7 +119,7 @@ test "a loop is reported, wherever the fallback is" {
   expect show(let([bind("x", seven.or_else(x))], x)) == "7"
 }
 
-test "so two values that fall back from each other don't depend on which goes first" {
+test "two values that fall back from each other are a loop, whichever goes first" {
   var program = Program.new()
   program.value("a", name("b").or_else(number(1)))
   program.value("b", name("a").or_else(number(2)))
@@ -138,7 +138,7 @@ test "a thunk that went wrong in a first part keeps its fault, and isn't started
   expect machine.take_trace() == ["x", "last"] and machine.statistics().calls == 4
 }
 
-test "and one that had finished keeps its value" {
+test "a thunk that finished in a first part keeps its value when that part goes wrong" {
   x = name("x")
   good = bind("x", traced("x", divide(12, 4)))
   var machine = machine_for(let([good], x.plus(error("no")).or_else(x)))
@@ -155,7 +155,7 @@ test "an argument's fault is covered only if it's first needed in the first part
   expect show(call("before", [error("no"), number(2)]), program) fails Fault.error("no")
 }
 
-test "a call in either part builds no thunk for the call" {
+test "a call in either part of a fallback builds no thunk for the call" {
   expr = number(1).plus(sink(0).or_else(call("count", [number(0)])))
   var machine = machine_for(expr, with_sink())
   expect machine.evaluate(main) == :number(1)

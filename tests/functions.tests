@@ -34,7 +34,7 @@ test "every way of grouping the arguments suits every way of grouping the parame
   expect evaluate(expr.plus(number(1))) == :number(1235)  // Here it isn't a tail call.
 }
 
-test "the host can group the arguments in any way too" {
+test "the host can group a function's arguments in any way" {
   var machine = machine_for(spell_digits(each(0..8))), value = Value.global("main")
   for group in groups(each(0..8)) {
     expect machine.evaluate(value) == :function

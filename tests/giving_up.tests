@@ -35,7 +35,7 @@ test "any number of paused evaluations can be given up" {
   expect machine.statistics().calls == 200_000
 }
 
-test "they're reclaimed without a max_words too, even if nothing more is built" {
+test "work that's given up is reclaimed without a max_words, even if nothing more is built" {
   var machine = sliced_machine(library(), Options { min_headroom_words: 100 })
   for value in List.filled_by(200, _ => long_count(edit machine)) {
     expect machine.run_slice(value, budget: 1000) == :paused
@@ -97,7 +97,7 @@ test "a value that just returns paused work takes no more room than that work" {
   expect machine.evaluate(value) == :number(9)
 }
 
-test "nor does one that returns work that's waiting for an input" {
+test "a value that just returns work that's waiting for an input takes no extra room" {
   var machine = sliced_machine(library(), Options { max_words: 200, min_headroom_words: 20 })
   input = machine.input()
   var value = machine.delay(:global("count"), [input])

@@ -80,7 +80,7 @@ test "a full call keeps no list that its function would have let go" (seed: u64)
   _ = check_holding(seed)
 }
 
-test "that holds for many functions, of which some need the list and some don't" {
+test "full calls of many functions keep a list only if the function needs it, as some do" {
   set_time_limit(120s)
   expect 100 < List.filled_by(600, seed => check_holding(u64(seed))).count(needs => needs) < 500
 }

@@ -79,7 +79,7 @@ test "feeding in a long list doesn't fill memory" {
   }
 }
 
-test "nor does feeding one to an evaluation that only ends when the list does" {
+test "feeding a long list to an evaluation that only ends with it doesn't fill memory" {
   var machine = sliced_machine(library(), Options { max_words: 100, min_headroom_words: 100 })
   var input = machine.input()
   total = machine.delay(:global("sum"), [input])
@@ -100,7 +100,7 @@ test "inputs that lead only back to themselves are a loop" {
   for input in ring { expect machine.evaluate(input) fails Fault.loop }
 }
 
-test "an input that only refers to itself isn't" {
+test "an input that only refers to itself isn't a loop" {
   var machine = sliced_machine(library())
   k = machine.input()
   machine.supply(k, machine.construct("Cons", [:number(1), k]))

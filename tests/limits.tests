@@ -94,7 +94,7 @@ test "work that ran out of calls is reclaimed once nothing needs it" {
   }
 }
 
-test "it counts toward max_words while it's kept, and that limit spoils it" {
+test "work that ran out of calls counts toward max_words while it's kept, and is spoiled by that" {
   options = Options { max_calls: 1000, max_words: 50_000 }
   var machine = machine_in(each(Mode.all), with_count(), options)
   value = machine.delay(:global("count"), [:number(1_000_000)])

@@ -89,7 +89,7 @@ test "a first part waits for its input, and the second's isn't asked for unless 
   expect machine.take_trace() == ["first"]
 }
 
-test "an input that goes wrong or is released is covered" {
+test "a fallback covers an input that goes wrong or is released" {
   var machine = sliced_machine(library())
   (x, y) = (machine.input(), machine.input())
   value = machine.delay(:global("either"), [x, y])

@@ -27,11 +27,11 @@ test "a call with all its arguments builds no thunk or partial function" {
   expect cost_of(strict_let("y", whole, name("y")), answer: 5) == Statistics { calls: 2 }
 }
 
-test "a call with too many arguments builds neither" {
+test "a call with too many arguments builds no thunk or partial function" {
   expect cost_of(call("curried", [name("x"), number(2)]), answer: 5) == Statistics { calls: 3 }
 }
 
-test "a call with too few builds one partial function" {
+test "a call with too few arguments builds one partial function" {
   stepwise = apply(call("subtract", [name("x")]), [number(2)])
   expect cost_of(stepwise, answer: 5) == Statistics { calls: 2, partials_built: 1 }
 }

@@ -39,7 +39,7 @@ test "a value that needs no calls finishes in a slice of none" {
   expect machine.run_slice(:global("a"), budget: 0) == :finished(:number(4))
 }
 
-test "a slice needs the option" {
+test "a slice is refused without allows_slices" {
   var machine = Machine.new(with_count(), Options { max_calls: each(none, 3) })
   expect machine.run_slice(:number(1), budget: 1) fails SlicesNotAllowed {}
 }
@@ -52,7 +52,7 @@ test "another value's slice carries on with shared work" {
   expect machine.take_trace() == ["s"] and machine.statistics().calls == 10
 }
 
-test "so does a plain evaluation, call or showing" {
+test "a plain evaluation, call or showing carries on with shared work that a slice paused" {
   var machine = sliced_machine(with_shared(count(999)))
   expect machine.run_slice(:global("a"), budget: 400) == :paused
   value = Value.global(each("a", "b", "shared"))
@@ -147,7 +147,7 @@ test "any frame of deep work can return another paused value" {
   expect machine.run_slice(deep, budget: 7) == :finished(:number(9 + 99 - chosen))
 }
 
-test "so can any of its thunks, and that value can be paused again, and moved" {
+test "any thunk of deep work can return a paused value, which can be paused again and moved" {
   var program = with_count()
   program.function("after", ["x", "y"], strict_let("z", name("x"), name("y")))
   program.function("next", ["x"], name("x").plus(number(1)))

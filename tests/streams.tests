@@ -80,7 +80,7 @@ test "any pipeline over an endless list is walked in constant space" (seed: u64)
   _ = check_stream(seed)
 }
 
-test "many such pipelines are, and most of them build real lists even when they're optimized" {
+test "many endless pipelines take constant space, though most build real lists when optimized" {
   set_time_limit(120s)
   expect List.filled_by(40, seed => check_stream(u64(seed))).count(is_built => is_built) > 20
 }

@@ -230,7 +230,7 @@ test "pauses, late inputs and running out of calls change no answer, and repeat 
   _ = check(plan_for(random_pipelines(seed)), seed)
 }
 
-test "that holds for many webs of shared work, whose turns end in every way" {
+test "many webs of shared work agree with the model, in turns that end in every way" {
   set_time_limit(120s)
   turns = List.filled_by(100, seed => check(random_web(u64(seed)), u64(seed))).flatten()
   for ending in [
@@ -245,7 +245,7 @@ test "that holds for many webs of shared work, whose turns end in every way" {
   }
 }
 
-test "it holds for many other programs" {
+test "many programs and pipelines agree with the model when they're run in turns" {
   set_time_limit(120s)
   var turns = List<Text>()
   for seed in 0..150 {
@@ -259,13 +259,13 @@ test "it holds for many other programs" {
   for ending in ["paused", "waiting"] { expect turns.count(turn => turn.starts_with(ending)) > 200 }
 }
 
-test "it holds for any program with fallbacks" (seed: u64) {
+test "any program with fallbacks agrees with the model when it's run in turns" (seed: u64) {
   set_time_limit(120s)
   _ = check(random_web(seed, has_fallbacks: true), seed)
   _ = check(plan_for(with_mishaps(random_program(seed), seed)), seed)
 }
 
-test "and for many webs with fallbacks, whose turns end in every way" {
+test "many webs with fallbacks agree with the model, in turns that end in every way" {
   set_time_limit(120s)
   turns = List.filled_by(150, seed => check(random_web(u64(seed), has_fallbacks: true), u64(seed)))
   for ending in ["paused", "waiting", "<{Fault.loop}>", "<{Fault.division_by_zero}>"] {
